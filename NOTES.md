@@ -1,0 +1,34 @@
+# Notes
+
+## Open questions
+- **Who are notes private from?** They're taken to be private from customers, and shared among the agents, so that any of them can pick up a case.
+- **Which is the middle of an even number of sizes?** The larger of the two, since a slightly loose ring can be worn and a stuck one can't.
+- **Can a mistaken report be put right?** One wrong tap would otherwise close a finger for good. So a report can be crossed out. It stays on record, but its size no longer counts as found tight or loose.
+- **What if a ring fits?** The brief has only tight, loose and both, so "fits well" was added. A size that's known to fit, and isn't ruled out, is suggested ahead of the middle one.
+- **Where do rings come from?** There's no link to the shop, so customers register their rings by serial number, and the agent checks the order before approving. The desk records a shipment or a refund, but doesn't send parcels or money.
+- **Which sizes are made?** Whole sizes from 6 to 13 are assumed.
+
+## Rules that always hold
+Sizes
+- A suggested size is larger than every size that I found tight on that finger, and smaller than every size that I found loose on it. A size that was both counts as each, so it leaves no size for that finger.
+- What I found on one finger never changes the suggestion for another.
+- I'm told that no size remains only when that's so.
+- An exchange is approved only for a size that can still fit, going by all that I've reported by then.
+- A refund is approved only when no size remains for the finger.
+- What I've reported is never lost or rewritten. It can only be crossed out.
+
+Rings
+- Each ring leads to only one exchange or refund, even if two agents answer together. An approval is never changed or undone.
+- I get just what I asked for, and only I can ask.
+- A replacement comes only from an approved exchange. It's mine, and in the approved size.
+- A ring's owner and size never change.
+- A return is recorded once, and only for a ring that was exchanged or refunded.
+- The history is only ever added to.
+
+People
+- A visitor sees nothing but the way to sign in or join.
+- A customer sees only their own rings, reports and history. They register rings, report how they fit, and make or withdraw requests.
+- An agent sees every customer. They approve or decline requests, record returns, cross out reports, remove rings that were registered by mistake, and keep notes. They can also invite and disable customers.
+- An admin is an agent who also gives out roles.
+- No agent answers their own request, or records their own return.
+- Nobody can read the notes about themselves, or tell that there are any, even if they're an agent. Only a note's author can change or delete it.
