@@ -1,0 +1,39 @@
+// A customer's first screen, which lists their rings.
+import icons { Icon }
+import ../../src/rings { ShownRing }
+import ./layout { Shell }
+import ./register_dialog { RegisterDialog }
+import ./ring_picture { RingPicture }
+
+view RingsScreen() at "/" in Shell {
+  live my_rings = await Server.rings.mine()
+  var is_registering = false
+
+  <title>"My rings"</title>
+  <header>
+    <hgroup>
+      <h1>"My rings"</h1><p>"Tell us how a ring fits, and we'll find the next size."</p>
+    </hgroup>
+    <button class.primary={@my_rings.is_empty()} on.click={@is_registering = true}>
+      <Icon name={icons.plus}/>
+      "Register a ring"
+    </button>
+  </header>
+  if @my_rings.is_empty() {
+    <p class="empty">"Start by registering the ring that you have."</p>
+  }
+  <ul class="ring-cards">
+    for ring in @my_rings { <RingCard ring={ring}/> }
+  </ul>
+  if @is_registering { <RegisterDialog on.close={@is_registering = false}/> }
+}
+
+view RingCard(ring: ShownRing) {
+  <li class="card ring-card">
+    <RingPicture size={ring.size} finish={ring.finish}/>
+    <div>
+      <h2>"{ring.finish.label}, size {ring.size}"</h2>
+      <p class="serial">{ring.serial}</p>
+    </div>
+  </li>
+}

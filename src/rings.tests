@@ -1,0 +1,48 @@
+import test_tabs { css }
+import server/scenarios { anonymous, kill, start }
+import ./account { joined }
+import ./main { play }
+
+test "a customer registers a ring, and is told what's wrong with its serial number"
+    with scenarios, test_tabs {
+  play(() => {
+    tab = joined("ann").open_tab("/")
+    expect tab.is_visible("Start by registering the ring that you have.")
+    tab.click("Register a ring")
+    tab.type("Serial number", "ab1")
+    tab.click("Size 9")
+    tab.click("Gold")
+    tab.click("Register")
+    expect tab.is_visible("A serial number has 6 to 16 letters and digits.")
+
+    tab.type("Serial number", "ab12-cd34")
+    tab.click("Register")
+    expect tab.is_visible("Gold, size 9") and tab.texts(css(".serial")) == ["AB12CD34"]
+  })
+}
+
+test "a ring can't be registered twice, however its number is spelled" with scenarios {
+  play(() => {
+    (ann, bo) = (joined("ann"), joined("bo"))
+    _ = ann.send(Server.rings.register("AB12CD", 8, :silver))
+    for customer in [copy ann, copy bo] {
+      expect customer.send(Server.rings.register("ab-12 cd", 9, :gold)) fails e
+        and e.message == "A ring with that serial number is already registered."
+    }
+
+    expect bo.send(Server.rings.mine()).is_empty()
+    expect anonymous().send(Server.rings.mine()) fails e and e.kind is :signed_out
+  })
+}
+
+test "a ring is registered once, even if that's sent again after a restart" with scenarios {
+  play(() => {
+    ann = joined("ann")
+    same_call = ann.with_header("idempotency-key", "k1")
+    _ = same_call.send(Server.rings.register("AB12CD", 8, :silver))
+    kill()
+    start([])
+    expect same_call.send(Server.rings.register("AB12CD", 8, :silver)) == "AB12CD"
+    expect ann.send(Server.rings.mine()).size == 1
+  })
+}
