@@ -1,0 +1,67 @@
+// What the desk proposes for a ring on one finger.
+import ./catalog { RingSize, largest_size, smallest_size }
+import ./fingers { Finger }
+import ./sizing { Fit, Trial, could_fit }
+
+// What a customer can ask for in place of a ring.
+pub type Remedy = exchange(RingSize) | refund
+
+// How this size felt when it was last on this finger, or none if it never was.
+pub fn latest_fit(trials: [Trial], finger: Finger, size: RingSize) -> Fit? {
+  trials.last_where(it => it.finger == finger and it.size == size)?.fit
+}
+
+// The one remedy that's on offer for a ring of this size. There's none until the customer has found
+// that the size doesn't fit the finger.
+pub fn remedy(trials: [Trial], finger: Finger, ring_size: RingSize) -> Remedy? {
+  claim (result is not none)
+    == (latest_fit(trials, finger, ring_size) is some(fit) and fit != :good)
+  claim if result is some(:exchange(size)) { could_fit(trials, finger, size) and size != ring_size }
+  claim if result is some(:refund) {
+    every size in smallest_size..=largest_size { not could_fit(trials, finger, size) }
+  }
+
+  if try latest_fit(trials, finger, ring_size) is :good { return none }
+  if sizing.suggestion(trials, finger) is some(size) { :exchange(size) } else { :refund }
+}
+
+// Another finger to try. `may_suit_ring` says that the size they have is still possible there.
+pub data Alternative { key finger: Finger, may_suit_ring: Bool }
+
+const most_alternatives = 3
+
+// The most promising fingers for a ring that has failed on `failed`, best first.
+pub fn alternatives(trials: [Trial], failed: Finger, ring_size: RingSize) -> List<Alternative> {
+  claim every other in result {
+    other.finger != failed and sizing.possible_sizes(trials, other.finger) is not none
+  }
+
+  var found = List<Alternative>()
+  for finger in Finger.all {
+    if finger == failed { continue }
+    span = sizing.possible_sizes(trials, finger) else continue
+    found.push(Alternative { finger, may_suit_ring: span.has(ring_size) })
+  }
+
+  fit = latest_fit(trials, failed, ring_size)
+  found.sort_by(
+    other => (
+      not other.may_suit_ring,
+      latest_fit(trials, other.finger, ring_size) is not some(:good),
+      not is_likelier(other.finger, failed, fit),
+      other.finger.digit.preference,
+    )
+  )
+  found.truncate(min(found.size, most_alternatives))
+  found
+}
+
+// A ring that was tight has a better chance on a slimmer finger, and a loose one on a thicker. One
+// that was both is close to right, so it wants a finger of the same girth.
+fn is_likelier(other: Finger, failed: Finger, fit: Fit?) -> Bool {
+  match fit {
+    some(:tight) => other.digit.girth < failed.digit.girth
+    some(:loose) => other.digit.girth > failed.digit.girth
+    else => other.digit.girth == failed.digit.girth
+  }
+}

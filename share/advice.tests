@@ -1,0 +1,49 @@
+fn tried(finger: Finger, size: RingSize, fit: Fit) -> Trial { Trial { finger, size, fit } }
+
+test "nothing is offered for a size that's untried on the finger, or that last fitted it" {
+  tight = tried(:left_index, 8, :tight)
+  expect remedy([tight], :left_index, 8) == some(:exchange(11))
+  expect remedy([tight], :left_index, 9) is none
+  expect remedy([tight], :right_index, 8) is none
+  expect remedy([tight, tried(:left_index, 8, :good)], :left_index, 8) is none
+  expect remedy([tried(:left_index, 8, :good), tight], :left_index, 8) == some(:exchange(11))
+}
+
+test "a ring that's tight one day and loose the next is as good as both" {
+  expect remedy([tried(:left_ring, 9, :both)], :left_ring, 9) == some(:refund)
+  expect remedy([tried(:left_ring, 9, :tight), tried(:left_ring, 9, :loose)], :left_ring, 9)
+    == some(:refund)
+}
+
+fn fingers_after(trials: [Trial], size: RingSize) -> List<Finger> {
+  alternatives(trials, :left_index, size).map(other => other.finger)
+}
+
+test "slimmer fingers are proposed for a tight ring, and thicker ones for a loose ring" {
+  expect fingers_after([tried(:left_index, 13, :tight)], 13)
+    == [:left_ring, :right_ring, :left_little]
+  expect fingers_after([tried(:left_index, 6, :loose)], 6)
+    == [:left_thumb, :right_thumb, :right_index]
+  expect fingers_after([tried(:left_index, 9, :both)], 9)
+    == [:right_index, :left_middle, :right_middle]
+}
+
+test "a finger that the ring fits comes first, and one that it can't fit comes last" {
+  trials = [
+    tried(:left_index, 9, :both),
+    tried(:right_index, 10, :tight),
+    tried(:left_little, 9, :good),
+  ]
+
+  expect fingers_after(trials, 9) == [:left_little, :left_middle, :right_middle]
+}
+
+test "a finger that needs another size is still proposed if it's all that's left" {
+  var trials = Finger.all.filter(it => it != :right_ring).map(it => tried(it, 9, :both))
+  trials.push(tried(:right_ring, 9, :loose))
+  expect alternatives(trials, :left_index, 9)
+    == [Alternative { finger: :right_ring, may_suit_ring: false }]
+
+  trials.push(tried(:right_ring, 8, :tight))
+  expect alternatives(trials, :left_index, 9).is_empty()
+}
