@@ -1,10 +1,31 @@
-// Who may do what. Queries and mutations get their rows from these functions, and don't test the
-// user themselves.
+// Who may see and do what. Queries and mutations get their rows from these functions, and don't
+// test the user themselves.
+import calls
 import server/backend { User }
-import ./records { Ring }
+import ./records { Report, Ring }
 import ./state { State }
 
+// A customer whose records the caller may see. Only this module can make one.
+pub check Customer { pub readonly id: Text }
+
+pub fn themselves(user: User) -> Customer { Customer { id: user.id } }
+
 // Gives each with its serial number.
-pub fn own_rings(db: State, user: User) -> List<(Text, Ring)> {
-  db.rings.all_with_key(it => it.owner, user.id).to_list()
+pub fn rings(db: State, customer: Customer) -> List<(Text, Ring)> {
+  db.rings.all_with_key(it => it.owner, customer.id).to_list()
+}
+
+// Gives each with its number, oldest first.
+pub fn reports(db: State, customer: Customer) -> List<(Int, Report)> {
+  db.reports.all().under(customer.id).map(row => (row.key().1, row.value()))
+}
+
+pub fn report(db: State, customer: Customer, number: Int) -> Report {
+  db.reports.get((customer.id, number)) else fail calls.not_found("There's no such report.")
+}
+
+// Someone else's ring gets the same answer as one that doesn't exist.
+pub fn own_ring(db: State, user: User, serial: Str) -> Ring {
+  if db.rings.get(serial) is some(ring) and ring.owner_id == user.id { return ring }
+  fail calls.not_found("You have no ring with that serial number.")
 }

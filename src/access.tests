@@ -4,7 +4,7 @@ import server/two_worlds
 import ./account { joined, signed_in }
 import ./main { play }
 import ./people { invited }
-import ./rings
+import ./reports { try_ring }
 
 // This fails if a user can see or change what's another's, or use what's only for staff. It finds
 // each export by itself. If the app is meant to share
@@ -46,7 +46,7 @@ fn set_up_users(name: Str) -> Customer {
   expect signed_out.post("/_calls/sign_out", "").status() == 204
   ((clerk, _), (leaver, leaver_id)) =
     (invited("clerk-{name}", :agent), invited("left-{name}", :agent))
-  _ = user.send(Server.rings.register("{name}1", 8, :silver))
+  try_ring(user, "{name}1".upper_ascii(), 8, :tight)
   Customer {
     people: [user],
     staff: [copy admin, copy clerk],  // They may see every user's data.

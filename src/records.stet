@@ -1,6 +1,16 @@
 // The rows that the server saves. state.stet puts them in tables.
+import server/backend { Tx }
 import server/store
 import ../share/catalog { Finish, RingSize }
+import ../share/sizing { Trial }
+
+// Who did something, and when.
+pub data Stamp { user_id: Text, at: Moment }
+
+pub fn Stamp.new(tx: Tx) -> Stamp { Stamp { user_id: tx.user_id, at: tx.now } }
+
+// How one ring felt on one finger. One that's crossed out was a mistake, and no longer counts.
+pub data Report { serial: Text, trial: Trial, at: Moment, crossed_out: Stamp? = none }
 
 pub data Ring { owner_id: Text, size: RingSize, finish: Finish, added_at: Moment }
 

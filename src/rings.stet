@@ -11,7 +11,7 @@ pub data ShownRing { key serial: Text, size: RingSize, finish: Finish, added_at:
 
 // Gives the newest first.
 export query mine(user: User, db: State) -> List<ShownRing> {
-  access.own_rings(db, user)
+  access.rings(db, access.themselves(user))
     .map(((serial, ring)) => ShownRing {
       serial,
       size: ring.size,

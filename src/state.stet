@@ -3,7 +3,8 @@
 import server/members
 import server/saved_state
 import server/store
-import ./records { Ring, RingIndexes }
+import ../share/sizing { Trial }
+import ./records { Report, Ring, RingIndexes }
 import ./roles { Role }
 import ./rules
 
@@ -17,9 +18,21 @@ pub type State {
 
   // By serial number, so that one ring can't be registered twice.
   pub rings: store.Table<Text, Ring, store.InMemory, RingIndexes> = store.Table(),
+
+  // By the customer's id, and a number that counts their reports from 1.
+  pub reports: store.Table<(Text, Int), Report> = store.Table(),
 }
 
 pub State is store.Tables
+
+// All that a customer has found, on every finger, oldest first.
+pub fn State.trials(self, customer_id: Str) -> List<Trial> {
+  @reports.all()
+    .under(customer_id)
+    .values()
+    .filter(it => it.crossed_out is none)
+    .map(it => it.trial)
+}
 
 pub const database = saved_state.Database<State>.new()
 
@@ -43,7 +56,7 @@ pub State is saved_state.Stored {
   // nothing is saved. `stet prove` also shows that no mutation can break one that's `proved`.
   fn rules(before: State, after: State, edit tx: saved_state.Tx) {
     // A new table won't compile until it's listed here, as a reminder to give it rules.
-    State { names, rings: _ } = after
+    State { names, rings: _, reports: _ } = after
 
     only_own_name = names.all_changes(before.names, (member_id, _, _) => member_id == tx.user_id)
     tx.guard_rule(
@@ -56,5 +69,11 @@ pub State is saved_state.Stored {
       rules.rings_stay_the_same(before, after),
     )
     proved require kept_rings
+
+    kept_reports = tx.keeps_rule(
+      "a report is made by its customer, and can only be crossed out",
+      rules.reports_are_kept(before, after, tx),
+    )
+    proved require kept_reports
   }
 }

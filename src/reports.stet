@@ -1,0 +1,61 @@
+// What customers say about how their rings fit.
+import server/backend { Tx, User }
+import ../share/fingers { Finger }
+import ../share/sizing { Fit, Trial }
+import ./access { Customer }
+import ./records { Report, Stamp }
+import ./state { State }
+
+pub data ShownReport {
+  key number: Int,
+  serial: Text,
+  trial: Trial,
+  at: Moment,
+  is_crossed_out: Bool,
+}
+
+// Gives the oldest first.
+pub fn shown_for(db: State, customer: Customer) -> List<ShownReport> {
+  access.reports(db, customer).map(((number, report)) => ShownReport {
+    number,
+    serial: report.serial,
+    trial: report.trial,
+    at: report.at,
+    is_crossed_out: report.crossed_out is not none,
+  })
+}
+
+export query mine(user: User, db: State) -> List<ShownReport> {
+  shown_for(db, access.themselves(user))
+}
+
+// The size comes from the saved ring, so nobody can report on one that they haven't had.
+export mutation add(
+  user: User,
+  edit db: State,
+  edit tx: Tx,
+  serial: Text,
+  finger: Finger,
+  fit: Fit,
+) {
+  ring = access.own_ring(db, user, serial)
+  trial = Trial { finger, size: ring.size, fit }
+  earlier = db.reports.all().under(user.id).values()
+
+  // Saying the same thing twice in a row adds nothing, and would have to be crossed out twice.
+  latest = earlier.last_where(it => it.crossed_out is none)
+  if latest is some(report) and report.serial == serial and report.trial == trial { return }
+
+  db.reports.insert((user.id, earlier.size + 1), Report { serial, trial, at: tx.now })
+}
+
+// Crosses out one of the customer's own reports, which they made by mistake.
+export mutation take_back(user: User, edit db: State, edit tx: Tx, number: Int) {
+  cross_out(edit db, tx, access.themselves(user), number)
+}
+
+pub fn cross_out(edit db: State, tx: Tx, customer: Customer, number: Int) {
+  report = access.report(db, customer, number)
+  if report.crossed_out is not none { return }
+  db.reports.put((customer.id, number), Report { ..report, crossed_out: Stamp(tx) })
+}
