@@ -5,6 +5,7 @@ import ./account { joined, signed_in }
 import ./main { play }
 import ./people { invited }
 import ./reports { try_ring }
+import ./requests { ask_for }
 
 // This fails if a user can see or change what's another's, or use what's only for staff. It finds
 // each export by itself. If the app is meant to share
@@ -47,6 +48,7 @@ fn set_up_users(name: Str) -> Customer {
   ((clerk, _), (leaver, leaver_id)) =
     (invited("clerk-{name}", :agent), invited("left-{name}", :agent))
   try_ring(user, "{name}1".upper_ascii(), 8, :tight)
+  ask_for(user, "{name}1".upper_ascii(), :exchange(11))
   Customer {
     people: [user],
     staff: [copy admin, copy clerk],  // They may see every user's data.

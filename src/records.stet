@@ -1,7 +1,9 @@
 // The rows that the server saves. state.stet puts them in tables.
 import server/backend { Tx }
 import server/store
+import ../share/advice { Remedy }
 import ../share/catalog { Finish, RingSize }
+import ../share/fingers { Finger }
 import ../share/sizing { Trial }
 
 // Who did something, and when.
@@ -12,7 +14,20 @@ pub fn Stamp.new(tx: Tx) -> Stamp { Stamp { user_id: tx.user_id, at: tx.now } }
 // How one ring felt on one finger. One that's crossed out was a mistake, and no longer counts.
 pub data Report { serial: Text, trial: Trial, at: Moment, crossed_out: Stamp? = none }
 
-pub data Ring { owner_id: Text, size: RingSize, finish: Finish, added_at: Moment }
+pub type Message = Text where it.char_count() <= 1_000, "Keep it to 1,000 characters."
+
+pub data Request { finger: Finger, remedy: Remedy, message: Message, at: Moment }
+
+// How far a ring has got at the desk.
+pub type Stage = in_use | requested(Request)
+
+pub data Ring {
+  owner_id: Text,
+  size: RingSize,
+  finish: Finish,
+  added_at: Moment,
+  stage: Stage = :in_use,
+}
 
 pub data RingIndexes { owner: store.Index<Text> }
 

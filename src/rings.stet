@@ -2,23 +2,43 @@
 import calls
 import server/backend { Tx, User }
 import ../share/catalog { Finish, RingSize }
-import ./access
-import ./records { Ring }
+import ./access { Customer }
+import ./records { Request, Ring }
 import ./serials
 import ./state { State }
 
-pub data ShownRing { key serial: Text, size: RingSize, finish: Finish, added_at: Moment }
+pub type ShownStage = in_use | requested(Request)
+
+pub data ShownRing {
+  key serial: Text,
+  size: RingSize,
+  finish: Finish,
+  added_at: Moment,
+  stage: ShownStage,
+}
+
+fn shown(serial: Str, ring: Ring) -> ShownRing {
+  stage: ShownStage = match ring.stage {
+    :in_use => :in_use
+    :requested(request) => :requested(request)
+  }
+
+  ShownRing { serial, size: ring.size, finish: ring.finish, added_at: ring.added_at, stage }
+}
 
 // Gives the newest first.
-export query mine(user: User, db: State) -> List<ShownRing> {
-  access.rings(db, access.themselves(user))
-    .map(((serial, ring)) => ShownRing {
-      serial,
-      size: ring.size,
-      finish: ring.finish,
-      added_at: ring.added_at,
-    })
+pub fn shown_for(db: State, customer: Customer) -> List<ShownRing> {
+  access.rings(db, customer)
+    .map(((serial, ring)) => shown(serial, ring))
     .sorted_by(ring => -ring.added_at.ms())
+}
+
+export query mine(user: User, db: State) -> List<ShownRing> {
+  shown_for(db, access.themselves(user))
+}
+
+export query one(user: User, db: State, serial: Text) -> ShownRing {
+  shown(serial, access.own_ring(db, user, serial))
 }
 
 // Returns the serial number as it was saved.

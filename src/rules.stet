@@ -18,3 +18,10 @@ pub fn reports_are_kept(before: State, after: State, tx: Tx) -> Bool {
     was.crossed_out is none and now == Report { ..was, crossed_out: now.crossed_out }
   })
 }
+
+pub fn owners_make_requests(before: State, after: State, tx: Tx) -> Bool {
+  after.rings.all_changes(before.rings, (_, _, new_ring) => {
+    ring = new_ring else return true
+    ring.stage is not :requested(_) or ring.owner_id == tx.user_id
+  })
+}

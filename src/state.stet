@@ -3,6 +3,8 @@
 import server/members
 import server/saved_state
 import server/store
+import ../share/advice { Remedy }
+import ../share/fingers { Finger }
 import ../share/sizing { Trial }
 import ./records { Report, Ring, RingIndexes }
 import ./roles { Role }
@@ -32,6 +34,11 @@ pub fn State.trials(self, customer_id: Str) -> List<Trial> {
     .values()
     .filter(it => it.crossed_out is none)
     .map(it => it.trial)
+}
+
+// What's on offer now in place of this ring, if it's worn on this finger.
+pub fn State.remedy_for(self, ring: Ring, finger: Finger) -> Remedy? {
+  advice.remedy(@trials(ring.owner_id), finger, ring.size)
 }
 
 pub const database = saved_state.Database<State>.new()
@@ -75,5 +82,11 @@ pub State is saved_state.Stored {
       rules.reports_are_kept(before, after, tx),
     )
     proved require kept_reports
+
+    kept_requests = tx.keeps_rule(
+      "only a ring's owner can ask for an exchange or a refund",
+      rules.owners_make_requests(before, after, tx),
+    )
+    proved require kept_requests
   }
 }

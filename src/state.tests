@@ -2,7 +2,7 @@
 // would notice if a rule were weakened or removed. The same works for a rule that you add.
 import ../share/catalog { RingSize }
 import ../share/sizing { Fit }
-import ./records { Stamp }
+import ./records { Request, Stage, Stamp }
 
 // Returns whether the rules let `user_id` make this edit, starting from a State in which Ann has
 // one ring, of size 8, which was tight on her left index finger.
@@ -45,4 +45,18 @@ test "a report is made by its customer, and can only be crossed out" {
   expect not is_allowed("bo", current => current.reports.put(("ann", 2), report_of(8, :loose)))
   expect not is_allowed("ann", current => current.reports.put(("ann", 1), report_of(8, :loose)))
   expect not is_allowed("ann", current => current.reports.remove(("ann", 1)))
+}
+
+fn request_of(remedy: Remedy) -> Request {
+  Request { finger: :left_index, remedy, message: "", at: Moment.epoch() }
+}
+
+fn set_stage(edit current: State, stage: Stage) {
+  current.rings.put("RING01", Ring { ..ring_of("ann", 8), stage })
+}
+
+test "only a ring's owner can ask for an exchange or a refund" {
+  asking = Stage.requested(request_of(:exchange(11)))
+  expect is_allowed("ann", current => set_stage(edit current, asking))
+  expect not is_allowed("bo", Role.agent.rank(), current => set_stage(edit current, asking))
 }

@@ -1,0 +1,54 @@
+// A customer asks for an exchange or a refund, or changes their mind.
+import calls { Seen }
+import server/backend { Tx, User }
+import ../share/advice { Remedy }
+import ../share/fingers { Finger }
+import ./access
+import ./records { Message, Request, Ring }
+import ./state { State }
+
+// `remedy` is the one that the customer was shown. This replaces any request that's waiting, since
+// a later report may have changed what's on offer.
+export mutation ask(
+  user: User,
+  edit db: State,
+  edit tx: Tx,
+  serial: Text,
+  finger: Finger,
+  remedy: Remedy,
+  message: Message,
+) {
+  ring = access.own_ring(db, user, serial)
+  check_on_offer(db.remedy_for(ring, finger), remedy)
+  if ring.stage is :requested(waiting) and waiting.finger == finger and waiting.remedy == remedy {
+    fail calls.invalid("You've already asked for that. An agent will answer soon.")
+  }
+
+  request = Request { finger, remedy, message, at: tx.now }
+  db.rings.put(serial, Ring { ..ring, stage: :requested(request) })
+}
+
+fn check_on_offer(on_offer: Remedy?, wanted: Remedy) {
+  claim succeeds == (on_offer == wanted)
+
+  if on_offer == wanted { return }
+  fail calls.invalid(match on_offer {
+    none => "First tell us that this ring is tight or loose on that finger."
+    some(:exchange(size)) => "Going by all that you've told us, the size to try now is {size}."
+    some(:refund) => "No size is left for that finger, so an exchange can't help."
+  })
+}
+
+export mutation withdraw(user: User, edit db: State, serial: Text, seen: Seen<Request>) {
+  ring = access.own_ring(db, user, serial)
+  seen.check_unchanged(waiting_request(ring))
+  db.rings.put(serial, Ring { ..ring, stage: :in_use })
+}
+
+// Returns the request that's waiting for an answer, or else says what has become of it.
+pub fn waiting_request(ring: Ring) -> Request {
+  match ring.stage {
+    :requested(request) => request
+    :in_use => fail calls.invalid("That request has been withdrawn.")
+  }
+}
