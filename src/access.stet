@@ -1,7 +1,7 @@
 // Who may see and do what. Queries and mutations get their rows from these functions, and don't
 // test the user themselves.
 import calls
-import server/backend { User }
+import server/backend { Staff, User }
 import ./records { Report, Ring }
 import ./state { State }
 
@@ -28,4 +28,14 @@ pub fn report(db: State, customer: Customer, number: Int) -> Report {
 pub fn own_ring(db: State, user: User, serial: Str) -> Ring {
   if db.rings.get(serial) is some(ring) and ring.owner_id == user.id { return ring }
   fail calls.not_found("You have no ring with that serial number.")
+}
+
+// A ring that an agent is about to act on. That can be anyone's but their own.
+pub fn ring_to_handle(db: State, staff: Staff, serial: Str) -> Ring {
+  ring = db.rings.get(serial) else fail calls.not_found("That ring is no longer registered.")
+  if ring.owner_id == staff.id {
+    fail calls.forbidden("Another agent has to handle your own ring.")
+  }
+
+  ring
 }

@@ -1,4 +1,5 @@
 // The rows that the server saves. state.stet puts them in tables.
+import time
 import server/backend { Tx }
 import server/store
 import ../share/advice { Remedy }
@@ -16,17 +17,34 @@ pub data Report { serial: Text, trial: Trial, at: Moment, crossed_out: Stamp? = 
 
 pub type Message = Text where it.char_count() <= 1_000, "Keep it to 1,000 characters."
 
+pub type Reason = Text
+  where not it.is_blank() and it.char_count() <= 1_000, "Give a reason, in up to 1,000 characters."
+
 pub data Request { finger: Finger, remedy: Remedy, message: Message, at: Moment }
 
+// `replacement` is the new ring's serial number, which a refund doesn't have.
+pub data Approval {
+  request: Request,
+  stamp: Stamp,
+  return_due: time.Date,
+  replacement: Text? = none,
+}
+
 // How far a ring has got at the desk.
-pub type Stage = in_use | requested(Request)
+pub type Stage = in_use | requested(Request) | declined(Request, Reason) | approved(Approval)
 
 pub data Ring {
   owner_id: Text,
   size: RingSize,
   finish: Finish,
   added_at: Moment,
+  replaces: Text? = none,  // The serial number of the ring that it was sent in exchange for.
   stage: Stage = :in_use,
+}
+
+// The ring's one exchange or refund, if it has had that.
+pub fn Ring.approval(self) -> Approval? {
+  if @stage is :approved(approval) { approval } else { none }
 }
 
 pub data RingIndexes { owner: store.Index<Text> }

@@ -4,6 +4,7 @@ import ../share/fingers { Finger }
 import ../share/sizing { Fit, Trial }
 import ./access { Customer }
 import ./records { Report, Stamp }
+import ./rings
 import ./state { State }
 
 pub data ShownReport {
@@ -39,6 +40,7 @@ export mutation add(
   fit: Fit,
 ) {
   ring = access.own_ring(db, user, serial)
+  rings.check_unsettled(ring)
   trial = Trial { finger, size: ring.size, fit }
   earlier = db.reports.all().under(user.id).values()
 
@@ -49,9 +51,16 @@ export mutation add(
   db.reports.insert((user.id, earlier.size + 1), Report { serial, trial, at: tx.now })
 }
 
-// Crosses out one of the customer's own reports, which they made by mistake.
+// Crosses out one of the customer's own reports, which they made by mistake. Once its ring has been
+// exchanged or refunded, that takes an agent.
 export mutation take_back(user: User, edit db: State, edit tx: Tx, number: Int) {
-  cross_out(edit db, tx, access.themselves(user), number)
+  customer = access.themselves(user)
+  report = access.report(db, customer, number)
+  if report.crossed_out is none {
+    rings.check_unsettled(access.own_ring(db, user, report.serial))
+  }
+
+  cross_out(edit db, tx, customer, number)
 }
 
 pub fn cross_out(edit db: State, tx: Tx, customer: Customer, number: Int) {

@@ -5,6 +5,7 @@ import ../share/advice { Remedy }
 import ../share/fingers { Finger }
 import ./access
 import ./records { Message, Request, Ring }
+import ./rings
 import ./state { State }
 
 // `remedy` is the one that the customer was shown. This replaces any request that's waiting, since
@@ -19,6 +20,7 @@ export mutation ask(
   message: Message,
 ) {
   ring = access.own_ring(db, user, serial)
+  rings.check_unsettled(ring)
   check_on_offer(db.remedy_for(ring, finger), remedy)
   if ring.stage is :requested(waiting) and waiting.finger == finger and waiting.remedy == remedy {
     fail calls.invalid("You've already asked for that. An agent will answer soon.")
@@ -47,8 +49,10 @@ export mutation withdraw(user: User, edit db: State, serial: Text, seen: Seen<Re
 
 // Returns the request that's waiting for an answer, or else says what has become of it.
 pub fn waiting_request(ring: Ring) -> Request {
+  rings.check_unsettled(ring)
   match ring.stage {
     :requested(request) => request
-    :in_use => fail calls.invalid("That request has been withdrawn.")
+    :declined(_, _) => fail calls.invalid("That request has already been declined.")
+    else => fail calls.invalid("That request has been withdrawn.")
   }
 }

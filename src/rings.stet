@@ -1,29 +1,52 @@
 // A customer's rings.
 import calls
+import time
 import server/backend { Tx, User }
 import ../share/catalog { Finish, RingSize }
 import ./access { Customer }
-import ./records { Request, Ring }
+import ./records { Approval, Request, Ring }
 import ./serials
 import ./state { State }
 
-pub type ShownStage = in_use | requested(Request)
+pub data Outcome {
+  request: Request,
+  approved_at: Moment,
+  return_due: time.Date,
+  replacement: Text?,
+}
+
+pub type ShownStage = in_use | requested(Request) | declined(Request, Text) | approved(Outcome)
 
 pub data ShownRing {
   key serial: Text,
   size: RingSize,
   finish: Finish,
   added_at: Moment,
+  replaces: Text?,
   stage: ShownStage,
+}
+
+fn outcome_of(approval: Approval) -> Outcome {
+  Approval { request, stamp, return_due, replacement } = approval
+  Outcome { request, approved_at: stamp.at, return_due, replacement }
 }
 
 fn shown(serial: Str, ring: Ring) -> ShownRing {
   stage: ShownStage = match ring.stage {
     :in_use => :in_use
     :requested(request) => :requested(request)
+    :declined(request, reason) => :declined(request, reason)
+    :approved(approval) => :approved(outcome_of(approval))
   }
 
-  ShownRing { serial, size: ring.size, finish: ring.finish, added_at: ring.added_at, stage }
+  ShownRing {
+    serial,
+    size: ring.size,
+    finish: ring.finish,
+    added_at: ring.added_at,
+    replaces: ring.replaces,
+    stage,
+  }
 }
 
 // Gives the newest first.
@@ -62,4 +85,13 @@ pub fn read_unused_serial(db: State, typed: Str) -> serials.Serial {
   }
 
   serial
+}
+
+// Refuses a ring that has had its one exchange or refund.
+pub fn check_unsettled(ring: Ring) {
+  approval = ring.approval() else return
+  fail calls.invalid(match approval.request.remedy {
+    :exchange(_) => "That ring has already been exchanged."
+    :refund => "That ring's refund has already been approved."
+  })
 }

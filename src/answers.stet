@@ -1,0 +1,52 @@
+// An agent approves or declines a request. Each passes the request as they saw it, so that they
+// can't answer one that has replaced it.
+import calls { Seen }
+import server/backend { Staff, Tx }
+import ./access
+import ./deadlines
+import ./records { Approval, Reason, Request, Ring, Stamp }
+import ./requests
+import ./rings
+import ./state { State }
+
+// For an exchange, `serial` is that of the new ring that the agent has packed. Recording it here
+// keeps anyone from registering that ring again as one that they bought.
+export mutation approve(
+  staff: Staff,
+  edit db: State,
+  edit tx: Tx,
+  old_serial: Text,
+  seen: Seen<Request>,
+  serial: Text?,
+) {
+  ring = access.ring_to_handle(db, staff, old_serial)
+  request = requests.waiting_request(ring)
+  seen.check_unchanged(request)
+  if db.remedy_for(ring, request.finger) != request.remedy {
+    fail calls.invalid("The customer's reports have changed since they asked, so this is outdated.")
+  }
+
+  var approval = Approval { request, stamp: Stamp(tx), return_due: deadlines.return_due(tx.now) }
+  if request.remedy is :exchange(size) {
+    new_serial = rings.read_unused_serial(db, serial else "")
+    replacement = Ring { ..ring, size, added_at: tx.now, replaces: old_serial, stage: :in_use }
+    db.rings.insert(new_serial, replacement)
+    approval.replacement = new_serial
+  }
+
+  db.rings.put(old_serial, Ring { ..ring, stage: :approved(approval) })
+}
+
+// The customer is shown the reason, and can ask again.
+export mutation decline(
+  staff: Staff,
+  edit db: State,
+  serial: Text,
+  seen: Seen<Request>,
+  reason: Reason,
+) {
+  ring = access.ring_to_handle(db, staff, serial)
+  request = requests.waiting_request(ring)
+  seen.check_unchanged(request)
+  db.rings.put(serial, Ring { ..ring, stage: :declined(request, reason) })
+}

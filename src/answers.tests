@@ -1,0 +1,141 @@
+import calls { ExportCall }
+import tasks
+import server/scenarios { TestClient }
+import ./account { joined, signed_in }
+import ./main { play }
+import ./people { invited }
+import ./reports { try_ring }
+import ./requests { ask_for, request_for, stage_of }
+
+// Ann has found RING01, of size 8, too tight, and has asked for an 11.
+pub fn ann_waiting() -> TestClient {
+  ann = joined("ann")
+  try_ring(ann, "RING01", 8, :tight)
+  ask_for(ann, "RING01", :exchange(11))
+  ann
+}
+
+pub fn approving(owner: TestClient, serial: Str, new_serial: Text? = none) -> ExportCall<()> {
+  Server.answers.approve(serial, request_for(owner, serial), new_serial)
+}
+
+fn sizes_of(customer: TestClient) -> List<Int> {
+  customer.send(Server.rings.mine()).map(ring => Int(ring.size)).sorted()
+}
+
+test "exchanges close in on the size, and end in a refund when none is left" with scenarios {
+  play(() => {
+    (ann, agent) = (ann_waiting(), signed_in("admin"))
+    agent.send(approving(ann, "RING01", "ring-02"))
+    for (serial, size, next) in [("RING02", 10, "RING03"), ("RING03", 9, "RING04")] {
+      ann.send(Server.reports.add(serial, :left_index, :loose))
+      ask_for(ann, serial, :exchange(size))
+      agent.send(approving(ann, serial, next))
+    }
+
+    ann.send(Server.reports.add("RING04", :left_index, :loose))
+    ask_for(ann, "RING04", :refund)
+    agent.send(approving(ann, "RING04"))
+    expect sizes_of(ann) == [8, 9, 10, 11]
+    expect ann.send(Server.rings.mine()).all(ring => ring.stage is :approved(_))
+  })
+}
+
+test "of four agents who answer together, exactly one gets through" with scenarios {
+  play(() => {
+    simulate(only: [], () => {
+      ann = ann_waiting()
+      agents = ["mika", "aino", "eero", "sanna"].map(name => invited(name, :agent).0)
+      seen = request_for(ann, "RING01")
+      replies = tasks.map_index(agents.size, i => {
+        agents[i].post_call(
+          if i == 0 {
+            Server.answers.decline("RING01", seen, "No such order.")
+          } else {
+            Server.answers.approve("RING01", seen, "RING1{i}")
+          }
+        )
+      })
+
+      expect replies.count(reply => reply.status() == 200) == 1
+      expect sizes_of(ann).size == if replies[0].status() == 200 { 1 } else { 2 }
+    })
+  })
+}
+
+test "one ring is sent, even if the server crashes or its disk fails" with scenarios {
+  play(() => {
+    ann = ann_waiting()
+    (agent, call) = (signed_in("admin"), approving(ann, "RING01", "RING02"))
+    same_call = agent.with_header("idempotency-key", "approval")
+    _ = simulate(() => same_call.post_call(call))
+    same_call.send(call)
+    expect sizes_of(ann) == [8, 11]
+  })
+}
+
+test "a ring that's been exchanged can't lead to anything more" with scenarios {
+  play(() => {
+    (ann, agent) = (ann_waiting(), signed_in("admin"))
+    seen = request_for(ann, "RING01")
+    agent.send(approving(ann, "RING01", "RING02"))
+    for (caller, call) in [
+      (copy agent, Server.answers.approve("RING01", seen, "RING03")),
+      (copy agent, Server.answers.decline("RING01", seen, "No.")),
+      (copy ann, Server.requests.withdraw("RING01", seen)),
+      (copy ann, Server.requests.ask("RING01", :left_index, :exchange(11), "")),
+      (copy ann, Server.reports.add("RING01", :left_index, :both)),
+      (copy ann, Server.reports.take_back(1)),
+    ] {
+      expect caller.send(call) fails e and e.message == "That ring has already been exchanged."
+    }
+
+    expect ann.send(Server.rings.register(each("RING01", "RING02"), 8, :gold)) fails _
+  })
+}
+
+test "a request isn't approved once a later report shows that it can't help" with scenarios {
+  play(() => {
+    (ann, agent) = (ann_waiting(), signed_in("admin"))
+    call = approving(ann, "RING01", "RING03")
+    try_ring(ann, "RING02", 11, :loose)
+    expect agent.send(call) fails e and e.message.contains("outdated")
+
+    // Nor does the agent's old screen approve the request that takes its place.
+    ask_for(ann, "RING01", :exchange(10))
+    expect agent.send(call) fails e and e.code == "changed_elsewhere"
+    agent.send(approving(ann, "RING01", "RING03"))
+    expect sizes_of(ann) == [8, 10, 11]
+  })
+}
+
+test "an exchange needs the serial number of a ring that's new to the desk" with scenarios {
+  play(() => {
+    ann = ann_waiting()
+    call = approving(ann, "RING01", each(none, "ring01", "?"))
+    expect signed_in("admin").send(call) fails e and e.message.contains("serial number")
+    expect stage_of(ann, "RING01") is :requested(_)
+  })
+}
+
+test "a customer is told why a request was declined, and can ask again" with scenarios {
+  play(() => {
+    (ann, agent) = (ann_waiting(), signed_in("admin"))
+    agent.send(Server.answers.decline("RING01", request_for(ann, "RING01"), "No such order."))
+    expect stage_of(ann, "RING01") is :declined(_, reason) and reason == "No such order."
+    ask_for(ann, "RING01", :exchange(11))
+    agent.send(approving(ann, "RING01", "RING02"))
+  })
+}
+
+test "nobody answers their own request, not even an admin" with scenarios {
+  play(() => {
+    owner = if each(true, false) { joined("ann") } else { signed_in("admin") }
+    try_ring(owner, "RING01", 8, :tight)
+    ask_for(owner, "RING01", :exchange(11))
+    declining = Server.answers.decline("RING01", request_for(owner, "RING01"), "No.")
+    for call in [approving(owner, "RING01", "RING02"), declining] {
+      expect owner.send(call) fails e and e.kind is :forbidden
+    }
+  })
+}
