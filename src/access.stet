@@ -1,7 +1,7 @@
 // Who may see and do what. Queries and mutations get their rows from these functions, and don't
 // test the user themselves.
 import calls
-import server/backend { Staff, User }
+import server/backend { Staff, Tx, User }
 import ./records { Report, Ring }
 import ./state { State }
 
@@ -31,9 +31,9 @@ pub fn own_ring(db: State, user: User, serial: Str) -> Ring {
 }
 
 // A ring that an agent is about to act on. That can be anyone's but their own.
-pub fn ring_to_handle(db: State, staff: Staff, serial: Str) -> Ring {
+pub fn ring_to_handle(db: State, _staff: Staff, tx: Tx, serial: Str) -> Ring {
   ring = db.rings.get(serial) else fail calls.not_found("That ring is no longer registered.")
-  if ring.owner_id == staff.id {
+  if ring.owner_id == tx.user_id {
     fail calls.forbidden("Another agent has to handle your own ring.")
   }
 

@@ -19,7 +19,7 @@ export mutation approve(
   seen: Seen<Request>,
   serial: Text?,
 ) {
-  ring = access.ring_to_handle(db, staff, old_serial)
+  ring = access.ring_to_handle(db, staff, tx, old_serial)
   request = requests.waiting_request(ring)
   seen.check_unchanged(request)
   if db.remedy_for(ring, request.finger) != request.remedy {
@@ -41,11 +41,12 @@ export mutation approve(
 export mutation decline(
   staff: Staff,
   edit db: State,
+  edit tx: Tx,
   serial: Text,
   seen: Seen<Request>,
   reason: Reason,
 ) {
-  ring = access.ring_to_handle(db, staff, serial)
+  ring = access.ring_to_handle(db, staff, tx, serial)
   request = requests.waiting_request(ring)
   seen.check_unchanged(request)
   db.rings.put(serial, Ring { ..ring, stage: :declined(request, reason) })

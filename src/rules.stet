@@ -1,13 +1,16 @@
 // What a change to the saved data may do. Each function compares the State before and after one,
 // and `State.rules` runs them all.
 import server/backend { Tx }
-import ./records { Report }
+import ../share/catalog { largest_size, smallest_size }
+import ../share/fingers { Finger }
+import ./records { Approval, Report, Ring }
+import ./roles { Role }
 import ./state { State }
 
 pub fn rings_stay_the_same(before: State, after: State) -> Bool {
   after.rings.all_changes(before.rings, (_, old_ring, new_ring) => {
     (some(was), some(now)) = (old_ring, new_ring) else return true
-    now.owner_id == was.owner_id and now.size == was.size
+    now.owner_id == was.owner_id and now.size == was.size and now.replaces == was.replaces
   })
 }
 
@@ -23,5 +26,87 @@ pub fn owners_make_requests(before: State, after: State, tx: Tx) -> Bool {
   after.rings.all_changes(before.rings, (_, _, new_ring) => {
     ring = new_ring else return true
     ring.stage is not :requested(_) or ring.owner_id == tx.user_id
+  })
+}
+
+// A ring has room for one approval. So it can lead to a second only if that's changed or cleared,
+// or if the ring is removed and then registered again.
+pub fn approvals_are_final(before: State, after: State) -> Bool {
+  after.rings.all_changes(before.rings, (_, old_ring, new_ring) => {
+    approval = old_ring?.approval() else return true
+    new_ring?.approval() == approval
+  })
+}
+
+// Tests each approval that the change has made, beside its ring as that was before.
+fn all_new_approvals(before: State, after: State, test: fn(Str, Ring, Approval) -> Bool) -> Bool {
+  after.rings.all_changes(before.rings, (serial, old_ring, new_ring) => {
+    approval = new_ring?.approval() else return true
+    was = old_ring else return false
+    was.approval() is not none or test(serial, was, approval)
+  })
+}
+
+pub fn agents_approve_what_was_asked(before: State, after: State, tx: Tx) -> Bool {
+  all_new_approvals(before, after, (_, ring, approval) => {
+    ring.stage == :requested(approval.request) and is_agent_for(ring.owner_id, tx)
+  })
+}
+
+fn is_agent_for(customer_id: Str, tx: Tx) -> Bool {
+  tx.role >= Role.agent.rank() and tx.user_id != customer_id
+}
+
+pub fn approvals_can_help(before: State, after: State) -> Bool {
+  all_new_approvals(before, after, (_, ring, approval) => {
+    reports = after.reports.all().under(ring.owner_id).values()
+    finger = approval.request.finger
+    match approval.request.remedy {
+      :exchange(size) => not is_ruled_out(reports, finger, size)
+      :refund => is_every_size_ruled_out(reports, finger)
+    }
+  })
+}
+
+// This reads the saved reports itself, and shares no code with share/sizing.stet, which it checks.
+pub fn is_ruled_out(reports: [Report], finger: Finger, size: Int) -> Bool {
+  reports.any(report => {
+    report.crossed_out is none and report.trial.finger == finger and match report.trial.fit {
+      :tight => size <= report.trial.size
+      :loose => size >= report.trial.size
+      :both => true
+      :good => false
+    }
+  })
+}
+
+pub fn is_every_size_ruled_out(reports: [Report], finger: Finger) -> Bool {
+  claim result == every size in smallest_size..=largest_size { is_ruled_out(reports, finger, size) }
+
+  for size in smallest_size..=largest_size {
+    if not is_ruled_out(reports, finger, size) { return false }
+  }
+
+  true
+}
+
+// An exchange adds the ring that it names, and a refund names none.
+pub fn exchanges_send_one_ring(before: State, after: State) -> Bool {
+  all_new_approvals(before, after, (serial, ring, approval) => {
+    :exchange(size) = approval.request.remedy else return approval.replacement is none
+    new_serial = approval.replacement else return false
+    sent = after.rings.get(new_serial) else return false
+    not before.rings.has(new_serial)
+      and sent.replaces == serial
+      and sent.owner_id == ring.owner_id
+      and sent.size == size
+  })
+}
+
+pub fn replacements_are_approved(before: State, after: State) -> Bool {
+  after.rings.all_changes(before.rings, (serial, old_ring, new_ring) => {
+    if old_ring is not none { return true }
+    replaced = new_ring?.replaces else return true
+    after.rings.get(replaced)?.approval()?.replacement == serial
   })
 }

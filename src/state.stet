@@ -38,6 +38,10 @@ pub fn State.trials(self, customer_id: Str) -> List<Trial> {
 
 // What's on offer now in place of this ring, if it's worn on this finger.
 pub fn State.remedy_for(self, ring: Ring, finger: Finger) -> Remedy? {
+  spec reports = @reports.all().under(ring.owner_id).values()
+  claim if result is some(:exchange(size)) { not rules.is_ruled_out(reports, finger, size) }
+  claim if result is some(:refund) { rules.is_every_size_ruled_out(reports, finger) }
+
   advice.remedy(@trials(ring.owner_id), finger, ring.size)
 }
 
@@ -88,5 +92,35 @@ pub State is saved_state.Stored {
       rules.owners_make_requests(before, after, tx),
     )
     proved require kept_requests
+
+    kept_once = tx.keeps_rule(
+      "each ring leads to only one exchange or refund",
+      rules.approvals_are_final(before, after),
+    )
+    proved require kept_once
+
+    kept_approvers = tx.keeps_rule(
+      "another agent approves, and only what the customer asked for",
+      rules.agents_approve_what_was_asked(before, after, tx),
+    )
+    proved require kept_approvers
+
+    kept_sizes = tx.keeps_rule(
+      "an exchange is for a size that can fit, and a refund is for when none can",
+      rules.approvals_can_help(before, after),
+    )
+    proved require kept_sizes
+
+    kept_exchanges = tx.keeps_rule(
+      "an exchange sends its customer one ring, in the approved size",
+      rules.exchanges_send_one_ring(before, after),
+    )
+    proved require kept_exchanges
+
+    kept_replacements = tx.keeps_rule(
+      "a replacement comes only from an approved exchange",
+      rules.replacements_are_approved(before, after),
+    )
+    proved require kept_replacements
   }
 }

@@ -1,35 +1,36 @@
 // These tests break each rule in `State.rules` on purpose. The mutations never do, so nothing else
-// would notice if a rule were weakened or removed. The same works for a rule that you add.
+// would notice if a rule were weakened or removed.
 import ../share/catalog { RingSize }
 import ../share/sizing { Fit }
-import ./records { Request, Stage, Stamp }
+import ./deadlines
+import ./records { Approval, Request, Stage, Stamp }
 
-// Returns whether the rules let `user_id` make this edit, starting from a State in which Ann has
-// one ring, of size 8, which was tight on her left index finger.
-fn is_allowed(user_id: Str, role: Int = 0, make_edit: fn(edit State)) -> Bool {
-  var before = State {}
-  before.rings.insert("RING01", ring_of("ann", 8))
-  before.reports.insert(("ann", 1), report_of(8, :tight))
-  var after = copy before, tx = saved_state.fake_tx(user_id, Moment.epoch(), role)
-  make_edit(edit after)
-  saved_state.run_rules(before, after, edit tx)
-  tx.broken_rule is none  // It's an Error, whose text() is the rule's message, or else its name.
+// Ann has one ring, of size 8, which was tight on her left index finger. An earlier 12 was loose.
+fn sample(stage: Stage = :in_use) -> State {
+  var start = State {}
+  set_stage(edit start, stage)
+  start.reports.insert(("ann", 1), report_of(8, :tight))
+  start.reports.insert(("ann", 2), report_of(12, :loose))
+  start
 }
 
-test "only staff can set someone else's name" {
-  expect is_allowed("ann", current => current.names.put("ann", "Ann"))
-  expect not is_allowed("bo", current => current.names.put("ann", "Ann"))
-  expect is_allowed("bo", Role.agent.rank(), current => current.names.put("ann", "Ann"))
+// Returns the name of the rule that stops `user_id` from making this edit, or "" if none does. Mika
+// is an agent.
+fn broken_by(
+  user_id: Str,
+  before: State = sample(),
+  is_agent: Bool = false,
+  make_edit: fn(edit State),
+) -> Text {
+  role = if is_agent or user_id == "mika" { Role.agent } else { Role.customer }
+  var after = copy before, tx = saved_state.fake_tx(user_id, Moment.epoch(), role.rank())
+  make_edit(edit after)
+  saved_state.run_rules(before, after, edit tx)
+  if tx.broken_rule is some(broken) { "{broken.text()}" } else { "" }
 }
 
 fn ring_of(owner_id: Str, size: RingSize) -> Ring {
   Ring { owner_id, size, finish: :silver, added_at: Moment.epoch() }
-}
-
-test "a ring's owner and size never change" {
-  expect is_allowed("ann", current => current.rings.put("RING02", ring_of("ann", 9)))
-  expect not is_allowed("ann", current => current.rings.put("RING01", ring_of("ann", 9)))
-  expect not is_allowed("bo", current => current.rings.put("RING01", ring_of("bo", 8)))
 }
 
 fn report_of(size: RingSize, fit: Fit) -> Report {
@@ -38,25 +39,119 @@ fn report_of(size: RingSize, fit: Fit) -> Report {
 
 fn stamp_of(user_id: Str) -> Stamp { Stamp { user_id, at: Moment.epoch() } }
 
-test "a report is made by its customer, and can only be crossed out" {
-  crossed_out = Report { ..report_of(8, :tight), crossed_out: stamp_of("ann") }
-  expect is_allowed("ann", current => current.reports.put(("ann", 1), crossed_out))
-  expect is_allowed("ann", current => current.reports.put(("ann", 2), report_of(8, :loose)))
-  expect not is_allowed("bo", current => current.reports.put(("ann", 2), report_of(8, :loose)))
-  expect not is_allowed("ann", current => current.reports.put(("ann", 1), report_of(8, :loose)))
-  expect not is_allowed("ann", current => current.reports.remove(("ann", 1)))
-}
-
 fn request_of(remedy: Remedy) -> Request {
   Request { finger: :left_index, remedy, message: "", at: Moment.epoch() }
 }
+
+fn asking(remedy: Remedy) -> State { sample(:requested(request_of(remedy))) }
 
 fn set_stage(edit current: State, stage: Stage) {
   current.rings.put("RING01", Ring { ..ring_of("ann", 8), stage })
 }
 
+fn approval_of(remedy: Remedy) -> Approval {
+  Approval {
+    request: request_of(remedy),
+    stamp: stamp_of("mika"),
+    return_due: deadlines.today(Moment.epoch()),
+    replacement: if remedy is :refund { none } else { "RING02" },
+  }
+}
+
+fn replacement_of(owner_id: Str, size: RingSize) -> Ring {
+  Ring { ..ring_of(owner_id, size), replaces: "RING01" }
+}
+
+// Approves without any of the mutation's checks.
+fn force_approval(edit current: State, remedy: Remedy) {
+  set_stage(edit current, :approved(approval_of(remedy)))
+  if remedy is :exchange(size) { current.rings.put("RING02", replacement_of("ann", size)) }
+}
+
+fn exchanged() -> State {
+  var start = sample()
+  force_approval(edit start, :exchange(10))
+  start
+}
+
+test "only staff can set someone else's name" {
+  expect broken_by(each("ann", "mika"), db => db.names.put("ann", "Ann")) == ""
+  expect broken_by("bo", db => db.names.put("ann", "Ann")).contains("name")
+}
+
+test "a ring's owner and size never change" {
+  expect broken_by("ann", db => db.rings.put("RING02", ring_of("ann", 9))) == ""
+  changed = each(ring_of("ann", 9), ring_of("bo", 8), replacement_of("ann", 8))
+  expect broken_by("ann", db => db.rings.put("RING01", changed)).contains("never change")
+}
+
+test "a report is made by its customer, and can only be crossed out" {
+  crossed_out = Report { ..report_of(8, :tight), crossed_out: stamp_of("ann") }
+  other = report_of(8, :loose)
+  expect broken_by("ann", db => db.reports.put(("ann", 1), crossed_out)) == ""
+  expect broken_by("ann", db => db.reports.put(("ann", 3), other)) == ""
+  expect broken_by("mika", db => db.reports.put(("ann", 3), other)).contains("a report")
+  expect broken_by("ann", db => db.reports.put(("ann", 1), other)).contains("a report")
+  expect broken_by("ann", db => db.reports.remove(("ann", 1))).contains("a report")
+}
+
 test "only a ring's owner can ask for an exchange or a refund" {
-  asking = Stage.requested(request_of(:exchange(11)))
-  expect is_allowed("ann", current => set_stage(edit current, asking))
-  expect not is_allowed("bo", Role.agent.rank(), current => set_stage(edit current, asking))
+  waiting = Stage.requested(request_of(:exchange(10)))
+  expect broken_by("ann", db => set_stage(edit db, waiting)) == ""
+  expect broken_by("mika", db => set_stage(edit db, waiting)).contains("owner can ask")
+}
+
+test "each ring leads to only one exchange or refund" {
+  again = Approval { ..approval_of(:exchange(10)), replacement: "RING03" }
+  stage = each(Stage.in_use, :approved(again), :approved(approval_of(:refund)))
+  expect broken_by("mika", before: exchanged(), db => set_stage(edit db, stage))
+    .contains("only one")
+  expect broken_by("mika", before: exchanged(), db => db.rings.remove("RING01"))
+    .contains("only one")
+}
+
+test "another agent approves, and only what the customer asked for" {
+  (ten, rule) = (Remedy.exchange(10), "another agent approves")
+  expect broken_by("mika", before: asking(ten), db => force_approval(edit db, ten)) == ""
+  expect broken_by("bo", before: asking(ten), db => force_approval(edit db, ten)).contains(rule)
+  expect broken_by("ann", before: asking(ten), is_agent: true, db => force_approval(edit db, ten))
+    .contains(rule)
+
+  not_asked = each(sample(), asking(:exchange(11)))
+  expect broken_by("mika", before: not_asked, db => force_approval(edit db, ten)).contains(rule)
+}
+
+test "an exchange is for a size that can fit" {
+  size: RingSize = each(6..=13)
+  broken = broken_by("mika", before: asking(:exchange(size)), db => {
+    force_approval(edit db, :exchange(size))
+  })
+
+  expect if size is 9 | 10 | 11 { broken == "" } else { broken.contains("size that can fit") }
+}
+
+test "a refund is for when no size can fit" {
+  var start = asking(:refund)
+  start.reports.put(("ann", 3), report_of(10, :tight))
+  expect broken_by("mika", before: start, db => force_approval(edit db, :refund))
+    .contains("size that can fit")
+
+  start.reports.put(("ann", 4), report_of(11, :tight))
+  expect broken_by("mika", before: start, db => force_approval(edit db, :refund)) == ""
+}
+
+test "an exchange sends its customer one ring, in the approved size" {
+  sent = each(none, replacement_of("ann", 11), replacement_of("bo", 10), ring_of("ann", 10))
+  broken = broken_by("mika", before: asking(:exchange(10)), db => {
+    set_stage(edit db, :approved(approval_of(:exchange(10))))
+    if sent is some(ring) { db.rings.put("RING02", ring) }
+  })
+
+  expect broken.contains("one ring")
+}
+
+test "a replacement comes only from an approved exchange" {
+  expect broken_by("mika", before: each(sample(), exchanged()), db => {
+    db.rings.put("RING03", replacement_of("ann", 10))
+  }).contains("comes only from")
 }
