@@ -6,14 +6,18 @@
 :root {
   --radius: 12px;
   --font-heading: "Iowan Old Style", "Palatino Linotype", Georgia, "Liberation Serif", serif;
+  --tight: light-dark(#b4491a, #f5a077);
+  --loose: light-dark(#2563a8, #8dbdf5);
+  --both: light-dark(#8a3f9e, #d9a3ea);
 }
 
 h1 { font-size: 2rem; font-weight: 500; letter-spacing: -0.015em }
-h2 { font-size: 1.3rem; font-weight: 500 }
+h2 { font-family: var(--font-heading); font-size: 1.35rem; font-weight: 500 }
 
 /* The frame */
 .logo { width: 1.25rem; aspect-ratio: 1; border: 3.5px solid var(--primary); border-radius: 50%; flex: none }
 .account-link { display: flex; align-items: center; gap: 0.5rem; color: inherit; text-decoration: none }
+.back { display: inline-flex; align-items: center; gap: 0.35rem; width: fit-content; font-size: 0.9rem; text-decoration: none }
 .short-form { max-width: 30rem }
 
 /* Signing in */
@@ -28,6 +32,7 @@ fieldset[name=code] { display: contents }
 /* Radio buttons that are drawn as tiles. Each covers its tile unseen, so it still takes the clicks. */
 .choices { display: grid; gap: 0.5rem; padding: 0; border: 0; min-width: 0 }
 .choices legend { padding: 0; margin-block-end: 0.5rem }
+.choices label > :not(input) { grid-column: 1 }
 .choices .field-error { grid-column: 1 / -1 }
 .choices label {
   position: relative; display: grid; grid-template-columns: 1fr; justify-items: center; align-content: center;
@@ -60,3 +65,20 @@ fieldset[name=code] { display: contents }
 .ring-cards { display: grid; grid-template-columns: repeat(auto-fill, minmax(min(100%, 21rem), 1fr)); gap: 1rem; padding: 0; list-style: none }
 .ring-card { position: relative; display: flex; align-items: center; gap: 1.25rem }
 .ring-card > div { display: grid; justify-items: start; gap: 0.3rem; min-width: 0 }
+.ring-card > div > * { margin: 0 }
+.ring-card h2 a { color: inherit; text-decoration: none }
+.ring-card h2 a::after { content: ""; position: absolute; inset: 0 }
+.ring-card:hover { border-color: var(--primary) }
+.ring-heading { justify-content: start; gap: 1.25rem; flex-wrap: nowrap }
+
+/* Saying how a ring fits */
+.fitting { display: grid; grid-template-columns: minmax(0, 5fr) minmax(0, 6fr); gap: 1rem; align-items: start }
+.fitting > .empty { align-self: stretch }
+.finger-panel > .link { align-self: start; justify-self: start }
+.choices.fits { grid-template-columns: 1fr 1fr }
+.choices.fits label { justify-items: start; align-content: start; padding: 0.75rem 0.9rem }
+.choices.fits .found-tight strong { color: var(--tight) }
+.choices.fits .found-loose strong { color: var(--loose) }
+.choices.fits .found-both strong { color: var(--both) }
+.choices.fits .found-good strong { color: var(--primary-text) }
+@media (max-width: 52rem) { .fitting { grid-template-columns: minmax(0, 1fr) } }

@@ -1,3 +1,4 @@
+import test_tabs { css }
 import server/scenarios { TestClient, kill, start }
 import ../share/catalog { RingSize }
 import ./account { joined }
@@ -47,5 +48,48 @@ test "nobody reports on someone else's ring, or takes back their report" with sc
       and e.kind is :not_found
     expect bo.send(Server.reports.take_back(1)) fails e and e.kind is :not_found
     expect bo.send(Server.reports.mine()).is_empty()
+  })
+}
+
+// ## Through the page
+
+test "a customer says how a ring fits, and sees the sizes that remain" with scenarios, test_tabs {
+  play(() => {
+    ann = joined("ann")
+    try_ring(ann, "RING01", 12, :loose)
+    _ = ann.send(Server.rings.register("RING02", 7, :gold))
+    tab = ann.open_tab("/")
+    tab.click("Gold, size 7")
+    tab.click("Left index finger")
+    tab.click("Too tight")
+    tab.click("Save and see what's next")
+    expect tab.texts(css(".scale .possible b")) == ["8", "9", "10", "11"]
+    expect tab.texts(css(".scale .suggested b")) == ["10"]
+    expect tab.texts(css(".scale small")) == ["Tight", "Next", "Loose"]
+    expect tab.is_visible("Sizes 8 to 11 are still possible")
+    expect tab.texts(css(".hand.left .index .band")) == ["10"] and tab.count(css(".band")) == 1
+
+    tab.click("It has felt different since")
+    tab.click("Too loose")
+    tab.click("Save and see what's next")
+    expect tab.count(css(".scale .possible")) == 0 and tab.is_visible("No size is left")
+    expect tab.texts(css(".scale small")) == ["Both", "Loose"]
+    expect tab.texts(css(".band")) == ["×"]
+  })
+}
+
+test "a report is saved once, whatever the network does" with scenarios, test_tabs {
+  play(() => {
+    ann = joined("ann")
+    _ = ann.send(Server.rings.register("RING01", 7, :gold))
+    tab = ann.open_tab("/rings/RING01")
+    tab.click("Right thumb")
+    tab.click("Just right")
+    tab.set_network(each(:lost_request(1), :lost_reply(1), :repeat(5s)))
+    tab.click("Save and see what's next")
+    scenarios.wait(45s)
+    expect ann.send(Server.reports.mine()).map(it => it.trial)
+      == [Trial { finger: :right_thumb, size: 7, fit: :good }]
+    expect tab.texts(css(".hand.right .thumb .band.fits")) == ["7"]
   })
 }

@@ -6,6 +6,7 @@ import ./layout { Layout }
 import ./account_screen
 import ./people_screen
 import ./reset_screens
+import ./ring_screen
 import ./rings_screen
 import ./sign_in { SignInForm }
 

@@ -1,4 +1,5 @@
 // The form in which a customer adds a ring that they've bought.
+import router
 import widgets/dialog
 import ../../share/catalog { Finish, largest_size, smallest_size }
 import ../../src/rings
@@ -8,8 +9,8 @@ pub view RegisterDialog(on.close) {
   <dialog.Dialog aria-label="Register a ring" on.close={on.close()}>
     <form
       on.submit={
-        _ = await Server.rings.register(form)
-        on.close()
+        serial = await Server.rings.register(form)
+        router.push("/rings/{serial}")
       }
     >
       <hgroup>

@@ -32,7 +32,7 @@ view RingCard(ring: ShownRing) {
   <li class="card ring-card">
     <RingPicture size={ring.size} finish={ring.finish}/>
     <div>
-      <h2>"{ring.finish.label}, size {ring.size}"</h2>
+      <h2><a href="/rings/{ring.serial}">"{ring.finish.label}, size {ring.size}"</a></h2>
       <p class="serial">{ring.serial}</p>
     </div>
   </li>

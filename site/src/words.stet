@@ -1,0 +1,35 @@
+// How the screens put things.
+import ../../share/advice { Remedy }
+import ../../share/sizing { Fit, Span }
+
+pub table fit_title(fit: Fit) -> Str {
+  :tight => "Tight"
+  :loose => "Loose"
+  :both  => "Both"
+  :good  => "Fits"
+}
+
+// Follows "Size 8".
+pub table fit_finding(fit: Fit) -> Str {
+  :tight => "was tight"
+  :loose => "was loose"
+  :both  => "was both tight and loose"
+  :good  => "fitted well"
+}
+
+pub fn sizes_left(possible: Span?) -> Text {
+  span = possible else return "No size is left"
+  match span.largest - span.smallest {
+    0 => "Only size {span.smallest} is left"
+    1 => "Sizes {span.smallest} and {span.largest} are still possible"
+    else => "Sizes {span.smallest} to {span.largest} are still possible"
+  }
+}
+
+// Follows "asked for".
+pub fn remedy(wanted: Remedy) -> Text {
+  match wanted {
+    :exchange(size) => "size {size}"
+    :refund => "a refund"
+  }
+}
