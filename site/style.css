@@ -82,3 +82,17 @@ fieldset[name=code] { display: contents }
 .choices.fits .found-both strong { color: var(--both) }
 .choices.fits .found-good strong { color: var(--primary-text) }
 @media (max-width: 52rem) { .fitting { grid-template-columns: minmax(0, 1fr) } }
+
+/* What's on offer, and how far a request has got */
+.offer { --gap: 0.75rem; padding-block-start: 1rem; border-block-start: 1px solid var(--border) }
+.offer h3 { font: 500 1.6rem / 1.2 var(--font-heading); color: var(--primary-text) }
+.offer > p { margin: 0 }
+.alternatives { display: grid; grid-template-columns: repeat(auto-fit, minmax(9.5rem, 1fr)); gap: 0.5rem }
+.alternatives button { display: grid; align-content: space-between; gap: 0.2rem; padding: 0.7rem 0.8rem; border: 1px solid var(--primary); border-radius: 10px; text-align: start }
+.alternatives button:hover { background: color-mix(in oklab, var(--primary) 10%, var(--card)) }
+blockquote { margin: 0; white-space: pre-wrap; overflow-wrap: anywhere }
+.steps { display: grid; grid-template-columns: repeat(3, 1fr); gap: 0.4rem; margin: 0; padding: 0; list-style: none }
+.steps li { display: grid; margin: 0; color: var(--muted-foreground) }
+.steps li::before { content: ""; height: 5px; margin-block-end: 0.5rem; border-radius: 3px; background: var(--border) }
+.steps .done { color: var(--foreground) }
+.steps .done::before { background: var(--primary) }

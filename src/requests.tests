@@ -1,3 +1,4 @@
+import test_tabs { css }
 import server/scenarios { TestClient }
 import ./account { joined }
 import ./main { play }
@@ -80,5 +81,84 @@ test "only its owner can make or withdraw a ring's request" with scenarios {
     scenarios.wait(1m)
     ask_for(ann, "RING01", :exchange(11))
     expect ann.send(withdrawing) fails e and e.code == "changed_elsewhere"
+  })
+}
+
+// ## Through the page
+
+test "a customer asks for the suggested size, and withdraws that" with scenarios, test_tabs {
+  play(() => {
+    ann = joined("ann")
+    try_ring(ann, "RING01", 10, :loose)
+    tab = ann.open_tab("/")
+    expect tab.texts(css(".badge")) == ["Size 8 suggested, not yet requested"]
+    tab.click("Silver, size 10")
+    expect tab.is_visible("Your next size is 8")
+    tab.type("Anything to add? (optional)", "It came off in the lake.")
+    tab.click("Ask for size 8")
+    expect tab.is_visible("You asked for size 8, for your left index finger")
+    expect tab.texts(css(".steps small")) == ["Mar 1, 2027", "Not yet", "Not yet"]
+    expect request_for(ann, "RING01").value.message == "It came off in the lake."
+
+    tab.click("Withdraw")
+    expect stage_of(ann, "RING01") is :in_use and tab.is_enabled("Ask for size 8")
+  })
+}
+
+test "with no size left, the page proposes other fingers and a refund" with scenarios, test_tabs {
+  play(() => {
+    ann = joined("ann")
+    try_ring(ann, "RING01", 9, :both)
+    tab = ann.open_tab("/rings/RING01")
+    expect tab.texts(css(".alternatives strong")) == [
+      "Try your right index finger",
+      "Try your left middle finger",
+      "Try your right middle finger",
+    ]
+
+    if each(true, false) {
+      tab.click("Ask for a refund")
+      expect request_for(ann, "RING01").value.remedy == :refund
+    } else {
+      tab.click(css(".alternatives strong", text: "Try your right index finger"))
+      tab.click("Just right")
+      tab.click("Save and see what's next")
+      expect tab.is_visible("Size 9 fits your right index finger, so there's nothing to exchange.")
+      tab.click("All my rings")
+      expect tab.texts(css(".badge")) == ["Fits the right index finger"]
+    }
+  })
+}
+
+test "a customer is told when a report has outdated their request" with scenarios, test_tabs {
+  play(() => {
+    ann = joined("ann")
+    try_ring(ann, "RING01", 8, :tight)
+    ask_for(ann, "RING01", :exchange(11))
+    try_ring(ann, "RING02", 10, :loose)
+    tab = ann.open_tab("/")
+    expect tab.texts(css(".badge")) == ["Size 9 suggested, not yet requested", "Request outdated"]
+    tab.click("Silver, size 8")
+    expect tab.has_text(css(".alert"), "we can't approve this")
+    expect tab.is_visible("This replaces your request for size 11.")
+    tab.click("Ask for size 9")
+    expect tab.count(css(".alert")) == 0 and request_for(ann, "RING01").value.remedy == :exchange(9)
+  })
+}
+
+test "a size that has stopped being on offer isn't requested from a slow tab"
+    with scenarios, test_tabs {
+  play(() => {
+    ann = joined("ann")
+    try_ring(ann, "RING01", 8, :tight)
+    tab = ann.open_tab("/rings/RING01")
+    tab.set_network(:late_request(2s))
+    tab.click("Ask for size 11")
+    ann.send(Server.reports.add("RING01", :left_index, :loose))
+    expect scenarios.becomes_true(10s, () => {
+      tab.is_visible("No size is left for that finger, so an exchange can't help.")
+    })
+
+    expect stage_of(ann, "RING01") is :in_use
   })
 }

@@ -1,7 +1,10 @@
 // What the page reads from a customer's reports.
+import ../../share/advice
 import ../../share/fingers { Finger }
 import ../../share/sizing { Trial }
+import ../../src/records { Request }
 import ../../src/reports { ShownReport }
+import ../../src/rings { ShownRing }
 
 pub fn trials(all: [ShownReport]) -> List<Trial> {
   all.filter(report => not report.is_crossed_out).map(report => report.trial)
@@ -11,3 +14,11 @@ pub fn trials(all: [ShownReport]) -> List<Trial> {
 pub fn last_finger(all: [ShownReport], serial: Str) -> Finger? {
   all.last_where(report => report.serial == serial and not report.is_crossed_out)?.trial.finger
 }
+
+// Whether the reports have changed so that a waiting request can no longer be approved.
+pub fn is_outdated(request: Request, ring: ShownRing, found: [Trial]) -> Bool {
+  advice.remedy(found, request.finger, ring.size) != request.remedy
+}
+
+// Whether a ring has had its exchange or refund.
+pub fn is_settled(ring: ShownRing) -> Bool { ring.stage is :approved(_) }

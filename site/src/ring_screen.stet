@@ -3,12 +3,14 @@ import icons { Icon }
 import ../../share/advice
 import ../../share/fingers { Finger }
 import ../../share/sizing { Trial }
-import ../../src/reports
+import ../../src/reports { ShownReport }
 import ../../src/rings { ShownRing }
 import ./findings
 import ./fit_form { FitForm }
 import ./hands { Hands }
 import ./layout { Shell }
+import ./offer { Offer }
+import ./progress { Progress }
 import ./ring_picture { RingPicture }
 import ./size_scale { SizeScale }
 
@@ -16,7 +18,7 @@ view RingScreen(serial: Text, edit finger: Finger? = none) at "/rings/{serial}" 
   live ring = await Server.rings.one(serial)
   live my_reports = await Server.reports.mine()
   live trials = findings.trials(@my_reports)
-  live chosen = if @finger is none { findings.last_finger(@my_reports, serial) } else { @finger }
+  live chosen = if @finger is none { likely_finger(@ring, @my_reports) } else { @finger }
 
   <title>"{@ring.finish.label}, size {@ring.size}"</title>
   <a class="back" href="/"><Icon name={icons.arrow_left}/>"All my rings"</a>
@@ -27,13 +29,27 @@ view RingScreen(serial: Text, edit finger: Finger? = none) at "/rings/{serial}" 
       <p class="serial">{serial}</p>
     </hgroup>
   </header>
+  <Progress ring={@ring} trials={@trials}/>
+  if not findings.is_settled(@ring) {
+    <Fitting ring={@ring} trials={@trials} chosen={@chosen} on.choose={@finger = value}/>
+  }
+}
+
+// The finger to show until the customer chooses one.
+fn likely_finger(ring: ShownRing, my_reports: [ShownReport]) -> Finger? {
+  if ring.stage is :requested(request) { return request.finger }
+  findings.last_finger(my_reports, ring.serial)
+    else try findings.last_finger(my_reports, try ring.replaces)
+}
+
+view Fitting(ring: ShownRing, trials: List<Trial>, chosen: Finger?, on.choose: Finger) {
   <div class="fitting">
     <div class="card stack">
       <h2>"Which finger did you wear it on?"</h2>
-      <Hands trials={@trials} chosen={@chosen} on.choose={@finger = value}/>
+      <Hands trials={trials} chosen={chosen} on.choose={on.choose(value)}/>
     </div>
-    if @chosen is some(worn_on) {
-      <FingerPanel key={worn_on} ring={@ring} trials={@trials} finger={worn_on}/>
+    if chosen is some(worn_on) {
+      <FingerPanel key={worn_on} ring={ring} trials={trials} finger={worn_on} on.choose={on.choose(value)}/>
     } else {
       <p class="empty">
         "Choose a finger. Wear the ring on it for a day and a night first, since fingers swell and shrink."
@@ -42,7 +58,7 @@ view RingScreen(serial: Text, edit finger: Finger? = none) at "/rings/{serial}" 
   </div>
 }
 
-view FingerPanel(ring: ShownRing, trials: List<Trial>, finger: Finger) {
+view FingerPanel(ring: ShownRing, trials: List<Trial>, finger: Finger, on.choose: Finger) {
   live is_tried = advice.latest_fit(trials, finger, ring.size) is not none
   var is_reporting_again = false
 
@@ -51,6 +67,8 @@ view FingerPanel(ring: ShownRing, trials: List<Trial>, finger: Finger) {
     if trials.any(trial => trial.finger == finger) { <SizeScale trials={trials} finger={finger}/> }
     if not @is_tried or @is_reporting_again {
       <FitForm ring={ring} finger={finger} on.save={@is_reporting_again = false}/>
+    } else {
+      <Offer ring={ring} trials={trials} finger={finger} on.choose={on.choose(value)}/>
     }
     if @is_tried {
       <button class="link" on.click={@is_reporting_again = not @is_reporting_again}>

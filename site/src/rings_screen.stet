@@ -1,12 +1,15 @@
 // A customer's first screen, which lists their rings.
 import icons { Icon }
+import ../../src/reports { ShownReport }
 import ../../src/rings { ShownRing }
 import ./layout { Shell }
 import ./register_dialog { RegisterDialog }
 import ./ring_picture { RingPicture }
+import ./ring_status { RingStatus }
 
 view RingsScreen() at "/" in Shell {
   live my_rings = await Server.rings.mine()
+  live my_reports = await Server.reports.mine()
   var is_registering = false
 
   <title>"My rings"</title>
@@ -23,17 +26,18 @@ view RingsScreen() at "/" in Shell {
     <p class="empty">"Start by registering the ring that you have."</p>
   }
   <ul class="ring-cards">
-    for ring in @my_rings { <RingCard ring={ring}/> }
+    for ring in @my_rings { <RingCard ring={ring} my_reports={@my_reports}/> }
   </ul>
   if @is_registering { <RegisterDialog on.close={@is_registering = false}/> }
 }
 
-view RingCard(ring: ShownRing) {
+view RingCard(ring: ShownRing, my_reports: List<ShownReport>) {
   <li class="card ring-card">
     <RingPicture size={ring.size} finish={ring.finish}/>
     <div>
       <h2><a href="/rings/{ring.serial}">"{ring.finish.label}, size {ring.size}"</a></h2>
       <p class="serial">{ring.serial}</p>
+      <RingStatus ring={ring} all_reports={my_reports}/>
     </div>
   </li>
 }

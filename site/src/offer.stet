@@ -1,0 +1,84 @@
+// What's proposed once a ring has been tried on a finger.
+import ../../share/advice { Alternative, Remedy }
+import ../../share/catalog { RingSize }
+import ../../share/fingers { Finger }
+import ../../share/sizing { Trial }
+import ../../src/requests
+import ../../src/rings { ShownRing }
+import ./words
+
+pub view Offer(ring: ShownRing, trials: List<Trial>, finger: Finger, on.choose: Finger) {
+  <div class="offer stack" role="status">
+    match advice.remedy(trials, finger, ring.size) {
+      none => {
+        <h3>"This one's a keeper"</h3>
+        <p>"Size {ring.size} fits your {finger.label()}, so there's nothing to exchange."</p>
+      }
+      some(:exchange(size)) => {
+        <h3>"Your next size is {size}"</h3>
+        <p>{why(trials, finger, size)}</p>
+        <RequestForm ring={ring} finger={finger} remedy={:exchange(size)}/>
+      }
+      some(:refund) => {
+        others = advice.alternatives(trials, finger, ring.size)
+        <h3>"An exchange can't help on this finger"</h3>
+        <p>
+          "Every size that we make would be too tight or too loose, at least some of the time. "
+          if others.is_empty() {
+            "That goes for all of your fingers, so we'd like to refund you."
+          } else {
+            "You can try another finger, or take a refund."
+          }
+        </p>
+        <div class="alternatives">
+          for other in others {
+            <button type="button" class="plain" on.click={on.choose(other.finger)}>
+              <strong>"Try your {other.finger.label()}"</strong>
+              <small>{prospect(other, ring.size)}</small>
+            </button>
+          }
+        </div>
+        <RequestForm ring={ring} finger={finger} remedy={:refund}/>
+      }
+    }
+  </div>
+}
+
+fn why(trials: [Trial], finger: Finger, size: RingSize) -> Text {
+  if sizing.known_fit(trials, finger) == size {
+    return "You've told us that size {size} fits this finger well."
+  }
+
+  if sizing.possible_sizes(trials, finger) is some(span) and span.smallest == span.largest {
+    return "It's the last size that could fit. If it doesn't, you can try another finger or take a refund."
+  }
+
+  "It's in the middle of the sizes that could still fit, so it tells us the most even if it isn't right."
+}
+
+fn prospect(other: Alternative, ring_size: RingSize) -> Text {
+  if other.may_suit_ring { "Size {ring_size} may fit there" } else { "It would need another size" }
+}
+
+view RequestForm(ring: ShownRing, finger: Finger, remedy: Remedy) {
+  live waiting = if ring.stage is :requested(request) { some(request) } else { none }
+
+  if @waiting is some(request) and request.finger == finger and request.remedy == remedy {
+    <p class="status success">"You've asked for {words.remedy(remedy)}."</p>
+  } else {
+    <form
+      on.submit={
+        await Server.requests.ask(ring.serial, finger, remedy, form)
+        form.reset()
+      }
+    >
+      <label>"Anything to add? (optional)" <textarea name="message" rows="1"></textarea></label>
+      <div class="row">
+        <button class.primary={remedy is not :refund}>"Ask for {words.remedy(remedy)}"</button>
+        if @waiting is some(request) {
+          <small>"This replaces your request for {words.remedy(request.remedy)}."</small>
+        }
+      </div>
+    </form>
+  }
+}

@@ -1,0 +1,76 @@
+// Tells a customer how far their request has got.
+import calls
+import locale
+import ../../share/sizing { Trial }
+import ../../src/records { Request }
+import ../../src/requests
+import ../../src/rings { Outcome, ShownRing }
+import ./findings
+import ./words
+
+pub view Progress(ring: ShownRing, trials: List<Trial>) {
+  match ring.stage {
+    :in_use => {}
+    :requested(request) => <Waiting ring={ring} request={request} trials={trials}/>
+    :declined(request, reason) => {
+      <div class="card stack progress">
+        <h2>"We couldn't approve your request for {words.remedy(request.remedy)}"</h2>
+        <blockquote>{reason}</blockquote>
+        <p class="muted">"Once that's sorted out, you can ask again below."</p>
+      </div>
+    }
+    :approved(outcome) => <Approved ring={ring} outcome={outcome}/>
+  }
+}
+
+view Waiting(ring: ShownRing, request: Request, trials: List<Trial>) {
+  live decision = calls.deciding_on(request)
+
+  <div class="card stack progress">
+    <header>
+      <h2>"You asked for {words.remedy(request.remedy)}, for your {request.finger.label()}"</h2>
+      <button on.click={await Server.requests.withdraw(ring.serial, @decision.seen)}>
+        "Withdraw"
+      </button>
+    </header>
+    if findings.is_outdated(request, ring, trials) {
+      <p class="alert warning">
+        "Your reports have changed since you asked, so we can't approve this. See below for what we'd suggest now."
+      </p>
+    } else {
+      <Steps times={[request.at]}/>
+    }
+  </div>
+}
+
+view Approved(ring: ShownRing, outcome: Outcome) {
+  <div class="card stack progress">
+    <h2>
+      match outcome.request.remedy {
+        :exchange(size) => "Your exchange for size {size} is approved"
+        :refund => "Your refund is approved"
+      }
+    </h2>
+    <Steps times={[outcome.request.at, outcome.approved_at]}/>
+    <p>
+      "Please send this ring back by "
+      <strong>{locale.date(outcome.return_due, :long)}</strong>
+      if outcome.request.remedy is :refund { ". We'll refund you when it arrives." } else { "." }
+    </p>
+    if outcome.replacement is some(serial) {
+      <div><a class="button primary" href="/rings/{serial}">"Go to your new ring"</a></div>
+    }
+  </div>
+}
+
+// `times` says when each of the first steps was done.
+view Steps(times: List<Moment>) {
+  <ol class="steps">
+    for i, step in ["Requested", "Approved", "Ring received"] key i {
+      <li class.done={i < times.size} aria-current={if i == times.size { "step" }}>
+        <strong>{step}</strong>
+        <small>if times.get(i) is some(at) { {locale.moment_date(at)} } else { "Not yet" }</small>
+      </li>
+    }
+  </ol>
+}

@@ -1,0 +1,34 @@
+// A ring's state in a few words, for its customer or an agent.
+import locale
+import ../../share/advice
+import ../../src/reports { ShownReport }
+import ../../src/rings { ShownRing }
+import ./findings
+import ./words
+
+pub view RingStatus(ring: ShownRing, all_reports: List<ShownReport>) {
+  live trials = findings.trials(all_reports)
+
+  match ring.stage {
+    :in_use => {
+      if findings.last_finger(all_reports, ring.serial) is some(finger) {
+        match advice.remedy(@trials, finger, ring.size) {
+          none => <span class="badge success">"Fits the {finger.label()}"</span>
+          some(:exchange(size)) => <span class="badge warning">"Size {size} suggested, not yet requested"</span>
+          some(:refund) => <span class="badge warning">"No size left for the {finger.label()}"</span>
+        }
+      } else {
+        <span class="badge">"No fit reported yet"</span>
+      }
+    }
+    :requested(request) => {
+      if findings.is_outdated(request, ring, @trials) {
+        <span class="badge warning">"Request outdated"</span>
+      } else {
+        <span class="badge primary">"Asked for {words.remedy(request.remedy)}"</span>
+      }
+    }
+    :declined(_, _) => <span class="badge danger">"Request declined"</span>
+    :approved(outcome) => <span class="badge warning">"Due back by {locale.date(outcome.return_due)}"</span>
+  }
+}
