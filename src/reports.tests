@@ -93,3 +93,27 @@ test "a report is saved once, whatever the network does" with scenarios, test_ta
     expect tab.texts(css(".hand.right .thumb .band.fits")) == ["7"]
   })
 }
+
+test "each finger has its own record, in which a mistake can be crossed out"
+    with scenarios, test_tabs {
+  play(() => {
+    ann = joined("ann")
+    tab = ann.open_tab("/fingers")
+    expect tab.is_visible("When you tell us how a ring fits, it will be recorded here.")
+
+    try_ring(ann, "RING01", 8, :tight)
+    try_ring(ann, "RING02", 9, :loose)
+    ann.send(Server.reports.add("RING02", :right_ring, :loose))
+    tab.reload()
+    expect tab.texts(css(".finger-record h2")) == ["Right ring finger", "Left index finger"]
+    expect tab.texts(css(".scale figcaption"))
+      == ["Sizes 6 to 8 are still possible", "No size is left"]
+
+    tab.click(css(".hand.left .index"))
+    expect tab.texts(css(".list span")) == ["Size 8 was tight", "Size 9 was loose"]
+    tab.click("Cross out: Size 9 was loose")
+    tab.click("Cross out")
+    expect tab.texts(css("del")) == ["Size 9 was loose"]
+    expect tab.texts(css(".scale figcaption")) == ["Sizes 9 to 13 are still possible"]
+  })
+}

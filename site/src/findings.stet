@@ -15,6 +15,16 @@ pub fn last_finger(all: [ShownReport], serial: Str) -> Finger? {
   all.last_where(report => report.serial == serial and not report.is_crossed_out)?.trial.finger
 }
 
+// Each finger that has a report, with the latest first.
+pub fn fingers_tried(all: [ShownReport]) -> List<Finger> {
+  var fingers = List<Finger>()
+  for report in reverse all {
+    if not fingers.has(report.trial.finger) { fingers.push(report.trial.finger) }
+  }
+
+  fingers
+}
+
 // Whether the reports have changed so that a waiting request can no longer be approved.
 pub fn is_outdated(request: Request, ring: ShownRing, found: [Trial]) -> Bool {
   advice.remedy(found, request.finger, ring.size) != request.remedy

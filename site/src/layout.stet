@@ -36,6 +36,7 @@ pub view Shell(children: view()) in Layout {
       <a class="brand" href="/"><span class="logo"></span>"The Next Ring Size"</a>
       <nav>
         <NavLink section=""><Icon name={icons.circle}/>"My rings"</NavLink>
+        <NavLink section="fingers"><Icon name={icons.hand}/>"My fingers"</NavLink>
         if @is_staff {
           <NavLink section="people"><Icon name={icons.key_round}/>"People"</NavLink>
         }
