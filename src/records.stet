@@ -31,7 +31,7 @@ pub data Approval {
 }
 
 // How far a ring has got at the desk.
-pub type Stage = in_use | requested(Request) | declined(Request, Reason) | approved(Approval)
+pub type Stage = in_use | requested(Request) | declined(Request, Reason) | approved(Approval) | returned(Approval, Stamp)
 
 pub data Ring {
   owner_id: Text,
@@ -44,7 +44,7 @@ pub data Ring {
 
 // The ring's one exchange or refund, if it has had that.
 pub fn Ring.approval(self) -> Approval? {
-  if @stage is :approved(approval) { approval } else { none }
+  if @stage is :approved(approval) | :returned(approval, _) { approval } else { none }
 }
 
 pub data RingIndexes { owner: store.Index<Text> }

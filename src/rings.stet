@@ -15,7 +15,7 @@ pub data Outcome {
   replacement: Text?,
 }
 
-pub type ShownStage = in_use | requested(Request) | declined(Request, Text) | approved(Outcome)
+pub type ShownStage = in_use | requested(Request) | declined(Request, Text) | approved(Outcome) | returned(Outcome, Moment)
 
 pub data ShownRing {
   key serial: Text,
@@ -37,6 +37,7 @@ fn shown(serial: Str, ring: Ring) -> ShownRing {
     :requested(request) => :requested(request)
     :declined(request, reason) => :declined(request, reason)
     :approved(approval) => :approved(outcome_of(approval))
+    :returned(approval, stamp) => :returned(outcome_of(approval), stamp.at)
   }
 
   ShownRing {

@@ -8,6 +8,7 @@ import ./people
 import ./reports
 import ./requests
 import ./reset
+import ./returns
 import ./rings
 import ./state { database }
 
@@ -26,6 +27,7 @@ pub fn add(edit router: backend.Router) {
   reports.add_routes(edit router)
   requests.add_routes(edit router)
   reset.add_routes(edit router)
+  returns.add_routes(edit router)
   rings.add_routes(edit router)
   backend.add_sign_out(edit router, database)
   router.background(() => account_mail.send_codes(database))

@@ -122,5 +122,11 @@ pub State is saved_state.Stored {
       rules.replacements_are_approved(before, after),
     )
     proved require kept_replacements
+
+    kept_returns = tx.keeps_rule(
+      "another agent records a return, once, after its approval",
+      rules.agents_record_returns_once(before, after, tx),
+    )
+    proved require kept_returns
   }
 }

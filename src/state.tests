@@ -155,3 +155,16 @@ test "a replacement comes only from an approved exchange" {
     db.rings.put("RING03", replacement_of("ann", 10))
   }).contains("comes only from")
 }
+
+test "another agent records a return, once, after its approval" {
+  (approval, rule) = (approval_of(:exchange(10)), "records a return")
+  returned = Stage.returned(approval, stamp_of("mika"))
+  expect broken_by("mika", before: exchanged(), db => set_stage(edit db, returned)) == ""
+  expect broken_by("bo", before: exchanged(), db => set_stage(edit db, returned)).contains(rule)
+  expect broken_by("ann", before: exchanged(), is_agent: true, db => set_stage(edit db, returned))
+    .contains(rule)
+
+  changed = each(Stage.approved(approval), :returned(approval, stamp_of("aino")))
+  expect broken_by("mika", before: sample(returned), db => set_stage(edit db, changed))
+    .contains(rule)
+}

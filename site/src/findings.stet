@@ -31,4 +31,4 @@ pub fn is_outdated(request: Request, ring: ShownRing, found: [Trial]) -> Bool {
 }
 
 // Whether a ring has had its exchange or refund.
-pub fn is_settled(ring: ShownRing) -> Bool { ring.stage is :approved(_) }
+pub fn is_settled(ring: ShownRing) -> Bool { ring.stage is :approved(_) | :returned(_, _) }

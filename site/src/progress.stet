@@ -19,7 +19,8 @@ pub view Progress(ring: ShownRing, trials: List<Trial>) {
         <p class="muted">"Once that's sorted out, you can ask again below."</p>
       </div>
     }
-    :approved(outcome) => <Approved ring={ring} outcome={outcome}/>
+    :approved(outcome) => <Approved outcome={outcome}/>
+    :returned(outcome, at) => <Approved outcome={outcome} returned_at={at}/>
   }
 }
 
@@ -43,7 +44,9 @@ view Waiting(ring: ShownRing, request: Request, trials: List<Trial>) {
   </div>
 }
 
-view Approved(ring: ShownRing, outcome: Outcome) {
+view Approved(outcome: Outcome, returned_at: Moment? = none) {
+  live is_refund = outcome.request.remedy is :refund
+
   <div class="card stack progress">
     <h2>
       match outcome.request.remedy {
@@ -51,12 +54,20 @@ view Approved(ring: ShownRing, outcome: Outcome) {
         :refund => "Your refund is approved"
       }
     </h2>
-    <Steps times={[outcome.request.at, outcome.approved_at]}/>
-    <p>
-      "Please send this ring back by "
-      <strong>{locale.date(outcome.return_due, :long)}</strong>
-      if outcome.request.remedy is :refund { ". We'll refund you when it arrives." } else { "." }
-    </p>
+    if returned_at is some(at) {
+      <Steps times={[outcome.request.at, outcome.approved_at, at]}/>
+      <p>
+        "We have this ring back. "
+        if @is_refund { "Your refund goes to the way that you paid." } else { "Thank you!" }
+      </p>
+    } else {
+      <Steps times={[outcome.request.at, outcome.approved_at]}/>
+      <p>
+        "Please send this ring back by "
+        <strong>{locale.date(outcome.return_due, :long)}</strong>
+        if @is_refund { ". We'll refund you when it arrives." } else { "." }
+      </p>
+    }
     if outcome.replacement is some(serial) {
       <div><a class="button primary" href="/rings/{serial}">"Go to your new ring"</a></div>
     }

@@ -30,5 +30,6 @@ pub view RingStatus(ring: ShownRing, all_reports: List<ShownReport>) {
     }
     :declined(_, _) => <span class="badge danger">"Request declined"</span>
     :approved(outcome) => <span class="badge warning">"Due back by {locale.date(outcome.return_due)}"</span>
+    :returned(outcome, _) => <span class="badge">if outcome.request.remedy is :refund { "Returned for a refund" } else { "Exchanged and returned" }</span>
   }
 }

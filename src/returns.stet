@@ -1,0 +1,19 @@
+// An agent records that an old ring has come back, which closes its exchange or refund.
+import calls
+import server/backend { Staff, Tx }
+import ./access
+import ./records { Ring, Stamp }
+import ./state { State }
+
+// A late ring is still taken. An approval never changes, so the serial number says all that the
+// agent saw.
+export mutation record(staff: Staff, edit db: State, edit tx: Tx, serial: Text) {
+  ring = access.ring_to_handle(db, staff, tx, serial)
+  approval = match ring.stage {
+    :approved(approval) => approval
+    :returned(_, _) => fail calls.invalid("That ring's return has already been recorded.")
+    else => fail calls.invalid("That ring has no approved exchange or refund.")
+  }
+
+  db.rings.put(serial, Ring { ..ring, stage: :returned(approval, Stamp(tx)) })
+}

@@ -1,0 +1,57 @@
+import test_tabs { css }
+import server/scenarios { wait }
+import ./account { signed_in }
+import ./answers { ann_waiting, approving }
+import ./main { play }
+import ./people { invited }
+import ./reports { try_ring }
+import ./requests { ask_for, stage_of }
+
+test "a return is recorded once, and only after an approval" with scenarios {
+  play(() => {
+    (ann, agent, recording) = (ann_waiting(), signed_in("admin"), Server.returns.record("RING01"))
+    expect agent.send(recording) fails e and e.message.contains("no approved exchange or refund")
+    approval = approving(ann, "RING01", "RING02")
+    agent.send(approval)
+    expect ann.send(recording) fails e and e.kind is :forbidden
+
+    agent.send(recording)
+    expect stage_of(ann, "RING01") is :returned(_, _)
+    expect agent.send(recording) fails e and e.message.contains("already been recorded")
+    expect agent.send(approval) fails e and e.message == "That ring has already been exchanged."
+    expect ask_for(ann, "RING01", :exchange(11)) fails _
+  })
+}
+
+test "an agent can't record their own return" with scenarios {
+  play(() => {
+    (mika, _) = invited("mika", :agent)
+    try_ring(mika, "RING01", 8, :both)
+    ask_for(mika, "RING01", :refund)
+    signed_in("admin").send(approving(mika, "RING01"))
+    expect mika.send(Server.returns.record("RING01")) fails e and e.kind is :forbidden
+  })
+}
+
+test "a customer follows their exchange to its end" with scenarios, test_tabs {
+  play(() => {
+    ann = ann_waiting()
+    wait(24h)
+    signed_in("admin").send(approving(ann, "RING01", "RING02"))
+    tab = ann.open_tab("/")
+    expect tab.texts(css(".badge")) == ["No fit reported yet", "Due back by Apr 1, 2027"]
+    tab.click("Silver, size 8")
+    expect tab.is_visible("Please send this ring back by April 1, 2027.")
+    expect tab.count(css(".hands")) == 0
+
+    // The new ring opens on the finger that it was ordered for.
+    tab.click("Go to your new ring")
+    expect tab.texts(css("h1, .finger-panel h2")) == ["Silver, size 11", "Left index finger"]
+
+    tab.close()
+    wait(48h)
+    signed_in("admin").send(Server.returns.record("RING01"))
+    expect ann.open_tab("/rings/RING01").texts(css(".steps small"))
+      == ["Mar 1, 2027", "Mar 2, 2027", "Mar 4, 2027"]
+  })
+}
