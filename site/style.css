@@ -70,6 +70,7 @@ fieldset[name=code] { display: contents }
 .ring-card h2 a::after { content: ""; position: absolute; inset: 0 }
 .ring-card:hover { border-color: var(--primary) }
 .ring-heading { justify-content: start; gap: 1.25rem; flex-wrap: nowrap }
+.ring-heading hgroup { flex: 1 }
 
 /* Saying how a ring fits */
 .fitting { display: grid; grid-template-columns: minmax(0, 5fr) minmax(0, 6fr); gap: 1rem; align-items: start }

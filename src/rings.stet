@@ -15,7 +15,12 @@ pub data Outcome {
   replacement: Text?,
 }
 
-pub type ShownStage = in_use | requested(Request) | declined(Request, Text) | approved(Outcome) | returned(Outcome, Moment)
+pub type ShownStage =
+  | in_use
+  | requested(Request)
+  | declined(Request, Text)
+  | approved(Outcome)
+  | returned(Outcome, Moment)
 
 pub data ShownRing {
   key serial: Text,
@@ -24,6 +29,7 @@ pub data ShownRing {
   added_at: Moment,
   replaces: Text?,
   stage: ShownStage,
+  is_removable: Bool,
 }
 
 fn outcome_of(approval: Approval) -> Outcome {
@@ -31,7 +37,7 @@ fn outcome_of(approval: Approval) -> Outcome {
   Outcome { request, approved_at: stamp.at, return_due, replacement }
 }
 
-fn shown(serial: Str, ring: Ring) -> ShownRing {
+fn shown(db: State, serial: Str, ring: Ring) -> ShownRing {
   stage: ShownStage = match ring.stage {
     :in_use => :in_use
     :requested(request) => :requested(request)
@@ -47,13 +53,14 @@ fn shown(serial: Str, ring: Ring) -> ShownRing {
     added_at: ring.added_at,
     replaces: ring.replaces,
     stage,
+    is_removable: reason_to_keep(db, serial, ring) is none,
   }
 }
 
 // Gives the newest first.
 pub fn shown_for(db: State, customer: Customer) -> List<ShownRing> {
   access.rings(db, customer)
-    .map(((serial, ring)) => shown(serial, ring))
+    .map(((serial, ring)) => shown(db, serial, ring))
     .sorted_by(ring => -ring.added_at.ms())
 }
 
@@ -62,7 +69,7 @@ export query mine(user: User, db: State) -> List<ShownRing> {
 }
 
 export query one(user: User, db: State, serial: Text) -> ShownRing {
-  shown(serial, access.own_ring(db, user, serial))
+  shown(db, serial, access.own_ring(db, user, serial))
 }
 
 // Returns the serial number as it was saved.
@@ -77,6 +84,33 @@ export mutation register(
   unused = read_unused_serial(db, serial)
   db.rings.insert(unused, Ring { owner_id: user.id, size, finish, added_at: tx.now })
   unused
+}
+
+// For a ring that was registered by mistake, as with the wrong size.
+export mutation remove(user: User, edit db: State, serial: Text) {
+  unregister(edit db, serial, access.own_ring(db, user, serial))
+}
+
+pub fn unregister(edit db: State, serial: Str, ring: Ring) {
+  check_unsettled(ring)
+  if reason_to_keep(db, serial, ring) is some(reason) { fail calls.invalid(reason) }
+  db.rings.remove(serial)
+}
+
+// Returns why a ring can't be removed, or none if it can.
+fn reason_to_keep(db: State, serial: Str, ring: Ring) -> Text? {
+  if ring.replaces is not none {
+    return "A ring that we sent in an exchange can't be removed."
+  }
+
+  if ring.stage is not :in_use | :declined(_, _) { return "That ring has a request." }
+
+  reports = db.reports.all().under(ring.owner_id).values()
+  if reports.any(report => report.serial == serial and report.crossed_out is none) {
+    return "First cross out what's been reported about that ring."
+  }
+
+  none
 }
 
 pub fn read_unused_serial(db: State, typed: Str) -> serials.Serial {

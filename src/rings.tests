@@ -1,7 +1,9 @@
 import test_tabs { css }
 import server/scenarios { anonymous, kill, start }
-import ./account { joined }
+import ./account { joined, signed_in }
+import ./answers { ann_waiting, approving }
 import ./main { play }
+import ./reports { try_ring }
 
 test "a customer registers a ring, and is told what's wrong with its serial number"
     with scenarios, test_tabs {
@@ -44,5 +46,32 @@ test "a ring is registered once, even if that's sent again after a restart" with
     start([])
     expect same_call.send(Server.rings.register("AB12CD", 8, :silver)) == "AB12CD"
     expect ann.send(Server.rings.mine()).size == 1
+  })
+}
+
+test "a ring with the wrong size is removed once its reports are crossed out"
+    with scenarios, test_tabs {
+  play(() => {
+    ann = joined("ann")
+    try_ring(ann, "RING01", 8, :tight)
+    expect not ann.open_tab("/rings/RING01").is_visible("Remove RING01")
+    expect ann.send(Server.rings.remove("RING01")) fails e and e.message.contains("cross out")
+
+    ann.send(Server.reports.take_back(1))
+    expect joined("bo").send(Server.rings.remove("RING01")) fails e and e.kind is :not_found
+    tab = ann.open_tab("/rings/RING01")
+    tab.click("Remove RING01")
+    tab.click(css("dialog .danger"))
+    expect tab.is_visible("Start by registering the ring that you have.")
+    _ = ann.send(Server.rings.register("RING01", 9, :silver))
+  })
+}
+
+test "neither ring in an exchange can be removed, and so registered afresh" with scenarios {
+  play(() => {
+    ann = ann_waiting()
+    signed_in("admin").send(approving(ann, "RING01", "RING02"))
+    expect ann.send(Server.rings.remove(each("RING01", "RING02"))) fails e
+      and e.message.contains("exchange")
   })
 }

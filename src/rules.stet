@@ -120,3 +120,10 @@ pub fn agents_record_returns_once(before: State, after: State, tx: Tx) -> Bool {
     }
   })
 }
+
+pub fn only_mistakes_are_removed(before: State, after: State, tx: Tx) -> Bool {
+  after.rings.all_changes(before.rings, (_, old_ring, new_ring) => {
+    (some(ring), none) = (old_ring, new_ring) else return true
+    ring.replaces is none and (ring.owner_id == tx.user_id or is_agent_for(ring.owner_id, tx))
+  })
+}

@@ -128,5 +128,11 @@ pub State is saved_state.Stored {
       rules.agents_record_returns_once(before, after, tx),
     )
     proved require kept_returns
+
+    kept_removals = tx.keeps_rule(
+      "only its owner or an agent removes a ring, and never a replacement",
+      rules.only_mistakes_are_removed(before, after, tx),
+    )
+    proved require kept_removals
   }
 }

@@ -168,3 +168,10 @@ test "another agent records a return, once, after its approval" {
   expect broken_by("mika", before: sample(returned), db => set_stage(edit db, changed))
     .contains(rule)
 }
+
+test "only its owner or an agent removes a ring, and never a replacement" {
+  expect broken_by(each("ann", "mika"), db => db.rings.remove("RING01")) == ""
+  expect broken_by("bo", db => db.rings.remove("RING01")).contains("removes a ring")
+  expect broken_by("ann", before: exchanged(), db => db.rings.remove("RING02"))
+    .contains("removes a ring")
+}

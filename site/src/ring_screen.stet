@@ -1,5 +1,6 @@
 // One of a customer's rings, where they say how it fits and see what's on offer.
 import icons { Icon }
+import router
 import ../../share/advice
 import ../../share/fingers { Finger }
 import ../../share/sizing { Trial }
@@ -11,6 +12,7 @@ import ./hands { Hands }
 import ./layout { Shell }
 import ./offer { Offer }
 import ./progress { Progress }
+import ./remove_ring { RemoveRingButton }
 import ./ring_picture { RingPicture }
 import ./size_scale { SizeScale }
 
@@ -28,6 +30,9 @@ view RingScreen(serial: Text, edit finger: Finger? = none) at "/rings/{serial}" 
       <h1>"{@ring.finish.label}, size {@ring.size}"</h1>
       <p class="serial">{serial}</p>
     </hgroup>
+    if @ring.is_removable {
+      <RemoveRingButton serial={serial} on.remove={await Server.rings.remove(serial); router.replace("/")}/>
+    }
   </header>
   <Progress ring={@ring} trials={@trials}/>
   if not findings.is_settled(@ring) {
