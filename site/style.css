@@ -97,3 +97,8 @@ blockquote { margin: 0; white-space: pre-wrap; overflow-wrap: anywhere }
 .steps li::before { content: ""; height: 5px; margin-block-end: 0.5rem; border-radius: 3px; background: var(--border) }
 .steps .done { color: var(--foreground) }
 .steps .done::before { background: var(--primary) }
+
+/* A customer's file */
+.file { display: grid; grid-template-columns: minmax(0, 3fr) minmax(0, 2fr); gap: 1rem; align-items: start }
+.ring-rows { --ring-size: 2.5rem }
+@media (max-width: 52rem) { .file { grid-template-columns: minmax(0, 1fr) } }

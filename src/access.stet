@@ -30,12 +30,24 @@ pub fn own_ring(db: State, user: User, serial: Str) -> Ring {
   fail calls.not_found("You have no ring with that serial number.")
 }
 
-// A ring that an agent is about to act on. That can be anyone's but their own.
-pub fn ring_to_handle(db: State, _staff: Staff, tx: Tx, serial: Str) -> Ring {
-  ring = db.rings.get(serial) else fail calls.not_found("That ring is no longer registered.")
-  if ring.owner_id == tx.user_id {
-    fail calls.forbidden("Another agent has to handle your own ring.")
-  }
+// ## For agents
+// An agent may see every customer, and act for anyone but themselves. A change goes by its `tx`,
+// since that's what the rules know of the caller.
 
+pub fn customer(db: State, _staff: Staff, id: Str) -> Customer {
+  if not db.names.has(id) { fail calls.not_found("There's no such customer.") }
+  Customer { id }
+}
+
+pub fn may_act_for(staff: Staff, customer_id: Str) -> Bool { staff.id != customer_id }
+
+pub fn customer_to_handle(db: State, staff: Staff, tx: Tx, id: Str) -> Customer {
+  if id == tx.user_id { fail calls.forbidden("Another agent has to handle your own file.") }
+  customer(db, staff, id)
+}
+
+pub fn ring_to_handle(db: State, staff: Staff, tx: Tx, serial: Str) -> Ring {
+  ring = db.rings.get(serial) else fail calls.not_found("That ring is no longer registered.")
+  _ = customer_to_handle(db, staff, tx, ring.owner_id)
   ring
 }

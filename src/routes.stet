@@ -4,6 +4,7 @@ import server/http
 import ./account
 import ./account_mail
 import ./answers
+import ./customers
 import ./people
 import ./reports
 import ./requests
@@ -23,6 +24,7 @@ pub fn config() -> http.Config {
 pub fn add(edit router: backend.Router) {
   account.add_routes(edit router)
   answers.add_routes(edit router)
+  customers.add_routes(edit router)
   people.add_routes(edit router)
   reports.add_routes(edit router)
   requests.add_routes(edit router)

@@ -4,6 +4,7 @@ import calls { CallError }
 import site
 import ./layout { Layout }
 import ./account_screen
+import ./customer_screen
 import ./fingers_screen
 import ./people_screen
 import ./reset_screens

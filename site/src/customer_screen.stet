@@ -1,0 +1,63 @@
+// A customer's file, where an agent does all that there is to do for them.
+import avatar { Avatar }
+import ../../src/customers { File }
+import ../../src/rings { ShownRing }
+import ./finger_record { FingerRecord }
+import ./findings
+import ./layout { Shell }
+import ./remove_ring { RemoveRingButton }
+import ./ring_picture { RingPicture }
+import ./ring_status { RingStatus }
+
+view CustomerScreen(id: Text) at "/customers/{id}" in Shell {
+  live file = await Server.customers.file(id)
+  live correctable: List<Text> = if @file.may_act { @file.rings.map(ring => ring.serial) } else { [] }
+
+  <title>{@file.name}</title>
+  <header class="ring-heading">
+    <Avatar name={@file.name}/>
+    <hgroup><h1>{@file.name}</h1><p>{@file.email}</p></hgroup>
+  </header>
+  if not @file.may_act {
+    <p class="alert">"This is your own file, so another agent has to handle it."</p>
+  }
+  <div class="file">
+    <div class="stack">
+      <article class="card stack" aria-label="Rings">
+        <h2>"Rings"</h2>
+        if @file.rings.is_empty() { <p class="muted">"They haven't registered a ring."</p> }
+        <ul class="list ring-rows">
+          for ring in @file.rings { <RingRow id={id} file={@file} ring={ring}/> }
+        </ul>
+      </article>
+      for finger in findings.fingers_tried(@file.reports) {
+        <FingerRecord
+          finger={finger}
+          all_reports={@file.reports}
+          correctable={@correctable}
+          on.cross_out={await Server.customers.cross_out(id, value)}
+        />
+      }
+    </div>
+  </div>
+}
+
+view RingRow(id: Text, file: File, ring: ShownRing) {
+  <li tabindex="-1">
+    <RingPicture size={ring.size} finish={ring.finish}/>
+    <div>
+      "{ring.finish.label}, size {ring.size}"
+      <small>
+        {ring.serial}
+        if ring.replaces is some(old_serial) { " · sent for {old_serial}" } else { " · registered by the customer" }
+      </small>
+    </div>
+    <RingStatus ring={ring} all_reports={file.reports}/>
+    if file.may_act and ring.is_removable {
+      <RemoveRingButton
+        serial={ring.serial}
+        on.remove={await Server.customers.remove_ring(id, ring.serial)}
+      />
+    }
+  </li>
+}

@@ -1,0 +1,49 @@
+// A customer's file, as an agent sees it, and the corrections that an agent can make in it.
+import calls
+import time
+import server/backend { Now, Staff, Tx }
+import ./access
+import ./account
+import ./deadlines
+import ./reports { ShownReport }
+import ./rings { ShownRing }
+import ./state { database, State }
+
+// `may_act` is false in an agent's own file.
+pub data File {
+  name: Text,
+  email: Text,
+  may_act: Bool,
+  today: time.Date,
+  rings: List<ShownRing>,
+  reports: List<ShownReport>,
+}
+
+// Only a query that doesn't take `db` can read the accounts, which have the email addresses.
+export query file(staff: Staff, now: Now, id: Text) -> File {
+  db = database.state()
+  customer = access.customer(db, staff, id)
+  File {
+    name: account.name_of(db, id),
+    email: database.members().get(id)?.name else "",
+    may_act: access.may_act_for(staff, id),
+    today: deadlines.today(now),
+    rings: rings.shown_for(db, customer),
+    reports: reports.shown_for(db, customer),
+  }
+}
+
+export mutation cross_out(staff: Staff, edit db: State, edit tx: Tx, id: Text, number: Int) {
+  reports.cross_out(edit db, tx, access.customer_to_handle(db, staff, tx, id), number)
+}
+
+// This also frees a serial number that the wrong person has registered. With `id`, a screen that's
+// out of date can't take the ring from the right one.
+export mutation remove_ring(staff: Staff, edit db: State, edit tx: Tx, id: Text, serial: Text) {
+  ring = access.ring_to_handle(db, staff, tx, serial)
+  if ring.owner_id != id {
+    fail calls.not_found("This customer no longer has that ring.")
+  }
+
+  rings.unregister(edit db, serial, ring)
+}
