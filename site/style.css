@@ -102,3 +102,4 @@ blockquote { margin: 0; white-space: pre-wrap; overflow-wrap: anywhere }
 .file { display: grid; grid-template-columns: minmax(0, 3fr) minmax(0, 2fr); gap: 1rem; align-items: start }
 .ring-rows { --ring-size: 2.5rem }
 @media (max-width: 52rem) { .file { grid-template-columns: minmax(0, 1fr) } }
+.task { border-color: var(--primary) }

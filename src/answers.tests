@@ -1,7 +1,9 @@
 import calls { ExportCall }
 import tasks
-import server/scenarios { TestClient }
+import test_tabs { css }
+import server/scenarios { TestClient, becomes_true }
 import ./account { joined, signed_in }
+import ./customers { customer_id }
 import ./main { play }
 import ./people { invited }
 import ./reports { try_ring }
@@ -137,5 +139,72 @@ test "nobody answers their own request, not even an admin" with scenarios {
     for call in [approving(owner, "RING01", "RING02"), declining] {
       expect owner.send(call) fails e and e.kind is :forbidden
     }
+  })
+}
+
+// ## Through the page
+
+test "an agent approves an exchange, and the customer's open page shows it"
+    with scenarios, test_tabs {
+  play(() => {
+    hers = ann_waiting().open_tab("/rings/RING01")
+    desk = signed_in("admin").open_tab("/customers/{customer_id("ann")}")
+    expect desk.texts(css(".task h2")) == ["Exchange size 8 for 11"]
+    desk.type("Serial number of the new size 11", "RING01")
+    desk.click("Approve the exchange")
+    expect desk.is_visible("A ring with that serial number is already registered.")
+
+    desk.type("Serial number of the new size 11", "RING02")
+    desk.click("Approve the exchange")
+    expect desk.texts(css(".task h2")) == ["Waiting for RING01 to come back"]
+    expect becomes_true(15s, () => hers.is_visible("Your exchange for size 11 is approved"))
+  })
+}
+
+test "of two agents with the same request open, the slower is told what happened"
+    with scenarios, test_tabs {
+  play(() => {
+    ann = joined("ann")
+    try_ring(ann, "RING01", 8, :both)
+    ask_for(ann, "RING01", :refund)
+    file = "/customers/{customer_id("ann")}"
+    (mika, aino) =
+      (invited("mika", :agent).0.open_tab(file), invited("aino", :agent).0.open_tab(file))
+    aino.set_network(:late_request(2s))
+    aino.click("Approve the refund")
+    mika.click("Approve the refund")
+    expect mika.is_visible("Approved")
+    expect becomes_true(10s, () => aino.is_visible("That ring's refund has already been approved."))
+    expect not aino.is_visible("Approved")
+  })
+}
+
+test "an outdated request can only be declined, and the customer reads why"
+    with scenarios, test_tabs {
+  play(() => {
+    ann = ann_waiting()
+    try_ring(ann, "RING02", 11, :loose)
+    desk = signed_in("admin").open_tab("/customers/{customer_id("ann")}")
+    expect desk.texts(css(".task button")) == ["Decline…"]
+    desk.click("Decline…")
+    desk.type("Reason", "You've found an 11 loose.")
+    desk.click("Decline")
+    expect desk.count(css(".task")) == 0
+    expect ann.open_tab("/rings/RING01").texts(css("blockquote")) == ["You've found an 11 loose."]
+  })
+}
+
+test "an agent is warned that an earlier ring hasn't come back" with scenarios, test_tabs {
+  play(() => {
+    (ann, agent) = (ann_waiting(), signed_in("admin"))
+    agent.send(approving(ann, "RING01", "RING02"))
+    ann.send(Server.reports.add("RING02", :left_index, :tight))
+    ask_for(ann, "RING02", :exchange(13))
+    desk = agent.open_tab("/customers/{customer_id("ann")}")
+    expect desk.texts(css(".alert")) == ["They haven't sent back RING01 yet."]
+
+    desk.click("Record the return of RING01")
+    desk.click("It's here")
+    expect desk.count(css(".alert")) == 0 and stage_of(ann, "RING01") is :returned(_, _)
   })
 }

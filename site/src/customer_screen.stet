@@ -6,6 +6,8 @@ import ./finger_record { FingerRecord }
 import ./findings
 import ./layout { Shell }
 import ./remove_ring { RemoveRingButton }
+import ./request_card { RequestCard }
+import ./return_card { ReturnCard }
 import ./ring_picture { RingPicture }
 import ./ring_status { RingStatus }
 
@@ -23,6 +25,13 @@ view CustomerScreen(id: Text) at "/customers/{id}" in Shell {
   }
   <div class="file">
     <div class="stack">
+      for ring in @file.rings {
+        match ring.stage {
+          :requested(request) => <RequestCard file={@file} ring={ring} request={request}/>
+          :approved(outcome) => <ReturnCard file={@file} ring={ring} outcome={outcome}/>
+          else => {}
+        }
+      }
       <article class="card stack" aria-label="Rings">
         <h2>"Rings"</h2>
         if @file.rings.is_empty() { <p class="muted">"They haven't registered a ring."</p> }

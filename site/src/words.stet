@@ -33,3 +33,11 @@ pub fn remedy(wanted: Remedy) -> Text {
     :refund => "a refund"
   }
 }
+
+// A request as an agent reads it.
+pub fn deal(ring_size: Int, wanted: Remedy) -> Text {
+  match wanted {
+    :exchange(size) => "Exchange size {ring_size} for {size}"
+    :refund => "Refund size {ring_size}"
+  }
+}

@@ -1,0 +1,85 @@
+// A request that's waiting, with what an agent needs in order to answer it.
+import calls { Seen }
+import locale
+import widgets/dialog
+import widgets/relative_time { RelativeTime }
+import widgets/toasts
+import ../../src/answers
+import ../../src/customers { File }
+import ../../src/records { Request }
+import ../../src/rings { ShownRing }
+import ./findings
+import ./layout { Field }
+import ./size_scale { SizeScale }
+import ./words
+
+pub view RequestCard(file: File, ring: ShownRing, request: Request) {
+  live decision = calls.deciding_on(request)
+  live trials = findings.trials(file.reports)
+  live is_outdated = findings.is_outdated(request, ring, @trials)
+  live unreturned = file.rings.filter(it => it.stage is :approved(_)).map(it => it.serial)
+  var is_declining = false
+
+  <article class="card stack task" aria-label="Request for {ring.serial}">
+    <hgroup>
+      <h2>{words.deal(ring.size, request.remedy)}</h2>
+      <p>
+        "{request.finger.title()} · {ring.finish.label} · {ring.serial} · asked "
+        <RelativeTime at={request.at} is_past={true}/>
+      </p>
+    </hgroup>
+    if not request.message.is_blank() { <blockquote>{request.message}</blockquote> }
+    <SizeScale trials={@trials} finger={request.finger}/>
+    if @is_outdated {
+      <p class="alert warning">
+        "Their reports have changed since they asked, so this can't be approved. They can replace it, or you can decline it."
+      </p>
+    } else if not @unreturned.is_empty() {
+      <p class="alert warning">"They haven't sent back {locale.list(@unreturned)} yet."</p>
+    }
+    if file.may_act {
+      <form
+        on.submit={
+          await Server.answers.approve(ring.serial, @decision.seen, form)
+          toasts.show("Approved", kind: :success)
+        }
+      >
+        if request.remedy is :exchange(size) and not @is_outdated {
+          <Field label="Serial number of the new size {size}" name="serial" required autocomplete="off"/>
+        }
+        <div class="row">
+          if not @is_outdated {
+            <button class="primary">
+              if request.remedy is :refund { "Approve the refund" } else { "Approve the exchange" }
+            </button>
+          }
+          <button type="button" on.click={@is_declining = true}>"Decline…"</button>
+        </div>
+      </form>
+    }
+    if @is_declining {
+      <DeclineDialog serial={ring.serial} seen={@decision.seen} on.close={@is_declining = false}/>
+    }
+  </article>
+}
+
+view DeclineDialog(serial: Text, seen: Seen<Request>, on.close) {
+  <dialog.Dialog aria-label="Decline this request" on.close={on.close()}>
+    <form
+      on.submit={
+        await Server.answers.decline(serial, seen, form)
+        toasts.show("Declined")
+      }
+    >
+      <hgroup>
+        <h2>"Decline this request"</h2>
+        <p>"The customer will read your reason, and can ask again."</p>
+      </hgroup>
+      <div><label>"Reason" <textarea name="reason" required autofocus></textarea></label></div>
+      <footer>
+        <button type="button" on.click={on.close()}>"Cancel"</button>
+        <button class="danger">"Decline"</button>
+      </footer>
+    </form>
+  </dialog.Dialog>
+}
