@@ -103,3 +103,6 @@ blockquote { margin: 0; white-space: pre-wrap; overflow-wrap: anywhere }
 .ring-rows { --ring-size: 2.5rem }
 @media (max-width: 52rem) { .file { grid-template-columns: minmax(0, 1fr) } }
 .task { border-color: var(--primary) }
+
+/* Tables */
+.table-bar { display: flex; flex-wrap: wrap; align-items: center; justify-content: space-between; gap: 0.75rem }

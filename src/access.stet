@@ -2,7 +2,7 @@
 // test the user themselves.
 import calls
 import server/backend { Staff, Tx, User }
-import ./records { Report, Ring }
+import ./records { Report, Ring, Tray }
 import ./state { State }
 
 // A customer whose records the caller may see. Only this module can make one.
@@ -39,10 +39,17 @@ pub fn customer(db: State, _staff: Staff, id: Str) -> Customer {
   Customer { id }
 }
 
+pub fn rings_in(db: State, _staff: Staff, tray: Tray) -> List<(Text, Ring)> {
+  db.rings.all_with_key(it => it.tray, Int(tray)).to_list()
+}
+
 pub fn may_act_for(staff: Staff, customer_id: Str) -> Bool { staff.id != customer_id }
 
 pub fn customer_to_handle(db: State, staff: Staff, tx: Tx, id: Str) -> Customer {
-  if id == tx.user_id { fail calls.forbidden("Another agent has to handle your own file.") }
+  if id == tx.user_id {
+    fail calls.forbidden("Another agent has to handle your own file.")
+  }
+
   customer(db, staff, id)
 }
 

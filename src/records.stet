@@ -30,8 +30,15 @@ pub data Approval {
   replacement: Text? = none,
 }
 
+pub fn Approval.is_overdue(self, today: time.Date) -> Bool { @return_due < today }
+
 // How far a ring has got at the desk.
-pub type Stage = in_use | requested(Request) | declined(Request, Reason) | approved(Approval) | returned(Approval, Stamp)
+pub type Stage =
+  | in_use
+  | requested(Request)
+  | declined(Request, Reason)
+  | approved(Approval)
+  | returned(Approval, Stamp)
 
 pub data Ring {
   owner_id: Text,
@@ -47,8 +54,19 @@ pub fn Ring.approval(self) -> Approval? {
   if @stage is :approved(approval) | :returned(approval, _) { approval } else { none }
 }
 
-pub data RingIndexes { owner: store.Index<Text> }
+// Where a ring's case lies on the agents' desk.
+pub type Tray = to_answer | to_come_back | closed
+
+pub data RingIndexes { owner: store.Index<Text>, tray: store.Index<Int> }
 
 pub RingIndexes is store.Indexes<Text, Ring> {
-  fn add_keys(edit self, _serial: Text, ring: Ring) { @owner.add(ring.owner_id) }
+  fn add_keys(edit self, _serial: Text, ring: Ring) {
+    @owner.add(ring.owner_id)
+    match ring.stage {
+      :requested(_) => @tray.add(Int(Tray.to_answer))
+      :approved(_) => @tray.add(Int(Tray.to_come_back))
+      :returned(_, _) => @tray.add(Int(Tray.closed))
+      :in_use | :declined(_, _) => {}
+    }
+  }
 }

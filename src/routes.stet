@@ -5,6 +5,7 @@ import ./account
 import ./account_mail
 import ./answers
 import ./customers
+import ./desk
 import ./people
 import ./reports
 import ./requests
@@ -25,6 +26,7 @@ pub fn add(edit router: backend.Router) {
   account.add_routes(edit router)
   answers.add_routes(edit router)
   customers.add_routes(edit router)
+  desk.add_routes(edit router)
   people.add_routes(edit router)
   reports.add_routes(edit router)
   requests.add_routes(edit router)

@@ -115,7 +115,8 @@ pub fn agents_record_returns_once(before: State, after: State, tx: Tx) -> Bool {
   after.rings.all_changes(before.rings, (_, old_ring, new_ring) => {
     match (old_ring?.stage, new_ring?.stage) {
       (some(:returned(_, _)), _) => new_ring?.stage == old_ring?.stage
-      (some(:approved(_)), some(:returned(_, _))) => new_ring is some(ring) and is_agent_for(ring.owner_id, tx)
+      (some(:approved(_)), some(:returned(_, _))) =>
+        new_ring is some(ring) and is_agent_for(ring.owner_id, tx)
       (_, new_stage) => new_stage is not some(:returned(_, _))
     }
   })

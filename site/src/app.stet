@@ -1,10 +1,13 @@
 // The page. Each screen is a view with an address. To add one, write it in a file of its own and
 // import that file here.
 import calls { CallError }
+import router
 import site
-import ./layout { Layout }
+import ../../src/account
+import ./layout { Layout, Shell }
 import ./account_screen
 import ./customer_screen
+import ./desk_screen
 import ./fingers_screen
 import ./people_screen
 import ./reset_screens
@@ -14,6 +17,15 @@ import ./sign_in { SignInForm }
 
 // The page's settings, which an ordinary app leaves as they are.
 const config = site.Config {}
+
+// Agents start at the desk, and customers at their rings.
+view Home() at "/" in Shell {
+  live is_staff = await Server.account.is_staff()
+
+  task go_on {
+    router.replace(if @is_staff { "/desk" } else { "/rings" })
+  }
+}
 
 // This takes a screen's place if there's no such address, or if a query that the screen awaits is
 // refused.

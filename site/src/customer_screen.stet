@@ -1,5 +1,6 @@
 // A customer's file, where an agent does all that there is to do for them.
 import avatar { Avatar }
+import icons { Icon }
 import ../../src/customers { File }
 import ../../src/rings { ShownRing }
 import ./finger_record { FingerRecord }
@@ -13,9 +14,14 @@ import ./ring_status { RingStatus }
 
 view CustomerScreen(id: Text) at "/customers/{id}" in Shell {
   live file = await Server.customers.file(id)
-  live correctable: List<Text> = if @file.may_act { @file.rings.map(ring => ring.serial) } else { [] }
+  live correctable: List<Text> = if @file.may_act {
+    @file.rings.map(ring => ring.serial)
+  } else {
+    []
+  }
 
   <title>{@file.name}</title>
+  <a class="back" href="/desk"><Icon name={icons.arrow_left}/>"Desk"</a>
   <header class="ring-heading">
     <Avatar name={@file.name}/>
     <hgroup><h1>{@file.name}</h1><p>{@file.email}</p></hgroup>
@@ -58,7 +64,11 @@ view RingRow(id: Text, file: File, ring: ShownRing) {
       "{ring.finish.label}, size {ring.size}"
       <small>
         {ring.serial}
-        if ring.replaces is some(old_serial) { " · sent for {old_serial}" } else { " · registered by the customer" }
+        if ring.replaces is some(old_serial) {
+          " · sent for {old_serial}"
+        } else {
+          " · registered by the customer"
+        }
       </small>
     </div>
     <RingStatus ring={ring} all_reports={file.reports}/>

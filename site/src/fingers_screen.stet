@@ -11,7 +11,11 @@ view FingersScreen(edit finger: Finger? = none) at "/fingers" in Shell {
   live my_rings = await Server.rings.mine()
   live my_reports = await Server.reports.mine()
   live unsettled = @my_rings.filter(ring => not findings.is_settled(ring)).map(ring => ring.serial)
-  live shown_fingers: List<Finger> = if @finger is some(chosen) { [chosen] } else { findings.fingers_tried(@my_reports) }
+  live shown_fingers: List<Finger> = if @finger is some(chosen) {
+    [chosen]
+  } else {
+    findings.fingers_tried(@my_reports)
+  }
 
   <title>"My fingers"</title>
   <header>

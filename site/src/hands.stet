@@ -24,7 +24,9 @@ pub view Hands(trials: List<Trial>, chosen: Finger?, on.choose: Finger) {
             </button>
           }
         </div>
-        <figcaption>if hand is :left { "Left hand" } else { "Right hand" }</figcaption>
+        <figcaption>
+          if hand is :left { "Left hand" } else { "Right hand" }
+        </figcaption>
       </figure>
     }
   </div>

@@ -35,7 +35,10 @@ pub view Shell(children: view()) in Layout {
     <header>
       <a class="brand" href="/"><span class="logo"></span>"The Next Ring Size"</a>
       <nav>
-        <NavLink section=""><Icon name={icons.circle}/>"My rings"</NavLink>
+        if @is_staff {
+          <NavLink section="desk"><Icon name={icons.inbox}/>"Desk"</NavLink>
+        }
+        <NavLink section="rings"><Icon name={icons.circle}/>"My rings"</NavLink>
         <NavLink section="fingers"><Icon name={icons.hand}/>"My fingers"</NavLink>
         if @is_staff {
           <NavLink section="people"><Icon name={icons.key_round}/>"People"</NavLink>

@@ -80,7 +80,9 @@ view Steps(times: List<Moment>) {
     for i, step in ["Requested", "Approved", "Ring received"] key i {
       <li class.done={i < times.size} aria-current={if i == times.size { "step" }}>
         <strong>{step}</strong>
-        <small>if times.get(i) is some(at) { {locale.moment_date(at)} } else { "Not yet" }</small>
+        <small>
+          if times.get(i) is some(at) { {locale.moment_date(at)} } else { "Not yet" }
+        </small>
       </li>
     }
   </ol>

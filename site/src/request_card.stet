@@ -45,7 +45,12 @@ pub view RequestCard(file: File, ring: ShownRing, request: Request) {
         }
       >
         if request.remedy is :exchange(size) and not @is_outdated {
-          <Field label="Serial number of the new size {size}" name="serial" required autocomplete="off"/>
+          <Field
+            label="Serial number of the new size {size}"
+            name="serial"
+            required
+            autocomplete="off"
+          />
         }
         <div class="row">
           if not @is_outdated {

@@ -14,7 +14,9 @@ pub view ReturnCard(file: File, ring: ShownRing, outcome: Outcome) {
     <header>
       <hgroup>
         <h2>"Waiting for {ring.serial} to come back"</h2>
-        <p>"{words.deal(ring.size, outcome.request.remedy)} · due {locale.date(outcome.return_due)}"</p>
+        <p>
+          "{words.deal(ring.size, outcome.request.remedy)} · due {locale.date(outcome.return_due)}"
+        </p>
       </hgroup>
       if outcome.return_due < file.today { <span class="badge danger">"Overdue"</span> }
     </header>

@@ -23,7 +23,7 @@ view RingScreen(serial: Text, edit finger: Finger? = none) at "/rings/{serial}" 
   live chosen = if @finger is none { likely_finger(@ring, @my_reports) } else { @finger }
 
   <title>"{@ring.finish.label}, size {@ring.size}"</title>
-  <a class="back" href="/"><Icon name={icons.arrow_left}/>"All my rings"</a>
+  <a class="back" href="/rings"><Icon name={icons.arrow_left}/>"All my rings"</a>
   <header class="ring-heading">
     <RingPicture size={@ring.size} finish={@ring.finish}/>
     <hgroup>
@@ -31,7 +31,13 @@ view RingScreen(serial: Text, edit finger: Finger? = none) at "/rings/{serial}" 
       <p class="serial">{serial}</p>
     </hgroup>
     if @ring.is_removable {
-      <RemoveRingButton serial={serial} on.remove={await Server.rings.remove(serial); router.replace("/")}/>
+      <RemoveRingButton
+        serial={serial}
+        on.remove={
+          await Server.rings.remove(serial)
+          router.replace("/rings")
+        }
+      />
     }
   </header>
   <Progress ring={@ring} trials={@trials}/>
@@ -54,7 +60,13 @@ view Fitting(ring: ShownRing, trials: List<Trial>, chosen: Finger?, on.choose: F
       <Hands trials={trials} chosen={chosen} on.choose={on.choose(value)}/>
     </div>
     if chosen is some(worn_on) {
-      <FingerPanel key={worn_on} ring={ring} trials={trials} finger={worn_on} on.choose={on.choose(value)}/>
+      <FingerPanel
+        key={worn_on}
+        ring={ring}
+        trials={trials}
+        finger={worn_on}
+        on.choose={on.choose(value)}
+      />
     } else {
       <p class="empty">
         "Choose a finger. Wear the ring on it for a day and a night first, since fingers swell and shrink."

@@ -14,8 +14,12 @@ pub view RingStatus(ring: ShownRing, all_reports: List<ShownReport>) {
       if findings.last_finger(all_reports, ring.serial) is some(finger) {
         match advice.remedy(@trials, finger, ring.size) {
           none => <span class="badge success">"Fits the {finger.label()}"</span>
-          some(:exchange(size)) => <span class="badge warning">"Size {size} suggested, not yet requested"</span>
-          some(:refund) => <span class="badge warning">"No size left for the {finger.label()}"</span>
+          some(:exchange(size)) => <span class="badge warning">
+            "Size {size} suggested, not yet requested"
+          </span>
+          some(:refund) => <span class="badge warning">
+            "No size left for the {finger.label()}"
+          </span>
         }
       } else {
         <span class="badge">"No fit reported yet"</span>
@@ -29,7 +33,15 @@ pub view RingStatus(ring: ShownRing, all_reports: List<ShownReport>) {
       }
     }
     :declined(_, _) => <span class="badge danger">"Request declined"</span>
-    :approved(outcome) => <span class="badge warning">"Due back by {locale.date(outcome.return_due)}"</span>
-    :returned(outcome, _) => <span class="badge">if outcome.request.remedy is :refund { "Returned for a refund" } else { "Exchanged and returned" }</span>
+    :approved(outcome) => <span class="badge warning">
+      "Due back by {locale.date(outcome.return_due)}"
+    </span>
+    :returned(outcome, _) => <span class="badge">
+      if outcome.request.remedy is :refund {
+        "Returned for a refund"
+      } else {
+        "Exchanged and returned"
+      }
+    </span>
   }
 }

@@ -7,7 +7,7 @@ import ./register_dialog { RegisterDialog }
 import ./ring_picture { RingPicture }
 import ./ring_status { RingStatus }
 
-view RingsScreen() at "/" in Shell {
+view RingsScreen() at "/rings" in Shell {
   live my_rings = await Server.rings.mine()
   live my_reports = await Server.reports.mine()
   var is_registering = false

@@ -1,0 +1,94 @@
+// The agents' shared trays, which hold every request from when it's made until its ring is back.
+import fields
+import text_search
+import time
+import extra/data_table { Query, ServerPage }
+import extra/text_order
+import server/backend { Now, Staff }
+import ../share/advice { Remedy }
+import ../share/fingers { Finger }
+import ./access
+import ./account
+import ./deadlines
+import ./records { Ring, Tray }
+import ./state { State }
+
+pub data Counts { to_answer: Int, to_come_back: Int, overdue: Int, exchanged: Int, refunded: Int }
+
+export query counts(staff: Staff, db: State, now: Now) -> Counts {
+  today = deadlines.today(now)
+  away = access.rings_in(db, staff, :to_come_back)
+  closed = access.rings_in(db, staff, :closed)
+  refunded = closed.count(((_, ring)) => ring.approval()?.request.remedy == :refund)
+  Counts {
+    to_answer: access.rings_in(db, staff, :to_answer).size,
+    to_come_back: away.size,
+    overdue: away.count(((_, ring)) => ring.approval()?.is_overdue(today) == true),
+    exchanged: closed.size - refunded,
+    refunded,
+  }
+}
+
+pub type Status = ready | outdated | your_own | expected | overdue | exchanged | refunded
+
+// `since` is when the case came into its tray.
+pub data Case {
+  key serial: Text,
+  customer_id: Text,
+  customer: Text,
+  ring_size: Int,
+  finger: Finger,
+  remedy: Remedy,
+  since: Moment,
+  return_due: time.Date?,
+  status: Status,
+}
+
+pub Case is fields.Fields
+
+// Unless the query says otherwise, whoever has waited longest is first, but the closed tray begins
+// with the latest.
+export query cases(
+  staff: Staff,
+  db: State,
+  now: Now,
+  tray: Tray,
+  query: Query,
+) -> ServerPage<Case> {
+  (words, today) = (query.search_words(), deadlines.today(now))
+  var found = access.rings_in(db, staff, tray)
+    .filter_map(((serial, ring)) => case_of(db, staff, today, serial, ring))
+  found.retain(it => words.all(word => text_search.contains("{it.customer} {it.serial}", word)))
+
+  order = query.order(if tray is :closed { "-since" } else { "since" })
+  found.sort_by(it => it.since)
+  if order.field == "customer" { text_order.sort_by(edit found, it => it.customer) }
+  if order.is_descending { found.reverse() }
+  query.page_of(found)
+}
+
+fn case_of(db: State, staff: Staff, today: time.Date, serial: Str, ring: Ring) -> Case? {
+  (request, since) = match ring.stage {
+    :requested(waiting) => (waiting, waiting.at)
+    :approved(approval) => (approval.request, approval.stamp.at)
+    :returned(approval, stamp) => (approval.request, stamp.at)
+    else => return none
+  }
+
+  Case {
+    serial,
+    customer_id: ring.owner_id,
+    customer: account.name_of(db, ring.owner_id),
+    ring_size: ring.size,
+    finger: request.finger,
+    remedy: request.remedy,
+    since,
+    return_due: ring.approval()?.return_due,
+    status: match ring.stage {
+      :approved(approval) => if approval.is_overdue(today) { :overdue } else { :expected }
+      :returned(_, _) => if request.remedy is :refund { :refunded } else { :exchanged }
+      _ if db.remedy_for(ring, request.finger) != request.remedy => :outdated
+      else => if access.may_act_for(staff, ring.owner_id) { :ready } else { :your_own }
+    },
+  }
+}

@@ -1,0 +1,99 @@
+import test_tabs { BrowserTab, css }
+import server/scenarios { wait }
+import ./account { joined, signed_in }
+import ./answers { ann_waiting, approving }
+import ./main { play }
+import ./reports { try_ring }
+import ./requests { ask_for }
+import ./returns
+
+fn column(tab: BrowserTab, position: Int) -> List<Text> {
+  tab.texts(css("tbody td:nth-child({position})"))
+}
+
+// Someone whose size 9 was both tight and loose, and who has asked for a refund.
+fn refund_waiting(name: Str, serial: Str) -> scenarios.TestClient {
+  customer = joined(name)
+  try_ring(customer, serial, 9, :both)
+  ask_for(customer, serial, :refund)
+  customer
+}
+
+test "an agent starts at the desk, and a customer can't open it" with scenarios, test_tabs {
+  play(() => {
+    tab = signed_in("admin").open_tab("/")
+    expect tab.address() == "/desk" and tab.is_visible("Every request has been answered.")
+    expect tab.texts(css(".stats dd")) == ["0", "0", "0", "0"]
+
+    ann = joined("ann")
+    expect not ann.open_tab("/").is_visible("Desk")
+    expect ann.send(Server.desk.cases(:to_answer, Query {})) fails e and e.kind is :forbidden
+  })
+}
+
+test "requests are listed with the oldest first, and can be searched and sorted"
+    with scenarios, test_tabs {
+  play(() => {
+    (_, ann, admin) = (refund_waiting("zoe", "RING09"), ann_waiting(), signed_in("admin"))
+    try_ring(ann, "RING02", 10, :loose)
+    try_ring(admin, "RING03", 12, :loose)
+    ask_for(admin, "RING03", :exchange(9))
+
+    tab = admin.open_tab("/desk")
+    expect column(tab, 1) == ["zoe", "ann", "Admin"]
+    expect column(tab, 2) == ["Refund size 9", "Exchange size 8 for 11", "Exchange size 12 for 9"]
+    expect column(tab, 6) == ["Ready", "Outdated", "Your own"]
+
+    tab.click("Customer")
+    expect column(tab, 1) == ["Admin", "ann", "zoe"]
+    tab.type("Name or serial number", "ring09")
+    wait(1s)
+    expect column(tab, 1) == ["zoe"]
+    tab.click("zoe")
+    expect tab.is_enabled("Approve the refund")
+  })
+}
+
+test "each case moves through the trays, and the figures follow" with scenarios, test_tabs {
+  play(() => {
+    (ann, agent) = (ann_waiting(), signed_in("admin"))
+    agent.send(approving(ann, "RING01", "RING02"))
+    agent.send(Server.returns.record("RING01"))
+    for name in ["bo", "cy", "di", "ed", "flo"] {
+      serial = "RING{name.upper_ascii()}"
+      agent.send(approving(refund_waiting(name, serial), serial))
+    }
+
+    for serial in ["RINGCY", "RINGBO"] { agent.send(Server.returns.record(serial)) }
+    tab = agent.open_tab("/desk")
+    expect tab.texts(css(".stats dd")) == ["0", "3", "1", "2"]
+    tab.click("To come back")
+    expect column(tab, 4) == ["RINGDI", "RINGED", "RINGFLO"]
+    tab.click("Closed")
+    expect column(tab, 1) == ["bo", "cy", "ann"]
+    expect column(tab, 6) == ["Refunded", "Refunded", "Exchanged"]
+  })
+}
+
+test "a ring is overdue after its last day in Helsinki, and is still taken"
+    with scenarios, test_tabs {
+  play(() => {
+    signed_in("admin").send(approving(ann_waiting(), "RING01", "RING02"))
+
+    // That was at 09:00 UTC on March 1. March 31 ends at 21:00 UTC, in Finland's summer time.
+    wait(731h)
+    tab = signed_in("admin").open_tab("/desk?tray=to_come_back")
+    expect column(tab, 5) == ["Mar 31, 2027"] and column(tab, 6) == ["Expected"]
+    tab.click("ann")
+    expect not tab.is_visible("Overdue")
+
+    wait(2h)
+    tab.visit("/desk?tray=to_come_back")
+    expect column(tab, 6) == ["Overdue"] and tab.is_visible("1 overdue")
+    tab.click("ann")
+    expect tab.is_visible("Overdue")
+    tab.click("Record the return of RING01")
+    tab.click("It's here")
+    expect tab.is_visible("Exchanged and returned")
+  })
+}
