@@ -106,3 +106,10 @@ blockquote { margin: 0; white-space: pre-wrap; overflow-wrap: anywhere }
 
 /* Tables */
 .table-bar { display: flex; flex-wrap: wrap; align-items: center; justify-content: space-between; gap: 0.75rem }
+
+/* Private notes look like paper, so that nobody takes them for a message to the customer. */
+.notes { background: light-dark(#fdf6e0, #29261c) }
+.notes h2 { display: flex; align-items: center; gap: 0.5rem }
+.notes form { gap: 0.5rem }
+.note { padding-block-start: 0.75rem; border-block-start: 1px solid var(--border) }
+.note > p { margin: 0; white-space: pre-wrap; overflow-wrap: anywhere }

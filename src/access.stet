@@ -2,7 +2,8 @@
 // test the user themselves.
 import calls
 import server/backend { Staff, Tx, User }
-import ./records { Report, Ring, Tray }
+import server/private_rows { Private }
+import ./records { Note, Report, Ring, Tray }
 import ./state { State }
 
 // A customer whose records the caller may see. Only this module can make one.
@@ -57,4 +58,36 @@ pub fn ring_to_handle(db: State, staff: Staff, tx: Tx, serial: Str) -> Ring {
   ring = db.rings.get(serial) else fail calls.not_found("That ring is no longer registered.")
   _ = customer_to_handle(db, staff, tx, ring.owner_id)
   ring
+}
+
+// ## Private notes
+
+// This is the only way to a note's text (see main.stet), and it takes an agent.
+pub fn read_note(staff: Staff, stored: Private<Note>) -> read Note? {
+  from stored
+
+  claim (result is none) == (stored.owner == staff.id)
+
+  if stored.owner == staff.id { return none }
+  stored.read(private_rows.read_as(stored.owner))
+}
+
+// Gives each with its number, oldest first. An agent's own file seems to have none.
+pub fn notes(db: State, staff: Staff, customer_id: Str) -> List<(Int, Note)> {
+  db.notes.all().under(customer_id).to_list().filter_map(((key, stored)) => {
+    (key.1, copy try read_note(staff, stored))
+  })
+}
+
+pub fn is_author(staff: Staff, note: Note) -> Bool { note.stamp.user_id == staff.id }
+
+// A note that the agent may change.
+pub fn own_note(db: State, staff: Staff, tx: Tx, customer_id: Str, number: Int) -> Note {
+  about = customer_to_handle(db, staff, tx, customer_id)
+  stored = db.notes.get((about.id, number)) else fail calls.not_found("That note has been deleted.")
+  if stored.owner != about.id { panic("a note is saved under the customer that it's about") }
+
+  note = read_note(staff, stored) else panic("the note isn't about this agent")
+  if note.stamp.user_id != tx.user_id { fail calls.forbidden("Only its author can change a note.") }
+  note
 }

@@ -70,3 +70,8 @@ pub RingIndexes is store.Indexes<Text, Ring> {
     }
   }
 }
+
+pub type NoteText = Text
+  where not it.is_blank() and it.char_count() <= 4_000, "Write a note of up to 4,000 characters."
+
+pub data Note { text: NoteText, stamp: Stamp }

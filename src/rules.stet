@@ -1,9 +1,10 @@
 // What a change to the saved data may do. Each function compares the State before and after one,
 // and `State.rules` runs them all.
 import server/backend { Tx }
+import server/private_rows { Private }
 import ../share/catalog { largest_size, smallest_size }
 import ../share/fingers { Finger }
-import ./records { Approval, Report, Ring }
+import ./records { Approval, Note, Report, Ring }
 import ./roles { Role }
 import ./state { State }
 
@@ -127,4 +128,15 @@ pub fn only_mistakes_are_removed(before: State, after: State, tx: Tx) -> Bool {
     (some(ring), none) = (old_ring, new_ring) else return true
     ring.replaces is none and (ring.owner_id == tx.user_id or is_agent_for(ring.owner_id, tx))
   })
+}
+
+pub fn authors_change_notes(before: State, after: State, tx: Tx) -> Bool {
+  after.notes.all_changes(before.notes, (key, old_note, new_note) => {
+    is_agent_for(key.0, tx) and is_callers_note(old_note, key.0, tx) and is_callers_note(new_note, key.0, tx)
+  })
+}
+
+fn is_callers_note(stored: Private<Note>?, customer_id: Str, tx: Tx) -> Bool {
+  note = stored else return true
+  note.read(private_rows.read_as(customer_id))?.stamp.user_id == tx.user_id
 }

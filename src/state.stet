@@ -1,12 +1,13 @@
 // What the server saves, and the rules that it follows. Rows are held in memory, and each change is
 // synced to a log on disk before the reply is sent.
 import server/members
+import server/private_rows { Private }
 import server/saved_state
 import server/store
 import ../share/advice { Remedy }
 import ../share/fingers { Finger }
 import ../share/sizing { Trial }
-import ./records { Report, Ring, RingIndexes }
+import ./records { Note, Report, Ring, RingIndexes }
 import ./roles { Role }
 import ./rules
 
@@ -23,6 +24,9 @@ pub type State {
 
   // By the customer's id, and a number that counts their reports from 1.
   pub reports: store.Table<(Text, Int), Report> = store.Table(),
+
+  // Keyed in the same way. A note's `owner` is the customer that it's about, who can't read it.
+  pub notes: store.Table<(Text, Int), Private<Note>> = store.Table(),
 }
 
 pub State is store.Tables
@@ -67,7 +71,7 @@ pub State is saved_state.Stored {
   // nothing is saved. `stet prove` also shows that no mutation can break one that's `proved`.
   fn rules(before: State, after: State, edit tx: saved_state.Tx) {
     // A new table won't compile until it's listed here, as a reminder to give it rules.
-    State { names, rings: _, reports: _ } = after
+    State { names, rings: _, reports: _, notes: _ } = after
 
     only_own_name = names.all_changes(before.names, (member_id, _, _) => member_id == tx.user_id)
     tx.guard_rule(
@@ -134,5 +138,11 @@ pub State is saved_state.Stored {
       rules.only_mistakes_are_removed(before, after, tx),
     )
     proved require kept_removals
+
+    kept_notes = tx.keeps_rule(
+      "only another agent writes a note, and only its author changes it",
+      rules.authors_change_notes(before, after, tx),
+    )
+    proved require kept_notes
   }
 }

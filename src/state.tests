@@ -175,3 +175,22 @@ test "only its owner or an agent removes a ring, and never a replacement" {
   expect broken_by("ann", before: exchanged(), db => db.rings.remove("RING02"))
     .contains("removes a ring")
 }
+
+fn note_by(author_id: Str, about: Str = "ann") -> Private<Note> {
+  Private(about, Note { text: "Rang twice.", stamp: stamp_of(author_id) })
+}
+
+test "only another agent writes a note, and only its author changes it" {
+  var start = sample()
+  start.notes.put(("ann", 1), note_by("aino"))
+  rule = "writes a note"
+  expect broken_by("mika", before: start, db => db.notes.put(("ann", 2), note_by("mika"))) == ""
+  expect broken_by("aino", before: start, is_agent: true, db => db.notes.remove(("ann", 1))) == ""
+  expect broken_by("mika", before: start, db => db.notes.remove(("ann", 1))).contains(rule)
+  expect broken_by("bo", db => db.notes.put(("ann", 1), note_by("bo"))).contains(rule)
+  expect broken_by("ann", is_agent: true, db => db.notes.put(("ann", 1), note_by("ann")))
+    .contains(rule)
+
+  mislabeled = each(note_by("aino"), note_by("mika", about: "bo"))
+  expect broken_by("mika", db => db.notes.put(("ann", 1), mislabeled)).contains(rule)
+}

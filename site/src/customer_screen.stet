@@ -2,10 +2,12 @@
 import avatar { Avatar }
 import icons { Icon }
 import ../../src/customers { File }
+import ../../src/notes
 import ../../src/rings { ShownRing }
 import ./finger_record { FingerRecord }
 import ./findings
 import ./layout { Shell }
+import ./notes_card { NotesCard }
 import ./remove_ring { RemoveRingButton }
 import ./request_card { RequestCard }
 import ./return_card { ReturnCard }
@@ -14,6 +16,7 @@ import ./ring_status { RingStatus }
 
 view CustomerScreen(id: Text) at "/customers/{id}" in Shell {
   live file = await Server.customers.file(id)
+  live all_notes = await Server.notes.list(id)
   live correctable: List<Text> = if @file.may_act {
     @file.rings.map(ring => ring.serial)
   } else {
@@ -53,6 +56,9 @@ view CustomerScreen(id: Text) at "/customers/{id}" in Shell {
           on.cross_out={await Server.customers.cross_out(id, value)}
         />
       }
+    </div>
+    <div class="stack">
+      if @file.may_act { <NotesCard id={id} all_notes={@all_notes}/> }
     </div>
   </div>
 }

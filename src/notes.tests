@@ -1,0 +1,64 @@
+import test_tabs { css }
+import server/scenarios { anonymous }
+import server/two_worlds
+import ./account { signed_in }
+import ./answers { ann_waiting }
+import ./customers { customer_id }
+import ./main { play }
+import ./people { invited }
+import ./reports { try_ring }
+import ./requests { request_for }
+
+test "agents share their notes, and each can change only their own" with scenarios, test_tabs {
+  play(() => {
+    (_, (mika, _), (aino, _)) = (ann_waiting(), invited("mika", :agent), invited("aino", :agent))
+    id = customer_id("ann")
+    aino.send(Server.notes.add(id, "Rang about swelling."))
+    tab = mika.open_tab("/customers/{id}")
+    tab.type("New note", "Order checked.")
+    tab.click("Add the note")
+    expect tab.texts(css(".note p")) == ["Order checked.", "Rang about swelling."]
+
+    tab.click("Edit")
+    tab.type("Note", "Order 1042 checked.")
+    tab.click("Save")
+    seen = aino.send(Server.notes.list(id))
+    expect seen.map(note => (note.author, note.is_mine)) == [("mika", false), ("aino", true)]
+    expect aino.send(Server.notes.delete(id, Seen.of(seen[0]))) fails e and e.kind is :forbidden
+    expect aino.send(Server.notes.update(id, 2, Edit.of("Order 1042 checked.", "No."))) fails e
+      and e.kind is :forbidden
+
+    tab.click("Delete")
+    tab.click("Delete it")
+    expect tab.texts(css(".note p")) == ["Rang about swelling."]
+  })
+}
+
+test "a customer can't tell that there's a note about them" with scenarios {
+  set_time_limit(5m)
+  two_worlds.run(play, worlds => {
+    (ann, admin, id) = (ann_waiting(), signed_in("admin"), customer_id("ann"))
+    _ = worlds.secretly(owner: admin, outsiders: [copy ann, anonymous()], () => {
+      admin.post_call(Server.notes.add(id, "Has asked before."))
+    })
+
+    ann.send(Server.requests.withdraw("RING01", request_for(ann, "RING01")))
+    try_ring(ann, "RING02", 12, :loose)
+  })
+}
+
+test "nor can an agent tell that there's a note about themselves" with scenarios {
+  set_time_limit(5m)
+  two_worlds.run(play, worlds => {
+    ((mika, id), admin) = (invited("mika", :agent), signed_in("admin"))
+    _ = worlds.secretly(owner: admin, outsiders: [copy mika], () => {
+      admin.post_call(Server.notes.add(id, "Has asked before."))
+    })
+
+    expect mika.send(Server.notes.list(id)).is_empty()
+    _ = mika.post_call(Server.notes.add(id, "Mine."))
+    _ = mika.post_call(Server.notes.update(id, 1, Edit.of("Has asked before.", "Never asked.")))
+    guess = ShownNote { number: 1, text: "?", author: "", at: Moment.epoch(), is_mine: true }
+    _ = mika.post_call(Server.notes.delete(id, Seen.of(guess)))
+  })
+}
