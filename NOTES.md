@@ -27,8 +27,8 @@ Rings
 
 People
 - A visitor sees nothing but the way to sign in or join.
-- A customer sees only their own rings, reports and history. They register rings, report how they fit, and make or withdraw requests.
-- An agent sees every customer. They approve or decline requests, record returns, cross out reports, remove rings that were registered by mistake, and keep notes. They can also invite and disable customers.
+- A customer sees only their own rings, reports and requests. They register rings, report how they fit, and make or withdraw requests.
+- An agent sees every customer, and the history of who did what. They approve or decline requests, record returns, cross out reports, remove rings that were registered by mistake, and keep notes. They can also invite and disable customers.
 - An admin is an agent who also gives out roles.
 - No agent answers their own request, or records their own return.
 - Nobody can read the notes about themselves, or tell that there are any, even if they're an agent. Only a note's author can change or delete it.

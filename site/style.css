@@ -113,3 +113,9 @@ blockquote { margin: 0; white-space: pre-wrap; overflow-wrap: anywhere }
 .notes form { gap: 0.5rem }
 .note { padding-block-start: 0.75rem; border-block-start: 1px solid var(--border) }
 .note > p { margin: 0; white-space: pre-wrap; overflow-wrap: anywhere }
+
+.timeline { margin: 0; padding: 0; list-style: none }
+.timeline li { position: relative; margin: 0 0 0 0.25rem; padding: 0 0 0.9rem 1.1rem; border-inline-start: 1px solid var(--border) }
+.timeline li:last-child { padding-block-end: 0; border-color: transparent }
+.timeline li::before { content: ""; position: absolute; inset: 0.2rem auto auto -5px; width: 9px; height: 9px; border: 2px solid var(--primary); border-radius: 50%; background: var(--card) }
+.timeline p { margin: 0; line-height: 1.25; overflow-wrap: anywhere }

@@ -3,7 +3,7 @@
 import calls
 import server/backend { Staff, Tx, User }
 import server/private_rows { Private }
-import ./records { Note, Report, Ring, Tray }
+import ./records { Event, Note, Report, Ring, Tray }
 import ./state { State }
 
 // A customer whose records the caller may see. Only this module can make one.
@@ -19,6 +19,11 @@ pub fn rings(db: State, customer: Customer) -> List<(Text, Ring)> {
 // Gives each with its number, oldest first.
 pub fn reports(db: State, customer: Customer) -> List<(Int, Report)> {
   db.reports.all().under(customer.id).map(row => (row.key().1, row.value()))
+}
+
+// Gives each with its number, oldest first.
+pub fn history(db: State, customer: Customer) -> List<(Int, Event)> {
+  db.history.all().under(customer.id).map(row => (row.key().1, row.value()))
 }
 
 pub fn report(db: State, customer: Customer, number: Int) -> Report {

@@ -53,7 +53,7 @@ fn set_up_users(name: Str) -> Customer {
     people: [user],
     staff: [copy admin, copy clerk],  // They may see every user's data.
     staff_only: [
-      "/_calls/people/*", "/_calls/answers/*", "/_calls/customers/*", "/_calls/desk/*", "/_calls/notes/*",
+      "/_calls/people/*", "/_calls/answers/*", "/_calls/customers/*", "/_calls/desk/*", "/_calls/history/*", "/_calls/notes/*",
       "/_calls/returns/*",
     ],
     refused: [(signed_out, "/_calls/account/my_name"), (clerk, only_for_admins)],

@@ -4,6 +4,7 @@ import calls { Seen }
 import server/backend { Staff, Tx }
 import ./access
 import ./deadlines
+import ./history
 import ./records { Approval, Reason, Request, Ring, Stamp }
 import ./requests
 import ./rings
@@ -35,6 +36,7 @@ export mutation approve(
   }
 
   db.rings.put(old_serial, Ring { ..ring, stage: :approved(approval) })
+  history.record(edit db, tx, ring.owner_id, old_serial, :approved(request.remedy))
 }
 
 // The customer is shown the reason, and can ask again.
@@ -50,4 +52,5 @@ export mutation decline(
   request = requests.waiting_request(ring)
   seen.check_unchanged(request)
   db.rings.put(serial, Ring { ..ring, stage: :declined(request, reason) })
+  history.record(edit db, tx, ring.owner_id, serial, :declined(reason))
 }

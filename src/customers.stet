@@ -45,5 +45,5 @@ export mutation remove_ring(staff: Staff, edit db: State, edit tx: Tx, id: Text,
     fail calls.not_found("This customer no longer has that ring.")
   }
 
-  rings.unregister(edit db, serial, ring)
+  rings.unregister(edit db, tx, serial, ring)
 }

@@ -71,6 +71,20 @@ pub RingIndexes is store.Indexes<Text, Ring> {
   }
 }
 
+pub type Deed =
+  | registered(RingSize)
+  | removed
+  | reported(Trial)
+  | crossed_out(Trial)
+  | asked(Remedy, Message)
+  | withdrew
+  | declined(Reason)
+  | approved(Remedy)
+  | received
+
+// One line of a customer's history.
+pub data Event { serial: Text, deed: Deed, stamp: Stamp }
+
 pub type NoteText = Text
   where not it.is_blank() and it.char_count() <= 4_000, "Write a note of up to 4,000 characters."
 

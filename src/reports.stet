@@ -3,6 +3,7 @@ import server/backend { Tx, User }
 import ../share/fingers { Finger }
 import ../share/sizing { Fit, Trial }
 import ./access { Customer }
+import ./history
 import ./records { Report, Stamp }
 import ./rings
 import ./state { State }
@@ -49,6 +50,7 @@ export mutation add(
   if latest is some(report) and report.serial == serial and report.trial == trial { return }
 
   db.reports.insert((user.id, earlier.size + 1), Report { serial, trial, at: tx.now })
+  history.record(edit db, tx, user.id, serial, :reported(trial))
 }
 
 // Crosses out one of the customer's own reports, which they made by mistake. Once its ring has been
@@ -67,4 +69,5 @@ pub fn cross_out(edit db: State, tx: Tx, customer: Customer, number: Int) {
   report = access.report(db, customer, number)
   if report.crossed_out is not none { return }
   db.reports.put((customer.id, number), Report { ..report, crossed_out: Stamp(tx) })
+  history.record(edit db, tx, customer.id, report.serial, :crossed_out(report.trial))
 }

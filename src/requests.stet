@@ -4,6 +4,7 @@ import server/backend { Tx, User }
 import ../share/advice { Remedy }
 import ../share/fingers { Finger }
 import ./access
+import ./history
 import ./records { Message, Request, Ring }
 import ./rings
 import ./state { State }
@@ -28,6 +29,7 @@ export mutation ask(
 
   request = Request { finger, remedy, message, at: tx.now }
   db.rings.put(serial, Ring { ..ring, stage: :requested(request) })
+  history.record(edit db, tx, user.id, serial, :asked(remedy, message))
 }
 
 fn check_on_offer(on_offer: Remedy?, wanted: Remedy) {
@@ -41,10 +43,11 @@ fn check_on_offer(on_offer: Remedy?, wanted: Remedy) {
   })
 }
 
-export mutation withdraw(user: User, edit db: State, serial: Text, seen: Seen<Request>) {
+export mutation withdraw(user: User, edit db: State, edit tx: Tx, serial: Text, seen: Seen<Request>) {
   ring = access.own_ring(db, user, serial)
   seen.check_unchanged(waiting_request(ring))
   db.rings.put(serial, Ring { ..ring, stage: :in_use })
+  history.record(edit db, tx, user.id, serial, :withdrew)
 }
 
 // Returns the request that's waiting for an answer, or else says what has become of it.

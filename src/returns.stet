@@ -2,6 +2,7 @@
 import calls
 import server/backend { Staff, Tx }
 import ./access
+import ./history
 import ./records { Ring, Stamp }
 import ./state { State }
 
@@ -16,4 +17,5 @@ export mutation record(staff: Staff, edit db: State, edit tx: Tx, serial: Text) 
   }
 
   db.rings.put(serial, Ring { ..ring, stage: :returned(approval, Stamp(tx)) })
+  history.record(edit db, tx, ring.owner_id, serial, :received)
 }

@@ -4,6 +4,7 @@ import time
 import server/backend { Tx, User }
 import ../share/catalog { Finish, RingSize }
 import ./access { Customer }
+import ./history
 import ./records { Approval, Request, Ring }
 import ./serials
 import ./state { State }
@@ -83,18 +84,20 @@ export mutation register(
 ) -> Text {
   unused = read_unused_serial(db, serial)
   db.rings.insert(unused, Ring { owner_id: user.id, size, finish, added_at: tx.now })
+  history.record(edit db, tx, user.id, unused, :registered(size))
   unused
 }
 
 // For a ring that was registered by mistake, as with the wrong size.
-export mutation remove(user: User, edit db: State, serial: Text) {
-  unregister(edit db, serial, access.own_ring(db, user, serial))
+export mutation remove(user: User, edit db: State, edit tx: Tx, serial: Text) {
+  unregister(edit db, tx, serial, access.own_ring(db, user, serial))
 }
 
-pub fn unregister(edit db: State, serial: Str, ring: Ring) {
+pub fn unregister(edit db: State, tx: Tx, serial: Str, ring: Ring) {
   check_unsettled(ring)
   if reason_to_keep(db, serial, ring) is some(reason) { fail calls.invalid(reason) }
   db.rings.remove(serial)
+  history.record(edit db, tx, ring.owner_id, serial, :removed)
 }
 
 // Returns why a ring can't be removed, or none if it can.

@@ -6,6 +6,7 @@ import ./account_mail
 import ./answers
 import ./customers
 import ./desk
+import ./history
 import ./notes
 import ./people
 import ./reports
@@ -28,6 +29,7 @@ pub fn add(edit router: backend.Router) {
   answers.add_routes(edit router)
   customers.add_routes(edit router)
   desk.add_routes(edit router)
+  history.add_routes(edit router)
   notes.add_routes(edit router)
   people.add_routes(edit router)
   reports.add_routes(edit router)

@@ -130,6 +130,12 @@ pub fn only_mistakes_are_removed(before: State, after: State, tx: Tx) -> Bool {
   })
 }
 
+pub fn history_only_grows(before: State, after: State, tx: Tx) -> Bool {
+  after.history.all_changes(before.history, (_, old_event, new_event) => {
+    old_event is none and new_event?.stamp.user_id == tx.user_id
+  })
+}
+
 pub fn authors_change_notes(before: State, after: State, tx: Tx) -> Bool {
   after.notes.all_changes(before.notes, (key, old_note, new_note) => {
     is_agent_for(key.0, tx) and is_callers_note(old_note, key.0, tx) and is_callers_note(new_note, key.0, tx)

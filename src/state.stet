@@ -7,7 +7,7 @@ import server/store
 import ../share/advice { Remedy }
 import ../share/fingers { Finger }
 import ../share/sizing { Trial }
-import ./records { Note, Report, Ring, RingIndexes }
+import ./records { Event, Note, Report, Ring, RingIndexes }
 import ./roles { Role }
 import ./rules
 
@@ -22,10 +22,11 @@ pub type State {
   // By serial number, so that one ring can't be registered twice.
   pub rings: store.Table<Text, Ring, store.InMemory, RingIndexes> = store.Table(),
 
-  // By the customer's id, and a number that counts their reports from 1.
+  // The rest are by the customer's id, and a number that counts that customer's rows from 1.
   pub reports: store.Table<(Text, Int), Report> = store.Table(),
+  pub history: store.Table<(Text, Int), Event> = store.Table(),
 
-  // Keyed in the same way. A note's `owner` is the customer that it's about, who can't read it.
+  // A note's `owner` is the customer that it's about, who can't read it.
   pub notes: store.Table<(Text, Int), Private<Note>> = store.Table(),
 }
 
@@ -71,7 +72,7 @@ pub State is saved_state.Stored {
   // nothing is saved. `stet prove` also shows that no mutation can break one that's `proved`.
   fn rules(before: State, after: State, edit tx: saved_state.Tx) {
     // A new table won't compile until it's listed here, as a reminder to give it rules.
-    State { names, rings: _, reports: _, notes: _ } = after
+    State { names, rings: _, reports: _, history: _, notes: _ } = after
 
     only_own_name = names.all_changes(before.names, (member_id, _, _) => member_id == tx.user_id)
     tx.guard_rule(
@@ -144,5 +145,11 @@ pub State is saved_state.Stored {
       rules.authors_change_notes(before, after, tx),
     )
     proved require kept_notes
+
+    kept_history = tx.keeps_rule(
+      "the history is only added to, in the caller's own name",
+      rules.history_only_grows(before, after, tx),
+    )
+    proved require kept_history
   }
 }

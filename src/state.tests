@@ -194,3 +194,15 @@ test "only another agent writes a note, and only its author changes it" {
   mislabeled = each(note_by("aino"), note_by("mika", about: "bo"))
   expect broken_by("mika", db => db.notes.put(("ann", 1), mislabeled)).contains(rule)
 }
+
+test "the history is only added to, in the caller's own name" {
+  event = Event { serial: "RING01", deed: :withdrew, stamp: stamp_of("ann") }
+  var start = sample()
+  start.history.put(("ann", 1), Event { ..event, deed: :removed })
+  expect broken_by("ann", before: start, db => db.history.put(("ann", 2), event)) == ""
+  expect broken_by("mika", before: start, db => db.history.put(("ann", 2), event))
+    .contains("history")
+  expect broken_by("ann", before: start, db => db.history.put(("ann", 1), event))
+    .contains("history")
+  expect broken_by("ann", before: start, db => db.history.remove(("ann", 1))).contains("history")
+}

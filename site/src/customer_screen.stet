@@ -2,10 +2,12 @@
 import avatar { Avatar }
 import icons { Icon }
 import ../../src/customers { File }
+import ../../src/history
 import ../../src/notes
 import ../../src/rings { ShownRing }
 import ./finger_record { FingerRecord }
 import ./findings
+import ./history_card { HistoryCard }
 import ./layout { Shell }
 import ./notes_card { NotesCard }
 import ./remove_ring { RemoveRingButton }
@@ -17,6 +19,7 @@ import ./ring_status { RingStatus }
 view CustomerScreen(id: Text) at "/customers/{id}" in Shell {
   live file = await Server.customers.file(id)
   live all_notes = await Server.notes.list(id)
+  live events = await Server.history.list(id)
   live correctable: List<Text> = if @file.may_act {
     @file.rings.map(ring => ring.serial)
   } else {
@@ -59,6 +62,7 @@ view CustomerScreen(id: Text) at "/customers/{id}" in Shell {
     </div>
     <div class="stack">
       if @file.may_act { <NotesCard id={id} all_notes={@all_notes}/> }
+      <HistoryCard events={@events}/>
     </div>
   </div>
 }

@@ -1,0 +1,26 @@
+// Who did what to a customer's rings, for the agents to look back on.
+import server/backend { Staff, Tx }
+import ./access
+import ./account
+import ./records { Deed, Event, Stamp }
+import ./state { State }
+
+// Call this in the change that does the deed.
+pub fn record(edit db: State, tx: Tx, customer_id: Str, serial: Str, deed: Deed) {
+  number = db.history.count_under(customer_id) + 1
+  db.history.insert((customer_id, number), Event { serial, deed, stamp: Stamp(tx) })
+}
+
+pub data ShownEvent { key number: Int, serial: Text, deed: Deed, who: Text, at: Moment }
+
+// Gives the newest first.
+export query list(staff: Staff, db: State, id: Text) -> List<ShownEvent> {
+  events = access.history(db, access.customer(db, staff, id))
+  events.reversed().map(((number, event)) => ShownEvent {
+    number,
+    serial: event.serial,
+    deed: event.deed,
+    who: account.name_of(db, event.stamp.user_id),
+    at: event.stamp.at,
+  })
+}

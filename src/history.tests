@@ -1,0 +1,44 @@
+import test_tabs { css }
+import server/scenarios
+import ./account { signed_in }
+import ./answers { ann_waiting, approving }
+import ./customers { customer_id }
+import ./main { play }
+import ./people { invited }
+import ./requests { ask_for, request_for }
+import ./returns
+import ./rings
+
+test "the history says who did each thing, newest first" with scenarios, test_tabs {
+  play(() => {
+    (ann, (mika, _), admin) = (ann_waiting(), invited("mika", :agent), signed_in("admin"))
+    id = customer_id("ann")
+    ann.send(Server.requests.withdraw("RING01", request_for(ann, "RING01")))
+    ann.send(Server.requests.ask("RING01", :left_index, :exchange(11), "Hurry!"))
+    mika.send(Server.answers.decline("RING01", request_for(ann, "RING01"), "No order."))
+    ask_for(ann, "RING01", :exchange(11))
+    admin.send(approving(ann, "RING01", "RING02"))
+    mika.send(Server.returns.record("RING01"))
+    mika.send(Server.customers.cross_out(id, 1))
+    _ = ann.send(Server.rings.register("RING03", 6, :gold))
+    admin.send(Server.customers.remove_ring(id, "RING03"))
+
+    tab = mika.open_tab("/customers/{id}")
+    expect tab.count(css(".timeline li")) == 8
+    tab.click("Show all 12")
+    expect tab.texts(css(".timeline p")) == [
+      "Admin removed the ring",
+      "ann registered a size 6",
+      "mika crossed out that size 8 was tight on the left index finger",
+      "mika recorded the ring's return",
+      "Admin approved an exchange for size 11",
+      "ann asked for size 11",
+      "mika declined the request: “No order.”",
+      "ann asked for size 11: “Hurry!”",
+      "ann withdrew the request",
+      "ann asked for size 11",
+      "ann reported that size 8 was tight on the left index finger",
+      "ann registered a size 8",
+    ]
+  })
+}
