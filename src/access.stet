@@ -49,6 +49,10 @@ pub fn rings_in(db: State, _staff: Staff, tray: Tray) -> List<(Text, Ring)> {
   db.rings.all_with_key(it => it.tray, Int(tray)).to_list()
 }
 
+pub fn serials_of(db: State, _staff: Staff, customer_id: Str) -> List<Text> {
+  db.rings.all_with_key(it => it.owner, customer_id).keys()
+}
+
 pub fn may_act_for(staff: Staff, customer_id: Str) -> Bool { staff.id != customer_id }
 
 pub fn customer_to_handle(db: State, staff: Staff, tx: Tx, id: Str) -> Customer {
@@ -79,9 +83,10 @@ pub fn read_note(staff: Staff, stored: Private<Note>) -> read Note? {
 
 // Gives each with its number, oldest first. An agent's own file seems to have none.
 pub fn notes(db: State, staff: Staff, customer_id: Str) -> List<(Int, Note)> {
-  db.notes.all().under(customer_id).to_list().filter_map(((key, stored)) => {
-    (key.1, copy try read_note(staff, stored))
-  })
+  db.notes.all()
+    .under(customer_id)
+    .to_list()
+    .filter_map(((key, stored)) => { (key.1, copy try read_note(staff, stored)) })
 }
 
 pub fn is_author(staff: Staff, note: Note) -> Bool { note.stamp.user_id == staff.id }

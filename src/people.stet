@@ -4,9 +4,14 @@
 //
 // Nothing here sets a password or an address, since whoever can do that can sign in as anyone, and
 // read what's private to them. People choose their own passwords, by a link that's mailed to them.
+import fields
+import text_search
+import extra/data_table { Query, ServerPage }
+import extra/text_order
 import server/backend { After, Staff, Tx }
 import server/members
 import server/password_reset
+import ./access
 import ./account
 import ./account { UserName }
 import ./account_mail
@@ -31,22 +36,41 @@ pub data Person {
   name: Text,
   email: Text,
   role: Role,
+  serials: List<Text>,
   is_invited: Bool,
   is_disabled: Bool,
   may_change: Bool,
 }
 
-export query list(staff: Staff) -> List<Person> {
-  database.members().list().items.map(member => Person {
+pub Person is fields.Fields
+
+export query list(staff: Staff, query: Query) -> ServerPage<Person> {
+  (db, words, wanted_roles) = (database.state(), query.search_words(), query.filter_values("role"))
+  var found = database.members().list().items.map(member => person_of(db, staff, member))
+  found.retain(person => wanted_roles.is_empty() or wanted_roles.has(person.role.name))
+  found.retain(person => {
+    searched = "{person.name} {person.email} {person.serials.join(" ")}"
+    words.all(word => text_search.contains(searched, word))
+  })
+
+  order = query.order("name")
+  text_order.sort_by(edit found, it => if order.field == "email" { it.email } else { it.name })
+  if order.is_descending { found.reverse() }
+  query.page_of(found)
+}
+
+fn person_of(db: State, staff: Staff, member: members.Member) -> Person {
+  Person {
     id: member.id,
-    name: account.name_of(database.state(), member.id),
+    name: account.name_of(db, member.id),
     email: member.name,
     role: roles.with_rank(member.role),
+    serials: access.serials_of(db, staff, member.id),
     is_invited: member.invited,
     is_disabled: member.disabled,
     may_change: member.role < staff.role
       or (member.role == staff.role and staff.role >= Role.admin.rank() and member.id != staff.id),
-  })
+  }
 }
 
 // Adds a member, and mails them a link. Until they've used it, inviting them again sends a new one.

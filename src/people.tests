@@ -1,8 +1,9 @@
-import test_tabs { open_tab }
+import test_tabs { css, open_tab }
 import server/scenarios { TestClient, anonymous, checkpoint }
-import ./account { mailed_code, signed_in }
+import ./account { joined, mailed_code, signed_in }
 import ./main { play }
 import ./people
+import ./reports { try_ring }
 import ./reset
 import ./roles { Role }
 
@@ -15,7 +16,7 @@ pub fn invited(name: Str, role: Role = :customer) -> (TestClient, Text) {
 }
 
 pub fn id_of(staff: TestClient, name: Str) -> Text {
-  everyone = staff.send(Server.people.list())
+  everyone = staff.send(Server.people.list(Query { search: name })).rows
   copy (everyone.first_where(it => it.email == "{name}@example.com") else panic("not listed")).id
 }
 
@@ -24,6 +25,7 @@ test "an admin invites someone as staff, demotes them, and disables them"
   play(() => {
     (office, since) = (signed_in("admin").open_tab("/account"), checkpoint())
     office.click("People")
+    office.click("Invite someone")
     office.type("Their name", "ann")
     office.type("Their email", "ann@example.com")
     office.type("Their role", "agent")
@@ -31,11 +33,13 @@ test "an admin invites someone as staff, demotes them, and disables them"
     anonymous().send(Server.reset.set_password(mailed_code("ann", since), "a-password"))
 
     ann = signed_in("ann")
-    expect ann.send(Server.people.list()).size == 2
-    office.click("Make ann@example.com customer")
-    expect ann.send(Server.people.list()) fails e and e.kind is :forbidden
-    office.click("Disable ann@example.com")
-    expect ann.send(Server.people.list()) fails e and e.kind is :signed_out
+    expect ann.send(Server.people.list(Query {})).total == 2
+    office.click("Manage ann@example.com")
+    office.click("Make customer")
+    expect ann.send(Server.people.list(Query {})) fails e and e.kind is :forbidden
+    office.click("Manage ann@example.com")
+    office.click("Disable")
+    expect ann.send(Server.people.list(Query {})) fails e and e.kind is :signed_out
   })
 }
 
@@ -44,7 +48,7 @@ test "staff can't give a role, or change their equals or an admin" with scenario
     ((ann, _), _) = (invited("ann", :agent), invited("bo", :agent))
     inviting = Server.people.invite("cy", "cy@example.com", :agent)
     expect ann.send(inviting) fails e and e.kind is :forbidden
-    for person in ann.send(Server.people.list()) {
+    for person in ann.send(Server.people.list(Query {})).rows {
       expect ann.send(Server.people.set_disabled(person.id, true)) fails e and e.kind is :forbidden
     }
   })
@@ -54,7 +58,24 @@ test "an admin can disable another, even the first, but not themselves" with sce
   play(() => {
     ((ann, ann_id), first) = (invited("ann", :admin), signed_in("admin"))
     ann.send(Server.people.set_disabled(id_of(ann, "admin"), true))
-    expect first.send(Server.people.list()) fails e and e.kind is :signed_out
+    expect first.send(Server.people.list(Query {})) fails e and e.kind is :signed_out
     expect ann.send(Server.people.set_disabled(ann_id, true)) fails e and e.kind is :forbidden
+  })
+}
+
+test "an agent finds a customer by name, address or serial number" with scenarios, test_tabs {
+  play(() => {
+    try_ring(joined("bo"), "RING02", 9, :good)
+    try_ring(joined("ann"), "RING01", 8, :tight)
+    tab = signed_in("admin").open_tab("/people")
+    expect tab.texts(css("tbody a")) == ["Admin", "ann", "bo"]
+    tab.visit("/people?filter=role:customer&sort=-name")
+    expect tab.texts(css("tbody a")) == ["bo", "ann"]
+
+    tab.type("Name, email or serial number", each("ANN", "ann@ex", "ring01"))
+    scenarios.wait(1s)
+    expect tab.texts(css("tbody a, tbody .serial")) == ["ann", "RING01"]
+    tab.click("ann")
+    expect tab.is_visible("Size 8 was tight")
   })
 }

@@ -43,7 +43,13 @@ fn check_on_offer(on_offer: Remedy?, wanted: Remedy) {
   })
 }
 
-export mutation withdraw(user: User, edit db: State, edit tx: Tx, serial: Text, seen: Seen<Request>) {
+export mutation withdraw(
+  user: User,
+  edit db: State,
+  edit tx: Tx,
+  serial: Text,
+  seen: Seen<Request>,
+) {
   ring = access.own_ring(db, user, serial)
   seen.check_unchanged(waiting_request(ring))
   db.rings.put(serial, Ring { ..ring, stage: :in_use })

@@ -138,7 +138,9 @@ pub fn history_only_grows(before: State, after: State, tx: Tx) -> Bool {
 
 pub fn authors_change_notes(before: State, after: State, tx: Tx) -> Bool {
   after.notes.all_changes(before.notes, (key, old_note, new_note) => {
-    is_agent_for(key.0, tx) and is_callers_note(old_note, key.0, tx) and is_callers_note(new_note, key.0, tx)
+    is_agent_for(key.0, tx)
+      and is_callers_note(old_note, key.0, tx)
+      and is_callers_note(new_note, key.0, tx)
   })
 }
 

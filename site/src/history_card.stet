@@ -22,7 +22,9 @@ pub view HistoryCard(events: List<ShownEvent>) {
       }
     </ol>
     if events.size > shown_at_first and not @is_expanded {
-      <div><button class="link" on.click={@is_expanded = true}>"Show all {events.size}"</button></div>
+      <div>
+        <button class="link" on.click={@is_expanded = true}>"Show all {events.size}"</button>
+      </div>
     }
   </article>
 }
@@ -47,4 +49,6 @@ fn finding(trial: Trial) -> Text {
   "size {trial.size} {words.fit_finding(trial.fit)} on the {trial.finger.label()}"
 }
 
-fn quoted(text: Str) -> Text { if text.is_blank() { "" } else { ": “{text}”" } }
+fn quoted(text: Str) -> Text {
+  if text.is_blank() { "" } else { ": “{text}”" }
+}

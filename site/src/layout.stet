@@ -37,12 +37,10 @@ pub view Shell(children: view()) in Layout {
       <nav>
         if @is_staff {
           <NavLink section="desk"><Icon name={icons.inbox}/>"Desk"</NavLink>
+          <NavLink section="people"><Icon name={icons.users}/>"People"</NavLink>
         }
         <NavLink section="rings"><Icon name={icons.circle}/>"My rings"</NavLink>
         <NavLink section="fingers"><Icon name={icons.hand}/>"My fingers"</NavLink>
-        if @is_staff {
-          <NavLink section="people"><Icon name={icons.key_round}/>"People"</NavLink>
-        }
       </nav>
       <div class="row">
         <a class="account-link" href="/account" aria-label="Your account">

@@ -19,7 +19,9 @@ pub view NotesCard(id: Text, all_notes: List<ShownNote>) {
         form.reset()
       }
     >
-      <div><textarea name="text" aria-label="New note" placeholder="Write a note" required></textarea></div>
+      <div>
+        <textarea name="text" aria-label="New note" placeholder="Write a note" required></textarea>
+      </div>
       <div><button>"Add the note"</button></div>
     </form>
     for note in all_notes { <NoteRow id={id} note={note}/> }
@@ -42,7 +44,11 @@ view NoteRow(id: Text, note: ShownNote) {
           <button
             class="ghost small"
             on.click={
-              if await dialog.confirm("Delete this note?", accept: "Delete it", is_destructive: true) {
+              if await dialog.confirm(
+                "Delete this note?",
+                accept: "Delete it",
+                is_destructive: true,
+              ) {
                 await Server.notes.delete(id, @decision.seen)
               }
             }
