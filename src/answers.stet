@@ -5,6 +5,7 @@ import server/backend { Staff, Tx }
 import ./access
 import ./deadlines
 import ./history
+import ./letters
 import ./records { Approval, Reason, Request, Ring, Stamp }
 import ./requests
 import ./rings
@@ -37,6 +38,7 @@ export mutation approve(
 
   db.rings.put(old_serial, Ring { ..ring, stage: :approved(approval) })
   history.record(edit db, tx, ring.owner_id, old_serial, :approved(request.remedy))
+  letters.queue(edit tx, ring.owner_id, old_serial, :approved(approval))
 }
 
 // The customer is shown the reason, and can ask again.
@@ -53,4 +55,5 @@ export mutation decline(
   seen.check_unchanged(request)
   db.rings.put(serial, Ring { ..ring, stage: :declined(request, reason) })
   history.record(edit db, tx, ring.owner_id, serial, :declined(reason))
+  letters.queue(edit tx, ring.owner_id, serial, :declined(request, reason))
 }

@@ -3,7 +3,8 @@ import calls
 import server/backend { Staff, Tx }
 import ./access
 import ./history
-import ./records { Ring, Stamp }
+import ./letters
+import ./records { Ring, Stage, Stamp }
 import ./state { State }
 
 // A late ring is still taken. An approval never changes, so the serial number says all that the
@@ -16,6 +17,8 @@ export mutation record(staff: Staff, edit db: State, edit tx: Tx, serial: Text) 
     else => fail calls.invalid("That ring has no approved exchange or refund.")
   }
 
-  db.rings.put(serial, Ring { ..ring, stage: :returned(approval, Stamp(tx)) })
+  stage = Stage.returned(approval, Stamp(tx))
+  db.rings.put(serial, Ring { ..ring, stage })
   history.record(edit db, tx, ring.owner_id, serial, :received)
+  letters.queue(edit tx, ring.owner_id, serial, stage)
 }

@@ -7,6 +7,7 @@ import ./answers
 import ./customers
 import ./desk
 import ./history
+import ./letters
 import ./notes
 import ./people
 import ./reports
@@ -40,6 +41,7 @@ pub fn add(edit router: backend.Router) {
   backend.add_sign_out(edit router, database)
   router.background(() => account_mail.send_codes(database))
   router.background(() => account_mail.send_links(database))
+  router.background(() => letters.send_all())
 }
 
 // Says who sent each request.

@@ -1,0 +1,76 @@
+// The mail that tells a customer what an agent has done. A letter is queued in the same change as
+// its deed, so a crash can't come between them.
+import error
+import json { Json }
+import smtp
+import server/backend { Tx }
+import server/jobs
+import server/mail
+import ./mail_settings { Mailer }
+import ./records { Stage }
+import ./state { database }
+
+data Letter { customer_id: Text, serial: Text, subject: Text, text: Text }
+
+Letter is Json { is_saved = true }
+
+data Letters {}
+
+Letters is jobs.Queue {
+  name = "letters"
+  Value = Letter
+}
+
+// Queues the letter for the stage that a ring has just reached, if that has one.
+pub fn queue(edit tx: Tx, customer_id: Str, serial: Str, stage: Stage) {
+  (subject, text) = wording(serial, stage) else return
+  Letters {}.add(edit tx, customer_id, Letter { customer_id, serial, subject, text })
+}
+
+fn wording(serial: Str, stage: Stage) -> (Text, Text)? {
+  match stage {
+    :in_use | :requested(_) => none
+    :declined(_, reason) => ("We couldn't approve your request", "About ring {serial}: {reason}")
+    :approved(approval) => {
+      send_back = "Please send ring {serial} back by {approval.return_due}."
+      match approval.request.remedy {
+        :exchange(size) =>
+          ("Your size {size} is on its way", "Your exchange is approved. {send_back}")
+        :refund => ("Your refund is approved", "{send_back} We'll refund you when it arrives.")
+      }
+    }
+    :returned(approval, _) => {
+      closing = match approval.request.remedy {
+        :exchange(_) => "That completes your exchange."
+        :refund => "Your refund goes to the way that you paid."
+      }
+
+      ("We have your old ring", "Ring {serial} has arrived. {closing}")
+    }
+  }
+}
+
+// Sends the letters until the server stops. Without mail settings they wait in their queue, and
+// account_mail.stet logs what's wrong.
+pub fn send_all() {
+  (mailer, site_url) = (mail_settings.mailer(), mail_settings.site_url()) catch _ { return }
+  Letters {}.run_calls(database, :one_peer, job => send(mailer, site_url, job))
+}
+
+// If this fails, it's called again later.
+fn send(mailer: Mailer, site_url: Href, job: jobs.Job<Letter>) {
+  letter = job.value
+  member = database.members().get(letter.customer_id) else return
+  address = smtp.Address.parse_international(member.name)
+    else fail jobs.give_up(error.other("the customer's address can't be mailed"))
+
+  link: Href = "{site_url}/rings/{letter.serial}"
+  message = smtp.Mail {
+    sender: smtp.Mailbox { name: "The Next Ring Size", address: mailer.sender },
+    to: [smtp.Mailbox { name: "", address }],
+    subject: letter.subject,
+    text: "{letter.text}\n\n{link}\n",
+  }
+
+  jobs.require_sent(mail.try_send_smtp(mailer.relay, job.idempotency_key, message))
+}
