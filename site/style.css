@@ -21,6 +21,13 @@ h2 { font-family: var(--font-heading); font-size: 1.35rem; font-weight: 500 }
 .short-form { max-width: 30rem }
 
 /* Signing in */
+.welcome { display: grid; grid-template-columns: minmax(0, 34rem) 24rem; place-content: center; align-items: center; gap: 2rem 5rem; min-height: 100dvh; padding: 1.5rem }
+.pitch { display: grid; gap: 1.25rem }
+.pitch > * { margin: 0 }
+.pitch .brand { display: flex; align-items: center; gap: 0.6rem; font: 600 1.1rem var(--font-heading) }
+.pitch h1 { font-size: clamp(2rem, 4vw, 3.1rem); line-height: 1.08 }
+.pitch .muted { font-size: 1.1rem }
+@media (max-width: 62rem) { .welcome { grid-template-columns: minmax(0, 24rem) } }
 .sign-in { width: 100%; max-width: 24rem; margin-inline: auto }
 .signed-out { visibility: hidden }
 .sign-in-again { width: 26rem; border: 0; background: none; box-shadow: none }
@@ -61,6 +68,11 @@ fieldset[name=code] { display: contents }
 .finish-graphite { --shade: #2c2f33; --shine: #858b93 }
 .finish-gold { --shade: #b08626; --shine: #f5e2a2 }
 .finish-copper { --shade: #a55a38; --shine: #f3c4a8 }
+
+.how-it-works { display: grid; grid-template-columns: repeat(auto-fit, minmax(15rem, 1fr)); gap: 1rem; padding: 0; list-style: none; counter-reset: step }
+.how-it-works li { margin: 0; counter-increment: step }
+.how-it-works li::before { content: counter(step); display: grid; place-items: center; width: 2.75rem; aspect-ratio: 1; margin-block-end: 1rem; border: 3px solid var(--primary); border-radius: 50%; font-weight: 600 }
+.how-it-works p { color: var(--muted-foreground) }
 
 .ring-cards { display: grid; grid-template-columns: repeat(auto-fill, minmax(min(100%, 21rem), 1fr)); gap: 1rem; padding: 0; list-style: none }
 .ring-card { position: relative; display: flex; align-items: center; gap: 1.25rem }

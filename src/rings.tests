@@ -9,7 +9,7 @@ test "a customer registers a ring, and is told what's wrong with its serial numb
     with scenarios, test_tabs {
   play(() => {
     tab = joined("ann").open_tab("/")
-    expect tab.is_visible("Start by registering the ring that you have.")
+    expect tab.is_visible("Register your ring")
     tab.click("Register a ring")
     tab.type("Serial number", "ab1")
     tab.click("Size 9")
@@ -62,7 +62,7 @@ test "a ring with the wrong size is removed once its reports are crossed out"
     tab = ann.open_tab("/rings/RING01")
     tab.click("Remove RING01")
     tab.click(css("dialog .danger"))
-    expect tab.is_visible("Start by registering the ring that you have.")
+    expect tab.is_visible("Register your ring")
     _ = ann.send(Server.rings.register("RING01", 9, :silver))
   })
 }

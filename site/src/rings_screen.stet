@@ -6,6 +6,7 @@ import ./layout { Shell }
 import ./register_dialog { RegisterDialog }
 import ./ring_picture { RingPicture }
 import ./ring_status { RingStatus }
+import ./welcome { HowItWorks }
 
 view RingsScreen() at "/rings" in Shell {
   live my_rings = await Server.rings.mine()
@@ -23,7 +24,7 @@ view RingsScreen() at "/rings" in Shell {
     </button>
   </header>
   if @my_rings.is_empty() {
-    <p class="empty">"Start by registering the ring that you have."</p>
+    <HowItWorks/>
   }
   <ul class="ring-cards">
     for ring in @my_rings { <RingCard ring={ring} my_reports={@my_reports}/> }
