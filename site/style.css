@@ -13,6 +13,9 @@
 
 h1 { font-size: 2rem; font-weight: 500; letter-spacing: -0.015em }
 h2 { font-family: var(--font-heading); font-size: 1.35rem; font-weight: 500 }
+small { color: var(--muted-foreground) }
+.card.stack > * { margin-block: 0 }
+.card .alert { max-width: none }
 
 /* The frame */
 .logo { width: 1.25rem; aspect-ratio: 1; border: 3.5px solid var(--primary); border-radius: 50%; flex: none }
@@ -75,19 +78,21 @@ fieldset[name=code] { display: contents }
 .how-it-works p { color: var(--muted-foreground) }
 
 .ring-cards { display: grid; grid-template-columns: repeat(auto-fill, minmax(min(100%, 21rem), 1fr)); gap: 1rem; padding: 0; list-style: none }
-.ring-card { position: relative; display: flex; align-items: center; gap: 1.25rem }
-.ring-card > div { display: grid; justify-items: start; gap: 0.3rem; min-width: 0 }
+.ring-card { --ring-size: 8.5rem; position: relative; display: grid; grid-template-rows: auto 1fr auto; justify-items: center; gap: 1.25rem; margin: 0; padding-block-start: 2rem }
+.ring-card > div { display: grid; justify-items: center; align-content: start; gap: 0.4rem; min-width: 0 }
+.next-step { display: flex; align-items: center; justify-content: center; gap: 0.35rem; width: 100%; padding-block-start: 1rem; border-block-start: 1px solid var(--border); font-weight: 600; color: var(--primary-text) }
+@media (max-width: 36rem) { .ring-card { --ring-size: 5rem; gap: 0.75rem; padding-block-start: 1.25rem } }
 .ring-card > div > * { margin: 0 }
 .ring-card h2 a { color: inherit; text-decoration: none }
 .ring-card h2 a::after { content: ""; position: absolute; inset: 0 }
 .ring-card:hover { border-color: var(--primary) }
-.ring-heading { justify-content: start; gap: 1.25rem; flex-wrap: nowrap }
+.ring-heading, .file-heading { justify-content: start; gap: 1.25rem; flex-wrap: nowrap }
 .ring-heading hgroup { flex: 1 }
 
 /* Saying how a ring fits */
 .fitting { display: grid; grid-template-columns: minmax(0, 5fr) minmax(0, 6fr); gap: 1rem; align-items: start }
 .fitting > .empty { align-self: stretch }
-.finger-panel > .link { align-self: start; justify-self: start }
+.finger-panel > .row { --gap: 0.5rem 1.25rem }
 .choices.fits { grid-template-columns: 1fr 1fr }
 .choices.fits label { justify-items: start; align-content: start; padding: 0.75rem 0.9rem }
 .choices.fits .found-tight strong { color: var(--tight) }
@@ -103,7 +108,7 @@ fieldset[name=code] { display: contents }
 .alternatives { display: grid; grid-template-columns: repeat(auto-fit, minmax(9.5rem, 1fr)); gap: 0.5rem }
 .alternatives button { display: grid; align-content: space-between; gap: 0.2rem; padding: 0.7rem 0.8rem; border: 1px solid var(--primary); border-radius: 10px; text-align: start }
 .alternatives button:hover { background: color-mix(in oklab, var(--primary) 10%, var(--card)) }
-blockquote { margin: 0; white-space: pre-wrap; overflow-wrap: anywhere }
+blockquote { margin: 0; padding: 0.75rem 1rem; border: 0; border-radius: 10px; background: var(--muted); color: var(--foreground); white-space: pre-wrap; overflow-wrap: anywhere }
 .steps { display: grid; grid-template-columns: repeat(3, 1fr); gap: 0.4rem; margin: 0; padding: 0; list-style: none }
 .steps li { display: grid; margin: 0; color: var(--muted-foreground) }
 .steps li::before { content: ""; height: 5px; margin-block-end: 0.5rem; border-radius: 3px; background: var(--border) }
@@ -112,12 +117,17 @@ blockquote { margin: 0; white-space: pre-wrap; overflow-wrap: anywhere }
 
 /* A customer's file */
 .file { display: grid; grid-template-columns: minmax(0, 3fr) minmax(0, 2fr); gap: 1rem; align-items: start }
+.file-heading .avatar { width: 3.5rem; height: 3.5rem; font-size: 1.3rem }
 .ring-rows { --ring-size: 2.5rem }
+.ring-rows li { flex-wrap: wrap; align-items: center }
+.ring-rows li > div { flex: 1 0 14rem }
+@media (max-width: 36rem) { .ring-rows .badge { margin-inline-start: 3.25rem } }
 @media (max-width: 52rem) { .file { grid-template-columns: minmax(0, 1fr) } }
 .task { border-color: var(--primary) }
 
 /* Tables */
 .table-bar { display: flex; flex-wrap: wrap; align-items: center; justify-content: space-between; gap: 0.75rem }
+.row-link { font-weight: 600; color: var(--primary-text) }
 
 /* Private notes look like paper, so that nobody takes them for a message to the customer. */
 .notes { background: light-dark(#fdf6e0, #29261c) }

@@ -72,7 +72,7 @@ test "an agent finds a customer by name, address or serial number" with scenario
     tab.visit("/people?filter=role:customer&sort=-name")
     expect tab.texts(css("tbody a")) == ["bo", "ann"]
 
-    tab.type("Name, email or serial number", each("ANN", "ann@ex", "ring01"))
+    tab.type("Name, email or serial", each("ANN", "ann@ex", "ring01"))
     scenarios.wait(1s)
     expect tab.texts(css("tbody a, tbody .serial")) == ["ann", "RING01"]
     tab.click("ann")

@@ -75,6 +75,9 @@ test "a customer says how a ring fits, and sees the sizes that remain" with scen
     expect tab.count(css(".scale .possible")) == 0 and tab.is_visible("No size is left")
     expect tab.texts(css(".scale small")) == ["Both", "Loose"]
     expect tab.texts(css(".band")) == ["×"]
+
+    tab.click("I reported something by mistake")
+    expect tab.is_enabled("Cross out: Size 7 was loose")
   })
 }
 
@@ -91,6 +94,7 @@ test "a report is saved once, whatever the network does" with scenarios, test_ta
     expect ann.send(Server.reports.mine()).map(it => it.trial)
       == [Trial { finger: :right_thumb, size: 7, fit: :good }]
     expect tab.texts(css(".hand.right .thumb .band.fits")) == ["7"]
+      and tab.is_visible("Size 7 fits")
   })
 }
 

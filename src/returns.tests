@@ -40,6 +40,7 @@ test "a customer follows their exchange to its end" with scenarios, test_tabs {
     signed_in("admin").send(approving(ann, "RING01", "RING02"))
     tab = ann.open_tab("/")
     expect tab.texts(css(".badge")) == ["No fit reported yet", "Due back by Apr 1, 2027"]
+    expect tab.texts(css(".next-step")) == ["Tell us how it fits", "Send it back"]
     tab.click("Silver, size 8")
     expect tab.is_visible("Please send this ring back by April 1, 2027.")
     expect tab.count(css(".hands")) == 0

@@ -28,7 +28,7 @@ view CustomerScreen(id: Text) at "/customers/{id}" in Shell {
 
   <title>{@file.name}</title>
   <a class="back" href="/desk"><Icon name={icons.arrow_left}/>"Desk"</a>
-  <header class="ring-heading">
+  <header class="file-heading">
     <Avatar name={@file.name}/>
     <hgroup><h1>{@file.name}</h1><p>{@file.email}</p></hgroup>
   </header>

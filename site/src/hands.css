@@ -1,4 +1,4 @@
-.hands { --skin: color-mix(in oklab, var(--foreground) 11%, var(--card)); display: grid; grid-template-columns: 1fr 1fr; gap: 0.5rem; width: 100%; max-width: 30rem; margin-inline: auto }
+.hands { --skin: color-mix(in oklab, var(--foreground) 11%, var(--card)); display: grid; grid-template-columns: 1fr 1fr; gap: 1.25rem; width: 100%; max-width: 30rem; margin-inline: auto }
 figure { margin: 0 }
 figcaption { margin-block-start: 0.5rem; font-size: 0.85rem; text-align: center; color: var(--muted-foreground) }
 

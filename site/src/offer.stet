@@ -72,7 +72,7 @@ view RequestForm(ring: ShownRing, finger: Finger, remedy: Remedy) {
         form.reset()
       }
     >
-      <label>"Anything to add? (optional)" <textarea name="message" rows="1"></textarea></label>
+      <label>"Anything to add? (optional)" <input name="message" autocomplete="off"/></label>
       <div class="row">
         <button class.primary={remedy is not :refund}>"Ask for {words.remedy(remedy)}"</button>
         if @waiting is some(request) {

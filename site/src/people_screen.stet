@@ -62,7 +62,7 @@ view PeopleScreen(
     <button on.click={@is_inviting = true}><Icon name={icons.plus}/>"Invite someone"</button>
   </header>
   <div class="table-bar">
-    <data_table.Search table={@table} label="Name, email or serial number"/>
+    <data_table.Search table={@table} label="Name, email or serial"/>
     <data_table.Filter table={@table} field="role"/>
   </div>
   <data_table.Table table={@table} label="People">

@@ -88,9 +88,12 @@ view FingerPanel(ring: ShownRing, trials: List<Trial>, finger: Finger, on.choose
       <Offer ring={ring} trials={trials} finger={finger} on.choose={on.choose(value)}/>
     }
     if @is_tried {
-      <button class="link" on.click={@is_reporting_again = not @is_reporting_again}>
-        if @is_reporting_again { "Cancel" } else { "It has felt different since" }
-      </button>
+      <div class="row">
+        <button class="link" on.click={@is_reporting_again = not @is_reporting_again}>
+          if @is_reporting_again { "Cancel" } else { "It has felt different since" }
+        </button>
+        <a href="/fingers?finger={finger.name}">"I reported something by mistake"</a>
+      </div>
     }
   </div>
 }

@@ -2,6 +2,7 @@
 import icons { Icon }
 import ../../src/reports { ShownReport }
 import ../../src/rings { ShownRing }
+import ./findings
 import ./layout { Shell }
 import ./register_dialog { RegisterDialog }
 import ./ring_picture { RingPicture }
@@ -40,5 +41,17 @@ view RingCard(ring: ShownRing, my_reports: List<ShownReport>) {
       <p class="serial">{ring.serial}</p>
       <RingStatus ring={ring} all_reports={my_reports}/>
     </div>
+    <span class="next-step">{next_step(ring, my_reports)} <Icon name={icons.arrow_right}/></span>
   </li>
+}
+
+fn next_step(ring: ShownRing, my_reports: [ShownReport]) -> Text {
+  match ring.stage {
+    :in_use if findings.last_finger(my_reports, ring.serial) is none => "Tell us how it fits"
+    :in_use => "See our advice"
+    :requested(_) => "Follow your request"
+    :declined(_, _) => "Read why"
+    :approved(_) => "Send it back"
+    :returned(_, _) => "See the details"
+  }
 }

@@ -29,7 +29,13 @@ pub view SizeScale(trials: List<Trial>, finger: Finger) {
         </li>
       }
     </ol>
-    <figcaption>{words.sizes_left(@possible)}</figcaption>
+    <figcaption>
+      if sizing.known_fit(trials, finger) is some(size) {
+        "Size {size} fits"
+      } else {
+        {words.sizes_left(@possible)}
+      }
+    </figcaption>
   </figure>
 }
 
