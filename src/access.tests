@@ -1,11 +1,14 @@
 import server/access_test { Customer }
-import server/scenarios { anonymous }
+import server/scenarios { TestClient, anonymous }
 import server/two_worlds
+import ../share/catalog { Finish }
 import ./account { joined, signed_in }
+import ./answers { approving }
 import ./main { play }
 import ./people { invited }
 import ./reports { try_ring }
-import ./requests { ask_for }
+import ./requests { ask_for, request_for }
+import ./rings
 
 // This fails if a user can see or change what's another's, or use what's only for staff. It finds
 // each export by itself. If the app is meant to share
@@ -47,8 +50,7 @@ fn set_up_users(name: Str) -> Customer {
   expect signed_out.post("/_calls/sign_out", "").status() == 204
   ((clerk, _), (leaver, leaver_id)) =
     (invited("clerk-{name}", :agent), invited("left-{name}", :agent))
-  try_ring(user, "{name}1".upper_ascii(), 8, :tight)
-  ask_for(user, "{name}1".upper_ascii(), :exchange(11))
+  set_up_rings(user, admin, name.upper_ascii())
   Customer {
     people: [user],
     staff: [copy admin, copy clerk],  // They may see every user's data.
@@ -58,5 +60,25 @@ fn set_up_users(name: Str) -> Customer {
     ],
     refused: [(signed_out, "/_calls/account/my_name"), (clerk, only_for_admins)],
     leavers: [(leaver, admin.new_call(Server.people.set_disabled(leaver_id, true)))],
+  }
+}
+
+// Sends one of each call whose arguments the test can't find by itself. That leaves the customer
+// with an exchanged ring, a waiting request, and an untouched ring in each finish.
+fn set_up_rings(customer: TestClient, agent: TestClient, prefix: Str) {
+  try_ring(customer, "{prefix}1", 8, :tight)
+  ask_for(customer, "{prefix}1", :exchange(11))
+  agent.send(approving(customer, "{prefix}1", "{prefix}2"))
+  customer.send(Server.reports.add("{prefix}2", :left_index, :loose))
+  customer.send(Server.reports.add("{prefix}2", :right_ring, :good))
+  customer.send(Server.reports.take_back(3))
+
+  ask_for(customer, "{prefix}2", :exchange(10))
+  agent.send(Server.answers.decline("{prefix}2", request_for(customer, "{prefix}2"), prefix))
+  ask_for(customer, "{prefix}2", :exchange(10))
+  customer.send(Server.requests.withdraw("{prefix}2", request_for(customer, "{prefix}2")))
+  ask_for(customer, "{prefix}2", :exchange(10))
+  for finish in Finish.all {
+    _ = customer.send(Server.rings.register("{prefix}{finish.name}", 9, finish))
   }
 }
