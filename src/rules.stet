@@ -19,7 +19,9 @@ pub fn reports_are_kept(before: State, after: State, tx: Tx) -> Bool {
   after.reports.all_changes(before.reports, (key, old_report, new_report) => {
     now = new_report else return false
     was = old_report else return key.0 == tx.user_id
-    was.crossed_out is none and now == Report { ..was, crossed_out: now.crossed_out }
+    (key.0 == tx.user_id or is_agent_for(key.0, tx))
+      and was.crossed_out is none
+      and now == Report { ..was, crossed_out: now.crossed_out }
   })
 }
 

@@ -88,7 +88,8 @@ test "a ring's owner and size never change" {
 test "a report is made by its customer, and can only be crossed out" {
   crossed_out = Report { ..report_of(8, :tight), crossed_out: stamp_of("ann") }
   other = report_of(8, :loose)
-  expect broken_by("ann", db => db.reports.put(("ann", 1), crossed_out)) == ""
+  expect broken_by(each("ann", "mika"), db => db.reports.put(("ann", 1), crossed_out)) == ""
+  expect broken_by("bo", db => db.reports.put(("ann", 1), crossed_out)).contains("a report")
   expect broken_by("ann", db => db.reports.put(("ann", 3), other)) == ""
   expect broken_by("mika", db => db.reports.put(("ann", 3), other)).contains("a report")
   expect broken_by("ann", db => db.reports.put(("ann", 1), other)).contains("a report")
