@@ -43,6 +43,17 @@ test "exchanges close in on the size, and end in a refund when none is left" wit
   })
 }
 
+test "a replacement has the old ring's finish" with scenarios {
+  play(() => {
+    ann = joined("ann")
+    _ = ann.send(Server.rings.register("RING01", 8, :copper))
+    ann.send(Server.reports.add("RING01", :left_index, :tight))
+    ask_for(ann, "RING01", :exchange(11))
+    signed_in("admin").send(approving(ann, "RING01", "RING02"))
+    expect ann.send(Server.rings.one("RING02")).finish is :copper
+  })
+}
+
 test "of four agents who answer together, exactly one gets through" with scenarios {
   play(() => {
     simulate(only: [], () => {
@@ -150,6 +161,8 @@ test "an agent approves an exchange, and the customer's open page shows it"
     hers = ann_waiting().open_tab("/rings/RING01")
     desk = signed_in("admin").open_tab("/customers/{customer_id("ann")}")
     expect desk.texts(css(".task h2")) == ["Exchange size 8 for 11"]
+    expect desk.texts(css(".task .possible b")) == ["9", "10", "11", "12", "13"]
+    expect desk.texts(css(".task .suggested b")) == ["11"]
     desk.type("Serial number of the new size 11", "RING01")
     desk.click("Approve the exchange")
     expect desk.is_visible("A ring with that serial number is already registered.")

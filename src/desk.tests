@@ -42,6 +42,7 @@ test "requests are listed with the oldest first, and can be searched and sorted"
     tab = admin.open_tab("/desk")
     expect column(tab, 1) == ["zoe", "ann", "Admin"]
     expect column(tab, 2) == ["Refund size 9", "Exchange size 8 for 11", "Exchange size 12 for 9"]
+    expect column(tab, 3).all(finger => finger == "Left index finger")
     expect column(tab, 6) == ["Ready", "Outdated", "Your own"]
 
     tab.click("Customer")

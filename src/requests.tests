@@ -1,5 +1,7 @@
 import test_tabs { css }
 import server/scenarios { TestClient }
+import ../share/catalog
+import ../share/sizing
 import ./account { joined }
 import ./main { play }
 import ./reports { try_ring }
@@ -160,5 +162,20 @@ test "a size that has stopped being on offer isn't requested from a slow tab"
     })
 
     expect stage_of(ann, "RING01") is :in_use
+  })
+}
+
+test "the page says why a size is suggested" with scenarios, test_tabs {
+  play(() => {
+    (size, fit, reason): (catalog.RingSize, sizing.Fit, Str) = each(
+      (12, :loose, "It's in the middle"),
+      (10, :loose, "It's the last size that could fit."),
+      (9, :good, "You've told us that size 9 fits"),
+    )
+
+    ann = joined("ann")
+    try_ring(ann, "RING01", size, fit)
+    try_ring(ann, "RING02", 8, :tight)
+    expect ann.open_tab("/rings/RING02").has_text(css(".offer"), reason)
   })
 }

@@ -49,6 +49,10 @@ test "a customer follows their exchange to its end" with scenarios, test_tabs {
     tab.click("Go to your new ring")
     expect tab.texts(css("h1, .finger-panel h2")) == ["Silver, size 11", "Left index finger"]
 
+    // The old ring's report is still on record, but is no longer hers to cross out.
+    tab.click("My fingers")
+    expect tab.is_visible("Size 8 was tight") and tab.count(css(".finger-record button")) == 0
+
     tab.close()
     wait(48h)
     signed_in("admin").send(Server.returns.record("RING01"))
