@@ -1,7 +1,9 @@
 // The desk's dates, which are those in Helsinki.
 import time
 import tzdata
-import ../share/returns { days_to_return }
+
+// How long a customer has to send back a ring that's been exchanged or refunded.
+const days_to_return = 30
 
 pub fn today(now: Moment) -> time.Date {
   helsinki = tzdata.load("Europe/Helsinki") else panic("that zone is built in")

@@ -17,10 +17,10 @@ import ./returns
 import ./rings
 import ./state { database }
 
-// To keep one user from filling the server, add `calls_per_tenant` (`stet doc OVERLOAD`).
 pub fn config() -> http.Config {
   http.Config {
     logged_params: ["id"],  // The log shows each mutation's id, so it mustn't be a secret.
+    calls_per_tenant: 64,   // Anyone can join, so one account mustn't be able to take every slot.
   }
 }
 

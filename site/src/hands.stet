@@ -14,7 +14,7 @@ pub view Hands(trials: List<Trial>, chosen: Finger?, on.choose: Finger) {
               type="button"
               class="plain finger {finger.digit.name}"
               aria-label={finger.title()}
-              title={finger.title()}
+              data-tip={finger.title()}
               aria-pressed={chosen == finger}
               on.click={on.choose(finger)}
             >
