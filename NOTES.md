@@ -6,6 +6,8 @@
 - **Can a mistaken report be put right?** One wrong tap would otherwise close a finger for good. So a report can be crossed out. It stays on record, but its size no longer counts as found tight or loose.
 - **What if a ring fits?** The brief has only tight, loose and both, so "fits well" was added. A size that's known to fit, and isn't ruled out, is suggested ahead of the middle one.
 - **Where do rings come from?** There's no link to the shop, so customers register their rings by serial number, and the agent checks the order before approving. The desk records a shipment or a refund, but doesn't send parcels or money.
+- **What if an agent mistypes a replacement's serial number?** It can't be corrected, since an approval is final. They can leave a note.
+- **Should an unreturned ring block the next exchange?** For now the agent is warned, and decides.
 - **Which sizes are made?** Whole sizes from 6 to 13 are assumed.
 
 ## Rules that always hold
@@ -32,3 +34,16 @@ People
 - An admin is an agent who also gives out roles.
 - No agent answers their own request, or records their own return.
 - Nobody can read the notes about themselves, or tell that there are any, even if they're an agent. Only a note's author can change or delete it.
+
+## Other rules
+- A serial number has 6 to 16 letters and digits, whatever their case, and spaces and hyphens are ignored. Each can be registered once, so anyone can find out that one is taken.
+- An exchange or a refund is on offer only if the latest report on that size and finger says that it didn't fit. Customers can't choose another size.
+- Reporting the same thing twice in a row is saved once.
+- A customer can cross out a report until its ring is exchanged or refunded. After that only an agent can.
+- If the reports change so that something else is on offer, a waiting request is outdated and can't be approved. A new request for a ring replaces the one that's waiting.
+- A decline needs a reason, which the customer reads. They can ask again.
+- An agent enters the replacement's serial number when approving. It has the old ring's finish.
+- An old ring is due back 30 days after the approval, by the date in Helsinki. It's overdue from the next day, and is still taken.
+- A refund is paid once the ring is back. The agent is reminded then, and pays it elsewhere.
+- A ring that was registered by mistake can be removed if no request is waiting and its reports are crossed out. Neither ring of an exchange can be, and nor can a refunded one.
+- Up to three other fingers are proposed. Those where the ring's own size may fit come first: any that it's known to fit, then slimmer ones for a tight ring or thicker ones for a loose ring.
