@@ -56,10 +56,10 @@ test "a replacement has the old ring's finish" with scenarios {
 
 test "of four agents who answer together, exactly one gets through" with scenarios {
   play(() => {
+    ann = ann_waiting()
+    agents = ["mika", "aino", "eero", "sanna"].map(name => invited(name, :agent).0)
+    seen = request_for(ann, "RING01")
     simulate(only: [], () => {
-      ann = ann_waiting()
-      agents = ["mika", "aino", "eero", "sanna"].map(name => invited(name, :agent).0)
-      seen = request_for(ann, "RING01")
       replies = tasks.map_index(agents.size, i => {
         agents[i].post_call(
           if i == 0 {
