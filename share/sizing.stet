@@ -9,7 +9,8 @@ pub type Fit = tight | loose | both | good
 // What someone found when they wore one size on one finger.
 pub data Trial { finger: Finger, size: RingSize, fit: Fit }
 
-// The brief's rule, word for word. The claims here are about this, and no code calls it.
+// The brief's rule, word for word. The claims here are about these spec functions, which no code
+// calls.
 pub spec fn could_fit(trials: [Trial], finger: Finger, size: Int) -> Bool {
   every trial in trials {
     if trial.finger == finger {
@@ -17,6 +18,49 @@ pub spec fn could_fit(trials: [Trial], finger: Finger, size: Int) -> Bool {
         and (if trial.fit is :loose | :both { size < trial.size })
     }
   }
+}
+
+// The sizes that remain run from `low` to `high`.
+spec fn are_ends(trials: [Trial], finger: Finger, low: Int, high: Int) -> Bool {
+  every size in smallest_size..=largest_size {
+    could_fit(trials, finger, size) == (low <= size <= high)
+  }
+}
+
+// As many of the sizes that remain are below this one as above it, or else one more is below.
+spec fn is_middle(trials: [Trial], finger: Finger, size: Int) -> Bool {
+  any low in smallest_size..=size {
+    any high in size..=largest_size {
+      are_ends(trials, finger, low, high) and (size - low) - (high - size) is 0 | 1
+    }
+  }
+}
+
+// This trial found a size that fits the finger well, and no other has ruled that size out.
+spec fn is_standing_fit(trials: [Trial], finger: Finger, trial: Trial) -> Bool {
+  trial.finger == finger and trial.fit is :good and could_fit(trials, finger, trial.size)
+}
+
+spec fn has_standing_fit(trials: [Trial], finger: Finger) -> Bool {
+  any trial in trials { is_standing_fit(trials, finger, trial) }
+}
+
+spec fn is_latest_standing_fit(trials: [Trial], finger: Finger, size: Int) -> Bool {
+  any at in 0..trials.size {
+    trials[at].size == size
+      and is_standing_fit(trials, finger, trials[at])
+      and every later in at + 1..trials.size { not is_standing_fit(trials, finger, trials[later]) }
+  }
+}
+
+// The whole rule for the size to try next.
+pub spec fn is_next_size(trials: [Trial], finger: Finger, size: Int) -> Bool {
+  could_fit(trials, finger, size)
+    and if has_standing_fit(trials, finger) {
+      is_latest_standing_fit(trials, finger, size)
+    } else {
+      is_middle(trials, finger, size)
+    }
 }
 
 // A run of sizes, with both of its ends.
@@ -49,6 +93,9 @@ pub fn possible_sizes(trials: [Trial], finger: Finger) -> Span? {
 
 // The size that last fitted this finger well, out of those that are still possible.
 pub fn known_fit(trials: [Trial], finger: Finger) -> RingSize? {
+  claim (result is not none) == has_standing_fit(trials, finger)
+  claim if result is some(size) { is_latest_standing_fit(trials, finger, size) }
+
   span = try possible_sizes(trials, finger)
   trials.last_where(it => it.finger == finger and it.fit is :good and span.has(it.size))?.size
 }
@@ -58,10 +105,7 @@ pub fn suggestion(trials: [Trial], finger: Finger) -> RingSize? {
   claim if result is some(size) { could_fit(trials, finger, size) }
   claim (result is none)
     == every size in smallest_size..=largest_size { not could_fit(trials, finger, size) }
-  claim if possible_sizes(trials, finger) is some(span)
-      and not trials.any(it => it.finger == finger and it.fit is :good) {
-    result == span.middle()
-  }
+  claim if result is some(size) { is_next_size(trials, finger, size) }
 
   // Nobody is sent a size that has already let them down on this finger.
   claim every trial in trials {
@@ -69,5 +113,20 @@ pub fn suggestion(trials: [Trial], finger: Finger) -> RingSize? {
   }
 
   span = try possible_sizes(trials, finger)
+  prove are_ends(trials, finger, span.smallest, span.largest)
+  prove is_middle(trials, finger, span.middle())
   known_fit(trials, finger) else span.middle()
+}
+
+// What's been found on the other fingers never changes the suggestion for this one.
+pub proof fn other_fingers_make_no_difference(trials: [Trial], finger: Finger) {
+  claim suggestion(trials, finger) == suggestion(trials.filter(it => it.finger == finger), finger)
+
+  own = trials.filter(it => it.finger == finger)
+  prove every size in smallest_size..=largest_size {
+    could_fit(trials, finger, size) == could_fit(own, finger, size)
+  }
+
+  prove possible_sizes(trials, finger) == possible_sizes(own, finger)
+  prove known_fit(trials, finger) == known_fit(own, finger)
 }

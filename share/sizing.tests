@@ -24,6 +24,14 @@ test "a size that fits well is suggested until it's ruled out" {
   expect next_size([on_index(9, :tight), on_index(9, :good)]) == 12
 }
 
+test "of two sizes that fit well, the later is suggested, unless it's been ruled out" {
+  (seven, twelve) = (on_index(7, :good), on_index(12, :good))
+  expect next_size([seven, twelve]) == 12
+  expect next_size([twelve, seven]) == 7
+  expect next_size([seven, twelve, on_index(11, :loose)]) == 7
+  expect next_size([seven, twelve, on_index(11, :loose), on_index(7, :tight)]) == 9
+}
+
 test "other fingers make no difference" (trials: List<Trial>, finger: Finger) {
   expect suggestion(trials, finger) == suggestion(trials.filter(it => it.finger == finger), finger)
 }
