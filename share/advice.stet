@@ -6,16 +6,48 @@ import ./sizing { Fit, Trial, could_fit }
 // What a customer can ask for in place of a ring.
 pub type Remedy = exchange(RingSize) | refund
 
+spec fn is_of(trial: Trial, finger: Finger, size: RingSize) -> Bool {
+  trial.finger == finger and trial.size == size
+}
+
+spec fn has_size_left(trials: [Trial], finger: Finger) -> Bool {
+  any size in smallest_size..=largest_size { could_fit(trials, finger, size) }
+}
+
+// The whole rule for what's on offer in place of a ring of this size.
+pub spec fn is_right_offer(
+  trials: [Trial],
+  finger: Finger,
+  ring_size: RingSize,
+  offer: Remedy?,
+) -> Bool {
+  has_failed = latest_fit(trials, finger, ring_size) is some(:tight | :loose | :both)
+  match offer {
+    none => not has_failed
+    some(:exchange(size)) => has_failed and sizing.is_next_size(trials, finger, size)
+    some(:refund) => has_failed and not has_size_left(trials, finger)
+  }
+}
+
 // How this size felt when it was last on this finger, or none if it never was.
 pub fn latest_fit(trials: [Trial], finger: Finger, size: RingSize) -> Fit? {
+  claim (result is none) == every trial in trials { not is_of(trial, finger, size) }
+  claim if result is some(fit) {
+    any at in 0..trials.size {
+      trials[at] == Trial { finger, size, fit }
+        and every later in at + 1..trials.size { not is_of(trials[later], finger, size) }
+    }
+  }
+
   trials.last_where(it => it.finger == finger and it.size == size)?.fit
 }
 
 // The one remedy that's on offer for a ring of this size. There's none until the customer has found
 // that the size doesn't fit the finger.
 pub fn remedy(trials: [Trial], finger: Finger, ring_size: RingSize) -> Remedy? {
-  claim (result is not none)
-    == (latest_fit(trials, finger, ring_size) is some(fit) and fit != :good)
+  claim is_right_offer(trials, finger, ring_size, result)
+
+  // Nobody is sent a size that can't help, or told that none is left when one is.
   claim if result is some(:exchange(size)) { could_fit(trials, finger, size) and size != ring_size }
   claim if result is some(:refund) {
     every size in smallest_size..=largest_size { not could_fit(trials, finger, size) }
@@ -33,11 +65,18 @@ const most_alternatives = 3
 // The most promising fingers for a ring that has failed on `failed`, best first.
 pub fn alternatives(trials: [Trial], failed: Finger, ring_size: RingSize) -> List<Alternative> {
   claim every other in result {
-    other.finger != failed and sizing.possible_sizes(trials, other.finger) is not none
+    other.finger != failed
+      and has_size_left(trials, other.finger)
+      and other.may_suit_ring == could_fit(trials, other.finger, ring_size)
   }
 
+  // The page takes an empty list to mean that no other finger has a size left.
+  claim result.size == min(3, Finger.all.count(it => it != failed and has_size_left(trials, it)))
+
   var found = List<Alternative>()
-  for finger in Finger.all {
+  for at, finger in Finger.all {
+    invariant found.size == Finger.all[..at].count(it => it != failed and has_size_left(trials, it))
+
     if finger == failed { continue }
     span = sizing.possible_sizes(trials, finger) else continue
     found.push(Alternative { finger, may_suit_ring: span.has(ring_size) })

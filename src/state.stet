@@ -44,6 +44,8 @@ pub fn State.trials(self, customer_id: Str) -> List<Trial> {
 // What's on offer now in place of this ring, if it's worn on this finger.
 pub fn State.remedy_for(self, ring: Ring, finger: Finger) -> Remedy? {
   spec reports = @reports.all().under(ring.owner_id).values()
+  spec counted = reports.filter(it => it.crossed_out is none).map(it => it.trial)
+  claim advice.is_right_offer(counted, finger, ring.size, result)
   claim if result is some(:exchange(size)) { not rules.is_ruled_out(reports, finger, size) }
   claim if result is some(:refund) { rules.is_every_size_ruled_out(reports, finger) }
 
