@@ -8,6 +8,15 @@ import ./records { Approval, Note, Report, Ring }
 import ./roles { Role }
 import ./state { State }
 
+// A ring that could be saved under two spellings could be exchanged under each. This doesn't use
+// serials.Serial, so that loosening that type doesn't loosen the rule.
+pub fn serials_have_one_spelling(before: State, after: State) -> Bool {
+  after.rings.all_changes(before.rings, (serial, old_ring, _) => {
+    old_ring is not none
+      or (6 <= serial.size <= 16 and serial.bytes.all(byte => byte is 'A'..='Z' | '0'..='9'))
+  })
+}
+
 pub fn rings_stay_the_same(before: State, after: State) -> Bool {
   after.rings.all_changes(before.rings, (_, old_ring, new_ring) => {
     (some(was), some(now)) = (old_ring, new_ring) else return true

@@ -70,6 +70,16 @@ pub State is saved_state.Stored {
   keeps_jobs = true
   staff_role = Role.agent.rank()  // The lowest rank for an export that takes `Staff`.
 
+  // This runs after every change, as `rules` does. A new release also tests all of the saved rows
+  // against it, and doesn't start if one fails.
+  fn invariants(before: State, after: State, edit checks: saved_state.Checks) {
+    kept_serials = checks.keeps_rule(
+      "a serial number is saved as capitals and digits alone",
+      rules.serials_have_one_spelling(before, after),
+    )
+    proved require kept_serials
+  }
+
   // This runs after every change, whichever mutation, job or sign-up made it. If a rule is broken,
   // nothing is saved. `stet prove` also shows that no mutation can break one that's `proved`.
   fn rules(before: State, after: State, edit tx: saved_state.Tx) {

@@ -79,6 +79,14 @@ test "only staff can set someone else's name" {
   expect broken_by("bo", db => db.names.put("ann", "Ann")).contains("name")
 }
 
+test "a serial number is saved as capitals and digits alone" {
+  expect broken_by("ann", db => db.rings.put(each("AZ0909", "A234567890123456"), ring_of("ann", 9)))
+    == ""
+  misspelled =
+    each("ring01", "RING-01", "RING 01", "RING01\n", "RİNG01", "RING1", "A2345678901234567")
+  expect broken_by("ann", db => db.rings.put(misspelled, ring_of("ann", 9))).contains("serial")
+}
+
 test "a ring's owner and size never change" {
   expect broken_by("ann", db => db.rings.put("RING02", ring_of("ann", 9))) == ""
   changed = each(ring_of("ann", 9), ring_of("bo", 8), replacement_of("ann", 8))

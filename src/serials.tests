@@ -1,0 +1,17 @@
+type Letter = Int where 0 <= it < 36
+type Gap = nothing | space | hyphen | both
+data Keystroke { letter: Letter, is_lower: Bool, gap: Gap }
+
+const letters = "ABCDEFGHIJKLMNOPQRSTUVWXYZ0123456789"
+
+test "a serial number reads as it's engraved, however it's typed" (keystrokes: List<Keystroke>) {
+  var engraved = "", typed = ""
+  for Keystroke { letter, is_lower, gap } in keystrokes {
+    capital = letters[letter..letter + 1]
+    engraved.add(capital)
+    typed.add(["", " ", "-", " - "][Int(gap)])
+    typed.add(if is_lower { capital.lower_ascii() } else { capital })
+  }
+
+  if 6 <= engraved.size <= 16 { expect read(typed) == engraved } else { expect read(typed) fails _ }
+}
