@@ -34,6 +34,25 @@ pub fn reports_are_kept(before: State, after: State, tx: Tx) -> Bool {
   })
 }
 
+pub fn reports_are_on_own_rings(before: State, after: State) -> Bool {
+  after.reports.all_changes(before.reports, (key, old_report, new_report) => {
+    (none, some(report)) = (old_report, new_report) else return true
+    ring = after.rings.get(report.serial) else return false
+    ring.owner_id == key.0 and ring.size == report.trial.size and ring.approval() is none
+  })
+}
+
+// Otherwise a customer could take back the report that an exchange was given for, and be offered a
+// size that they've already found wrong.
+pub fn agents_cross_out_settled_reports(before: State, after: State, tx: Tx) -> Bool {
+  after.reports.all_changes(before.reports, (key, _, new_report) => {
+    report = new_report else return true
+    stamp = report.crossed_out else return true
+    is_settled = before.rings.get(report.serial)?.approval() is not none
+    stamp.user_id == tx.user_id and (not is_settled or is_agent_for(key.0, tx))
+  })
+}
+
 pub fn owners_make_requests(before: State, after: State, tx: Tx) -> Bool {
   after.rings.all_changes(before.rings, (_, _, new_ring) => {
     ring = new_ring else return true

@@ -104,6 +104,18 @@ pub State is saved_state.Stored {
     )
     proved require kept_reports
 
+    kept_reported_rings = tx.keeps_rule(
+      "a new report is on its customer's own unsettled ring, and has that ring's size",
+      rules.reports_are_on_own_rings(before, after),
+    )
+    proved require kept_reported_rings
+
+    kept_crossings = tx.keeps_rule(
+      "crossing out is in the caller's name, and takes another agent once the ring is settled",
+      rules.agents_cross_out_settled_reports(before, after, tx),
+    )
+    proved require kept_crossings
+
     kept_requests = tx.keeps_rule(
       "only a ring's owner can ask for an exchange or a refund",
       rules.owners_make_requests(before, after, tx),

@@ -74,6 +74,10 @@ fn exchanged() -> State {
   start
 }
 
+fn force_cross_out(edit current: State, user_id: Str) {
+  current.reports.put(("ann", 1), Report { ..report_of(8, :tight), crossed_out: stamp_of(user_id) })
+}
+
 test "only staff can set someone else's name" {
   expect broken_by(each("ann", "mika"), db => db.names.put("ann", "Ann")) == ""
   expect broken_by("bo", db => db.names.put("ann", "Ann")).contains("name")
@@ -94,14 +98,35 @@ test "a ring's owner and size never change" {
 }
 
 test "a report is made by its customer, and can only be crossed out" {
-  crossed_out = Report { ..report_of(8, :tight), crossed_out: stamp_of("ann") }
-  other = report_of(8, :loose)
-  expect broken_by(each("ann", "mika"), db => db.reports.put(("ann", 1), crossed_out)) == ""
-  expect broken_by("bo", db => db.reports.put(("ann", 1), crossed_out)).contains("a report")
+  (user_id, other) = (each("ann", "mika"), report_of(8, :loose))
+  expect broken_by(user_id, db => force_cross_out(edit db, user_id)) == ""
+  expect broken_by("bo", db => force_cross_out(edit db, "bo")).contains("a report")
   expect broken_by("ann", db => db.reports.put(("ann", 3), other)) == ""
   expect broken_by("mika", db => db.reports.put(("ann", 3), other)).contains("a report")
   expect broken_by("ann", db => db.reports.put(("ann", 1), other)).contains("a report")
   expect broken_by("ann", db => db.reports.remove(("ann", 1))).contains("a report")
+}
+
+test "a new report is on its customer's own unsettled ring, and has that ring's size" {
+  (report, rule) = (report_of(8, :loose), "own unsettled ring")
+  expect broken_by("bo", db => db.reports.put(("bo", 1), report)).contains(rule)
+  expect broken_by("ann", before: exchanged(), db => db.reports.put(("ann", 3), report))
+    .contains(rule)
+
+  made_up = each(report_of(9, :loose), Report { ..report, serial: "RING09" })
+  expect broken_by("ann", db => db.reports.put(("ann", 3), made_up)).contains(rule)
+}
+
+test "crossing out is in the caller's name, and takes another agent once the ring is settled" {
+  expect broken_by("ann", db => force_cross_out(edit db, "mika")).contains("crossing out")
+
+  refund = approval_of(:refund)
+  settled =
+    each(exchanged(), sample(:approved(refund)), sample(:returned(refund, stamp_of("mika"))))
+  expect broken_by("mika", before: settled, db => force_cross_out(edit db, "mika")) == ""
+  expect broken_by("ann", before: settled, is_agent: each(false, true), db => {
+    force_cross_out(edit db, "ann")
+  }).contains("crossing out")
 }
 
 test "only a ring's owner can ask for an exchange or a refund" {
