@@ -2,8 +2,10 @@ import test_tabs { css }
 import server/scenarios { anonymous, kill, start }
 import ./account { joined, signed_in }
 import ./answers { ann_waiting, approving }
+import ./customers { customer_id }
 import ./main { play }
 import ./reports { try_ring }
+import ./requests { request_for }
 
 test "a customer registers a ring, and is told what's wrong with its serial number"
     with scenarios, test_tabs {
@@ -64,6 +66,20 @@ test "a ring with the wrong size is removed once its reports are crossed out"
     tab.click(css("dialog .danger"))
     expect tab.is_visible("Register your ring")
     _ = ann.send(Server.rings.register("RING01", 9, :silver))
+  })
+}
+
+test "a ring isn't removed while its request waits, even with no reports left" with scenarios {
+  play(() => {
+    (ann, agent) = (ann_waiting(), signed_in("admin"))
+    ann.send(Server.reports.take_back(1))
+    by_agent = Server.customers.remove_ring(customer_id("ann"), "RING01")
+    expect agent.send(by_agent) fails e and e.message == "That ring has a request."
+    expect ann.send(Server.rings.remove("RING01")) fails e
+      and e.message == "That ring has a request."
+
+    agent.send(Server.answers.decline("RING01", request_for(ann, "RING01"), "No such order."))
+    ann.send(Server.rings.remove("RING01"))
   })
 }
 

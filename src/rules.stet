@@ -60,6 +60,22 @@ pub fn owners_make_requests(before: State, after: State, tx: Tx) -> Bool {
   })
 }
 
+pub fn owners_withdraw_requests(before: State, after: State, tx: Tx) -> Bool {
+  after.rings.all_changes(before.rings, (_, old_ring, new_ring) => {
+    (some(was), some(now)) = (old_ring, new_ring) else return true
+    was.stage is not :requested(_) or now.stage is not :in_use or was.owner_id == tx.user_id
+  })
+}
+
+pub fn agents_decline_what_was_asked(before: State, after: State, tx: Tx) -> Bool {
+  after.rings.all_changes(before.rings, (_, old_ring, new_ring) => {
+    some(:declined(request, _)) = new_ring?.stage else return true
+    was = old_ring else return false
+    new_ring?.stage == was.stage
+      or (was.stage == :requested(request) and is_agent_for(was.owner_id, tx))
+  })
+}
+
 // A ring has room for one approval. So it can lead to a second only if that's changed or cleared,
 // or if the ring is removed and then registered again.
 pub fn approvals_are_final(before: State, after: State) -> Bool {
@@ -157,6 +173,16 @@ pub fn only_mistakes_are_removed(before: State, after: State, tx: Tx) -> Bool {
   after.rings.all_changes(before.rings, (_, old_ring, new_ring) => {
     (some(ring), none) = (old_ring, new_ring) else return true
     ring.replaces is none and (ring.owner_id == tx.user_id or is_agent_for(ring.owner_id, tx))
+  })
+}
+
+// Its request would go unanswered, and its reports would rule out sizes with no ring behind them.
+pub fn rings_with_open_records_stay(before: State, after: State) -> Bool {
+  after.rings.all_changes(before.rings, (serial, old_ring, new_ring) => {
+    (some(ring), none) = (old_ring, new_ring) else return true
+    reports = after.reports.all().under(ring.owner_id).values()
+    ring.stage is not :requested(_)
+      and reports.all(report => report.serial != serial or report.crossed_out is not none)
   })
 }
 

@@ -122,6 +122,18 @@ pub State is saved_state.Stored {
     )
     proved require kept_requests
 
+    kept_withdrawals = tx.keeps_rule(
+      "only a ring's owner withdraws its request",
+      rules.owners_withdraw_requests(before, after, tx),
+    )
+    proved require kept_withdrawals
+
+    kept_declines = tx.keeps_rule(
+      "another agent declines, and only the request that's waiting",
+      rules.agents_decline_what_was_asked(before, after, tx),
+    )
+    proved require kept_declines
+
     kept_once = tx.keeps_rule(
       "each ring leads to only one exchange or refund",
       rules.approvals_are_final(before, after),
@@ -163,6 +175,12 @@ pub State is saved_state.Stored {
       rules.only_mistakes_are_removed(before, after, tx),
     )
     proved require kept_removals
+
+    kept_open_records = tx.keeps_rule(
+      "a ring stays while it has a waiting request or a report that counts",
+      rules.rings_with_open_records_stay(before, after),
+    )
+    proved require kept_open_records
 
     kept_notes = tx.keeps_rule(
       "only another agent writes a note, and only its author changes it",

@@ -135,6 +135,26 @@ test "only a ring's owner can ask for an exchange or a refund" {
   expect broken_by("mika", db => set_stage(edit db, waiting)).contains("owner can ask")
 }
 
+test "only a ring's owner withdraws its request" {
+  start = asking(:exchange(10))
+  expect broken_by("ann", before: start, db => set_stage(edit db, :in_use)) == ""
+  expect broken_by(each("bo", "mika"), before: start, db => set_stage(edit db, :in_use))
+    .contains("withdraws")
+}
+
+test "another agent declines, and only the request that's waiting" {
+  (start, rule) = (asking(:exchange(10)), "another agent declines")
+  declined = Stage.declined(request_of(:exchange(10)), "No such order.")
+  expect broken_by("mika", before: start, db => set_stage(edit db, declined)) == ""
+  expect broken_by("bo", before: start, db => set_stage(edit db, declined)).contains(rule)
+  expect broken_by("ann", before: start, is_agent: true, db => set_stage(edit db, declined))
+    .contains(rule)
+
+  answered = sample(:declined(request_of(:exchange(10)), "Ask again."))
+  not_waiting = each(sample(), asking(:refund), answered)
+  expect broken_by("mika", before: not_waiting, db => set_stage(edit db, declined)).contains(rule)
+}
+
 test "each ring leads to only one exchange or refund" {
   again = Approval { ..approval_of(:exchange(10)), replacement: "RING03" }
   stage = each(Stage.in_use, :approved(again), :approved(approval_of(:refund)))
@@ -203,11 +223,29 @@ test "another agent records a return, once, after its approval" {
     .contains(rule)
 }
 
+// Every report on Ann's ring has been crossed out.
+fn mistaken(stage: Stage = :in_use) -> State {
+  var start = sample(stage)
+  force_cross_out(edit start, "ann")
+  start.reports.put(("ann", 2), Report { ..report_of(12, :loose), serial: "RING00" })
+  start
+}
+
 test "only its owner or an agent removes a ring, and never a replacement" {
-  expect broken_by(each("ann", "mika"), db => db.rings.remove("RING01")) == ""
-  expect broken_by("bo", db => db.rings.remove("RING01")).contains("removes a ring")
+  expect broken_by(each("ann", "mika"), before: mistaken(), db => db.rings.remove("RING01")) == ""
+  expect broken_by("bo", before: mistaken(), db => db.rings.remove("RING01"))
+    .contains("removes a ring")
   expect broken_by("ann", before: exchanged(), db => db.rings.remove("RING02"))
     .contains("removes a ring")
+}
+
+test "a ring stays while it has a waiting request or a report that counts" {
+  (user_id, request) = (each("ann", "mika"), request_of(:refund))
+  declined = mistaken(:declined(request, "No such order."))
+  expect broken_by(user_id, before: declined, db => db.rings.remove("RING01")) == ""
+
+  start = each(sample(), mistaken(:requested(request)))
+  expect broken_by(user_id, before: start, db => db.rings.remove("RING01")).contains("a ring stays")
 }
 
 fn note_by(author_id: Str, about: Str = "ann") -> Private<Note> {
