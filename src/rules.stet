@@ -115,6 +115,22 @@ pub fn approvals_can_help(before: State, after: State) -> Bool {
   })
 }
 
+// `approvals_can_help` allows any size that can fit. This allows only the one that's suggested,
+// both when it's asked for and when it's approved.
+pub fn remedies_are_on_offer(before: State, after: State) -> Bool {
+  after.rings.all_changes(before.rings, (_, old_ring, new_ring) => {
+    ring = new_ring else return true
+    if old_ring?.stage == ring.stage { return true }
+    request = match ring.stage {
+      :requested(waiting) => waiting
+      :approved(approval) => approval.request
+      else => return true
+    }
+
+    after.remedy_for(ring, request.finger) == request.remedy
+  })
+}
+
 // This reads the saved reports itself, and shares no code with share/sizing.stet, which it checks.
 pub fn is_ruled_out(reports: [Report], finger: Finger, size: Int) -> Bool {
   reports.any(report => {

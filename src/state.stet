@@ -164,6 +164,12 @@ pub State is saved_state.Stored {
     )
     proved require kept_replacements
 
+    kept_offers = tx.keeps_rule(
+      "only what's on offer is asked for or approved",
+      rules.remedies_are_on_offer(before, after),
+    )
+    proved require kept_offers
+
     kept_returns = tx.keeps_rule(
       "another agent records a return, once, after its approval",
       rules.agents_record_returns_once(before, after, tx),

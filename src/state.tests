@@ -181,7 +181,11 @@ test "an exchange is for a size that can fit" {
     force_approval(edit db, :exchange(size))
   })
 
-  expect if size is 9 | 10 | 11 { broken == "" } else { broken.contains("size that can fit") }
+  expect match size {
+    10 => broken == ""
+    9 | 11 => broken.contains("on offer")  // These can fit, but aren't the middle.
+    else => broken.contains("size that can fit")
+  }
 }
 
 test "a refund is for when no size can fit" {
@@ -192,6 +196,17 @@ test "a refund is for when no size can fit" {
 
   start.reports.put(("ann", 4), report_of(11, :tight))
   expect broken_by("mika", before: start, db => force_approval(edit db, :refund)) == ""
+}
+
+test "only what's on offer is asked for or approved" {
+  var fitting = asking(:exchange(10))
+  fitting.reports.put(("ann", 3), report_of(8, :good))
+  expect broken_by("mika", before: fitting, db => force_approval(edit db, :exchange(10)))
+    .contains("on offer")
+
+  wanted = each(Remedy.exchange(9), :exchange(11), :refund)
+  expect broken_by("ann", db => set_stage(edit db, :requested(request_of(wanted))))
+    .contains("on offer")
 }
 
 test "an exchange sends its customer one ring, in the approved size" {
