@@ -20,7 +20,15 @@ pub fn serials_have_one_spelling(before: State, after: State) -> Bool {
 pub fn rings_stay_the_same(before: State, after: State) -> Bool {
   after.rings.all_changes(before.rings, (_, old_ring, new_ring) => {
     (some(was), some(now)) = (old_ring, new_ring) else return true
-    now.owner_id == was.owner_id and now.size == was.size and now.replaces == was.replaces
+    now == Ring { ..was, stage: now.stage }
+  })
+}
+
+// Replacements have rules of their own, below.
+pub fn customers_register_own_rings(before: State, after: State, tx: Tx) -> Bool {
+  after.rings.all_changes(before.rings, (_, old_ring, new_ring) => {
+    (none, some(ring)) = (old_ring, new_ring) else return true
+    ring.replaces is not none or ring.owner_id == tx.user_id
   })
 }
 
@@ -96,7 +104,9 @@ fn all_new_approvals(before: State, after: State, test: fn(Str, Ring, Approval) 
 
 pub fn agents_approve_what_was_asked(before: State, after: State, tx: Tx) -> Bool {
   all_new_approvals(before, after, (_, ring, approval) => {
-    ring.stage == :requested(approval.request) and is_agent_for(ring.owner_id, tx)
+    ring.stage == :requested(approval.request)
+      and is_agent_for(ring.owner_id, tx)
+      and approval.stamp.user_id == tx.user_id
   })
 }
 
@@ -163,6 +173,7 @@ pub fn exchanges_send_one_ring(before: State, after: State) -> Bool {
       and sent.replaces == serial
       and sent.owner_id == ring.owner_id
       and sent.size == size
+      and sent.finish == ring.finish
   })
 }
 
@@ -178,8 +189,8 @@ pub fn agents_record_returns_once(before: State, after: State, tx: Tx) -> Bool {
   after.rings.all_changes(before.rings, (_, old_ring, new_ring) => {
     match (old_ring?.stage, new_ring?.stage) {
       (some(:returned(_, _)), _) => new_ring?.stage == old_ring?.stage
-      (some(:approved(_)), some(:returned(_, _))) =>
-        new_ring is some(ring) and is_agent_for(ring.owner_id, tx)
+      (some(:approved(_)), some(:returned(_, stamp))) =>
+        new_ring is some(ring) and is_agent_for(ring.owner_id, tx) and stamp.user_id == tx.user_id
       (_, new_stage) => new_stage is not some(:returned(_, _))
     }
   })
@@ -206,6 +217,23 @@ pub fn history_only_grows(before: State, after: State, tx: Tx) -> Bool {
   after.history.all_changes(before.history, (_, old_event, new_event) => {
     old_event is none and new_event?.stamp.user_id == tx.user_id
   })
+}
+
+pub fn deeds_reach_the_history(before: State, after: State) -> Bool {
+  rings_are_recorded = after.rings.all_changes(before.rings, (_, old_ring, new_ring) => {
+    owner_id = new_ring?.owner_id else old_ring?.owner_id else return true
+    has_new_event(before, after, owner_id)
+  })
+
+  rings_are_recorded
+    and after.reports.all_changes(
+      before.reports,
+      (key, _, _) => has_new_event(before, after, key.0),
+    )
+}
+
+fn has_new_event(before: State, after: State, customer_id: Str) -> Bool {
+  after.history.count_under(customer_id) > before.history.count_under(customer_id)
 }
 
 pub fn authors_change_notes(before: State, after: State, tx: Tx) -> Bool {

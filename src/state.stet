@@ -93,7 +93,7 @@ pub State is saved_state.Stored {
     )
 
     kept_rings = tx.keeps_rule(
-      "a ring's owner and size never change",
+      "a ring's owner, size and finish never change",
       rules.rings_stay_the_same(before, after),
     )
     proved require kept_rings
@@ -164,6 +164,12 @@ pub State is saved_state.Stored {
     )
     proved require kept_replacements
 
+    kept_registrations = tx.keeps_rule(
+      "nobody registers a ring for someone else",
+      rules.customers_register_own_rings(before, after, tx),
+    )
+    proved require kept_registrations
+
     kept_offers = tx.keeps_rule(
       "only what's on offer is asked for or approved",
       rules.remedies_are_on_offer(before, after),
@@ -199,5 +205,11 @@ pub State is saved_state.Stored {
       rules.history_only_grows(before, after, tx),
     )
     proved require kept_history
+
+    kept_deeds = tx.keeps_rule(
+      "a change to a ring or a report adds to its customer's history",
+      rules.deeds_reach_the_history(before, after),
+    )
+    proved require kept_deeds
   }
 }

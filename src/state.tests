@@ -15,16 +15,25 @@ fn sample(stage: Stage = :in_use) -> State {
 }
 
 // Returns the name of the rule that stops `user_id` from making this edit, or "" if none does. Mika
-// is an agent.
+// is an agent. With `recorded_for`, the change also adds a line to that customer's history.
 fn broken_by(
   user_id: Str,
   before: State = sample(),
   is_agent: Bool = false,
+  recorded_for: Str? = "ann",
   make_edit: fn(edit State),
 ) -> Text {
   role = if is_agent or user_id == "mika" { Role.agent } else { Role.customer }
   var after = copy before, tx = saved_state.fake_tx(user_id, Moment.epoch(), role.rank())
   make_edit(edit after)
+  if recorded_for is some(id) {
+    after.history.put((id, 99), Event {
+      serial: "RING01",
+      deed: :removed,
+      stamp: stamp_of(user_id),
+    })
+  }
+
   saved_state.run_rules(before, after, edit tx)
   if tx.broken_rule is some(broken) { "{broken.text()}" } else { "" }
 }
@@ -63,8 +72,8 @@ fn replacement_of(owner_id: Str, size: RingSize) -> Ring {
 }
 
 // Approves without any of the mutation's checks.
-fn force_approval(edit current: State, remedy: Remedy) {
-  set_stage(edit current, :approved(approval_of(remedy)))
+fn force_approval(edit current: State, remedy: Remedy, signed: Str = "mika") {
+  set_stage(edit current, :approved(Approval { ..approval_of(remedy), stamp: stamp_of(signed) }))
   if remedy is :exchange(size) { current.rings.put("RING02", replacement_of("ann", size)) }
 }
 
@@ -91,10 +100,16 @@ test "a serial number is saved as capitals and digits alone" {
   expect broken_by("ann", db => db.rings.put(misspelled, ring_of("ann", 9))).contains("serial")
 }
 
-test "a ring's owner and size never change" {
+test "a ring's owner, size and finish never change" {
   expect broken_by("ann", db => db.rings.put("RING02", ring_of("ann", 9))) == ""
-  changed = each(ring_of("ann", 9), ring_of("bo", 8), replacement_of("ann", 8))
+  gilded = Ring { ..ring_of("ann", 8), finish: :gold }
+  changed = each(ring_of("ann", 9), ring_of("bo", 8), replacement_of("ann", 8), gilded)
   expect broken_by("ann", db => db.rings.put("RING01", changed)).contains("never change")
+}
+
+test "nobody registers a ring for someone else" {
+  expect broken_by(each("bo", "mika"), db => db.rings.put("RING02", ring_of("ann", 9)))
+    .contains("nobody registers")
 }
 
 test "a report is made by its customer, and can only be crossed out" {
@@ -167,9 +182,11 @@ test "each ring leads to only one exchange or refund" {
 test "another agent approves, and only what the customer asked for" {
   (ten, rule) = (Remedy.exchange(10), "another agent approves")
   expect broken_by("mika", before: asking(ten), db => force_approval(edit db, ten)) == ""
-  expect broken_by("bo", before: asking(ten), db => force_approval(edit db, ten)).contains(rule)
-  expect broken_by("ann", before: asking(ten), is_agent: true, db => force_approval(edit db, ten))
-    .contains(rule)
+  (user_id, is_agent, signed) =
+    each(("bo", false, "bo"), ("ann", true, "ann"), ("aino", true, "mika"))
+  expect broken_by(user_id, before: asking(ten), is_agent: is_agent, db => {
+    force_approval(edit db, ten, signed: signed)
+  }).contains(rule)
 
   not_asked = each(sample(), asking(:exchange(11)))
   expect broken_by("mika", before: not_asked, db => force_approval(edit db, ten)).contains(rule)
@@ -210,7 +227,8 @@ test "only what's on offer is asked for or approved" {
 }
 
 test "an exchange sends its customer one ring, in the approved size" {
-  sent = each(none, replacement_of("ann", 11), replacement_of("bo", 10), ring_of("ann", 10))
+  gilded = Ring { ..replacement_of("ann", 10), finish: :gold }
+  sent = each(none, replacement_of("ann", 11), replacement_of("bo", 10), ring_of("ann", 10), gilded)
   broken = broken_by("mika", before: asking(:exchange(10)), db => {
     set_stage(edit db, :approved(approval_of(:exchange(10))))
     if sent is some(ring) { db.rings.put("RING02", ring) }
@@ -229,9 +247,11 @@ test "another agent records a return, once, after its approval" {
   (approval, rule) = (approval_of(:exchange(10)), "records a return")
   returned = Stage.returned(approval, stamp_of("mika"))
   expect broken_by("mika", before: exchanged(), db => set_stage(edit db, returned)) == ""
-  expect broken_by("bo", before: exchanged(), db => set_stage(edit db, returned)).contains(rule)
-  expect broken_by("ann", before: exchanged(), is_agent: true, db => set_stage(edit db, returned))
-    .contains(rule)
+  (user_id, is_agent, signed) =
+    each(("bo", false, "bo"), ("ann", true, "ann"), ("aino", true, "mika"))
+  expect broken_by(user_id, before: exchanged(), is_agent: is_agent, db => {
+    set_stage(edit db, :returned(approval, stamp_of(signed)))
+  }).contains(rule)
 
   changed = each(Stage.approved(approval), :returned(approval, stamp_of("aino")))
   expect broken_by("mika", before: sample(returned), db => set_stage(edit db, changed))
@@ -288,8 +308,23 @@ test "the history is only added to, in the caller's own name" {
   start.history.put(("ann", 1), Event { ..event, deed: :removed })
   expect broken_by("ann", before: start, db => db.history.put(("ann", 2), event)) == ""
   expect broken_by("mika", before: start, db => db.history.put(("ann", 2), event))
-    .contains("history")
+    .contains("only added to")
   expect broken_by("ann", before: start, db => db.history.put(("ann", 1), event))
-    .contains("history")
-  expect broken_by("ann", before: start, db => db.history.remove(("ann", 1))).contains("history")
+    .contains("only added to")
+  expect broken_by("ann", before: start, db => db.history.remove(("ann", 1)))
+    .contains("only added to")
+}
+
+test "a change to a ring or a report adds to its customer's history" {
+  (elsewhere, rule): (Str?, Str) = (each(none, "bo"), "adds to its customer's history")
+  waiting = Stage.requested(request_of(:exchange(10)))
+  expect broken_by("ann", recorded_for: elsewhere, db => set_stage(edit db, waiting)).contains(rule)
+  expect broken_by("ann", recorded_for: elsewhere, db => force_cross_out(edit db, "ann"))
+    .contains(rule)
+  expect broken_by(
+    "ann",
+    before: mistaken(),
+    recorded_for: elsewhere,
+    db => db.rings.remove("RING01"),
+  ).contains(rule)
 }
