@@ -9,7 +9,16 @@ import ./letters
 import ./records { Approval, Reason, Request, Ring, Stamp }
 import ./requests
 import ./rings
+import ./serials
 import ./state { State }
+
+// This very request is waiting, and it's from a customer other than the agent.
+spec fn may_answer(db: State, agent_id: Str, serial: Str, request: Request) -> Bool {
+  db.rings.row(serial) is some(ring)
+    and ring.stage == :requested(request)
+    and ring.owner_id != agent_id
+    and db.names.has(ring.owner_id)
+}
 
 // For an exchange, `serial` is that of the new ring that the agent has packed. Recording it here
 // keeps anyone from registering that ring again as one that they bought.
@@ -21,6 +30,14 @@ export mutation approve(
   seen: Seen<Request>,
   serial: Text?,
 ) {
+  claim succeeds
+    == (may_answer(old db, tx.user_id, old_serial, seen.value)
+      and old db.rings.row(old_serial) is some(was)
+      and (old db).remedy_for(was, seen.value.finger) == seen.value.remedy
+      and (seen.value.remedy is :refund
+        or (serials.parse(serial else "") is some(sent) and not (old db).rings.has(sent))))
+  claim if succeeds { db.rings.row(old_serial)?.approval()?.request == seen.value }
+
   ring = access.ring_to_handle(db, staff, tx, old_serial)
   request = requests.waiting_request(ring)
   seen.check_unchanged(request)
@@ -50,6 +67,9 @@ export mutation decline(
   seen: Seen<Request>,
   reason: Reason,
 ) {
+  claim succeeds == may_answer(old db, tx.user_id, serial, seen.value)
+  claim if succeeds { db.rings.row(serial)?.stage == :declined(seen.value, reason) }
+
   ring = access.ring_to_handle(db, staff, tx, serial)
   request = requests.waiting_request(ring)
   seen.check_unchanged(request)

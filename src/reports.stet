@@ -40,6 +40,15 @@ export mutation add(
   finger: Finger,
   fit: Fit,
 ) {
+  spec worn = old db.rings.row(serial)
+  spec next = (user.id, old db.reports.count_in(:under(user.id)) + 1)
+  claim succeeds == (worn is some(it) and it.owner_id == user.id and it.approval() is none)
+  claim if succeeds and worn is some(it) {
+    said = Trial { finger, size: it.size, fit }
+    db.reports.row(next) == Report { serial, trial: said, at: tx.now }
+      or (old db).trials(user.id).last() == said
+  }
+
   ring = access.own_ring(db, user, serial)
   rings.check_unsettled(ring)
   trial = Trial { finger, size: ring.size, fit }

@@ -20,6 +20,18 @@ export mutation ask(
   remedy: Remedy,
   message: Message,
 ) {
+  claim succeeds
+    == (old db.rings.row(serial) is some(was)
+      and was.owner_id == user.id
+      and was.approval() is none
+      and (old db).remedy_for(was, finger) == remedy
+      and not (was.stage is :requested(asked)
+        and asked.finger == finger
+        and asked.remedy == remedy))
+  claim if succeeds {
+    db.rings.row(serial)?.stage == :requested(Request { finger, remedy, message, at: tx.now })
+  }
+
   ring = access.own_ring(db, user, serial)
   rings.check_unsettled(ring)
   check_on_offer(db.remedy_for(ring, finger), remedy)
@@ -50,6 +62,12 @@ export mutation withdraw(
   serial: Text,
   seen: Seen<Request>,
 ) {
+  claim succeeds
+    == (old db.rings.row(serial) is some(was)
+      and was.owner_id == user.id
+      and was.stage == :requested(seen.value))
+  claim if succeeds { db.rings.row(serial)?.stage == :in_use }
+
   ring = access.own_ring(db, user, serial)
   seen.check_unchanged(waiting_request(ring))
   db.rings.put(serial, Ring { ..ring, stage: :in_use })

@@ -10,6 +10,13 @@ import ./state { State }
 // A late ring is still taken. An approval never changes, so the serial number says all that the
 // agent saw.
 export mutation record(staff: Staff, edit db: State, edit tx: Tx, serial: Text) {
+  claim succeeds
+    == (old db.rings.row(serial) is some(was)
+      and was.stage is :approved(_)
+      and was.owner_id != tx.user_id
+      and (old db).names.has(was.owner_id))
+  claim if succeeds { db.rings.row(serial)?.stage is some(:returned(_, _)) }
+
   ring = access.ring_to_handle(db, staff, tx, serial)
   approval = match ring.stage {
     :approved(approval) => approval

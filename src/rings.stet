@@ -82,6 +82,12 @@ export mutation register(
   size: RingSize,
   finish: Finish,
 ) -> Text {
+  claim succeeds == (serials.parse(serial) is some(parsed) and not (old db).rings.has(parsed))
+  claim if succeeds {
+    serials.parse(serial) == result
+      and db.rings.row(result) == Ring { owner_id: user.id, size, finish, added_at: tx.now }
+  }
+
   unused = read_unused_serial(db, serial)
   db.rings.insert(unused, Ring { owner_id: user.id, size, finish, added_at: tx.now })
   history.record(edit db, tx, user.id, unused, :registered(size))

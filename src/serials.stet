@@ -5,9 +5,14 @@ import calls
 pub type Serial = Text
   where 6 <= it.size <= 16 and it.bytes.all(byte => byte is 'A'..='Z' | '0'..='9')
 
-// Reads what someone typed into the field "serial", in either case, and with any spaces or hyphens.
-pub fn read(typed: Str) -> Serial {
+// It may be typed in either case, and with any spaces or hyphens.
+pub fn parse(typed: Str) -> Serial? {
   Serial.of(typed.trim().replace(" ", "").replace("-", "").upper_ascii())
+}
+
+// Reads what someone typed into the field "serial".
+pub fn read(typed: Str) -> Serial {
+  parse(typed)
     else fail calls.invalid("A serial number has 6 to 16 letters and digits.", field: "serial")
 }
 
