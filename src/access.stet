@@ -18,7 +18,11 @@ pub fn rings(db: State, customer: Customer) -> List<(Text, Ring)> {
 
 // Gives each with its number, oldest first.
 pub fn reports(db: State, customer: Customer) -> List<(Int, Report)> {
-  db.reports.all().under(customer.id).map(row => (row.key().1, row.value()))
+  claim if succeeds {
+    every (number, saved) in result { db.reports.row((customer.id, number)) == saved }
+  }
+
+  db.reports.all().under(customer.id).to_list().map(((key, saved)) => (key.1, saved))
 }
 
 // Gives each with its number, oldest first.
@@ -83,6 +87,12 @@ pub fn read_note(staff: Staff, stored: Private<Note>) -> read Note? {
 
 // Gives each with its number, oldest first. An agent's own file seems to have none.
 pub fn notes(db: State, staff: Staff, customer_id: Str) -> List<(Int, Note)> {
+  claim if succeeds {
+    every (number, _) in result {
+      db.notes.row((customer_id, number)) is some(stored) and stored.owner != staff.id
+    }
+  }
+
   db.notes.all()
     .under(customer_id)
     .to_list()

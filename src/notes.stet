@@ -23,6 +23,12 @@ fn shown(db: State, staff: Staff, number: Int, note: Note) -> ShownNote {
 
 // Gives the newest first.
 export query list(staff: Staff, db: State, id: Text) -> List<ShownNote> {
+  claim if succeeds {
+    every note in result {
+      db.notes.row((id, note.number)) is some(stored) and stored.owner != staff.id
+    }
+  }
+
   access.notes(db, staff, id).reversed().map(((number, note)) => shown(db, staff, number, note))
 }
 

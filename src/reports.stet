@@ -28,6 +28,15 @@ pub fn shown_for(db: State, customer: Customer) -> List<ShownReport> {
 }
 
 export query mine(user: User, db: State) -> List<ShownReport> {
+  claim if succeeds {
+    every shown in result {
+      db.reports.row((user.id, shown.number)) is some(saved)
+        and shown.serial == saved.serial
+        and shown.trial == saved.trial
+        and shown.is_crossed_out == (saved.crossed_out is not none)
+    }
+  }
+
   shown_for(db, access.themselves(user))
 }
 

@@ -66,10 +66,16 @@ pub fn shown_for(db: State, customer: Customer) -> List<ShownRing> {
 }
 
 export query mine(user: User, db: State) -> List<ShownRing> {
+  claim if succeeds {
+    every ring in result { db.rings.row(ring.serial)?.owner_id == user.id }
+  }
+
   shown_for(db, access.themselves(user))
 }
 
 export query one(user: User, db: State, serial: Text) -> ShownRing {
+  claim succeeds == (db.rings.row(serial)?.owner_id == user.id)
+
   shown(db, serial, access.own_ring(db, user, serial))
 }
 

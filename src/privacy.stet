@@ -1,0 +1,83 @@
+// Proves that the agents' notes make no difference to any reply that a customer gets about their
+// rings. Nothing calls this code.
+import calls { Seen }
+import error
+import server/backend { Tx, User }
+import server/private_rows { Private }
+import server/store
+import ../share/advice { Remedy }
+import ../share/catalog { Finish, RingSize }
+import ../share/fingers { Finger }
+import ../share/sizing { Fit }
+import ./account
+import ./records { Message, Note, Request }
+import ./reports { ShownReport }
+import ./requests
+import ./rings { ShownRing }
+import ./state { State }
+
+// Every export that takes a `User` and the store. Add a case for each new one.
+pub type Call =
+  | my_name
+  | my_rings
+  | one_ring(serial: Text)
+  | my_reports
+  | register(serial: Text, size: RingSize, finish: Finish)
+  | remove(serial: Text)
+  | report(serial: Text, finger: Finger, fit: Fit)
+  | take_back(number: Int)
+  | ask(serial: Text, finger: Finger, remedy: Remedy, message: Message)
+  | withdraw(serial: Text, seen: Seen<Request>)
+
+type Reply =
+  | done
+  | text(Text)
+  | rings(List<ShownRing>)
+  | ring(ShownRing)
+  | reports(List<ShownReport>)
+  | refused(calls.CallError)
+  | failed(error.Error)
+
+fn send(user: User, edit db: State, edit tx: Tx, call: Call) -> Reply {
+  match call {
+    :my_name => return :text(account.my_name(user, db))
+    :my_rings => return :rings(rings.mine(user, db))
+    :one_ring(serial) => return :ring(rings.one(user, db, serial))
+    :my_reports => return :reports(reports.mine(user, db))
+    :register(serial, size, finish) =>
+      return :text(rings.register(user, edit db, edit tx, serial, size, finish))
+    :remove(serial) => rings.remove(user, edit db, edit tx, serial)
+    :report(serial, finger, fit) => reports.add(user, edit db, edit tx, serial, finger, fit)
+    :take_back(number) => reports.take_back(user, edit db, edit tx, number)
+    :ask(serial, finger, remedy, message) =>
+      requests.ask(user, edit db, edit tx, serial, finger, remedy, message)
+    :withdraw(serial, seen) => requests.withdraw(user, edit db, edit tx, serial, seen)
+  }
+
+  :done
+}
+
+fn reply_to(user: User, take db: State, take tx: Tx, call: Call) -> Reply {
+  // allow(lost-edit): only the reply is wanted
+  send(user, edit db, edit tx, call) catch failure {
+    match failure {
+      calls.CallError(refusal) => :refused(refusal)
+      error.Error(fault) => :failed(fault)
+    }
+  }
+}
+
+// `fails nothing` makes sure that refusals are compared too.
+pub fn notes_change_no_reply(
+  user: User,
+  db: State,
+  tx: Tx,
+  call: Call,
+  other_notes: store.Table<(Text, Int), Private<Note>>,
+) -> ProofOnly<Bool> fails nothing {
+  claim result
+
+  actual = reply_to(user, copy db, copy tx, call)
+  otherwise = reply_to(user, State { ..copy db, notes: copy other_notes }, copy tx, call)
+  proof_only(identical(actual, otherwise))
+}
