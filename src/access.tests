@@ -1,3 +1,4 @@
+import calls { Seen }
 import server/access_test { Customer }
 import server/scenarios { TestClient, anonymous }
 import server/two_worlds
@@ -6,8 +7,11 @@ import ./account { joined, signed_in }
 import ./answers { approving }
 import ./main { play }
 import ./people { invited }
+import ./records { Request }
 import ./reports { try_ring }
 import ./requests { ask_for, request_for }
+import ./reset
+import ./returns
 import ./rings
 
 // This fails if a user can see or change what's another's, or use what's only for staff. It finds
@@ -34,7 +38,59 @@ test "only staff can tell what a member's email address is" with scenarios {
       () => admin.post_call(Server.people.invite("Ann", "ann@example.com", :customer)),
       () => admin.post_call(Server.people.invite("Ann", "amy@example.com", :customer)),
     )
+
+    pry(bo, "RING01")
   })
+}
+
+// An exchange isn't among these, since anyone can find out that its replacement's serial number is
+// taken.
+type Secret = report | crossing_out | request | refund
+
+test "a customer can't tell what another has reported, asked for or been given" with scenarios {
+  set_time_limit(5m)
+  secret = each(Secret.report, :crossing_out, :request, :refund)
+  two_worlds.run(play, worlds => {
+    (ann, bo, admin) = (joined("ann"), joined("bo"), signed_in("admin"))
+    try_ring(ann, "RING01", 8, :tight)
+    if secret is :refund {
+      ann.send(Server.reports.add("RING01", :left_index, :loose))
+      ask_for(ann, "RING01", :refund)
+    }
+
+    _ = worlds.secretly(owner: ann, outsiders: [copy bo, anonymous()], () => match secret {
+      :report => ann.post_call(Server.reports.add("RING01", :left_index, :loose))
+      :crossing_out => ann.post_call(Server.reports.take_back(1))
+      :request => ann.post_call(Server.requests.ask("RING01", :left_index, :exchange(11), "Ow."))
+      :refund => admin.post_call(approving(ann, "RING01"))
+    })
+
+    pry(bo, "RING01")
+  })
+}
+
+// Sends the writes that two_worlds can't find arguments for, so that their replies are compared.
+// The outsider first aims them at `serial`, which isn't theirs. Then they take a ring of their own,
+// of the same size and on the same finger, as far as they can.
+pub fn pry(outsider: TestClient, serial: Str) {
+  guess = Request { finger: :left_index, remedy: :exchange(11), message: "", at: Moment.epoch() }
+  _ = outsider.post_call(Server.rings.register(serial, 8, :silver))
+  end_request(outsider, serial, Seen.of(guess))
+
+  try_ring(outsider, "PRYING", 8, :tight)
+  ask_for(outsider, "PRYING", :exchange(11))
+  end_request(outsider, "PRYING", request_for(outsider, "PRYING"))
+  _ = outsider.post_call(Server.people.withdraw("nobody"))
+  for client in [copy outsider, anonymous()] {
+    _ = client.post_call(Server.reset.set_password("a-guess", "a-password"))
+  }
+}
+
+fn end_request(outsider: TestClient, serial: Str, seen: Seen<Request>) {
+  _ = outsider.post_call(Server.answers.approve(serial, seen, "PRYING2"))
+  _ = outsider.post_call(Server.answers.decline(serial, seen, "No."))
+  _ = outsider.post_call(Server.requests.withdraw(serial, seen))
+  _ = outsider.post_call(Server.returns.record(serial))
 }
 
 // List what a lower role may use after `except`, so that a route that's added later is refused too.

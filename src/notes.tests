@@ -1,6 +1,7 @@
 import test_tabs { css }
 import server/scenarios { anonymous }
 import server/two_worlds
+import ./access { pry }
 import ./account { signed_in }
 import ./answers { ann_waiting }
 import ./customers { customer_id }
@@ -43,6 +44,7 @@ test "a customer can't tell that there's a note about them" with scenarios {
     })
 
     ann.send(Server.requests.withdraw("RING01", request_for(ann, "RING01")))
+    pry(ann, "RING09")
     try_ring(ann, "RING02", 12, :loose)
   })
 }
@@ -60,5 +62,6 @@ test "nor can an agent tell that there's a note about themselves" with scenarios
     _ = mika.post_call(Server.notes.update(id, 1, Edit.of("Has asked before.", "Never asked.")))
     guess = ShownNote { number: 1, text: "?", author: "", at: Moment.epoch(), is_mine: true }
     _ = mika.post_call(Server.notes.delete(id, Seen.of(guess)))
+    pry(mika, "RING09")
   })
 }
