@@ -10,7 +10,6 @@ import ./people { invited }
 import ./records { Request }
 import ./reports { try_ring }
 import ./requests { ask_for, request_for }
-import ./reset
 import ./returns
 import ./rings
 
@@ -51,7 +50,7 @@ test "a customer can't tell what another has reported, asked for or been given" 
   set_time_limit(5m)
   secret = each(Secret.report, :crossing_out, :request, :refund)
   two_worlds.run(play, worlds => {
-    (ann, bo, admin) = (joined("ann"), joined("bo"), signed_in("admin"))
+    (ann, bo, admin) = (joined("ann"), invited("bo").0, signed_in("admin"))
     try_ring(ann, "RING01", 8, :tight)
     if secret is :refund {
       ann.send(Server.reports.add("RING01", :left_index, :loose))
@@ -81,9 +80,6 @@ pub fn pry(outsider: TestClient, serial: Str) {
   ask_for(outsider, "PRYING", :exchange(11))
   end_request(outsider, "PRYING", request_for(outsider, "PRYING"))
   _ = outsider.post_call(Server.people.withdraw("nobody"))
-  for client in [copy outsider, anonymous()] {
-    _ = client.post_call(Server.reset.set_password("a-guess", "a-password"))
-  }
 }
 
 fn end_request(outsider: TestClient, serial: Str, seen: Seen<Request>) {

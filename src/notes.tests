@@ -39,6 +39,7 @@ test "a customer can't tell that there's a note about them" with scenarios {
   set_time_limit(5m)
   two_worlds.run(play, worlds => {
     (ann, admin, id) = (ann_waiting(), signed_in("admin"), customer_id("ann"))
+    _ = invited("bo")  // This shows two_worlds how to choose a password.
     _ = worlds.secretly(owner: admin, outsiders: [copy ann, anonymous()], () => {
       admin.post_call(Server.notes.add(id, "Has asked before."))
     })
