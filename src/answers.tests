@@ -76,6 +76,49 @@ test "of four agents who answer together, exactly one gets through" with scenari
   })
 }
 
+test "an approval that races with its customer is either made whole, or refused" with scenarios {
+  play(() => {
+    (ann, agent) = (ann_waiting(), signed_in("admin"))
+    rival = each(
+      Server.requests.withdraw("RING01", request_for(ann, "RING01")),
+      Server.reports.add("RING01", :left_index, :loose),
+      Server.reports.take_back(1),
+    )
+
+    approval = approving(ann, "RING01", "RING02")
+    simulate(only: [], () => {
+      replies = tasks.map_index(2, i => {
+        if i == 0 { agent.post_call(approval) } else { ann.post_call(rival) }
+      })
+
+      is_approved = stage_of(ann, "RING01") is :approved(_)
+      expect replies.map(it => it.status()) == if is_approved { [200, 400] } else { [400, 200] }
+      expect sizes_of(ann) == if is_approved { [8, 11] } else { [8] }
+    })
+  })
+}
+
+test "a serial number that three people use together goes to one ring" with scenarios {
+  play(() => {
+    (ann, agent) = (ann_waiting(), signed_in("admin"))
+    try_ring(ann, "RING02", 8, :tight)
+    ask_for(ann, "RING02", :exchange(11))
+    approvals = [approving(ann, "RING01", "RING03"), approving(ann, "RING02", "ring03")]
+    simulate(only: [], () => {
+      replies = tasks.map_index(3, i => {
+        if i < 2 { return agent.post_call(approvals[i]) }
+        ann.post_call(Server.rings.register("Ring-03", 6, :gold))
+      })
+
+      expect replies.map(it => it.status()).sorted() == [200, 400, 400]
+      winner = replies.find_where(it => it.status() == 200) else never
+      expect ann.send(Server.rings.one("RING03")).replaces
+        == [some("RING01"), "RING02", none][winner]
+      expect sizes_of(ann) == if winner < 2 { [8, 8, 11] } else { [6, 8, 8] }
+    })
+  })
+}
+
 test "one ring is sent, even if the server crashes or its disk fails" with scenarios {
   play(() => {
     ann = ann_waiting()
