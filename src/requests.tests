@@ -2,7 +2,8 @@ import test_tabs { css }
 import server/scenarios { TestClient }
 import ../share/catalog
 import ../share/sizing
-import ./account { joined }
+import ./account { joined, signed_in }
+import ./answers { approving }
 import ./main { play }
 import ./reports { try_ring }
 import ./rings { ShownStage }
@@ -177,5 +178,58 @@ test "the page says why a size is suggested" with scenarios, test_tabs {
     try_ring(ann, "RING01", size, fit)
     try_ring(ann, "RING02", 8, :tight)
     expect ann.open_tab("/rings/RING02").has_text(css(".offer"), reason)
+  })
+}
+
+// ## Against a plain model
+
+// These are all on the left index finger, unless `is_elsewhere`.
+data Attempt { size: catalog.RingSize, fit: sizing.Fit, is_elsewhere: Bool, is_mistake: Bool }
+type Attempts = List<Attempt> where it.size <= 5
+
+// The offer as SPEC.md and NOTES.md word it. This shares no code with share/.
+fn plain_offer(attempts: [Attempt]) -> Remedy {
+  var sizes: List<catalog.RingSize> = [6, 7, 8, 9, 10, 11, 12, 13]
+  counted = attempts.filter(it => not it.is_elsewhere and not it.is_mistake)
+  for attempt in counted {
+    if attempt.fit is :tight | :both { sizes.retain(size => size > attempt.size) }
+    if attempt.fit is :loose | :both { sizes.retain(size => size < attempt.size) }
+  }
+
+  for attempt in reverse counted {
+    if attempt.fit is :good and sizes.has(attempt.size) { return :exchange(attempt.size) }
+  }
+
+  if sizes.is_empty() { :refund } else { :exchange(sizes[sizes.size / 2]) }
+}
+
+// The proofs stop at the server's functions, and the page works out the offer again from what it's
+// sent. So this goes from the reports to the ring that arrives, by way of the page's button.
+test "what the page offers, and an agent then approves, is what a plain model gives" (
+  earlier: Attempts,
+  size: catalog.RingSize,
+  was_tight: Bool,
+) with scenarios, test_tabs {
+  set_time_limit(5m)
+  fit: sizing.Fit = if was_tight { :tight } else { :loose }
+  attempts = earlier + [Attempt { size, fit, is_elsewhere: false, is_mistake: false }]
+  play(() => {
+    ann = joined("ann")
+    for i, attempt in attempts {
+      finger: Finger = if attempt.is_elsewhere { :right_index } else { :left_index }
+      _ = ann.send(Server.rings.register("RING0{i}", attempt.size, :silver))
+      ann.send(Server.reports.add("RING0{i}", finger, attempt.fit))
+      if attempt.is_mistake { ann.send(Server.reports.take_back(i + 1)) }
+    }
+
+    (serial, expected) = ("RING0{earlier.size}", plain_offer(attempts))
+    ann.open_tab("/rings/{serial}").click(match expected {
+      :exchange(next) => "Ask for size {next}"
+      :refund => "Ask for a refund"
+    })
+
+    signed_in("admin").send(approving(ann, serial, "RING99"))
+    sent = ann.send(Server.rings.mine()).first_where(ring => ring.replaces == serial)
+    expect expected == if sent is some(ring) { :exchange(ring.size) } else { :refund }
   })
 }
