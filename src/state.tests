@@ -83,6 +83,20 @@ fn exchanged() -> State {
   start
 }
 
+// Every report on Ann's ring has been crossed out.
+fn mistaken(stage: Stage = :in_use) -> State {
+  var start = sample(stage)
+  force_cross_out(edit start, "ann")
+  start.reports.put(("ann", 2), Report { ..report_of(12, :loose), serial: "RING00" })
+  start
+}
+
+fn due_a_refund() -> State {
+  var start = asking(:refund)
+  start.reports.put(("ann", 3), report_of(8, :both))
+  start
+}
+
 fn force_cross_out(edit current: State, user_id: Str) {
   current.reports.put(("ann", 1), Report { ..report_of(8, :tight), crossed_out: stamp_of(user_id) })
 }
@@ -120,6 +134,14 @@ test "a report is made by its customer, and can only be crossed out" {
   expect broken_by("mika", db => db.reports.put(("ann", 3), other)).contains("a report")
   expect broken_by("ann", db => db.reports.put(("ann", 1), other)).contains("a report")
   expect broken_by("ann", db => db.reports.remove(("ann", 1))).contains("a report")
+}
+
+test "a report that's been crossed out stays so" {
+  expect broken_by(
+    "ann",
+    before: mistaken(),
+    db => db.reports.put(("ann", 1), report_of(8, :tight)),
+  ).contains("only be crossed out")
 }
 
 test "a new report is on its customer's own unsettled ring, and has that ring's size" {
@@ -192,6 +214,14 @@ test "another agent approves, and only what the customer asked for" {
   expect broken_by("mika", before: not_asked, db => force_approval(edit db, ten)).contains(rule)
 }
 
+test "a ring can't arrive already answered" {
+  declining = Stage.declined(request_of(:refund), "No such order.")
+  expect broken_by("mika", before: State {}, db => set_stage(edit db, declining))
+    .contains("another agent declines")
+  expect broken_by("mika", before: State {}, db => force_approval(edit db, :refund))
+    .contains("another agent approves")
+}
+
 test "an exchange is for a size that can fit" {
   size: RingSize = each(6..=13)
   broken = broken_by("mika", before: asking(:exchange(size)), db => {
@@ -213,6 +243,13 @@ test "a refund is for when no size can fit" {
 
   start.reports.put(("ann", 4), report_of(11, :tight))
   expect broken_by("mika", before: start, db => force_approval(edit db, :refund)) == ""
+}
+
+test "a size that was both rules out every size, unless it's crossed out or on another finger" {
+  both = report_of(10, :both)
+  expect rules.is_every_size_ruled_out([both], :left_index)
+  expect not rules.is_ruled_out([both], :right_index, 10)
+  expect not rules.is_ruled_out([Report { ..both, crossed_out: stamp_of("ann") }], :left_index, 10)
 }
 
 test "only what's on offer is asked for or approved" {
@@ -237,6 +274,22 @@ test "an exchange sends its customer one ring, in the approved size" {
   expect broken.contains("one ring")
 }
 
+test "an exchange names a ring that's new, and a refund names none" {
+  ten = Remedy.exchange(10)
+  unnamed = Stage.approved(Approval { ..approval_of(ten), replacement: none })
+  expect broken_by("mika", before: asking(ten), db => set_stage(edit db, unnamed))
+    .contains("one ring")
+
+  var already_sent = asking(ten)
+  already_sent.rings.put("RING02", replacement_of("ann", 10))
+  expect broken_by("mika", before: already_sent, db => force_approval(edit db, ten))
+    .contains("one ring")
+
+  named = Stage.approved(Approval { ..approval_of(:refund), replacement: "RING02" })
+  expect broken_by("mika", before: due_a_refund(), db => set_stage(edit db, named))
+    .contains("one ring")
+}
+
 test "a replacement comes only from an approved exchange" {
   expect broken_by("mika", before: each(sample(), exchanged()), db => {
     db.rings.put("RING03", replacement_of("ann", 10))
@@ -258,12 +311,10 @@ test "another agent records a return, once, after its approval" {
     .contains(rule)
 }
 
-// Every report on Ann's ring has been crossed out.
-fn mistaken(stage: Stage = :in_use) -> State {
-  var start = sample(stage)
-  force_cross_out(edit start, "ann")
-  start.reports.put(("ann", 2), Report { ..report_of(12, :loose), serial: "RING00" })
-  start
+test "a return isn't recorded in the change that approves it" {
+  returned = Stage.returned(approval_of(:refund), stamp_of("mika"))
+  expect broken_by("mika", before: due_a_refund(), db => set_stage(edit db, returned))
+    .contains("records a return")
 }
 
 test "only its owner or an agent removes a ring, and never a replacement" {
