@@ -87,10 +87,11 @@ pub State is saved_state.Stored {
     State { names, rings: _, reports: _, history: _, notes: _ } = after
 
     only_own_name = names.all_changes(before.names, (member_id, _, _) => member_id == tx.user_id)
-    tx.guard_rule(
+    kept_names = tx.keeps_rule(
       "only staff can set someone else's name",
       only_own_name or tx.role >= Role.agent.rank(),
     )
+    proved require kept_names
 
     kept_rings = tx.keeps_rule(
       "a ring's owner, size and finish never change",
