@@ -17,15 +17,16 @@ Sizes
 - I'm told that no size remains only when that's so.
 - An exchange is approved only for a size that can still fit, going by all that I've reported by then.
 - A refund is approved only when no size remains for the finger.
+- I report only on my own rings, and a report has its ring's size.
 - What I've reported is never lost or rewritten. It can only be crossed out.
 
 Rings
 - Each ring leads to only one exchange or refund, even if two agents answer together. An approval is never changed or undone.
-- I get just what I asked for, and only I can ask.
+- I get just what I asked for, and only I can ask or withdraw.
 - A replacement comes only from an approved exchange. It's mine, and in the approved size.
-- A ring's owner and size never change.
+- A ring's owner, size and finish never change.
 - A return is recorded once, and only for a ring that was exchanged or refunded.
-- The history is only ever added to.
+- The history is only ever added to, and each change to my rings or reports adds to it.
 
 People
 - A visitor sees nothing but the way to sign in or join.

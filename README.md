@@ -12,37 +12,51 @@ It's written in Stet, and needs Node 22.15 or later to build its page.
 Open http://127.0.0.1:8081. Sign in as that admin to see the desk, and create a second account to be a customer, since nobody can answer their own request. `stet run` prints the mail, which has the code to join. Any 6 to 16 letters and digits will do as a serial number. Admins invite agents on the People screen, and can demote or disable one another.
 
 ## What's proved
-`stet prove --thorough` proves these for any list of attempts, in share/sizing.stet and share/advice.stet:
-- A suggested size is larger than every size found tight on that finger, and smaller than every size found loose.
+`stet prove --thorough` proves all of this section. Each proof is about calls that return, and takes Stet's store and sign-in on trust. None is about the page's screens.
+
+**The advice,** for any list of attempts, in share/sizing.stet and share/advice.stet:
+- A suggested size is larger than every size found tight on that finger, and smaller than every size found loose. Other fingers make no difference to it.
 - The sizes that remain are exactly those that meet that rule, and there's a suggestion whenever one does.
-- If nothing has been reported to fit the finger, the suggestion is the middle size, or the larger of the middle two.
-- A finger that's proposed instead is a different one, with a size left.
+- The suggestion is the size that last fitted well, out of those that remain. If there's no such size, it's the middle one, or the larger of the middle two.
+- Something is on offer exactly when the latest report on that size and finger says that it didn't fit. It's an exchange for the suggested size, or a refund if there's none. The server's offer follows this for the customer's saved reports, leaving out those that are crossed out (`State.remedy_for`).
+- A finger that's proposed instead is a different one, with a size left, and the ring is said to suit it only if its size remains there. Three are proposed, or as many as there are.
 
-It proves these for every mutation, in src/rules.stet. They're also checked as each change is saved. They rest on Stet's store, which makes one change at a time.
-- A ring, as known by its serial number, has at most one exchange or refund, and that's never changed or undone.
-- An exchange is approved only for a size that none of the customer's reports rules out for that finger, and a refund only if they rule out every size. Crossed-out reports don't count.
-- Only a ring's owner makes a request. Only an agent who isn't its owner approves it, as it was asked, and records the return, once.
-- An exchange adds exactly one replacement ring, for the same customer and in the approved size.
-- A ring's owner and size never change. Only its owner or an agent removes it, and never a replacement.
-- A report can only be crossed out, by its customer or an agent, and the history can only be added to.
-- Only an agent writes a note, never about themselves, and only its author changes it.
+**Every change to the saved data,** in src/rules.stet. No change may skip these proofs, and each rule is also checked as a change is saved. They rest on the store making one change at a time. They say nothing of rows that an earlier release saved, though a new release does test the spelling of every saved serial number before it starts.
+- A ring, as known by its serial number, has at most one exchange or refund, and that's never changed or undone. A serial number is saved as 6 to 16 capitals and digits alone.
+- A request is made, and approved, only for what's on offer at that moment. An exchange is approved only for a size that none of the customer's reports rules out for that finger, and a refund only if they rule out every size.
+- Only a ring's owner makes or withdraws a request. Only an agent who isn't its owner approves or declines it, as it was asked, and records the return, once.
+- An exchange adds exactly one replacement ring, for the same customer, in the approved size and the same finish. Any other ring is registered by its owner.
+- A ring's owner, size and finish never change. Only its owner or an agent removes it, and never if it's a replacement, or has a waiting request or a report that counts.
+- A report is made by its customer, on a ring of theirs that hasn't been exchanged or refunded, and has that ring's size. It can only be crossed out, by its customer or an agent. Once the ring is exchanged or refunded, that takes another agent.
+- The history can only be added to, and each change to a ring or a report adds to its customer's. Those lines, approvals, returns and crossings out all bear the caller's name.
+- Only an agent writes a note, never about themselves, and only its author changes it. Only staff set someone else's name.
 
-A note's text is read in just one function, which takes an agent and is proved to refuse a note about that agent.
+**That a fair call gets through,** beside each mutation. Registering, reporting, asking, withdrawing, approving, declining and recording a return each succeed exactly when their conditions are met. The ring, report or request that's saved is the one that was sent, unless a report repeats the last, and an agent answers only the request that they saw.
+
+**What's kept private:**
+- The notes make no difference to the reply or the refusal that a customer gets, for any of the ten calls that are listed in src/privacy.stet. That says nothing of timing, or of a note's text being copied into another table.
+- A note's text is read in just one function, which takes an agent and refuses a note about that agent. Nor is such a note ever listed for them.
+- A customer's lists have only their own rings and reports, and they can open only their own ring.
 
 ## What's only tested
 `stet test --thorough --scripts` runs the real page against the real server, with lost replies, crashes and several people at once. Only the tests show:
-- that a fair request does get through, and that each refusal says why
-- that customers can't see one another's records, or tell that there's a note about them
-- that a size which is known to fit is suggested first, and the order of the other fingers
-- who may decline or withdraw, that each deed reaches the history, the due dates and the mail
-- everything that the page shows
+- that a serial number is read the same in either case, and with spaces or hyphens
+- that a fair crossing out, removal or note gets through, and that each refusal says why
+- that a customer's lists leave nothing out, and that a new report counts as their latest
+- that no count or refusal tells a customer of another's reports, request or refund, and that writing a note leaves no trace that its subject can see. Mail and timing aren't compared
+- that customers can't use the agents' screens, and who may invite, disable or promote whom
+- the order of the other fingers, what each line of the history says, the due dates and the mail
+- everything that the page shows. Its offer is compared with a plain model
+
+The races with three or more callers are tried in only a few orders. `stet test src/answers.tests --for 1m` tries thousands.
 
 The desk's trays and the People screen read all of their rows for each page that they show. They haven't been tried with many thousands.
 
 ## Finding your way
 - share/ has the sizing rules, which both the server and the page use.
-- src/ is the server. records.stet and state.stet say what's saved, rules.stet how it may change, and access.stet who may see it. Each .tests file is beside what it tests.
+- src/ is the server. records.stet and state.stet say what's saved, rules.stet how it may change, and access.stet who may see it. Add each new call for customers to privacy.stet. Each .tests file is beside what it tests.
 - site/ is the page, which starts in site/src/app.stet. It uses Stet's look, data tables, dialogs, menus, tabs, toasts and tooltips. The hands and the row of sizes are drawn by hand. widgets/range_slider was left, since that row is worked out and can't be dragged, and so was extra/panes, since a file's columns scroll together and stack on a phone.
+- proofs/ has the proofs that took a long search, so commit what `stet prove` adds there.
 - Run `stet accept` after changing a saved type.
 
 ## Putting it online
