@@ -181,6 +181,29 @@ test "the page says why a size is suggested" with scenarios, test_tabs {
   })
 }
 
+test "a ring needs a report of its own, so that the size is remembered once it's exchanged"
+    with scenarios, test_tabs {
+  play(() => {
+    // Ann mistypes her ring's serial number, reports on it, and then registers it properly.
+    ann = joined("ann")
+    try_ring(ann, "TYPO01", 8, :tight)
+    _ = ann.send(Server.rings.register("RING01", 8, :silver))
+    expect ask_for(ann, "RING01", :exchange(11)) fails e and e.message.starts_with("First tell us")
+
+    tab = ann.open_tab("/rings/RING01?finger=left_index")
+    tab.click("Too tight")
+    tab.click("Save and see what's next")
+    tab.click("Ask for size 11")
+    signed_in("admin").send(approving(ann, "RING01", "RING02"))
+
+    ann.send(Server.reports.take_back(1))
+    ann.send(Server.rings.remove("TYPO01"))
+    ann.send(Server.reports.add("RING02", :left_index, :loose))
+    tab.visit("/rings/RING02")
+    expect tab.is_visible("Your next size is 10")
+  })
+}
+
 // ## Against a plain model
 
 // These are all on the left index finger, unless `is_elsewhere`.
