@@ -125,6 +125,15 @@ pub fn approvals_can_help(before: State, after: State) -> Bool {
   })
 }
 
+// A customer can't cross out a settled ring's reports. So this keeps them from being offered a size
+// that they've sent back, whatever becomes of their other rings.
+pub fn approvals_rest_on_own_reports(before: State, after: State) -> Bool {
+  all_new_approvals(before, after, (serial, ring, approval) => {
+    reports = after.reports.all().under(ring.owner_id).values()
+    is_ruled_out(reports.filter(it => it.serial == serial), approval.request.finger, ring.size)
+  })
+}
+
 // `approvals_can_help` allows any size that can fit. This allows only the one that's suggested,
 // both when it's asked for and when it's approved.
 pub fn remedies_are_on_offer(before: State, after: State) -> Bool {

@@ -153,6 +153,12 @@ pub State is saved_state.Stored {
     )
     proved require kept_sizes
 
+    kept_grounds = tx.keeps_rule(
+      "a ring is exchanged or refunded only if its own reports rule out its size",
+      rules.approvals_rest_on_own_reports(before, after),
+    )
+    proved require kept_grounds
+
     kept_exchanges = tx.keeps_rule(
       "an exchange sends its customer one ring, in the approved size",
       rules.exchanges_send_one_ring(before, after),

@@ -252,6 +252,23 @@ test "a size that was both rules out every size, unless it's crossed out or on a
   expect not rules.is_ruled_out([Report { ..both, crossed_out: stamp_of("ann") }], :left_index, 10)
 }
 
+test "a ring is exchanged or refunded only if its own reports rule out its size" {
+  (remedy, fit): (Remedy, Fit) = each((:exchange(10), :tight), (:refund, :both))
+  report = report_of(8, fit)
+  own = each(
+    Report { ..report, crossed_out: stamp_of("ann") },
+    Report { ..report, trial: Trial { ..report.trial, finger: :right_ring } },
+    report_of(8, :good),
+  )
+
+  var start = asking(remedy)
+  start.reports.put(("ann", 1), own)
+  start.reports.put(("ann", 2), Report { ..report_of(12, :loose), serial: "RING08" })
+  start.reports.put(("ann", 3), Report { ..report, serial: "RING09" })
+  expect broken_by("mika", before: start, db => force_approval(edit db, remedy))
+    .contains("its own reports")
+}
+
 test "only what's on offer is asked for or approved" {
   var fitting = asking(:exchange(10))
   fitting.reports.put(("ann", 3), report_of(8, :good))
