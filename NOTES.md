@@ -17,6 +17,7 @@ Sizes
 - I'm told that no size remains only when that's so.
 - An exchange is approved only for a size that can still fit, going by all that I've reported by then.
 - A refund is approved only when no size remains for the finger.
+- A ring is exchanged or refunded only once I've reported that it didn't fit, and I can't then take that back.
 - I report only on my own rings, and a report has its ring's size.
 - What I've reported is never lost or rewritten. It can only be crossed out.
 
@@ -38,7 +39,7 @@ People
 
 ## Other rules
 - A serial number has 6 to 16 letters and digits, whatever their case, and spaces and hyphens are ignored. Each can be registered once, so anyone can find out that one is taken.
-- An exchange or a refund is on offer only if the latest report on that size and finger says that it didn't fit. Customers can't choose another size.
+- An exchange or a refund is on offer only if that ring's own latest report on the finger says that it didn't fit, and so does the latest on any ring of that size. Customers can't choose another size.
 - Reporting the same thing twice in a row is saved once.
 - A customer can cross out a report until its ring is exchanged or refunded. After that only an agent can.
 - If the reports change so that something else is on offer, a waiting request is outdated and can't be approved. A new request for a ring replaces the one that's waiting.

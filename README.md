@@ -18,12 +18,12 @@ Open http://127.0.0.1:8081. Sign in as that admin to see the desk, and create a 
 - A suggested size is larger than every size found tight on that finger, and smaller than every size found loose. Other fingers make no difference to it.
 - The sizes that remain are exactly those that meet that rule, and there's a suggestion whenever one does.
 - The suggestion is the size that last fitted well, out of those that remain. If there's no such size, it's the middle one, or the larger of the middle two.
-- Something is on offer exactly when the latest report on that size and finger says that it didn't fit. It's an exchange for the suggested size, or a refund if there's none. The server's offer follows this for the customer's saved reports, leaving out those that are crossed out (`State.remedy_for`).
+- Something is on offer exactly when the ring's own latest report on that finger says that it didn't fit, and so does the latest on any ring of that size. It's an exchange for the suggested size, or a refund if there's none. The server's offer follows this for the customer's saved reports, leaving out those that are crossed out (`State.remedy_for`).
 - A finger that's proposed instead is a different one, with a size left, and the ring is said to suit it only if its size remains there. Three are proposed, or as many as there are.
 
 **Every change to the saved data,** in src/rules.stet. No change may skip these proofs, and each rule is also checked as a change is saved. They rest on the store making one change at a time. They say nothing of rows that an earlier release saved, though a new release does test the spelling of every saved serial number before it starts.
 - A ring, as known by its serial number, has at most one exchange or refund, and that's never changed or undone. A serial number is saved as 6 to 16 capitals and digits alone.
-- A request is made, and approved, only for what's on offer at that moment. An exchange is approved only for a size that none of the customer's reports rules out for that finger, and a refund only if they rule out every size.
+- A request is made, and approved, only for what's on offer at that moment. An exchange is approved only for a size that none of the customer's reports rules out for that finger, and a refund only if they rule out every size. Either way, the ring's own reports have to rule out its size.
 - Only a ring's owner makes or withdraws a request. Only an agent who isn't its owner approves or declines it, as it was asked, and records the return, once.
 - An exchange adds exactly one replacement ring, for the same customer, in the approved size and the same finish. Any other ring is registered by its owner.
 - A ring's owner, size and finish never change. Only its owner or an agent removes it, and never if it's a replacement, or has a waiting request or a report that counts.

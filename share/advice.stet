@@ -14,14 +14,20 @@ spec fn has_size_left(trials: [Trial], finger: Finger) -> Bool {
   any size in smallest_size..=largest_size { could_fit(trials, finger, size) }
 }
 
+spec fn last_failed(trials: [Trial], finger: Finger, size: RingSize) -> Bool {
+  latest_fit(trials, finger, size) is some(:tight | :loose | :both)
+}
+
 // The whole rule for what's on offer in place of a ring of this size.
 pub spec fn is_right_offer(
   trials: [Trial],
+  ring_trials: [Trial],
   finger: Finger,
   ring_size: RingSize,
   offer: Remedy?,
 ) -> Bool {
-  has_failed = latest_fit(trials, finger, ring_size) is some(:tight | :loose | :both)
+  has_failed =
+    last_failed(ring_trials, finger, ring_size) and last_failed(trials, finger, ring_size)
   match offer {
     none => not has_failed
     some(:exchange(size)) => has_failed and sizing.is_next_size(trials, finger, size)
@@ -42,10 +48,16 @@ pub fn latest_fit(trials: [Trial], finger: Finger, size: RingSize) -> Fit? {
   trials.last_where(it => it.finger == finger and it.size == size)?.fit
 }
 
-// The one remedy that's on offer for a ring of this size. There's none until the customer has found
-// that the size doesn't fit the finger.
-pub fn remedy(trials: [Trial], finger: Finger, ring_size: RingSize) -> Remedy? {
-  claim is_right_offer(trials, finger, ring_size, result)
+// The one remedy that's on offer for a ring. `ring_trials` are those of the `trials` that were made
+// with that very ring. There's none until it has failed on the finger, or if its size has fitted
+// since.
+pub fn remedy(
+  trials: [Trial],
+  ring_trials: [Trial],
+  finger: Finger,
+  ring_size: RingSize,
+) -> Remedy? {
+  claim is_right_offer(trials, ring_trials, finger, ring_size, result)
 
   // Nobody is sent a size that can't help, or told that none is left when one is.
   claim if result is some(:exchange(size)) { could_fit(trials, finger, size) and size != ring_size }
@@ -53,6 +65,7 @@ pub fn remedy(trials: [Trial], finger: Finger, ring_size: RingSize) -> Remedy? {
     every size in smallest_size..=largest_size { not could_fit(trials, finger, size) }
   }
 
+  if try latest_fit(ring_trials, finger, ring_size) is :good { return none }
   if try latest_fit(trials, finger, ring_size) is :good { return none }
   if sizing.suggestion(trials, finger) is some(size) { :exchange(size) } else { :refund }
 }

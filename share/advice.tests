@@ -1,17 +1,30 @@
 fn tried(finger: Finger, size: RingSize, fit: Fit) -> Trial { Trial { finger, size, fit } }
 
+// What's on offer for a ring that every trial of its size was made with.
+fn offer(trials: [Trial], finger: Finger, size: RingSize) -> Remedy? {
+  remedy(trials, trials.filter(it => it.size == size), finger, size)
+}
+
 test "nothing is offered for a size that's untried on the finger, or that last fitted it" {
   tight = tried(:left_index, 8, :tight)
-  expect remedy([tight], :left_index, 8) == some(:exchange(11))
-  expect remedy([tight], :left_index, 9) is none
-  expect remedy([tight], :right_index, 8) is none
-  expect remedy([tight, tried(:left_index, 8, :good)], :left_index, 8) is none
-  expect remedy([tried(:left_index, 8, :good), tight], :left_index, 8) == some(:exchange(11))
+  expect offer([tight], :left_index, 8) == some(:exchange(11))
+  expect offer([tight], :left_index, 9) is none
+  expect offer([tight], :right_index, 8) is none
+  expect offer([tight, tried(:left_index, 8, :good)], :left_index, 8) is none
+  expect offer([tried(:left_index, 8, :good), tight], :left_index, 8) == some(:exchange(11))
+}
+
+test "nothing is offered for a ring unless it has failed itself, and its size hasn't fitted since" {
+  (tight, good) = (tried(:left_index, 8, :tight), tried(:left_index, 8, :good))
+  expect remedy([tight], [], :left_index, 8) is none
+  expect remedy([good, tight], [good], :left_index, 8) is none
+  expect remedy([tight, good], [tight], :left_index, 8) is none
+  expect remedy([good, tight], [tight], :left_index, 8) == some(:exchange(11))
 }
 
 test "a ring that's tight one day and loose the next is as good as both" {
-  expect remedy([tried(:left_ring, 9, :both)], :left_ring, 9) == some(:refund)
-  expect remedy([tried(:left_ring, 9, :tight), tried(:left_ring, 9, :loose)], :left_ring, 9)
+  expect offer([tried(:left_ring, 9, :both)], :left_ring, 9) == some(:refund)
+  expect offer([tried(:left_ring, 9, :tight), tried(:left_ring, 9, :loose)], :left_ring, 9)
     == some(:refund)
 }
 

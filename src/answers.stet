@@ -33,7 +33,7 @@ export mutation approve(
   claim succeeds
     == (may_answer(old db, tx.user_id, old_serial, seen.value)
       and old db.rings.row(old_serial) is some(was)
-      and (old db).remedy_for(was, seen.value.finger) == seen.value.remedy
+      and (old db).remedy_for(old_serial, was, seen.value.finger) == seen.value.remedy
       and (seen.value.remedy is :refund
         or (serials.parse(serial else "") is some(sent) and not (old db).rings.has(sent))))
   claim if succeeds { db.rings.row(old_serial)?.approval()?.request == seen.value }
@@ -41,7 +41,7 @@ export mutation approve(
   ring = access.ring_to_handle(db, staff, tx, old_serial)
   request = requests.waiting_request(ring)
   seen.check_unchanged(request)
-  if db.remedy_for(ring, request.finger) != request.remedy {
+  if db.remedy_for(old_serial, ring, request.finger) != request.remedy {
     fail calls.invalid("The customer's reports have changed since they asked, so this is outdated.")
   }
 

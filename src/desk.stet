@@ -87,7 +87,7 @@ fn case_of(db: State, staff: Staff, today: time.Date, serial: Str, ring: Ring) -
     status: match ring.stage {
       :approved(approval) => if approval.is_overdue(today) { :overdue } else { :expected }
       :returned(_, _) => if request.remedy is :refund { :refunded } else { :exchanged }
-      _ if db.remedy_for(ring, request.finger) != request.remedy => :outdated
+      _ if db.remedy_for(serial, ring, request.finger) != request.remedy => :outdated
       else => if access.may_act_for(staff, ring.owner_id) { :ready } else { :your_own }
     },
   }

@@ -24,7 +24,7 @@ export mutation ask(
     == (old db.rings.row(serial) is some(was)
       and was.owner_id == user.id
       and was.approval() is none
-      and (old db).remedy_for(was, finger) == remedy
+      and (old db).remedy_for(serial, was, finger) == remedy
       and not (was.stage is :requested(asked)
         and asked.finger == finger
         and asked.remedy == remedy))
@@ -34,7 +34,7 @@ export mutation ask(
 
   ring = access.own_ring(db, user, serial)
   rings.check_unsettled(ring)
-  check_on_offer(db.remedy_for(ring, finger), remedy)
+  check_on_offer(db.remedy_for(serial, ring, finger), remedy)
   if ring.stage is :requested(waiting) and waiting.finger == finger and waiting.remedy == remedy {
     fail calls.invalid("You've already asked for that. An agent will answer soon.")
   }

@@ -137,7 +137,7 @@ pub fn approvals_rest_on_own_reports(before: State, after: State) -> Bool {
 // `approvals_can_help` allows any size that can fit. This allows only the one that's suggested,
 // both when it's asked for and when it's approved.
 pub fn remedies_are_on_offer(before: State, after: State) -> Bool {
-  after.rings.all_changes(before.rings, (_, old_ring, new_ring) => {
+  after.rings.all_changes(before.rings, (serial, old_ring, new_ring) => {
     ring = new_ring else return true
     if old_ring?.stage == ring.stage { return true }
     request = match ring.stage {
@@ -146,7 +146,7 @@ pub fn remedies_are_on_offer(before: State, after: State) -> Bool {
       else => return true
     }
 
-    after.remedy_for(ring, request.finger) == request.remedy
+    after.remedy_for(serial, ring, request.finger) == request.remedy
   })
 }
 

@@ -41,15 +41,30 @@ pub fn State.trials(self, customer_id: Str) -> List<Trial> {
     .map(it => it.trial)
 }
 
+// The same, for just one of their rings.
+fn State.ring_trials(self, customer_id: Str, serial: Str) -> List<Trial> {
+  @reports.all()
+    .under(customer_id)
+    .values()
+    .filter(it => it.crossed_out is none and it.serial == serial)
+    .map(it => it.trial)
+}
+
 // What's on offer now in place of this ring, if it's worn on this finger.
-pub fn State.remedy_for(self, ring: Ring, finger: Finger) -> Remedy? {
+pub fn State.remedy_for(self, serial: Str, ring: Ring, finger: Finger) -> Remedy? {
   spec reports = @reports.all().under(ring.owner_id).values()
   spec counted = reports.filter(it => it.crossed_out is none).map(it => it.trial)
-  claim advice.is_right_offer(counted, finger, ring.size, result)
+  spec own =
+    reports.filter(it => it.crossed_out is none and it.serial == serial).map(it => it.trial)
+  claim advice.is_right_offer(counted, own, finger, ring.size, result)
+  claim if result is not none {
+    rules.is_ruled_out(reports.filter(it => it.serial == serial), finger, ring.size)
+  }
+
   claim if result is some(:exchange(size)) { not rules.is_ruled_out(reports, finger, size) }
   claim if result is some(:refund) { rules.is_every_size_ruled_out(reports, finger) }
 
-  advice.remedy(@trials(ring.owner_id), finger, ring.size)
+  advice.remedy(@trials(ring.owner_id), @ring_trials(ring.owner_id, serial), finger, ring.size)
 }
 
 pub const database = saved_state.Database<State>.new()

@@ -1,5 +1,5 @@
 // What the page reads from a customer's reports.
-import ../../share/advice
+import ../../share/advice { Remedy }
 import ../../share/fingers { Finger }
 import ../../share/sizing { Trial }
 import ../../src/records { Request }
@@ -8,6 +8,20 @@ import ../../src/rings { ShownRing }
 
 pub fn trials(all: [ShownReport]) -> List<Trial> {
   all.filter(report => not report.is_crossed_out).map(report => report.trial)
+}
+
+fn ring_trials(all: [ShownReport], ring: ShownRing) -> List<Trial> {
+  trials(all.filter(report => report.serial == ring.serial))
+}
+
+// Whether this very ring has been tried on the finger.
+pub fn is_tried(all: [ShownReport], ring: ShownRing, finger: Finger) -> Bool {
+  ring_trials(all, ring).any(trial => trial.finger == finger)
+}
+
+// What's on offer in place of a ring, as the server will work it out.
+pub fn remedy(all: [ShownReport], ring: ShownRing, finger: Finger) -> Remedy? {
+  advice.remedy(trials(all), ring_trials(all, ring), finger, ring.size)
 }
 
 // The finger that a ring was last reported on.
@@ -26,8 +40,8 @@ pub fn fingers_tried(all: [ShownReport]) -> List<Finger> {
 }
 
 // Whether the reports have changed so that a waiting request can no longer be approved.
-pub fn is_outdated(request: Request, ring: ShownRing, found: [Trial]) -> Bool {
-  advice.remedy(found, request.finger, ring.size) != request.remedy
+pub fn is_outdated(request: Request, ring: ShownRing, all: [ShownReport]) -> Bool {
+  remedy(all, ring, request.finger) != request.remedy
 }
 
 // Whether a ring has had its exchange or refund.

@@ -3,24 +3,28 @@ import ../../share/advice { Alternative, Remedy }
 import ../../share/catalog { RingSize }
 import ../../share/fingers { Finger }
 import ../../share/sizing { Trial }
+import ../../src/reports { ShownReport }
 import ../../src/requests
 import ../../src/rings { ShownRing }
+import ./findings
 import ./words
 
-pub view Offer(ring: ShownRing, trials: List<Trial>, finger: Finger, on.choose: Finger) {
+pub view Offer(ring: ShownRing, my_reports: List<ShownReport>, finger: Finger, on.choose: Finger) {
+  live trials = findings.trials(my_reports)
+
   <div class="offer stack" role="status">
-    match advice.remedy(trials, finger, ring.size) {
+    match findings.remedy(my_reports, ring, finger) {
       none => {
         <h3>"This one's a keeper"</h3>
         <p>"Size {ring.size} fits your {finger.label()}, so there's nothing to exchange."</p>
       }
       some(:exchange(size)) => {
         <h3>"Your next size is {size}"</h3>
-        <p>{why(trials, finger, size)}</p>
+        <p>{why(@trials, finger, size)}</p>
         <RequestForm ring={ring} finger={finger} remedy={:exchange(size)}/>
       }
       some(:refund) => {
-        others = advice.alternatives(trials, finger, ring.size)
+        others = advice.alternatives(@trials, finger, ring.size)
         <h3>"An exchange can't help on this finger"</h3>
         <p>
           "Every size that we make would be too tight or too loose, at least some of the time. "

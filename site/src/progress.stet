@@ -1,17 +1,17 @@
 // Tells a customer how far their request has got.
 import calls
 import locale
-import ../../share/sizing { Trial }
 import ../../src/records { Request }
+import ../../src/reports { ShownReport }
 import ../../src/requests
 import ../../src/rings { Outcome, ShownRing }
 import ./findings
 import ./words
 
-pub view Progress(ring: ShownRing, trials: List<Trial>) {
+pub view Progress(ring: ShownRing, my_reports: List<ShownReport>) {
   match ring.stage {
     :in_use => {}
-    :requested(request) => <Waiting ring={ring} request={request} trials={trials}/>
+    :requested(request) => <Waiting ring={ring} request={request} my_reports={my_reports}/>
     :declined(request, reason) => {
       <div class="card stack progress">
         <h2>"We couldn't approve your request for {words.remedy(request.remedy)}"</h2>
@@ -24,7 +24,7 @@ pub view Progress(ring: ShownRing, trials: List<Trial>) {
   }
 }
 
-view Waiting(ring: ShownRing, request: Request, trials: List<Trial>) {
+view Waiting(ring: ShownRing, request: Request, my_reports: List<ShownReport>) {
   live decision = calls.deciding_on(request)
 
   <div class="card stack progress">
@@ -34,7 +34,7 @@ view Waiting(ring: ShownRing, request: Request, trials: List<Trial>) {
         "Withdraw"
       </button>
     </header>
-    if findings.is_outdated(request, ring, trials) {
+    if findings.is_outdated(request, ring, my_reports) {
       <p class="alert warning">
         "Your reports have changed since you asked, so we can't approve this. See below for what we'd suggest now."
       </p>

@@ -16,7 +16,7 @@ import ./words
 pub view RequestCard(file: File, ring: ShownRing, request: Request) {
   live decision = calls.deciding_on(request)
   live trials = findings.trials(file.reports)
-  live is_outdated = findings.is_outdated(request, ring, @trials)
+  live is_outdated = findings.is_outdated(request, ring, file.reports)
   live unreturned = file.rings.filter(it => it.stage is :approved(_)).map(it => it.serial)
   var is_declining = false
 

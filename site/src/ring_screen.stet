@@ -1,9 +1,7 @@
 // One of a customer's rings, where they say how it fits and see what's on offer.
 import icons { Icon }
 import router
-import ../../share/advice
 import ../../share/fingers { Finger }
-import ../../share/sizing { Trial }
 import ../../src/reports { ShownReport }
 import ../../src/rings { ShownRing }
 import ./findings
@@ -19,7 +17,6 @@ import ./size_scale { SizeScale }
 view RingScreen(serial: Text, edit finger: Finger? = none) at "/rings/{serial}" in Shell {
   live ring = await Server.rings.one(serial)
   live my_reports = await Server.reports.mine()
-  live trials = findings.trials(@my_reports)
   live chosen = if @finger is none { likely_finger(@ring, @my_reports) } else { @finger }
 
   <title>"{@ring.finish.label}, size {@ring.size}"</title>
@@ -40,9 +37,9 @@ view RingScreen(serial: Text, edit finger: Finger? = none) at "/rings/{serial}" 
       />
     }
   </header>
-  <Progress ring={@ring} trials={@trials}/>
+  <Progress ring={@ring} my_reports={@my_reports}/>
   if not findings.is_settled(@ring) {
-    <Fitting ring={@ring} trials={@trials} chosen={@chosen} on.choose={@finger = value}/>
+    <Fitting ring={@ring} my_reports={@my_reports} chosen={@chosen} on.choose={@finger = value}/>
   }
 }
 
@@ -53,17 +50,17 @@ fn likely_finger(ring: ShownRing, my_reports: [ShownReport]) -> Finger? {
     else try findings.last_finger(my_reports, try ring.replaces)
 }
 
-view Fitting(ring: ShownRing, trials: List<Trial>, chosen: Finger?, on.choose: Finger) {
+view Fitting(ring: ShownRing, my_reports: List<ShownReport>, chosen: Finger?, on.choose: Finger) {
   <div class="fitting">
     <div class="card stack">
       <h2>"Which finger did you wear it on?"</h2>
-      <Hands trials={trials} chosen={chosen} on.choose={on.choose(value)}/>
+      <Hands trials={findings.trials(my_reports)} chosen={chosen} on.choose={on.choose(value)}/>
     </div>
     if chosen is some(worn_on) {
       <FingerPanel
         key={worn_on}
         ring={ring}
-        trials={trials}
+        my_reports={my_reports}
         finger={worn_on}
         on.choose={on.choose(value)}
       />
@@ -75,17 +72,25 @@ view Fitting(ring: ShownRing, trials: List<Trial>, chosen: Finger?, on.choose: F
   </div>
 }
 
-view FingerPanel(ring: ShownRing, trials: List<Trial>, finger: Finger, on.choose: Finger) {
-  live is_tried = advice.latest_fit(trials, finger, ring.size) is not none
+view FingerPanel(
+  ring: ShownRing,
+  my_reports: List<ShownReport>,
+  finger: Finger,
+  on.choose: Finger,
+) {
+  live trials = findings.trials(my_reports)
+  live is_tried = findings.is_tried(my_reports, ring, finger)
   var is_reporting_again = false
 
   <div class="card stack finger-panel">
     <h2>{finger.title()}</h2>
-    if trials.any(trial => trial.finger == finger) { <SizeScale trials={trials} finger={finger}/> }
+    if @trials.any(trial => trial.finger == finger) {
+      <SizeScale trials={@trials} finger={finger}/>
+    }
     if not @is_tried or @is_reporting_again {
       <FitForm ring={ring} finger={finger} on.save={@is_reporting_again = false}/>
     } else {
-      <Offer ring={ring} trials={trials} finger={finger} on.choose={on.choose(value)}/>
+      <Offer ring={ring} my_reports={my_reports} finger={finger} on.choose={on.choose(value)}/>
     }
     if @is_tried {
       <div class="row">

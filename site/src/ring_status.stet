@@ -1,18 +1,15 @@
 // A ring's state in a few words, for its customer or an agent.
 import locale
-import ../../share/advice
 import ../../src/reports { ShownReport }
 import ../../src/rings { ShownRing }
 import ./findings
 import ./words
 
 pub view RingStatus(ring: ShownRing, all_reports: List<ShownReport>) {
-  live trials = findings.trials(all_reports)
-
   match ring.stage {
     :in_use => {
       if findings.last_finger(all_reports, ring.serial) is some(finger) {
-        match advice.remedy(@trials, finger, ring.size) {
+        match findings.remedy(all_reports, ring, finger) {
           none => <span class="badge success">"Fits the {finger.label()}"</span>
           some(:exchange(size)) => <span class="badge warning">
             "Size {size} suggested, not yet requested"
@@ -26,7 +23,7 @@ pub view RingStatus(ring: ShownRing, all_reports: List<ShownReport>) {
       }
     }
     :requested(request) => {
-      if findings.is_outdated(request, ring, @trials) {
+      if findings.is_outdated(request, ring, all_reports) {
         <span class="badge warning">"Request outdated"</span>
       } else {
         <span class="badge primary">"Asked for {words.remedy(request.remedy)}"</span>
