@@ -51,11 +51,12 @@ export mutation add(
 ) {
   spec worn = old db.rings.row(serial)
   spec next = (user.id, old db.reports.count_in(:under(user.id)) + 1)
+  spec counted = old db.reports.all().under(user.id).values().filter(it => it.crossed_out is none)
   claim succeeds == (worn is some(it) and it.owner_id == user.id and it.approval() is none)
   claim if succeeds and worn is some(it) {
     said = Trial { finger, size: it.size, fit }
     db.reports.row(next) == Report { serial, trial: said, at: tx.now }
-      or (old db).trials(user.id).last() == said
+      or (counted.last() is some(repeated) and repeated.serial == serial and repeated.trial == said)
   }
 
   ring = access.own_ring(db, user, serial)
