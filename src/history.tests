@@ -1,10 +1,11 @@
 import test_tabs { css }
 import server/scenarios
-import ./account { signed_in }
+import ./account { joined, signed_in }
 import ./answers { ann_waiting, approving }
 import ./customers { customer_id }
 import ./main { play }
 import ./people { invited }
+import ./reports { try_ring }
 import ./requests { ask_for, request_for }
 import ./returns
 import ./rings
@@ -40,5 +41,24 @@ test "the history says who did each thing, newest first" with scenarios, test_ta
       "ann reported that size 8 was tight on the left index finger",
       "ann registered a size 8",
     ]
+  })
+}
+
+test "one account can't keep adding to the store, and its agent and others carry on"
+    with scenarios {
+  set_time_limit(5m)
+  play(() => {
+    (ann, agent) = (ann_waiting(), signed_in("admin"))
+    for i in 3..1_000 { _ = ann.send(Server.rings.register("FLOOD{i}", 8, :silver)) }
+    for reply in [
+      ann.post_call(Server.rings.register("RING02", 8, :silver)),
+      ann.post_call(Server.reports.add("RING01", :right_ring, :tight)),
+    ] {
+      expect reply.status() == 400 and reply.contains("Your file is full")
+    }
+
+    agent.send(approving(ann, "RING01", "RING02"))
+    agent.send(Server.returns.record("RING01"))
+    try_ring(joined("bo"), "RING03", 8, :tight)
   })
 }
