@@ -228,6 +228,14 @@ pub fn history_only_grows(before: State, after: State, tx: Tx) -> Bool {
   })
 }
 
+// Anyone can join, and nothing in a file is ever freed. Each change to a ring or a report adds a
+// line, so this limits those too.
+pub fn customers_add_within_limit(before: State, after: State, tx: Tx) -> Bool {
+  after.history.all_changes(before.history, (key, _, _) => {
+    is_agent_for(key.0, tx) or (key.0 == tx.user_id and after.history.count_under(key.0) <= 1_000)
+  })
+}
+
 pub fn deeds_reach_the_history(before: State, after: State) -> Bool {
   rings_are_recorded = after.rings.all_changes(before.rings, (_, old_ring, new_ring) => {
     owner_id = new_ring?.owner_id else old_ring?.owner_id else return true

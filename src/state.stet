@@ -233,5 +233,11 @@ pub State is saved_state.Stored {
       rules.deeds_reach_the_history(before, after),
     )
     proved require kept_deeds
+
+    kept_limit = tx.keeps_rule(
+      "a customer adds only to their own history, and only up to 1,000 lines",
+      rules.customers_add_within_limit(before, after, tx),
+    )
+    proved require kept_limit
   }
 }

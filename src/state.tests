@@ -396,3 +396,27 @@ test "a change to a ring or a report adds to its customer's history" {
     db => db.rings.remove("RING01"),
   ).contains(rule)
 }
+
+test "a customer adds only to their own history, and only up to 1,000 lines" {
+  var start = sample()
+  for number in 101..1_100 {
+    start.history.put(("ann", number), Event {
+      serial: "RING01",
+      deed: :withdrew,
+      stamp: stamp_of("ann"),
+    })
+  }
+
+  expect broken_by("ann", before: start, _ => {}) == ""
+  expect broken_by("bo", before: start, _ => {}).contains("their own history")
+
+  start.history.put(("ann", 100), Event {
+    serial: "RING01",
+    deed: :withdrew,
+    stamp: stamp_of("ann"),
+  })
+
+  expect broken_by("ann", before: start, is_agent: each(false, true), _ => {})
+    .contains("1,000 lines")
+  expect broken_by("mika", before: start, _ => {}) == ""
+}
