@@ -8,6 +8,7 @@
 - **Where do rings come from?** There's no link to the shop, so customers register their rings by serial number, and the agent checks the order before approving. The desk records a shipment or a refund, but doesn't send parcels or money.
 - **What if an agent mistypes a replacement's serial number?** It can't be corrected, since an approval is final. They can leave a note.
 - **Should an unreturned ring block the next exchange?** For now the agent is warned, and decides.
+- **How much may one customer save?** Anyone can join, so a file is full at 1,000 lines of history, for good. The longest search on all ten fingers, with a slip and a decline for every ring, takes 330. A shop that handles many people's rings would need a higher limit, or one that an agent can raise.
 - **Which sizes are made?** Whole sizes from 6 to 13 are assumed.
 
 ## Rules that always hold
@@ -43,6 +44,7 @@ People
 - Reporting the same thing twice in a row is saved once.
 - A customer can cross out a report until its ring is exchanged or refunded. After that only an agent can.
 - If the reports change so that something else is on offer, a waiting request is outdated and can't be approved. A new request for a ring replaces the one that's waiting.
+- Once a customer's file is full, they can read it but can't change it. Agents can still answer, correct and record returns in it.
 - A decline needs a reason, which the customer reads. They can ask again.
 - An agent enters the replacement's serial number when approving. It has the old ring's finish.
 - An old ring is due back 30 days after the approval, by the date in Helsinki. It's overdue from the next day, and is still taken.

@@ -29,9 +29,10 @@ Open http://127.0.0.1:8081. Sign in as that admin to see the desk, and create a 
 - A ring's owner, size and finish never change. Only its owner or an agent removes it, and never if it's a replacement, or has a waiting request or a report that counts.
 - A report is made by its customer, on a ring of theirs that hasn't been exchanged or refunded, and has that ring's size. It can only be crossed out, by its customer or an agent. Once the ring is exchanged or refunded, that takes another agent.
 - The history can only be added to, and each change to a ring or a report adds to its customer's. Those lines, approvals, returns and crossings out all bear the caller's name.
+- A customer can't take their history past 1,000 lines, or add to anyone else's.
 - Only an agent writes a note, never about themselves, and only its author changes it. Only staff set someone else's name.
 
-**That a fair call gets through,** beside each mutation. Registering, reporting, asking, withdrawing, approving, declining and recording a return each succeed exactly when their conditions are met. The ring, report or request that's saved is the one that was sent, unless a report repeats the last one on the same ring, and an agent answers only the request that they saw.
+**That a fair call gets through,** beside each mutation. Registering, reporting, asking, withdrawing, approving, declining and recording a return each succeed exactly when their conditions are met, which for a customer include room in their file. The ring, report or request that's saved is the one that was sent, unless a report repeats the last one on the same ring, and an agent answers only the request that they saw.
 
 **What's kept private:**
 - The notes make no difference to the reply or the refusal that a customer gets, for any of the ten calls that are listed in src/privacy.stet. That says nothing of timing, or of a note's text being copied into another table.

@@ -1,13 +1,26 @@
 // Who did what to a customer's rings, for the agents to look back on.
+import calls
 import server/backend { Staff, Tx }
 import ./access
 import ./account
 import ./records { Deed, Event, Stamp }
 import ./state { State }
 
+// This keeps one account from filling the store or slowing the desk. Agents can add to a full file,
+// so that they can finish what's waiting in it.
+const most_lines = 1_000
+
+pub spec fn has_room(db: State, tx: Tx, customer_id: Str) -> Bool {
+  customer_id != tx.user_id or db.history.count_in(:under(customer_id)) < 1_000
+}
+
 // Call this in the change that does the deed.
 pub fn record(edit db: State, tx: Tx, customer_id: Str, serial: Str, deed: Deed) {
   number = db.history.count_under(customer_id) + 1
+  if customer_id == tx.user_id and number > most_lines {
+    fail calls.invalid("Your file is full, so we can't save that. Please get in touch with us.")
+  }
+
   db.history.insert((customer_id, number), Event { serial, deed, stamp: Stamp(tx) })
 }
 

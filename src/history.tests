@@ -1,5 +1,7 @@
 import test_tabs { css }
 import server/scenarios
+import ../share/advice { Remedy }
+import ../share/fingers { Finger }
 import ./account { joined, signed_in }
 import ./answers { ann_waiting, approving }
 import ./customers { customer_id }
@@ -60,5 +62,32 @@ test "one account can't keep adding to the store, and its agent and others carry
     agent.send(approving(ann, "RING01", "RING02"))
     agent.send(Server.returns.record("RING01"))
     try_ring(joined("bo"), "RING03", 8, :tight)
+  })
+}
+
+test "there's room for the longest search on all ten fingers, with slips at each step"
+    with scenarios {
+  set_time_limit(5m)
+  play(() => {
+    (ann, agent) = (joined("ann"), signed_in("admin"))
+    search: [Remedy] = [:exchange(10), :exchange(8), :exchange(7), :refund]
+    for at, finger in Finger.all {
+      _ = ann.send(Server.rings.register("RING{at}0", 6, :silver))
+      for step, remedy in search {
+        serial = "RING{at}{step}"
+        ann.send(Server.reports.add(serial, finger, :both))
+        ann.send(Server.reports.take_back(ann.send(Server.reports.mine()).size))
+        ann.send(Server.reports.add(serial, finger, if step == 0 { :tight } else { :loose }))
+
+        asking = Server.requests.ask(serial, finger, remedy, "")
+        ann.send(asking)
+        agent.send(Server.answers.decline(serial, request_for(ann, serial), "No order."))
+        ann.send(asking)
+        agent.send(approving(ann, serial, "RING{at}{step + 1}"))
+        agent.send(Server.returns.record(serial))
+      }
+    }
+
+    expect agent.send(Server.history.list(customer_id("ann"))).size == 330
   })
 }

@@ -52,11 +52,18 @@ export mutation add(
   spec worn = old db.rings.row(serial)
   spec next = (user.id, old db.reports.count_in(:under(user.id)) + 1)
   spec counted = old db.reports.all().under(user.id).values().filter(it => it.crossed_out is none)
-  claim succeeds == (worn is some(it) and it.owner_id == user.id and it.approval() is none)
-  claim if succeeds and worn is some(it) {
-    said = Trial { finger, size: it.size, fit }
-    db.reports.row(next) == Report { serial, trial: said, at: tx.now }
-      or (counted.last() is some(repeated) and repeated.serial == serial and repeated.trial == said)
+  spec is_repeat = worn is some(it)
+    and counted.last() is some(last)
+    and last.serial == serial
+    and last.trial == Trial { finger, size: it.size, fit }
+  claim succeeds
+    == (worn is some(it)
+      and it.owner_id == user.id
+      and it.approval() is none
+      and (is_repeat or history.has_room(old db, old tx, user.id)))
+  claim if succeeds and not is_repeat and worn is some(it) {
+    db.reports.row(next)
+      == Report { serial, trial: Trial { finger, size: it.size, fit }, at: tx.now }
   }
 
   ring = access.own_ring(db, user, serial)

@@ -25,9 +25,8 @@ export mutation ask(
       and was.owner_id == user.id
       and was.approval() is none
       and (old db).remedy_for(serial, was, finger) == remedy
-      and not (was.stage is :requested(asked)
-        and asked.finger == finger
-        and asked.remedy == remedy))
+      and not (was.stage is :requested(asked) and asked.finger == finger and asked.remedy == remedy)
+      and history.has_room(old db, old tx, user.id))
   claim if succeeds {
     db.rings.row(serial)?.stage == :requested(Request { finger, remedy, message, at: tx.now })
   }
@@ -65,7 +64,8 @@ export mutation withdraw(
   claim succeeds
     == (old db.rings.row(serial) is some(was)
       and was.owner_id == user.id
-      and was.stage == :requested(seen.value))
+      and was.stage == :requested(seen.value)
+      and history.has_room(old db, old tx, user.id))
   claim if succeeds { db.rings.row(serial)?.stage == :in_use }
 
   ring = access.own_ring(db, user, serial)

@@ -88,7 +88,10 @@ export mutation register(
   size: RingSize,
   finish: Finish,
 ) -> Text {
-  claim succeeds == (serials.parse(serial) is some(parsed) and not (old db).rings.has(parsed))
+  claim succeeds
+    == (serials.parse(serial) is some(parsed)
+      and not (old db).rings.has(parsed)
+      and history.has_room(old db, old tx, user.id))
   claim if succeeds {
     serials.parse(serial) == result
       and db.rings.row(result) == Ring { owner_id: user.id, size, finish, added_at: tx.now }
