@@ -64,7 +64,20 @@ export query cases(
   found.sort_by(it => it.since)
   if order.field == "customer" { text_order.sort_by(edit found, it => it.customer) }
   if order.is_descending { found.reverse() }
-  query.page_of(found)
+
+  // This reads all of a customer's reports for each request, so it's left until there are few.
+  var page = query.page_of(found)
+  for edit row in page.rows {
+    if is_outdated(db, row.serial) { row.status = :outdated }
+  }
+
+  page
+}
+
+fn is_outdated(db: State, serial: Str) -> Bool {
+  ring = db.rings.get(serial) else panic("a case's ring is saved")
+  ring.stage is :requested(request)
+    and db.remedy_for(serial, ring, request.finger) != request.remedy
 }
 
 fn case_of(db: State, staff: Staff, today: time.Date, serial: Str, ring: Ring) -> Case? {
@@ -87,7 +100,6 @@ fn case_of(db: State, staff: Staff, today: time.Date, serial: Str, ring: Ring) -
     status: match ring.stage {
       :approved(approval) => if approval.is_overdue(today) { :overdue } else { :expected }
       :returned(_, _) => if request.remedy is :refund { :refunded } else { :exchanged }
-      _ if db.remedy_for(serial, ring, request.finger) != request.remedy => :outdated
       else => if access.may_act_for(staff, ring.owner_id) { :ready } else { :your_own }
     },
   }

@@ -55,6 +55,23 @@ test "requests are listed with the oldest first, and can be searched and sorted"
   })
 }
 
+test "a request is shown as outdated on any page, and a settled one never is" with scenarios {
+  play(() => {
+    (_, ann, agent) = (refund_waiting("zoe", "RING09"), ann_waiting(), signed_in("admin"))
+    try_ring(ann, "RING02", 11, :loose)
+    ask_for(ann, "RING02", :exchange(10))
+    for page, status in [Status.ready, :outdated, :ready] {
+      found = agent.send(Server.desk.cases(:to_answer, Query { page: page + 1, page_size: 1 }))
+      expect found.rows.map(it => it.status) == [status]
+    }
+
+    agent.send(approving(ann, "RING02", "RING03"))
+    ann.send(Server.reports.add("RING03", :left_index, :loose))
+    away = agent.send(Server.desk.cases(:to_come_back, Query {}))
+    expect away.rows.map(it => it.status) == [:expected]
+  })
+}
+
 test "each case moves through the trays, and the figures follow" with scenarios, test_tabs {
   play(() => {
     (ann, agent) = (ann_waiting(), signed_in("admin"))
