@@ -60,3 +60,13 @@ test "a customer follows their exchange to its end" with scenarios, test_tabs {
       == ["Mar 1, 2027", "Mar 2, 2027", "Mar 4, 2027"]
   })
 }
+
+test "a new ring opens on the finger that it was sent for, whatever else the old one was tried on"
+    with scenarios, test_tabs {
+  play(() => {
+    ann = ann_waiting()
+    ann.send(Server.reports.add("RING01", :right_little, :loose))
+    signed_in("admin").send(approving(ann, "RING01", "RING02"))
+    expect ann.open_tab("/rings/RING02").texts(css(".finger-panel h2")) == ["Left index finger"]
+  })
+}
