@@ -1,11 +1,13 @@
 import test_tabs { css }
 import server/scenarios { wait }
-import ./account { signed_in }
+import ../share/fingers { Finger }
+import ./account { joined, signed_in }
 import ./answers { ann_waiting, approving }
 import ./main { play }
 import ./people { invited }
 import ./reports { try_ring }
 import ./requests { ask_for, stage_of }
+import ./rings
 
 test "a return is recorded once, and only after an approval" with scenarios {
   play(() => {
@@ -68,5 +70,27 @@ test "a new ring opens on the finger that it was sent for, whatever else the old
     ann.send(Server.reports.add("RING01", :right_little, :loose))
     signed_in("admin").send(approving(ann, "RING01", "RING02"))
     expect ann.open_tab("/rings/RING02").texts(css(".finger-panel h2")) == ["Left index finger"]
+  })
+}
+
+test "a ring opens on the finger that it was last tried on, or else the one that it was sent for"
+    with scenarios, test_tabs {
+  (sent_for, last_on_old_ring) =
+    (each(Finger.left_index, :right_ring), each(Finger.left_index, :right_ring))
+  (on_new_ring, is_returned): (Finger?, Bool) = (each(none, :left_thumb), each(false, true))
+  play(() => {
+    (ann, agent) = (joined("ann"), signed_in("admin"))
+    _ = ann.send(Server.rings.register("RING01", 8, :silver))
+    for finger in [sent_for, last_on_old_ring] {
+      ann.send(Server.reports.add("RING01", finger, :tight))
+    }
+
+    ann.send(Server.requests.ask("RING01", sent_for, :exchange(11), ""))
+    agent.send(approving(ann, "RING01", "RING02"))
+    if is_returned { agent.send(Server.returns.record("RING01")) }
+    if on_new_ring is some(finger) { ann.send(Server.reports.add("RING02", finger, :good)) }
+
+    expected = on_new_ring else sent_for
+    expect ann.open_tab("/rings/RING02").texts(css(".finger-panel h2")) == [expected.title()]
   })
 }
