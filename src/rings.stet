@@ -3,6 +3,7 @@ import calls
 import time
 import server/backend { Tx, User }
 import ../share/catalog { Finish, RingSize }
+import ../share/fingers { Finger }
 import ./access { Customer }
 import ./history
 import ./records { Approval, Request, Ring }
@@ -29,6 +30,7 @@ pub data ShownRing {
   finish: Finish,
   added_at: Moment,
   replaces: Text?,
+  sent_for: Finger?,  // The finger that a replacement's size was chosen for.
   stage: ShownStage,
   is_removable: Bool,
 }
@@ -53,9 +55,14 @@ fn shown(db: State, serial: Str, ring: Ring) -> ShownRing {
     finish: ring.finish,
     added_at: ring.added_at,
     replaces: ring.replaces,
+    sent_for: sent_for(db, ring),
     stage,
     is_removable: reason_to_keep(db, serial, ring) is none,
   }
+}
+
+fn sent_for(db: State, ring: Ring) -> Finger? {
+  db.rings.get(try ring.replaces)?.approval()?.request.finger
 }
 
 // Gives the newest first.

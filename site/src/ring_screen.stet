@@ -46,8 +46,7 @@ view RingScreen(serial: Text, edit finger: Finger? = none) at "/rings/{serial}" 
 // The finger to show until the customer chooses one.
 fn likely_finger(ring: ShownRing, my_reports: [ShownReport]) -> Finger? {
   if ring.stage is :requested(request) { return request.finger }
-  findings.last_finger(my_reports, ring.serial)
-    else try findings.last_finger(my_reports, try ring.replaces)
+  findings.last_finger(my_reports, ring.serial) else try ring.sent_for
 }
 
 view Fitting(ring: ShownRing, my_reports: List<ShownReport>, chosen: Finger?, on.choose: Finger) {
