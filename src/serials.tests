@@ -15,3 +15,7 @@ test "a serial number reads as it's engraved, however it's typed" (keystrokes: L
 
   if 6 <= engraved.size <= 16 { expect read(typed) == engraved } else { expect read(typed) fails _ }
 }
+
+test "a serial number that's pasted from a mail may have spaces and hyphens that don't break" {
+  expect read(each("AB12\u{a0}CD\u{a0}", "AB12\u{2011}CD")) == "AB12CD"
+}
