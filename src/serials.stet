@@ -1,13 +1,27 @@
 // The serial number that's engraved inside each ring. It's what tells one ring from another, so
 // each is saved in just one spelling.
 import calls
+import unicode
 
 pub type Serial = Text
   where 6 <= it.size <= 16 and it.bytes.all(byte => byte is 'A'..='Z' | '0'..='9')
 
 // It may be typed in either case, and with any spaces or hyphens.
 pub fn parse(typed: Str) -> Serial? {
-  Serial.of(typed.trim().replace(" ", "").replace("-", "").upper_ascii())
+  var kept = ""
+  for char in typed.chars {
+    if not is_gap(char) { kept.push_char(char) }
+  }
+
+  Serial.of(kept.upper_ascii())
+}
+
+// What's pasted from a mail or a spreadsheet may have ones that aren't on a keyboard, or don't
+// show.
+fn is_gap(char: Char) -> Bool {
+  char.is_space()
+    or unicode.is_default_ignorable(char)
+    or char is '-' | '\u{2010}'..='\u{2015}' | '\u{2212}'
 }
 
 // Reads what someone typed into the field "serial".
