@@ -19,7 +19,7 @@ Open http://127.0.0.1:8081. Sign in as that admin to see the desk, and create a 
 - The sizes that remain are exactly those that meet that rule, and there's a suggestion whenever one does.
 - The suggestion is the size that last fitted well, out of those that remain. If there's no such size, it's the middle one, or the larger of the middle two.
 - Something is on offer exactly when the ring's own latest report on that finger says that it didn't fit, and so does the latest on any ring of that size. It's an exchange for the suggested size, or a refund if there's none. The server's offer follows this for the customer's saved reports, leaving out those that are crossed out (`State.remedy_for`).
-- A finger that's proposed instead is a different one, with a size left, and the ring is said to suit it only if its size remains there. Three are proposed, or as many as there are.
+- A finger that's proposed instead is a different one, with a size left, and the ring is said to suit it only if its size remains there. Three different ones are proposed, or as many as there are.
 
 **Every change to the saved data,** in src/rules.stet. No change may skip these proofs, and each rule is also checked as a change is saved. They rest on the store making one change at a time. They say nothing of rows that an earlier release saved, though a new release does test the spelling of every saved serial number before it starts.
 - A ring, as known by its serial number, has at most one exchange or refund, and that's never changed or undone. A serial number is saved as 6 to 16 capitals and digits alone.
@@ -32,7 +32,7 @@ Open http://127.0.0.1:8081. Sign in as that admin to see the desk, and create a 
 - A customer can't take their history past 1,000 lines, or add to anyone else's.
 - Only an agent writes a note, never about themselves, and only its author changes it. Only staff set someone else's name.
 
-**That a fair call gets through,** beside each mutation. Registering, reporting, asking, withdrawing, approving, declining and recording a return each succeed exactly when their conditions are met, which for a customer include room in their file. The ring, report or request that's saved is the one that was sent, unless a report repeats the last one on the same ring, and an agent answers only the request that they saw.
+**That a fair call gets through,** beside each mutation. Registering, reporting, asking, withdrawing, approving, declining and recording a return each succeed exactly when their conditions are met, which for a customer include room in their file. The ring, report or request that's saved is the one that was sent, unless a report repeats the last one on the same ring, an agent answers only the request that they saw, and a replacement has the serial number that they entered.
 
 **What's kept private:**
 - The notes make no difference to the reply or the refusal that a customer gets, for any of the ten calls that are listed in src/privacy.stet. That says nothing of timing, or of a note's text being copied into another table.

@@ -83,6 +83,10 @@ pub fn alternatives(trials: [Trial], failed: Finger, ring_size: RingSize) -> Lis
       and other.may_suit_ring == could_fit(trials, other.finger, ring_size)
   }
 
+  claim every i in 0..result.size {
+    every j in 0..i { result[i].finger != result[j].finger }
+  }
+
   // The page takes an empty list to mean that no other finger has a size left.
   claim result.size == min(3, Finger.all.count(it => it != failed and has_size_left(trials, it)))
 

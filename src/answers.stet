@@ -37,6 +37,10 @@ export mutation approve(
       and (seen.value.remedy is :refund
         or (serials.parse(serial else "") is some(sent) and not (old db).rings.has(sent))))
   claim if succeeds { db.rings.row(old_serial)?.approval()?.request == seen.value }
+  claim if succeeds and seen.value.remedy is :exchange(_) {
+    serials.parse(serial else "") is some(sent)
+      and db.rings.row(old_serial)?.approval()?.replacement == sent
+  }
 
   ring = access.ring_to_handle(db, staff, tx, old_serial)
   request = requests.waiting_request(ring)
