@@ -1,13 +1,19 @@
 # Notes
 
 ## Open questions
+- **Should the desk record that a refund has been paid?** It only reminds the agent, once, when they record the return. If their connection is down for over 30 seconds just then, there's no reminder, yet the desk says "Refunded" and the customer is mailed that it's coming. A tray of refunds to pay would close that gap.
 - **Who are notes private from?** They're taken to be private from customers, and shared among the agents, so that any of them can pick up a case.
 - **Which is the middle of an even number of sizes?** The larger of the two, since a slightly loose ring can be worn and a stuck one can't.
-- **Can a mistaken report be put right?** One wrong tap would otherwise close a finger for good. So a report can be crossed out. It stays on record, but its size no longer counts as found tight or loose.
+- **Can a mistaken report be put right?** One wrong tap would otherwise close a finger for good. So a report can be crossed out. It stays on record, but its size no longer counts as found tight or loose, so it can be suggested again, which the brief's "always" doesn't allow for. Customers can do that alone, until the ring is exchanged or refunded. It could take an agent instead.
 - **What if a ring fits?** The brief has only tight, loose and both, so "fits well" was added. A size that's known to fit, and isn't ruled out, is suggested ahead of the middle one.
-- **Where do rings come from?** There's no link to the shop, so customers register their rings by serial number, and the agent checks the order before approving. The desk records a shipment or a refund, but doesn't send parcels or money.
-- **What if an agent mistypes a replacement's serial number?** It can't be corrected, since an approval is final. They can leave a note.
-- **Should an unreturned ring block the next exchange?** For now the agent is warned, and decides.
+- **What if a ring that didn't fit is later said to fit?** The customer is told to keep it, and nothing is on offer. But the earlier report still rules out its size, so the same screen can say "No size is left" and "This one's a keeper". The later report could overrule the earlier, or the offer could stand.
+- **Where do rings come from?** There's no link to the shop, so customers register their rings by serial number, and the agent checks the order before approving. Only that check stops one ring from being exchanged under two made-up numbers. Anyone can also take a number that isn't theirs, and an agent has to free each one by hand. The desk records a shipment or a refund, but doesn't send parcels or money.
+- **May anyone find out that a serial number is taken?** They can, by trying to register it, as often as they like. So someone who knows a replacement's number can tell that it's been sent, though not to whom. Hiding that needs the shop's list of orders.
+- **What if an agent mistypes a replacement's serial number?** It can't be corrected, since an approval is final. They can leave a note. The ring's real number is then free to register, so that one ring can lead to two exchanges unless an agent notices. Typing it twice, or a way to correct it, would help.
+- **Is a returned ring ever sent out again?** It can't be, since its serial number stays taken.
+- **Should an unreturned ring block the next exchange?** For now the agent is warned, and decides. That goes for a refund of its replacement too.
+- **May an agent also have a customer's account?** Anyone can join, so an agent with a second address can approve their own refund. Only a second agent's approval would stop that.
+- **Should a note that's being typed survive a reload?** It's kept off the agent's device, since it's private, so a reload loses it with no warning.
 - **How much may one customer save?** Anyone can join, so a file is full at 1,000 lines of history, for good. The longest search on all ten fingers, with a slip and a decline for every ring, takes 330. A shop that handles many people's rings would need a higher limit, or one that an agent can raise.
 - **Which sizes are made?** Whole sizes from 6 to 13 are assumed.
 

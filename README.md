@@ -36,8 +36,8 @@ Open http://127.0.0.1:8081. Sign in as that admin to see the desk, and create a 
 
 **What's kept private:**
 - The notes make no difference to the reply or the refusal that a customer gets, for any of the ten calls that are listed in src/privacy.stet. That says nothing of timing, or of a note's text being copied into another table.
-- A note's text is read in just one function, which takes an agent and refuses a note about that agent. Nor is such a note ever listed for them.
-- A customer's lists have only their own rings and reports, and they can open only their own ring.
+- A saved note is opened in just two functions. One takes an agent, and refuses a note about that agent. The other is the store's rule about its author, which gives only yes or no. Nor is a note ever listed for the agent that it's about.
+- A customer's lists name only their own rings and reports, and they can open only their own ring.
 
 ## What's only tested
 `stet test --thorough --scripts` runs the real page against the real server, with lost replies, crashes and several people at once. Only the tests show:
@@ -46,12 +46,13 @@ Open http://127.0.0.1:8081. Sign in as that admin to see the desk, and create a 
 - that a customer's lists leave nothing out, and that a new report counts as their latest
 - that no count or refusal tells a customer of another's reports, request or refund, and that writing a note leaves no trace that its subject can see. Mail and timing aren't compared
 - that customers can't use the agents' screens, and who may invite, disable or promote whom
+- that a fair customer's file has room to spare
 - the order of the other fingers, what each line of the history says, the due dates and the mail
 - everything that the page shows. Its offer is compared with a plain model
 
 The races with three or more callers are tried in only a few orders. `stet test src/answers.tests --for 1m` tries thousands.
 
-The desk's trays and the People screen read all of their rows for each page that they show. They haven't been tried with many thousands.
+The desk's trays and the People screen read all of their rows for each page that they show. By hand, a page took under 0.1 s with 20,000 people, or with 15,000 cases in a tray. One account can save about 4 MB, but nothing of this app's limits how many accounts one person opens.
 
 ## Finding your way
 - share/ has the sizing rules, which both the server and the page use.
