@@ -93,6 +93,16 @@ test "each case moves through the trays, and the figures follow" with scenarios,
   })
 }
 
+test "a refund that nobody has paid isn't closed when its ring comes back" with scenarios {
+  play(() => {
+    agent = signed_in("admin")
+    agent.send(approving(refund_waiting("ann", "RING01"), "RING01"))
+    agent.send(Server.returns.record("RING01"))
+    expect agent.send(Server.desk.cases(:closed, Query {})).rows.map(it => it.status) == []
+    expect agent.send(Server.desk.counts()).refunded == 0
+  })
+}
+
 test "a ring is overdue after its last day in Helsinki, and is still taken"
     with scenarios, test_tabs {
   play(() => {
