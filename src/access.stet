@@ -49,7 +49,25 @@ pub fn customer(db: State, _staff: Staff, id: Str) -> Customer {
   Customer { id }
 }
 
+// The customer has given up their ring, and is still waiting for their money.
+spec fn is_owed_a_refund(ring: Ring) -> Bool {
+  ring.stage is :returned(approval, _) and approval.request.remedy is :refund
+}
+
+// The desk gets all of its rows and counts from here.
 pub fn rings_in(db: State, _staff: Staff, tray: Tray) -> List<(Text, Ring)> {
+  claim if succeeds {
+    every (_, ring) in result { is_owed_a_refund(ring) == (tray is :to_pay) }
+  }
+
+  claim if succeeds and tray is :to_pay {
+    every serial: Text {
+      if db.rings.row(serial) is some(ring) and is_owed_a_refund(ring) {
+        any (listed, shown) in result { listed == serial and shown == ring }
+      }
+    }
+  }
+
   db.rings.all_with_key(it => it.tray, Int(tray)).to_list()
 }
 

@@ -55,7 +55,7 @@ pub fn Ring.approval(self) -> Approval? {
 }
 
 // Where a ring's case lies on the agents' desk.
-pub type Tray = to_answer | to_come_back | closed
+pub type Tray = to_answer | to_come_back | to_pay | closed
 
 pub data RingIndexes { owner: store.Index<Text>, tray: store.Index<Int> }
 

@@ -12,6 +12,7 @@ import ./words
 table wording(tray: Tray) -> (Str, Str, Str) {
   :to_answer    => ("To answer", "Asked", "Every request has been answered.")
   :to_come_back => ("To come back", "Due back", "No rings are on their way back.")
+  :to_pay       => ("To pay", "Returned", "No refunds are waiting to be paid.")
   :closed       => ("Closed", "Returned", "No ring has come back yet.")
 }
 
