@@ -1,4 +1,5 @@
-// The agents' shared trays, which hold every request from when it's made until its ring is back.
+// The agents' shared trays, which hold every request from when it's made until its ring is back,
+// and any refund is paid.
 import fields
 import text_search
 import time
@@ -13,7 +14,14 @@ import ./deadlines
 import ./records { Ring, Tray }
 import ./state { State }
 
-pub data Counts { to_answer: Int, to_come_back: Int, overdue: Int, exchanged: Int, refunded: Int }
+pub data Counts {
+  to_answer: Int,
+  to_come_back: Int,
+  overdue: Int,
+  to_pay: Int,
+  exchanged: Int,
+  refunded: Int,
+}
 
 export query counts(staff: Staff, db: State, now: Now) -> Counts {
   today = deadlines.today(now)
@@ -24,12 +32,13 @@ export query counts(staff: Staff, db: State, now: Now) -> Counts {
     to_answer: access.rings_in(db, staff, :to_answer).size,
     to_come_back: away.size,
     overdue: away.count(((_, ring)) => ring.approval()?.is_overdue(today) == true),
+    to_pay: access.rings_in(db, staff, :to_pay).size,
     exchanged: closed.size - refunded,
     refunded,
   }
 }
 
-pub type Status = ready | outdated | your_own | expected | overdue | exchanged | refunded
+pub type Status = ready | outdated | your_own | expected | overdue | unpaid | exchanged | refunded
 
 // `since` is when the case came into its tray.
 pub data Case {
@@ -99,7 +108,7 @@ fn case_of(db: State, staff: Staff, today: time.Date, serial: Str, ring: Ring) -
     return_due: ring.approval()?.return_due,
     status: match ring.stage {
       :approved(approval) => if approval.is_overdue(today) { :overdue } else { :expected }
-      :returned(_, _) => if request.remedy is :refund { :refunded } else { :exchanged }
+      :returned(_, _) => if request.remedy is :refund { :unpaid } else { :exchanged }
       else => if access.may_act_for(staff, ring.owner_id) { :ready } else { :your_own }
     },
   }

@@ -23,7 +23,7 @@ test "an agent starts at the desk, and a customer can't open it" with scenarios,
   play(() => {
     tab = signed_in("admin").open_tab("/")
     expect tab.address() == "/desk" and tab.is_visible("Every request has been answered.")
-    expect tab.texts(css(".stats dd")) == ["0", "0", "0", "0"]
+    expect tab.texts(css(".stats dd")) == ["0", "0", "0", "0", "0"]
 
     ann = joined("ann")
     expect not ann.open_tab("/").is_visible("Desk")
@@ -84,12 +84,13 @@ test "each case moves through the trays, and the figures follow" with scenarios,
 
     for serial in ["RINGCY", "RINGBO"] { agent.send(Server.returns.record(serial)) }
     tab = agent.open_tab("/desk")
-    expect tab.texts(css(".stats dd")) == ["0", "3", "1", "2"]
+    expect tab.texts(css(".stats dd")) == ["0", "3", "2", "1", "0"]
     tab.click("To come back")
     expect column(tab, 4) == ["RINGDI", "RINGED", "RINGFLO"]
+    tab.click("To pay")
+    expect column(tab, 1) == ["cy", "bo"] and column(tab, 6) == ["Not paid", "Not paid"]
     tab.click("Closed")
-    expect column(tab, 1) == ["bo", "cy", "ann"]
-    expect column(tab, 6) == ["Refunded", "Refunded", "Exchanged"]
+    expect column(tab, 1) == ["ann"] and column(tab, 6) == ["Exchanged"]
   })
 }
 

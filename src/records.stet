@@ -65,6 +65,7 @@ pub RingIndexes is store.Indexes<Text, Ring> {
     match ring.stage {
       :requested(_) => @tray.add(Int(Tray.to_answer))
       :approved(_) => @tray.add(Int(Tray.to_come_back))
+      :returned(approval, _) if approval.request.remedy is :refund => @tray.add(Int(Tray.to_pay))
       :returned(_, _) => @tray.add(Int(Tray.closed))
       :in_use | :declined(_, _) => {}
     }

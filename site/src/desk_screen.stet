@@ -1,4 +1,4 @@
-// An agent's first screen, with the requests to answer and the rings to expect.
+// An agent's first screen, with the requests to answer, the rings to expect and the refunds to pay.
 import locale
 import extra/data_table { Column, Query }
 import widgets/relative_time { RelativeTime }
@@ -22,6 +22,7 @@ table badge(status: Status) -> (Str, Literal) {
   :your_own  => ("Your own", "")
   :expected  => ("Expected", "")
   :overdue   => ("Overdue", "danger")
+  :unpaid    => ("Not paid", "warning")
   :exchanged => ("Exchanged", "success")
   :refunded  => ("Refunded", "hue-2")
 }
@@ -96,6 +97,7 @@ view Figures(counts: Counts) {
       <dd>"{counts.to_come_back}"</dd>
       if counts.overdue > 0 { <dd class="danger">"{counts.overdue} overdue"</dd> }
     </div>
+    <div><dt>"Refunds to pay"</dt><dd>"{counts.to_pay}"</dd></div>
     <div><dt>"Exchanges closed"</dt><dd>"{counts.exchanged}"</dd></div>
     <div><dt>"Refunds closed"</dt><dd>"{counts.refunded}"</dd></div>
   </dl>
