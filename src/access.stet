@@ -60,6 +60,12 @@ pub fn rings_in(db: State, _staff: Staff, tray: Tray) -> List<(Text, Ring)> {
     every (_, ring) in result { is_owed_a_refund(ring) == (tray is :to_pay) }
   }
 
+  claim if succeeds and tray is :closed {
+    every (_, ring) in result {
+      ring.stage is :paid(_, _, _) or ring.approval()?.request.remedy is some(:exchange(_))
+    }
+  }
+
   claim if succeeds and tray is :to_pay {
     every serial: Text {
       if db.rings.row(serial) is some(ring) and is_owed_a_refund(ring) {

@@ -6,6 +6,7 @@ import ../share/catalog { Finish }
 import ./account { joined, signed_in }
 import ./answers { approving }
 import ./main { play }
+import ./payments
 import ./people { invited }
 import ./records { Request }
 import ./reports { try_ring }
@@ -87,6 +88,7 @@ fn end_request(outsider: TestClient, serial: Str, seen: Seen<Request>) {
   _ = outsider.post_call(Server.answers.decline(serial, seen, "No."))
   _ = outsider.post_call(Server.requests.withdraw(serial, seen))
   _ = outsider.post_call(Server.returns.record(serial))
+  _ = outsider.post_call(Server.payments.record(serial))
 }
 
 // List what a lower role may use after `except`, so that a route that's added later is refused too.
@@ -108,7 +110,7 @@ fn set_up_users(name: Str) -> Customer {
     staff: [copy admin, copy clerk],  // They may see every user's data.
     staff_only: [
       "/_calls/people/*", "/_calls/answers/*", "/_calls/customers/*", "/_calls/desk/*",
-      "/_calls/history/*", "/_calls/notes/*", "/_calls/returns/*",
+      "/_calls/history/*", "/_calls/notes/*", "/_calls/payments/*", "/_calls/returns/*",
     ],
     refused: [(signed_out, "/_calls/account/my_name"), (clerk, only_for_admins)],
     leavers: [(leaver, admin.new_call(Server.people.set_disabled(leaver_id, true)))],

@@ -93,7 +93,7 @@ fn case_of(db: State, staff: Staff, today: time.Date, serial: Str, ring: Ring) -
   (request, since) = match ring.stage {
     :requested(waiting) => (waiting, waiting.at)
     :approved(approval) => (approval.request, approval.stamp.at)
-    :returned(approval, stamp) => (approval.request, stamp.at)
+    :returned(approval, stamp) | :paid(approval, _, stamp) => (approval.request, stamp.at)
     else => return none
   }
 
@@ -109,6 +109,7 @@ fn case_of(db: State, staff: Staff, today: time.Date, serial: Str, ring: Ring) -
     status: match ring.stage {
       :approved(approval) => if approval.is_overdue(today) { :overdue } else { :expected }
       :returned(_, _) => if request.remedy is :refund { :unpaid } else { :exchanged }
+      :paid(_, _, _) => :refunded
       else => if access.may_act_for(staff, ring.owner_id) { :ready } else { :your_own }
     },
   }

@@ -3,6 +3,7 @@ import server/scenarios { wait }
 import ./account { joined, signed_in }
 import ./answers { ann_waiting, approving }
 import ./main { play }
+import ./payments
 import ./reports { try_ring }
 import ./requests { ask_for }
 import ./returns
@@ -91,6 +92,13 @@ test "each case moves through the trays, and the figures follow" with scenarios,
     expect column(tab, 1) == ["cy", "bo"] and column(tab, 6) == ["Not paid", "Not paid"]
     tab.click("Closed")
     expect column(tab, 1) == ["ann"] and column(tab, 6) == ["Exchanged"]
+
+    // A refund is closed when it's paid, whichever ring came back first.
+    for serial in ["RINGBO", "RINGCY"] { agent.send(Server.payments.record(serial)) }
+    tab.reload()
+    expect tab.texts(css(".stats dd")) == ["0", "3", "0", "1", "2"]
+    expect column(tab, 1) == ["cy", "bo", "ann"]
+    expect column(tab, 6) == ["Refunded", "Refunded", "Exchanged"]
   })
 }
 

@@ -47,6 +47,7 @@ fn wording(serial: Str, stage: Stage) -> (Text, Text)? {
 
       ("We have your old ring", "Ring {serial} has arrived. {closing}")
     }
+    :paid(_, _, _) => ("Your refund has been paid", "We've paid your refund for ring {serial}.")
   }
 }
 

@@ -32,13 +32,14 @@ pub data Approval {
 
 pub fn Approval.is_overdue(self, today: time.Date) -> Bool { @return_due < today }
 
-// How far a ring has got at the desk.
+// How far a ring has got at the desk. An exchange ends at `returned`, and a refund at `paid`.
 pub type Stage =
   | in_use
   | requested(Request)
   | declined(Request, Reason)
   | approved(Approval)
   | returned(Approval, Stamp)
+  | paid(approval: Approval, arrival: Stamp, payment: Stamp)
 
 pub data Ring {
   owner_id: Text,
@@ -51,7 +52,10 @@ pub data Ring {
 
 // The ring's one exchange or refund, if it has had that.
 pub fn Ring.approval(self) -> Approval? {
-  if @stage is :approved(approval) | :returned(approval, _) { approval } else { none }
+  match @stage {
+    :approved(approval) | :returned(approval, _) | :paid(approval, _, _) => approval
+    :in_use | :requested(_) | :declined(_, _) => none
+  }
 }
 
 // Where a ring's case lies on the agents' desk.
@@ -66,7 +70,7 @@ pub RingIndexes is store.Indexes<Text, Ring> {
       :requested(_) => @tray.add(Int(Tray.to_answer))
       :approved(_) => @tray.add(Int(Tray.to_come_back))
       :returned(approval, _) if approval.request.remedy is :refund => @tray.add(Int(Tray.to_pay))
-      :returned(_, _) => @tray.add(Int(Tray.closed))
+      :returned(_, _) | :paid(_, _, _) => @tray.add(Int(Tray.closed))
       :in_use | :declined(_, _) => {}
     }
   }
@@ -82,6 +86,7 @@ pub type Deed =
   | declined(Reason)
   | approved(Remedy)
   | received
+  | paid
 
 // One line of a customer's history.
 pub data Event { serial: Text, deed: Deed, stamp: Stamp }

@@ -1,4 +1,5 @@
-// An agent records that an old ring has come back, which closes its exchange or refund.
+// An agent records that an old ring has come back, which closes its exchange, or leaves its refund
+// to be paid.
 import calls
 import server/backend { Staff, Tx }
 import ./access
@@ -20,7 +21,8 @@ export mutation record(staff: Staff, edit db: State, edit tx: Tx, serial: Text) 
   ring = access.ring_to_handle(db, staff, tx, serial)
   approval = match ring.stage {
     :approved(approval) => approval
-    :returned(_, _) => fail calls.invalid("That ring's return has already been recorded.")
+    :returned(_, _) | :paid(_, _, _) =>
+      fail calls.invalid("That ring's return has already been recorded.")
     else => fail calls.invalid("That ring has no approved exchange or refund.")
   }
 

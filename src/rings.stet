@@ -23,6 +23,7 @@ pub type ShownStage =
   | declined(Request, Text)
   | approved(Outcome)
   | returned(Outcome, Moment)
+  | paid(outcome: Outcome, returned_at: Moment, paid_at: Moment)
 
 pub data ShownRing {
   key serial: Text,
@@ -47,6 +48,7 @@ fn shown(db: State, serial: Str, ring: Ring) -> ShownRing {
     :declined(request, reason) => :declined(request, reason)
     :approved(approval) => :approved(outcome_of(approval))
     :returned(approval, stamp) => :returned(outcome_of(approval), stamp.at)
+    :paid(approval, arrival, payment) => :paid(outcome_of(approval), arrival.at, payment.at)
   }
 
   ShownRing {

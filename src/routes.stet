@@ -9,6 +9,7 @@ import ./desk
 import ./history
 import ./letters
 import ./notes
+import ./payments
 import ./people
 import ./reports
 import ./requests
@@ -32,6 +33,7 @@ pub fn add(edit router: backend.Router) {
   desk.add_routes(edit router)
   history.add_routes(edit router)
   notes.add_routes(edit router)
+  payments.add_routes(edit router)
   people.add_routes(edit router)
   reports.add_routes(edit router)
   requests.add_routes(edit router)

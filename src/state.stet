@@ -204,6 +204,12 @@ pub State is saved_state.Stored {
     )
     proved require kept_returns
 
+    kept_payments = tx.keeps_rule(
+      "another agent records a payment, once, for a refund whose ring is back",
+      rules.agents_record_payments_once(before, after, tx),
+    )
+    proved require kept_payments
+
     kept_removals = tx.keeps_rule(
       "only its owner or an agent removes a ring, and never a replacement",
       rules.only_mistakes_are_removed(before, after, tx),

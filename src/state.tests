@@ -97,6 +97,12 @@ fn due_a_refund() -> State {
   start
 }
 
+fn back(remedy: Remedy) -> Stage { :returned(approval_of(remedy), stamp_of("mika")) }
+
+fn paid_by(user_id: Str, remedy: Remedy = :refund) -> Stage {
+  :paid(approval_of(remedy), stamp_of("mika"), stamp_of(user_id))
+}
+
 fn force_cross_out(edit current: State, user_id: Str) {
   current.reports.put(("ann", 1), Report { ..report_of(8, :tight), crossed_out: stamp_of(user_id) })
 }
@@ -159,7 +165,7 @@ test "crossing out is in the caller's name, and takes another agent once the rin
 
   refund = approval_of(:refund)
   settled =
-    each(exchanged(), sample(:approved(refund)), sample(:returned(refund, stamp_of("mika"))))
+    each(exchanged(), sample(:approved(refund)), sample(back(:refund)), sample(paid_by("mika")))
   expect broken_by("mika", before: settled, db => force_cross_out(edit db, "mika")) == ""
   expect broken_by("ann", before: settled, is_agent: each(false, true), db => {
     force_cross_out(edit db, "ann")
@@ -331,6 +337,41 @@ test "another agent records a return, once, after its approval" {
 test "a return isn't recorded in the change that approves it" {
   returned = Stage.returned(approval_of(:refund), stamp_of("mika"))
   expect broken_by("mika", before: due_a_refund(), db => set_stage(edit db, returned))
+    .contains("records a return")
+}
+
+test "a payment doesn't rewrite the return" {
+  rewritten = Stage.paid(approval_of(:refund), stamp_of("aino"), stamp_of("mika"))
+  expect broken_by("mika", before: sample(back(:refund)), db => set_stage(edit db, rewritten))
+    .contains("records a return")
+}
+
+test "another agent records a payment, for a refund whose ring is back" {
+  (owed, rule) = (sample(back(:refund)), "records a payment")
+  expect broken_by("mika", before: owed, db => set_stage(edit db, paid_by("mika"))) == ""
+  (user_id, is_agent, signed) =
+    each(("bo", false, "bo"), ("ann", true, "ann"), ("aino", true, "mika"))
+  expect broken_by(user_id, before: owed, is_agent: is_agent, db => {
+    set_stage(edit db, paid_by(signed))
+  }).contains(rule)
+
+  (start, remedy): (State, Remedy) = each(
+    (due_a_refund(), :refund),
+    (sample(:approved(approval_of(:refund))), :refund),
+    (sample(back(:exchange(10))), :exchange(10)),
+  )
+
+  expect broken_by("mika", before: start, db => set_stage(edit db, paid_by("mika", remedy: remedy)))
+    .contains(rule)
+}
+
+test "a payment is never recorded again, or undone" {
+  var start = due_a_refund()
+  set_stage(edit start, paid_by("aino"))
+  changed = each(paid_by("mika"), :approved(approval_of(:refund)))
+  expect broken_by("mika", before: start, db => set_stage(edit db, changed))
+    .contains("records a payment")
+  expect broken_by("mika", before: start, db => set_stage(edit db, back(:refund)))
     .contains("records a return")
 }
 

@@ -13,7 +13,7 @@ table wording(tray: Tray) -> (Str, Str, Str) {
   :to_answer    => ("To answer", "Asked", "Every request has been answered.")
   :to_come_back => ("To come back", "Due back", "No rings are on their way back.")
   :to_pay       => ("To pay", "Returned", "No refunds are waiting to be paid.")
-  :closed       => ("Closed", "Returned", "No ring has come back yet.")
+  :closed       => ("Closed", "Completed", "No case has been closed yet.")
 }
 
 table badge(status: Status) -> (Str, Literal) {

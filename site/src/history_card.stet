@@ -42,6 +42,7 @@ fn told(deed: Deed) -> Text {
     :approved(:exchange(size)) => "approved an exchange for size {size}"
     :approved(:refund) => "approved a refund"
     :received => "recorded the ring's return"
+    :paid => "recorded the refund's payment"
   }
 }
 

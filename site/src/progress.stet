@@ -1,6 +1,7 @@
 // Tells a customer how far their request has got.
 import calls
 import locale
+import ../../share/advice { Remedy }
 import ../../src/records { Request }
 import ../../src/reports { ShownReport }
 import ../../src/requests
@@ -21,6 +22,8 @@ pub view Progress(ring: ShownRing, my_reports: List<ShownReport>) {
     }
     :approved(outcome) => <Approved outcome={outcome}/>
     :returned(outcome, at) => <Approved outcome={outcome} returned_at={at}/>
+    :paid(outcome, returned_at, paid_at) =>
+      <Approved outcome={outcome} returned_at={returned_at} paid_at={paid_at}/>
   }
 }
 
@@ -39,13 +42,14 @@ view Waiting(ring: ShownRing, request: Request, my_reports: List<ShownReport>) {
         "Your reports have changed since you asked, so we can't approve this. See below for what we'd suggest now."
       </p>
     } else {
-      <Steps times={[request.at]}/>
+      <Steps remedy={request.remedy} times={[request.at]}/>
     }
   </div>
 }
 
-view Approved(outcome: Outcome, returned_at: Moment? = none) {
+view Approved(outcome: Outcome, returned_at: Moment? = none, paid_at: Moment? = none) {
   live is_refund = outcome.request.remedy is :refund
+  live times = [some(outcome.request.at), outcome.approved_at, returned_at, paid_at].filter_map(at => at)
 
   <div class="card stack progress">
     <h2>
@@ -54,14 +58,15 @@ view Approved(outcome: Outcome, returned_at: Moment? = none) {
         :refund => "Your refund is approved"
       }
     </h2>
-    if returned_at is some(at) {
-      <Steps times={[outcome.request.at, outcome.approved_at, at]}/>
+    <Steps remedy={outcome.request.remedy} times={@times}/>
+    if paid_at is some(at) {
+      <p>"We paid your refund on " <strong>{locale.moment_date(at)}</strong> "."</p>
+    } else if returned_at is not none {
       <p>
         "We have this ring back. "
-        if @is_refund { "Your refund goes to the way that you paid." } else { "Thank you!" }
+        if @is_refund { "Your refund isn't paid yet. It will go to the way that you paid." } else { "Thank you!" }
       </p>
     } else {
-      <Steps times={[outcome.request.at, outcome.approved_at]}/>
       <p>
         "Please send this ring back by "
         <strong>{locale.date(outcome.return_due, :long)}</strong>
@@ -75,9 +80,9 @@ view Approved(outcome: Outcome, returned_at: Moment? = none) {
 }
 
 // `times` says when each of the first steps was done.
-view Steps(times: List<Moment>) {
+view Steps(remedy: Remedy, times: List<Moment>) {
   <ol class="steps">
-    for i, step in ["Requested", "Approved", "Ring received"] key i {
+    for i, step in step_names(remedy) key i {
       <li class.done={i < times.size} aria-current={if i == times.size { "step" }}>
         <strong>{step}</strong>
         <small>
@@ -86,4 +91,9 @@ view Steps(times: List<Moment>) {
       </li>
     }
   </ol>
+}
+
+table step_names(remedy: Remedy) -> List<Text> {
+  :exchange(_) => ["Requested", "Approved", "Ring received"]
+  :refund => ["Requested", "Approved", "Ring received", "Refund paid"]
 }

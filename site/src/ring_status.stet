@@ -35,10 +35,11 @@ pub view RingStatus(ring: ShownRing, all_reports: List<ShownReport>) {
     </span>
     :returned(outcome, _) => <span class="badge">
       if outcome.request.remedy is :refund {
-        "Returned for a refund"
+        "Returned, refund not paid yet"
       } else {
         "Exchanged and returned"
       }
     </span>
+    :paid(_, _, at) => <span class="badge">"Refund paid on {locale.moment_date(at)}"</span>
   }
 }

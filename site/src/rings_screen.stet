@@ -52,6 +52,6 @@ fn next_step(ring: ShownRing, my_reports: [ShownReport]) -> Text {
     :requested(_) => "Follow your request"
     :declined(_, _) => "Read why"
     :approved(_) => "Send it back"
-    :returned(_, _) => "See the details"
+    :returned(_, _) | :paid(_, _, _) => "See the details"
   }
 }

@@ -1,0 +1,147 @@
+import tasks
+import test_tabs { css }
+import extra/data_table { Query }
+import server/scenarios { TestClient, checkpoint, kill, start, wait }
+import ./account { joined, signed_in }
+import ./answers { approving }
+import ./customers { customer_id }
+import ./desk { Status }
+import ./main { play }
+import ./people { invited }
+import ./records { Tray }
+import ./reports { try_ring }
+import ./requests { ask_for, stage_of }
+import ./returns
+import ./rings
+
+// Their size 13, RING01, is tight, and the admin approves its refund.
+fn approve_refund(customer: TestClient) {
+  try_ring(customer, "RING01", 13, :tight)
+  ask_for(customer, "RING01", :refund)
+  signed_in("admin").send(approving(customer, "RING01"))
+}
+
+// Ann's RING01 is back, and waits for its refund to be paid.
+fn ann_owed() -> TestClient {
+  ann = joined("ann")
+  approve_refund(ann)
+  signed_in("admin").send(Server.returns.record("RING01"))
+  ann
+}
+
+fn cases_in(tray: Tray) -> List<(Text, Status)> {
+  signed_in("admin").send(Server.desk.cases(tray, Query {})).rows.map(it => (it.serial, it.status))
+}
+
+// How many refunds the desk counts as waiting to be paid, and as closed.
+fn refund_counts() -> (Int, Int) {
+  counts = signed_in("admin").send(Server.desk.counts())
+  (counts.to_pay, counts.refunded)
+}
+
+fn payments_in_history(name: Str) -> Int {
+  signed_in("admin").send(Server.history.list(customer_id(name))).count(it => it.deed is :paid)
+}
+
+test "a refund waits in To pay from its ring's return, through a restart" with scenarios {
+  play(() => {
+    (ann, (mika, _), paying) =
+      (joined("ann"), invited("mika", :agent), Server.payments.record("RING01"))
+    approve_refund(ann)
+    expect mika.send(paying) fails e and e.message == "A refund isn't paid until its ring is back."
+    expect cases_in(:to_pay) == []
+
+    mika.send(Server.returns.record("RING01"))
+    kill()
+    start([])
+    expect cases_in(:to_pay) == [("RING01", :unpaid)] and cases_in(:closed) == []
+    expect refund_counts() == (1, 0)
+  })
+}
+
+test "of two agents who record a payment together, one succeeds and the other is told"
+    with scenarios {
+  play(() => {
+    (_, agents) = (ann_owed(), ["mika", "aino"].map(name => invited(name, :agent).0))
+    wait(20s)
+    since = checkpoint()
+    simulate(only: [], () => {
+      replies = tasks.map_index(2, i => agents[i].post_call(Server.payments.record("RING01")))
+      expect replies.map(it => it.status()).sorted() == [200, 400]
+      expect replies.count(it => it.contains("payment has already been recorded")) == 1
+      expect cases_in(:to_pay) == [] and cases_in(:closed) == [("RING01", :refunded)]
+      expect refund_counts() == (0, 1) and payments_in_history("ann") == 1
+
+      wait(20s)
+      expect since.outgoing_calls("MAIL ann@example.com").map(it => Text(it.body.lines()[0]))
+        == ["We've paid your refund for ring RING01."]
+    })
+  })
+}
+
+test "a payment is recorded once, even if the server crashes or its disk fails" with scenarios {
+  play(() => {
+    (_, paying) = (ann_owed(), Server.payments.record("RING01"))
+    same_call = signed_in("admin").with_header("idempotency-key", "payment")
+    _ = simulate(() => same_call.post_call(paying))
+    same_call.send(paying)
+    expect refund_counts() == (0, 1) and payments_in_history("ann") == 1
+  })
+}
+
+test "a ring whose refund is paid can't lead to anything more" with scenarios {
+  play(() => {
+    (ann, agent) = (ann_owed(), signed_in("admin"))
+    agent.send(Server.payments.record("RING01"))
+    expect agent.send(Server.returns.record("RING01")) fails e
+      and e.message == "That ring's return has already been recorded."
+    for call in [
+      Server.requests.ask("RING01", :left_index, :refund, ""),
+      Server.reports.add("RING01", :left_index, :good),
+      Server.reports.take_back(1),
+    ] {
+      expect ann.send(call) fails e and e.message == "That ring's refund has already been approved."
+    }
+
+    expect not ann.send(Server.rings.one("RING01")).is_removable
+  })
+}
+
+test "only another agent records a payment" with scenarios {
+  play(() => {
+    ((mika, _), (aino, _)) = (invited("mika", :agent), invited("aino", :agent))
+    approve_refund(mika)
+    aino.send(Server.returns.record("RING01"))
+    paying = Server.payments.record("RING01")
+    for caller in [copy mika, joined("ann")] {
+      expect caller.send(paying) fails e and e.kind is :forbidden
+    }
+
+    aino.send(paying)
+    expect stage_of(mika, "RING01") is :paid(_, _, _)
+  })
+}
+
+// ## Through the page
+
+test "a customer's page says whether their refund is paid, and when" with scenarios, test_tabs {
+  play(() => {
+    ann = ann_owed()
+    tab = ann.open_tab("/")
+    expect tab.texts(css(".badge")) == ["Returned, refund not paid yet"]
+    tab.click("Silver, size 13")
+    expect tab.has_text(css(".progress"), "Your refund isn't paid yet.")
+    expect tab.texts(css(".steps [aria-current] strong")) == ["Refund paid"]
+
+    tab.close()
+    wait(48h)
+    signed_in("admin").send(Server.payments.record("RING01"))
+    later = ann.open_tab("/")
+    expect later.texts(css(".badge")) == ["Refund paid on Mar 3, 2027"]
+    later.click("Silver, size 13")
+    expect later.texts(css(".progress p")) == ["We paid your refund on Mar 3, 2027."]
+    expect later.texts(css(".steps small"))
+      == ["Mar 1, 2027", "Mar 1, 2027", "Mar 1, 2027", "Mar 3, 2027"]
+    expect later.count(css(".hands")) == 0
+  })
+}
