@@ -1,7 +1,8 @@
 # Notes
 
 ## Open questions
-- **Should the desk record that a refund has been paid?** It only reminds the agent, once, when they record the return. If their connection is down for over 30 seconds just then, there's no reminder, yet the desk says "Refunded" and the customer is mailed that it's coming. A tray of refunds to pay would close that gap.
+- **What about a refund that was paid before To pay existed?** It starts there like the rest. Its customer's page says that it isn't paid until an agent records it, and they're then mailed, and shown the day that it was recorded. Recording an earlier date, with no mail, would suit those better.
+- **Could two agents both pay one refund?** Only one can record it, but they pay elsewhere first, and nothing shows that a colleague has begun. The file tells them to check. Letting an agent take a case would close that gap.
 - **What if a ring that didn't fit is later said to fit?** The customer is told to keep it, and nothing is on offer. But the earlier report still rules out its size, so the same screen can say "No size is left" and "This one's a keeper". The later report could overrule the earlier, or the offer could stand.
 - **What if an agent mistypes a replacement's serial number?** It can't be corrected, since an approval is final. They can leave a note. The ring's real number is then free to register, so that one ring can lead to two exchanges unless an agent notices. Typing it twice, or a way to correct it, would help.
 
@@ -22,14 +23,16 @@ Rings
 - A replacement comes only from an approved exchange. It's mine, and in the approved size.
 - A ring's owner, size and finish never change.
 - A return is recorded once, and only for a ring that was exchanged or refunded.
+- A refund whose ring is back stays in To pay until it's recorded as paid. That happens once, even if two agents record it together, and is final. Only then is its case closed, and counted as refunded.
+- A payment is never recorded before the ring is back, or for an exchange.
 - The history is only ever added to, and each change to my rings or reports adds to it.
 
 People
 - A visitor sees nothing but the way to sign in or join.
 - A customer sees only their own rings, reports and requests. They register rings, report how they fit, and make or withdraw requests.
-- An agent sees every customer, and the history of who did what. They approve or decline requests, record returns, cross out reports, remove rings that were registered by mistake, and keep notes. They can also invite and disable customers.
+- An agent sees every customer, and the history of who did what. They approve or decline requests, record returns and payments, cross out reports, remove rings that were registered by mistake, and keep notes. They can also invite and disable customers.
 - An admin is an agent who also gives out roles.
-- No agent answers their own request, or records their own return.
+- No agent answers their own request, or records their own return or payment.
 - Nobody can read the notes about themselves, or tell that there are any, even if they're an agent. Only a note's author can change or delete it.
 
 ## Other rules
@@ -42,13 +45,14 @@ People
 - Reporting the same thing twice in a row is saved once.
 - A customer can cross out a report until its ring is exchanged or refunded. After that only an agent can.
 - If the reports change so that something else is on offer, a waiting request is outdated and can't be approved. A new request for a ring replaces the one that's waiting.
-- A customer's file is full at 1,000 lines of history, for good. They can then read it but can't change it. Agents can still answer, correct and record returns in it.
+- A customer's file is full at 1,000 lines of history, for good. They can then read it but can't change it. Agents can still answer, correct, and record returns and payments in it.
 - A decline needs a reason, which the customer reads. They can ask again.
 - One agent's approval is enough, whatever other accounts they have.
-- If the customer still owes another ring, the agent is warned, and can still approve.
+- If the customer still owes another ring, the agent is warned, and can still approve, or record a payment.
 - An agent enters the replacement's serial number when approving. It has the old ring's finish.
 - An old ring is due back 30 days after the approval, by the date in Helsinki. It's overdue from the next day, and is still taken.
-- A refund is paid once the ring is back. The agent is reminded then, and pays it elsewhere.
+- An agent pays a refund elsewhere, and records that in the customer's file, after confirming. The customer is mailed, and their page shows whether and when it was paid.
+- To pay begins with the earliest return. Closed begins with the latest case to close, which for a refund is when it was paid.
 - A ring that was registered by mistake can be removed if no request is waiting and its reports are crossed out. Neither ring of an exchange can be, and nor can a refunded one.
 - Up to three other fingers are proposed. Those where the ring's own size may fit come first: any that it's known to fit, then slimmer ones for a tight ring or thicker ones for a loose ring.
 - Notes are shared among the agents. One that's being typed is kept off the device, so a reload loses it.

@@ -110,7 +110,7 @@ fieldset[name=code] { display: contents }
 .alternatives button:hover { background: color-mix(in oklab, var(--primary) 10%, var(--card)) }
 blockquote { margin: 0; padding: 0.75rem 1rem; border: 0; border-radius: 10px; background: var(--muted); color: var(--foreground); white-space: pre-wrap; overflow-wrap: anywhere }
 .steps { display: grid; grid-auto-flow: column; grid-auto-columns: 1fr; gap: 0.4rem; margin: 0; padding: 0; list-style: none }
-.steps li { display: grid; margin: 0; color: var(--muted-foreground) }
+.steps li { display: grid; grid-template-rows: auto 1fr auto; margin: 0; color: var(--muted-foreground) }
 .steps li::before { content: ""; height: 5px; margin-block-end: 0.5rem; border-radius: 3px; background: var(--border) }
 .steps .done { color: var(--foreground) }
 .steps .done::before { background: var(--primary) }

@@ -107,11 +107,13 @@ test "a ring whose refund is paid can't lead to anything more" with scenarios {
   })
 }
 
-test "only another agent records a payment" with scenarios {
+test "only another agent records a payment" with scenarios, test_tabs {
   play(() => {
-    ((mika, _), (aino, _)) = (invited("mika", :agent), invited("aino", :agent))
+    ((mika, id), (aino, _)) = (invited("mika", :agent), invited("aino", :agent))
     approve_refund(mika)
     aino.send(Server.returns.record("RING01"))
+    expect mika.open_tab("/customers/{id}").count(css("main button")) == 0
+
     paying = Server.payments.record("RING01")
     for caller in [copy mika, joined("ann")] {
       expect caller.send(paying) fails e and e.kind is :forbidden
@@ -143,5 +145,77 @@ test "a customer's page says whether their refund is paid, and when" with scenar
     expect later.texts(css(".steps small"))
       == ["Mar 1, 2027", "Mar 1, 2027", "Mar 1, 2027", "Mar 3, 2027"]
     expect later.count(css(".hands")) == 0
+  })
+}
+
+test "an agent goes from To pay to the file, and records the payment after confirming"
+    with scenarios, test_tabs {
+  play(() => {
+    (_, tab) = (ann_owed(), invited("mika", :agent).0.open_tab("/desk"))
+    tab.click("To pay")
+    tab.click("ann")
+    expect tab.texts(css(".task h2")) == ["Pay the refund for RING01"]
+    expect tab.count(css(".alert")) == 0
+    tab.click("Record the payment for RING01")
+    tab.click("Cancel")
+    expect refund_counts() == (1, 0)
+
+    tab.click("Record the payment for RING01")
+    tab.click("It's paid")
+    expect refund_counts() == (0, 1) and tab.count(css(".task, dialog")) == 0
+    expect tab.texts(css(".timeline p"))[0] == "mika recorded the refund's payment"
+  })
+}
+
+test "an agent who is still confirming is told that another has recorded the payment"
+    with scenarios, test_tabs {
+  play(() => {
+    (_, tab) = (ann_owed(), invited("aino", :agent).0.open_tab("/customers/{customer_id("ann")}"))
+    tab.click("Record the payment for RING01")
+    signed_in("admin").send(Server.payments.record("RING01"))
+    wait(each(0s, 20s))  // By then, her page has heard of it.
+    tab.click("It's paid")
+    expect tab.is_visible("That refund's payment has already been recorded.")
+    expect not tab.is_visible("Payment recorded")
+  })
+}
+
+test "a refund is in To pay even if the agent never hears that its return was recorded"
+    with scenarios, test_tabs {
+  play(() => {
+    approve_refund(joined("ann"))
+    tab = signed_in("admin").open_tab("/customers/{customer_id("ann")}")
+    tab.click("Record the return of RING01")
+    tab.set_network(:lost_reply(1_000))
+    tab.click("It's here")
+    wait(2m)
+    expect cases_in(:to_pay) == [("RING01", :unpaid)]
+  })
+}
+
+test "an agent is warned of a ring that's still owed, whose exchange needs no payment"
+    with scenarios, test_tabs {
+  play(() => {
+    (bo, agent) = (joined("bo"), signed_in("admin"))
+    try_ring(bo, "RING01", 12, :tight)
+    ask_for(bo, "RING01", :exchange(13))
+    agent.send(approving(bo, "RING01", "RING02"))
+    bo.send(Server.reports.add("RING02", :left_index, :tight))
+    ask_for(bo, "RING02", :refund)
+    agent.send(approving(bo, "RING02"))
+    agent.send(Server.returns.record("RING02"))
+
+    tab = agent.open_tab("/customers/{customer_id("bo")}")
+    expect tab.texts(css(`[aria-label="Refund of RING02"] .alert`))
+      == ["They haven't sent back RING01 yet."]
+    tab.click("Record the payment for RING02")
+    tab.click("It's paid")
+
+    tab.click("Record the return of RING01")
+    tab.click("It's here")
+    expect tab.count(css(".task")) == 0 and cases_in(:to_pay) == []
+    expect cases_in(:closed) == [("RING01", :exchanged), ("RING02", :refunded)]
+    expect agent.send(Server.payments.record("RING01")) fails e
+      and e.message == "That ring has no approved refund, so there's nothing to pay."
   })
 }

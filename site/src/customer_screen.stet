@@ -10,6 +10,7 @@ import ./findings
 import ./history_card { HistoryCard }
 import ./layout { Shell }
 import ./notes_card { NotesCard }
+import ./payment_card { PaymentCard }
 import ./remove_ring { RemoveRingButton }
 import ./request_card { RequestCard }
 import ./return_card { ReturnCard }
@@ -41,6 +42,7 @@ view CustomerScreen(id: Text) at "/customers/{id}" in Shell {
         match ring.stage {
           :requested(request) => <RequestCard file={@file} ring={ring} request={request}/>
           :approved(outcome) => <ReturnCard file={@file} ring={ring} outcome={outcome}/>
+          :returned(_, _) | :paid(_, _, _) => <PaymentCard file={@file} ring={ring}/>
           else => {}
         }
       }

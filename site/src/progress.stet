@@ -55,7 +55,7 @@ view Approved(outcome: Outcome, returned_at: Moment? = none, paid_at: Moment? = 
     <h2>
       match outcome.request.remedy {
         :exchange(size) => "Your exchange for size {size} is approved"
-        :refund => "Your refund is approved"
+        :refund => if paid_at is none { "Your refund is approved" } else { "Your refund is paid" }
       }
     </h2>
     <Steps remedy={outcome.request.remedy} times={@times}/>

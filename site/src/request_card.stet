@@ -1,6 +1,5 @@
 // A request that's waiting, with what an agent needs in order to answer it.
 import calls { Seen }
-import locale
 import widgets/dialog
 import widgets/relative_time { RelativeTime }
 import widgets/toasts
@@ -11,13 +10,13 @@ import ../../src/rings { ShownRing }
 import ./findings
 import ./layout { Field }
 import ./size_scale { SizeScale }
+import ./unreturned { UnreturnedWarning }
 import ./words
 
 pub view RequestCard(file: File, ring: ShownRing, request: Request) {
   live decision = calls.deciding_on(request)
   live trials = findings.trials(file.reports)
   live is_outdated = findings.is_outdated(request, ring, file.reports)
-  live unreturned = file.rings.filter(it => it.stage is :approved(_)).map(it => it.serial)
   var is_declining = false
 
   <article class="card stack task" aria-label="Request for {ring.serial}">
@@ -34,8 +33,8 @@ pub view RequestCard(file: File, ring: ShownRing, request: Request) {
       <p class="alert warning">
         "Their reports have changed since they asked, so this can't be approved. They can replace it, or you can decline it."
       </p>
-    } else if not @unreturned.is_empty() {
-      <p class="alert warning">"They haven't sent back {locale.list(@unreturned)} yet."</p>
+    } else {
+      <UnreturnedWarning file={file}/>
     }
     if file.may_act {
       <form

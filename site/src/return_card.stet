@@ -43,7 +43,7 @@ pub view ReturnCard(file: File, ring: ShownRing, outcome: Outcome) {
 fn record(serial: Text, is_refund: Bool) {
   await Server.returns.record(serial)
   if is_refund {
-    toasts.show("Return recorded. Now pay the refund for {serial}.", kind: :warning, duration: 0s)
+    toasts.show("Return recorded. The refund for {serial} is now in To pay.", kind: :success)
   } else {
     toasts.show("Return recorded", kind: :success)
   }
