@@ -121,3 +121,17 @@ test "each finger has its own record, in which a mistake can be crossed out"
     expect tab.texts(css(".scale figcaption")) == ["Sizes 9 to 13 are still possible"]
   })
 }
+
+// ## When the reports disagree
+
+test "a ring that was both, and then fitted well, isn't called a keeper" with scenarios, test_tabs {
+  play(() => {
+    ann = joined("ann")
+    try_ring(ann, "RING01", 8, :both)
+    ann.send(Server.reports.add("RING01", :left_index, :good))
+    tab = ann.open_tab("/rings/RING01")
+    expect tab.is_visible("No size is left")
+    expect tab.texts(css(".offer h3")) == ["Your reports disagree"]
+    expect ann.open_tab("/").texts(css(".badge")) == ["Reports disagree on the left index finger"]
+  })
+}
