@@ -135,3 +135,68 @@ test "a ring that was both, and then fitted well, isn't called a keeper" with sc
     expect ann.open_tab("/").texts(css(".badge")) == ["Reports disagree on the left index finger"]
   })
 }
+
+// This is a report on RING00 and the left index finger if `is_own`, and otherwise on a new ring.
+data Wearing { is_own: Bool, size: RingSize, fit: Fit, is_elsewhere: Bool, is_mistake: Bool }
+type Wearings = List<Wearing> where it.size <= 3
+
+fn report_all(customer: TestClient, wearings: [Wearing]) {
+  for i, worn in wearings {
+    serial: Text = if worn.is_own { "RING00" } else { "OTHER{i}" }
+    if not worn.is_own {
+      _ = customer.send(Server.rings.register(serial, worn.size, :silver))
+    }
+
+    finger: Finger = if worn.is_elsewhere and not worn.is_own { :right_index } else { :left_index }
+    number = customer.send(Server.reports.mine()).size + 1
+    customer.send(Server.reports.add(serial, finger, worn.fit))
+    is_saved = customer.send(Server.reports.mine()).size == number
+    if worn.is_mistake and is_saved { customer.send(Server.reports.take_back(number)) }
+  }
+}
+
+// As NOTES.md words it. This shares no code with share/.
+table plainly_rules_out(fit: Fit, is_smaller: Bool, is_larger: Bool) -> Bool {
+  :both  | _     | _     => true
+  :tight | false | _     => true
+  :loose | _     | false => true
+  _      | _     | _     => false
+}
+
+test "a ring is said to fit only if no report rules out its size, or else those are named" (
+  size: RingSize,
+  earlier: Wearings,
+  later: Wearings,
+) with scenarios, test_tabs {
+  set_time_limit(5m)
+  fitting = Wearing { is_own: true, size, fit: :good, is_elsewhere: false, is_mistake: false }
+  play(() => {
+    ann = joined("ann")
+    _ = ann.send(Server.rings.register("RING00", size, :gold))
+    report_all(ann, earlier + [fitting] + later)
+    counted = ann.send(Server.reports.mine())
+      .filter(it => not it.is_crossed_out and it.trial.finger is :left_index)
+    against = counted.filter(it => {
+      plainly_rules_out(it.trial.fit, it.trial.size < size, it.trial.size > size)
+    })
+
+    has_offer = counted.last_where(it => it.serial == "RING00")?.trial.fit != :good
+      and counted.last_where(it => it.trial.size == size)?.trial.fit != :good
+    disagrees = not has_offer and not against.is_empty()
+
+    tab = ann.open_tab("/")
+    badge = tab.texts(css(".ring-card:has(.finish-gold) .badge"))
+    expect (badge == ["Fits the left index finger"]) == against.is_empty()
+    expect (badge == ["Reports disagree on the left index finger"]) == disagrees
+
+    tab.click("Gold, size {size}")
+    expect tab.screen().contains("keeper") == against.is_empty()
+    expect tab.screen().contains("Size {size} fits") == against.is_empty()
+    expect not tab.texts(css(".scale li:not(.possible) small")).has("Fits")
+    expect tab.is_visible("Your reports disagree") == disagrees
+    expect (tab.count(css(".offer form")) == 1) == has_offer
+
+    named = tab.texts(css(".offer li small")).map(it => Text(it.cut_text(" · ").1 else ""))
+    expect named == if disagrees { against.map(it => it.serial) } else { [] }
+  })
+}
