@@ -3,7 +3,6 @@
 ## Open questions
 - **What about a refund that was paid before To pay existed?** It starts there like the rest. Its customer's page says that it isn't paid until an agent records it, and they're then mailed, and shown the day that it was recorded. Recording an earlier date, with no mail, would suit those better.
 - **Could two agents both pay one refund?** Only one can record it, but they pay elsewhere first, and nothing shows that a colleague has begun. The file tells them to check. Letting an agent take a case would close that gap.
-- **What if a ring that didn't fit is later said to fit?** The customer is told to keep it, and nothing is on offer. But the earlier report still rules out its size, so the same screen can say "No size is left" and "This one's a keeper". The later report could overrule the earlier, or the offer could stand.
 - **What if an agent mistypes a replacement's serial number?** It can't be corrected, since an approval is final. They can leave a note. The ring's real number is then free to register, so that one ring can lead to two exchanges unless an agent notices. Typing it twice, or a way to correct it, would help.
 
 ## Rules that always hold
@@ -11,6 +10,7 @@ Sizes
 - A suggested size is larger than every size that I found tight on that finger, and smaller than every size that I found loose on it. A size that was both counts as each, so it leaves no size for that finger. A report that's crossed out no longer counts, so its size can be suggested again.
 - What I found on one finger never changes the suggestion for another.
 - I'm told that no size remains only when that's so.
+- I'm never told to keep a ring, or that it fits, while a report that counts rules out its size on that finger.
 - An exchange is approved only for a size that can still fit, going by all that I've reported by then.
 - A refund is approved only when no size remains for the finger.
 - A ring is exchanged or refunded only once I've reported that it didn't fit, and I can't then take that back.
@@ -42,6 +42,7 @@ People
 - Customers register their own rings, on trust. Only the agent's check of the order stops a made-up number, and an agent frees one that the wrong person has taken.
 - A serial number has 6 to 16 letters and digits, whatever their case, and spaces and hyphens are ignored. Each can be registered once, so anyone can find out that one is taken, and a returned ring isn't sent out again.
 - An exchange or a refund is on offer only if that ring's own latest report on the finger says that it didn't fit, and so does the latest on any ring of that size. Customers can't choose another size.
+- If a size was last said to fit but is ruled out, nothing is on offer, and the ring's page and badge say that the reports disagree. The page names those that rule it out. That's settled by crossing them out, or by reporting the ring as tight, loose or both.
 - Reporting the same thing twice in a row is saved once.
 - A customer can cross out a report until its ring is exchanged or refunded. After that only an agent can.
 - If the reports change so that something else is on offer, a waiting request is outdated and can't be approved. A new request for a ring replaces the one that's waiting.

@@ -70,6 +70,25 @@ pub fn remedy(
   if sizing.suggestion(trials, finger) is some(size) { :exchange(size) } else { :refund }
 }
 
+// What a customer is told about a ring on one finger. It's `disputed` if its size has been said to
+// fit, so that nothing is on offer, while another report rules that size out.
+pub type Verdict = untried | keeper | disputed | offer(Remedy)
+
+pub fn verdict(trials: [Trial], ring_trials: [Trial], finger: Finger, ring_size: RingSize) -> Verdict {
+  spec offered = if result is :offer(it) { some(it) } else { none }
+  claim is_right_offer(trials, ring_trials, finger, ring_size, offered)
+  claim (result is :untried) == every trial in ring_trials { not is_of(trial, finger, ring_size) }
+
+  // Nobody is told to keep a ring whose size their reports rule out, or that they disagree when
+  // none of them does.
+  claim if result is :keeper { could_fit(trials, finger, ring_size) }
+  claim if result is :disputed { not could_fit(trials, finger, ring_size) }
+
+  if latest_fit(ring_trials, finger, ring_size) is none { return :untried }
+  if remedy(trials, ring_trials, finger, ring_size) is some(found) { return :offer(found) }
+  if sizing.possible_sizes(trials, finger)?.has(ring_size) == true { :keeper } else { :disputed }
+}
+
 // Another finger to try. `may_suit_ring` says that the size they have is still possible there.
 pub data Alternative { key finger: Finger, may_suit_ring: Bool }
 

@@ -91,6 +91,13 @@ pub fn possible_sizes(trials: [Trial], finger: Finger) -> Span? {
   if smallest > largest { none } else { Span { smallest, largest } }
 }
 
+// Whether this one trial is enough to show that a size can't fit the finger.
+pub fn rules_out(trial: Trial, finger: Finger, size: RingSize) -> Bool {
+  claim result == not could_fit([trial], finger, size)
+
+  possible_sizes([trial], finger)?.has(size) != true
+}
+
 // The size that last fitted this finger well, out of those that are still possible.
 pub fn known_fit(trials: [Trial], finger: Finger) -> RingSize? {
   claim (result is not none) == has_standing_fit(trials, finger)

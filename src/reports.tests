@@ -1,7 +1,9 @@
 import test_tabs { css }
 import server/scenarios { TestClient, kill, start }
 import ../share/catalog { RingSize }
-import ./account { joined }
+import ./account { joined, signed_in }
+import ./answers { ann_waiting, approving }
+import ./customers { customer_id }
 import ./main { play }
 import ./rings
 
@@ -133,6 +135,44 @@ test "a ring that was both, and then fitted well, isn't called a keeper" with sc
     expect tab.is_visible("No size is left")
     expect tab.texts(css(".offer h3")) == ["Your reports disagree"]
     expect ann.open_tab("/").texts(css(".badge")) == ["Reports disagree on the left index finger"]
+    expect tab.texts(css(".offer li span")) == ["Size 8 was both tight and loose"]
+    expect not tab.screen().lower_ascii().contains("fits")
+    expect tab.count(css(".offer form, .offer .alert")) == 0
+
+    if each(true, false) {
+      tab.click("Cross out: Size 8 was both tight and loose")
+      tab.click("Cross out")
+      expect tab.is_visible("This one's a keeper")
+    } else {
+      tab.click("It has felt different since")
+      tab.click("Both, at different times")
+      tab.click("Save and see what's next")
+      expect tab.is_enabled("Ask for a refund")
+    }
+  })
+}
+
+test "a report on an exchanged ring can disagree too, and crossing it out takes an agent"
+    with scenarios, test_tabs {
+  play(() => {
+    (ann, agent) = (ann_waiting(), signed_in("admin"))
+    agent.send(approving(ann, "RING01", "RING02"))
+    ann.send(Server.reports.add("RING02", :left_index, :good))
+    expect ann.open_tab("/rings/RING02").is_visible("This one's a keeper")
+
+    try_ring(ann, "RING03", 7, :good)
+    tab = ann.open_tab("/rings/RING03")
+    expect tab.is_visible("Your reports disagree")
+    expect tab.texts(css(".offer li span")) == ["Size 8 was tight"]
+    expect tab.has_text(css(".offer .alert"), "Crossing out a report on RING01 takes an agent")
+    expect tab.count(css(".offer button")) == 0
+    expect tab.texts(css(".scale small")) == ["Disagree", "Tight", "Fits"]
+
+    file = agent.open_tab("/customers/{customer_id("ann")}")
+    expect file.texts(css(".ring-rows .badge"))[0] == "Reports disagree on the left index finger"
+    file.click("Cross out: Size 8 was tight")
+    file.click("Cross out")
+    expect scenarios.becomes_true(15s, () => tab.is_visible("This one's a keeper"))
   })
 }
 

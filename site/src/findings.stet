@@ -1,5 +1,5 @@
 // What the page reads from a customer's reports.
-import ../../share/advice { Remedy }
+import ../../share/advice { Verdict }
 import ../../share/fingers { Finger }
 import ../../share/sizing { Trial }
 import ../../src/records { Request }
@@ -19,9 +19,14 @@ pub fn is_tried(all: [ShownReport], ring: ShownRing, finger: Finger) -> Bool {
   ring_trials(all, ring).any(trial => trial.finger == finger)
 }
 
-// What's on offer in place of a ring, as the server will work it out.
-pub fn remedy(all: [ShownReport], ring: ShownRing, finger: Finger) -> Remedy? {
-  advice.remedy(trials(all), ring_trials(all, ring), finger, ring.size)
+// What to say about a ring. Any offer is the one that the server will work out.
+pub fn verdict(all: [ShownReport], ring: ShownRing, finger: Finger) -> Verdict {
+  advice.verdict(trials(all), ring_trials(all, ring), finger, ring.size)
+}
+
+// The reports that count, and that rule out this ring's size on the finger.
+pub fn against(all: [ShownReport], ring: ShownRing, finger: Finger) -> List<ShownReport> {
+  all.filter(it => not it.is_crossed_out and sizing.rules_out(it.trial, finger, ring.size))
 }
 
 // The finger that a ring was last reported on.
@@ -41,7 +46,7 @@ pub fn fingers_tried(all: [ShownReport]) -> List<Finger> {
 
 // Whether the reports have changed so that a waiting request can no longer be approved.
 pub fn is_outdated(request: Request, ring: ShownRing, all: [ShownReport]) -> Bool {
-  remedy(all, ring, request.finger) != request.remedy
+  verdict(all, ring, request.finger) != :offer(request.remedy)
 }
 
 // Whether a ring has had its exchange or refund.

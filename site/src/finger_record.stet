@@ -29,7 +29,7 @@ pub view FingerRecord(
   </article>
 }
 
-view ReportRow(report: ShownReport, may_cross_out: Bool, on.cross_out) {
+pub view ReportRow(report: ShownReport, may_cross_out: Bool, on.cross_out) {
   live finding = "Size {report.trial.size} {words.fit_finding(report.trial.fit)}"
 
   <li tabindex="-1">

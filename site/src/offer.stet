@@ -6,6 +6,7 @@ import ../../share/sizing { Trial }
 import ../../src/reports { ShownReport }
 import ../../src/requests
 import ../../src/rings { ShownRing }
+import ./disagreement { Disagreement }
 import ./findings
 import ./words
 
@@ -13,17 +14,19 @@ pub view Offer(ring: ShownRing, my_reports: List<ShownReport>, finger: Finger, o
   live trials = findings.trials(my_reports)
 
   <div class="offer stack" role="status">
-    match findings.remedy(my_reports, ring, finger) {
-      none => {
+    match findings.verdict(my_reports, ring, finger) {
+      :untried => {}
+      :keeper => {
         <h3>"This one's a keeper"</h3>
         <p>"Size {ring.size} fits your {finger.label()}, so there's nothing to exchange."</p>
       }
-      some(:exchange(size)) => {
+      :disputed => <Disagreement ring={ring} my_reports={my_reports} finger={finger}/>
+      :offer(:exchange(size)) => {
         <h3>"Your next size is {size}"</h3>
         <p>{why(@trials, finger, size)}</p>
         <RequestForm ring={ring} finger={finger} remedy={:exchange(size)}/>
       }
-      some(:refund) => {
+      :offer(:refund) => {
         others = advice.alternatives(@trials, finger, ring.size)
         <h3>"An exchange can't help on this finger"</h3>
         <p>

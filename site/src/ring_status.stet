@@ -9,12 +9,14 @@ pub view RingStatus(ring: ShownRing, all_reports: List<ShownReport>) {
   match ring.stage {
     :in_use => {
       if findings.last_finger(all_reports, ring.serial) is some(finger) {
-        match findings.remedy(all_reports, ring, finger) {
-          none => <span class="badge success">"Fits the {finger.label()}"</span>
-          some(:exchange(size)) => <span class="badge warning">
+        match findings.verdict(all_reports, ring, finger) {
+          :untried => {}
+          :keeper => <span class="badge success">"Fits the {finger.label()}"</span>
+          :disputed => <span class="badge warning">"Reports disagree on the {finger.label()}"</span>
+          :offer(:exchange(size)) => <span class="badge warning">
             "Size {size} suggested, not yet requested"
           </span>
-          some(:refund) => <span class="badge warning">
+          :offer(:refund) => <span class="badge warning">
             "No size left for the {finger.label()}"
           </span>
         }

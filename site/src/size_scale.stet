@@ -19,7 +19,9 @@ pub view SizeScale(trials: List<Trial>, finger: Finger) {
           class.suggested={@suggested == size}
         >
           <b style.--step="{size - smallest_size}">"{size}"</b>
-          if found is some(fit) {
+          if found is some(:good) and not is_possible {
+            <small class="disputed">"Disagree"</small>
+          } else if found is some(fit) {
             <small>{words.fit_title(fit)}</small>
           } else if @suggested == size {
             <small>"Next"</small>
