@@ -217,6 +217,16 @@ test "an agent approves an exchange, and the customer's open page shows it"
   })
 }
 
+test "one slip in a replacement's serial number approves nothing" with scenarios, test_tabs {
+  play(() => {
+    ann = ann_waiting()
+    desk = signed_in("admin").open_tab("/customers/{customer_id("ann")}")
+    desk.type("Serial number of the new size 11", "RING20")
+    desk.click("Approve the exchange")
+    expect stage_of(ann, "RING01") is :requested(_)
+  })
+}
+
 test "of two agents with the same request open, the slower is told what happened"
     with scenarios, test_tabs {
   play(() => {
