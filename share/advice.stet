@@ -74,7 +74,12 @@ pub fn remedy(
 // fit, so that nothing is on offer, while another report rules that size out.
 pub type Verdict = untried | keeper | disputed | offer(Remedy)
 
-pub fn verdict(trials: [Trial], ring_trials: [Trial], finger: Finger, ring_size: RingSize) -> Verdict {
+pub fn verdict(
+  trials: [Trial],
+  ring_trials: [Trial],
+  finger: Finger,
+  ring_size: RingSize,
+) -> Verdict {
   spec offered = if result is :offer(it) { some(it) } else { none }
   claim is_right_offer(trials, ring_trials, finger, ring_size, offered)
   claim (result is :untried) == every trial in ring_trials { not is_of(trial, finger, ring_size) }

@@ -210,11 +210,10 @@ pub fn agents_record_payments_once(before: State, after: State, tx: Tx) -> Bool 
   after.rings.all_changes(before.rings, (_, old_ring, new_ring) => {
     match (old_ring?.stage, new_ring?.stage) {
       (some(:paid(_, _, _)), _) => new_ring?.stage == old_ring?.stage
-      (some(:returned(approval, _)), some(:paid(_, _, stamp))) =>
-        approval.request.remedy is :refund
-          and new_ring is some(ring)
-          and is_agent_for(ring.owner_id, tx)
-          and stamp.user_id == tx.user_id
+      (some(:returned(approval, _)), some(:paid(_, _, stamp))) => approval.request.remedy is :refund
+        and new_ring is some(ring)
+        and is_agent_for(ring.owner_id, tx)
+        and stamp.user_id == tx.user_id
       (_, new_stage) => new_stage is not some(:paid(_, _, _))
     }
   })

@@ -9,7 +9,8 @@ import ./findings
 pub view Disagreement(ring: ShownRing, my_reports: List<ShownReport>, finger: Finger) {
   live my_rings = Server.rings.mine()
   live against = findings.against(my_reports, ring, finger)
-  live reported = (@my_rings else []).filter(it => @against.any(report => report.serial == it.serial))
+  live reported =
+    (@my_rings else []).filter(it => @against.any(report => report.serial == it.serial))
   live correctable = @reported.filter(it => not findings.is_settled(it)).map(it => it.serial)
   live settled = @reported.filter(it => findings.is_settled(it)).map(it => it.serial)
 

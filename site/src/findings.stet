@@ -50,4 +50,6 @@ pub fn is_outdated(request: Request, ring: ShownRing, all: [ShownReport]) -> Boo
 }
 
 // Whether a ring has had its exchange or refund.
-pub fn is_settled(ring: ShownRing) -> Bool { ring.stage is :approved(_) | :returned(_, _) | :paid(_, _, _) }
+pub fn is_settled(ring: ShownRing) -> Bool {
+  ring.stage is :approved(_) | :returned(_, _) | :paid(_, _, _)
+}

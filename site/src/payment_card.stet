@@ -19,9 +19,14 @@ pub view PaymentCard(file: File, ring: ShownRing) {
       </hgroup>
       <UnreturnedWarning file={file}/>
       if file.may_act {
-        <p>"Check that it hasn't been paid already. Pay it elsewhere, and then record that here."</p>
+        <p>
+          "Check that it hasn't been paid already. Pay it elsewhere, and then record that here."
+        </p>
         <div>
-          <button aria-label="Record the payment for {ring.serial}" on.click={@is_confirming = true}>
+          <button
+            aria-label="Record the payment for {ring.serial}"
+            on.click={@is_confirming = true}
+          >
             "Record the payment"
           </button>
         </div>
@@ -31,7 +36,9 @@ pub view PaymentCard(file: File, ring: ShownRing) {
 
   // The card goes as soon as another agent records the payment, and would take a `dialog.confirm`
   // with it. This stays, so that the slower agent is told, since both of them may have paid.
-  if @is_confirming { <PaymentDialog serial={ring.serial} on.close={@is_confirming = false}/> }
+  if @is_confirming {
+    <PaymentDialog serial={ring.serial} on.close={@is_confirming = false}/>
+  }
 }
 
 view PaymentDialog(serial: Text, on.close) {

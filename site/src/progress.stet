@@ -22,8 +22,11 @@ pub view Progress(ring: ShownRing, my_reports: List<ShownReport>) {
     }
     :approved(outcome) => <Approved outcome={outcome}/>
     :returned(outcome, at) => <Approved outcome={outcome} returned_at={at}/>
-    :paid(outcome, returned_at, paid_at) =>
-      <Approved outcome={outcome} returned_at={returned_at} paid_at={paid_at}/>
+    :paid(outcome, returned_at, paid_at) => <Approved
+      outcome={outcome}
+      returned_at={returned_at}
+      paid_at={paid_at}
+    />
   }
 }
 
@@ -49,7 +52,8 @@ view Waiting(ring: ShownRing, request: Request, my_reports: List<ShownReport>) {
 
 view Approved(outcome: Outcome, returned_at: Moment? = none, paid_at: Moment? = none) {
   live is_refund = outcome.request.remedy is :refund
-  live times = [some(outcome.request.at), outcome.approved_at, returned_at, paid_at].filter_map(at => at)
+  live times =
+    [some(outcome.request.at), outcome.approved_at, returned_at, paid_at].filter_map(at => at)
 
   <div class="card stack progress">
     <h2>
@@ -64,7 +68,11 @@ view Approved(outcome: Outcome, returned_at: Moment? = none, paid_at: Moment? = 
     } else if returned_at is not none {
       <p>
         "We have this ring back. "
-        if @is_refund { "Your refund isn't paid yet. It will go to the way that you paid." } else { "Thank you!" }
+        if @is_refund {
+          "Your refund isn't paid yet. It will go to the way that you paid."
+        } else {
+          "Thank you!"
+        }
       </p>
     } else {
       <p>
@@ -95,5 +103,5 @@ view Steps(remedy: Remedy, times: List<Moment>) {
 
 table step_names(remedy: Remedy) -> List<Text> {
   :exchange(_) => ["Requested", "Approved", "Ring received"]
-  :refund => ["Requested", "Approved", "Ring received", "Refund paid"]
+  :refund      => ["Requested", "Approved", "Ring received", "Refund paid"]
 }
