@@ -84,7 +84,7 @@ pub fn pry(outsider: TestClient, serial: Str) {
 }
 
 fn end_request(outsider: TestClient, serial: Str, seen: Seen<Request>) {
-  _ = outsider.post_call(Server.answers.approve(serial, seen, "PRYING2"))
+  _ = outsider.post_call(Server.answers.approve(serial, seen, "PRYING2", "PRYING2"))
   _ = outsider.post_call(Server.answers.decline(serial, seen, "No."))
   _ = outsider.post_call(Server.requests.withdraw(serial, seen))
   _ = outsider.post_call(Server.returns.record(serial))

@@ -29,16 +29,20 @@ export mutation approve(
   old_serial: Text,
   seen: Seen<Request>,
   serial: Text?,
+  serial_again: Text?,
 ) {
   claim succeeds
     == (may_answer(old db, tx.user_id, old_serial, seen.value)
       and old db.rings.row(old_serial) is some(was)
       and (old db).remedy_for(old_serial, was, seen.value.finger) == seen.value.remedy
       and (seen.value.remedy is :refund
-        or (serials.parse(serial else "") is some(sent) and not (old db).rings.has(sent))))
+        or (serials.parse(serial else "") is some(sent)
+          and serials.parse(serial_again else "") == sent
+          and not (old db).rings.has(sent))))
   claim if succeeds { db.rings.row(old_serial)?.approval()?.request == seen.value }
   claim if succeeds and seen.value.remedy is :exchange(_) {
     serials.parse(serial else "") is some(sent)
+      and serials.parse(serial_again else "") == sent
       and db.rings.row(old_serial)?.approval()?.replacement == sent
   }
 

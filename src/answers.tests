@@ -18,7 +18,7 @@ pub fn ann_waiting() -> TestClient {
 }
 
 pub fn approving(owner: TestClient, serial: Str, new_serial: Text? = none) -> ExportCall<()> {
-  Server.answers.approve(serial, request_for(owner, serial), new_serial)
+  Server.answers.approve(serial, request_for(owner, serial), new_serial, new_serial)
 }
 
 fn sizes_of(customer: TestClient) -> List<Int> {
@@ -65,7 +65,7 @@ test "of four agents who answer together, exactly one gets through" with scenari
           if i == 0 {
             Server.answers.decline("RING01", seen, "No such order.")
           } else {
-            Server.answers.approve("RING01", seen, "RING1{i}")
+            Server.answers.approve("RING01", seen, "RING1{i}", "RING1{i}")
           }
         )
       })
@@ -136,7 +136,7 @@ test "a ring that's been exchanged can't lead to anything more" with scenarios {
     seen = request_for(ann, "RING01")
     agent.send(approving(ann, "RING01", "RING02"))
     for (caller, call) in [
-      (copy agent, Server.answers.approve("RING01", seen, "RING03")),
+      (copy agent, Server.answers.approve("RING01", seen, "RING03", "RING03")),
       (copy agent, Server.answers.decline("RING01", seen, "No.")),
       (copy ann, Server.requests.withdraw("RING01", seen)),
       (copy ann, Server.requests.ask("RING01", :left_index, :exchange(11), "")),
