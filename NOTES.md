@@ -3,7 +3,6 @@
 ## Open questions
 - **What about a refund that was paid before To pay existed?** It starts there like the rest. Its customer's page says that it isn't paid until an agent records it, and they're then mailed, and shown the day that it was recorded. Recording an earlier date, with no mail, would suit those better.
 - **Could two agents both pay one refund?** Only one can record it, but they pay elsewhere first, and nothing shows that a colleague has begun. The file tells them to check. Letting an agent take a case would close that gap.
-- **What if an agent mistypes a replacement's serial number?** It can't be corrected, since an approval is final. They can leave a note. The ring's real number is then free to register, so that one ring can lead to two exchanges unless an agent notices. Typing it twice, or a way to correct it, would help.
 
 ## Rules that always hold
 Sizes
@@ -50,7 +49,7 @@ People
 - A decline needs a reason, which the customer reads. They can ask again.
 - One agent's approval is enough, whatever other accounts they have.
 - If the customer still owes another ring, the agent is warned, and can still approve, or record a payment.
-- An agent enters the replacement's serial number when approving. It has the old ring's finish.
+- An agent types the replacement's serial number twice when approving, and nothing is approved unless both read as the same number. It can't be corrected afterward. The replacement has the old ring's finish.
 - An old ring is due back 30 days after the approval, by the date in Helsinki. It's overdue from the next day, and is still taken.
 - An agent pays a refund elsewhere, and records that in the customer's file, after confirming. The customer is mailed, and their page shows whether and when it was paid.
 - To pay begins with the earliest return. Closed begins with the latest case to close, which for a refund is when it was paid.

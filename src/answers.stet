@@ -21,7 +21,8 @@ spec fn may_answer(db: State, agent_id: Str, serial: Str, request: Request) -> B
 }
 
 // For an exchange, `serial` is that of the new ring that the agent has packed. Recording it here
-// keeps anyone from registering that ring again as one that they bought.
+// keeps anyone from registering that ring again as one that they bought. It can't be corrected
+// later, so it's typed twice.
 export mutation approve(
   staff: Staff,
   edit db: State,
@@ -55,6 +56,7 @@ export mutation approve(
 
   var approval = Approval { request, stamp: Stamp(tx), return_due: deadlines.return_due(tx.now) }
   if request.remedy is :exchange(size) {
+    serials.check_same(serial else "", serial_again else "")
     new_serial = rings.read_unused_serial(db, serial else "")
     replacement = Ring { ..ring, size, added_at: tx.now, replaces: old_serial, stage: :in_use }
     db.rings.insert(new_serial, replacement)

@@ -1,7 +1,7 @@
 import calls { ExportCall }
 import tasks
-import test_tabs { css }
-import server/scenarios { TestClient, becomes_true }
+import test_tabs { BrowserTab, css }
+import server/scenarios { TestClient, becomes_true, checkpoint, wait }
 import ./account { joined, signed_in }
 import ./customers { customer_id }
 import ./main { play }
@@ -174,6 +174,16 @@ test "an exchange needs the serial number of a ring that's new to the desk" with
   })
 }
 
+test "an exchange needs that serial number a second time" with scenarios {
+  play(() => {
+    ann = ann_waiting()
+    again = each(none, "", "RING0", "RING022", "RING02?")
+    call = Server.answers.approve("RING01", request_for(ann, "RING01"), "RING02", again)
+    expect signed_in("admin").send(call) fails e and e.message.contains("don't match")
+    expect sizes_of(ann) == [8]
+  })
+}
+
 test "a customer is told why a request was declined, and can ask again" with scenarios {
   play(() => {
     (ann, agent) = (ann_waiting(), signed_in("admin"))
@@ -198,6 +208,11 @@ test "nobody answers their own request, not even an admin" with scenarios {
 
 // ## Through the page
 
+fn type_serials(desk: BrowserTab, first: Str, second: Str) {
+  desk.type("Serial number of the new size 11", first)
+  desk.type("The same serial number again", second)
+}
+
 test "an agent approves an exchange, and the customer's open page shows it"
     with scenarios, test_tabs {
   play(() => {
@@ -206,11 +221,11 @@ test "an agent approves an exchange, and the customer's open page shows it"
     expect desk.texts(css(".task h2")) == ["Exchange size 8 for 11"]
     expect desk.texts(css(".task .possible b")) == ["9", "10", "11", "12", "13"]
     expect desk.texts(css(".task .suggested b")) == ["11"]
-    desk.type("Serial number of the new size 11", "RING01")
+    type_serials(desk, "RING01", "RING01")
     desk.click("Approve the exchange")
     expect desk.is_visible("A ring with that serial number is already registered.")
 
-    desk.type("Serial number of the new size 11", "RING02")
+    type_serials(desk, "RING02", "RING02")
     desk.click("Approve the exchange")
     expect desk.texts(css(".task h2")) == ["Waiting for RING01 to come back"]
     expect becomes_true(15s, () => hers.is_visible("Your exchange for size 11 is approved"))
@@ -221,9 +236,20 @@ test "one slip in a replacement's serial number approves nothing" with scenarios
   play(() => {
     ann = ann_waiting()
     desk = signed_in("admin").open_tab("/customers/{customer_id("ann")}")
-    desk.type("Serial number of the new size 11", "RING20")
+    since = checkpoint()
+    type_serials(desk, "RING02", "RING20")
     desk.click("Approve the exchange")
-    expect stage_of(ann, "RING01") is :requested(_)
+    expect desk.is_visible("The two serial numbers don't match. Check both against the ring.")
+    wait(20s)
+    expect stage_of(ann, "RING01") is :requested(_) and since.outgoing_calls("MAIL").is_empty()
+
+    if each(true, false) {
+      for serial in ["RING02", "RING20"] { _ = ann.send(Server.rings.register(serial, 8, :gold)) }
+    } else {
+      type_serials(desk, "RING02", "ring-02")
+      desk.click("Approve the exchange")
+      expect stage_of(ann, "RING01") is :approved(outcome) and outcome.replacement == "RING02"
+    }
   })
 }
 

@@ -30,5 +30,15 @@ pub fn read(typed: Str) -> Serial {
     else fail calls.invalid("A serial number has 6 to 16 letters and digits.", field: "serial")
 }
 
+// `again` is what they typed into the field "serial_again".
+pub fn check_same(typed: Str, again: Str) {
+  if parse(again) != read(typed) {
+    fail calls.invalid(
+      "The two serial numbers don't match. Check both against the ring.",
+      field: "serial_again",
+    )
+  }
+}
+
 expect read(each("AB12CD", " ab12-cd\n", "Ab 12 cD")) == "AB12CD"
 expect read(each("", "AB12C", "AB-12-C", "AB12CÄ", "AB12/CD", "A2345678901234567")) fails _

@@ -50,6 +50,12 @@ pub view RequestCard(file: File, ring: ShownRing, request: Request) {
             required
             autocomplete="off"
           />
+          <Field
+            label="The same serial number again"
+            name="serial_again"
+            required
+            autocomplete="off"
+          />
         }
         <div class="row">
           if not @is_outdated {
