@@ -65,6 +65,25 @@ test "one account can't keep adding to the store, and its agent and others carry
   })
 }
 
+test "a request can be withdrawn from a full file, but can't be made again" with scenarios {
+  set_time_limit(5m)
+  play(() => {
+    (ann, agent) = (joined("ann"), signed_in("admin"))
+    try_ring(ann, "RING01", 13, :tight)
+    ask_for(ann, "RING01", :refund)
+    for i in 3..1_000 { _ = ann.send(Server.rings.register("FLOOD{i}", 8, :silver)) }
+    (listing, on_screen) = (Server.history.list(customer_id("ann")), approving(ann, "RING01"))
+    expect agent.send(listing).size == 1_000
+
+    withdrawing = Server.requests.withdraw("RING01", request_for(ann, "RING01"))
+    ann.send(withdrawing)
+    expect agent.send(on_screen) fails e and e.message == "That request has been withdrawn."
+    expect ann.send(withdrawing) fails e and e.message == "That request has been withdrawn."
+    expect ask_for(ann, "RING01", :refund) fails e and e.message.contains("Your file is full")
+    expect agent.send(listing).size == 1_001
+  })
+}
+
 test "there's room for the longest search on all ten fingers, with slips at each step"
     with scenarios {
   set_time_limit(5m)
