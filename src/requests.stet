@@ -64,8 +64,7 @@ export mutation withdraw(
   claim succeeds
     == (old db.rings.row(serial) is some(was)
       and was.owner_id == user.id
-      and was.stage == :requested(seen.value)
-      and history.has_room(old db, old tx, user.id))
+      and was.stage == :requested(seen.value))
   claim if succeeds { db.rings.row(serial)?.stage == :in_use }
 
   ring = access.own_ring(db, user, serial)
