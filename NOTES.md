@@ -18,7 +18,7 @@ Sizes
 
 Rings
 - Each ring leads to only one exchange or refund, even if two agents answer together. An approval is never changed or undone.
-- I get just what I asked for, and only I can ask or withdraw.
+- I get just what I asked for, and only I can ask or withdraw. I can always withdraw a request that's waiting.
 - A replacement comes only from an approved exchange. It's mine, and in the approved size.
 - A ring's owner, size and finish never change.
 - A return is recorded once, and only for a ring that was exchanged or refunded.
@@ -45,7 +45,7 @@ People
 - Reporting the same thing twice in a row is saved once.
 - A customer can cross out a report until its ring is exchanged or refunded. After that only an agent can.
 - If the reports change so that something else is on offer, a waiting request is outdated and can't be approved. A new request for a ring replaces the one that's waiting.
-- A customer's file is full at 1,000 lines of history, for good. They can then read it but can't change it. Agents can still answer, correct, and record returns and payments in it.
+- A customer's file is full at 1,000 lines of history, for good. They can then read it, and withdraw a waiting request, but can't change anything else. Agents can still answer, correct, and record returns and payments in it.
 - A decline needs a reason, which the customer reads. They can ask again.
 - One agent's approval is enough, whatever other accounts they have.
 - If the customer still owes another ring, the agent is warned, and can still approve, or record a payment.

@@ -4,7 +4,7 @@ import server/backend { Tx }
 import server/private_rows { Private }
 import ../share/catalog { largest_size, smallest_size }
 import ../share/fingers { Finger }
-import ./records { Approval, Note, Report, Ring }
+import ./records { Approval, Event, Note, Report, Ring }
 import ./roles { Role }
 import ./state { State }
 
@@ -245,9 +245,22 @@ pub fn history_only_grows(before: State, after: State, tx: Tx) -> Bool {
 // Anyone can join, and nothing in a file is ever freed. Each change to a ring or a report adds a
 // line, so this limits those too.
 pub fn customers_add_within_limit(before: State, after: State, tx: Tx) -> Bool {
-  after.history.all_changes(before.history, (key, _, _) => {
-    is_agent_for(key.0, tx) or (key.0 == tx.user_id and after.history.count_under(key.0) <= 1_000)
+  after.history.all_changes(before.history, (key, _, new_event) => {
+    if key.0 != tx.user_id { return is_agent_for(key.0, tx) }
+    after.history.count_under(key.0) <= 1_000
+      or (new_event is some(event) and only_withdraws(before, after, key.0, event))
   })
+}
+
+// The change withdraws a waiting request, adds this one line about it, and touches no other ring
+// or report.
+fn only_withdraws(before: State, after: State, customer_id: Str, event: Event) -> Bool {
+  event.deed is :withdrew
+    and before.rings.get(event.serial)?.stage is some(:requested(_))
+    and after.rings.get(event.serial)?.stage == :in_use
+    and after.history.count_under(customer_id) == before.history.count_under(customer_id) + 1
+    and after.rings.all_changes(before.rings, (serial, _, _) => serial == event.serial)
+    and after.reports.all_changes(before.reports, (_, _, _) => false)
 }
 
 pub fn deeds_reach_the_history(before: State, after: State) -> Bool {

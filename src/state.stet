@@ -241,7 +241,7 @@ pub State is saved_state.Stored {
     proved require kept_deeds
 
     kept_limit = tx.keeps_rule(
-      "a customer adds only to their own history, and only up to 1,000 lines",
+      "a customer adds only to their own history, and past 1,000 lines only to withdraw",
       rules.customers_add_within_limit(before, after, tx),
     )
     proved require kept_limit

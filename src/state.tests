@@ -461,3 +461,34 @@ test "a customer adds only to their own history, and only up to 1,000 lines" {
     .contains("1,000 lines")
   expect broken_by("mika", before: start, _ => {}) == ""
 }
+
+test "a full file takes one line for a withdrawal, and nothing along with it" {
+  line = Event { serial: "RING01", deed: :withdrew, stamp: stamp_of("ann") }
+  var start = asking(:exchange(10))
+  for number in 1..=1_000 { start.history.put(("ann", number), line) }
+
+  slip = each(
+    "none",
+    "no request",
+    "still waiting",
+    "another deed",
+    "another line",
+    "another ring",
+    "a report",
+  )
+
+  if slip == "no request" { set_stage(edit start, :in_use) }
+  broken = broken_by("ann", before: start, recorded_for: none, db => {
+    if slip != "still waiting" { set_stage(edit db, :in_use) }
+    db.history.put(("ann", 1_001), line)
+    if slip == "another deed" {
+      db.history.put(("ann", 1_001), Event { ..line, deed: :removed })
+    }
+
+    if slip == "another line" { db.history.put(("ann", 1_002), line) }
+    if slip == "another ring" { db.rings.put("RING02", ring_of("ann", 9)) }
+    if slip == "a report" { db.reports.put(("ann", 3), report_of(8, :loose)) }
+  })
+
+  expect if slip == "none" { broken == "" } else { broken.contains("1,000 lines") }
+}
