@@ -41,6 +41,28 @@ test "an agent frees a serial number that the wrong person has registered" with 
   })
 }
 
+test "an agent's Remove doesn't take a ring that was registered after their screen was drawn"
+    with scenarios, test_tabs {
+  play(() => {
+    (ann, agent) = (joined("ann"), signed_in("admin"))
+    _ = ann.send(Server.rings.register("RING01", 9, :silver))
+    file = "/customers/{customer_id("ann")}"
+    stale = agent.open_tab(file)
+    stale.click("Remove RING01")
+    stale.set_network(:late_request(2s))
+    stale.click(css("dialog .danger"))
+    ann.send(Server.rings.remove("RING01"))
+    _ = ann.send(Server.rings.register("RING01", 8, :silver))
+    scenarios.wait(10s)
+    expect ann.send(Server.rings.mine()).map(it => it.size) == [8]
+
+    fresh = agent.open_tab(file)
+    fresh.click("Remove RING01")
+    fresh.click(css("dialog .danger"))
+    expect ann.send(Server.rings.mine()).is_empty()
+  })
+}
+
 test "an agent can read their own file, but can't act on it" with scenarios, test_tabs {
   play(() => {
     (mika, id) = invited("mika", :agent)
