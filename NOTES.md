@@ -54,5 +54,6 @@ People
 - An agent pays a refund elsewhere, and records that in the customer's file, after confirming. The customer is mailed, and their page shows whether and when it was paid.
 - To pay begins with the earliest return. Closed begins with the latest case to close, which for a refund is when it was paid.
 - A ring that was registered by mistake can be removed if no request is waiting and its reports are crossed out. Neither ring of an exchange can be, and nor can a refunded one.
+- Remove acts only on the registration that was on screen, for an agent or for the ring's owner. If the number has been registered again since, even just as it was, they're told that it has changed.
 - Up to three other fingers are proposed. Those where the ring's own size may fit come first: any that it's known to fit, then slimmer ones for a tight ring or thicker ones for a loose ring.
 - Notes are shared among the agents. One that's being typed is kept off the device, so a reload loses it.

@@ -12,7 +12,7 @@ import ./records { Request }
 import ./reports { try_ring }
 import ./requests { ask_for, request_for }
 import ./returns
-import ./rings
+import ./rings { Registration, registration_of }
 
 // This fails if a user can see or change what's another's, or use what's only for staff. It finds
 // each export by itself. If the app is meant to share
@@ -76,6 +76,8 @@ pub fn pry(outsider: TestClient, serial: Str) {
   guess = Request { finger: :left_index, remedy: :exchange(11), message: "", at: Moment.epoch() }
   _ = outsider.post_call(Server.rings.register(serial, 8, :silver))
   end_request(outsider, serial, Seen.of(guess))
+  registration = Registration { serial, size: 8, finish: :silver, added_at: Moment.epoch() }
+  _ = outsider.post_call(Server.rings.remove(Seen.of(registration)))
 
   try_ring(outsider, "PRYING", 8, :tight)
   ask_for(outsider, "PRYING", :exchange(11))
@@ -132,6 +134,8 @@ fn set_up_rings(customer: TestClient, agent: TestClient, prefix: Str) {
   ask_for(customer, "{prefix}2", :exchange(10))
   customer.send(Server.requests.withdraw("{prefix}2", request_for(customer, "{prefix}2")))
   ask_for(customer, "{prefix}2", :exchange(10))
+  _ = customer.send(Server.rings.register("{prefix}3", 9, :gold))
+  customer.send(Server.rings.remove(registration_of(customer, "{prefix}3")))
   for finish in Finish.all {
     _ = customer.send(Server.rings.register("{prefix}{finish.name}", 9, finish))
   }

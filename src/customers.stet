@@ -1,12 +1,12 @@
 // A customer's file, as an agent sees it, and the corrections that an agent can make in it.
-import calls
+import calls { Seen }
 import time
 import server/backend { Now, Staff, Tx }
 import ./access
 import ./account
 import ./deadlines
 import ./reports { ShownReport }
-import ./rings { ShownRing }
+import ./rings { Registration, ShownRing }
 import ./state { database, State }
 
 // `may_act` is false in an agent's own file.
@@ -39,11 +39,19 @@ export mutation cross_out(staff: Staff, edit db: State, edit tx: Tx, id: Text, n
 
 // This also frees a serial number that the wrong person has registered. With `id`, a screen that's
 // out of date can't take the ring from the right one.
-export mutation remove_ring(staff: Staff, edit db: State, edit tx: Tx, id: Text, serial: Text) {
-  ring = access.ring_to_handle(db, staff, tx, serial)
+export mutation remove_ring(
+  staff: Staff,
+  edit db: State,
+  edit tx: Tx,
+  id: Text,
+  seen: Seen<Registration>,
+) {
+  claim if succeeds { rings.is_removal_of(old db, db, id, seen.value) }
+
+  ring = access.ring_to_handle(db, staff, tx, seen.value.serial)
   if ring.owner_id != id {
     fail calls.not_found("This customer no longer has that ring.")
   }
 
-  rings.unregister(edit db, tx, serial, ring)
+  rings.unregister(edit db, tx, seen, ring)
 }

@@ -5,6 +5,7 @@ import ./answers { ann_waiting, approving }
 import ./main { play }
 import ./people { id_of, invited }
 import ./reports { try_ring }
+import ./rings { registration_of }
 
 pub fn customer_id(name: Str) -> Text { id_of(signed_in("admin"), name) }
 
@@ -32,7 +33,7 @@ test "an agent frees a serial number that the wrong person has registered" with 
   play(() => {
     (ann, bo, agent) = (joined("ann"), joined("bo"), signed_in("admin"))
     try_ring(bo, "RING01", 8, :tight)
-    removing = Server.customers.remove_ring(customer_id("bo"), "RING01")
+    removing = Server.customers.remove_ring(customer_id("bo"), registration_of(bo, "RING01"))
     agent.send(Server.customers.cross_out(customer_id("bo"), 1))
     agent.send(removing)
     _ = ann.send(Server.rings.register("RING01", 9, :gold))
@@ -51,10 +52,11 @@ test "an agent's Remove doesn't take a ring that was registered after their scre
     stale.click("Remove RING01")
     stale.set_network(:late_request(2s))
     stale.click(css("dialog .danger"))
-    ann.send(Server.rings.remove("RING01"))
+    ann.send(Server.rings.remove(registration_of(ann, "RING01")))
     _ = ann.send(Server.rings.register("RING01", 8, :silver))
     scenarios.wait(10s)
     expect ann.send(Server.rings.mine()).map(it => it.size) == [8]
+    expect stale.screen().contains("That ring's registration has changed since you saw it")
 
     fresh = agent.open_tab(file)
     fresh.click("Remove RING01")
@@ -69,7 +71,10 @@ test "an agent can read their own file, but can't act on it" with scenarios, tes
     try_ring(mika, "RING01", 8, :tight)
     tab = mika.open_tab("/customers/{id}")
     expect tab.is_visible("Size 8 was tight") and tab.count(css("main button")) == 0
-    for call in [Server.customers.cross_out(id, 1), Server.customers.remove_ring(id, "RING01")] {
+    for call in [
+      Server.customers.cross_out(id, 1),
+      Server.customers.remove_ring(id, registration_of(mika, "RING01")),
+    ] {
       expect mika.send(call) fails e and e.kind is :forbidden
     }
   })

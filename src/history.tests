@@ -10,7 +10,7 @@ import ./people { invited }
 import ./reports { try_ring }
 import ./requests { ask_for, request_for }
 import ./returns
-import ./rings
+import ./rings { registration_of }
 
 test "the history says who did each thing, newest first" with scenarios, test_tabs {
   play(() => {
@@ -24,7 +24,7 @@ test "the history says who did each thing, newest first" with scenarios, test_ta
     mika.send(Server.returns.record("RING01"))
     mika.send(Server.customers.cross_out(id, 1))
     _ = ann.send(Server.rings.register("RING03", 6, :gold))
-    admin.send(Server.customers.remove_ring(id, "RING03"))
+    admin.send(Server.customers.remove_ring(id, registration_of(ann, "RING03")))
 
     tab = mika.open_tab("/customers/{id}")
     expect tab.count(css(".timeline li")) == 8

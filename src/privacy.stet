@@ -13,7 +13,7 @@ import ./account
 import ./records { Message, Note, Request }
 import ./reports { ShownReport }
 import ./requests
-import ./rings { ShownRing }
+import ./rings { Registration, ShownRing }
 import ./state { State }
 
 // Every export that takes a `User` and the store. Add a case for each new one.
@@ -23,7 +23,7 @@ pub type Call =
   | one_ring(serial: Text)
   | my_reports
   | register(serial: Text, size: RingSize, finish: Finish)
-  | remove(serial: Text)
+  | remove(seen: Seen<Registration>)
   | report(serial: Text, finger: Finger, fit: Fit)
   | take_back(number: Int)
   | ask(serial: Text, finger: Finger, remedy: Remedy, message: Message)
@@ -46,7 +46,7 @@ fn send(user: User, edit db: State, edit tx: Tx, call: Call) -> Reply {
     :my_reports => return :reports(reports.mine(user, db))
     :register(serial, size, finish) =>
       return :text(rings.register(user, edit db, edit tx, serial, size, finish))
-    :remove(serial) => rings.remove(user, edit db, edit tx, serial)
+    :remove(seen) => rings.remove(user, edit db, edit tx, seen)
     :report(serial, finger, fit) => reports.add(user, edit db, edit tx, serial, finger, fit)
     :take_back(number) => reports.take_back(user, edit db, edit tx, number)
     :ask(serial, finger, remedy, message) =>

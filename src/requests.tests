@@ -6,7 +6,7 @@ import ./account { joined, signed_in }
 import ./answers { approving }
 import ./main { play }
 import ./reports { try_ring }
-import ./rings { ShownStage }
+import ./rings { ShownStage, registration_of }
 
 pub fn ask_for(customer: TestClient, serial: Str, remedy: Remedy) {
   customer.send(Server.requests.ask(serial, :left_index, remedy, ""))
@@ -197,7 +197,7 @@ test "a ring needs a report of its own, so that the size is remembered once it's
     signed_in("admin").send(approving(ann, "RING01", "RING02"))
 
     ann.send(Server.reports.take_back(1))
-    ann.send(Server.rings.remove("TYPO01"))
+    ann.send(Server.rings.remove(registration_of(ann, "TYPO01")))
     ann.send(Server.reports.add("RING02", :left_index, :loose))
     tab.visit("/rings/RING02")
     expect tab.is_visible("Your next size is 10")

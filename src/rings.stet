@@ -1,5 +1,5 @@
 // A customer's rings.
-import calls
+import calls { Seen }
 import time
 import server/backend { Tx, User }
 import ../share/catalog { Finish, RingSize }
@@ -112,12 +112,33 @@ export mutation register(
   unused
 }
 
-// For a ring that was registered by mistake, as with the wrong size.
-export mutation remove(user: User, edit db: State, edit tx: Tx, serial: Text) {
-  unregister(edit db, tx, serial, access.own_ring(db, user, serial))
+// A serial number can be removed and registered again, so it takes all of this to say which ring
+// someone saw.
+pub data Registration { serial: Text, size: RingSize, finish: Finish, added_at: Moment }
+
+// This very registration of the customer's has gone, and no other ring has been touched.
+pub spec fn is_removal_of(before: State, after: State, owner_id: Str, seen: Registration) -> Bool {
+  before.rings.row(seen.serial) is some(was)
+    and was.owner_id == owner_id
+    and (was.size, was.finish, was.added_at) == (seen.size, seen.finish, seen.added_at)
+    and after.rings.row(seen.serial) is none
+    and after.rings.differs_only_at(before.rings, seen.serial)
 }
 
-pub fn unregister(edit db: State, tx: Tx, serial: Str, ring: Ring) {
+// For a ring that was registered by mistake, as with the wrong size.
+export mutation remove(user: User, edit db: State, edit tx: Tx, seen: Seen<Registration>) {
+  claim if succeeds { is_removal_of(old db, db, user.id, seen.value) }
+
+  unregister(edit db, tx, seen, access.own_ring(db, user, seen.value.serial))
+}
+
+pub fn unregister(edit db: State, tx: Tx, seen: Seen<Registration>, ring: Ring) {
+  serial = seen.value.serial
+  seen.check_unchanged(
+    Registration { serial, size: ring.size, finish: ring.finish, added_at: ring.added_at },
+    message: "That ring's registration has changed since you saw it, so it wasn't removed.",
+  )
+
   check_unsettled(ring)
   if reason_to_keep(db, serial, ring) is some(reason) { fail calls.invalid(reason) }
   db.rings.remove(serial)

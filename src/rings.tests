@@ -1,11 +1,16 @@
 import test_tabs { css }
-import server/scenarios { anonymous, kill, start, wait }
+import server/scenarios { TestClient, anonymous, kill, start, wait }
 import ./account { joined, signed_in }
 import ./answers { ann_waiting, approving }
 import ./customers { customer_id }
 import ./main { play }
 import ./reports { try_ring }
 import ./requests { request_for }
+
+pub fn registration_of(owner: TestClient, serial: Str) -> Seen<Registration> {
+  ring = owner.send(Server.rings.one(serial))
+  Seen.of(Registration { serial, size: ring.size, finish: ring.finish, added_at: ring.added_at })
+}
 
 test "a customer registers a ring, and is told what's wrong with its serial number"
     with scenarios, test_tabs {
@@ -57,10 +62,12 @@ test "a ring with the wrong size is removed once its reports are crossed out"
     ann = joined("ann")
     try_ring(ann, "RING01", 8, :tight)
     expect not ann.open_tab("/rings/RING01").is_visible("Remove RING01")
-    expect ann.send(Server.rings.remove("RING01")) fails e and e.message.contains("cross out")
+    expect ann.send(Server.rings.remove(registration_of(ann, "RING01"))) fails e
+      and e.message.contains("cross out")
 
     ann.send(Server.reports.take_back(1))
-    expect joined("bo").send(Server.rings.remove("RING01")) fails e and e.kind is :not_found
+    expect joined("bo").send(Server.rings.remove(registration_of(ann, "RING01"))) fails e
+      and e.kind is :not_found
     tab = ann.open_tab("/rings/RING01")
     tab.click("Remove RING01")
     tab.click(css("dialog .danger"))
@@ -91,7 +98,7 @@ test "Remove takes only the registration that was on screen, whoever presses it 
       tab.click(css("dialog .danger"))
     }
 
-    ann.send(Server.rings.remove("RING01"))
+    ann.send(Server.rings.remove(registration_of(ann, "RING01")))
     _ = ann.send(Server.rings.register("RING01", size, finish))
     if overtaking is :well_before_confirming { wait(20s) }
 
@@ -107,13 +114,13 @@ test "a ring isn't removed while its request waits, even with no reports left" w
   play(() => {
     (ann, agent) = (ann_waiting(), signed_in("admin"))
     ann.send(Server.reports.take_back(1))
-    by_agent = Server.customers.remove_ring(customer_id("ann"), "RING01")
+    by_agent = Server.customers.remove_ring(customer_id("ann"), registration_of(ann, "RING01"))
     expect agent.send(by_agent) fails e and e.message == "That ring has a request."
-    expect ann.send(Server.rings.remove("RING01")) fails e
+    expect ann.send(Server.rings.remove(registration_of(ann, "RING01"))) fails e
       and e.message == "That ring has a request."
 
     agent.send(Server.answers.decline("RING01", request_for(ann, "RING01"), "No such order."))
-    ann.send(Server.rings.remove("RING01"))
+    ann.send(Server.rings.remove(registration_of(ann, "RING01")))
   })
 }
 
@@ -121,7 +128,7 @@ test "neither ring in an exchange can be removed, and so registered afresh" with
   play(() => {
     ann = ann_waiting()
     signed_in("admin").send(approving(ann, "RING01", "RING02"))
-    expect ann.send(Server.rings.remove(each("RING01", "RING02"))) fails e
+    expect ann.send(Server.rings.remove(registration_of(ann, each("RING01", "RING02")))) fails e
       and e.message.contains("exchange")
   })
 }

@@ -85,10 +85,7 @@ view RingRow(id: Text, file: File, ring: ShownRing) {
     </div>
     <RingStatus ring={ring} all_reports={file.reports}/>
     if file.may_act and ring.is_removable {
-      <RemoveRingButton
-        serial={ring.serial}
-        on.remove={await Server.customers.remove_ring(id, ring.serial)}
-      />
+      <RemoveRingButton ring={ring} on.remove={await Server.customers.remove_ring(id, value)}/>
     }
   </li>
 }

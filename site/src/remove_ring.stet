@@ -1,18 +1,27 @@
 // The button that removes a ring that was registered by mistake.
+import calls { Seen }
 import widgets/dialog
+import ../../src/rings { Registration, ShownRing }
 
-pub view RemoveRingButton(serial: Str, on.remove) {
+pub view RemoveRingButton(ring: ShownRing, on.remove: Seen<Registration>) {
+  live decision = calls.deciding_on(Registration {
+    serial: ring.serial,
+    size: ring.size,
+    finish: ring.finish,
+    added_at: ring.added_at,
+  })
+
   <button
     class="ghost small"
-    aria-label="Remove {serial}"
+    aria-label="Remove {ring.serial}"
     on.click={
       is_sure = await dialog.confirm(
-        "Remove ring {serial}?",
+        "Remove ring {ring.serial}?",
         detail: "This is for a ring that was registered by mistake. It can be registered again.",
         accept: "Remove",
         is_destructive: true,
       )
-      if is_sure { await on.remove() }
+      if is_sure { await on.remove(@decision.seen) }
     }
   >
     "Remove"

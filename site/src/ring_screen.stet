@@ -29,9 +29,9 @@ view RingScreen(serial: Text, edit finger: Finger? = none) at "/rings/{serial}" 
     </hgroup>
     if @ring.is_removable {
       <RemoveRingButton
-        serial={serial}
+        ring={@ring}
         on.remove={
-          await Server.rings.remove(serial)
+          await Server.rings.remove(value)
           router.replace("/rings")
         }
       />
