@@ -1,7 +1,12 @@
+import calls { Edit, ExportCall, Seen }
 import server/scenarios { Checkpoint, checkpoint, last_as_reply, wait }
+import ../share/advice { Remedy }
 import ./account { joined, signed_in }
 import ./answers { ann_waiting, approving }
+import ./customers { customer_id }
 import ./main { play }
+import ./notes
+import ./payments
 import ./reports { try_ring }
 import ./requests { ask_for, request_for }
 import ./returns
@@ -44,5 +49,82 @@ test "a refund that two agents approve is announced once" with scenarios {
     expect signed_in("admin").send(call) fails _
     expect letter_since(since)[0]
       == "Please send ring RING01 back by 2027-03-31. We'll refund you when it arrives."
+  })
+}
+
+// Each mail that has been sent to anyone, as its recipient, its subject and its text.
+fn mail_since(since: Checkpoint) -> List<(Text, Text, Text)> {
+  wait(20s)
+  since.outgoing_calls("MAIL").map(it => (it.header("to"), it.header("subject"), copy it.body))
+}
+
+// Expects the call to send Ann this letter about RING01, and nothing else to anyone.
+fn expect_letter(call: ExportCall<()>, subject: Text, text: Str) {
+  since = checkpoint()
+  signed_in("admin").send(call)
+  expect mail_since(since)
+    == [("ann@example.com", subject, "{text}\n\nhttps://app.example/rings/RING01\n")]
+}
+
+test "each letter is word for word the same, with a note or without" with scenarios {
+  (has_note, is_refund) = (each(false, true), each(false, true))
+  play(() => {
+    ann = joined("ann")
+    remedy: Remedy = if is_refund { :refund } else { :exchange(11) }
+    try_ring(ann, "RING01", if is_refund { 13 } else { 8 }, :tight)
+    ask_for(ann, "RING01", remedy)
+    if has_note {
+      signed_in("admin").send(Server.notes.add(customer_id("ann"), "Has asked before."))
+    }
+
+    expect_letter(
+      Server.answers.decline("RING01", request_for(ann, "RING01"), "No such order."),
+      "We couldn't approve your request",
+      "About ring RING01: No such order.",
+    )
+
+    ask_for(ann, "RING01", remedy)
+    send_back = "Please send ring RING01 back by 2027-03-31."
+    (subject, approved, closing): (Text, Text, Text) = if is_refund {
+      (
+        "Your refund is approved",
+        "{send_back} We'll refund you when it arrives.",
+        "Your refund goes to the way that you paid.",
+      )
+    } else {
+      (
+        "Your size 11 is on its way",
+        "Your exchange is approved. {send_back}",
+        "That completes your exchange.",
+      )
+    }
+
+    expect_letter(approving(ann, "RING01", "RING02"), subject, approved)
+    expect_letter(
+      Server.returns.record("RING01"),
+      "We have your old ring",
+      "Ring RING01 has arrived. {closing}",
+    )
+
+    if is_refund {
+      expect_letter(
+        Server.payments.record("RING01"),
+        "Your refund has been paid",
+        "We've paid your refund for ring RING01.",
+      )
+    }
+  })
+}
+
+test "writing, changing or deleting a note mails nobody" with scenarios {
+  play(() => {
+    (_, agent, id) = (ann_waiting(), signed_in("admin"), customer_id("ann"))
+    since = checkpoint()
+    agent.send(Server.notes.add(id, "Has asked before."))
+    expect mail_since(since) == []
+    _ = agent.send(Server.notes.update(id, 1, Edit.of("Has asked before.", "Has asked twice.")))
+    expect mail_since(since) == []
+    agent.send(Server.notes.delete(id, Seen.of(agent.send(Server.notes.list(id))[0])))
+    expect mail_since(since) == []
   })
 }
