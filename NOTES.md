@@ -32,7 +32,7 @@ People
 - An agent sees every customer, and the history of who did what. They approve or decline requests, record returns and payments, cross out reports, remove rings that were registered by mistake, and keep notes. They can also invite and disable customers.
 - An admin is an agent who also gives out roles.
 - No agent answers their own request, or records their own return or payment.
-- Nobody can read the notes about themselves, or tell that there are any, even if they're an agent. Only a note's author can change or delete it.
+- Nobody can read the notes about themselves, or tell that there are any, even if they're an agent. No note reaches them by mail either: each letter is the same with notes or without, and a note sends none. Only a note's author can change or delete it.
 
 ## Other rules
 - Rings come in whole sizes from 6 to 13.

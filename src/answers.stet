@@ -47,6 +47,8 @@ export mutation approve(
       and db.rings.row(old_serial)?.approval()?.replacement == sent
   }
 
+  claim if succeeds { letters.tells_what_is_saved(db, old_serial) }
+
   ring = access.ring_to_handle(db, staff, tx, old_serial)
   request = requests.waiting_request(ring)
   seen.check_unchanged(request)
@@ -79,6 +81,7 @@ export mutation decline(
 ) {
   claim succeeds == may_answer(old db, tx.user_id, serial, seen.value)
   claim if succeeds { db.rings.row(serial)?.stage == :declined(seen.value, reason) }
+  claim if succeeds { letters.tells_what_is_saved(db, serial) }
 
   ring = access.ring_to_handle(db, staff, tx, serial)
   request = requests.waiting_request(ring)

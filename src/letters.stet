@@ -8,7 +8,7 @@ import server/jobs
 import server/mail
 import ./mail_settings { Mailer }
 import ./records { Stage }
-import ./state { database }
+import ./state { State, database }
 
 data Letter { customer_id: Text, serial: Text, subject: Text, text: Text }
 
@@ -19,6 +19,17 @@ data Letters {}
 Letters is jobs.Queue {
   name = "letters"
   Value = Letter
+}
+
+// The call has queued just one letter, to this ring's owner, and from nothing but the stage that
+// it saved, which their page shows them too. Each function that calls `queue` claims this.
+pub spec fn tells_what_is_saved(db: State, serial: Str) -> Bool {
+  queue.calls.size == 1 and every queue(_, customer_id, about, stage) returned _ {
+    about == serial
+      and db.rings.row(serial) is some(ring)
+      and ring.owner_id == customer_id
+      and ring.stage == stage
+  }
 }
 
 // Queues the letter for the stage that a ring has just reached, if that has one.

@@ -13,14 +13,31 @@ import server/http
 import server/private_rows
 import server/saved_state
 import ./access
+import ./answers
+import ./letters
+import ./notes
+import ./payments
 import ./people
 import ./privacy
+import ./returns
 import ./routes
 import ./rules
 import ./state { database }
 
 // Nothing else can look inside a saved note. The rule only compares its author with the caller.
 claim never uses private_rows.read_as except [access.read_note, rules.authors_change_notes]
+
+// Only the calls that show or change notes open one, and no other code gets at it by calling those.
+claim never uses access.read_note except [notes.list, notes.update, notes.delete]
+claim never uses access.read_note except [notes.add_routes]
+
+// Each of these claims `letters.tells_what_is_saved`, so give that claim to any that you add.
+claim never uses letters.queue except [
+  answers.approve,
+  answers.decline,
+  returns.record,
+  payments.record,
+]
 
 fn main() {
   system.private_file_modes()  // so that this machine's other users can't read what it saves

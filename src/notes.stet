@@ -4,6 +4,7 @@ import server/backend { Staff, Tx }
 import server/private_rows { Private }
 import ./access
 import ./account
+import ./letters
 import ./records { Note }
 import ./state { State }
 
@@ -47,6 +48,8 @@ export mutation update(
   number: Int,
   text: Edit<NoteText>,
 ) -> NoteText {
+  claim never uses letters.queue
+
   note = access.own_note(db, staff, tx, id, number)
   new_text = text.over(note.text)
   db.notes.put((id, number), Private(id, Note { ..note, text: new_text }))
@@ -54,6 +57,8 @@ export mutation update(
 }
 
 export mutation delete(staff: Staff, edit db: State, edit tx: Tx, id: Text, seen: Seen<ShownNote>) {
+  claim never uses letters.queue
+
   number = seen.value.number
   seen.check_unchanged(shown(db, staff, number, access.own_note(db, staff, tx, id, number)))
   db.notes.remove((id, number))

@@ -19,6 +19,8 @@ export mutation record(staff: Staff, edit db: State, edit tx: Tx, serial: Text) 
     db.rings.row(serial)?.stage is some(:paid(_, _, payment)) and payment.at == tx.now
   }
 
+  claim if succeeds { letters.tells_what_is_saved(db, serial) }
+
   ring = access.ring_to_handle(db, staff, tx, serial)
   if ring.approval()?.request.remedy != :refund {
     fail calls.invalid("That ring has no approved refund, so there's nothing to pay.")

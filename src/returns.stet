@@ -17,6 +17,7 @@ export mutation record(staff: Staff, edit db: State, edit tx: Tx, serial: Text) 
       and was.owner_id != tx.user_id
       and (old db).names.has(was.owner_id))
   claim if succeeds { db.rings.row(serial)?.stage is some(:returned(_, _)) }
+  claim if succeeds { letters.tells_what_is_saved(db, serial) }
 
   ring = access.ring_to_handle(db, staff, tx, serial)
   approval = match ring.stage {
