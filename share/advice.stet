@@ -1,13 +1,13 @@
 // What the desk proposes for a ring on one finger.
 import ./catalog { RingSize, largest_size, smallest_size }
 import ./fingers { Finger }
-import ./sizing { Fit, Trial, could_fit }
+import ./sizing { Fit, Source, Trial, could_fit }
 
 // What a customer can ask for in place of a ring.
 pub type Remedy = exchange(RingSize) | refund
 
-spec fn is_of(trial: Trial, finger: Finger, size: RingSize) -> Bool {
-  trial.finger == finger and trial.size == size
+spec fn is_of(trial: Trial, finger: Finger, size: RingSize, source: Source) -> Bool {
+  trial.finger == finger and trial.size == size and trial.source == source
 }
 
 spec fn has_size_left(trials: [Trial], finger: Finger) -> Bool {
@@ -15,7 +15,7 @@ spec fn has_size_left(trials: [Trial], finger: Finger) -> Bool {
 }
 
 spec fn last_failed(trials: [Trial], finger: Finger, size: RingSize) -> Bool {
-  latest_fit(trials, finger, size) is some(:tight | :loose | :both)
+  latest_fit(trials, finger, size, :ring) is some(:tight | :loose | :both)
 }
 
 // The whole rule for what's on offer in place of a ring of this size.
@@ -35,22 +35,22 @@ pub spec fn is_right_offer(
   }
 }
 
-// How this size felt when it was last on this finger, or none if it never was.
-pub fn latest_fit(trials: [Trial], finger: Finger, size: RingSize) -> Fit? {
-  claim (result is none) == every trial in trials { not is_of(trial, finger, size) }
+// How this size, from this source, felt when it was last on this finger, or none if it never was.
+pub fn latest_fit(trials: [Trial], finger: Finger, size: RingSize, source: Source) -> Fit? {
+  claim (result is none) == every trial in trials { not is_of(trial, finger, size, source) }
   claim if result is some(fit) {
     any at in 0..trials.size {
-      trials[at] == Trial { finger, size, fit }
-        and every later in at + 1..trials.size { not is_of(trials[later], finger, size) }
+      trials[at] == Trial { finger, size, fit, source }
+        and every later in at + 1..trials.size { not is_of(trials[later], finger, size, source) }
     }
   }
 
-  trials.last_where(it => it.finger == finger and it.size == size)?.fit
+  trials.last_where(it => it.finger == finger and it.size == size and it.source == source)?.fit
 }
 
 // The one remedy that's on offer for a ring. `ring_trials` are those of the `trials` that were made
-// with that very ring. There's none until it has failed on the finger, or if its size has fitted
-// since.
+// with that very ring. There's none until it has failed on the finger, or if a real ring of its
+// size has fitted since. The kit only changes which remedy it is.
 pub fn remedy(
   trials: [Trial],
   ring_trials: [Trial],
@@ -65,8 +65,15 @@ pub fn remedy(
     every size in smallest_size..=largest_size { not could_fit(trials, finger, size) }
   }
 
-  if try latest_fit(ring_trials, finger, ring_size) is :good { return none }
-  if try latest_fit(trials, finger, ring_size) is :good { return none }
+  // The kit alone never gets anyone an offer.
+  claim if result is not none {
+    any trial in ring_trials {
+      is_of(trial, finger, ring_size, :ring) and trial.fit is not :good
+    }
+  }
+
+  if try latest_fit(ring_trials, finger, ring_size, :ring) is :good { return none }
+  if try latest_fit(trials, finger, ring_size, :ring) is :good { return none }
   if sizing.suggestion(trials, finger) is some(size) { :exchange(size) } else { :refund }
 }
 
@@ -82,14 +89,15 @@ pub fn verdict(
 ) -> Verdict {
   spec offered = if result is :offer(it) { some(it) } else { none }
   claim is_right_offer(trials, ring_trials, finger, ring_size, offered)
-  claim (result is :untried) == every trial in ring_trials { not is_of(trial, finger, ring_size) }
+  claim (result is :untried)
+    == every trial in ring_trials { not is_of(trial, finger, ring_size, :ring) }
 
   // Nobody is told to keep a ring whose size their reports rule out, or that they disagree when
   // none of them does.
   claim if result is :keeper { could_fit(trials, finger, ring_size) }
   claim if result is :disputed { not could_fit(trials, finger, ring_size) }
 
-  if latest_fit(ring_trials, finger, ring_size) is none { return :untried }
+  if latest_fit(ring_trials, finger, ring_size, :ring) is none { return :untried }
   if remedy(trials, ring_trials, finger, ring_size) is some(found) { return :offer(found) }
   if sizing.possible_sizes(trials, finger)?.has(ring_size) == true { :keeper } else { :disputed }
 }
@@ -123,11 +131,12 @@ pub fn alternatives(trials: [Trial], failed: Finger, ring_size: RingSize) -> Lis
     found.push(Alternative { finger, may_suit_ring: span.has(ring_size) })
   }
 
-  fit = latest_fit(trials, failed, ring_size)
+  fit = latest_fit(trials, failed, ring_size, :ring)
   found.sort_by(
     other => (
       not other.may_suit_ring,
-      latest_fit(trials, other.finger, ring_size) is not some(:good),
+      latest_fit(trials, other.finger, ring_size, :ring) is not some(:good),
+      latest_fit(trials, other.finger, ring_size, :kit) is not some(:good),
       not is_likelier(other.finger, failed, fit),
       other.finger.digit.preference,
     )

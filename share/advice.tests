@@ -1,8 +1,12 @@
 fn tried(finger: Finger, size: RingSize, fit: Fit) -> Trial { Trial { finger, size, fit } }
 
-// What's on offer for a ring that every trial of its size was made with.
+fn in_kit(finger: Finger, size: RingSize, fit: Fit) -> Trial {
+  Trial { finger, size, fit, source: :kit }
+}
+
+// What's on offer for a ring that every real trial of its size was made with.
 fn offer(trials: [Trial], finger: Finger, size: RingSize) -> Remedy? {
-  remedy(trials, trials.filter(it => it.size == size), finger, size)
+  remedy(trials, trials.filter(it => it.size == size and it.source is :ring), finger, size)
 }
 
 test "nothing is offered for a size that's untried on the finger, or that last fitted it" {
@@ -20,6 +24,16 @@ test "nothing is offered for a ring unless it has failed itself, and its size ha
   expect remedy([good, tight], [good], :left_index, 8) is none
   expect remedy([tight, good], [tight], :left_index, 8) is none
   expect remedy([good, tight], [tight], :left_index, 8) == some(:exchange(11))
+}
+
+test "the kit changes which offer a ring has, and never whether it has one" {
+  (tight, good) = (tried(:left_index, 8, :tight), tried(:left_index, 8, :good))
+  expect offer([in_kit(:left_index, 8, each(:tight, :loose, :both))], :left_index, 8) is none
+  expect offer([tight, in_kit(:left_index, 8, :good)], :left_index, 8) == some(:exchange(11))
+  expect offer([tight, in_kit(:left_index, 9, :good)], :left_index, 8) == some(:exchange(9))
+  expect offer([tight, in_kit(:left_index, 9, :loose)], :left_index, 8) == some(:refund)
+  expect remedy([tight, good, in_kit(:left_index, 8, :tight)], [tight], :left_index, 8) is none
+  expect verdict([good, in_kit(:left_index, 8, :loose)], [good], :left_index, 8) is :disputed
 }
 
 test "a ring that's tight one day and loose the next is as good as both" {
@@ -49,6 +63,17 @@ test "a finger that the ring fits comes first, and one that it can't fit comes l
   ]
 
   expect fingers_after(trials, 9) == [:left_little, :left_middle, :right_middle]
+}
+
+test "a finger that the size fitted in the kit follows one that the ring fitted" {
+  trials = [
+    tried(:left_index, 9, :tight),
+    in_kit(:left_index, 9, :loose),
+    in_kit(:left_thumb, 9, :good),
+    tried(:right_thumb, 9, :good),
+  ]
+
+  expect fingers_after(trials, 9) == [:right_thumb, :left_thumb, :left_ring]
 }
 
 test "a finger that needs another size is still proposed if it's all that's left" {

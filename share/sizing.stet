@@ -6,8 +6,11 @@ import ./fingers { Finger }
 // `both` is tight at some times and loose at others.
 pub type Fit = tight | loose | both | good
 
+// A size is tried as a real ring, or as a plastic one from the sizing kit.
+pub type Source = ring | kit
+
 // What someone found when they wore one size on one finger.
-pub data Trial { finger: Finger, size: RingSize, fit: Fit }
+pub data Trial { finger: Finger, size: RingSize, fit: Fit, source: Source = :ring }
 
 // The brief's rule, word for word. The claims here are about these spec functions, which no code
 // calls.
@@ -37,27 +40,34 @@ spec fn is_middle(trials: [Trial], finger: Finger, size: Int) -> Bool {
 }
 
 // This trial found a size that fits the finger well, and no other has ruled that size out.
-spec fn is_standing_fit(trials: [Trial], finger: Finger, trial: Trial) -> Bool {
-  trial.finger == finger and trial.fit is :good and could_fit(trials, finger, trial.size)
+spec fn is_standing_fit(trials: [Trial], finger: Finger, source: Source, trial: Trial) -> Bool {
+  trial.finger == finger
+    and trial.source == source
+    and trial.fit is :good
+    and could_fit(trials, finger, trial.size)
 }
 
-spec fn has_standing_fit(trials: [Trial], finger: Finger) -> Bool {
-  any trial in trials { is_standing_fit(trials, finger, trial) }
+spec fn has_standing_fit(trials: [Trial], finger: Finger, source: Source) -> Bool {
+  any trial in trials { is_standing_fit(trials, finger, source, trial) }
 }
 
-spec fn is_latest_standing_fit(trials: [Trial], finger: Finger, size: Int) -> Bool {
+spec fn is_latest_standing_fit(trials: [Trial], finger: Finger, source: Source, size: Int) -> Bool {
   any at in 0..trials.size {
     trials[at].size == size
-      and is_standing_fit(trials, finger, trials[at])
-      and every later in at + 1..trials.size { not is_standing_fit(trials, finger, trials[later]) }
+      and is_standing_fit(trials, finger, source, trials[at])
+      and every later in at + 1..trials.size {
+        not is_standing_fit(trials, finger, source, trials[later])
+      }
   }
 }
 
 // The whole rule for the size to try next.
 pub spec fn is_next_size(trials: [Trial], finger: Finger, size: Int) -> Bool {
   could_fit(trials, finger, size)
-    and if has_standing_fit(trials, finger) {
-      is_latest_standing_fit(trials, finger, size)
+    and if has_standing_fit(trials, finger, :ring) {
+      is_latest_standing_fit(trials, finger, :ring, size)
+    } else if has_standing_fit(trials, finger, :kit) {
+      is_latest_standing_fit(trials, finger, :kit, size)
     } else {
       is_middle(trials, finger, size)
     }
@@ -98,16 +108,20 @@ pub fn rules_out(trial: Trial, finger: Finger, size: RingSize) -> Bool {
   possible_sizes([trial], finger)?.has(size) != true
 }
 
-// The size that last fitted this finger well, out of those that are still possible.
-pub fn known_fit(trials: [Trial], finger: Finger) -> RingSize? {
-  claim (result is not none) == has_standing_fit(trials, finger)
-  claim if result is some(size) { is_latest_standing_fit(trials, finger, size) }
+// The size that last fitted this finger well, from this source, out of those that are still
+// possible.
+pub fn known_fit(trials: [Trial], finger: Finger, source: Source) -> RingSize? {
+  claim (result is not none) == has_standing_fit(trials, finger, source)
+  claim if result is some(size) { is_latest_standing_fit(trials, finger, source, size) }
 
   span = try possible_sizes(trials, finger)
-  trials.last_where(it => it.finger == finger and it.fit is :good and span.has(it.size))?.size
+  trials.last_where(
+    it => it.finger == finger and it.source == source and it.fit is :good and span.has(it.size)
+  )?.size
 }
 
 // The size to try next. That's the middle one of those that remain, unless one is known to fit.
+// A real ring's fit is trusted ahead of the kit's.
 pub fn suggestion(trials: [Trial], finger: Finger) -> RingSize? {
   claim if result is some(size) { could_fit(trials, finger, size) }
   claim (result is none)
@@ -122,7 +136,7 @@ pub fn suggestion(trials: [Trial], finger: Finger) -> RingSize? {
   span = try possible_sizes(trials, finger)
   prove are_ends(trials, finger, span.smallest, span.largest)
   prove is_middle(trials, finger, span.middle())
-  known_fit(trials, finger) else span.middle()
+  known_fit(trials, finger, :ring) else known_fit(trials, finger, :kit) else span.middle()
 }
 
 // What's been found on the other fingers never changes the suggestion for this one.
@@ -135,5 +149,6 @@ pub proof fn other_fingers_make_no_difference(trials: [Trial], finger: Finger) {
   }
 
   prove possible_sizes(trials, finger) == possible_sizes(own, finger)
-  prove known_fit(trials, finger) == known_fit(own, finger)
+  prove known_fit(trials, finger, :ring) == known_fit(own, finger, :ring)
+  prove known_fit(trials, finger, :kit) == known_fit(own, finger, :kit)
 }

@@ -1,5 +1,7 @@
 fn on_index(size: RingSize, fit: Fit) -> Trial { Trial { finger: :left_index, size, fit } }
 
+fn in_kit(size: RingSize, fit: Fit) -> Trial { Trial { ..on_index(size, fit), source: :kit } }
+
 fn next_size(trials: [Trial]) -> RingSize? { suggestion(trials, :left_index) }
 
 test "the suggestion is the middle of what remains, or the larger of the middle two" {
@@ -30,6 +32,20 @@ test "of two sizes that fit well, the later is suggested, unless it's been ruled
   expect next_size([twelve, seven]) == 7
   expect next_size([seven, twelve, on_index(11, :loose)]) == 7
   expect next_size([seven, twelve, on_index(11, :loose), on_index(7, :tight)]) == 9
+}
+
+test "the kit rules out sizes just as a ring does" (trials: List<Trial>, finger: Finger) {
+  as_rings = trials.map(it => Trial { ..it, source: :ring })
+  expect possible_sizes(trials, finger) == possible_sizes(as_rings, finger)
+}
+
+test "a size that fitted as a ring comes first, and then the last to fit in the kit" {
+  expect next_size([in_kit(7, :tight), in_kit(12, :loose)]) == 10
+  expect next_size([in_kit(12, :good), in_kit(7, :good)]) == 7
+  expect next_size([on_index(12, :good), in_kit(7, :good)]) == 12
+  expect next_size([in_kit(7, :good), on_index(12, :good)]) == 12
+  expect next_size([on_index(12, :good), in_kit(7, :good), in_kit(12, :loose)]) == 7
+  expect next_size([in_kit(7, :good), on_index(7, :tight)]) == 11
 }
 
 test "other fingers make no difference" (trials: List<Trial>, finger: Finger) {

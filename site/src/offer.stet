@@ -52,7 +52,7 @@ pub view Offer(ring: ShownRing, my_reports: List<ShownReport>, finger: Finger, o
 }
 
 fn why(trials: [Trial], finger: Finger, size: RingSize) -> Text {
-  if sizing.known_fit(trials, finger) == size {
+  if sizing.known_fit(trials, finger, :ring) == size {
     return "You've told us that size {size} fits this finger well."
   }
 

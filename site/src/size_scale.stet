@@ -32,7 +32,7 @@ pub view SizeScale(trials: List<Trial>, finger: Finger) {
       }
     </ol>
     <figcaption>
-      if sizing.known_fit(trials, finger) is some(size) {
+      if sizing.known_fit(trials, finger, :ring) is some(size) {
         "Size {size} fits"
       } else {
         {words.sizes_left(@possible)}
