@@ -5,6 +5,7 @@ import server/two_worlds
 import ../share/catalog { Finish }
 import ./account { joined, signed_in }
 import ./answers { approving }
+import ./kit_results { try_kit }
 import ./main { play }
 import ./payments
 import ./people { invited }
@@ -45,11 +46,13 @@ test "only staff can tell what a member's email address is" with scenarios {
 
 // An exchange isn't among these, since anyone can find out that its replacement's serial number is
 // taken.
-type Secret = report | crossing_out | request | refund
+type Secret = report | kit_report | crossing_out | request | refund
 
 test "a customer can't tell what another has reported, asked for or been given" with scenarios {
   set_time_limit(5m)
-  secret = each(Secret.report, :crossing_out, :request, :refund)
+  secret = each(Secret.report, :kit_report, :crossing_out, :request, :refund)
+  var loose_twelve = kit_results.Marks()
+  loose_twelve[12] = :loose
   two_worlds.run(play, worlds => {
     (ann, bo, admin) = (joined("ann"), invited("bo").0, signed_in("admin"))
     try_ring(ann, "RING01", 8, :tight)
@@ -60,6 +63,7 @@ test "a customer can't tell what another has reported, asked for or been given" 
 
     _ = worlds.secretly(owner: ann, outsiders: [copy bo, anonymous()], () => match secret {
       :report => ann.post_call(Server.reports.add("RING01", :left_index, :loose))
+      :kit_report => ann.post_call(Server.kit_results.enter(:left_index, copy loose_twelve))
       :crossing_out => ann.post_call(Server.reports.take_back(1))
       :request => ann.post_call(Server.requests.ask("RING01", :left_index, :exchange(11), "Ow."))
       :refund => admin.post_call(approving(ann, "RING01"))
@@ -82,6 +86,7 @@ pub fn pry(outsider: TestClient, serial: Str) {
   try_ring(outsider, "PRYING", 8, :tight)
   ask_for(outsider, "PRYING", :exchange(11))
   end_request(outsider, "PRYING", request_for(outsider, "PRYING"))
+  _ = try_kit(outsider, [(12, :loose)])
   _ = outsider.post_call(Server.people.withdraw("nobody"))
 }
 
@@ -128,6 +133,7 @@ fn set_up_rings(customer: TestClient, agent: TestClient, prefix: Str) {
   customer.send(Server.reports.add("{prefix}2", :left_index, :loose))
   customer.send(Server.reports.add("{prefix}2", :right_ring, :good))
   customer.send(Server.reports.take_back(3))
+  _ = try_kit(customer, [(6, :tight), (7, :tight)])
 
   ask_for(customer, "{prefix}2", :exchange(10))
   agent.send(Server.answers.decline("{prefix}2", request_for(customer, "{prefix}2"), prefix))

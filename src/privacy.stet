@@ -10,6 +10,7 @@ import ../share/catalog { Finish, RingSize }
 import ../share/fingers { Finger }
 import ../share/sizing { Fit }
 import ./account
+import ./kit_results { Marks }
 import ./records { Message, Note, Request }
 import ./reports { ShownReport }
 import ./requests
@@ -25,12 +26,14 @@ pub type Call =
   | register(serial: Text, size: RingSize, finish: Finish)
   | remove(seen: Seen<Registration>)
   | report(serial: Text, finger: Finger, fit: Fit)
+  | enter_kit_results(finger: Finger, marks: Marks)
   | take_back(number: Int)
   | ask(serial: Text, finger: Finger, remedy: Remedy, message: Message)
   | withdraw(serial: Text, seen: Seen<Request>)
 
 type Reply =
   | done
+  | count(Int)
   | text(Text)
   | rings(List<ShownRing>)
   | ring(ShownRing)
@@ -48,6 +51,8 @@ fn send(user: User, edit db: State, edit tx: Tx, call: Call) -> Reply {
       return :text(rings.register(user, edit db, edit tx, serial, size, finish))
     :remove(seen) => rings.remove(user, edit db, edit tx, seen)
     :report(serial, finger, fit) => reports.add(user, edit db, edit tx, serial, finger, fit)
+    :enter_kit_results(finger, marks) =>
+      return :count(kit_results.enter(user, edit db, edit tx, finger, marks))
     :take_back(number) => reports.take_back(user, edit db, edit tx, number)
     :ask(serial, finger, remedy, message) =>
       requests.ask(user, edit db, edit tx, serial, finger, remedy, message)

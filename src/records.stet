@@ -12,8 +12,9 @@ pub data Stamp { user_id: Text, at: Moment }
 
 pub fn Stamp.new(tx: Tx) -> Stamp { Stamp { user_id: tx.user_id, at: tx.now } }
 
-// How one ring felt on one finger. One that's crossed out was a mistake, and no longer counts.
-pub data Report { serial: Text, trial: Trial, at: Moment, crossed_out: Stamp? = none }
+// How one size felt on one finger. One that's crossed out was a mistake, and no longer counts. One
+// from the sizing kit has no serial number.
+pub data Report { serial: Text?, trial: Trial, at: Moment, crossed_out: Stamp? = none }
 
 pub type Message = Text where it.char_count() <= 1_000, "Keep it to 1,000 characters."
 
@@ -88,8 +89,8 @@ pub type Deed =
   | received
   | paid
 
-// One line of a customer's history.
-pub data Event { serial: Text, deed: Deed, stamp: Stamp }
+// One line of a customer's history. One about the sizing kit has no serial number.
+pub data Event { serial: Text?, deed: Deed, stamp: Stamp }
 
 pub type NoteText = Text
   where not it.is_blank() and it.char_count() <= 4_000, "Write a note of up to 4,000 characters."

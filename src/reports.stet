@@ -10,7 +10,7 @@ import ./state { State }
 
 pub data ShownReport {
   key number: Int,
-  serial: Text,
+  serial: Text?,  // One from the sizing kit has none.
   trial: Trial,
   at: Moment,
   is_crossed_out: Bool,
@@ -84,8 +84,8 @@ export mutation add(
 export mutation take_back(user: User, edit db: State, edit tx: Tx, number: Int) {
   customer = access.themselves(user)
   report = access.report(db, customer, number)
-  if report.crossed_out is none {
-    rings.check_unsettled(access.own_ring(db, user, report.serial))
+  if report.crossed_out is none and report.serial is some(serial) {
+    rings.check_unsettled(access.own_ring(db, user, serial))
   }
 
   cross_out(edit db, tx, customer, number)

@@ -7,6 +7,7 @@ import ./answers
 import ./customers
 import ./desk
 import ./history
+import ./kit_results
 import ./letters
 import ./notes
 import ./payments
@@ -32,6 +33,7 @@ pub fn add(edit router: backend.Router) {
   customers.add_routes(edit router)
   desk.add_routes(edit router)
   history.add_routes(edit router)
+  kit_results.add_routes(edit router)
   notes.add_routes(edit router)
   payments.add_routes(edit router)
   people.add_routes(edit router)

@@ -45,8 +45,9 @@ pub fn reports_are_kept(before: State, after: State, tx: Tx) -> Bool {
 pub fn reports_are_on_own_rings(before: State, after: State) -> Bool {
   after.reports.all_changes(before.reports, (key, old_report, new_report) => {
     (none, some(report)) = (old_report, new_report) else return true
-    ring = after.rings.get(report.serial) else return false
-    ring.owner_id == key.0 and ring.size == report.trial.size and ring.approval() is none
+    serial = report.serial else return report.trial.source is :kit
+    ring = after.rings.get(serial) else return false
+    report.trial.source is :ring and ring.owner_id == key.0 and ring.size == report.trial.size and ring.approval() is none
   })
 }
 
@@ -56,7 +57,7 @@ pub fn agents_cross_out_settled_reports(before: State, after: State, tx: Tx) -> 
   after.reports.all_changes(before.reports, (key, _, new_report) => {
     report = new_report else return true
     stamp = report.crossed_out else return true
-    is_settled = before.rings.get(report.serial)?.approval() is not none
+    is_settled = report.serial is some(serial) and before.rings.get(serial)?.approval() is not none
     stamp.user_id == tx.user_id and (not is_settled or is_agent_for(key.0, tx))
   })
 }
@@ -255,11 +256,12 @@ pub fn customers_add_within_limit(before: State, after: State, tx: Tx) -> Bool {
 // The change withdraws a waiting request, adds this one line about it, and touches no other ring
 // or report.
 fn only_withdraws(before: State, after: State, customer_id: Str, event: Event) -> Bool {
+  serial = event.serial else return false
   event.deed is :withdrew
-    and before.rings.get(event.serial)?.stage is some(:requested(_))
-    and after.rings.get(event.serial)?.stage == :in_use
+    and before.rings.get(serial)?.stage is some(:requested(_))
+    and after.rings.get(serial)?.stage == :in_use
     and after.history.count_under(customer_id) == before.history.count_under(customer_id) + 1
-    and after.rings.all_changes(before.rings, (serial, _, _) => serial == event.serial)
+    and after.rings.all_changes(before.rings, (changed, _, _) => changed == serial)
     and after.reports.all_changes(before.reports, (_, _, _) => false)
 }
 

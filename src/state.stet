@@ -121,7 +121,7 @@ pub State is saved_state.Stored {
     proved require kept_reports
 
     kept_reported_rings = tx.keeps_rule(
-      "a new report is on its customer's own unsettled ring, and has that ring's size",
+      "a new report is on the kit, or on its customer's own unsettled ring and in its size",
       rules.reports_are_on_own_rings(before, after),
     )
     proved require kept_reported_rings

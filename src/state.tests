@@ -46,6 +46,10 @@ fn report_of(size: RingSize, fit: Fit) -> Report {
   Report { serial: "RING01", trial: Trial { finger: :left_index, size, fit }, at: Moment.epoch() }
 }
 
+fn kit_report_of(size: RingSize, fit: Fit, finger: Finger = :left_index) -> Report {
+  Report { serial: none, trial: Trial { finger, size, fit, source: :kit }, at: Moment.epoch() }
+}
+
 fn stamp_of(user_id: Str) -> Stamp { Stamp { user_id, at: Moment.epoch() } }
 
 fn request_of(remedy: Remedy) -> Request {
@@ -160,6 +164,17 @@ test "a new report is on its customer's own unsettled ring, and has that ring's 
   expect broken_by("ann", db => db.reports.put(("ann", 3), made_up)).contains(rule)
 }
 
+test "a kit report needs no ring, and can't pass for a ring's" {
+  in_kit = kit_report_of(9, :loose)
+  expect broken_by("bo", recorded_for: "bo", db => db.reports.put(("bo", 1), in_kit)) == ""
+  mislabeled = each(
+    Report { ..report_of(8, :loose), serial: none },
+    Report { ..kit_report_of(8, :loose), serial: "RING01" },
+  )
+
+  expect broken_by("ann", db => db.reports.put(("ann", 3), mislabeled)).contains("on the kit")
+}
+
 test "crossing out is in the caller's name, and takes another agent once the ring is settled" {
   expect broken_by("ann", db => force_cross_out(edit db, "mika")).contains("crossing out")
 
@@ -265,6 +280,7 @@ test "a ring is exchanged or refunded only if its own reports rule out its size"
     Report { ..report, crossed_out: stamp_of("ann") },
     Report { ..report, trial: Trial { ..report.trial, finger: :right_ring } },
     report_of(8, :good),
+    kit_report_of(8, fit),
   )
 
   var start = asking(remedy)

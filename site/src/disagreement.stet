@@ -23,7 +23,7 @@ pub view Disagreement(ring: ShownRing, my_reports: List<ShownReport>, finger: Fi
     for report in @against {
       <ReportRow
         report={report}
-        may_cross_out={@correctable.has(report.serial)}
+        may_cross_out={@correctable.any(it => it == report.serial)}
         on.cross_out={await Server.reports.take_back(report.number)}
       />
     }

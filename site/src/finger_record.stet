@@ -21,7 +21,7 @@ pub view FingerRecord(
       for report in all_reports if report.trial.finger == finger {
         <ReportRow
           report={report}
-          may_cross_out={correctable.has(report.serial)}
+          may_cross_out={correctable.any(it => it == report.serial)}
           on.cross_out={await on.cross_out(report.number)}
         />
       }
@@ -36,7 +36,7 @@ pub view ReportRow(report: ShownReport, may_cross_out: Bool, on.cross_out) {
     <div>
       if report.is_crossed_out { <del>{@finding}</del> } else { <span>{@finding}</span> }
       <small>
-        "{locale.moment_date(report.at)} · {report.serial}"
+        "{locale.moment_date(report.at)} · {words.subject(report.serial)}"
         if report.is_crossed_out { " · crossed out" }
       </small>
     </div>

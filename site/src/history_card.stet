@@ -17,7 +17,7 @@ pub view HistoryCard(events: List<ShownEvent>) {
       for i, entry in events if @is_expanded or i < shown_at_first {
         <li>
           <p><strong>{entry.who}</strong> " {told(entry.deed)}"</p>
-          <small>"{locale.date_time(entry.at)} · {entry.serial}"</small>
+          <small>"{locale.date_time(entry.at)} · {words.subject(entry.serial)}"</small>
         </li>
       }
     </ol>

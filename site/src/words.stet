@@ -41,3 +41,6 @@ pub fn deal(ring_size: Int, wanted: Remedy) -> Text {
     :refund => "Refund size {ring_size}"
   }
 }
+
+// What a report or a line of the history is about.
+pub fn subject(serial: Text?) -> Text { serial else "Sizing kit" }

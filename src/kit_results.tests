@@ -1,0 +1,141 @@
+import server/scenarios { TestClient, kill, start }
+import ./account { joined, signed_in }
+import ./answers { ann_waiting, approving }
+import ./customers { customer_id }
+import ./main { play }
+import ./reports { try_ring }
+import ./requests { ask_for, request_for }
+import ./rings
+
+// Returns how many reports that saved.
+pub fn try_kit(customer: TestClient, marks: [(RingSize, Fit)], on: Finger = :left_index) -> Int {
+  customer.send(Server.kit_results.enter(on, Map.of(marks, it => it)))
+}
+
+fn found_by(customer: TestClient) -> List<(RingSize, Fit)> {
+  customer.send(Server.reports.mine()).map(it => (it.trial.size, it.trial.fit))
+}
+
+pub fn lines_in_history(name: Str) -> Int {
+  signed_in("admin").send(Server.history.list(customer_id(name))).size
+}
+
+test "each mark is a report from the kit, smallest size first, through a restart" with scenarios {
+  play(() => {
+    ann = joined("ann")
+    try_ring(ann, "RING01", 8, :tight)
+    expect try_kit(ann, [(10, :loose), (9, :good)]) == 2
+    kill()
+    start([])
+    expect try_kit(ann, [(9, :good), (10, :loose)]) == 0 and lines_in_history("ann") == 4
+    expect ann.send(Server.reports.mine()).map(it => (it.serial, it.trial)) == [
+      (some("RING01"), Trial { finger: :left_index, size: 8, fit: :tight, source: :ring }),
+      (none, Trial { finger: :left_index, size: 9, fit: :good, source: :kit }),
+      (none, Trial { finger: :left_index, size: 10, fit: :loose, source: :kit }),
+    ]
+
+    ask_for(ann, "RING01", :exchange(9))
+  })
+}
+
+test "a mark is skipped only if it repeats its size's latest kit report that counts on that finger"
+    with scenarios {
+  play(() => {
+    ann = joined("ann")
+    try_ring(ann, "RING01", 8, :tight)
+    expect try_kit(ann, [(8, :tight)]) == 1
+    expect try_kit(ann, [(8, :tight)], on: :right_index) == 1
+    expect try_kit(ann, [(8, :good)]) == 1
+    expect try_kit(ann, [(8, :tight)]) == 1
+
+    ann.send(Server.reports.add("RING01", :left_index, :good))
+    expect try_kit(ann, [(7, :tight), (8, :tight)]) == 1
+
+    ann.send(Server.reports.take_back(5))
+    expect try_kit(ann, [(8, :good)]) == 0
+    expect try_kit(ann, [(8, :tight)]) == 1
+  })
+}
+
+test "an entry that's empty, out of order, out of range or marks a size twice is refused whole"
+    with scenarios {
+  play(() => {
+    ann = joined("ann")
+    expect try_kit(ann, [(8, :loose), (10, :tight)]) fails e
+      and e.message.starts_with("Sizes 8 and 10 clash.")
+    expect try_kit(ann, [(6, :tight), (10, :tight), (9, :good)]) fails e
+      and e.message.starts_with("Sizes 9 and 10 clash.")
+    expect try_kit(ann, [(9, :both), (10, :good), (13, :loose)]) fails e
+      and e.message.starts_with("Sizes 9 and 10 clash.")
+    expect try_kit(ann, []) fails e and e.message == "Mark at least one size."
+
+    entry = `{"finger":"left_index","marks":[[8,"tight"],[SIZE,"loose"]]}`
+    for size in ["14", "5", "8"] {
+      expect ann.post("/_calls/kit_results/enter", entry.replace("SIZE", size)).status() == 400
+    }
+
+    expect found_by(ann) == [] and lines_in_history("ann") == 0
+    expect ann.post("/_calls/kit_results/enter", entry.replace("SIZE", "13")).status() == 200
+  })
+}
+
+// As the ticket words it, by reading along the row of sizes.
+fn plainly_runs_in_order(take fits: List<Fit>) -> Bool {
+  while fits.first() == :tight { _ = fits.remove(0) }
+  while fits.last() == :loose { _ = fits.pop() }
+  fits.all(it => it is :good) or fits.all(it => it is :both)
+}
+
+test "marks clash exactly when they don't run tight, then fitting well or both, then loose" {
+  choices: List<Fit?> = [none, :tight, :good, :both, :loose]
+  for code in 0..choices.size.pow(5) {
+    var marks = Marks(), fits = List<Fit>()
+    for at, size in [RingSize(6), 7, 9, 12, 13] {
+      fit = choices[code / choices.size.pow(at) % choices.size] else continue
+      marks[size] = fit
+      fits.push(fit)
+    }
+
+    expect (clash(marks) is none) == plainly_runs_in_order(fits)
+  }
+}
+
+test "the kit alone gets no ring exchanged or refunded" with scenarios {
+  play(() => {
+    bo = joined("bo")
+    (fit, remedy): (Fit, advice.Remedy) = each((:tight, :exchange(10)), (:both, :refund))
+    _ = try_kit(bo, [(7, fit), (12, :loose)])
+    _ = bo.send(Server.rings.register("RING02", 7, :silver))
+    expect ask_for(bo, "RING02", remedy) fails e and e.message.starts_with("First tell us")
+
+    bo.send(Server.reports.add("RING02", :left_index, :tight))
+    ask_for(bo, "RING02", remedy)
+  })
+}
+
+test "a kit report outdates a request only if it changes the offer" with scenarios {
+  play(() => {
+    (ann, agent) = (ann_waiting(), signed_in("admin"))
+    (asked, approval) = (request_for(ann, "RING01").value, approving(ann, "RING01", "RING02"))
+    _ = try_kit(ann, [(8, :good)])
+    _ = try_kit(ann, [(9, :loose)])
+    expect agent.send(approval) fails e and e.message.contains("outdated")
+    expect request_for(ann, "RING01").value == asked
+
+    ann.send(Server.reports.take_back(3))
+    agent.send(approval)
+    expect ann.send(Server.rings.one("RING02")).size == 11
+  })
+}
+
+test "an entry is saved whole and once, even if the server crashes or its disk fails"
+    with scenarios {
+  play(() => {
+    ann = joined("ann")
+    marks: List<(RingSize, Fit)> = [(8, :tight), (9, :good), (10, :good), (11, :loose)]
+    entry = Server.kit_results.enter(:left_index, Map.of(marks, it => it))
+    _ = simulate(() => ann.post_call(entry))
+    expect try_kit(ann, marks) is 0 | 4
+    expect found_by(ann) == marks and lines_in_history("ann") == 4
+  })
+}
