@@ -56,7 +56,13 @@ export mutation approve(
     fail calls.invalid("The customer's reports have changed since they asked, so this is outdated.")
   }
 
-  var approval = Approval { request, stamp: Stamp(tx), return_due: deadlines.return_due(tx.now) }
+  var approval = Approval {
+    request,
+    stamp: Stamp(tx),
+    return_due: deadlines.return_due(tx.now),
+    last_report: db.reports.all().under(ring.owner_id).keys().last()?.1 else 0,
+  }
+
   if request.remedy is :exchange(size) {
     serials.check_same(serial else "", serial_again else "")
     new_serial = rings.read_unused_serial(db, serial else "")

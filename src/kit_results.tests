@@ -1,3 +1,4 @@
+import tasks
 import server/scenarios { TestClient, kill, start }
 import ./account { joined, signed_in }
 import ./answers { ann_waiting, approving }
@@ -125,6 +126,64 @@ test "a kit report outdates a request only if it changes the offer" with scenari
     ann.send(Server.reports.take_back(3))
     agent.send(approval)
     expect ann.send(Server.rings.one("RING02")).size == 11
+  })
+}
+
+test "a kit report can be taken back until the next approval for its finger" with scenarios {
+  play(() => {
+    (ann, agent) = (joined("ann"), signed_in("admin"))
+    try_ring(ann, "RING01", 8, :tight)
+    _ = try_kit(ann, [(9, :good), (10, :loose)])
+    _ = try_kit(ann, [(7, :tight)], on: :right_index)
+    ask_for(ann, "RING01", :exchange(9))
+    agent.send(approving(ann, "RING01", "RING02"))
+    _ = try_kit(ann, [(12, :loose)])
+    kill()
+    start([])
+    expect ann.send(Server.reports.mine()).map(it => it.is_settled)
+      == [true, true, true, false, false]
+    for number in [2, 3] {
+      expect ann.send(Server.reports.take_back(number)) fails e
+        and e.message.contains("takes an agent")
+    }
+
+    ann.send(Server.reports.take_back(5))
+    ann.send(Server.reports.add("RING02", :left_index, :tight))
+    ask_for(ann, "RING02", :refund)
+    if each(true, false) {
+      agent.send(Server.customers.cross_out(customer_id("ann"), 3))
+      ask_for(ann, "RING02", :exchange(12))
+    } else {
+      _ = try_kit(ann, [(13, :loose)])
+      agent.send(approving(ann, "RING02"))
+      expect ann.send(Server.reports.take_back(7)) fails e and e.message.contains("takes an agent")
+    }
+
+    ann.send(Server.reports.take_back(4))
+  })
+}
+
+test "another customer's approval settles no kit report" with scenarios {
+  play(() => {
+    bo = joined("bo")
+    _ = try_kit(bo, [(9, :good)])
+    signed_in("admin").send(approving(ann_waiting(), "RING01", "RING02"))
+    bo.send(Server.reports.take_back(1))
+  })
+}
+
+test "a kit report is either taken back or counted by an approval, and never both" with scenarios {
+  play(() => {
+    (ann, agent) = (joined("ann"), signed_in("admin"))
+    try_ring(ann, "RING01", 8, :tight)
+    _ = try_kit(ann, [(9, :loose)])
+    ask_for(ann, "RING01", :refund)
+    calls = [(agent, approving(ann, "RING01")), (copy ann, Server.reports.take_back(2))]
+    simulate(only: [], () => {
+      replies = tasks.map_index(2, i => calls[i].0.post_call(calls[i].1))
+      is_taken_back = ann.send(Server.reports.mine())[1].is_crossed_out
+      expect replies.map(it => it.status()) == if is_taken_back { [400, 200] } else { [200, 400] }
+    })
   })
 }
 

@@ -23,12 +23,15 @@ pub type Reason = Text
 
 pub data Request { finger: Finger, remedy: Remedy, message: Message, at: Moment }
 
-// `replacement` is the new ring's serial number, which a refund doesn't have.
+// `replacement` is the new ring's serial number, which a refund doesn't have. `last_report` is the
+// number of the customer's latest report at the time, which tells what came before more surely than
+// the clock does. It's 0 in an approval from before there were kit reports.
 pub data Approval {
   request: Request,
   stamp: Stamp,
   return_due: time.Date,
   replacement: Text? = none,
+  last_report: Int = 0,
 }
 
 pub fn Approval.is_overdue(self, today: time.Date) -> Bool { @return_due < today }

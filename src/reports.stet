@@ -1,10 +1,11 @@
 // What customers say about how their rings fit.
+import calls
 import server/backend { Tx, User }
 import ../share/fingers { Finger }
 import ../share/sizing { Fit, Trial }
 import ./access { Customer }
 import ./history
-import ./records { Report, Stamp }
+import ./records { Approval, Report, Stamp }
 import ./rings
 import ./state { State }
 
@@ -14,16 +15,32 @@ pub data ShownReport {
   trial: Trial,
   at: Moment,
   is_crossed_out: Bool,
+  is_settled: Bool,  // Only another agent can cross it out.
+}
+
+// Gives each with its ring's serial number.
+fn approvals_of(db: State, customer: Customer) -> List<(Text, Approval)> {
+  access.rings(db, customer).filter_map(((serial, ring)) => (serial, try ring.approval()))
+}
+
+// A ring's reports are settled by its own approval, and the kit's by the next one for their finger.
+fn is_settled(approvals: [(Text, Approval)], number: Int, report: Report) -> Bool {
+  approvals.any(((approved_serial, approval)) => match report.serial {
+    some(serial) => serial == approved_serial
+    none => approval.request.finger == report.trial.finger and number <= approval.last_report
+  })
 }
 
 // Gives the oldest first.
 pub fn shown_for(db: State, customer: Customer) -> List<ShownReport> {
+  approvals = approvals_of(db, customer)
   access.reports(db, customer).map(((number, report)) => ShownReport {
     number,
     serial: report.serial,
     trial: report.trial,
     at: report.at,
     is_crossed_out: report.crossed_out is not none,
+    is_settled: is_settled(approvals, number, report),
   })
 }
 
@@ -79,13 +96,16 @@ export mutation add(
   history.record(edit db, tx, user.id, serial, :reported(trial))
 }
 
-// Crosses out one of the customer's own reports, which they made by mistake. Once its ring has been
-// exchanged or refunded, that takes an agent.
+// Crosses out one of the customer's own reports, which they made by mistake. Once it's settled,
+// that takes an agent.
 export mutation take_back(user: User, edit db: State, edit tx: Tx, number: Int) {
   customer = access.themselves(user)
   report = access.report(db, customer, number)
-  if report.crossed_out is none and report.serial is some(serial) {
+  if report.crossed_out is not none { return }
+  if report.serial is some(serial) {
     rings.check_unsettled(access.own_ring(db, user, serial))
+  } else if is_settled(approvals_of(db, customer), number, report) {
+    fail calls.invalid("An exchange or a refund has been approved for that finger since, so crossing this out takes an agent.")
   }
 
   cross_out(edit db, tx, customer, number)

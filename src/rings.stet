@@ -37,7 +37,7 @@ pub data ShownRing {
 }
 
 fn outcome_of(approval: Approval) -> Outcome {
-  Approval { request, stamp, return_due, replacement } = approval
+  Approval { request, stamp, return_due, replacement, last_report: _ } = approval
   Outcome { request, approved_at: stamp.at, return_due, replacement }
 }
 

@@ -57,7 +57,14 @@ pub fn agents_cross_out_settled_reports(before: State, after: State, tx: Tx) -> 
   after.reports.all_changes(before.reports, (key, _, new_report) => {
     report = new_report else return true
     stamp = report.crossed_out else return true
-    is_settled = report.serial is some(serial) and before.rings.get(serial)?.approval() is not none
+    is_settled = match report.serial {
+      some(serial) => before.rings.get(serial)?.approval() is not none
+      none => before.rings.all_with_key(it => it.owner, key.0).values().any(ring => {
+        approval = ring.approval() else return false
+        approval.request.finger == report.trial.finger and key.1 <= approval.last_report
+      })
+    }
+
     stamp.user_id == tx.user_id and (not is_settled or is_agent_for(key.0, tx))
   })
 }
@@ -132,6 +139,13 @@ pub fn approvals_rest_on_own_reports(before: State, after: State) -> Bool {
   all_new_approvals(before, after, (serial, ring, approval) => {
     reports = after.reports.all().under(ring.owner_id).values()
     is_ruled_out(reports.filter(it => it.serial == serial), approval.request.finger, ring.size)
+  })
+}
+
+// So every kit report that an approval has counted is settled by it.
+pub fn approvals_cover_earlier_reports(before: State, after: State) -> Bool {
+  all_new_approvals(before, after, (_, ring, approval) => {
+    after.reports.all().under(ring.owner_id).keys().all(key => key.1 <= approval.last_report)
   })
 }
 

@@ -127,7 +127,7 @@ pub State is saved_state.Stored {
     proved require kept_reported_rings
 
     kept_crossings = tx.keeps_rule(
-      "crossing out is in the caller's name, and takes another agent once the ring is settled",
+      "crossing out is in the caller's name, and takes another agent once the report is settled",
       rules.agents_cross_out_settled_reports(before, after, tx),
     )
     proved require kept_crossings
@@ -173,6 +173,12 @@ pub State is saved_state.Stored {
       rules.approvals_rest_on_own_reports(before, after),
     )
     proved require kept_grounds
+
+    kept_coverage = tx.keeps_rule(
+      "an approval covers every report that came before it",
+      rules.approvals_cover_earlier_reports(before, after),
+    )
+    proved require kept_coverage
 
     kept_exchanges = tx.keeps_rule(
       "an exchange sends its customer one ring, in the approved size",

@@ -68,6 +68,7 @@ fn approval_of(remedy: Remedy) -> Approval {
     stamp: stamp_of("mika"),
     return_due: deadlines.today(Moment.epoch()),
     replacement: if remedy is :refund { none } else { "RING02" },
+    last_report: 4,
   }
 }
 
@@ -185,6 +186,31 @@ test "crossing out is in the caller's name, and takes another agent once the rin
   expect broken_by("ann", before: settled, is_agent: each(false, true), db => {
     force_cross_out(edit db, "ann")
   }).contains("crossing out")
+}
+
+test "crossing out a kit report takes another agent once an approval for its finger has counted it" {
+  (number, finger, is_settled): (Int, Finger, Bool) =
+    each((4, :left_index, true), (5, :left_index, false), (4, :right_index, false))
+  (user_id, is_agent) = each(("ann", false), ("ann", true), ("mika", true))
+  report = kit_report_of(13, :loose, finger: finger)
+  var start = each(exchanged(), sample(paid_by("mika")))
+  start.reports.put(("ann", number), report)
+  broken = broken_by(user_id, before: start, is_agent: is_agent, db => {
+    db.reports.put(("ann", number), Report { ..report, crossed_out: stamp_of(user_id) })
+  })
+
+  expect if is_settled and user_id == "ann" {
+    broken.contains("crossing out")
+  } else {
+    broken == ""
+  }
+}
+
+test "an approval covers every report that came before it" {
+  var start = asking(:exchange(10))
+  start.reports.put(("ann", 5), kit_report_of(13, :loose))
+  expect broken_by("mika", before: start, db => force_approval(edit db, :exchange(10)))
+    .contains("covers every report")
 }
 
 test "only a ring's owner can ask for an exchange or a refund" {
