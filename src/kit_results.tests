@@ -1,4 +1,5 @@
 import tasks
+import test_tabs { css }
 import server/scenarios { TestClient, kill, start }
 import ./account { joined, signed_in }
 import ./answers { ann_waiting, approving }
@@ -196,5 +197,114 @@ test "an entry is saved whole and once, even if the server crashes or its disk f
     _ = simulate(() => ann.post_call(entry))
     expect try_kit(ann, marks) is 0 | 4
     expect found_by(ann) == marks and lines_in_history("ann") == 4
+  })
+}
+
+// ## Through the page
+
+test "a customer and an agent both see which reports are the kit's" with scenarios, test_tabs {
+  play(() => {
+    ann = joined("ann")
+    try_ring(ann, "RING01", 8, :tight)
+    _ = try_kit(ann, [(9, :good), (10, :loose)])
+    kill()
+    start([])
+    file = signed_in("admin").open_tab("/customers/{customer_id("ann")}")
+    fingers = ann.open_tab("/fingers")
+    for tab in [copy file, copy fingers] {
+      expect tab.texts(css(".finger-record .list span"))
+        == ["Size 8 was tight", "Kit size 9 fitted well", "Kit size 10 was loose"]
+      expect tab.texts(css(".scale small")) == ["Tight", "Fits", "Loose"]
+      expect tab.texts(css(".scale li:has(.source) b")) == ["9", "10"]
+      expect tab.is_visible("Only size 9 is left. The kit's 9 fitted well.")
+    }
+
+    expect file.texts(css(".timeline p"))[..3] == [
+      "ann reported that kit size 10 was loose on the left index finger",
+      "ann reported that kit size 9 fitted well on the left index finger",
+      "ann reported that size 8 was tight on the left index finger",
+    ]
+
+    expect fingers.texts(css(".band")) == ["9"] and fingers.count(css(".band.fits")) == 0
+    fingers.click("Right index finger")
+    expect fingers.is_visible("Sizes 6 to 13 are still possible")
+
+    fingers.visit("/rings/RING01")
+    expect fingers.is_enabled("Ask for size 9")
+    expect fingers.has_text(css(".offer"), "the sizing kit's size 9 fitted this finger well")
+  })
+}
+
+test "a size that fits in the kit doesn't make a tight ring fit" with scenarios, test_tabs {
+  play(() => {
+    ann = ann_waiting()
+    _ = try_kit(ann, [(8, :good)])
+    tab = ann.open_tab("/")
+    expect tab.texts(css(".badge")) == ["Asked for size 11"]
+    tab.click("Silver, size 8")
+    expect tab.texts(css(".offer h3")) == ["Your next size is 11"] and tab.count(css(".alert")) == 0
+    expect not tab.screen().lower_ascii().contains("fits") and tab.count(css(".source")) == 0
+
+    _ = try_kit(ann, [(9, :loose)])
+    tab.reload()
+    expect tab.is_visible("No size is left") and tab.is_enabled("Ask for a refund")
+    expect tab.has_text(css(".alert"), "we can't approve this")
+
+    tab.click("I reported something by mistake")
+    tab.click("Cross out: Kit size 9 was loose")
+    tab.click("Cross out")
+    signed_in("admin").send(approving(ann, "RING01", "RING02"))
+  })
+}
+
+test "a ring that fitted is suggested ahead of the kit, until the kit disagrees with it"
+    with scenarios, test_tabs {
+  play(() => {
+    ann = joined("ann")
+    try_ring(ann, "RING03", 10, :good)
+    try_ring(ann, "RING01", 8, :tight)
+    _ = try_kit(ann, [(9, :good)])
+    expect ann.open_tab("/rings/RING01").is_enabled("Ask for size 10")
+
+    _ = try_kit(ann, [(8, :tight), (10, :loose)])
+    expect ann.open_tab("/rings/RING01").is_enabled("Ask for size 9")
+    tab = ann.open_tab("/rings/RING03")
+    expect tab.texts(css(".offer h3")) == ["Your reports disagree"]
+    expect tab.texts(css(".offer li span")) == ["Kit size 10 was loose"]
+    expect tab.texts(css(".source")) == ["ring and kit", "kit", "kit"]
+    expect tab.is_enabled("Cross out: Kit size 10 was loose") and tab.count(css(".alert")) == 0
+
+    ask_for(ann, "RING01", :exchange(9))
+    signed_in("admin").send(approving(ann, "RING01", "RING02"))
+    tab.reload()
+    expect tab.count(css(".offer button")) == 0
+    expect tab.has_text(css(".offer .alert"), "a report on the sizing kit takes an agent")
+  })
+}
+
+test "only an agent is offered to cross out a kit report that's settled" with scenarios, test_tabs {
+  play(() => {
+    (ann, agent) = (joined("ann"), signed_in("admin"))
+    try_ring(ann, "RING01", 8, :tight)
+    _ = try_kit(ann, [(9, :good), (10, :loose)])
+    _ = try_kit(ann, [(7, :tight)], on: :right_index)
+    ask_for(ann, "RING01", :exchange(9))
+    agent.send(approving(ann, "RING01", "RING02"))
+    _ = try_kit(ann, [(12, :loose)])
+    tab = ann.open_tab("/fingers")
+    expect tab.texts(css(".list li:has(button) span"))
+      == ["Kit size 12 was loose", "Kit size 7 was tight"]
+    tab.click("Cross out: Kit size 12 was loose")
+    tab.click("Cross out")
+    ann.send(Server.reports.add("RING02", :left_index, :tight))
+    expect ann.open_tab("/rings/RING02").is_enabled("Ask for a refund")
+
+    file = agent.open_tab("/customers/{customer_id("ann")}")
+    file.click("Cross out: Kit size 10 was loose")
+    file.click("Cross out")
+    expect file.texts(css(".timeline p"))[0]
+      == "Admin crossed out that kit size 10 was loose on the left index finger"
+    tab.visit("/rings/RING02")
+    expect tab.is_visible("Sizes 10 to 13 are still possible") and tab.is_enabled("Ask for size 12")
   })
 }

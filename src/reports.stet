@@ -105,7 +105,9 @@ export mutation take_back(user: User, edit db: State, edit tx: Tx, number: Int) 
   if report.serial is some(serial) {
     rings.check_unsettled(access.own_ring(db, user, serial))
   } else if is_settled(approvals_of(db, customer), number, report) {
-    fail calls.invalid("An exchange or a refund has been approved for that finger since, so crossing this out takes an agent.")
+    fail calls.invalid(
+      "An exchange or a refund has been approved for that finger since, so crossing this out takes an agent."
+    )
   }
 
   cross_out(edit db, tx, customer, number)

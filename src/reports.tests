@@ -237,6 +237,7 @@ test "a ring is said to fit only if no report rules out its size, or else those 
     expect (tab.count(css(".offer form")) == 1) == has_offer
 
     named = tab.texts(css(".offer li small")).map(it => Text(it.cut_text(" · ").1 else ""))
-    expect named == if disagrees { against.map(it => Text(it.serial else "Sizing kit")) } else { [] }
+    expect named
+      == if disagrees { against.map(it => Text(it.serial else "Sizing kit")) } else { [] }
   })
 }

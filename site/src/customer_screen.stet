@@ -21,8 +21,8 @@ view CustomerScreen(id: Text) at "/customers/{id}" in Shell {
   live file = await Server.customers.file(id)
   live all_notes = await Server.notes.list(id)
   live events = await Server.history.list(id)
-  live correctable: List<Text> = if @file.may_act {
-    @file.rings.map(ring => ring.serial)
+  live correctable: List<Int> = if @file.may_act {
+    @file.reports.map(report => report.number)
   } else {
     []
   }

@@ -7,12 +7,8 @@ import ./finger_record { ReportRow }
 import ./findings
 
 pub view Disagreement(ring: ShownRing, my_reports: List<ShownReport>, finger: Finger) {
-  live my_rings = Server.rings.mine()
   live against = findings.against(my_reports, ring, finger)
-  live reported =
-    (@my_rings else []).filter(it => @against.any(report => report.serial == it.serial))
-  live correctable = @reported.filter(it => not findings.is_settled(it)).map(it => it.serial)
-  live settled = @reported.filter(it => findings.is_settled(it)).map(it => it.serial)
+  live settled = settled_subjects(@against)
 
   <h3>"Your reports disagree"</h3>
   <p>
@@ -23,7 +19,7 @@ pub view Disagreement(ring: ShownRing, my_reports: List<ShownReport>, finger: Fi
     for report in @against {
       <ReportRow
         report={report}
-        may_cross_out={@correctable.any(it => it == report.serial)}
+        may_cross_out={not report.is_settled}
         on.cross_out={await Server.reports.take_back(report.number)}
       />
     }
@@ -38,4 +34,15 @@ pub view Disagreement(ring: ShownRing, my_reports: List<ShownReport>, finger: Fi
       "has been approved. Please get in touch with us."
     </p>
   }
+}
+
+// What the reports that only an agent can cross out were made with, each named once.
+fn settled_subjects(reports: [ShownReport]) -> List<Text> {
+  var subjects = List<Text>()
+  for report in reports {
+    subject: Text = report.serial else "the sizing kit"
+    if report.is_settled and not subjects.has(subject) { subjects.push(subject) }
+  }
+
+  subjects
 }

@@ -29,6 +29,11 @@ pub fn against(all: [ShownReport], ring: ShownRing, finger: Finger) -> List<Show
   all.filter(it => not it.is_crossed_out and sizing.rules_out(it.trial, finger, ring.size))
 }
 
+// The numbers of the reports that their customer can cross out.
+pub fn unsettled(all: [ShownReport]) -> List<Int> {
+  all.filter(report => not report.is_settled).map(report => report.number)
+}
+
 // The finger that a ring was last reported on.
 pub fn last_finger(all: [ShownReport], serial: Str) -> Finger? {
   all.last_where(report => report.serial == serial and not report.is_crossed_out)?.trial.finger

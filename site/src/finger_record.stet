@@ -7,11 +7,11 @@ import ./findings
 import ./size_scale { SizeScale }
 import ./words
 
-// The reports on the rings whose serial numbers are in `correctable` can be crossed out.
+// The reports whose numbers are in `correctable` can be crossed out.
 pub view FingerRecord(
   finger: Finger,
   all_reports: List<ShownReport>,
-  correctable: List<Text>,
+  correctable: List<Int>,
   on.cross_out: Int,
 ) {
   <article class="card stack finger-record" aria-label={finger.title()}>
@@ -21,7 +21,7 @@ pub view FingerRecord(
       for report in all_reports if report.trial.finger == finger {
         <ReportRow
           report={report}
-          may_cross_out={correctable.any(it => it == report.serial)}
+          may_cross_out={correctable.has(report.number)}
           on.cross_out={await on.cross_out(report.number)}
         />
       }
@@ -30,7 +30,7 @@ pub view FingerRecord(
 }
 
 pub view ReportRow(report: ShownReport, may_cross_out: Bool, on.cross_out) {
-  live finding = "Size {report.trial.size} {words.fit_finding(report.trial.fit)}"
+  live finding = words.finding_title(report.trial)
 
   <li tabindex="-1">
     <div>

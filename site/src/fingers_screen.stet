@@ -1,16 +1,14 @@
 // Every size that a customer has tried, finger by finger.
 import ../../share/fingers { Finger }
 import ../../src/reports
-import ../../src/rings
 import ./finger_record { FingerRecord }
 import ./findings
 import ./hands { Hands }
 import ./layout { Shell }
 
 view FingersScreen(edit finger: Finger? = none) at "/fingers" in Shell {
-  live my_rings = await Server.rings.mine()
   live my_reports = await Server.reports.mine()
-  live unsettled = @my_rings.filter(ring => not findings.is_settled(ring)).map(ring => ring.serial)
+  live unsettled = findings.unsettled(@my_reports)
   live shown_fingers: List<Finger> = if @finger is some(chosen) {
     [chosen]
   } else {
@@ -32,7 +30,7 @@ view FingersScreen(edit finger: Finger? = none) at "/fingers" in Shell {
         on.choose={@finger = if @finger == value { none } else { value }}
       />
       <p class="muted">
-        "A gold band shows the size to try next, a green one a size that fits, and a red one that no size is left."
+        "A gold band shows the size to try next, a green one a ring that fits, and a red one that no size is left."
       </p>
     </div>
     <div class="stack">

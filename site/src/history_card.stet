@@ -47,7 +47,7 @@ fn told(deed: Deed) -> Text {
 }
 
 fn finding(trial: Trial) -> Text {
-  "size {trial.size} {words.fit_finding(trial.fit)} on the {trial.finger.label()}"
+  "{words.finding(trial)} on the {trial.finger.label()}"
 }
 
 fn quoted(text: Str) -> Text {

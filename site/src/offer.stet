@@ -56,6 +56,10 @@ fn why(trials: [Trial], finger: Finger, size: RingSize) -> Text {
     return "You've told us that size {size} fits this finger well."
   }
 
+  if sizing.known_fit(trials, finger, :kit) == size {
+    return "You've told us that the sizing kit's size {size} fitted this finger well."
+  }
+
   if sizing.possible_sizes(trials, finger) is some(span) and span.smallest == span.largest {
     return "It's the last size that could fit. If it doesn't, you can try another finger or take a refund."
   }

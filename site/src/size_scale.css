@@ -3,6 +3,7 @@ figcaption { margin-block-start: 0.4rem; font-size: 0.875rem; text-align: center
 ol { display: grid; grid-template-columns: repeat(8, 1fr); margin: 0; padding: 0; list-style: none }
 li { --tone: var(--muted-foreground); display: grid; grid-template-rows: min(13cqw, 4rem) 1.3rem; place-items: center; margin: 0; padding-block: 0.45rem 0.2rem; color: var(--tone) }
 small { font-size: 0.75rem; font-weight: 600; color: inherit }
+.source { align-self: start; font-size: 0.7rem; font-style: italic; line-height: 1.1; text-align: center }
 .disputed { font-size: min(0.75rem, 2.75cqw) }
 
 /* Each size is a little wider than the last. */

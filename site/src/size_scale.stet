@@ -11,7 +11,8 @@ pub view SizeScale(trials: List<Trial>, finger: Finger) {
   <figure class="scale">
     <ol aria-label="Sizes for the {finger.label()}">
       for size in smallest_size..=largest_size {
-        found = overall_fit(trials, finger, size)
+        telling = telling_trials(trials, finger, size)
+        found = overall_fit(telling)
         is_possible = @possible?.has(size) == true
         <li
           class="found-{found?.name else "nothing"}"
@@ -28,12 +29,19 @@ pub view SizeScale(trials: List<Trial>, finger: Finger) {
           } else if not is_possible {
             <span class="sr-only">"Ruled out"</span>
           }
+          if telling.any(it => it.source is :kit) {
+            <span class="source">
+              if telling.any(it => it.source is :ring) { "ring and kit" } else { "kit" }
+            </span>
+          }
         </li>
       }
     </ol>
     <figcaption>
       if sizing.known_fit(trials, finger, :ring) is some(size) {
         "Size {size} fits"
+      } else if sizing.known_fit(trials, finger, :kit) is some(size) {
+        "{words.sizes_left(@possible)}. The kit's {size} fitted well."
       } else {
         {words.sizes_left(@possible)}
       }
@@ -41,9 +49,15 @@ pub view SizeScale(trials: List<Trial>, finger: Finger) {
   </figure>
 }
 
-// Sums up every report on one size. A misfit outweighs a good fit, as it does in the suggestion.
-fn overall_fit(trials: [Trial], finger: Finger, size: Int) -> Fit? {
-  fits = trials.filter(it => it.finger == finger and it.size == size).map(it => it.fit)
+// The trials that one size's label sums up. A misfit outweighs a good fit, as it does in the
+// suggestion.
+fn telling_trials(trials: [Trial], finger: Finger, size: Int) -> List<Trial> {
+  all = trials.filter(it => it.finger == finger and it.size == size)
+  if all.all(it => it.fit is :good) { all } else { all.filter(it => it.fit is not :good) }
+}
+
+fn overall_fit(telling: [Trial]) -> Fit? {
+  fits = telling.map(it => it.fit)
   if fits.has(:both) or (fits.has(:tight) and fits.has(:loose)) { return :both }
-  fits.first_where(fit => fit != :good) else try fits.first()
+  try fits.first()
 }

@@ -1,6 +1,6 @@
 // How the screens put things.
 import ../../share/advice { Remedy }
-import ../../share/sizing { Fit, Span }
+import ../../share/sizing { Fit, Span, Trial }
 
 pub table fit_title(fit: Fit) -> Str {
   :tight => "Tight"
@@ -10,11 +10,20 @@ pub table fit_title(fit: Fit) -> Str {
 }
 
 // Follows "Size 8".
-pub table fit_finding(fit: Fit) -> Str {
+table fit_finding(fit: Fit) -> Str {
   :tight => "was tight"
   :loose => "was loose"
   :both  => "was both tight and loose"
   :good  => "fitted well"
+}
+
+// For the middle of a sentence.
+pub fn finding(trial: Trial) -> Text {
+  "{if trial.source is :kit { "kit size" } else { "size" }} {trial.size} {fit_finding(trial.fit)}"
+}
+
+pub fn finding_title(trial: Trial) -> Text {
+  "{if trial.source is :kit { "Kit size" } else { "Size" }} {trial.size} {fit_finding(trial.fit)}"
 }
 
 pub fn sizes_left(possible: Span?) -> Text {
