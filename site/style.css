@@ -95,11 +95,15 @@ fieldset[name=code] { display: contents }
 .finger-panel > .row { --gap: 0.5rem 1.25rem }
 .choices.fits { grid-template-columns: 1fr 1fr }
 .choices.fits label { justify-items: start; align-content: start; padding: 0.75rem 0.9rem }
-.choices.fits .found-tight strong { color: var(--tight) }
-.choices.fits .found-loose strong { color: var(--loose) }
-.choices.fits .found-both strong { color: var(--both) }
-.choices.fits .found-good strong { color: var(--primary-text) }
+.choices .found-tight strong { color: var(--tight) }
+.choices .found-loose strong { color: var(--loose) }
+.choices .found-both strong { color: var(--both) }
+.choices .found-good strong { color: var(--primary-text) }
 @media (max-width: 52rem) { .fitting { grid-template-columns: minmax(0, 1fr) } }
+
+/* The sizing kit */
+.marks .choices { grid-template-columns: 1.5rem 2.5rem repeat(4, 1fr); align-items: center; gap: 0.3rem; margin-block-end: 0.3rem }
+.marks .choices label { padding-block: 0.45rem; font-size: 0.875rem }
 
 /* What's on offer, and how far a request has got */
 .offer { --gap: 0.75rem; padding-block-start: 1rem; border-block-start: 1px solid var(--border) }

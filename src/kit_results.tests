@@ -308,3 +308,59 @@ test "only an agent is offered to cross out a kit report that's settled" with sc
     expect tab.is_visible("Sizes 10 to 13 are still possible") and tab.is_enabled("Ask for size 12")
   })
 }
+
+test "someone with no ring enters results, and is suggested a size" with scenarios, test_tabs {
+  play(() => {
+    bo = joined("bo")
+    tab = bo.open_tab("/")
+    tab.click("Sizing kit")
+    tab.click("Left index finger")
+    for label in ["Size 12: Loose", "Size 9: Both", "Size 9: No mark", "Size 7: Tight"] {
+      tab.click(label)
+    }
+
+    tab.set_network(each(:ok, :lost_reply(1)))
+    tab.click("Save these results")
+    expect scenarios.becomes_true(30s, () => tab.is_visible("Saved 2 new results"))
+    expect found_by(bo) == [(7, :tight), (12, :loose)] and tab.is_checked("Size 7: No mark")
+    expect tab.is_visible("Sizes 8 to 11 are still possible")
+    expect tab.texts(css(".scale .suggested b")) == ["10"]
+
+    tab.click("Size 7: Tight")
+    tab.click("Save these results")
+    expect tab.is_visible("You've told us that already, so there was nothing to save.")
+
+    _ = bo.send(Server.rings.register("RING02", 7, :silver))
+    tab.visit("/rings/RING02?finger=left_index")
+    expect tab.count(css(".offer")) == 0
+    tab.click("Too tight")
+    tab.click("Save and see what's next")
+    expect tab.is_enabled("Ask for size 10")
+  })
+}
+
+test "a refused entry says why, and keeps its marks to be put right" with scenarios, test_tabs {
+  play(() => {
+    ann = joined("ann")
+    tab = ann.open_tab("/kit?finger=left_index")
+    tab.click("Save these results")
+    expect tab.is_visible("Mark at least one size.")
+
+    for label in ["Size 8: Tight", "Size 9: Both", "Size 10: Fits", "Size 11: Loose"] {
+      tab.click(label)
+    }
+
+    tab.click("Save these results")
+    expect tab.has_text(css(".marks .form-error"), "Sizes 9 and 10 clash.") and found_by(ann) == []
+
+    tab.click("Size 9: Fits")
+    tab.click("Save these results")
+    expect found_by(ann) == [(8, :tight), (9, :good), (10, :good), (11, :loose)]
+    expect tab.texts(css(".scale .suggested b")) == ["10"]
+
+    // One finger's marks aren't carried over to another.
+    tab.click("Size 6: Tight")
+    tab.click("Right thumb")
+    expect tab.is_checked("Size 6: No mark")
+  })
+}

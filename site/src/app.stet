@@ -9,6 +9,7 @@ import ./account_screen
 import ./customer_screen
 import ./desk_screen
 import ./fingers_screen
+import ./kit_screen
 import ./people_screen
 import ./reset_screens
 import ./ring_screen

@@ -43,6 +43,7 @@ pub view Shell(children: view()) in Layout {
         }
         <NavLink section="rings"><Icon name={icons.circle}/>"My rings"</NavLink>
         <NavLink section="fingers"><Icon name={icons.hand}/>"My fingers"</NavLink>
+        <NavLink section="kit"><Icon name={icons.ruler}/>"Sizing kit"</NavLink>
       </nav>
       <div class="row">
         <a class="account-link" href="/account" aria-label="Your account">
