@@ -3,7 +3,7 @@
 import calls
 import server/backend { Staff, Tx, User }
 import server/private_rows { Private }
-import ./records { Event, Note, Report, Ring, Tray }
+import ./records { Event, KitOrder, Note, Report, Ring, Tray }
 import ./state { State }
 
 // A customer whose records the caller may see. Only this module can make one.
@@ -28,6 +28,19 @@ pub fn reports(db: State, customer: Customer) -> List<(Int, Report)> {
 // Gives each with its number, oldest first.
 pub fn history(db: State, customer: Customer) -> List<(Int, Event)> {
   db.history.all().under(customer.id).map(row => (row.key().1, row.value()))
+}
+
+// Gives each with its number, oldest first.
+pub fn kit_orders(db: State, customer: Customer) -> List<(Int, KitOrder)> {
+  claim if succeeds {
+    every (number, saved) in result { db.kit_orders.row((customer.id, number)) == saved }
+  }
+
+  db.kit_orders.all().under(customer.id).to_list().map(((key, saved)) => (key.1, saved))
+}
+
+pub fn kit_order(db: State, customer: Customer, number: Int) -> KitOrder {
+  db.kit_orders.get((customer.id, number)) else fail calls.not_found("There's no such order.")
 }
 
 pub fn report(db: State, customer: Customer, number: Int) -> Report {

@@ -5,6 +5,7 @@ import server/two_worlds
 import ../share/catalog { Finish }
 import ./account { joined, signed_in }
 import ./answers { approving }
+import ./kit_orders { order_kit }
 import ./kit_results { try_kit }
 import ./main { play }
 import ./payments
@@ -39,6 +40,18 @@ test "only staff can tell what a member's email address is" with scenarios {
       () => admin.post_call(Server.people.invite("Ann", "ann@example.com", :customer)),
       () => admin.post_call(Server.people.invite("Ann", "amy@example.com", :customer)),
     )
+
+    pry(bo, "RING01")
+  })
+}
+
+test "only a customer and the agents can tell where their kit is to go" with scenarios {
+  set_time_limit(5m)
+  two_worlds.run(play, worlds => {
+    (ann, (bo, _)) = (joined("ann"), invited("bo"))
+    _ = worlds.secretly(owner: ann, outsiders: [copy bo, anonymous()], () => {
+      ann.post_call(Server.kit_orders.place("Torikatu 2, Oulu"))
+    })
 
     pry(bo, "RING01")
   })
@@ -87,6 +100,7 @@ pub fn pry(outsider: TestClient, serial: Str) {
   ask_for(outsider, "PRYING", :exchange(11))
   end_request(outsider, "PRYING", request_for(outsider, "PRYING"))
   _ = try_kit(outsider, [(12, :loose)])
+  outsider.send(Server.kit_orders.withdraw(order_kit(outsider)))
   _ = outsider.post_call(Server.people.withdraw("nobody"))
 }
 
@@ -134,6 +148,7 @@ fn set_up_rings(customer: TestClient, agent: TestClient, prefix: Str) {
   customer.send(Server.reports.add("{prefix}2", :right_ring, :good))
   customer.send(Server.reports.take_back(3))
   _ = try_kit(customer, [(6, :tight), (7, :tight)])
+  customer.send(Server.kit_orders.withdraw(order_kit(customer, address: "{prefix} Street 1")))
 
   ask_for(customer, "{prefix}2", :exchange(10))
   agent.send(Server.answers.decline("{prefix}2", request_for(customer, "{prefix}2"), prefix))

@@ -7,8 +7,8 @@ import ./records { Deed, Event, Stamp }
 import ./state { State }
 
 // This keeps one account from filling the store or slowing the desk. Agents can add to a full file,
-// so that they can finish what's waiting in it. Its customer can still withdraw a request, but
-// can't make another, so that adds at most a line for each one that was waiting.
+// so that they can finish what's waiting in it. Its customer can still withdraw a request or a
+// kit order, but can't make another, so that adds at most a line for each one that was waiting.
 const most_lines = 1_000
 
 pub spec fn has_room(db: State, tx: Tx, customer_id: Str) -> Bool {
@@ -25,7 +25,7 @@ pub fn check_room_for(db: State, customer_id: Str, lines: Size) {
 // Call this in the change that does the deed.
 pub fn record(edit db: State, tx: Tx, customer_id: Str, serial: Str?, deed: Deed) {
   number = db.history.count_under(customer_id) + 1
-  if customer_id == tx.user_id and number > most_lines and deed is not :withdrew {
+  if customer_id == tx.user_id and number > most_lines and deed is not :withdrew | :withdrew_order {
     fail calls.invalid("Your file is full, so we can't save that. Please get in touch with us.")
   }
 

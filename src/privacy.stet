@@ -10,8 +10,9 @@ import ../share/catalog { Finish, RingSize }
 import ../share/fingers { Finger }
 import ../share/sizing { Fit }
 import ./account
+import ./kit_orders { Order, ShownOrder }
 import ./kit_results { Marks }
-import ./records { Message, Note, Request }
+import ./records { Address, Message, Note, Request }
 import ./reports { ShownReport }
 import ./requests
 import ./rings { Registration, ShownRing }
@@ -30,6 +31,9 @@ pub type Call =
   | take_back(number: Int)
   | ask(serial: Text, finger: Finger, remedy: Remedy, message: Message)
   | withdraw(serial: Text, seen: Seen<Request>)
+  | my_order
+  | order_kit(address: Address)
+  | withdraw_order(seen: Seen<Order>)
 
 type Reply =
   | done
@@ -38,6 +42,7 @@ type Reply =
   | rings(List<ShownRing>)
   | ring(ShownRing)
   | reports(List<ShownReport>)
+  | order(ShownOrder?)
   | refused(calls.CallError)
   | failed(error.Error)
 
@@ -57,6 +62,9 @@ fn send(user: User, edit db: State, edit tx: Tx, call: Call) -> Reply {
     :ask(serial, finger, remedy, message) =>
       requests.ask(user, edit db, edit tx, serial, finger, remedy, message)
     :withdraw(serial, seen) => requests.withdraw(user, edit db, edit tx, serial, seen)
+    :my_order => return :order(kit_orders.my_latest(user, db))
+    :order_kit(address) => kit_orders.place(user, edit db, edit tx, address)
+    :withdraw_order(seen) => kit_orders.withdraw(user, edit db, edit tx, seen)
   }
 
   :done

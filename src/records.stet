@@ -62,6 +62,15 @@ pub fn Ring.approval(self) -> Approval? {
   }
 }
 
+pub type Address = Text
+  where not it.is_blank() and it.char_count() <= 300,
+    "Give a postal address, in up to 300 characters."
+
+// Each but `waiting` is final.
+pub type OrderStage = waiting | withdrawn(Moment) | sent(Stamp) | declined(Reason, Stamp)
+
+pub data KitOrder { address: Address, at: Moment, stage: OrderStage = :waiting }
+
 // Where a ring's case lies on the agents' desk.
 pub type Tray = to_answer | to_come_back | to_pay | closed
 
@@ -91,6 +100,8 @@ pub type Deed =
   | approved(Remedy)
   | received
   | paid
+  | ordered_kit
+  | withdrew_order
 
 // One line of a customer's history. One about the sizing kit has no serial number.
 pub data Event { serial: Text?, deed: Deed, stamp: Stamp }

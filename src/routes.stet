@@ -7,6 +7,7 @@ import ./answers
 import ./customers
 import ./desk
 import ./history
+import ./kit_orders
 import ./kit_results
 import ./letters
 import ./notes
@@ -33,6 +34,7 @@ pub fn add(edit router: backend.Router) {
   customers.add_routes(edit router)
   desk.add_routes(edit router)
   history.add_routes(edit router)
+  kit_orders.add_routes(edit router)
   kit_results.add_routes(edit router)
   notes.add_routes(edit router)
   payments.add_routes(edit router)

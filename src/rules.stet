@@ -4,7 +4,7 @@ import server/backend { Tx }
 import server/private_rows { Private }
 import ../share/catalog { largest_size, smallest_size }
 import ../share/fingers { Finger }
-import ./records { Approval, Event, Note, Report, Ring }
+import ./records { Approval, Event, KitOrder, Note, Report, Ring }
 import ./roles { Role }
 import ./state { State }
 
@@ -251,19 +251,49 @@ pub fn rings_with_open_records_stay(before: State, after: State) -> Bool {
   })
 }
 
+pub fn customers_order_one_kit_at_a_time(before: State, after: State, tx: Tx) -> Bool {
+  after.kit_orders.all_changes(before.kit_orders, (key, old_order, new_order) => {
+    (none, some(order)) = (old_order, new_order) else return true
+    key.0 == tx.user_id
+      and order.stage is :waiting
+      and before.kit_orders.all().under(key.0).values().all(it => it.stage is not :waiting)
+      and after.kit_orders.all_changes(before.kit_orders, (changed, _, _) => changed == key)
+  })
+}
+
+pub fn kit_orders_end_once(before: State, after: State, tx: Tx) -> Bool {
+  after.kit_orders.all_changes(before.kit_orders, (key, old_order, new_order) => {
+    was = old_order else return true
+    now = new_order else return false
+    was.stage is :waiting and now == KitOrder { ..was, stage: now.stage } and match now.stage {
+      :waiting => true
+      :withdrawn(_) => key.0 == tx.user_id
+      :sent(stamp) | :declined(_, stamp) => is_agent_for(key.0, tx) and stamp.user_id == tx.user_id
+    }
+  })
+}
+
+pub fn kit_orders_stand_alone(before: State, after: State) -> Bool {
+  after.kit_orders.all_changes(before.kit_orders, (_, _, _) => {
+    after.rings.all_changes(before.rings, (_, _, _) => false)
+      and after.reports.all_changes(before.reports, (_, _, _) => false)
+  })
+}
+
 pub fn history_only_grows(before: State, after: State, tx: Tx) -> Bool {
   after.history.all_changes(before.history, (_, old_event, new_event) => {
     old_event is none and new_event?.stamp.user_id == tx.user_id
   })
 }
 
-// Anyone can join, and nothing in a file is ever freed. Each change to a ring or a report adds a
-// line, so this limits those too.
+// Anyone can join, and nothing in a file is ever freed. Each change to a ring, a report or a kit
+// order adds a line, so this limits those too.
 pub fn customers_add_within_limit(before: State, after: State, tx: Tx) -> Bool {
   after.history.all_changes(before.history, (key, _, new_event) => {
     if key.0 != tx.user_id { return is_agent_for(key.0, tx) }
     after.history.count_under(key.0) <= 1_000
       or (new_event is some(event) and only_withdraws(before, after, key.0, event))
+      or (new_event?.deed == :withdrew_order and only_withdraws_order(before, after, key.0))
   })
 }
 
@@ -279,6 +309,16 @@ fn only_withdraws(before: State, after: State, customer_id: Str, event: Event) -
     and after.reports.all_changes(before.reports, (_, _, _) => false)
 }
 
+// The change withdraws a kit order, does nothing else to any order, and adds just one line.
+fn only_withdraws_order(before: State, after: State, customer_id: Str) -> Bool {
+  touches_an_order = not after.kit_orders.all_changes(before.kit_orders, (_, _, _) => false)
+  touches_an_order
+    and after.history.count_under(customer_id) == before.history.count_under(customer_id) + 1
+    and after.kit_orders.all_changes(before.kit_orders, (_, _, new_order) => {
+      new_order?.stage is some(:withdrawn(_))
+    })
+}
+
 pub fn deeds_reach_the_history(before: State, after: State) -> Bool {
   rings_are_recorded = after.rings.all_changes(before.rings, (_, old_ring, new_ring) => {
     owner_id = new_ring?.owner_id else old_ring?.owner_id else return true
@@ -288,6 +328,10 @@ pub fn deeds_reach_the_history(before: State, after: State) -> Bool {
   rings_are_recorded
     and after.reports.all_changes(
       before.reports,
+      (key, _, _) => has_new_event(before, after, key.0),
+    )
+    and after.kit_orders.all_changes(
+      before.kit_orders,
       (key, _, _) => has_new_event(before, after, key.0),
     )
 }

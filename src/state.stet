@@ -7,7 +7,7 @@ import server/store
 import ../share/advice { Remedy }
 import ../share/fingers { Finger }
 import ../share/sizing { Trial }
-import ./records { Event, Note, Report, Ring, RingIndexes }
+import ./records { Event, KitOrder, Note, Report, Ring, RingIndexes }
 import ./roles { Role }
 import ./rules
 
@@ -25,6 +25,7 @@ pub type State {
   // The rest are by the customer's id, and a number that counts that customer's rows from 1.
   pub reports: store.Table<(Text, Int), Report> = store.Table(),
   pub history: store.Table<(Text, Int), Event> = store.Table(),
+  pub kit_orders: store.Table<(Text, Int), KitOrder> = store.Table(),
 
   // A note's `owner` is the customer that it's about, who can't read it.
   pub notes: store.Table<(Text, Int), Private<Note>> = store.Table(),
@@ -99,7 +100,7 @@ pub State is saved_state.Stored {
   // nothing is saved. `stet prove` also shows that no mutation can break one that's `proved`.
   fn rules(before: State, after: State, edit tx: saved_state.Tx) {
     // A new table won't compile until it's listed here, as a reminder to give it rules.
-    State { names, rings: _, reports: _, history: _, notes: _ } = after
+    State { names, rings: _, reports: _, history: _, kit_orders: _, notes: _ } = after
 
     only_own_name = names.all_changes(before.names, (member_id, _, _) => member_id == tx.user_id)
     kept_names = tx.keeps_rule(
@@ -228,6 +229,24 @@ pub State is saved_state.Stored {
     )
     proved require kept_open_records
 
+    kept_orders = tx.keeps_rule(
+      "a customer orders their own kit, and has one order waiting at a time",
+      rules.customers_order_one_kit_at_a_time(before, after, tx),
+    )
+    proved require kept_orders
+
+    kept_order_ends = tx.keeps_rule(
+      "a kit order ends once, when its customer withdraws it or another agent answers it",
+      rules.kit_orders_end_once(before, after, tx),
+    )
+    proved require kept_order_ends
+
+    kept_independence = tx.keeps_rule(
+      "a change to a kit order touches no ring or report",
+      rules.kit_orders_stand_alone(before, after),
+    )
+    proved require kept_independence
+
     kept_notes = tx.keeps_rule(
       "only another agent writes a note, and only its author changes it",
       rules.authors_change_notes(before, after, tx),
@@ -241,7 +260,7 @@ pub State is saved_state.Stored {
     proved require kept_history
 
     kept_deeds = tx.keeps_rule(
-      "a change to a ring or a report adds to its customer's history",
+      "a change to a ring, a report or a kit order adds to its customer's history",
       rules.deeds_reach_the_history(before, after),
     )
     proved require kept_deeds

@@ -3,7 +3,7 @@
 import ../share/catalog { RingSize }
 import ../share/sizing { Fit }
 import ./deadlines
-import ./records { Approval, Request, Stage, Stamp }
+import ./records { Approval, OrderStage, Request, Stage, Stamp }
 
 // Ann has one ring, of size 8, which was tight on her left index finger. An earlier 12 was loose.
 fn sample(stage: Stage = :in_use) -> State {
@@ -434,6 +434,73 @@ test "a ring stays while it has a waiting request or a report that counts" {
   expect broken_by(user_id, before: start, db => db.rings.remove("RING01")).contains("a ring stays")
 }
 
+fn order_at(stage: OrderStage) -> KitOrder {
+  KitOrder { address: "Kirkkokatu 1, Oulu", at: Moment.epoch(), stage }
+}
+
+fn ordered(stage: OrderStage = :waiting) -> State {
+  var start = sample()
+  start.kit_orders.put(("ann", 1), order_at(stage))
+  start
+}
+
+test "a customer orders their own kit, and has one order waiting at a time" {
+  (order, rule) = (order_at(:waiting), "orders their own kit")
+  earlier = each(sample(), ordered(:sent(stamp_of("mika"))))
+  expect broken_by("ann", before: earlier, db => db.kit_orders.put(("ann", 2), order)) == ""
+  expect broken_by("mika", db => db.kit_orders.put(("ann", 1), order)).contains(rule)
+  expect broken_by("ann", before: ordered(), db => db.kit_orders.put(("ann", 2), order))
+    .contains(rule)
+  expect broken_by("ann", db => db.kit_orders.put(("ann", 1), order_at(:sent(stamp_of("ann")))))
+    .contains(rule)
+  expect broken_by("ann", db => {
+    for number in 1..=2 { db.kit_orders.put(("ann", number), order) }
+  }).contains(rule)
+}
+
+test "only its customer withdraws a kit order, and only another agent answers it" {
+  (user_id, is_agent) = each(("ann", false), ("ann", true), ("bo", false), ("mika", true))
+  stamp = stamp_of(each(user_id, "aino"))
+  stage = each(OrderStage.withdrawn(Moment.epoch()), :sent(stamp), :declined("No.", stamp))
+  broken = broken_by(user_id, before: ordered(), is_agent: is_agent, db => {
+    db.kit_orders.put(("ann", 1), order_at(stage))
+  })
+
+  is_fair = if stage is :withdrawn(_) {
+    user_id == "ann"
+  } else {
+    user_id == "mika" and stamp.user_id == "mika"
+  }
+
+  expect if is_fair { broken == "" } else { broken.contains("ends once") }
+}
+
+test "a kit order is never reopened, answered again, readdressed or removed" {
+  (sent, rule) = (order_at(:sent(stamp_of("mika"))), "ends once")
+  stamp = stamp_of("aino")
+  ended = ordered(each(OrderStage.withdrawn(Moment.epoch()), :sent(stamp), :declined("No.", stamp)))
+  changed = each(sent, order_at(:waiting))
+  expect broken_by("mika", before: ended, db => db.kit_orders.put(("ann", 1), changed))
+    .contains(rule)
+  expect broken_by("mika", before: ordered(), db => {
+    db.kit_orders.put(("ann", 1), KitOrder { ..changed, address: "Torikatu 2, Oulu" })
+  }).contains(rule)
+
+  expect broken_by("ann", before: ordered(), db => db.kit_orders.remove(("ann", 1))).contains(rule)
+}
+
+test "a change to a kit order touches no ring or report" {
+  is_ring = each(true, false)
+  expect broken_by("ann", db => {
+    db.kit_orders.put(("ann", 1), order_at(:waiting))
+    if is_ring {
+      set_stage(edit db, :requested(request_of(:exchange(10))))
+    } else {
+      force_cross_out(edit db, "ann")
+    }
+  }).contains("touches no ring")
+}
+
 fn note_by(author_id: Str, about: Str = "ann") -> Private<Note> {
   Private(about, Note { text: "Rang twice.", stamp: stamp_of(author_id) })
 }
@@ -466,7 +533,7 @@ test "the history is only added to, in the caller's own name" {
     .contains("only added to")
 }
 
-test "a change to a ring or a report adds to its customer's history" {
+test "a change to a ring, a report or a kit order adds to its customer's history" {
   (elsewhere, rule): (Str?, Str) = (each(none, "bo"), "adds to its customer's history")
   waiting = Stage.requested(request_of(:exchange(10)))
   expect broken_by("ann", recorded_for: elsewhere, db => set_stage(edit db, waiting)).contains(rule)
@@ -478,6 +545,9 @@ test "a change to a ring or a report adds to its customer's history" {
     recorded_for: elsewhere,
     db => db.rings.remove("RING01"),
   ).contains(rule)
+  expect broken_by("ann", recorded_for: elsewhere, db => {
+    db.kit_orders.put(("ann", 1), order_at(:waiting))
+  }).contains(rule)
 }
 
 test "a customer adds only to their own history, and only up to 1,000 lines" {
@@ -530,6 +600,29 @@ test "a full file takes one line for a withdrawal, and nothing along with it" {
     if slip == "another line" { db.history.put(("ann", 1_002), line) }
     if slip == "another ring" { db.rings.put("RING02", ring_of("ann", 9)) }
     if slip == "a report" { db.reports.put(("ann", 3), report_of(8, :loose)) }
+  })
+
+  expect if slip == "none" { broken == "" } else { broken.contains("1,000 lines") }
+}
+
+test "a full file takes one line for a kit order's withdrawal, and nothing along with it" {
+  line = Event { serial: none, deed: :withdrew_order, stamp: stamp_of("ann") }
+  slip = each("none", "still waiting", "a new order", "another deed", "another line")
+  var start = if slip == "a new order" { sample() } else { ordered() }
+  for number in 1..=1_000 { start.history.put(("ann", number), line) }
+
+  broken = broken_by("ann", before: start, recorded_for: none, db => {
+    is_waiting = slip == "still waiting" or slip == "a new order"
+    db.kit_orders.put(
+      ("ann", 1),
+      order_at(if is_waiting { :waiting } else { :withdrawn(line.stamp.at) }),
+    )
+    db.history.put(("ann", 1_001), line)
+    if slip == "another deed" {
+      db.history.put(("ann", 1_001), Event { ..line, deed: :withdrew })
+    }
+
+    if slip == "another line" { db.history.put(("ann", 1_002), line) }
   })
 
   expect if slip == "none" { broken == "" } else { broken.contains("1,000 lines") }

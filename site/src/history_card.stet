@@ -43,6 +43,8 @@ fn told(deed: Deed) -> Text {
     :approved(:refund) => "approved a refund"
     :received => "recorded the ring's return"
     :paid => "recorded the refund's payment"
+    :ordered_kit => "ordered a sizing kit"
+    :withdrew_order => "withdrew the order for a kit"
   }
 }
 

@@ -1,0 +1,97 @@
+import tasks
+import server/scenarios { TestClient, kill, start }
+import ./account { joined, signed_in }
+import ./answers { ann_waiting, approving }
+import ./kit_results { lines_in_history, try_kit }
+import ./main { play }
+import ./reports
+import ./requests { request_for }
+import ./rings
+
+fn latest_of(customer: TestClient) -> ShownOrder {
+  customer.send(Server.kit_orders.my_latest()) else panic("they've never ordered")
+}
+
+pub fn standing_of(customer: TestClient) -> Standing { latest_of(customer).standing }
+
+pub fn order_of(customer: TestClient) -> Seen<Order> { Seen.of(latest_of(customer).order) }
+
+// Returns the order, as a screen would show it.
+pub fn order_kit(customer: TestClient, address: Address = "Kirkkokatu 1, Oulu") -> Seen<Order> {
+  customer.send(Server.kit_orders.place(address))
+  order_of(customer)
+}
+
+test "an address has up to 300 characters, and isn't blank" with scenarios {
+  play(() => {
+    ann = joined("ann")
+    for address in ["", " \\n\\t", "\u{a0}\u{3000}", "ä".repeat(301)] {
+      reply = ann.post("/_calls/kit_orders/place", "\{\"address\":\"{address}\"\}")
+      expect reply.status() == 400 and reply.contains("postal address")
+    }
+
+    expect ann.send(Server.kit_orders.my_latest()) is none
+    expect order_kit(ann, address: "ä".repeat(300)).value.address == "ä".repeat(300)
+  })
+}
+
+test "one order waits at a time, until its customer withdraws it" with scenarios {
+  play(() => {
+    (ann, bo) = (joined("ann"), joined("bo"))
+    withdrawing = Server.kit_orders.withdraw(order_kit(ann))
+    kill()
+    start([])
+    expect order_kit(ann) fails e and e.message.starts_with("You already have an order waiting.")
+    expect bo.send(withdrawing) fails e and e.kind is :not_found
+
+    _ = order_kit(bo, address: "Torikatu 2, Oulu")
+    expect bo.send(withdrawing) fails e and e.code == "changed_elsewhere"
+    ann.send(withdrawing)
+    expect standing_of(ann) is :withdrawn(_) and standing_of(bo) is :waiting
+
+    // The same call, arriving late, doesn't withdraw a newer order to the same address.
+    _ = order_kit(ann)
+    expect ann.send(withdrawing) fails e and e.message == "That order has been withdrawn."
+    expect standing_of(ann) is :waiting and lines_in_history("ann") == 3
+  })
+}
+
+test "of two orders that a customer places together, one is taken" with scenarios {
+  play(() => {
+    ann = joined("ann")
+    simulate(only: [], () => {
+      replies = tasks.map_index(2, _ => ann.post_call(Server.kit_orders.place("Torikatu 2, Oulu")))
+      expect replies.map(it => it.status()).sorted() == [200, 400] and lines_in_history("ann") == 1
+    })
+  })
+}
+
+test "an order neither holds up nor changes a request" with scenarios {
+  play(() => {
+    ann = ann_waiting()
+    (asked, _) = (request_for(ann, "RING01").value, order_kit(ann))
+    expect request_for(ann, "RING01").value == asked
+    signed_in("admin").send(approving(ann, "RING01", "RING02"))
+    expect standing_of(ann) is :waiting
+  })
+}
+
+test "a file that's nearly full takes a whole entry or none, and always a withdrawal"
+    with scenarios {
+  set_time_limit(5m)
+  play(() => {
+    ann = joined("ann")
+    order = order_kit(ann)
+    for i in 1..998 { _ = ann.send(Server.rings.register("FLOOD{i}", 8, :silver)) }
+    expect try_kit(ann, [(8, :tight), (9, :good), (10, :loose)]) fails e
+      and e.message.contains("saved none")
+    expect lines_in_history("ann") == 998 and ann.send(Server.reports.mine()).is_empty()
+
+    expect try_kit(ann, [(9, :good), (10, :loose)]) == 2 and lines_in_history("ann") == 1_000
+    ann.send(Server.kit_orders.withdraw(order))
+    expect order_kit(ann) fails e and e.message.contains("Your file is full")
+
+    // Marks that are skipped need no room.
+    expect try_kit(ann, [(9, :good), (10, :loose)]) == 0 and lines_in_history("ann") == 1_001
+  })
+}
