@@ -5,6 +5,8 @@ import server/two_worlds
 import ../share/catalog { Finish }
 import ./account { joined, signed_in }
 import ./answers { approving }
+import ./customers { customer_id }
+import ./kit_answers
 import ./kit_orders { order_kit }
 import ./kit_results { try_kit }
 import ./main { play }
@@ -100,7 +102,10 @@ pub fn pry(outsider: TestClient, serial: Str) {
   ask_for(outsider, "PRYING", :exchange(11))
   end_request(outsider, "PRYING", request_for(outsider, "PRYING"))
   _ = try_kit(outsider, [(12, :loose)])
-  outsider.send(Server.kit_orders.withdraw(order_kit(outsider)))
+  order = order_kit(outsider)
+  _ = outsider.post_call(Server.kit_answers.record_sent("nobody", order))
+  _ = outsider.post_call(Server.kit_answers.decline("nobody", order, "No."))
+  outsider.send(Server.kit_orders.withdraw(order))
   _ = outsider.post_call(Server.people.withdraw("nobody"))
 }
 
@@ -125,13 +130,16 @@ fn set_up_users(name: Str) -> Customer {
   expect signed_out.post("/_calls/sign_out", "").status() == 204
   ((clerk, _), (leaver, leaver_id)) =
     (invited("clerk-{name}", :agent), invited("left-{name}", :agent))
+  id = customer_id(name)
   set_up_rings(user, admin, name.upper_ascii())
+  set_up_orders(user, admin, id, name)
   Customer {
     people: [user],
     staff: [copy admin, copy clerk],  // They may see every user's data.
     staff_only: [
       "/_calls/people/*", "/_calls/answers/*", "/_calls/customers/*", "/_calls/desk/*",
-      "/_calls/history/*", "/_calls/notes/*", "/_calls/payments/*", "/_calls/returns/*",
+      "/_calls/history/*", "/_calls/kit_answers/*", "/_calls/notes/*", "/_calls/payments/*",
+      "/_calls/returns/*",
     ],
     refused: [(signed_out, "/_calls/account/my_name"), (clerk, only_for_admins)],
     leavers: [(leaver, admin.new_call(Server.people.set_disabled(leaver_id, true)))],
@@ -148,7 +156,6 @@ fn set_up_rings(customer: TestClient, agent: TestClient, prefix: Str) {
   customer.send(Server.reports.add("{prefix}2", :right_ring, :good))
   customer.send(Server.reports.take_back(3))
   _ = try_kit(customer, [(6, :tight), (7, :tight)])
-  customer.send(Server.kit_orders.withdraw(order_kit(customer, address: "{prefix} Street 1")))
 
   ask_for(customer, "{prefix}2", :exchange(10))
   agent.send(Server.answers.decline("{prefix}2", request_for(customer, "{prefix}2"), prefix))
@@ -160,4 +167,13 @@ fn set_up_rings(customer: TestClient, agent: TestClient, prefix: Str) {
   for finish in Finish.all {
     _ = customer.send(Server.rings.register("{prefix}{finish.name}", 9, finish))
   }
+}
+
+// The same for kit orders, of which the last is left waiting.
+fn set_up_orders(customer: TestClient, agent: TestClient, id: Str, name: Str) {
+  address = records.Address.of("{name} Street 1") else panic("the name is short")
+  customer.send(Server.kit_orders.withdraw(order_kit(customer, address: address)))
+  agent.send(Server.kit_answers.decline(id, order_kit(customer, address: address), name))
+  agent.send(Server.kit_answers.record_sent(id, order_kit(customer, address: address)))
+  _ = order_kit(customer, address: address)
 }

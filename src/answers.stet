@@ -73,7 +73,7 @@ export mutation approve(
 
   db.rings.put(old_serial, Ring { ..ring, stage: :approved(approval) })
   history.record(edit db, tx, ring.owner_id, old_serial, :approved(request.remedy))
-  letters.queue(edit tx, ring.owner_id, old_serial, :approved(approval))
+  letters.queue(edit tx, ring.owner_id, :ring(old_serial, :approved(approval)))
 }
 
 // The customer is shown the reason, and can ask again.
@@ -94,5 +94,5 @@ export mutation decline(
   seen.check_unchanged(request)
   db.rings.put(serial, Ring { ..ring, stage: :declined(request, reason) })
   history.record(edit db, tx, ring.owner_id, serial, :declined(reason))
-  letters.queue(edit tx, ring.owner_id, serial, :declined(request, reason))
+  letters.queue(edit tx, ring.owner_id, :ring(serial, :declined(request, reason)))
 }

@@ -7,10 +7,11 @@ import server/backend { Tx }
 import server/jobs
 import server/mail
 import ./mail_settings { Mailer }
-import ./records { Stage }
+import ./records { OrderStage, Stage }
 import ./state { State, database }
 
-data Letter { customer_id: Text, serial: Text, subject: Text, text: Text }
+// One about a kit order has no serial number.
+data Letter { customer_id: Text, serial: Text?, subject: Text, text: Text }
 
 Letter is Json { is_saved = true }
 
@@ -21,20 +22,38 @@ Letters is jobs.Queue {
   Value = Letter
 }
 
+// The stage that something of a customer's has just reached.
+pub type News = ring(serial: Text, stage: Stage) | kit_order(OrderStage)
+
 // The call has queued just one letter, to this ring's owner, and from nothing but the stage that
-// it saved, which their page shows them too. Each function that calls `queue` claims this.
+// it saved, which their page shows them too.
 pub spec fn tells_what_is_saved(db: State, serial: Str) -> Bool {
-  queue.calls.size == 1 and every queue(_, customer_id, about, stage) returned _ {
-    about == serial
+  queue.calls.size == 1 and every queue(_, customer_id, news) returned _ {
+    news is :ring(about, stage)
+      and about == serial
       and db.rings.row(serial) is some(ring)
       and ring.owner_id == customer_id
       and ring.stage == stage
   }
 }
 
-// Queues the letter for the stage that a ring has just reached, if that has one.
-pub fn queue(edit tx: Tx, customer_id: Str, serial: Str, stage: Stage) {
-  (subject, text) = wording(serial, stage) else return
+// The same, for a customer's kit order.
+pub spec fn tells_of_saved_order(db: State, id: Str, number: Int) -> Bool {
+  queue.calls.size == 1 and every queue(_, customer_id, news) returned _ {
+    customer_id == id
+      and news is :kit_order(stage)
+      and db.kit_orders.row((id, number))?.stage == stage
+  }
+}
+
+// Queues the letter for this news, if it has one.
+pub fn queue(edit tx: Tx, customer_id: Str, news: News) {
+  (serial, worded): (Text?, (Text, Text)?) = match news {
+    :ring(about, stage) => (about, wording(about, stage))
+    :kit_order(stage) => (none, order_wording(stage))
+  }
+
+  (subject, text) = worded else return
   Letters {}.add(edit tx, customer_id, Letter { customer_id, serial, subject, text })
 }
 
@@ -62,6 +81,17 @@ fn wording(serial: Str, stage: Stage) -> (Text, Text)? {
   }
 }
 
+fn order_wording(stage: OrderStage) -> (Text, Text)? {
+  match stage {
+    :waiting | :withdrawn(_) => none
+    :sent(_) => (
+      "Your sizing kit is on its way",
+      "We've posted your sizing kit, which is yours to keep. Tell us what you find with it.",
+    )
+    :declined(reason, _) => ("We couldn't send your sizing kit", "About your order: {reason}")
+  }
+}
+
 // Sends the letters until the server stops. Without mail settings they wait in their queue, and
 // account_mail.stet logs what's wrong.
 pub fn send_all() {
@@ -76,7 +106,12 @@ fn send(mailer: Mailer, site_url: Href, job: jobs.Job<Letter>) {
   address = smtp.Address.parse_international(member.name)
     else fail jobs.give_up(error.other("the customer's address can't be mailed"))
 
-  link: Href = "{site_url}/rings/{letter.serial}"
+  link: Href = if letter.serial is some(serial) {
+    "{site_url}/rings/{serial}"
+  } else {
+    "{site_url}/kit"
+  }
+
   message = smtp.Mail {
     sender: smtp.Mailbox { name: "The Next Ring Size", address: mailer.sender },
     to: [smtp.Mailbox { name: "", address }],

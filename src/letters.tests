@@ -4,6 +4,8 @@ import ../share/advice { Remedy }
 import ./account { joined, signed_in }
 import ./answers { ann_waiting, approving }
 import ./customers { customer_id }
+import ./kit_answers
+import ./kit_orders { order_kit }
 import ./main { play }
 import ./notes
 import ./payments
@@ -58,12 +60,12 @@ fn mail_since(since: Checkpoint) -> List<(Text, Text, Text)> {
   since.outgoing_calls("MAIL").map(it => (it.header("to"), it.header("subject"), copy it.body))
 }
 
-// Expects the call to send Ann this letter about RING01, and nothing else to anyone.
-fn expect_letter(call: ExportCall<()>, subject: Text, text: Str) {
+// Expects the call to send Ann this letter, and nothing else to anyone.
+fn expect_letter(call: ExportCall<()>, subject: Text, text: Str, page: Str = "rings/RING01") {
   since = checkpoint()
   signed_in("admin").send(call)
   expect mail_since(since)
-    == [("ann@example.com", subject, "{text}\n\nhttps://app.example/rings/RING01\n")]
+    == [("ann@example.com", subject, "{text}\n\nhttps://app.example/{page}\n")]
 }
 
 test "each letter is word for word the same, with a note or without" with scenarios {
@@ -113,6 +115,30 @@ test "each letter is word for word the same, with a note or without" with scenar
         "We've paid your refund for ring RING01.",
       )
     }
+  })
+}
+
+test "so is each letter about a kit order" with scenarios {
+  has_note = each(false, true)
+  play(() => {
+    (ann, id) = (joined("ann"), customer_id("ann"))
+    if has_note {
+      signed_in("admin").send(Server.notes.add(id, "Has asked before."))
+    }
+
+    expect_letter(
+      Server.kit_answers.decline(id, order_kit(ann), "That address has no town."),
+      "We couldn't send your sizing kit",
+      "About your order: That address has no town.",
+      page: "kit",
+    )
+
+    expect_letter(
+      Server.kit_answers.record_sent(id, order_kit(ann)),
+      "Your sizing kit is on its way",
+      "We've posted your sizing kit, which is yours to keep. Tell us what you find with it.",
+      page: "kit",
+    )
   })
 }
 

@@ -14,6 +14,7 @@ import server/private_rows
 import server/saved_state
 import ./access
 import ./answers
+import ./kit_answers
 import ./letters
 import ./notes
 import ./payments
@@ -31,12 +32,15 @@ claim never uses private_rows.read_as except [access.read_note, rules.authors_ch
 claim never uses access.read_note except [notes.list, notes.update, notes.delete]
 claim never uses access.read_note except [notes.add_routes]
 
-// Each of these claims `letters.tells_what_is_saved`, so give that claim to any that you add.
+// Each of these claims `letters.tells_what_is_saved` or `letters.tells_of_saved_order`, so give
+// one of those to any that you add.
 claim never uses letters.queue except [
   answers.approve,
   answers.decline,
   returns.record,
   payments.record,
+  kit_answers.record_sent,
+  kit_answers.decline,
 ]
 
 fn main() {

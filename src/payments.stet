@@ -34,5 +34,5 @@ export mutation record(staff: Staff, edit db: State, edit tx: Tx, serial: Text) 
 
   db.rings.put(serial, Ring { ..ring, stage })
   history.record(edit db, tx, ring.owner_id, serial, :paid)
-  letters.queue(edit tx, ring.owner_id, serial, stage)
+  letters.queue(edit tx, ring.owner_id, :ring(serial, stage))
 }

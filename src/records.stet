@@ -102,6 +102,8 @@ pub type Deed =
   | paid
   | ordered_kit
   | withdrew_order
+  | sent_kit
+  | declined_order(Reason)
 
 // One line of a customer's history. One about the sizing kit has no serial number.
 pub data Event { serial: Text?, deed: Deed, stamp: Stamp }

@@ -30,5 +30,5 @@ export mutation record(staff: Staff, edit db: State, edit tx: Tx, serial: Text) 
   stage = Stage.returned(approval, Stamp(tx))
   db.rings.put(serial, Ring { ..ring, stage })
   history.record(edit db, tx, ring.owner_id, serial, :received)
-  letters.queue(edit tx, ring.owner_id, serial, stage)
+  letters.queue(edit tx, ring.owner_id, :ring(serial, stage))
 }

@@ -7,6 +7,7 @@ import ./answers
 import ./customers
 import ./desk
 import ./history
+import ./kit_answers
 import ./kit_orders
 import ./kit_results
 import ./letters
@@ -34,6 +35,7 @@ pub fn add(edit router: backend.Router) {
   customers.add_routes(edit router)
   desk.add_routes(edit router)
   history.add_routes(edit router)
+  kit_answers.add_routes(edit router)
   kit_orders.add_routes(edit router)
   kit_results.add_routes(edit router)
   notes.add_routes(edit router)

@@ -45,6 +45,8 @@ fn told(deed: Deed) -> Text {
     :paid => "recorded the refund's payment"
     :ordered_kit => "ordered a sizing kit"
     :withdrew_order => "withdrew the order for a kit"
+    :sent_kit => "recorded the kit as sent"
+    :declined_order(reason) => "declined the order for a kit{quoted(reason)}"
   }
 }
 
