@@ -67,7 +67,7 @@ spec fn is_owed_a_refund(ring: Ring) -> Bool {
   ring.stage is :returned(approval, _) and approval.request.remedy is :refund
 }
 
-// The desk gets all of its rows and counts from here.
+// The desk gets all of its rows and counts from here, and from `kits_to_send`.
 pub fn rings_in(db: State, _staff: Staff, tray: Tray) -> List<(Text, Ring)> {
   claim if succeeds {
     every (_, ring) in result { is_owed_a_refund(ring) == (tray is :to_pay) }
@@ -88,6 +88,21 @@ pub fn rings_in(db: State, _staff: Staff, tray: Tray) -> List<(Text, Ring)> {
   }
 
   db.rings.all_with_key(it => it.tray, Int(tray)).to_list()
+}
+
+// Gives each with its customer's id and its number.
+pub fn kits_to_send(db: State, _staff: Staff) -> List<((Text, Int), KitOrder)> {
+  claim if succeeds {
+    every (key, order) in result { db.kit_orders.row(key) == order and order.stage is :waiting }
+  }
+
+  claim if succeeds {
+    every key: (Text, Int) {
+      if db.kit_orders.row(key)?.stage == :waiting { any (listed, _) in result { listed == key } }
+    }
+  }
+
+  db.kit_orders.all_with_key(it => it.waiting, true).to_list()
 }
 
 pub fn serials_of(db: State, _staff: Staff, customer_id: Str) -> List<Text> {

@@ -1,5 +1,5 @@
 // The agents' shared trays, which hold every request from when it's made until its ring is back,
-// and any refund is paid.
+// and any refund is paid, and every kit order that's waiting.
 import fields
 import text_search
 import time
@@ -11,7 +11,7 @@ import ../share/fingers { Finger }
 import ./access
 import ./account
 import ./deadlines
-import ./records { Ring, Tray }
+import ./records { KitOrder, Ring, Tray }
 import ./state { State }
 
 pub data Counts {
@@ -19,6 +19,7 @@ pub data Counts {
   to_come_back: Int,
   overdue: Int,
   to_pay: Int,
+  kits_to_send: Int,
   exchanged: Int,
   refunded: Int,
 }
@@ -33,6 +34,7 @@ export query counts(staff: Staff, db: State, now: Now) -> Counts {
     to_come_back: away.size,
     overdue: away.count(((_, ring)) => ring.approval()?.is_overdue(today) == true),
     to_pay: access.rings_in(db, staff, :to_pay).size,
+    kits_to_send: access.kits_to_send(db, staff).size,
     exchanged: closed.size - refunded,
     refunded,
   }
@@ -40,16 +42,16 @@ export query counts(staff: Staff, db: State, now: Now) -> Counts {
 
 pub type Status = ready | outdated | your_own | expected | overdue | unpaid | exchanged | refunded
 
-// `since` is when the case came into its tray.
+// What a case about a ring is for.
+pub data Deal { ring_size: Int, finger: Finger, remedy: Remedy, return_due: time.Date? }
+
+// `since` is when the case came into its tray. A kit order has no serial number and no deal.
 pub data Case {
-  key serial: Text,
   customer_id: Text,
   customer: Text,
-  ring_size: Int,
-  finger: Finger,
-  remedy: Remedy,
+  serial: Text?,
+  deal: Deal?,
   since: Moment,
-  return_due: time.Date?,
   status: Status,
 }
 
@@ -65,9 +67,16 @@ export query cases(
   query: Query,
 ) -> ServerPage<Case> {
   (words, today) = (query.search_words(), deadlines.today(now))
-  var found = access.rings_in(db, staff, tray)
-    .filter_map(((serial, ring)) => case_of(db, staff, today, serial, ring))
-  found.retain(it => words.all(word => text_search.contains("{it.customer} {it.serial}", word)))
+  var found = if tray is :kits_to_send {
+    access.kits_to_send(db, staff).map(((key, order)) => order_case(db, staff, key.0, order))
+  } else {
+    access.rings_in(db, staff, tray)
+      .filter_map(((serial, ring)) => case_of(db, staff, today, serial, ring))
+  }
+
+  found.retain(
+    it => words.all(word => text_search.contains("{it.customer} {it.serial else ""}", word))
+  )
 
   order = query.order(if tray is :closed { "-since" } else { "since" })
   found.sort_by(it => it.since)
@@ -77,7 +86,7 @@ export query cases(
   // This reads all of a customer's reports for each request, so it's left until there are few.
   var page = query.page_of(found)
   for edit row in page.rows {
-    if is_outdated(db, row.serial) { row.status = :outdated }
+    if row.serial is some(serial) and is_outdated(db, serial) { row.status = :outdated }
   }
 
   page
@@ -101,16 +110,29 @@ fn case_of(db: State, staff: Staff, today: time.Date, serial: Str, ring: Ring) -
     serial,
     customer_id: ring.owner_id,
     customer: account.name_of(db, ring.owner_id),
-    ring_size: ring.size,
-    finger: request.finger,
-    remedy: request.remedy,
+    deal: Deal {
+      ring_size: ring.size,
+      finger: request.finger,
+      remedy: request.remedy,
+      return_due: ring.approval()?.return_due,
+    },
     since,
-    return_due: ring.approval()?.return_due,
     status: match ring.stage {
       :approved(approval) => if approval.is_overdue(today) { :overdue } else { :expected }
       :returned(_, _) => if request.remedy is :refund { :unpaid } else { :exchanged }
       :paid(_, _, _) => :refunded
       else => if access.may_act_for(staff, ring.owner_id) { :ready } else { :your_own }
     },
+  }
+}
+
+fn order_case(db: State, staff: Staff, customer_id: Str, order: KitOrder) -> Case {
+  Case {
+    customer_id,
+    customer: account.name_of(db, customer_id),
+    serial: none,
+    deal: none,
+    since: order.at,
+    status: if access.may_act_for(staff, customer_id) { :ready } else { :your_own },
   }
 }

@@ -1,7 +1,11 @@
+import calls { Seen }
 import test_tabs { BrowserTab, css }
 import server/scenarios { wait }
 import ./account { joined, signed_in }
 import ./answers { ann_waiting, approving }
+import ./customers { customer_id }
+import ./kit_answers
+import ./kit_orders { Order, order_kit }
 import ./main { play }
 import ./payments
 import ./reports { try_ring }
@@ -24,7 +28,7 @@ test "an agent starts at the desk, and a customer can't open it" with scenarios,
   play(() => {
     tab = signed_in("admin").open_tab("/")
     expect tab.address() == "/desk" and tab.is_visible("Every request has been answered.")
-    expect tab.texts(css(".stats dd")) == ["0", "0", "0", "0", "0"]
+    expect tab.texts(css(".stats dd")) == ["0", "0", "0", "0", "0", "0"]
 
     ann = joined("ann")
     expect not ann.open_tab("/").is_visible("Desk")
@@ -85,7 +89,7 @@ test "each case moves through the trays, and the figures follow" with scenarios,
 
     for serial in ["RINGCY", "RINGBO"] { agent.send(Server.returns.record(serial)) }
     tab = agent.open_tab("/desk")
-    expect tab.texts(css(".stats dd")) == ["0", "3", "2", "1", "0"]
+    expect tab.texts(css(".stats dd")) == ["0", "3", "2", "0", "1", "0"]
     tab.click("To come back")
     expect column(tab, 4) == ["RINGDI", "RINGED", "RINGFLO"]
     tab.click("To pay")
@@ -96,7 +100,7 @@ test "each case moves through the trays, and the figures follow" with scenarios,
     // A refund is closed when it's paid, whichever ring came back first.
     for serial in ["RINGBO", "RINGCY"] { agent.send(Server.payments.record(serial)) }
     tab.reload()
-    expect tab.texts(css(".stats dd")) == ["0", "3", "0", "1", "2"]
+    expect tab.texts(css(".stats dd")) == ["0", "3", "0", "0", "1", "2"]
     expect column(tab, 1) == ["cy", "bo", "ann"]
     expect column(tab, 6) == ["Refunded", "Refunded", "Exchanged"]
   })
@@ -132,5 +136,36 @@ test "a ring is overdue after its last day in Helsinki, and is still taken"
     tab.click("Record the return of RING01")
     tab.click("It's here")
     expect tab.is_visible("Exchanged and returned")
+  })
+}
+
+test "kit orders wait in their own tray, oldest first, and can be searched by name"
+    with scenarios, test_tabs {
+  play(() => {
+    (ann, zoe, agent) = (ann_waiting(), joined("zoe"), signed_in("admin"))
+    ann.send(Server.kit_orders.withdraw(order_kit(ann)))
+    var orders = List<Seen<Order>>()
+    for customer in [zoe, copy agent, ann] {
+      wait(1m)
+      orders.push(order_kit(customer))
+    }
+
+    tab = agent.open_tab("/desk")
+    expect tab.texts(css(".stats dd")) == ["1", "0", "0", "3", "0", "0"]
+    expect column(tab, 1) == ["ann"]
+    tab.click("Kits to send")
+    expect column(tab, 1) == ["zoe", "Admin", "ann"]
+    expect column(tab, 3) == ["Ready", "Your own", "Ready"]
+    tab.type("Name", "ZO")
+    wait(1s)
+    expect column(tab, 1) == ["zoe"]
+
+    agent.send(Server.kit_answers.record_sent(customer_id("zoe"), orders[0]))
+    agent.send(Server.kit_answers.decline(customer_id("ann"), orders[2], "No."))
+    agent.send(Server.kit_orders.withdraw(orders[1]))
+    emptied = agent.open_tab("/desk?tray=kits_to_send")
+    expect emptied.is_visible("No kits are waiting to be sent.")
+    expect emptied.texts(css(".stats dd")) == ["1", "0", "0", "0", "0", "0"]
+    expect agent.send(Server.desk.cases(:closed, Query {})).rows.is_empty()
   })
 }

@@ -2,6 +2,7 @@ import tasks
 import server/scenarios { checkpoint, wait }
 import ./account { joined, signed_in }
 import ./customers { customer_id }
+import ./desk
 import ./kit_orders { order_kit, standing_of }
 import ./kit_results { lines_in_history }
 import ./main { play }
@@ -37,6 +38,7 @@ test "of two agents who answer together, one succeeds and the other is told why"
     expect mika.send(Server.kit_answers.record_sent(id, first)) fails e
       and e.message == "That order has been withdrawn."
 
+    expect mika.send(Server.desk.counts()).kits_to_send == 1
     wait(20s)
     since = checkpoint()
     simulate(only: [], () => {
@@ -54,6 +56,7 @@ test "of two agents who answer together, one succeeds and the other is told why"
         expect replies[1].status() == 200 and replies[0].contains("already been declined")
       }
 
+      expect mika.send(Server.desk.counts()).kits_to_send == 0
       wait(20s)
       expect lines_in_history("ann") == 4 and since.outgoing_calls("MAIL ann@example.com").size == 1
     })

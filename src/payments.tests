@@ -29,7 +29,7 @@ fn ann_owed() -> TestClient {
   ann
 }
 
-fn cases_in(tray: Tray) -> List<(Text, Status)> {
+fn cases_in(tray: Tray) -> List<(Text?, Status)> {
   signed_in("admin").send(Server.desk.cases(tray, Query {})).rows.map(it => (it.serial, it.status))
 }
 

@@ -71,8 +71,16 @@ pub type OrderStage = waiting | withdrawn(Moment) | sent(Stamp) | declined(Reaso
 
 pub data KitOrder { address: Address, at: Moment, stage: OrderStage = :waiting }
 
-// Where a ring's case lies on the agents' desk.
-pub type Tray = to_answer | to_come_back | to_pay | closed
+pub data KitOrderIndexes { waiting: store.Index<Bool> }
+
+pub KitOrderIndexes is store.Indexes<(Text, Int), KitOrder> {
+  fn add_keys(edit self, _key: (Text, Int), order: KitOrder) {
+    if order.stage is :waiting { @waiting.add(true) }
+  }
+}
+
+// Where a case lies on the agents' desk. Kit orders have a tray to themselves.
+pub type Tray = to_answer | to_come_back | to_pay | kits_to_send | closed
 
 pub data RingIndexes { owner: store.Index<Text>, tray: store.Index<Int> }
 

@@ -1,4 +1,5 @@
-// An agent's first screen, with the requests to answer, the rings to expect and the refunds to pay.
+// An agent's first screen, with the requests to answer, the rings to expect, the refunds to pay and
+// the kits to send.
 import locale
 import extra/data_table { Column, Query }
 import widgets/relative_time { RelativeTime }
@@ -13,6 +14,7 @@ table wording(tray: Tray) -> (Str, Str, Str) {
   :to_answer    => ("To answer", "Asked", "Every request has been answered.")
   :to_come_back => ("To come back", "Due back", "No rings are on their way back.")
   :to_pay       => ("To pay", "Returned", "No refunds are waiting to be paid.")
+  :kits_to_send => ("Kits to send", "Ordered", "No kits are waiting to be sent.")
   :closed       => ("Closed", "Completed", "No case has been closed yet.")
 }
 
@@ -28,14 +30,16 @@ table badge(status: Status) -> (Str, Literal) {
 }
 
 fn columns_for(tray: Tray) -> List<Column> {
-  [
-    data_table.column("customer", "Customer"),
-    data_table.column("deal", "Request", has_data: false),
-    data_table.column("finger", "Finger", sortable: false),
-    data_table.column("serial", "Ring", sortable: false),
-    data_table.column("since", wording(tray).1),
-    data_table.column("status", "Status", sortable: false, cell_class: "card-top"),
-  ]
+  var columns: List<Column> = [data_table.column("customer", "Customer")]
+  if tray is not :kits_to_send {
+    columns.push(data_table.column("deal", "Request", has_data: false))
+    columns.push(data_table.column("finger", "Finger", has_data: false))
+    columns.push(data_table.column("serial", "Ring", sortable: false))
+  }
+
+  columns.push(data_table.column("since", wording(tray).1))
+  columns.push(data_table.column("status", "Status", sortable: false, cell_class: "card-top"))
+  columns
 }
 
 view DeskScreen(
@@ -57,7 +61,7 @@ view DeskScreen(
   live columns = columns_for(@tray)
   live table = data_table.table(
     @found.rows,
-    row => row.serial,
+    row => row.serial else row.customer_id,  // A customer has one kit order waiting at most.
     @columns,
     @query,
     default_sort: if @tray is :closed { "-since" } else { "since" },
@@ -79,7 +83,7 @@ view DeskScreen(
     >
       view label(item) { {wording(item).0} }
     </tabs.Tabs>
-    <data_table.Search table={@table} label="Name or serial number"/>
+    <data_table.Search table={@table} label={if @tray is :kits_to_send { "Name" } else { "Name or serial number" }}/>
   </div>
   <tabs.Panel id="trays" class="stack">
     <data_table.Table table={@table} label={wording(@tray).0} empty={wording(@tray).2}>
@@ -98,6 +102,7 @@ view Figures(counts: Counts) {
       if counts.overdue > 0 { <dd class="danger">"{counts.overdue} overdue"</dd> }
     </div>
     <div><dt>"Refunds to pay"</dt><dd>"{counts.to_pay}"</dd></div>
+    <div><dt>"Kits to send"</dt><dd>"{counts.kits_to_send}"</dd></div>
     <div><dt>"Exchanges closed"</dt><dd>"{counts.exchanged}"</dd></div>
     <div><dt>"Refunds closed"</dt><dd>"{counts.refunded}"</dd></div>
   </dl>
@@ -106,11 +111,11 @@ view Figures(counts: Counts) {
 view CaseCell(row: Case, field: Text) {
   match field {
     "customer" => <a class="row-link" href="/customers/{row.customer_id}">{row.customer}</a>
-    "deal" => "{words.deal(row.ring_size, row.remedy)}"
-    "finger" => "{row.finger.title()}"
-    "serial" => <span class="serial">{row.serial}</span>
+    "deal" => if row.deal is some(deal) { "{words.deal(deal.ring_size, deal.remedy)}" }
+    "finger" => if row.deal is some(deal) { "{deal.finger.title()}" }
+    "serial" => if row.serial is some(serial) { <span class="serial">{serial}</span> }
     "since" => {
-      if row.status is :expected | :overdue and row.return_due is some(due) {
+      if row.status is :expected | :overdue and row.deal?.return_due is some(due) {
         {locale.date(due)}
       } else {
         <RelativeTime at={row.since} is_past={true}/>
