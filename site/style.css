@@ -102,6 +102,7 @@ fieldset[name=code] { display: contents }
 @media (max-width: 52rem) { .fitting { grid-template-columns: minmax(0, 1fr) } }
 
 /* The sizing kit */
+.reason { white-space: pre-wrap; overflow-wrap: anywhere }
 .marks .choices { grid-template-columns: 1.5rem 2.5rem repeat(4, 1fr); align-items: center; gap: 0.3rem; margin-block-end: 0.3rem }
 .marks .choices label { padding-block: 0.45rem; font-size: 0.875rem }
 

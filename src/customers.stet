@@ -5,6 +5,7 @@ import server/backend { Now, Staff, Tx }
 import ./access
 import ./account
 import ./deadlines
+import ./kit_orders { ShownOrder }
 import ./reports { ShownReport }
 import ./rings { Registration, ShownRing }
 import ./state { database, State }
@@ -17,6 +18,8 @@ pub data File {
   today: time.Date,
   rings: List<ShownRing>,
   reports: List<ShownReport>,
+  kit_order: ShownOrder?,  // The latest.
+  earlier_kits: List<Moment>,
 }
 
 // Only a query that doesn't take `db` can read the accounts, which have the email addresses.
@@ -30,6 +33,8 @@ export query file(staff: Staff, now: Now, id: Text) -> File {
     today: deadlines.today(now),
     rings: rings.shown_for(db, customer),
     reports: reports.shown_for(db, customer),
+    kit_order: kit_orders.latest_for(db, customer),
+    earlier_kits: kit_orders.earlier_kits_for(db, customer),
   }
 }
 

@@ -1,9 +1,10 @@
 import tasks
+import test_tabs { css }
 import server/scenarios { checkpoint, wait }
 import ./account { joined, signed_in }
 import ./customers { customer_id }
 import ./desk
-import ./kit_orders { order_kit, standing_of }
+import ./kit_orders { order_kit, order_of, standing_of }
 import ./kit_results { lines_in_history }
 import ./main { play }
 import ./people { invited }
@@ -102,5 +103,102 @@ test "only another agent answers an order" with scenarios {
     for caller in [mika, ann] { expect caller.send(answer) fails e and e.kind is :forbidden }
 
     signed_in("admin").send(answer)
+  })
+}
+
+// ## Through the page
+
+test "an agent goes from the tray to the file, and answers each order" with scenarios, test_tabs {
+  play(() => {
+    ann = joined("ann")
+    ann.send(Server.kit_orders.withdraw(order_kit(ann)))
+    _ = order_kit(ann, address: "Torikatu 2")
+    tab = invited("mika", :agent).0.open_tab("/desk?tray=kits_to_send")
+    tab.click("ann")
+    expect tab.texts(css(".address")) == ["Torikatu 2"] and tab.count(css(".alert")) == 0
+    tab.click("Decline the order…")
+    tab.type("Reason", "Which town?")
+    tab.click("Decline")
+    expect standing_of(ann) is :declined(reason, _) and reason == "Which town?"
+    expect tab.count(css(".task, dialog")) == 0
+
+    _ = order_kit(ann, address: "Torikatu 2, Oulu")
+    tab.reload()
+    tab.click("Record the kit as sent")
+    tab.click("Cancel")
+    expect standing_of(ann) is :waiting
+    tab.click("Record the kit as sent")
+    tab.click("It's posted")
+    expect tab.is_visible("A sizing kit was sent on Mar 1, 2027")
+    expect tab.count(css(".task, dialog, .alert")) == 0
+    expect tab.texts(css(".timeline p")) == [
+      "mika recorded the kit as sent",
+      "ann ordered a sizing kit",
+      "mika declined the order for a kit: “Which town?”",
+      "ann ordered a sizing kit",
+      "ann withdrew the order for a kit",
+      "ann ordered a sizing kit",
+    ]
+  })
+}
+
+test "an agent's answer doesn't pass to an order that has replaced the one that they saw"
+    with scenarios, test_tabs {
+  play(() => {
+    (ann, is_confirming) = (joined("ann"), each(false, true))
+    first = order_kit(ann)
+    tab = invited("mika", :agent).0.open_tab("/customers/{customer_id("ann")}")
+    if is_confirming { tab.click("Record the kit as sent") }
+    ann.send(Server.kit_orders.withdraw(first))
+    wait(each(0s, 20s))  // By then, his page has heard of it.
+    _ = order_kit(ann, address: "Torikatu 2, Oulu")
+    wait(each(0s, 20s))
+    if not is_confirming { tab.click("Record the kit as sent") }
+    tab.click("It's posted")
+    expect standing_of(ann) is :waiting and tab.count(css("dialog .form-error")) == 1
+
+    if is_confirming {
+      expect tab.is_visible("That order has been withdrawn.")
+      tab.click("It's posted")
+      expect standing_of(ann) is :waiting and tab.is_visible("That order has been withdrawn.")
+    }
+  })
+}
+
+test "an agent who is still declining is told that another has sent the kit"
+    with scenarios, test_tabs {
+  play(() => {
+    (ann, id) = (joined("ann"), customer_id("ann"))
+    order = order_kit(ann)
+    tab = invited("aino", :agent).0.open_tab("/customers/{id}")
+    tab.click("Decline the order…")
+    tab.type("Reason", "We've run out.")
+    signed_in("admin").send(Server.kit_answers.record_sent(id, order))
+    wait(each(0s, 20s))
+    tab.click("Decline")
+    expect tab.is_visible("That order has already been recorded as sent.")
+  })
+}
+
+test "an agent can't answer their own order, and another sees when their earlier kits were sent"
+    with scenarios, test_tabs {
+  play(() => {
+    ((mika, id), (aino, _)) = (invited("mika", :agent), invited("aino", :agent))
+    _ = order_kit(mika)
+    own = mika.open_tab("/customers/{id}")
+    expect own.is_visible("Kirkkokatu 1, Oulu") and own.count(css("main button")) == 0
+    own.close()
+
+    for told in [
+      "An earlier kit was sent on Mar 2, 2027.",
+      "Earlier kits were sent on Mar 2, 2027 and Mar 3, 2027.",
+    ] {
+      wait(24h)
+      aino.send(Server.kit_answers.record_sent(id, order_of(mika)))
+      _ = order_kit(mika)
+      tab = aino.open_tab("/customers/{id}")
+      expect tab.texts(css(".task .alert")) == [told]
+      tab.close()
+    }
   })
 }

@@ -27,6 +27,13 @@ pub fn latest_for(db: State, customer: Customer) -> ShownOrder? {
   }
 }
 
+// When each kit was sent, oldest first, leaving out the latest order's.
+pub fn earlier_kits_for(db: State, customer: Customer) -> List<Moment> {
+  var orders = access.kit_orders(db, customer)
+  _ = orders.pop()
+  orders.filter_map(((_, order)) => if order.stage is :sent(stamp) { some(stamp.at) } else { none })
+}
+
 export query my_latest(user: User, db: State) -> ShownOrder? {
   claim if succeeds and result is some(shown) {
     db.kit_orders.row((user.id, shown.order.number))?.address == shown.order.address

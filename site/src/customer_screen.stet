@@ -8,6 +8,7 @@ import ../../src/rings { ShownRing }
 import ./finger_record { FingerRecord }
 import ./findings
 import ./history_card { HistoryCard }
+import ./kit_order_card { KitOrderCard }
 import ./layout { Shell }
 import ./notes_card { NotesCard }
 import ./payment_card { PaymentCard }
@@ -46,6 +47,7 @@ view CustomerScreen(id: Text) at "/customers/{id}" in Shell {
           else => {}
         }
       }
+      if @file.kit_order is some(latest) { <KitOrderCard id={id} file={@file} latest={latest}/> }
       <article class="card stack" aria-label="Rings">
         <h2>"Rings"</h2>
         if @file.rings.is_empty() { <p class="muted">"They haven't registered a ring."</p> }
