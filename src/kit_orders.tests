@@ -1,7 +1,10 @@
 import tasks
-import server/scenarios { TestClient, kill, start }
+import test_tabs { css }
+import server/scenarios { TestClient, kill, start, wait }
 import ./account { joined, signed_in }
 import ./answers { ann_waiting, approving }
+import ./customers { customer_id }
+import ./kit_answers
 import ./kit_results { lines_in_history, try_kit }
 import ./main { play }
 import ./reports
@@ -93,5 +96,51 @@ test "a file that's nearly full takes a whole entry or none, and always a withdr
 
     // Marks that are skipped need no room.
     expect try_kit(ann, [(9, :good), (10, :loose)]) == 0 and lines_in_history("ann") == 1_001
+  })
+}
+
+// ## Through the page
+
+test "a customer orders a kit, and withdraws the order" with scenarios, test_tabs {
+  play(() => {
+    ann = joined("ann")
+    tab = ann.open_tab("/kit")
+    tab.click("Order a kit")
+    tab.type("Postal address", each(" ", "a".repeat(301)))
+    tab.click("Order")
+    expect tab.is_visible("Give a postal address, in up to 300 characters.")
+
+    tab.type("Postal address", "Kirkkokatu 1, Oulu")
+    tab.set_network(each(:ok, :lost_reply(1)))
+    tab.click("Order")
+    wait(30s)
+    expect tab.is_visible("A sizing kit is waiting to be sent") and tab.count(css("dialog")) == 0
+    expect tab.texts(css(".address")) == ["Kirkkokatu 1, Oulu"]
+      and not tab.is_visible("Order a kit")
+
+    tab.click("Withdraw the order")
+    expect standing_of(ann) is :withdrawn(_) and lines_in_history("ann") == 2
+    expect tab.is_enabled("Order a kit")
+  })
+}
+
+test "a customer sees how their latest order ended, and when" with scenarios, test_tabs {
+  play(() => {
+    (ann, id) = (joined("ann"), customer_id("ann"))
+    ann.send(Server.kit_orders.withdraw(order_kit(ann)))
+    wait(24h)
+    (order, agent) = (order_kit(ann), signed_in("admin"))
+    wait(24h)
+    (caller, call, told) = each(
+      (copy ann, Server.kit_orders.withdraw(order), "The kit order was withdrawn"),
+      (copy agent, Server.kit_answers.record_sent(id, order), "A sizing kit was sent"),
+      (copy agent, Server.kit_answers.decline(id, order, "No town."), "The kit order was declined"),
+    )
+
+    caller.send(call)
+    tab = ann.open_tab("/kit")
+    expect tab.is_visible("{told} on Mar 3, 2027") and tab.is_enabled("Order a kit")
+    expect tab.is_visible("Ordered on Mar 2, 2027, to this address:")
+    expect tab.is_visible("Reason: No town.") == told.ends_with("declined")
   })
 }
