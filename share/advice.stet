@@ -102,6 +102,26 @@ pub fn verdict(
   if sizing.possible_sizes(trials, finger)?.has(ring_size) == true { :keeper } else { :disputed }
 }
 
+// Whether an exchange would still be a guess, which the sizing kit could save.
+pub fn is_kit_worthwhile(trials: [Trial], finger: Finger) -> Bool {
+  spec has_several = any size in smallest_size..=largest_size {
+    any other in size + 1..=largest_size {
+      could_fit(trials, finger, size) and could_fit(trials, finger, other)
+    }
+  }
+
+  spec has_fitted = any trial in trials {
+    trial.finger == finger and trial.fit is :good and could_fit(trials, finger, trial.size)
+  }
+
+  claim result == (has_several and not has_fitted)
+
+  span = sizing.possible_sizes(trials, finger) else return false
+  span.smallest < span.largest
+    and sizing.known_fit(trials, finger, :ring) is none
+    and sizing.known_fit(trials, finger, :kit) is none
+}
+
 // Another finger to try. `may_suit_ring` says that the size they have is still possible there.
 pub data Alternative { key finger: Finger, may_suit_ring: Bool }
 

@@ -102,6 +102,8 @@ fieldset[name=code] { display: contents }
 @media (max-width: 52rem) { .fitting { grid-template-columns: minmax(0, 1fr) } }
 
 /* The sizing kit */
+.kit-tip { --gap: 0.5rem 1.25rem; padding: 0.75rem 1rem; border-radius: 10px; background: color-mix(in oklab, var(--primary) 10%, var(--card)) }
+.kit-tip p { margin: 0 }
 .reason { white-space: pre-wrap; overflow-wrap: anywhere }
 .marks .choices { grid-template-columns: 1.5rem 2.5rem repeat(4, 1fr); align-items: center; gap: 0.3rem; margin-block-end: 0.3rem }
 .marks .choices label { padding-block: 0.45rem; font-size: 0.875rem }

@@ -364,3 +364,21 @@ test "a refused entry says why, and keeps its marks to be put right" with scenar
     expect tab.is_checked("Size 6: No mark")
   })
 }
+
+test "a ring's page recommends the kit, until what's found with it settles the size"
+    with scenarios, test_tabs {
+  play(() => {
+    ann = joined("ann")
+    try_ring(ann, "RING01", 8, :tight)
+    tab = ann.open_tab("/rings/RING01")
+    expect tab.is_enabled("Ask for size 11")
+    tab.click("Order the kit")
+    expect tab.is_enabled("Order a kit")
+
+    tab.back()
+    tab.click("Enter what I found with it")
+    for label in ["Size 9: Fits", "Size 10: Loose", "Save these results"] { tab.click(label) }
+    tab.back()
+    expect tab.is_enabled("Ask for size 9") and tab.count(css(".kit-tip")) == 0
+  })
+}

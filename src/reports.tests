@@ -4,6 +4,7 @@ import ../share/catalog { RingSize }
 import ./account { joined, signed_in }
 import ./answers { ann_waiting, approving }
 import ./customers { customer_id }
+import ./kit_results { try_kit }
 import ./main { play }
 import ./rings
 
@@ -176,20 +177,35 @@ test "a report on an exchanged ring can disagree too, and crossing it out takes 
   })
 }
 
-// This is a report on RING00 and the left index finger if `is_own`, and otherwise on a new ring.
-data Wearing { is_own: Bool, size: RingSize, fit: Fit, is_elsewhere: Bool, is_mistake: Bool }
+// This is a report on RING00 and the left index finger if `is_own`, and otherwise on a new ring
+// or the kit.
+data Wearing {
+  is_own: Bool,
+  is_kit: Bool,
+  size: RingSize,
+  fit: Fit,
+  is_elsewhere: Bool,
+  is_mistake: Bool,
+}
+
 type Wearings = List<Wearing> where it.size <= 3
 
 fn report_all(customer: TestClient, wearings: [Wearing]) {
   for i, worn in wearings {
     serial: Text = if worn.is_own { "RING00" } else { "OTHER{i}" }
-    if not worn.is_own {
+    is_kit = worn.is_kit and not worn.is_own
+    if not worn.is_own and not is_kit {
       _ = customer.send(Server.rings.register(serial, worn.size, :silver))
     }
 
     finger: Finger = if worn.is_elsewhere and not worn.is_own { :right_index } else { :left_index }
     number = customer.send(Server.reports.mine()).size + 1
-    customer.send(Server.reports.add(serial, finger, worn.fit))
+    if is_kit {
+      _ = try_kit(customer, [(worn.size, worn.fit)], on: finger)
+    } else {
+      customer.send(Server.reports.add(serial, finger, worn.fit))
+    }
+
     is_saved = customer.send(Server.reports.mine()).size == number
     if worn.is_mistake and is_saved { customer.send(Server.reports.take_back(number)) }
   }
@@ -209,7 +225,15 @@ test "a ring is said to fit only if no report rules out its size, or else those 
   later: Wearings,
 ) with scenarios, test_tabs {
   set_time_limit(5m)
-  fitting = Wearing { is_own: true, size, fit: :good, is_elsewhere: false, is_mistake: false }
+  fitting = Wearing {
+    is_own: true,
+    is_kit: false,
+    size,
+    fit: :good,
+    is_elsewhere: false,
+    is_mistake: false,
+  }
+
   play(() => {
     ann = joined("ann")
     _ = ann.send(Server.rings.register("RING00", size, :gold))
@@ -221,7 +245,8 @@ test "a ring is said to fit only if no report rules out its size, or else those 
     })
 
     has_offer = counted.last_where(it => it.serial == "RING00")?.trial.fit != :good
-      and counted.last_where(it => it.trial.size == size)?.trial.fit != :good
+      and counted.last_where(it => it.serial is not none and it.trial.size == size)?.trial.fit
+        != :good
     disagrees = not has_offer and not against.is_empty()
 
     tab = ann.open_tab("/")

@@ -4,6 +4,7 @@ import ../share/catalog
 import ../share/sizing
 import ./account { joined, signed_in }
 import ./answers { approving }
+import ./kit_results { try_kit }
 import ./main { play }
 import ./reports { try_ring }
 import ./rings { ShownStage, registration_of }
@@ -207,11 +208,19 @@ test "a ring needs a report of its own, so that the size is remembered once it's
 // ## Against a plain model
 
 // These are all on the left index finger, unless `is_elsewhere`.
-data Attempt { size: catalog.RingSize, fit: sizing.Fit, is_elsewhere: Bool, is_mistake: Bool }
+data Attempt {
+  size: catalog.RingSize,
+  fit: sizing.Fit,
+  is_kit: Bool,
+  is_elsewhere: Bool,
+  is_mistake: Bool,
+}
+
 type Attempts = List<Attempt> where it.size <= 5
 
-// The offer as SPEC.md and NOTES.md word it. This shares no code with share/.
-fn plain_offer(attempts: [Attempt]) -> Remedy {
+// The offer as SPEC.md and NOTES.md word it, and whether the kit is recommended beside it. This
+// shares no code with share/.
+fn plain_offer(attempts: [Attempt]) -> (Remedy, Bool) {
   var sizes: List<catalog.RingSize> = [6, 7, 8, 9, 10, 11, 12, 13]
   counted = attempts.filter(it => not it.is_elsewhere and not it.is_mistake)
   for attempt in counted {
@@ -219,11 +228,19 @@ fn plain_offer(attempts: [Attempt]) -> Remedy {
     if attempt.fit is :loose | :both { sizes.retain(size => size < attempt.size) }
   }
 
-  for attempt in reverse counted {
-    if attempt.fit is :good and sizes.has(attempt.size) { return :exchange(attempt.size) }
+  for is_kit in [false, true] {
+    for attempt in reverse counted {
+      if attempt.is_kit == is_kit and attempt.fit is :good and sizes.has(attempt.size) {
+        return (:exchange(attempt.size), false)
+      }
+    }
   }
 
-  if sizes.is_empty() { :refund } else { :exchange(sizes[sizes.size / 2]) }
+  if sizes.is_empty() {
+    (:refund, false)
+  } else {
+    (:exchange(sizes[sizes.size / 2]), sizes.size > 1)
+  }
 }
 
 // The proofs stop at the server's functions, and the page works out the offer again from what it's
@@ -235,18 +252,38 @@ test "what the page offers, and an agent then approves, is what a plain model gi
 ) with scenarios, test_tabs {
   set_time_limit(5m)
   fit: sizing.Fit = if was_tight { :tight } else { :loose }
-  attempts = earlier + [Attempt { size, fit, is_elsewhere: false, is_mistake: false }]
+  attempts =
+    earlier + [Attempt { size, fit, is_kit: false, is_elsewhere: false, is_mistake: false }]
   play(() => {
     ann = joined("ann")
+    var saved = List<Attempt>()
     for i, attempt in attempts {
       finger: Finger = if attempt.is_elsewhere { :right_index } else { :left_index }
-      _ = ann.send(Server.rings.register("RING0{i}", attempt.size, :silver))
-      ann.send(Server.reports.add("RING0{i}", finger, attempt.fit))
-      if attempt.is_mistake { ann.send(Server.reports.take_back(i + 1)) }
+      number = ann.send(Server.reports.mine()).size + 1
+      if attempt.is_kit {
+        latest = saved.last_where(
+          it => it.is_kit
+            and not it.is_mistake
+            and it.size == attempt.size
+            and it.is_elsewhere == attempt.is_elsewhere
+        )
+        is_repeat = latest?.fit == attempt.fit
+        expect try_kit(ann, [(attempt.size, attempt.fit)], on: finger)
+          == if is_repeat { 0 } else { 1 }
+        if is_repeat { continue }
+      } else {
+        _ = ann.send(Server.rings.register("RING0{i}", attempt.size, :silver))
+        ann.send(Server.reports.add("RING0{i}", finger, attempt.fit))
+      }
+
+      if attempt.is_mistake { ann.send(Server.reports.take_back(number)) }
+      saved.push(attempt)
     }
 
-    (serial, expected) = ("RING0{earlier.size}", plain_offer(attempts))
-    ann.open_tab("/rings/{serial}").click(match expected {
+    (serial, (expected, is_kit_recommended)) = ("RING0{earlier.size}", plain_offer(saved))
+    tab = ann.open_tab("/rings/{serial}")
+    expect tab.is_visible("Order the kit") == is_kit_recommended
+    tab.click(match expected {
       :exchange(next) => "Ask for size {next}"
       :refund => "Ask for a refund"
     })

@@ -24,6 +24,7 @@ pub view Offer(ring: ShownRing, my_reports: List<ShownReport>, finger: Finger, o
       :offer(:exchange(size)) => {
         <h3>"Your next size is {size}"</h3>
         <p>{why(@trials, finger, size)}</p>
+        if advice.is_kit_worthwhile(@trials, finger) { <KitTip finger={finger}/> }
         <RequestForm ring={ring} finger={finger} remedy={:exchange(size)}/>
       }
       :offer(:refund) => {
@@ -48,6 +49,19 @@ pub view Offer(ring: ShownRing, my_reports: List<ShownReport>, finger: Finger, o
         <RequestForm ring={ring} finger={finger} remedy={:refund}/>
       }
     }
+  </div>
+}
+
+view KitTip(finger: Finger) {
+  <div class="kit-tip stack">
+    <p>
+      <strong>"We recommend our sizing kit. "</strong>
+      "It has every size in plastic, so you could find yours first, and need just one exchange."
+    </p>
+    <div class="row">
+      <a href="/kit">"Order the kit"</a>
+      <a href="/kit?finger={finger.name}">"Enter what I found with it"</a>
+    </div>
   </div>
 }
 
