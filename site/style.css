@@ -102,8 +102,9 @@ fieldset[name=code] { display: contents }
 @media (max-width: 52rem) { .fitting { grid-template-columns: minmax(0, 1fr) } }
 
 /* The sizing kit */
-.kit-tip { --gap: 0.5rem 1.25rem; padding: 0.75rem 1rem; border-radius: 10px; background: color-mix(in oklab, var(--primary) 10%, var(--card)) }
+.kit-tip { --gap: 0.5rem; padding: 0.75rem 1rem; border-radius: 10px; background: color-mix(in oklab, var(--primary) 10%, var(--card)) }
 .kit-tip p { margin: 0 }
+.kit-tip .row { --gap: 0.5rem 1.25rem }
 .reason { white-space: pre-wrap; overflow-wrap: anywhere }
 .marks .choices { grid-template-columns: 1.5rem 2.5rem repeat(4, 1fr); align-items: center; gap: 0.3rem; margin-block-end: 0.3rem }
 .marks .choices label { padding-block: 0.45rem; font-size: 0.875rem }
@@ -134,6 +135,7 @@ blockquote { margin: 0; padding: 0.75rem 1rem; border: 0; border-radius: 10px; b
 
 /* Tables */
 .table-bar { display: flex; flex-wrap: wrap; align-items: center; justify-content: space-between; gap: 0.75rem }
+.table-bar [role=tablist] { flex-wrap: wrap; row-gap: 0 }
 .row-link { font-weight: 600; color: var(--primary-text) }
 
 /* Private notes look like paper, so that nobody takes them for a message to the customer. */
