@@ -98,7 +98,9 @@ pub fn kits_to_send(db: State, _staff: Staff) -> List<((Text, Int), KitOrder)> {
 
   claim if succeeds {
     every key: (Text, Int) {
-      if db.kit_orders.row(key)?.stage == :waiting { any (listed, _) in result { listed == key } }
+      if db.kit_orders.row(key)?.stage == :waiting {
+        any (listed, _) in result { listed == key }
+      }
     }
   }
 

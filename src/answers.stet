@@ -7,6 +7,7 @@ import ./deadlines
 import ./history
 import ./letters
 import ./records { Approval, Reason, Request, Ring, Stamp }
+import ./reports
 import ./requests
 import ./rings
 import ./serials
@@ -60,7 +61,7 @@ export mutation approve(
     request,
     stamp: Stamp(tx),
     return_due: deadlines.return_due(tx.now),
-    last_report: db.reports.all().under(ring.owner_id).keys().last()?.1 else 0,
+    last_report: reports.last_number(db, ring.owner_id),
   }
 
   if request.remedy is :exchange(size) {

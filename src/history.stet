@@ -18,7 +18,9 @@ pub spec fn has_room(db: State, tx: Tx, customer_id: Str) -> Bool {
 // For a customer who's about to add several lines, which are saved together or not at all.
 pub fn check_room_for(db: State, customer_id: Str, lines: Size) {
   if lines > 0 and db.history.count_under(customer_id) > most_lines - lines {
-    fail calls.invalid("Your file hasn't room for all of that, so we've saved none of it. Please get in touch with us.")
+    fail calls.invalid(
+      "Your file hasn't room for all of that, so we've saved none of it. Please get in touch with us."
+    )
   }
 }
 

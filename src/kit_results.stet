@@ -57,8 +57,25 @@ fn clash(marks: Marks) -> (RingSize, RingSize)? {
   none
 }
 
+// This is one of the marks, and doesn't repeat the kit's latest for its size on that finger.
+spec fn is_news(marks: Marks, finger: Finger, earlier: [Trial], trial: Trial) -> Bool {
+  trial.finger == finger
+    and trial.source is :kit
+    and marks.get(trial.size) == trial.fit
+    and advice.latest_fit(earlier, finger, trial.size, :kit) != trial.fit
+}
+
 // What the marks add to the `earlier` trials, smallest size first.
 fn news_in(marks: Marks, finger: Finger, earlier: [Trial]) -> List<Trial> {
+  claim every trial in result { is_news(marks, finger, earlier, trial) }
+  claim every size, fit in marks {
+    if advice.latest_fit(earlier, finger, size, :kit) != fit {
+      result.has(Trial { finger, size, fit, source: :kit })
+    }
+  }
+
+  claim every i in 1..result.size { result[i - 1].size < result[i].size }
+
   var news = List<Trial>()
   for size in smallest_size..=largest_size {
     fit = marks.get(size) else continue
@@ -78,6 +95,22 @@ export mutation enter(
   finger: Finger,
   marks: Marks,
 ) -> Int {
+  spec expected = news_in(marks, finger, (old db).trials(user.id))
+  spec lines = old db.history.count_in(:under(user.id))
+  spec earlier = old db.reports.count_in(:under(user.id))
+  claim succeeds
+    == (marks.size > 0
+      and are_in_order(marks)
+      and (expected.is_empty() or lines + expected.size <= 1_000))
+  claim if succeeds {
+    db.reports.count_in(:under(user.id)) == earlier + expected.size
+      and db.history.count_in(:under(user.id)) == lines + expected.size
+      and every i in 0..expected.size {
+        db.reports.row((user.id, earlier + i + 1))
+          == Report { serial: none, trial: expected[i], at: tx.now }
+      }
+  }
+
   if marks.is_empty() { fail calls.invalid("Mark at least one size.") }
   if clash(marks) is some((smaller, larger)) {
     fail calls.invalid(
@@ -88,7 +121,25 @@ export mutation enter(
 
   news = news_in(marks, finger, db.trials(user.id))
   history.check_room_for(db, user.id, news.size)
-  for trial in news {
+  for at, trial in news {
+    invariant db.reports.count_in(:under(user.id)) == earlier + at
+    invariant db.history.count_in(:under(user.id)) == lines + at
+
+    // The reports so far are in new rows, and nothing else has changed but this customer's history.
+    invariant every key: (Text, Int) {
+      if key.0 == user.id and earlier < key.1 <= earlier + at {
+        (old db).reports.row(key) is none
+          and db.reports.row(key)
+            == Report { serial: none, trial: news[key.1 - earlier - 1], at: tx.now }
+      } else {
+        db.reports.row(key) == (old db).reports.row(key)
+      }
+    }
+
+    invariant every key: (Text, Int) {
+      db.history.row(key) == (old db).history.row(key) or (key.0 == user.id and at > 0)
+    }
+
     number = db.reports.count_under(user.id) + 1
     db.reports.insert((user.id, number), Report { serial: none, trial, at: tx.now })
     history.record(edit db, tx, user.id, none, :reported(trial))

@@ -18,6 +18,15 @@ pub data ShownReport {
   is_settled: Bool,  // Only another agent can cross it out.
 }
 
+// Returns 0 if the customer has no reports.
+pub fn last_number(db: State, customer_id: Str) -> Int {
+  claim if succeeds {
+    every key in db.reports.all().under(customer_id).keys() { key.1 <= result }
+  }
+
+  db.reports.all().under(customer_id).keys().map(key => key.1).max() else 0
+}
+
 // Gives each with its ring's serial number.
 fn approvals_of(db: State, customer: Customer) -> List<(Text, Approval)> {
   access.rings(db, customer).filter_map(((serial, ring)) => (serial, try ring.approval()))

@@ -47,7 +47,10 @@ pub fn reports_are_on_own_rings(before: State, after: State) -> Bool {
     (none, some(report)) = (old_report, new_report) else return true
     serial = report.serial else return report.trial.source is :kit
     ring = after.rings.get(serial) else return false
-    report.trial.source is :ring and ring.owner_id == key.0 and ring.size == report.trial.size and ring.approval() is none
+    report.trial.source is :ring
+      and ring.owner_id == key.0
+      and ring.size == report.trial.size
+      and ring.approval() is none
   })
 }
 

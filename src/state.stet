@@ -25,7 +25,8 @@ pub type State {
   // The rest are by the customer's id, and a number that counts that customer's rows from 1.
   pub reports: store.Table<(Text, Int), Report> = store.Table(),
   pub history: store.Table<(Text, Int), Event> = store.Table(),
-  pub kit_orders: store.Table<(Text, Int), KitOrder, store.InMemory, KitOrderIndexes> = store.Table(),
+  pub kit_orders: store.Table<(Text, Int), KitOrder, store.InMemory, KitOrderIndexes> =
+    store.Table(),
 
   // A note's `owner` is the customer that it's about, who can't read it.
   pub notes: store.Table<(Text, Int), Private<Note>> = store.Table(),

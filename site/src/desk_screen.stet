@@ -83,7 +83,10 @@ view DeskScreen(
     >
       view label(item) { {wording(item).0} }
     </tabs.Tabs>
-    <data_table.Search table={@table} label={if @tray is :kits_to_send { "Name" } else { "Name or serial number" }}/>
+    <data_table.Search
+      table={@table}
+      label={if @tray is :kits_to_send { "Name" } else { "Name or serial number" }}
+    />
   </div>
   <tabs.Panel id="trays" class="stack">
     <data_table.Table table={@table} label={wording(@tray).0} empty={wording(@tray).2}>

@@ -34,7 +34,9 @@ pub view Hands(trials: List<Trial>, chosen: Finger?, on.choose: Finger) {
 
 view Band(trials: List<Trial>, finger: Finger) {
   if sizing.suggestion(trials, finger) is some(size) {
-    <span class="band" class.fits={sizing.known_fit(trials, finger, :ring) is not none}>"{size}"</span>
+    <span class="band" class.fits={sizing.known_fit(trials, finger, :ring) is not none}>
+      "{size}"
+    </span>
   } else {
     <span class="band closed">"×"</span>
   }

@@ -50,9 +50,7 @@ fn told(deed: Deed) -> Text {
   }
 }
 
-fn finding(trial: Trial) -> Text {
-  "{words.finding(trial)} on the {trial.finger.label()}"
-}
+fn finding(trial: Trial) -> Text { "{words.finding(trial)} on the {trial.finger.label()}" }
 
 fn quoted(text: Str) -> Text {
   if text.is_blank() { "" } else { ": “{text}”" }

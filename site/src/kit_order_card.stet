@@ -18,7 +18,10 @@ pub view KitOrderCard(id: Text, file: File, latest: ShownOrder) {
 
   // For an order that's been replaced, the server says what has become of it.
   fn seen(order: Order) -> Seen<Order> {
-    if order == latest.order { @decision.seen } else { Seen.of(order) }
+    if order == latest.order { return @decision.seen }
+
+    // allow(unchecked-edit): this is the order as it was when the dialog opened
+    Seen.of(order)
   }
 
   <article class="card stack" class.task={latest.standing is :waiting} aria-label="Sizing kit">
@@ -36,7 +39,9 @@ pub view KitOrderCard(id: Text, file: File, latest: ShownOrder) {
         <button on.click={@declining = latest.order}>"Decline the order…"</button>
       </div>
     }
-    if @sending is some(order) { <SentDialog id={id} seen={seen(order)} on.close={@sending = none}/> }
+    if @sending is some(order) {
+      <SentDialog id={id} seen={seen(order)} on.close={@sending = none}/>
+    }
     if @declining is some(order) {
       <DeclineDialog id={id} seen={seen(order)} on.close={@declining = none}/>
     }

@@ -12,6 +12,7 @@ data Row { size: RingSize, fit: Fit? }
 const fits: List<Fit> = [:tight, :good, :both, :loose]
 
 pub view MarksForm(finger: Finger) {
+  // allow(unchecked-edit): the form starts with no marks, and only adds reports
   <form
     class="card marks"
     on.submit={

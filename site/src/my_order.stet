@@ -45,7 +45,9 @@ view OrderDialog(on.close) {
         <h2>"Order a sizing kit"</h2>
         <p>"Only you and our agents will see the address."</p>
       </hgroup>
-      <div><label>"Postal address" <textarea name="address" required autofocus></textarea></label></div>
+      <div>
+        <label>"Postal address" <textarea name="address" required autofocus></textarea></label>
+      </div>
       <footer>
         <button type="button" on.click={on.close()}>"Cancel"</button>
         <button class="primary">"Order"</button>
