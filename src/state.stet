@@ -36,6 +36,9 @@ pub State is store.Tables
 
 // All that a customer has found, on every finger, oldest first.
 pub fn State.trials(self, customer_id: Str) -> List<Trial> {
+  spec reports = @reports.all().under(customer_id).values()
+  claim result == reports.filter(it => it.crossed_out is none).map(it => it.trial)
+
   @reports.all()
     .under(customer_id)
     .values()
