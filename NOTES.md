@@ -1,11 +1,12 @@
 # Notes
 
 ## Open questions
-- **What if a kit is in the post when its order is withdrawn?** An order can be withdrawn until it's recorded as sent, so that kit can't be recorded, and the next agent won't see that it went. The agent is told, and can write a note.
+- **Should I be able to ask for a neighboring size that I've already ruled out?** Say that my 8 is tight, and so was a 9, as a ring or in the kit. The ticket's words would let me ask for the 9, but an exchange is approved only for a size that can still fit. That rule is kept, so the 9 isn't shown and is refused, until its report is crossed out.
 
 ## Rules that always hold
 Sizes
 - A suggested size is larger than every size that I found tight on that finger, and smaller than every size that I found loose on it, with a ring or with the sizing kit. A size that was both counts as each, so it leaves no size for that finger. A report that's crossed out no longer counts, so its size can be suggested again.
+- Asking for the neighboring size never changes what's suggested.
 - What I found on one finger never changes the suggestion for another.
 - I'm told that no size remains only when that's so.
 - I'm never told to keep a ring, or that it fits, while a report that counts rules out its size on that finger.
@@ -18,7 +19,7 @@ Sizes
 Rings
 - Each ring leads to only one exchange or refund, even if two agents answer together. An approval is never changed or undone.
 - I get just what I asked for, and only I can ask or withdraw. I can always withdraw a request that's waiting.
-- A replacement comes only from an approved exchange. It's mine, and in the approved size.
+- A replacement comes only from an approved exchange. It's mine, and in exactly the size that I asked for, which is either the suggested size or one size from my ring's.
 - A ring's owner, size and finish never change.
 - A return is recorded once, and only for a ring that was exchanged or refunded.
 - A refund whose ring is back stays in To pay until it's recorded as paid. That happens once, even if two agents record it together, and is final. Only then is its case closed, and counted as refunded.
@@ -45,11 +46,14 @@ People
 - A ring can also be reported as fitting well. Of the sizes that remain, the suggestion is the one that last fitted as a real ring, or else the one that last fitted in the kit, or else the middle one. That takes no ring.
 - Customers register their own rings, on trust. Only the agent's check of the order stops a made-up number, and an agent frees one that the wrong person has taken.
 - A serial number has 6 to 16 letters and digits, whatever their case, and spaces and hyphens are ignored. Each can be registered once, so anyone can find out that one is taken, and a returned ring isn't sent out again.
-- An exchange or a refund is on offer only if that ring's own latest report on the finger says that it didn't fit, and so does the latest on any ring of that size. Kit reports only change which offer it is. Customers can't choose another size.
+- An exchange or a refund is on offer only if that ring's own latest report on the finger says that it didn't fit, and so does the latest on any ring of that size. Kit reports only change which offer it is.
+- When an exchange is on offer, a customer can ask for the neighboring size instead, if that can still fit. It's one larger if the ring's own latest report on the finger says tight, and one smaller if it says loose. No other size can be asked for.
+- The ring's page shows the neighboring size after the suggested one, or once if they're the same. They share one message field, where Enter asks for the first that isn't already waiting.
+- Beside a request that can be approved but isn't for the suggested size, the customer's file says so, and which size is suggested.
 - If a ring's size was last said to fit, as a real ring, but is ruled out, nothing is on offer, and the ring's page and badge say that the reports disagree. The page names those that rule it out. That's settled by crossing them out, or by reporting the ring as tight, loose or both.
 - Reporting the same thing twice in a row is saved once.
 - A customer can cross out a report until its ring is exchanged or refunded, and a kit report until an exchange or a refund is next approved for its finger. After that only another agent can.
-- If the reports change so that something else is on offer, a waiting request is outdated and can't be approved. A new request for a ring replaces the one that's waiting.
+- A waiting request is outdated, and can't be approved, only while its customer couldn't ask for it afresh. A new request for a ring replaces the one that's waiting.
 - A customer's file is full at 1,000 lines of history, for good. They can then read it, and withdraw a waiting request or kit order, but can't change anything else. Agents can still answer, correct, and record returns and payments in it.
 - A decline needs a reason, which the customer reads. They can ask again.
 - One agent's approval is enough, whatever other accounts they have.
@@ -73,4 +77,5 @@ The sizing kit
 - A ring's page recommends the kit when an exchange is on offer, several sizes remain, and none of them has fitted. The exchange can still be asked for.
 - An order has a postal address of up to 300 characters, which isn't blank. It waits in Kits to send, oldest first.
 - In the file, an agent sees the latest order's address, and when each earlier kit was sent. They record that they've posted the kit, or decline with a reason. Either mails the customer, who can then order again. A kit isn't returned.
+- A kit can't be recorded as sent once its order has been withdrawn, even if it's already in the post. The agent is told, and can write a note.
 - A customer sees how their latest order stands, with the day that it was made and the day that it ended.
