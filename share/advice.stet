@@ -18,7 +18,7 @@ spec fn last_failed(trials: [Trial], finger: Finger, size: RingSize) -> Bool {
   latest_fit(trials, finger, size, :ring) is some(:tight | :loose | :both)
 }
 
-// The whole rule for what's on offer in place of a ring of this size.
+// The whole rule for what's suggested in place of a ring of this size.
 pub spec fn is_right_offer(
   trials: [Trial],
   ring_trials: [Trial],
@@ -35,6 +35,35 @@ pub spec fn is_right_offer(
   }
 }
 
+// One size up from a ring that was last tight on the finger, or one down from one that was loose.
+spec fn is_neighbor(ring_trials: [Trial], finger: Finger, ring_size: RingSize, size: Int) -> Bool {
+  match latest_fit(ring_trials, finger, ring_size, :ring) {
+    some(:tight) => size == ring_size + 1
+    some(:loose) => size == ring_size - 1
+    else => false
+  }
+}
+
+// The whole rule for what can be asked for in place of a ring of this size.
+pub spec fn are_right_choices(
+  trials: [Trial],
+  ring_trials: [Trial],
+  finger: Finger,
+  ring_size: RingSize,
+  choices: [Remedy],
+) -> Bool {
+  is_right_offer(trials, ring_trials, finger, ring_size, choices.first())
+    and choices.size <= 2
+    and every size in smallest_size..=largest_size {
+      (choices.get(1) == :exchange(size))
+        == (choices.first() is some(:exchange(suggested))
+          and size != suggested
+          and is_neighbor(ring_trials, finger, ring_size, size)
+          and could_fit(trials, finger, size))
+    }
+    and choices.get(1) != :refund
+}
+
 // How this size, from this source, felt when it was last on this finger, or none if it never was.
 pub fn latest_fit(trials: [Trial], finger: Finger, size: RingSize, source: Source) -> Fit? {
   claim (result is none) == every trial in trials { not is_of(trial, finger, size, source) }
@@ -48,7 +77,7 @@ pub fn latest_fit(trials: [Trial], finger: Finger, size: RingSize, source: Sourc
   trials.last_where(it => it.finger == finger and it.size == size and it.source == source)?.fit
 }
 
-// The one remedy that's on offer for a ring. `ring_trials` are those of the `trials` that were made
+// The remedy that's suggested for a ring. `ring_trials` are those of the `trials` that were made
 // with that very ring. There's none until it has failed on the finger, or if a real ring of its
 // size has fitted since. The kit only changes which remedy it is.
 pub fn remedy(
@@ -75,6 +104,38 @@ pub fn remedy(
   if try latest_fit(ring_trials, finger, ring_size, :ring) is :good { return none }
   if try latest_fit(trials, finger, ring_size, :ring) is :good { return none }
   if sizing.suggestion(trials, finger) is some(size) { :exchange(size) } else { :refund }
+}
+
+// All that can be asked for in place of a ring. That's the remedy that's suggested, and then the
+// neighboring size, if that's another one and can still fit.
+pub fn choices(
+  trials: [Trial],
+  ring_trials: [Trial],
+  finger: Finger,
+  ring_size: RingSize,
+) -> List<Remedy> {
+  claim are_right_choices(trials, ring_trials, finger, ring_size, result)
+
+  // Nobody can choose a size that can't help, or a refund while a size is left.
+  claim every choice in result {
+    match choice {
+      :exchange(size) => could_fit(trials, finger, size) and size != ring_size
+      :refund => not has_size_left(trials, finger)
+    }
+  }
+
+  suggested = remedy(trials, ring_trials, finger, ring_size) else return []
+  size = neighboring_size(ring_trials, finger, ring_size) else return [suggested]
+  can_fit = sizing.possible_sizes(trials, finger)?.has(size) == true
+  if can_fit and suggested != :exchange(size) { [suggested, :exchange(size)] } else { [suggested] }
+}
+
+fn neighboring_size(ring_trials: [Trial], finger: Finger, ring_size: RingSize) -> RingSize? {
+  match try latest_fit(ring_trials, finger, ring_size, :ring) {
+    :tight => RingSize.of(ring_size + 1)
+    :loose => RingSize.of(ring_size - 1)
+    :both | :good => none
+  }
 }
 
 // What a customer is told about a ring on one finger. It's `disputed` if its size has been said to

@@ -42,6 +42,42 @@ test "a ring that's tight one day and loose the next is as good as both" {
     == some(:refund)
 }
 
+// The same, with all that can be asked for.
+fn choices_for(trials: [Trial], size: RingSize, finger: Finger = :left_index) -> List<Remedy> {
+  choices(trials, trials.filter(it => it.size == size and it.source is :ring), finger, size)
+}
+
+test "the second choice is one size up from a tight ring, or one down from a loose ring" {
+  expect choices_for([tried(:left_index, 8, :tight)], 8) == [:exchange(11), :exchange(9)]
+  expect choices_for([tried(:left_index, 12, :loose)], 12) == [:exchange(9), :exchange(11)]
+
+  trials = [tried(:left_index, 10, :tight), tried(:left_little, 10, :loose)]
+  expect choices_for(trials, 10) == [:exchange(12), :exchange(11)]
+  expect choices_for(trials, 10, finger: :left_little) == [:exchange(8), :exchange(9)]
+}
+
+test "a neighboring size that's also the suggested one is a choice once" {
+  expect choices_for([tried(:left_index, 12, :tight)], 12) == [:exchange(13)]
+  expect choices_for([tried(:left_index, 7, :loose)], 7) == [:exchange(6)]
+}
+
+test "there's no second choice unless an exchange is on offer" {
+  (tight, good) = (tried(:left_index, 8, :tight), tried(:left_index, 8, :good))
+  expect choices_for([tried(:left_index, 13, :tight)], 13) == [:refund]
+  expect choices_for([tried(:left_index, 6, :loose)], 6) == [:refund]
+  expect choices_for([tried(:left_index, 8, each(:loose, :both)), tight], 8) == [:refund]
+  expect choices_for([tight, good], 8).is_empty()
+  expect choices_for([in_kit(:left_index, 8, :tight)], 8).is_empty()
+  expect choices([tight, good], [tight], :left_index, 8).is_empty()
+}
+
+test "a neighboring size that's been ruled out isn't a choice" {
+  too_small = each(tried(:left_index, 9, :tight), in_kit(:left_index, 10, :tight))
+  expect choices_for([tried(:left_index, 8, :tight), too_small], 8) == [:exchange(12)]
+  expect choices_for([in_kit(:left_index, 11, :loose), tried(:left_index, 12, :loose)], 12)
+    == [:exchange(8)]
+}
+
 fn fingers_after(trials: [Trial], size: RingSize) -> List<Finger> {
   alternatives(trials, :left_index, size).map(other => other.finger)
 }
