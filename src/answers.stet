@@ -36,7 +36,7 @@ export mutation approve(
   claim succeeds
     == (may_answer(old db, tx.user_id, old_serial, seen.value)
       and old db.rings.row(old_serial) is some(was)
-      and (old db).remedy_for(old_serial, was, seen.value.finger) == seen.value.remedy
+      and (old db).choices_for(old_serial, was, seen.value.finger).has(seen.value.remedy)
       and (seen.value.remedy is :refund
         or (serials.parse(serial else "") is some(sent)
           and serials.parse(serial_again else "") == sent
@@ -53,7 +53,7 @@ export mutation approve(
   ring = access.ring_to_handle(db, staff, tx, old_serial)
   request = requests.waiting_request(ring)
   seen.check_unchanged(request)
-  if db.remedy_for(old_serial, ring, request.finger) != request.remedy {
+  if not db.choices_for(old_serial, ring, request.finger).has(request.remedy) {
     fail calls.invalid("The customer's reports have changed since they asked, so this is outdated.")
   }
 

@@ -1,9 +1,12 @@
 import calls { ExportCall }
 import tasks
 import test_tabs { BrowserTab, css }
+import extra/data_table { Query }
 import server/scenarios { TestClient, becomes_true, checkpoint, wait }
 import ./account { joined, signed_in }
 import ./customers { customer_id }
+import ./desk
+import ./kit_results { try_kit }
 import ./main { play }
 import ./people { invited }
 import ./reports { try_ring }
@@ -162,6 +165,84 @@ test "a request isn't approved once a later report shows that it can't help" wit
     expect agent.send(call) fails e and e.code == "changed_elsewhere"
     agent.send(approving(ann, "RING01", "RING03"))
     expect sizes_of(ann) == [8, 10, 11]
+  })
+}
+
+fn statuses(agent: TestClient) -> List<desk.Status> {
+  agent.send(Server.desk.cases(:to_answer, Query {})).rows.map(it => it.status)
+}
+
+test "a request for the neighboring size replaces the one that an agent has on screen"
+    with scenarios {
+  play(() => {
+    (bo, agent) = (joined("bo"), signed_in("admin"))
+    try_ring(bo, "RING01", 12, :loose)
+    expect ask_for(bo, "RING01", :exchange(13)) fails e and e.message.ends_with("is 9.")
+    ask_for(bo, "RING01", :exchange(9))
+    stale = approving(bo, "RING01", "RING02")
+    ask_for(bo, "RING01", :exchange(11))
+    expect agent.send(stale) fails e and e.code == "changed_elsewhere"
+    agent.send(approving(bo, "RING01", "RING02"))
+    expect sizes_of(bo) == [11, 12]
+  })
+}
+
+test "a request for the neighboring size outlasts a move of the suggestion" with scenarios {
+  play(() => {
+    (ann, bo, agent) = (joined("ann"), joined("bo"), signed_in("admin"))
+    try_ring(ann, "RING01", 8, :tight)
+    try_ring(bo, "RING02", 8, :tight)
+    ask_for(ann, "RING01", :exchange(9))
+    ask_for(bo, "RING02", :exchange(11))
+    for customer in [copy ann, copy bo] { _ = try_kit(customer, [(12, :loose)]) }
+
+    expect statuses(agent) == [:ready, :outdated]
+    expect agent.send(approving(bo, "RING02", "RING03")) fails e and e.message.contains("outdated")
+    agent.send(approving(ann, "RING01", "RING03"))
+    expect sizes_of(ann) == [8, 9]
+  })
+}
+
+test "a request for the neighboring size is outdated while it couldn't be made afresh"
+    with scenarios {
+  play(() => {
+    (ann, agent) = (joined("ann"), signed_in("admin"))
+    try_ring(ann, "RING01", 8, :tight)
+    ask_for(ann, "RING01", :exchange(9))
+    match each("it fits", "the 9 is ruled out", "no size is left") {
+      "it fits" => ann.send(Server.reports.add("RING01", :left_index, :good))
+      "the 9 is ruled out" => _ = try_kit(ann, [(9, :tight)])
+      else => _ = try_kit(ann, [(9, :loose)])
+    }
+
+    call = approving(ann, "RING01", "RING02")
+    expect statuses(agent) == [:outdated]
+    expect agent.send(call) fails e and e.message.contains("outdated")
+
+    ann.send(Server.reports.take_back(2))
+    expect statuses(agent) == [:ready]
+    agent.send(call)
+    expect sizes_of(ann) == [8, 9]
+  })
+}
+
+test "an approval that races with a change of size sends the size that it was for" with scenarios {
+  play(() => {
+    (ann, agent) = (ann_waiting(), signed_in("admin"))
+    approval = approving(ann, "RING01", "RING02")
+    simulate(only: [], () => {
+      replies = tasks.map_index(2, i => {
+        if i == 0 { return agent.post_call(approval) }
+        ann.post_call(Server.requests.ask("RING01", :left_index, :exchange(9), ""))
+      })
+
+      expect replies.count(reply => reply.status() == 200) == 1
+      if replies[0].status() == 200 {
+        expect sizes_of(ann) == [8, 11]
+      } else {
+        expect sizes_of(ann) == [8] and request_for(ann, "RING01").value.remedy == :exchange(9)
+      }
+    })
   })
 }
 

@@ -95,7 +95,7 @@ export query cases(
 fn is_outdated(db: State, serial: Str) -> Bool {
   ring = db.rings.get(serial) else panic("a case's ring is saved")
   ring.stage is :requested(request)
-    and db.remedy_for(serial, ring, request.finger) != request.remedy
+    and not db.choices_for(serial, ring, request.finger).has(request.remedy)
 }
 
 fn case_of(db: State, staff: Staff, today: time.Date, serial: Str, ring: Ring) -> Case? {

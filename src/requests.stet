@@ -9,7 +9,7 @@ import ./records { Message, Request, Ring }
 import ./rings
 import ./state { State }
 
-// `remedy` is the one that the customer was shown. This replaces any request that's waiting, since
+// `remedy` is one that the customer was shown. This replaces any request that's waiting, since
 // a later report may have changed what's on offer.
 export mutation ask(
   user: User,
@@ -24,7 +24,7 @@ export mutation ask(
     == (old db.rings.row(serial) is some(was)
       and was.owner_id == user.id
       and was.approval() is none
-      and (old db).remedy_for(serial, was, finger) == remedy
+      and (old db).choices_for(serial, was, finger).has(remedy)
       and not (was.stage is :requested(asked) and asked.finger == finger and asked.remedy == remedy)
       and history.has_room(old db, old tx, user.id))
   claim if succeeds {
@@ -33,7 +33,7 @@ export mutation ask(
 
   ring = access.own_ring(db, user, serial)
   rings.check_unsettled(ring)
-  check_on_offer(db.remedy_for(serial, ring, finger), remedy)
+  check_on_offer(db.choices_for(serial, ring, finger), remedy)
   if ring.stage is :requested(waiting) and waiting.finger == finger and waiting.remedy == remedy {
     fail calls.invalid("You've already asked for that. An agent will answer soon.")
   }
@@ -43,11 +43,11 @@ export mutation ask(
   history.record(edit db, tx, user.id, serial, :asked(remedy, message))
 }
 
-fn check_on_offer(on_offer: Remedy?, wanted: Remedy) {
-  claim succeeds == (on_offer == wanted)
+fn check_on_offer(on_offer: [Remedy], wanted: Remedy) {
+  claim succeeds == on_offer.has(wanted)
 
-  if on_offer == wanted { return }
-  fail calls.invalid(match on_offer {
+  if on_offer.has(wanted) { return }
+  fail calls.invalid(match on_offer.first() {
     none => "First tell us that this ring is tight or loose on that finger."
     some(:exchange(size)) => "Going by all that you've told us, the size to try now is {size}."
     some(:refund) => "No size is left for that finger, so an exchange can't help."

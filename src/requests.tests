@@ -22,18 +22,53 @@ pub fn request_for(customer: TestClient, serial: Str) -> Seen<Request> {
   Seen.of(request)
 }
 
-test "a customer can ask only for the size that's suggested" with scenarios {
+test "a customer can ask only for the suggested size or the neighboring one" with scenarios {
   play(() => {
     ann = joined("ann")
     try_ring(ann, "RING01", 8, :tight)
-    for remedy in [Remedy.refund, :exchange(8), :exchange(10), :exchange(12)] {
+    for remedy in [Remedy.refund, :exchange(7), :exchange(8), :exchange(10), :exchange(12)] {
       expect ask_for(ann, "RING01", remedy) fails e
         and e.message == "Going by all that you've told us, the size to try now is 11."
     }
 
-    ask_for(ann, "RING01", :exchange(11))
-    expect request_for(ann, "RING01").value.remedy == :exchange(11)
-    expect ask_for(ann, "RING01", :exchange(11)) fails e and e.message.contains("already asked")
+    for remedy in [Remedy.exchange(11), :exchange(9)] {
+      ask_for(ann, "RING01", remedy)
+      expect request_for(ann, "RING01").value.remedy == remedy
+      expect ask_for(ann, "RING01", remedy) fails e and e.message.contains("already asked")
+    }
+  })
+}
+
+// Asks for every size and then a refund, and gives those that the server takes.
+fn all_that_is_taken(
+  customer: TestClient,
+  serial: Str,
+  finger: Finger = :left_index,
+) -> List<Remedy> {
+  sizes: List<catalog.RingSize> = [6, 7, 8, 9, 10, 11, 12, 13]
+  (sizes.map(size => Remedy.exchange(size)) + [Remedy.refund]).filter(remedy => {
+    customer.post_call(Server.requests.ask(serial, finger, remedy, "")).status() == 200
+  })
+}
+
+test "each finger has its own neighboring size" with scenarios {
+  play(() => {
+    ann = joined("ann")
+    try_ring(ann, "RING01", 10, :tight)
+    ann.send(Server.reports.add("RING01", :left_little, :loose))
+    expect all_that_is_taken(ann, "RING01") == [:exchange(11), :exchange(12)]
+    expect all_that_is_taken(ann, "RING01", finger: :left_little) == [:exchange(8), :exchange(9)]
+  })
+}
+
+test "the kit alone doesn't let a customer ask for the neighboring size" with scenarios {
+  play(() => {
+    bo = joined("bo")
+    _ = bo.send(Server.rings.register("RING01", 8, :silver))
+    _ = try_kit(bo, [(8, :tight), (10, :good)])
+    expect all_that_is_taken(bo, "RING01").is_empty()
+    bo.send(Server.reports.add("RING01", :left_index, :tight))
+    expect all_that_is_taken(bo, "RING01") == [:exchange(9), :exchange(10)]
   })
 }
 

@@ -152,8 +152,8 @@ pub fn approvals_cover_earlier_reports(before: State, after: State) -> Bool {
   })
 }
 
-// `approvals_can_help` allows any size that can fit. This allows only the one that's suggested,
-// both when it's asked for and when it's approved.
+// `approvals_can_help` allows any size that can fit. This allows only the suggested one and the
+// neighboring one, both when it's asked for and when it's approved.
 pub fn remedies_are_on_offer(before: State, after: State) -> Bool {
   after.rings.all_changes(before.rings, (serial, old_ring, new_ring) => {
     ring = new_ring else return true
@@ -164,7 +164,7 @@ pub fn remedies_are_on_offer(before: State, after: State) -> Bool {
       else => return true
     }
 
-    after.remedy_for(serial, ring, request.finger) == request.remedy
+    after.choices_for(serial, ring, request.finger).has(request.remedy)
   })
 }
 

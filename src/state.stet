@@ -55,21 +55,25 @@ fn State.ring_trials(self, customer_id: Str, serial: Str) -> List<Trial> {
     .map(it => it.trial)
 }
 
-// What's on offer now in place of this ring, if it's worn on this finger.
-pub fn State.remedy_for(self, serial: Str, ring: Ring, finger: Finger) -> Remedy? {
+// What's on offer now in place of this ring, if it's worn on this finger. The first is suggested.
+pub fn State.choices_for(self, serial: Str, ring: Ring, finger: Finger) -> List<Remedy> {
   spec reports = @reports.all().under(ring.owner_id).values()
   spec counted = reports.filter(it => it.crossed_out is none).map(it => it.trial)
   spec own =
     reports.filter(it => it.crossed_out is none and it.serial == serial).map(it => it.trial)
-  claim advice.is_right_offer(counted, own, finger, ring.size, result)
-  claim if result is not none {
+  claim advice.are_right_choices(counted, own, finger, ring.size, result)
+  claim if not result.is_empty() {
     rules.is_ruled_out(reports.filter(it => it.serial == serial), finger, ring.size)
   }
 
-  claim if result is some(:exchange(size)) { not rules.is_ruled_out(reports, finger, size) }
-  claim if result is some(:refund) { rules.is_every_size_ruled_out(reports, finger) }
+  claim every choice in result {
+    match choice {
+      :exchange(size) => not rules.is_ruled_out(reports, finger, size)
+      :refund => rules.is_every_size_ruled_out(reports, finger)
+    }
+  }
 
-  advice.remedy(@trials(ring.owner_id), @ring_trials(ring.owner_id, serial), finger, ring.size)
+  advice.choices(@trials(ring.owner_id), @ring_trials(ring.owner_id, serial), finger, ring.size)
 }
 
 pub const database = saved_state.Database<State>.new()

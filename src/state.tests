@@ -276,8 +276,8 @@ test "an exchange is for a size that can fit" {
   })
 
   expect match size {
-    10 => broken == ""
-    9 | 11 => broken.contains("on offer")  // These can fit, but aren't the middle.
+    9 | 10 => broken == ""
+    11 => broken.contains("on offer")  // This can fit, but is neither the middle nor the neighbor.
     else => broken.contains("size that can fit")
   }
 }
@@ -323,9 +323,24 @@ test "only what's on offer is asked for or approved" {
   expect broken_by("mika", before: fitting, db => force_approval(edit db, :exchange(10)))
     .contains("on offer")
 
-  wanted = each(Remedy.exchange(9), :exchange(11), :refund)
+  wanted = each(Remedy.exchange(7), :exchange(11), :refund)
   expect broken_by("ann", db => set_stage(edit db, :requested(request_of(wanted))))
     .contains("on offer")
+}
+
+test "the neighboring size is neither asked for nor approved once it's ruled out" {
+  (nine, too_small) = (Remedy.exchange(9), kit_report_of(9, :tight))
+  var start = sample()
+  expect broken_by("ann", before: start, db => set_stage(edit db, :requested(request_of(nine))))
+    == ""
+
+  start.reports.put(("ann", 3), too_small)
+  expect broken_by("ann", before: start, db => set_stage(edit db, :requested(request_of(nine))))
+    .contains("on offer")
+
+  set_stage(edit start, :requested(request_of(nine)))
+  expect broken_by("mika", before: start, db => force_approval(edit db, nine))
+    .contains("size that can fit")
 }
 
 test "an exchange sends its customer one ring, in the approved size" {

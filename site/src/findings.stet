@@ -1,5 +1,5 @@
 // What the page reads from a customer's reports.
-import ../../share/advice { Verdict }
+import ../../share/advice { Remedy, Verdict }
 import ../../share/fingers { Finger }
 import ../../share/sizing { Trial }
 import ../../src/records { Request }
@@ -22,6 +22,11 @@ pub fn is_tried(all: [ShownReport], ring: ShownRing, finger: Finger) -> Bool {
 // What to say about a ring. Any offer is the one that the server will work out.
 pub fn verdict(all: [ShownReport], ring: ShownRing, finger: Finger) -> Verdict {
   advice.verdict(trials(all), ring_trials(all, ring), finger, ring.size)
+}
+
+// All that the server will let them ask for in place of a ring. The first is suggested.
+pub fn choices(all: [ShownReport], ring: ShownRing, finger: Finger) -> List<Remedy> {
+  advice.choices(trials(all), ring_trials(all, ring), finger, ring.size)
 }
 
 // The reports that count, and that rule out this ring's size on the finger.
@@ -51,7 +56,7 @@ pub fn fingers_tried(all: [ShownReport]) -> List<Finger> {
 
 // Whether the reports have changed so that a waiting request can no longer be approved.
 pub fn is_outdated(request: Request, ring: ShownRing, all: [ShownReport]) -> Bool {
-  verdict(all, ring, request.finger) != :offer(request.remedy)
+  not choices(all, ring, request.finger).has(request.remedy)
 }
 
 // Whether a ring has had its exchange or refund.
