@@ -112,7 +112,8 @@ fieldset[name=code] { display: contents }
 /* What's on offer, and how far a request has got */
 .offer { --gap: 0.75rem; padding-block-start: 1rem; border-block-start: 1px solid var(--border) }
 .offer h3 { font: 500 1.6rem / 1.2 var(--font-heading); color: var(--primary-text) }
-.offer > p { margin: 0 }
+.offer p { margin: 0 }
+.second-choice { padding-block-start: 1rem; border-block-start: 1px solid var(--border) }
 .alternatives { display: grid; grid-template-columns: repeat(auto-fit, minmax(9.5rem, 1fr)); gap: 0.5rem }
 .alternatives button { display: grid; align-content: space-between; gap: 0.2rem; padding: 0.7rem 0.8rem; border: 1px solid var(--primary); border-radius: 10px; text-align: start }
 .alternatives button:hover { background: color-mix(in oklab, var(--primary) 10%, var(--card)) }

@@ -1,4 +1,4 @@
-import test_tabs { css }
+import test_tabs { BrowserTab, css }
 import server/scenarios { TestClient }
 import ../share/catalog
 import ../share/sizing
@@ -61,13 +61,14 @@ test "each finger has its own neighboring size" with scenarios {
   })
 }
 
-test "the kit alone doesn't let a customer ask for the neighboring size" with scenarios {
+test "the kit alone doesn't let a customer ask for the neighboring size" with scenarios, test_tabs {
   play(() => {
     bo = joined("bo")
     _ = bo.send(Server.rings.register("RING01", 8, :silver))
     _ = try_kit(bo, [(8, :tight), (10, :good)])
     expect all_that_is_taken(bo, "RING01").is_empty()
     bo.send(Server.reports.add("RING01", :left_index, :tight))
+    expect choices_on(bo.open_tab("/rings/RING01")) == ["Ask for size 10", "Ask for size 9"]
     expect all_that_is_taken(bo, "RING01") == [:exchange(9), :exchange(10)]
   })
 }
@@ -141,6 +142,76 @@ test "a customer asks for the suggested size, and withdraws that" with scenarios
 
     tab.click("Withdraw")
     expect stage_of(ann, "RING01") is :in_use and tab.is_enabled("Ask for size 8")
+  })
+}
+
+fn choices_on(tab: BrowserTab) -> List<Text> { tab.texts(css(".offer form button")) }
+
+test "a customer asks for the neighboring size, changes their mind, and withdraws"
+    with scenarios, test_tabs {
+  play(() => {
+    ann = joined("ann")
+    try_ring(ann, "RING01", 8, :tight)
+    tab = ann.open_tab("/rings/RING01")
+    expect choices_on(tab) == ["Ask for size 11", "Ask for size 9"]
+    expect tab.is_visible("Only a little tight? You can go just one size up.")
+    tab.type("Anything to add? (optional)", "It's very close.")
+    tab.click("Ask for size 9")
+    expect request_for(ann, "RING01").value.message == "It's very close."
+    expect tab.is_visible("You asked for size 9, for your left index finger")
+    expect tab.is_visible("You've asked for size 9.") and tab.count(css(".alert")) == 0
+    expect tab.is_visible("Your next size is 11") and tab.is_visible("Order the kit")
+    expect ann.open_tab("/").texts(css(".badge")) == ["Asked for size 9"]
+
+    expect choices_on(tab) == ["Ask for size 11"]
+    expect tab.is_visible("This replaces your request for size 9.")
+    tab.click("Ask for size 11")
+    expect request_for(ann, "RING01").value.message == ""
+    expect choices_on(tab) == ["Ask for size 9"]
+    expect tab.is_visible("This replaces your request for size 11.")
+
+    tab.click("Ask for size 9")
+    tab.click("Withdraw")
+    expect stage_of(ann, "RING01") is :in_use
+    expect choices_on(tab) == ["Ask for size 11", "Ask for size 9"]
+  })
+}
+
+test "Enter in the message asks for the suggested size" with scenarios, test_tabs {
+  play(() => {
+    bo = joined("bo")
+    try_ring(bo, "RING01", 12, :loose)
+    tab = bo.open_tab("/rings/RING01")
+    expect choices_on(tab) == ["Ask for size 9", "Ask for size 11"]
+    expect tab.is_visible("Only a little loose? You can go just one size down.")
+    tab.press_in("Anything to add? (optional)", "enter")
+    expect request_for(bo, "RING01").value.remedy == :exchange(9)
+  })
+}
+
+test "a request for another finger leaves both choices open" with scenarios, test_tabs {
+  play(() => {
+    ann = joined("ann")
+    try_ring(ann, "RING01", 8, :tight)
+    ann.send(Server.reports.add("RING01", :right_index, :tight))
+    ask_for(ann, "RING01", :exchange(9))
+    tab = ann.open_tab("/rings/RING01?finger=right_index")
+    expect choices_on(tab) == ["Ask for size 11", "Ask for size 9"]
+    tab.click("Ask for size 9")
+    expect tab.is_visible("You asked for size 9, for your right index finger")
+  })
+}
+
+test "the page shows one choice if the neighboring size is suggested, or isn't made"
+    with scenarios, test_tabs {
+  play(() => {
+    (size, wanted): (catalog.RingSize, Str) = each((12, "size 13"), (13, "a refund"))
+    ann = joined("ann")
+    try_ring(ann, "RING01", size, :tight)
+    tab = ann.open_tab("/rings/RING01")
+    expect choices_on(tab) == ["Ask for {wanted}"] and tab.count(css(".second-choice")) == 0
+    tab.click("Ask for {wanted}")
+    expect tab.is_visible("You've asked for {wanted}.") and tab.count(css(".offer form")) == 0
   })
 }
 
@@ -253,9 +324,9 @@ data Attempt {
 
 type Attempts = List<Attempt> where it.size <= 5
 
-// The offer as SPEC.md and NOTES.md word it, and whether the kit is recommended beside it. This
-// shares no code with share/.
-fn plain_offer(attempts: [Attempt]) -> (Remedy, Bool) {
+// The choices for the last attempt's ring, as SPEC.md and NOTES.md word them, and whether the kit
+// is recommended beside them. This shares no code with share/.
+fn plain_offer(attempts: [Attempt]) -> (List<Remedy>, Bool) {
   var sizes: List<catalog.RingSize> = [6, 7, 8, 9, 10, 11, 12, 13]
   counted = attempts.filter(it => not it.is_elsewhere and not it.is_mistake)
   for attempt in counted {
@@ -263,18 +334,31 @@ fn plain_offer(attempts: [Attempt]) -> (Remedy, Bool) {
     if attempt.fit is :loose | :both { sizes.retain(size => size < attempt.size) }
   }
 
+  latest = attempts.last() else panic("the ring has been tried")
+  neighbors = sizes.filter(size => size - latest.size == if latest.fit is :tight { 1 } else { -1 })
   for is_kit in [false, true] {
     for attempt in reverse counted {
       if attempt.is_kit == is_kit and attempt.fit is :good and sizes.has(attempt.size) {
-        return (:exchange(attempt.size), false)
+        return (exchanges(attempt.size, neighbors), false)
       }
     }
   }
 
   if sizes.is_empty() {
-    (:refund, false)
+    ([:refund], false)
   } else {
-    (:exchange(sizes[sizes.size / 2]), sizes.size > 1)
+    (exchanges(sizes[sizes.size / 2], neighbors), sizes.size > 1)
+  }
+}
+
+fn exchanges(suggested: catalog.RingSize, others: [catalog.RingSize]) -> List<Remedy> {
+  ([suggested] + others.filter(size => size != suggested)).map(size => Remedy.exchange(size))
+}
+
+fn button_for(remedy: Remedy) -> Text {
+  match remedy {
+    :exchange(size) => "Ask for size {size}"
+    :refund => "Ask for a refund"
   }
 }
 
@@ -284,6 +368,7 @@ test "what the page offers, and an agent then approves, is what a plain model gi
   earlier: Attempts,
   size: catalog.RingSize,
   was_tight: Bool,
+  takes_the_last: Bool,
 ) with scenarios, test_tabs {
   set_time_limit(5m)
   fit: sizing.Fit = if was_tight { :tight } else { :loose }
@@ -315,13 +400,12 @@ test "what the page offers, and an agent then approves, is what a plain model gi
       saved.push(attempt)
     }
 
-    (serial, (expected, is_kit_recommended)) = ("RING0{earlier.size}", plain_offer(saved))
+    (serial, (choices, is_kit_recommended)) = ("RING0{earlier.size}", plain_offer(saved))
     tab = ann.open_tab("/rings/{serial}")
     expect tab.is_visible("Order the kit") == is_kit_recommended
-    tab.click(match expected {
-      :exchange(next) => "Ask for size {next}"
-      :refund => "Ask for a refund"
-    })
+    expect choices_on(tab) == choices.map(button_for)
+    expected = choices[if takes_the_last { choices.size - 1 } else { 0 }]
+    tab.click(button_for(expected))
 
     signed_in("admin").send(approving(ann, serial, "RING99"))
     sent = ann.send(Server.rings.mine()).first_where(ring => ring.replaces == serial)

@@ -3,6 +3,7 @@ import ../../share/advice { Alternative, Remedy }
 import ../../share/catalog { RingSize }
 import ../../share/fingers { Finger }
 import ../../share/sizing { Trial }
+import ../../src/records { Message }
 import ../../src/reports { ShownReport }
 import ../../src/requests
 import ../../src/rings { ShownRing }
@@ -12,6 +13,7 @@ import ./words
 
 pub view Offer(ring: ShownRing, my_reports: List<ShownReport>, finger: Finger, on.choose: Finger) {
   live trials = findings.trials(my_reports)
+  live choices = findings.choices(my_reports, ring, finger)
 
   <div class="offer stack" role="status">
     match findings.verdict(my_reports, ring, finger) {
@@ -25,7 +27,7 @@ pub view Offer(ring: ShownRing, my_reports: List<ShownReport>, finger: Finger, o
         <h3>"Your next size is {size}"</h3>
         <p>{why(@trials, finger, size)}</p>
         if advice.is_kit_worthwhile(@trials, finger) { <KitTip finger={finger}/> }
-        <RequestForm ring={ring} finger={finger} remedy={:exchange(size)}/>
+        <RequestForm ring={ring} finger={finger} choices={@choices}/>
       }
       :offer(:refund) => {
         others = advice.alternatives(@trials, finger, ring.size)
@@ -46,7 +48,7 @@ pub view Offer(ring: ShownRing, my_reports: List<ShownReport>, finger: Finger, o
             </button>
           }
         </div>
-        <RequestForm ring={ring} finger={finger} remedy={:refund}/>
+        <RequestForm ring={ring} finger={finger} choices={@choices}/>
       }
     }
   </div>
@@ -85,25 +87,55 @@ fn prospect(other: Alternative, ring_size: RingSize) -> Text {
   if other.may_suit_ring { "Size {ring_size} may fit there" } else { "It would need another size" }
 }
 
-view RequestForm(ring: ShownRing, finger: Finger, remedy: Remedy) {
+// The choices share one form, so that a message goes with whichever is pressed.
+view RequestForm(ring: ShownRing, finger: Finger, choices: List<Remedy>) {
   live waiting = if ring.stage is :requested(request) { some(request) } else { none }
+  live asked = if @waiting?.finger == finger { @waiting?.remedy } else { none }
 
-  if @waiting is some(request) and request.finger == finger and request.remedy == remedy {
-    <p class="status success">"You've asked for {words.remedy(remedy)}."</p>
+  // `size` is the pressed button's, and a refund's has none.
+  fn ask(size: RingSize?, message: Message) {
+    remedy: Remedy = if size is some(wanted) { :exchange(wanted) } else { :refund }
+    await Server.requests.ask(ring.serial, finger, remedy, message)
+  }
+
+  if choices is [only] and @asked == only {
+    <Asked remedy={only}/>
   } else {
     <form
       on.submit={
-        await Server.requests.ask(ring.serial, finger, remedy, form)
+        await ask(form)
         form.reset()
       }
     >
       <label>"Anything to add? (optional)" <input name="message" autocomplete="off"/></label>
-      <div class="row">
-        <button class.primary={remedy is not :refund}>"Ask for {words.remedy(remedy)}"</button>
-        if @waiting is some(request) {
-          <small>"This replaces your request for {words.remedy(request.remedy)}."</small>
+      for i, remedy in choices key remedy {
+        size = if remedy is :exchange(wanted) { some(wanted) } else { none }
+        if i > 0 and size is some(neighbor) {
+          <p class="second-choice">
+            if neighbor > ring.size {
+              "Only a little tight? You can go just one size up."
+            } else {
+              "Only a little loose? You can go just one size down."
+            }
+          </p>
         }
-      </div>
+        if @asked == remedy {
+          <Asked remedy={remedy}/>
+        } else {
+          <div class="row">
+            <button name="size" value={size} class.primary={i == 0 and remedy is not :refund}>
+              "Ask for {words.remedy(remedy)}"
+            </button>
+            if @waiting is some(request) {
+              <small>"This replaces your request for {words.remedy(request.remedy)}."</small>
+            }
+          </div>
+        }
+      }
     </form>
   }
+}
+
+view Asked(remedy: Remedy) {
+  <p class="status success">"You've asked for {words.remedy(remedy)}."</p>
 }
