@@ -2,7 +2,9 @@ import calls { ExportCall }
 import tasks
 import test_tabs { BrowserTab, css }
 import extra/data_table { Query }
-import server/scenarios { TestClient, becomes_true, checkpoint, wait }
+import server/scenarios { TestClient, becomes_true, checkpoint, kill, start, wait }
+import ../share/advice { Remedy }
+import ../share/catalog { RingSize }
 import ./account { joined, signed_in }
 import ./customers { customer_id }
 import ./desk
@@ -10,7 +12,7 @@ import ./kit_results { try_kit }
 import ./main { play }
 import ./people { invited }
 import ./reports { try_ring }
-import ./requests { ask_for, request_for, stage_of }
+import ./requests { ask_for, choices_on, request_for, stage_of }
 
 // Ann has found RING01, of size 8, too tight, and has asked for an 11.
 pub fn ann_waiting() -> TestClient {
@@ -310,6 +312,84 @@ test "an agent approves an exchange, and the customer's open page shows it"
     desk.click("Approve the exchange")
     expect desk.texts(css(".task h2")) == ["Waiting for RING01 to come back"]
     expect becomes_true(15s, () => hers.is_visible("Your exchange for size 11 is approved"))
+  })
+}
+
+test "an exchange for the neighboring size gives that size everywhere, through a restart"
+    with scenarios, test_tabs {
+  play(() => {
+    (ann, agent) = (joined("ann"), signed_in("admin"))
+    _ = ann.send(Server.rings.register("RING01", 8, :copper))
+    ann.send(Server.reports.add("RING01", :left_index, :tight))
+    ask_for(ann, "RING01", :exchange(9))
+    kill()
+    start([])
+
+    tab = agent.open_tab("/desk")
+    expect tab.is_visible("Exchange size 8 for 9") and tab.is_visible("Ready")
+    tab.click("ann")
+    expect tab.texts(css(".task h2")) == ["Exchange size 8 for 9"]
+    expect tab.texts(css(".task .alert"))
+      == ["They asked for size 9, which isn't the suggested size. Size 11 is suggested."]
+
+    since = checkpoint()
+    tab.type("Serial number of the new size 9", "RING02")
+    tab.type("The same serial number again", "RING02")
+    tab.click("Approve the exchange")
+    expect tab.texts(css(".timeline p"))[..2]
+      == ["Admin approved an exchange for size 9", "ann asked for size 9"]
+    sent = ann.send(Server.rings.one("RING02"))
+    expect sent.size == 9 and sent.finish is :copper
+    wait(20s)
+    expect since.outgoing_calls("MAIL ann@example.com").map(it => it.header("subject"))
+      == ["Your size 9 is on its way"]
+
+    hers = ann.open_tab("/rings/RING01")
+    expect hers.is_visible("Your exchange for size 9 is approved")
+    ann.send(Server.reports.add("RING02", :left_index, :tight))
+    hers.visit("/rings/RING02")
+    expect choices_on(hers) == ["Ask for size 12", "Ask for size 10"]
+  })
+}
+
+test "what an agent is told beside a request for the neighboring size follows the reports"
+    with scenarios, test_tabs {
+  play(() => {
+    (ann, agent) = (joined("ann"), signed_in("admin"))
+    try_ring(ann, "RING01", 8, :tight)
+    ask_for(ann, "RING01", :exchange(9))
+    file = "/customers/{customer_id("ann")}"
+    _ = try_kit(ann, [(12, :loose)])
+    tab = agent.open_tab(file)
+    expect tab.texts(css(".task .alert"))
+      == ["They asked for size 9, which isn't the suggested size. Size 10 is suggested."]
+    expect tab.is_enabled("Approve the exchange")
+
+    ann.send(Server.reports.add("RING01", :left_index, :good))
+    tab.reload()
+    expect tab.texts(css(".task .alert")) is [only] and only.contains("can't be approved")
+    expect tab.texts(css(".task button")) == ["Decline…"]
+    expect ann.open_tab("/").texts(css(".badge")) == ["Request outdated"]
+
+    ann.send(Server.reports.take_back(3))
+    tab.reload()
+    tab.click("Decline…")
+    tab.type("Reason", "We're out of nines.")
+    tab.click("Decline")
+    expect ann.open_tab("/rings/RING01").is_visible("We couldn't approve your request for size 9")
+  })
+}
+
+test "an agent is told of no other size beside a request for what's suggested"
+    with scenarios, test_tabs {
+  play(() => {
+    (size, remedy): (RingSize, Remedy) =
+      each((8, :exchange(11)), (12, :exchange(13)), (13, :refund))
+    ann = joined("ann")
+    try_ring(ann, "RING01", size, :tight)
+    ask_for(ann, "RING01", remedy)
+    tab = signed_in("admin").open_tab("/customers/{customer_id("ann")}")
+    expect tab.count(css(".task")) == 1 and tab.count(css(".task .alert")) == 0
   })
 }
 

@@ -145,7 +145,7 @@ test "a customer asks for the suggested size, and withdraws that" with scenarios
   })
 }
 
-fn choices_on(tab: BrowserTab) -> List<Text> { tab.texts(css(".offer form button")) }
+pub fn choices_on(tab: BrowserTab) -> List<Text> { tab.texts(css(".offer form button")) }
 
 test "a customer asks for the neighboring size, changes their mind, and withdraws"
     with scenarios, test_tabs {

@@ -3,6 +3,7 @@ import calls { Seen }
 import widgets/dialog
 import widgets/relative_time { RelativeTime }
 import widgets/toasts
+import ../../share/sizing
 import ../../src/answers
 import ../../src/customers { File }
 import ../../src/records { Request }
@@ -34,6 +35,11 @@ pub view RequestCard(file: File, ring: ShownRing, request: Request) {
         "Their reports have changed since they asked, so this can't be approved. They can replace it, or you can decline it."
       </p>
     } else {
+      if sizing.suggestion(@trials, request.finger) is some(size) and request.remedy != :exchange(size) {
+        <p class="alert">
+          "They asked for {words.remedy(request.remedy)}, which isn't the suggested size. Size {size} is suggested."
+        </p>
+      }
       <UnreturnedWarning file={file}/>
     }
     if file.may_act {
