@@ -124,6 +124,20 @@ pub fn choices(
     }
   }
 
+  // Nor a size that's neither suggested nor one from their ring's.
+  claim every choice in result {
+    if choice is :exchange(size) {
+      sizing.is_next_size(trials, finger, size) or size - ring_size is 1 | -1
+    }
+  }
+
+  // The kit alone never gets anyone a choice.
+  claim if not result.is_empty() {
+    any trial in ring_trials {
+      is_of(trial, finger, ring_size, :ring) and trial.fit is not :good
+    }
+  }
+
   suggested = remedy(trials, ring_trials, finger, ring_size) else return []
   size = neighboring_size(ring_trials, finger, ring_size) else return [suggested]
   can_fit = sizing.possible_sizes(trials, finger)?.has(size) == true

@@ -2,6 +2,7 @@
 // can't answer one that has replaced it.
 import calls { Seen }
 import server/backend { Staff, Tx }
+import ../share/sizing
 import ./access
 import ./deadlines
 import ./history
@@ -46,6 +47,15 @@ export mutation approve(
     serials.parse(serial else "") is some(sent)
       and serials.parse(serial_again else "") == sent
       and db.rings.row(old_serial)?.approval()?.replacement == sent
+  }
+
+  // They're sent exactly the size that they asked for, which is suggested or is one from their own.
+  claim if succeeds and seen.value.remedy is :exchange(size) {
+    old db.rings.row(old_serial) is some(was)
+      and db.rings.row(old_serial)?.approval()?.replacement is some(sent)
+      and db.rings.row(sent)?.size == size
+      and (sizing.is_next_size((old db).trials(was.owner_id), seen.value.finger, size)
+        or size - was.size is 1 | -1)
   }
 
   claim if succeeds { letters.tells_what_is_saved(db, old_serial) }

@@ -92,5 +92,14 @@ pub fn notes_change_no_reply(
 
   actual = reply_to(user, copy db, copy tx, call)
   otherwise = reply_to(user, State { ..copy db, notes: copy other_notes }, copy tx, call)
+
+  // All of the calls together are too much for one search, so they're taken a few at a time.
+  spec is_same = identical(actual, otherwise)
+  prove if call is :my_name | :my_rings | :one_ring(_) | :my_reports | :my_order { is_same }
+  prove if call is :register(_, _, _) | :remove(_) { is_same }
+  prove if call is :report(_, _, _) | :take_back(_) { is_same }
+  prove if call is :enter_kit_results(_, _) { is_same }
+  prove if call is :ask(_, _, _, _) | :withdraw(_, _) { is_same }
+  prove if call is :order_kit(_) | :withdraw_order(_) { is_same }
   proof_only(identical(actual, otherwise))
 }

@@ -3,6 +3,7 @@ import calls { Seen }
 import server/backend { Tx, User }
 import ../share/advice { Remedy }
 import ../share/fingers { Finger }
+import ../share/sizing
 import ./access
 import ./history
 import ./records { Message, Request, Ring }
@@ -29,6 +30,12 @@ export mutation ask(
       and history.has_room(old db, old tx, user.id))
   claim if succeeds {
     db.rings.row(serial)?.stage == :requested(Request { finger, remedy, message, at: tx.now })
+  }
+
+  // Asking never changes what's suggested, on any finger.
+  claim every other: Finger {
+    sizing.suggestion(db.trials(user.id), other)
+      == sizing.suggestion((old db).trials(user.id), other)
   }
 
   ring = access.own_ring(db, user, serial)

@@ -66,10 +66,11 @@ pub fn State.choices_for(self, serial: Str, ring: Ring, finger: Finger) -> List<
     rules.is_ruled_out(reports.filter(it => it.serial == serial), finger, ring.size)
   }
 
+  claim if result.has(:refund) { rules.is_every_size_ruled_out(reports, finger) }
   claim every choice in result {
-    match choice {
-      :exchange(size) => not rules.is_ruled_out(reports, finger, size)
-      :refund => rules.is_every_size_ruled_out(reports, finger)
+    if choice is :exchange(size) {
+      not rules.is_ruled_out(reports, finger, size)
+        and (sizing.is_next_size(counted, finger, size) or size - ring.size is 1 | -1)
     }
   }
 

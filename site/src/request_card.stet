@@ -35,7 +35,8 @@ pub view RequestCard(file: File, ring: ShownRing, request: Request) {
         "Their reports have changed since they asked, so this can't be approved. They can replace it, or you can decline it."
       </p>
     } else {
-      if sizing.suggestion(@trials, request.finger) is some(size) and request.remedy != :exchange(size) {
+      if sizing.suggestion(@trials, request.finger) is some(size)
+          and request.remedy != :exchange(size) {
         <p class="alert">
           "They asked for {words.remedy(request.remedy)}, which isn't the suggested size. Size {size} is suggested."
         </p>
