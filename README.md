@@ -1,8 +1,8 @@
 # The Next Ring Size
 
-An exchange desk for a smart ring maker. Customers say which finger they wore a ring on, and whether it was tight, loose or both. The desk remembers every attempt, shows the sizes that are still possible for each finger, and suggests the middle one. When none is left, it proposes another finger or a refund. Customers can also order a plastic sizing kit, which has every size, and enter what they found with it, so that one exchange is enough. Agents approve or decline each request, record the old ring's return and a refund's payment, answer kit orders, and keep private notes. Customers are mailed each answer.
+An exchange desk for a smart ring maker. Customers say which finger they wore a ring on, and whether it was tight, loose or both. The desk remembers every attempt, shows the sizes that are still possible for each finger, and suggests the middle one. A customer whose ring is only a little off can ask for one size up or down instead, if that can still fit. When no size is left, it proposes another finger or a refund. Customers can also order a plastic sizing kit, which has every size, and enter what they found with it, so that one exchange is enough. Agents approve or decline each request, record the old ring's return and a refund's payment, answer kit orders, and keep private notes. Customers are mailed each answer.
 
-The desk doesn't send parcels or money itself. So agents agree among themselves who pays a refund, and a payment is dated when it's recorded.
+The desk doesn't send parcels or money itself. So agents agree among themselves who pays a refund, and a payment is dated when it's recorded. A kit can't be recorded as sent once its order has been withdrawn, so an agent who has already posted it writes a note.
 
 SPEC.md is the brief, and NOTES.md has the rules and the open questions.
 
@@ -20,14 +20,15 @@ Open http://127.0.0.1:8081. Sign in as that admin to see the desk, and create a 
 - A suggested size is larger than every size found tight on that finger, and smaller than every size found loose, with a ring or with the kit. Other fingers make no difference to it.
 - The sizes that remain are exactly those that meet that rule, and there's a suggestion whenever one does.
 - The suggestion is the size that last fitted as a real ring, out of those that remain, or else the one that last fitted in the kit. If there's no such size, it's the middle one, or the larger of the middle two.
-- Something is on offer exactly when the ring's own latest report on that finger says that it didn't fit, and so does the latest on any real ring of that size. So the kit alone never gets anyone an offer. It's an exchange for the suggested size, or a refund if there's none. The server's offer follows this for the customer's saved reports, leaving out those that are crossed out (`State.remedy_for`).
+- Something is on offer exactly when the ring's own latest report on that finger says that it didn't fit, and so does the latest on any real ring of that size. So the kit alone never gets anyone an offer. The first choice is an exchange for the suggested size, or a refund if there's none.
+- An exchange has a second choice exactly when the neighboring size can still fit and isn't the suggested one. That's one size up if the ring's own latest report on the finger says tight, and one down if it says loose. There's no other choice. The server's choices follow this for the customer's saved reports, leaving out those that are crossed out (`State.choices_for`).
 - The verdict on a ring that's been tried, and has nothing on offer, is that it's a keeper if no report rules out its size on that finger, and otherwise that the reports disagree. That the page draws this verdict is only tested.
 - The kit is judged worth recommending exactly when several sizes remain and none of them has fitted. That the page recommends it then, beside an exchange, is only tested.
 - A finger that's proposed instead is a different one, with a size left, and the ring is said to suit it only if its size remains there. Three different ones are proposed, or as many as there are.
 
 **Every change to the saved data,** in src/rules.stet. No change may skip these proofs, and each rule is also checked as a change is saved. They rest on the store making one change at a time. They say nothing of rows that an earlier release saved, though a new release does test the spelling of every saved serial number before it starts.
 - A ring, as known by its serial number, has at most one exchange or refund, and that's never changed or undone. A serial number is saved as 6 to 16 capitals and digits alone.
-- A request is made, and approved, only for what's on offer at that moment. An exchange is approved only for a size that none of the customer's reports rules out for that finger, and a refund only if they rule out every size. Either way, the ring's own reports have to rule out its size.
+- A request is made, and approved, only for one of the choices that are on offer at that moment. An exchange is approved only for a size that none of the customer's reports rules out for that finger, and a refund only if they rule out every size. Either way, the ring's own reports have to rule out its size.
 - Only a ring's owner makes or withdraws a request. Only an agent who isn't its owner approves or declines it, as it was asked, and records the return, once.
 - Only an agent who isn't its owner records a payment, once, and only for a refund whose ring is back. It's never changed or undone, and nothing else moves a returned ring on.
 - An exchange adds exactly one replacement ring, for the same customer, in the approved size and the same finish. Any other ring is registered by its owner.
@@ -38,7 +39,7 @@ Open http://127.0.0.1:8081. Sign in as that admin to see the desk, and create a 
 - A customer can't take their history past 1,000 lines, except by one line for each waiting request or kit order that they withdraw. They can't add to anyone else's.
 - Only an agent writes a note, never about themselves, and only its author changes it. Only staff set someone else's name.
 
-**That a fair call gets through,** beside each mutation. Registering, reporting, asking, withdrawing, approving, declining, and recording a return or a payment each succeed exactly when their conditions are met. For a customer those include room in their file, but a waiting request can always be withdrawn. The ring, report or request that's saved is the one that was sent, unless a report repeats the last one on the same ring, an agent answers only the request that they saw, and a replacement has the serial number that both of their typings read as. Remove takes only the ring whose owner, size, finish and time of registration are those that were sent.
+**That a fair call gets through,** beside each mutation. Registering, reporting, asking, withdrawing, approving, declining, and recording a return or a payment each succeed exactly when their conditions are met. For a customer those include room in their file, but a waiting request can always be withdrawn. The ring, report or request that's saved is the one that was sent, unless a report repeats the last one on the same ring, an agent answers only the request that they saw, and a replacement has the serial number that both of their typings read as. A replacement is in exactly the size that was asked for, which is the size that's suggested when it's approved or is one from the old ring's. Asking never changes what's suggested, on any finger. Remove takes only the ring whose owner, size, finish and time of registration are those that were sent.
 
 The same goes for the kit. An entry is saved exactly when it has a mark, its marks run in order, and the file has room for those that aren't repeats. Just those become reports, smallest size first, and the history grows by as many lines. Ordering, withdrawing, recording a kit as sent and declining each succeed exactly when their conditions are met, and the last three act only on the order that was seen. A waiting order can always be withdrawn.
 
@@ -61,7 +62,7 @@ The same goes for the kit. An entry is saved exactly when it has a mark, its mar
 - that a fair customer's file has room to spare
 - the order of the other fingers, what each line of the history says, the due dates and the mail
 - that the order which is shown is the latest, and when the earlier kits were sent
-- everything that the page shows. Its offer, when it recommends the kit, and when it says that a ring fits, are compared with plain models
+- everything that the page shows, such as which requests are outdated, and what an agent is told beside one that isn't for the suggested size. Its choices, when it recommends the kit, and when it says that a ring fits, are compared with plain models
 
 The races are each tried in only a few orders. `stet test src/answers.tests --for 1m` tries thousands, and so does the same for src/kit_answers.tests.
 
