@@ -14,46 +14,60 @@ It's written in Stet, and needs Node 22.15 or later to build its page.
 Open http://127.0.0.1:8081. Sign in as that admin to see the desk, and create a second account to be a customer, since nobody can answer their own request. `stet run` prints the mail, which has the code to join. Any 6 to 16 letters and digits will do as a serial number. Admins invite agents on the People screen, and can demote or disable one another.
 
 ## What's proved
-`stet prove --thorough` proves all of this section. Each proof is about calls that return, and takes Stet's store and sign-in on trust. None is about the page's screens.
+`stet prove --thorough` proves all of this section, within these limits:
+- Each proof is about calls that return, and trusts Stet's sign-in and its store, which makes one change at a time.
+- None is about what the page shows or sends.
+- They're about the records. The desk knows a ring only by the serial number and size that are typed for it, so it can't tell that one ring was registered under two numbers, or that another size went into the parcel.
 
-**The advice,** for any list of attempts, in share/sizing.stet and share/advice.stet:
+**The advice,** in share/sizing.stet and share/advice.stet. A report that's been crossed out doesn't count in any of it.
 - A suggested size is larger than every size found tight on that finger, and smaller than every size found loose, with a ring or with the kit. Other fingers make no difference to it.
 - The sizes that remain are exactly those that meet that rule, and there's a suggestion whenever one does.
-- The suggestion is the size that last fitted as a real ring, out of those that remain, or else the one that last fitted in the kit. If there's no such size, it's the middle one, or the larger of the middle two.
-- Something is on offer exactly when the ring's own latest report on that finger says that it didn't fit, and so does the latest on any real ring of that size. So the kit alone never gets anyone an offer. The first choice is an exchange for the suggested size, or a refund if there's none.
-- An exchange has a second choice exactly when the neighboring size can still fit and isn't the suggested one. That's one size up if the ring's own latest report on the finger says tight, and one down if it says loose. There's no other choice. The server's choices follow this for the customer's saved reports, leaving out those that are crossed out (`State.choices_for`).
-- The verdict on a ring that's been tried, and has nothing on offer, is that it's a keeper if no report rules out its size on that finger, and otherwise that the reports disagree. That the page draws this verdict is only tested.
-- The kit is judged worth recommending exactly when several sizes remain and none of them has fitted. That the page recommends it then, beside an exchange, is only tested.
-- A finger that's proposed instead is a different one, with a size left, and the ring is said to suit it only if its size remains there. Three different ones are proposed, or as many as there are.
+- Of those, the suggestion is the size that last fitted as a real ring, or else the one that last fitted in the kit. Otherwise it's the middle one, or the larger of the middle two.
+- Something is on offer exactly when two reports on that finger say that the size didn't fit: the ring's own latest, and the latest on any real ring of its size, which may be the same report. So the kit alone never gets anyone an offer.
+- The first choice is an exchange for the suggested size, or a refund if there's none.
+- The only other choice is the neighboring size: one up if the ring was last tight on the finger, and one down if it was last loose. It's offered beside an exchange exactly when it can still fit and isn't the suggested size.
+- The server works out those choices from the customer's saved reports (`State.choices_for`).
+- A ring that's been tried, and has nothing on offer, is a keeper if no report rules out its size on that finger. Otherwise the reports are said to disagree.
+- The kit is judged worth recommending exactly when several sizes remain and none of them has fitted.
+- Three other fingers are proposed, or as many as have a size left. The ring is said to suit one only if its size remains there.
 
-**Every change to the saved data,** in src/rules.stet. No change may skip these proofs, and each rule is also checked as a change is saved. They rest on the store making one change at a time. They say nothing of rows that an earlier release saved, though a new release does test the spelling of every saved serial number before it starts.
-- A ring, as known by its serial number, has at most one exchange or refund, and that's never changed or undone. A serial number is saved as 6 to 16 capitals and digits alone.
-- A request is made, and approved, only for one of the choices that are on offer at that moment. An exchange is approved only for a size that none of the customer's reports rules out for that finger, and a refund only if they rule out every size. Either way, the ring's own reports have to rule out its size.
+**Every change to the saved data,** in src/rules.stet. No change may skip these proofs, and each rule is also checked as a change is saved. They say nothing of what an earlier release saved, though a new release does test the spelling of every saved serial number before it starts.
+- A ring has at most one exchange or refund, and that's never changed or undone. A serial number is saved as 6 to 16 capitals and digits alone.
+- A request is made, and approved, only for a choice that's on offer at that moment.
+- An exchange is approved only for a size that none of the customer's reports rules out for that finger, and a refund only if they rule out every size. Either way, the ring's own reports have to rule out its size.
 - Only a ring's owner makes or withdraws a request. Only an agent who isn't its owner approves or declines it, as it was asked, and records the return, once.
-- Only an agent who isn't its owner records a payment, once, and only for a refund whose ring is back. It's never changed or undone, and nothing else moves a returned ring on.
+- Only an agent who isn't its owner records a payment, once, and only for a refund whose ring is back. It's never changed or undone, and nothing else can happen to a returned ring.
 - An exchange adds exactly one replacement ring, for the same customer, in the approved size and the same finish. Any other ring is registered by its owner.
 - A ring's owner, size and finish never change. Only its owner or an agent removes it, and never if it's a replacement, or has a waiting request or a report that counts.
-- A report is made by its customer, and either is marked as the kit's, or is on a ring of theirs that hasn't been exchanged or refunded and has that ring's size. It can only be crossed out, by its customer or an agent. That takes another agent once its ring is exchanged or refunded, or for a kit report, once any approval for its finger has come after it.
+- Customers make only their own reports. Each is on the kit, or on a ring of theirs that hasn't been exchanged or refunded, and then it has that ring's size.
+- A report is never changed or deleted, but its customer or an agent can cross it out. Only another agent can once its ring is exchanged or refunded, or for a kit report, once an exchange or a refund has since been approved for its finger.
 - A customer orders only their own kit, and only while no other order of theirs is waiting. An order ends at most once, when they withdraw it or another agent answers it, and its address never changes. No change to an order touches a ring, its request or a report.
-- The history can only be added to, and each change to a ring, a report or a kit order adds to its customer's. Those lines, approvals, returns, payments, answers to orders and crossings out all bear the caller's name.
+- The history can only be added to, and each change to a ring, a report or a kit order adds to its customer's. Those lines, approvals, returns, payments, answers to orders and crossings out all name whoever made them.
 - A customer can't take their history past 1,000 lines, except by one line for each waiting request or kit order that they withdraw. They can't add to anyone else's.
-- Only an agent writes a note, never about themselves, and only its author changes it. Only staff set someone else's name.
+- Only an agent writes a note, never about themselves, and only its author changes it. Only an agent or an admin sets someone else's name.
 
-**That a fair call gets through,** beside each mutation. Registering, reporting, asking, withdrawing, approving, declining, and recording a return or a payment each succeed exactly when their conditions are met. For a customer those include room in their file, but a waiting request can always be withdrawn. The ring, report or request that's saved is the one that was sent, unless a report repeats the last one on the same ring, an agent answers only the request that they saw, and a replacement has the serial number that both of their typings read as. A replacement is in exactly the size that was asked for, which is the size that's suggested when it's approved or is one from the old ring's. Asking never changes what's suggested, on any finger. Remove takes only the ring whose owner, size, finish and time of registration are those that were sent.
+**That a fair call gets through, and saves what was sent.** These claims are beside each call. Except for Remove's, they don't say that the call leaves every other ring, report and order alone, so only the rules above limit that.
+- Registering, reporting, asking, approving, declining, recording a return or a payment, and ordering a kit or answering its order each succeed exactly when their conditions are met. For a customer, those include room in their file.
+- A waiting request or kit order can always be withdrawn.
+- The ring, report, request or order that's saved is the one that was sent. A report that repeats the customer's latest needn't be saved again.
+- An answer or a withdrawal names the request or order that was seen, and is refused unless that very one is still waiting.
+- A replacement is recorded in exactly the size that was asked for. When it's approved, that's either the suggested size or one from the old ring's. It has the serial number that the agent typed both times.
+- Asking never changes what's suggested, on any finger.
+- Remove takes only the ring that was seen, with the same owner, size, finish and time of registration.
+- Kit results are accepted exactly when they have a mark, the marks run in order, and the file has room for those that aren't repeats. Just those become reports, smallest size first, and the history grows by as many lines.
 
-The same goes for the kit. An entry is saved exactly when it has a mark, its marks run in order, and the file has room for those that aren't repeats. Just those become reports, smallest size first, and the history grows by as many lines. Ordering, withdrawing, recording a kit as sent and declining each succeed exactly when their conditions are met, and the last three act only on the order that was seen. A waiting order can always be withdrawn.
-
-**The trays,** in src/access.stet. To pay holds exactly the refunds whose ring is back and whose payment isn't recorded, and Closed holds no refund that's unpaid. Kits to send holds exactly the orders that are waiting. Counting, sorting and paging them is only tested.
+**Three of the trays,** in src/access.stet. To pay holds exactly the refunds whose ring is back and whose payment isn't recorded, and Closed holds no refund that's unpaid. Kits to send holds exactly the orders that are waiting. The other two trays are only tested, and so are counting, searching, sorting and paging.
 
 **What's kept private:**
 - The notes make no difference to the reply or the refusal that a customer gets, for any of the fourteen calls that are listed in src/privacy.stet. That says nothing of timing, or of a note's text being copied into another table.
-- A saved note is opened in just two functions. One takes an agent, and refuses a note about that agent. The other is the store's rule about its author, which gives only yes or no. Nor is a note ever listed for the agent that it's about.
-- Only the calls that list, change or delete notes use the first of those, and none of them queues a letter. Approving, declining and recording a return or a payment each queue exactly one, to the ring's owner, from the stage that they saved. So does each answer to a kit order, to its customer. No other code queues any. Wording a letter and sending it are only tested, but that code can't open a note.
+- Only an agent can open a note, by listing, changing or deleting it, and never one that's about themselves. The only other code that looks inside one is the rule that checks its author.
+- No call that opens a note sends mail, and the code that writes the letters can't open one.
+- Only an answer to a request or a kit order, a return or a payment asks for a letter. Each asks for exactly one, to that customer, about what it has just saved. That the letter is then written, and goes to the right person, is only tested.
 - A customer's lists name only their own rings and reports, and they can open only their own ring. The address that they're shown is from an order of their own.
 
 ## What's only tested
 `stet test --thorough --scripts` runs the real page against the real server, with lost replies, crashes and several people at once. Only the tests show:
-- that a serial number is read the same in either case, and with spaces or hyphens
+- that registering and approving read a serial number the same in either case, and with spaces or hyphens
 - that a fair crossing out, removal or note gets through, as for a kit report that came after an approval, and that each refusal says why, as by naming two sizes that clash
 - that a customer's lists leave nothing out, and that a new report counts as their latest
 - that no count or refusal tells a customer of another's reports, request, refund or kit order, that no other call shows them an address, and that writing a note leaves no trace that its subject can see. Timing isn't compared
