@@ -24,3 +24,31 @@ Each was tried. None breaks a written rule, but each could hurt someone.
 - Mail with a long reason, lone dots and a line like a header arrived intact. A letter that the relay deferred was tried again five minutes later, after a restart.
 - Full files, with 333 waiting requests or with 998 longest messages. Each read that was timed took under 0.1 s, and the first file opened in Chromium.
 - On the page: a lost reply, a late request, a hidden or offline tab, a reload in mid-typing, a decline whose request was replaced, kit marks across fingers, odd page numbers, and 600 random steps.
+
+## 2027-01-08, a second review of the same code
+This one looked where the first didn't: at accounts, invitations, notes, upgrades, due dates and the order of the mail. One small bug was found.
+
+### Bug
+**Withdrawing an invitation loses other agents' notes about that customer, with no warning.**
+- Input: the admin invites `eve@example.com` as a customer, and writes "Refunded by phone already" in her file. Before she accepts, Mika, an agent, chooses "Withdraw the invitation" on People. Eve then joins with that address. This is an ordinary thing to do, since she can't create an account while she has an invitation, even one that has expired.
+- Right answer: the agents can still read the note, or the withdrawal is refused. NOTES.md says that only a note's author can change or delete it, and Mika is refused if he tries to delete it himself.
+- What it did: it withdrew the invitation at once, with no question and no word of the note. The old file says "There's no such customer", and her new one has no notes. The note is still saved, and `notes/list` returns it for the old id, but no screen shows it, and even its author can't delete it.
+
+### For the owner to decide
+Each was tried. None breaks a written rule, but each could hurt someone.
+1. **A disabled admin can come back by an invitation that they sent earlier.** Bob, an admin, invited a second address of his as an admin, and was then disabled. Its link still worked, and he signed in as an admin. People lists the invitation, but not who sent it. Should disabling someone end their invitations?
+2. **One agent can take a refund of their own from start to finish.** Mika joined again as `mika+2@example.com`, and asked for a refund of a made-up ring. As an agent, he approved it, and recorded its return and its payment. NOTES.md allows this: "One agent's approval is enough, whatever other accounts they have."
+3. **A disabled customer's request looks like any other.** After a customer was disabled, the desk still said "Ready", nothing in their file said that they were disabled, and their exchange was approved. Only People shows it.
+4. **A decline's letter can arrive after the approval's.** The relay deferred a decline once. The customer asked again 20 seconds later, and was approved. "Your size 11 is on its way" came first, and "We couldn't approve your request" nearly five minutes later. That names only the ring, so it reads as if the approval had been taken back.
+5. **Changing the size drops the request's message.** Ask for the 11 with "Send to my new address, Katu 5", and then press "Ask for size 9". The new request has no message, so the agent's card shows none, and it's only in the history. The customer is told that the request is replaced, but not that their message goes with it.
+6. **Going back to an earlier kit size is ignored.** Enter the kit's 10 as fitting well, then its 11, and then its 10 again. The last is skipped as a repeat, as NOTES.md says, so the 11 is still suggested, although the 10 fitted last.
+
+### Tried, with nothing found
+- Upgrades of the built server from two older releases, from before payments and from before the kit. Rings, history and notes were kept, waiting letters were sent, and open cases could be finished. Going back, a second server on the same folder, and a journal that was cut short or missing were each refused.
+- Accounts: 100 races of two admins demoting each other, an agent inviting a member or an invited admin again, an expired code to join, and restarts with ADMIN_EMAIL naming a disabled admin or a customer. A demoted or disabled agent's open tab stopped showing the notes.
+- Notes: an edit that clashed with another, an edit after its note's number was used again, typing during a slow save, and a draft while moving between files.
+- Addresses with ä, an apostrophe or a plus, a refused letter ahead of a good one, and searches for Finnish names.
+- The desk left open over midnight in Helsinki on a due date, its last page emptying, two requests in one file, and freeing a serial number that the wrong person had taken.
+- Four screens at 360 pixels wide. In a file, a very long name or the longest badge runs a little past its edge, but everything can be read.
+
+Backups weren't tried, since `stet deploy docker` needs a tool that this copy of Stet doesn't have.
