@@ -461,3 +461,38 @@ test "an agent is warned that an earlier ring hasn't come back" with scenarios, 
     expect desk.count(css(".alert")) == 0 and stage_of(ann, "RING01") is :returned(_, _)
   })
 }
+
+// ## When the request changes under the agent
+
+fn typed_serials(desk: BrowserTab, size: RingSize) -> List<Text> {
+  [desk.value("Serial number of the new size {size}"), desk.value("The same serial number again")]
+}
+
+test "a serial number that was typed for an 11 isn't recorded as a 9" with scenarios, test_tabs {
+  play(() => {
+    ann = ann_waiting()
+    desk = signed_in("admin").open_tab("/customers/{customer_id("ann")}")
+    type_serials(desk, "RING02", "RING02")
+    if each(false, true) {
+      desk.set_network(:late_request(2s))
+      desk.click("Approve the exchange")
+      desk.set_network(:ok)
+    }
+
+    ask_for(ann, "RING01", :exchange(9))
+    wait(5s)
+    expect typed_serials(desk, 9) == ["", ""]
+    expect desk.has_text(css(".task .alert"), "was for size 11, and is now for size 9.")
+    for _ in 0..2 {
+      desk.click("Approve the exchange")
+      wait(1s)
+    }
+
+    expect stage_of(ann, "RING01") is :requested(_)
+    desk.type("Serial number of the new size 9", "RING03")
+    desk.type("The same serial number again", "RING03")
+    desk.click("Approve the exchange")
+    expect ann.send(Server.rings.one("RING03")).size == 9
+    _ = ann.send(Server.rings.register("RING02", 11, :silver))
+  })
+}
