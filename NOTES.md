@@ -20,6 +20,7 @@ Rings
 - Each ring leads to only one exchange or refund, even if two agents answer together. An approval is never changed or undone.
 - I get just what I asked for, and only I can ask or withdraw. I can always withdraw a request that's waiting.
 - A replacement comes only from an approved exchange. It's mine, and in exactly the size that I asked for, which is either the suggested size or one size from my ring's.
+- A serial number that was typed for one size is never saved for another.
 - A ring's owner, size and finish never change.
 - A return is recorded once, and only for a ring that was exchanged or refunded.
 - A refund whose ring is back stays in To pay until it's recorded as paid. That happens once, even if two agents record it together, and is final. Only then is its case closed, and counted as refunded.
@@ -59,6 +60,7 @@ People
 - One agent's approval is enough, whatever other accounts they have.
 - If the customer still owes another ring, the agent is warned, and can still approve, or record a payment.
 - An agent types the replacement's serial number twice when approving, and nothing is approved unless both read as the same number. It can't be corrected afterward. The replacement has the old ring's finish.
+- When the request on an agent's screen changes to another size or to a refund, both of those fields are emptied, and the agent is told what it was for just before, and what it's for now. A change of finger alone leaves them filled in.
 - An old ring is due back 30 days after the approval, by the date in Helsinki. It's overdue from the next day, and is still taken.
 - An agent pays a refund elsewhere, and records that in the customer's file, after confirming. The customer is mailed, and their page shows whether and when it was paid.
 - A payment is dated when it's recorded, even for a refund that was paid before To pay existed.

@@ -498,6 +498,31 @@ test "a serial number that was typed for an 11 isn't recorded as a 9" with scena
   })
 }
 
+test "an agent is told of each change between a size and a refund, but not of another finger"
+    with scenarios, test_tabs {
+  play(() => {
+    ann = ann_waiting()
+    ann.send(Server.reports.add("RING01", :left_ring, :tight))
+    ann.send(Server.reports.add("RING01", :left_thumb, :both))
+    desk = signed_in("admin").open_tab("/customers/{customer_id("ann")}")
+    type_serials(desk, "RING02", "RING02")
+    ann.send(Server.requests.ask("RING01", :left_ring, :exchange(11), ""))
+    wait(5s)
+    expect typed_serials(desk, 11) == ["RING02", "RING02"] and desk.count(css(".task .alert")) == 0
+
+    ann.send(Server.requests.ask("RING01", :left_thumb, :refund, ""))
+    wait(5s)
+    expect desk.texts(css(".task .alert"))
+      == ["This request has changed. It was for size 11, and is now for a refund."]
+
+    ask_for(ann, "RING01", :exchange(11))
+    wait(5s)
+    expect typed_serials(desk, 11) == ["", ""]
+    expect desk.texts(css(".task .alert"))
+      == ["This request has changed. It was for a refund, and is now for size 11."]
+  })
+}
+
 table Wish          | finger: Finger | remedy: Remedy {
   a_9               | :left_index    | :exchange(9)
   an_11             | :left_index    | :exchange(11)

@@ -8,6 +8,7 @@ import ../../src/answers
 import ../../src/customers { File }
 import ../../src/records { Request }
 import ../../src/rings { ShownRing }
+import ./changes
 import ./findings
 import ./layout { Field }
 import ./size_scale { SizeScale }
@@ -18,6 +19,7 @@ pub view RequestCard(file: File, ring: ShownRing, request: Request) {
   live decision = calls.deciding_on(request)
   live trials = findings.trials(file.reports)
   live is_outdated = findings.is_outdated(request, ring, file.reports)
+  live earlier = changes.previous(request.remedy)
   var is_declining = false
 
   <article class="card stack task" aria-label="Request for {ring.serial}">
@@ -43,41 +45,51 @@ pub view RequestCard(file: File, ring: ShownRing, request: Request) {
       }
       <UnreturnedWarning file={file}/>
     }
+    if @earlier.value is some(was) {
+      <p class="alert warning" role="alert">
+        "This request has changed. It was for {words.remedy(was)}, and is now for {words.remedy(request.remedy)}."
+      </p>
+    }
     if file.may_act {
-      <form
-        on.submit={
-          await Server.answers.approve(ring.serial, @decision.seen, form)
-          toasts.show("Approved", kind: :success)
-        }
-      >
-        if request.remedy is :exchange(size) and not @is_outdated {
-          <Field
-            label="Serial number of the new size {size}"
-            name="serial"
-            required
-            autocomplete="off"
-          />
-          <Field
-            label="The same serial number again"
-            name="serial_again"
-            required
-            autocomplete="off"
-          />
-        }
-        <div class="row">
-          if not @is_outdated {
-            <button class="primary">
-              if request.remedy is :refund { "Approve the refund" } else { "Approve the exchange" }
-            </button>
-          }
-          <button type="button" on.click={@is_declining = true}>"Decline…"</button>
-        </div>
-      </form>
+      // A serial number is typed for one size, so the form starts over for another.
+      <AnswerForm
+        key={request.remedy}
+        serial={ring.serial}
+        request={request}
+        is_outdated={@is_outdated}
+        on.decline={@is_declining = true}
+      />
     }
     if @is_declining {
       <DeclineDialog serial={ring.serial} seen={@decision.seen} on.close={@is_declining = false}/>
     }
   </article>
+}
+
+// This has its own decision, so that an agent who has typed a number for the new size isn't stopped
+// for the change that emptied the fields.
+view AnswerForm(serial: Text, request: Request, is_outdated: Bool, on.decline) {
+  live decision = calls.deciding_on(request)
+
+  <form
+    on.submit={
+      await Server.answers.approve(serial, @decision.seen, form)
+      toasts.show("Approved", kind: :success)
+    }
+  >
+    if request.remedy is :exchange(size) and not is_outdated {
+      <Field label="Serial number of the new size {size}" name="serial" required autocomplete="off"/>
+      <Field label="The same serial number again" name="serial_again" required autocomplete="off"/>
+    }
+    <div class="row">
+      if not is_outdated {
+        <button class="primary">
+          if request.remedy is :refund { "Approve the refund" } else { "Approve the exchange" }
+        </button>
+      }
+      <button type="button" on.click={on.decline()}>"Decline…"</button>
+    </div>
+  </form>
 }
 
 view DeclineDialog(serial: Text, seen: Seen<Request>, on.close) {
