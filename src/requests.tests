@@ -1,9 +1,10 @@
 import test_tabs { BrowserTab, css }
-import server/scenarios { TestClient }
+import server/scenarios { TestClient, wait }
 import ../share/catalog
 import ../share/sizing
 import ./account { joined, signed_in }
 import ./answers { approving }
+import ./customers { customer_id }
 import ./kit_results { try_kit }
 import ./main { play }
 import ./reports { try_ring }
@@ -410,5 +411,45 @@ test "what the page offers, and an agent then approves, is what a plain model gi
     signed_in("admin").send(approving(ann, serial, "RING99"))
     sent = ann.send(Server.rings.mine()).first_where(ring => ring.replaces == serial)
     expect expected == if sent is some(ring) { :exchange(ring.size) } else { :refund }
+  })
+}
+
+// ## The message field
+
+const message_field = "Anything to add? (optional)"
+
+const not_sent =
+  "That wasn't sent. A message goes only with a new request, and you have one waiting."
+
+fn history_of(name: Str) -> List<records.Deed> {
+  signed_in("admin").send(Server.history.list(customer_id(name))).map(it => it.deed)
+}
+
+test "Enter in the message doesn't change the size that's waiting" with scenarios, test_tabs {
+  play(() => {
+    ann = joined("ann")
+    try_ring(ann, "RING01", 8, :tight)
+    tab = ann.open_tab("/rings/RING01")
+    tab.type(message_field, "Thanks")
+    tab.press("enter")
+    (first, lines) = (request_for(ann, "RING01").value, history_of("ann"))
+    expect first.remedy == :exchange(11) and first.message == "Thanks"
+
+    wait(1s)
+    tab.type(message_field, "Please hurry")
+    tab.press("enter")
+    expect request_for(ann, "RING01").value == first and history_of("ann") == lines
+    expect tab.value(message_field) == "Please hurry" and tab.is_visible(not_sent)
+
+    tab.press("tab")
+    expect tab.is_focused("Ask for size 9")
+    tab.press("enter")
+    second = request_for(ann, "RING01").value
+    expect second.remedy == :exchange(9) and second.message == "Please hurry"
+    expect not tab.is_visible(not_sent)
+
+    wait(1s)
+    tab.press_in(message_field, "enter")
+    expect request_for(ann, "RING01").value == second and tab.is_visible(not_sent)
   })
 }
