@@ -453,3 +453,66 @@ test "Enter in the message doesn't change the size that's waiting" with scenario
     expect request_for(ann, "RING01").value == second and tab.is_visible(not_sent)
   })
 }
+
+// Ann's size 10 has two choices on each of these fingers.
+table Worn | finger: Finger | first_choice: Remedy | second_choice: Remedy {
+  index    | :left_index    | :exchange(12)        | :exchange(11)
+  little   | :left_little   | :exchange(8)         | :exchange(9)
+}
+
+fn ann_with_choices() -> TestClient {
+  ann = joined("ann")
+  try_ring(ann, "RING01", 10, :tight)
+  ann.send(Server.reports.add("RING01", :left_little, :loose))
+  ann
+}
+
+fn waiting_for(customer: TestClient) -> Request? {
+  if stage_of(customer, "RING01") is :requested(request) { request } else { none }
+}
+
+// When a request is made from another device, if one is.
+type Elsewhere = just_before | not_at_all | before_opening | while_open
+type Press = enter | shift_enter | last_button
+
+// Ann opens a finger's page, types a message, and presses something.
+data Visit { worn: Worn, elsewhere: Elsewhere, other: Worn, press: Press }
+type Visits = List<Visit> where 1 <= it.size <= 3
+
+test "only a choice's own button replaces a waiting request" (visits: Visits)
+    with scenarios, test_tabs {
+  set_time_limit(5m)
+  play(() => {
+    ann = ann_with_choices()
+    for i, Visit { worn, elsewhere, other, press } in visits {
+      asking = Server.requests.ask("RING01", other.finger, other.second_choice, "Katu {i}")
+      if elsewhere is :before_opening { _ = ann.post_call(asking) }
+      tab = ann.open_tab("/rings/RING01?finger={worn.finger.name}")
+      tab.type(message_field, "Visit {i}")
+      if elsewhere is :while_open | :just_before { _ = ann.post_call(asking) }
+      if elsewhere is :while_open { wait(3s) }
+
+      (before, pressed) = (waiting_for(ann), copy choices_on(tab).last() else "")
+      match press {
+        :enter => tab.press("enter")
+        :shift_enter => tab.press("shift+enter")
+        :last_button => tab.click(pressed)
+      }
+
+      wait(3s)
+      after = waiting_for(ann) else panic("something has been asked for")
+      if press is :last_button {
+        expect after.finger == worn.finger and button_for(after.remedy) == pressed
+        expect after == before or after.message == "Visit {i}"
+      } else if before is none {
+        expect (after.finger, after.remedy) == (worn.finger, worn.first_choice)
+        expect after.message == "Visit {i}"
+      } else {
+        expect after == before
+        expect tab.value(message_field) == "Visit {i}" and tab.is_visible(not_sent)
+      }
+
+      tab.close()
+    }
+  })
+}
