@@ -29,7 +29,7 @@ pub type Call =
   | report(serial: Text, finger: Finger, fit: Fit)
   | enter_kit_results(finger: Finger, marks: Marks)
   | take_back(number: Int)
-  | ask(serial: Text, finger: Finger, remedy: Remedy, message: Message)
+  | ask(serial: Text, finger: Finger, remedy: Remedy, message: Message, may_replace: Bool)
   | withdraw(serial: Text, seen: Seen<Request>)
   | my_order
   | order_kit(address: Address)
@@ -59,8 +59,8 @@ fn send(user: User, edit db: State, edit tx: Tx, call: Call) -> Reply {
     :enter_kit_results(finger, marks) =>
       return :count(kit_results.enter(user, edit db, edit tx, finger, marks))
     :take_back(number) => reports.take_back(user, edit db, edit tx, number)
-    :ask(serial, finger, remedy, message) =>
-      requests.ask(user, edit db, edit tx, serial, finger, remedy, message)
+    :ask(serial, finger, remedy, message, may_replace) =>
+      requests.ask(user, edit db, edit tx, serial, finger, remedy, message, may_replace)
     :withdraw(serial, seen) => requests.withdraw(user, edit db, edit tx, serial, seen)
     :my_order => return :order(kit_orders.my_latest(user, db))
     :order_kit(address) => kit_orders.place(user, edit db, edit tx, address)
@@ -99,7 +99,7 @@ pub fn notes_change_no_reply(
   prove if call is :register(_, _, _) | :remove(_) { is_same }
   prove if call is :report(_, _, _) | :take_back(_) { is_same }
   prove if call is :enter_kit_results(_, _) { is_same }
-  prove if call is :ask(_, _, _, _) | :withdraw(_, _) { is_same }
+  prove if call is :ask(_, _, _, _, _) | :withdraw(_, _) { is_same }
   prove if call is :order_kit(_) | :withdraw_order(_) { is_same }
   proof_only(identical(actual, otherwise))
 }

@@ -2,6 +2,7 @@
 import calls { Seen }
 import server/backend { Tx, User }
 import ../share/advice { Remedy }
+import ../share/asking
 import ../share/fingers { Finger }
 import ../share/sizing
 import ./access
@@ -11,7 +12,8 @@ import ./rings
 import ./state { State }
 
 // `remedy` is one that the customer was shown. This replaces any request that's waiting, since
-// a later report may have changed what's on offer.
+// a later report may have changed what's on offer. For Enter in the message field, the page turns
+// `may_replace` off, in case there's a request that it hasn't heard of.
 export mutation ask(
   user: User,
   edit db: State,
@@ -20,12 +22,14 @@ export mutation ask(
   finger: Finger,
   remedy: Remedy,
   message: Message,
+  may_replace: Bool = true,
 ) {
   claim succeeds
     == (old db.rings.row(serial) is some(was)
       and was.owner_id == user.id
       and was.approval() is none
       and (old db).choices_for(serial, was, finger).has(remedy)
+      and (may_replace or was.stage is not :requested(_))
       and not (was.stage is :requested(asked) and asked.finger == finger and asked.remedy == remedy)
       and history.has_room(old db, old tx, user.id))
   claim if succeeds {
@@ -40,6 +44,7 @@ export mutation ask(
 
   ring = access.own_ring(db, user, serial)
   rings.check_unsettled(ring)
+  if ring.stage is :requested(_) and not may_replace { fail calls.invalid(asking.not_sent) }
   check_on_offer(db.choices_for(serial, ring, finger), remedy)
   if ring.stage is :requested(waiting) and waiting.finger == finger and waiting.remedy == remedy {
     fail calls.invalid("You've already asked for that. An agent will answer soon.")

@@ -454,6 +454,21 @@ test "Enter in the message doesn't change the size that's waiting" with scenario
   })
 }
 
+test "nor does an Enter that's overtaken by a request from another tab" with scenarios, test_tabs {
+  play(() => {
+    ann = joined("ann")
+    try_ring(ann, "RING01", 8, :tight)
+    tab = ann.open_tab("/rings/RING01")
+    tab.type(message_field, "Please hurry")
+    tab.set_network(:late_request(2s))
+    tab.press("enter")
+    ask_for(ann, "RING01", :exchange(9))
+    wait(5s)
+    expect request_for(ann, "RING01").value.remedy == :exchange(9)
+    expect tab.value(message_field) == "Please hurry" and tab.is_visible(not_sent)
+  })
+}
+
 // Ann's size 10 has two choices on each of these fingers.
 table Worn | finger: Finger | first_choice: Remedy | second_choice: Remedy {
   index    | :left_index    | :exchange(12)        | :exchange(11)

@@ -1,5 +1,7 @@
 // What's proposed once a ring has been tried on a finger.
+import calls
 import ../../share/advice { Alternative, Remedy }
+import ../../share/asking
 import ../../share/catalog { RingSize }
 import ../../share/fingers { Finger }
 import ../../share/sizing { Trial }
@@ -87,15 +89,15 @@ fn prospect(other: Alternative, ring_size: RingSize) -> Text {
   if other.may_suit_ring { "Size {ring_size} may fit there" } else { "It would need another size" }
 }
 
-// The choices share one form, so that a message goes with whichever is pressed.
+// The choices share one form, so that a message goes with whichever is pressed. None of them is a
+// submit button, which Enter in the field would press, so `on.submit` hears only that key.
 view RequestForm(ring: ShownRing, finger: Finger, choices: List<Remedy>) {
   live waiting = if ring.stage is :requested(request) { some(request) } else { none }
   live asked = if @waiting?.finger == finger { @waiting?.remedy } else { none }
 
-  // `size` is the pressed button's, and a refund's has none.
-  fn ask(size: RingSize?, message: Message) {
-    remedy: Remedy = if size is some(wanted) { :exchange(wanted) } else { :refund }
-    await Server.requests.ask(ring.serial, finger, remedy, message)
+  fn ask_on_enter(message: Message) {
+    if @waiting is not none { fail calls.invalid(asking.not_sent) }
+    await Server.requests.ask(ring.serial, finger, choices[0], message, may_replace: false)
   }
 
   if choices is [only] and @asked == only {
@@ -103,14 +105,13 @@ view RequestForm(ring: ShownRing, finger: Finger, choices: List<Remedy>) {
   } else {
     <form
       on.submit={
-        await ask(form)
+        await ask_on_enter(form)
         form.reset()
       }
     >
       <label>"Anything to add? (optional)" <input name="message" autocomplete="off"/></label>
       for i, remedy in choices key remedy {
-        size = if remedy is :exchange(wanted) { some(wanted) } else { none }
-        if i > 0 and size is some(neighbor) {
+        if i > 0 and remedy is :exchange(neighbor) {
           <p class="second-choice">
             if neighbor > ring.size {
               "Only a little tight? You can go just one size up."
@@ -123,7 +124,14 @@ view RequestForm(ring: ShownRing, finger: Finger, choices: List<Remedy>) {
           <Asked remedy={remedy}/>
         } else {
           <div class="row">
-            <button name="size" value={size} class.primary={i == 0 and remedy is not :refund}>
+            <button
+              type="button"
+              class.primary={i == 0 and remedy is not :refund}
+              on.click={
+                await Server.requests.ask(ring.serial, finger, remedy, form)
+                form.reset()
+              }
+            >
               "Ask for {words.remedy(remedy)}"
             </button>
             if @waiting is some(request) {
