@@ -469,6 +469,48 @@ test "nor does an Enter that's overtaken by a request from another tab" with sce
   })
 }
 
+test "a message stays with a change of size, even of an outdated request"
+    with scenarios, test_tabs {
+  play(() => {
+    (ann, address) = (joined("ann"), "Send to my new address, Katu 5")
+    try_ring(ann, "RING01", 8, :tight)
+    tab = ann.open_tab("/rings/RING01")
+    tab.type(message_field, address)
+    tab.click("Ask for size 11")
+    tab.click("Ask for size 9")
+    desk = signed_in("admin").open_tab("/customers/{customer_id("ann")}")
+    expect desk.texts(css(".task h2, .task blockquote")) == ["Exchange size 8 for 9", address]
+
+    _ = try_kit(ann, [(9, :tight)])
+    tab.reload()
+    expect tab.has_text(css(".alert"), "we can't approve this")
+    expect choices_on(tab) == ["Ask for size 12"]
+    tab.click("Ask for size 12")
+    request = request_for(ann, "RING01").value
+    expect request.remedy == :exchange(12) and request.message == address
+  })
+}
+
+test "a message shows on another finger, where it can be cleared" with scenarios, test_tabs {
+  play(() => {
+    bo = joined("bo")
+    try_ring(bo, "RING01", 10, :tight)
+    bo.send(Server.reports.add("RING01", :left_little, :loose))
+    tab = bo.open_tab("/rings/RING01?finger=left_index")
+    tab.type(message_field, "Katu 5")
+    tab.click("Ask for size 12")
+    tab.click(css(".hand.left .little"))
+    expect tab.value(message_field) == "Katu 5"
+    tab.press_in(message_field, "enter")
+    expect request_for(bo, "RING01").value.remedy == :exchange(12)
+
+    tab.type(message_field, "")
+    tab.click("Ask for size 8")
+    expect request_for(bo, "RING01").value.message == "" and tab.value(message_field) == ""
+    expect history_of("bo")[..2] == [:asked(:exchange(8), ""), :asked(:exchange(12), "Katu 5")]
+  })
+}
+
 // Ann's size 10 has two choices on each of these fingers.
 table Worn | finger: Finger | first_choice: Remedy | second_choice: Remedy {
   index    | :left_index    | :exchange(12)        | :exchange(11)
