@@ -573,3 +573,42 @@ test "only a choice's own button replaces a waiting request" (visits: Visits)
     }
   })
 }
+
+// What happens before Ann changes her request, and what she then does with the field.
+type Meanwhile = nothing | reload | another_device_asks | she_withdraws
+type Typing = leaves_it | changes_it | clears_it
+
+data Rethink { meanwhile: Meanwhile, worn: Worn, typing: Typing }
+type Rethinks = List<Rethink> where 1 <= it.size <= 4
+
+test "the field starts with the waiting request's message, and what's in it is sent" (
+  rethinks: Rethinks,
+) with scenarios, test_tabs {
+  set_time_limit(5m)
+  play(() => {
+    ann = ann_with_choices()
+    ann.send(Server.requests.ask("RING01", :left_index, :exchange(12), "Katu 5"))
+    tab = ann.open_tab("/rings/RING01?finger=left_index")
+    for i, Rethink { meanwhile, worn, typing } in rethinks {
+      match meanwhile {
+        :nothing => {}
+        :reload => tab.reload()
+        :another_device_asks =>
+          _ = ann.post_call(Server.requests.ask("RING01", :left_little, :exchange(8), "Tie {i}"))
+        :she_withdraws => tab.click("Withdraw")
+      }
+
+      wait(3s)
+      tab.click(css(".hand.left .{worn.name}"))
+      var expected: Text = waiting_for(ann)?.message else ""
+      expect tab.value(message_field) == expected
+      if typing is not :leaves_it {
+        expected = if typing is :changes_it { " Kuja {i} " } else { "" }
+        tab.type(message_field, expected)
+      }
+
+      tab.click(choices_on(tab)[0])
+      expect waiting_for(ann)?.message == expected and tab.value(message_field) == expected
+    }
+  })
+}
