@@ -19,7 +19,7 @@ Sizes
 Rings
 - Each ring leads to only one exchange or refund, even if two agents answer together. An approval is never changed or undone.
 - I get just what I asked for, and only I can ask or withdraw. I can always withdraw a request that's waiting.
-- My waiting request is replaced only when I press another choice.
+- My waiting request is replaced only when I press another choice, and then with the message that I see in the field.
 - A replacement comes only from an approved exchange. It's mine, and in exactly the size that I asked for, which is either the suggested size or one size from my ring's.
 - A serial number that was typed for one size is never saved for another.
 - A ring's owner, size and finish never change.
@@ -50,7 +50,7 @@ People
 - A serial number has 6 to 16 letters and digits, whatever their case, and spaces and hyphens are ignored. Each can be registered once, so anyone can find out that one is taken, and a returned ring isn't sent out again.
 - An exchange or a refund is on offer only if that ring's own latest report on the finger says that it didn't fit, and so does the latest on any ring of that size. Kit reports only change which offer it is.
 - When an exchange is on offer, a customer can ask for the neighboring size instead, if that can still fit. It's one larger if the ring's own latest report on the finger says tight, and one smaller if it says loose. No other size can be asked for.
-- The ring's page shows the neighboring size after the suggested one, or once if they're the same. They share one message field.
+- The ring's page shows the neighboring size after the suggested one, or once if they're the same. They share one message field. While a request is waiting for the ring, even an outdated one or one for another finger, the field starts with its message, which can be changed or cleared. Otherwise it starts empty.
 - Enter in that field asks for the first choice if no request is waiting for the ring. If one is, on any finger, and even if the page doesn't show it yet, Enter asks for nothing and keeps the text. The customer is told that a message goes only with a new request.
 - Beside a request that can be approved but isn't for the suggested size, the customer's file says so, and which size is suggested.
 - If a ring's size was last said to fit, as a real ring, but is ruled out, nothing is on offer, and the ring's page and badge say that the reports disagree. The page names those that rule it out. That's settled by crossing them out, or by reporting the ring as tight, loose or both.

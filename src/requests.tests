@@ -167,7 +167,7 @@ test "a customer asks for the neighboring size, changes their mind, and withdraw
     expect choices_on(tab) == ["Ask for size 11"]
     expect tab.is_visible("This replaces your request for size 9.")
     tab.click("Ask for size 11")
-    expect request_for(ann, "RING01").value.message == ""
+    expect request_for(ann, "RING01").value.message == "It's very close."
     expect choices_on(tab) == ["Ask for size 9"]
     expect tab.is_visible("This replaces your request for size 11.")
 

@@ -109,7 +109,7 @@ view RequestForm(ring: ShownRing, finger: Finger, choices: List<Remedy>) {
         form.reset()
       }
     >
-      <label>"Anything to add? (optional)" <input name="message" autocomplete="off"/></label>
+      <label>"Anything to add? (optional)" <input name="message" value={@waiting?.message else ""} autocomplete="off"/></label>
       for i, remedy in choices key remedy {
         if i > 0 and remedy is :exchange(neighbor) {
           <p class="second-choice">
