@@ -6,7 +6,7 @@ import ./account { signed_in }
 import ./answers { ann_waiting }
 import ./customers { customer_id }
 import ./main { play }
-import ./people { invited }
+import ./people { id_of, invited }
 import ./reports { try_ring }
 import ./requests { request_for }
 
@@ -64,5 +64,35 @@ test "nor can an agent tell that there's a note about themselves" with scenarios
     guess = ShownNote { number: 1, text: "?", author: "", at: Moment.epoch(), is_mine: true }
     _ = mika.post_call(Server.notes.delete(id, Seen.of(guess)))
     pry(mika, "RING09")
+  })
+}
+
+// ## Notes about someone who hasn't accepted their invitation
+
+const has_notes = "This invitation can't be withdrawn while their file has a note, which would be lost. You can invite them again, or disable them instead."
+
+// Invites a customer, or invites them again, and returns their id.
+fn invite(name: Str) -> Text {
+  admin = signed_in("admin")
+  admin.send(Server.people.invite(name, "{name}@example.com", :customer))
+  id_of(admin, name)
+}
+
+test "an invitation isn't withdrawn while its file has a note" with scenarios, test_tabs {
+  play(() => {
+    (admin, (mika, _), id) = (signed_in("admin"), invited("mika", :agent), invite("eve"))
+    admin.send(Server.notes.add(id, "Refunded by phone already"))
+    for agent in [copy mika, copy admin] {
+      people = agent.open_tab("/people")
+      people.click("Manage eve@example.com")
+      people.click("Withdraw the invitation")
+      expect mika.open_tab("/customers/{id}").texts(css(".note p")) == ["Refunded by phone already"]
+      expect people.is_visible(has_notes)
+    }
+
+    expect invited("eve").1 == id
+    tab = mika.open_tab("/people")
+    tab.click("eve")
+    expect tab.texts(css(".note p")) == ["Refunded by phone already"]
   })
 }
