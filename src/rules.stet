@@ -355,3 +355,11 @@ fn is_callers_note(stored: Private<Note>?, customer_id: Str, tx: Tx) -> Bool {
   note = stored else return true
   note.read(private_rows.read_as(customer_id))?.stamp.user_id == tx.user_id
 }
+
+// The agents read notes in a customer's file, which opens only while that customer has a name.
+pub fn notes_stay_in_a_file(before: State, after: State) -> Bool {
+  after.notes.all_changes(before.notes, (key, _, note) => note is none or after.names.has(key.0))
+    and after.names.all_changes(before.names, (id, _, name) => {
+      name is not none or after.notes.count_under(id) == 0
+    })
+}

@@ -262,6 +262,12 @@ pub State is saved_state.Stored {
     )
     proved require kept_notes
 
+    kept_files = tx.keeps_rule(
+      "a note is written in a file, which stays for as long as it has one",
+      rules.notes_stay_in_a_file(before, after),
+    )
+    proved require kept_files
+
     kept_history = tx.keeps_rule(
       "the history is only added to, in the caller's own name",
       rules.history_only_grows(before, after, tx),

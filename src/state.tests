@@ -522,6 +522,7 @@ fn note_by(author_id: Str, about: Str = "ann") -> Private<Note> {
 
 test "only another agent writes a note, and only its author changes it" {
   var start = sample()
+  start.names.insert("ann", "Ann")
   start.notes.put(("ann", 1), note_by("aino"))
   rule = "writes a note"
   expect broken_by("mika", before: start, db => db.notes.put(("ann", 2), note_by("mika"))) == ""
@@ -533,6 +534,22 @@ test "only another agent writes a note, and only its author changes it" {
 
   mislabeled = each(note_by("aino"), note_by("mika", about: "bo"))
   expect broken_by("mika", db => db.notes.put(("ann", 1), mislabeled)).contains(rule)
+}
+
+test "a note is written in a file, which stays for as long as it has one" {
+  var start = sample()
+  start.names.insert("ann", "Ann")
+  start.names.insert("bo", "Bo")
+  start.notes.put(("ann", 1), note_by("aino"))
+  rule = "written in a file"
+  expect broken_by("mika", before: start, db => db.names.remove("ann")).contains(rule)
+  expect broken_by("mika", before: start, db => db.names.remove("bo")) == ""
+  expect broken_by("mika", db => db.notes.put(("cy", 1), note_by("mika", about: "cy")))
+    .contains(rule)
+
+  // A note that an earlier release lost holds nothing up.
+  start.notes.put(("cy", 1), note_by("aino", about: "cy"))
+  expect broken_by("mika", before: start, db => db.names.remove("bo")) == ""
 }
 
 test "the history is only added to, in the caller's own name" {
