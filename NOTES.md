@@ -41,6 +41,7 @@ People
 - An admin is an agent who also gives out roles.
 - No agent answers their own request or order, or records their own return or payment.
 - Nobody can read the notes about themselves, or tell that there are any, even if they're an agent. No note reaches them by mail either: each letter is the same with notes or without, and a note sends none. Only a note's author can change or delete it.
+- A note stays where the agents can read it until its author deletes it.
 
 ## Other rules
 - Rings come in whole sizes from 6 to 13.
@@ -72,6 +73,7 @@ People
 - Remove acts only on the registration that was on screen, for an agent or for the ring's owner. If the number has been registered again since, even just as it was, they're told that it has changed.
 - Up to three other fingers are proposed. Those where the ring's own size may fit come first: any that it has fitted as a real ring, then in the kit, then slimmer ones for a tight ring or thicker ones for a loose ring.
 - Notes are shared among the agents. One that's being typed is kept off the device, so a reload loses it.
+- An invitation can't be withdrawn while its file has any note. The agent is told why, and that the person can be invited again or disabled instead.
 
 The sizing kit
 - An entry of kit results is for one finger, and marks one or more sizes, each once. It needs no ring and no order.

@@ -1,14 +1,17 @@
+import tasks
 import test_tabs { css }
-import server/scenarios { anonymous }
+import server/scenarios { anonymous, checkpoint }
 import server/two_worlds
 import ./access { pry }
-import ./account { signed_in }
+import ./account { mailed_code, signed_in }
 import ./answers { ann_waiting }
 import ./customers { customer_id }
 import ./main { play }
 import ./people { id_of, invited }
 import ./reports { try_ring }
 import ./requests { request_for }
+import ./reset
+import ./roles { Role }
 
 test "agents share their notes, and each can change only their own" with scenarios, test_tabs {
   play(() => {
@@ -63,6 +66,7 @@ test "nor can an agent tell that there's a note about themselves" with scenarios
     _ = mika.post_call(Server.notes.update(id, 1, Edit.of("Has asked before.", "Never asked.")))
     guess = ShownNote { number: 1, text: "?", author: "", at: Moment.epoch(), is_mine: true }
     _ = mika.post_call(Server.notes.delete(id, Seen.of(guess)))
+    expect mika.send(Server.people.withdraw(id)) fails e and e.kind is :forbidden
     pry(mika, "RING09")
   })
 }
@@ -94,5 +98,65 @@ test "an invitation isn't withdrawn while its file has a note" with scenarios, t
     tab = mika.open_tab("/people")
     tab.click("eve")
     expect tab.texts(css(".note p")) == ["Refunded by phone already"]
+  })
+}
+
+test "after that refusal, the link still works, or the invitee can be disabled" with scenarios {
+  play(() => {
+    (admin, since) = (signed_in("admin"), checkpoint())
+    id = invite("eve")
+    code = mailed_code("eve", since)
+    admin.send(Server.notes.add(id, "Refunded by phone already"))
+    expect admin.send(Server.people.withdraw(id)) fails e and e.message == has_notes
+    if each(true, false) {
+      anonymous().send(Server.reset.set_password(code, "a-password"))
+      expect signed_in("eve").send(Server.account.my_name()) == "eve"
+    } else {
+      admin.send(Server.people.set_disabled(id, true))
+      expect anonymous().send(Server.reset.set_password(code, "a-password")) fails _
+    }
+
+    expect admin.send(Server.notes.list(id)).size == 1
+  })
+}
+
+test "an invitation can be withdrawn once its own notes are deleted" with scenarios {
+  play(() => {
+    (admin, (mika, _)) = (signed_in("admin"), invited("mika", :agent))
+    (dan, eve) = (invite("dan"), invite("eve"))
+    for id in [copy dan, copy dan, eve] { admin.send(Server.notes.add(id, "Rang twice.")) }
+    for note in admin.send(Server.notes.list(dan)) {
+      expect mika.send(Server.people.withdraw(dan)) fails e and e.message == has_notes
+      admin.send(Server.notes.delete(dan, Seen.of(note)))
+    }
+
+    mika.send(Server.people.withdraw(dan))
+    expect mika.send(Server.customers.file(dan)) fails e and e.kind is :not_found
+  })
+}
+
+test "of a note and a withdrawal that are sent together, exactly one gets through" with scenarios {
+  play(() => {
+    (admin, (mika, _), id) = (signed_in("admin"), invited("mika", :agent), invite("dan"))
+    simulate(only: [], () => {
+      replies = tasks.map_index(2, i => {
+        if i == 0 { return admin.post_call(Server.notes.add(id, "Rang twice.")) }
+        mika.post_call(Server.people.withdraw(id))
+      })
+
+      has_note = not admin.send(Server.notes.list(id)).is_empty()
+      expect replies.map(it => it.status()) == if has_note { [200, 400] } else { [404, 200] }
+      expect (admin.post_call(Server.customers.file(id)).status() == 200) == has_note
+    })
+  })
+}
+
+test "withdrawing one's own account is refused in the same words, note or no note" with scenarios {
+  play(() => {
+    ((mika, id), admin) = (invited("mika", each(Role.agent, :admin)), signed_in("admin"))
+    without = mika.post_call(Server.people.withdraw(id))
+    admin.send(Server.notes.add(id, "Has asked before."))
+    with_note = mika.post_call(Server.people.withdraw(id))
+    expect without.status() == 403 and with_note.status() == 403 and with_note.body == without.body
   })
 }

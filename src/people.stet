@@ -4,6 +4,7 @@
 //
 // Nothing here sets a password or an address, since whoever can do that can sign in as anyone, and
 // read what's private to them. People choose their own passwords, by a link that's mailed to them.
+import calls
 import fields
 import text_search
 import extra/data_table { Query, ServerPage }
@@ -94,7 +95,15 @@ Invitation is backend.Change {
 
 // Removes someone who hasn't accepted, which ends their link and frees their address.
 export mutation withdraw(staff: Staff, edit db: State, edit tx: Tx, id: Text) {
+  // This refuses an agent's own account first, so that they can't tell whether it has a note. A
+  // refusal below undoes it.
   members.withdraw_invitation(edit tx, id, members.as_staff(staff), database)
+  if db.notes.count_under(id) > 0 {
+    fail calls.invalid(
+      "This invitation can't be withdrawn while their file has a note, which would be lost. You can invite them again, or disable them instead."
+    )
+  }
+
   db.names.remove(id)
 }
 
