@@ -95,6 +95,10 @@ view RequestForm(ring: ShownRing, finger: Finger, choices: List<Remedy>) {
   live waiting = if ring.stage is :requested(request) { some(request) } else { none }
   live asked = if @waiting?.finger == finger { @waiting?.remedy } else { none }
 
+  fn ask_by_button(remedy: Remedy, message: Message) {
+    await Server.requests.ask(ring.serial, finger, remedy, message, may_replace: true)
+  }
+
   fn ask_on_enter(message: Message) {
     if @waiting is not none { fail calls.invalid(asking.not_sent) }
     await Server.requests.ask(ring.serial, finger, choices[0], message, may_replace: false)
@@ -103,13 +107,17 @@ view RequestForm(ring: ShownRing, finger: Finger, choices: List<Remedy>) {
   if choices is [only] and @asked == only {
     <Asked remedy={only}/>
   } else {
+    // allow(unchecked-edit): this makes a new request, and the history keeps the old message
     <form
       on.submit={
         await ask_on_enter(form)
         form.reset()
       }
     >
-      <label>"Anything to add? (optional)" <input name="message" value={@waiting?.message else ""} autocomplete="off"/></label>
+      <label>
+        "Anything to add? (optional)"
+        <input name="message" value={@waiting?.message else ""} autocomplete="off"/>
+      </label>
       for i, remedy in choices key remedy {
         if i > 0 and remedy is :exchange(neighbor) {
           <p class="second-choice">
@@ -128,7 +136,7 @@ view RequestForm(ring: ShownRing, finger: Finger, choices: List<Remedy>) {
               type="button"
               class.primary={i == 0 and remedy is not :refund}
               on.click={
-                await Server.requests.ask(ring.serial, finger, remedy, form)
+                await ask_by_button(remedy, form)
                 form.reset()
               }
             >

@@ -78,7 +78,12 @@ view AnswerForm(serial: Text, request: Request, is_outdated: Bool, on.decline) {
     }
   >
     if request.remedy is :exchange(size) and not is_outdated {
-      <Field label="Serial number of the new size {size}" name="serial" required autocomplete="off"/>
+      <Field
+        label="Serial number of the new size {size}"
+        name="serial"
+        required
+        autocomplete="off"
+      />
       <Field label="The same serial number again" name="serial_again" required autocomplete="off"/>
     }
     <div class="row">
