@@ -1,11 +1,14 @@
-import test_tabs { css, open_tab }
+import test_tabs { BrowserTab, css, open_tab }
 import server/scenarios { TestClient, anonymous, checkpoint }
 import ./account { joined, mailed_code, signed_in }
+import ./answers { approving }
 import ./main { play }
 import ./people
 import ./reports { try_ring }
+import ./requests { ask_for }
 import ./reset
 import ./roles { Role }
+import ./rings
 
 // Returns someone whom the admin has invited, and their account's id.
 pub fn invited(name: Str, role: Role = :customer) -> (TestClient, Text) {
@@ -78,4 +81,34 @@ test "an agent finds a customer by name, address or serial number" with scenario
     tab.click("ann")
     expect tab.is_visible("Size 8 was tight")
   })
+}
+
+test "a serial number is found on the desk and on People, with or without its hyphen"
+    with scenarios, test_tabs {
+  play(() => {
+    (ann, admin) = (joined("Ann"), signed_in("admin"))
+    _ = joined("Anna-Liisa")
+    serial = ann.send(Server.rings.register("AB12-CD34", 8, :silver))
+    ann.send(Server.reports.add(serial, :left_index, :tight))
+    ask_for(ann, serial, :exchange(11))
+    (desk, everyone) = (admin.open_tab("/desk"), admin.open_tab("/people"))
+    for typed in ["AB12-CD34", "ab12cd34", "ab12 cd34", "12-cd", "ann ab-12", "AB12 - CD34"] {
+      expect found_on(desk, typed) == ["Ann"] and found_on(everyone, typed) == ["Ann"]
+    }
+
+    for typed in ["anna-liisa", "-"] {
+      expect found_on(desk, typed) == [] and found_on(everyone, typed) == ["Anna-Liisa"]
+    }
+
+    expect found_on(everyone, "annaliisa") == [] and found_on(everyone, "a-nn") == []
+
+    admin.send(approving(ann, serial, "RING02"))
+    expect found_on(admin.open_tab("/desk?tray=to_come_back"), "AB12-CD34") == ["Ann"]
+  })
+}
+
+fn found_on(tab: BrowserTab, typed: Str) -> List<Text> {
+  tab.type(css("input[type=search]"), typed)
+  scenarios.wait(1s)
+  tab.texts(css("tbody a"))
 }
