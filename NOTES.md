@@ -49,6 +49,7 @@ People
 - A ring can also be reported as fitting well. Of the sizes that remain, the suggestion is the one that last fitted as a real ring, or else the one that last fitted in the kit, or else the middle one. That takes no ring.
 - Customers register their own rings, on trust. Only the agent's check of the order stops a made-up number, and an agent frees one that the wrong person has taken.
 - A serial number has 6 to 16 letters and digits, whatever their case, and spaces and hyphens are ignored. Each can be registered once, so anyone can find out that one is taken, and a returned ring isn't sent out again.
+- A search on the desk or People ignores hyphens in a serial number, or in part of one, but not in a name or an email address. A hyphen that stands alone is ignored only beside part of the row's serial number.
 - An exchange or a refund is on offer only if that ring's own latest report on the finger says that it didn't fit, and so does the latest on any ring of that size. Kit reports only change which offer it is.
 - When an exchange is on offer, a customer can ask for the neighboring size instead, if that can still fit. It's one larger if the ring's own latest report on the finger says tight, and one smaller if it says loose. No other size can be asked for.
 - The ring's page shows the neighboring size after the suggested one, or once if they're the same. They share one message field. While a request is waiting for the ring, even an outdated one or one for another finger, the field starts with its message, which can be changed or cleared. Otherwise it starts empty.

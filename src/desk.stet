@@ -1,7 +1,6 @@
 // The agents' shared trays, which hold every request from when it's made until its ring is back,
 // and any refund is paid, and every kit order that's waiting.
 import fields
-import text_search
 import time
 import extra/data_table { Query, ServerPage }
 import extra/text_order
@@ -12,6 +11,7 @@ import ./access
 import ./account
 import ./deadlines
 import ./records { KitOrder, Ring, Tray }
+import ./search { Search }
 import ./state { State }
 
 pub data Counts {
@@ -66,7 +66,7 @@ export query cases(
   tray: Tray,
   query: Query,
 ) -> ServerPage<Case> {
-  (words, today) = (query.search_words(), deadlines.today(now))
+  (wanted, today) = (Search(query), deadlines.today(now))
   var found = if tray is :kits_to_send {
     access.kits_to_send(db, staff).map(((key, order)) => order_case(db, staff, key.0, order))
   } else {
@@ -74,9 +74,7 @@ export query cases(
       .filter_map(((serial, ring)) => case_of(db, staff, today, serial, ring))
   }
 
-  found.retain(
-    it => words.all(word => text_search.contains("{it.customer} {it.serial else ""}", word))
-  )
+  found.retain(it => wanted.finds(it.customer, it.serial else ""))
 
   order = query.order(if tray is :closed { "-since" } else { "since" })
   found.sort_by(it => it.since)

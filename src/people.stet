@@ -6,7 +6,6 @@
 // read what's private to them. People choose their own passwords, by a link that's mailed to them.
 import calls
 import fields
-import text_search
 import extra/data_table { Query, ServerPage }
 import extra/text_order
 import server/backend { After, Staff, Tx }
@@ -18,6 +17,7 @@ import ./account { UserName }
 import ./account_mail
 import ./roles
 import ./roles { Role }
+import ./search { Search }
 import ./state { database, State }
 
 // If the role went to whoever joined first, a stranger could take over a new server. If no admin
@@ -46,13 +46,10 @@ pub data Person {
 pub Person is fields.Fields
 
 export query list(staff: Staff, query: Query) -> ServerPage<Person> {
-  (db, words, wanted_roles) = (database.state(), query.search_words(), query.filter_values("role"))
+  (db, wanted, wanted_roles) = (database.state(), Search(query), query.filter_values("role"))
   var found = database.members().list().items.map(member => person_of(db, staff, member))
   found.retain(person => wanted_roles.is_empty() or wanted_roles.has(person.role.name))
-  found.retain(person => {
-    searched = "{person.name} {person.email} {person.serials.join(" ")}"
-    words.all(word => text_search.contains(searched, word))
-  })
+  found.retain(person => wanted.finds("{person.name} {person.email}", person.serials.join(" ")))
 
   order = query.order("name")
   text_order.sort_by(edit found, it => if order.field == "email" { it.email } else { it.name })

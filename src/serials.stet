@@ -7,13 +7,15 @@ pub type Serial = Text
   where 6 <= it.size <= 16 and it.bytes.all(byte => byte is 'A'..='Z' | '0'..='9')
 
 // It may be typed in either case, and with any spaces or hyphens.
-pub fn parse(typed: Str) -> Serial? {
+pub fn parse(typed: Str) -> Serial? { Serial.of(without_gaps(typed).upper_ascii()) }
+
+pub fn without_gaps(typed: Str) -> Text {
   var kept = ""
   for char in typed.chars {
     if not is_gap(char) { kept.push_char(char) }
   }
 
-  Serial.of(kept.upper_ascii())
+  kept
 }
 
 // What's pasted from a mail or a spreadsheet may have ones that aren't on a keyboard, or don't
