@@ -1,12 +1,12 @@
 import test_tabs { css }
-import server/scenarios { TestClient, kill, start }
-import ../share/catalog { RingSize }
+import server/scenarios { TestClient, kill, start, wait }
+import ../share/catalog { Finish, RingSize }
 import ./account { joined, signed_in }
 import ./answers { ann_waiting, approving }
 import ./customers { customer_id }
 import ./kit_results { try_kit }
 import ./main { play }
-import ./rings
+import ./rings { registration_of }
 
 // Registers a silver ring, and reports how it fits the left index finger.
 pub fn try_ring(customer: TestClient, serial: Str, size: RingSize, fit: Fit) {
@@ -122,6 +122,37 @@ test "each finger has its own record, in which a mistake can be crossed out"
     tab.click("Cross out")
     expect tab.texts(css("del")) == ["Size 9 was loose"]
     expect tab.texts(css(".scale figcaption")) == ["Sizes 9 to 13 are still possible"]
+  })
+}
+
+// ## When the ring is registered again
+
+fn register_again(owner: TestClient, size: RingSize, finish: Finish = :silver) {
+  owner.send(Server.rings.remove(registration_of(owner, "RING01")))
+  _ = owner.send(Server.rings.register("RING01", size, finish))
+}
+
+test "a report on a 9 isn't saved for the 8 that has taken its number" with scenarios, test_tabs {
+  play(() => {
+    ann = joined("ann")
+    _ = ann.send(Server.rings.register("RING01", 9, :silver))
+    stale = ann.open_tab("/rings/RING01?finger=left_index")
+    stale.click("Too tight")
+    register_again(ann, 8)
+    expect stale.is_visible("How did size 9 feel on this finger?")
+    stale.click("Save and see what's next")
+    wait(3s)
+    expect ann.send(Server.reports.mine()).map(it => it.trial) == []
+    expect stale.screen().contains("has changed")
+    expect signed_in("admin").send(Server.history.list(customer_id("ann"))).map(it => it.deed)
+      == [:registered(8), :removed, :registered(9)]
+
+    fresh = ann.open_tab("/rings/RING01?finger=left_index")
+    fresh.click("Too tight")
+    fresh.click("Save and see what's next")
+    expect ann.send(Server.reports.mine()).map(it => it.trial)
+      == [Trial { finger: :left_index, size: 8, fit: :tight }]
+    expect fresh.is_visible("Your next size is 11")
   })
 }
 
