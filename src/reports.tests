@@ -1,4 +1,4 @@
-import test_tabs { css }
+import test_tabs { BrowserTab, css }
 import server/scenarios { TestClient, kill, start, wait }
 import ../share/catalog { Finish, RingSize }
 import ./account { joined, signed_in }
@@ -153,6 +153,47 @@ test "a report on a 9 isn't saved for the 8 that has taken its number" with scen
     expect ann.send(Server.reports.mine()).map(it => it.trial)
       == [Trial { finger: :left_index, size: 8, fit: :tight }]
     expect fresh.is_visible("Your next size is 11")
+  })
+}
+
+fn press_any_save(tab: BrowserTab) {
+  if tab.is_visible("Save and see what's next") { tab.click("Save and see what's next") }
+  wait(3s)
+}
+
+// When the new registration is made, after the customer has picked an answer about the old one.
+type Overtaking = in_flight | just_before_saving | well_before_saving | before_a_reload
+
+test "an answer is saved only for the registration that it was picked for, however it's pressed"
+    with scenarios, test_tabs {
+  overtaking = Overtaking.all[each(0..4)]
+  (size, finish): (RingSize, Finish) = each((8, :silver), (9, :gold), (9, :silver))
+  play(() => {
+    ann = joined("ann")
+    _ = ann.send(Server.rings.register("RING01", 9, :silver))
+    tab = ann.open_tab("/rings/RING01?finger=left_index")
+    tab.click("Too tight")
+    if overtaking is :in_flight {
+      tab.set_network(:late_request(2s))
+      tab.click("Save and see what's next")
+      tab.set_network(:ok)
+    }
+
+    register_again(ann, size, finish: finish)
+    if overtaking is :before_a_reload { tab.reload() }
+    if overtaking is not :just_before_saving { wait(5s) }
+    for _ in 0..3 {
+      press_any_save(tab)
+      expect ann.send(Server.reports.mine()).map(it => it.trial) == []
+      expect overtaking is :before_a_reload or tab.screen().contains("has changed")
+    }
+
+    // As with Remove, the first press may be stopped if the change came while the page was open.
+    expect tab.is_visible("How did size {size} feel on this finger?")
+    tab.click("Too loose")
+    for _ in 0..2 { press_any_save(tab) }
+    expect ann.send(Server.reports.mine()).map(it => it.trial)
+      == [Trial { finger: :left_index, size, fit: :loose }]
   })
 }
 
