@@ -13,7 +13,7 @@ Sizes
 - An exchange is approved only for a size that can still fit, going by all that I've reported by then.
 - A refund is approved only when no size remains for the finger.
 - A ring is exchanged or refunded only once I've reported that it didn't fit, and I can't then take that back. Kit reports alone never get a ring exchanged or refunded, and I can't take back one that an approval has counted.
-- I report only on my own rings or on the kit, and a report on a ring has that ring's size.
+- I report only on my own rings or on the kit, and a report on a ring has that ring's size. One that I made on one size is never saved for another.
 - What I've reported is never lost or rewritten. It can only be crossed out.
 
 Rings
@@ -72,6 +72,7 @@ People
 - To pay begins with the earliest return. Closed begins with the latest case to close, which for a refund is when it was paid.
 - A ring that was registered by mistake can be removed if no request is waiting and its reports are crossed out. Neither ring of an exchange can be, and nor can a refunded one.
 - Remove acts only on the registration that was on screen, for an agent or for the ring's owner. If the number has been registered again since, even just as it was, they're told that it has changed.
+- So does a report. If the page learns of a new registration first, it clears the answer that was picked, and says that the ring has changed.
 - Up to three other fingers are proposed. Those where the ring's own size may fit come first: any that it has fitted as a real ring, then in the kit, then slimmer ones for a tight ring or thicker ones for a loose ring.
 - Notes are shared among the agents. One that's being typed is kept off the device, so a reload loses it.
 - An invitation can't be withdrawn while its file has any note. The agent is told why, and that the person can be invited again or disabled instead.

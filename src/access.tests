@@ -13,7 +13,7 @@ import ./main { play }
 import ./payments
 import ./people { invited }
 import ./records { Request }
-import ./reports { try_ring }
+import ./reports { report_fit, reporting, try_ring }
 import ./requests { ask_for, request_for }
 import ./returns
 import ./rings { Registration, registration_of }
@@ -72,12 +72,12 @@ test "a customer can't tell what another has reported, asked for or been given" 
     (ann, bo, admin) = (joined("ann"), invited("bo").0, signed_in("admin"))
     try_ring(ann, "RING01", 8, :tight)
     if secret is :refund {
-      ann.send(Server.reports.add("RING01", :left_index, :loose))
+      report_fit(ann, "RING01", :left_index, :loose)
       ask_for(ann, "RING01", :refund)
     }
 
     _ = worlds.secretly(owner: ann, outsiders: [copy bo, anonymous()], () => match secret {
-      :report => ann.post_call(Server.reports.add("RING01", :left_index, :loose))
+      :report => ann.post_call(reporting(ann, "RING01", :left_index, :loose))
       :kit_report => ann.post_call(Server.kit_results.enter(:left_index, copy loose_twelve))
       :crossing_out => ann.post_call(Server.reports.take_back(1))
       :request => ann.post_call(Server.requests.ask("RING01", :left_index, :exchange(11), "Ow."))
@@ -96,8 +96,11 @@ pub fn pry(outsider: TestClient, serial: Str) {
   _ = outsider.post_call(Server.rings.register(serial, 8, :silver))
   end_request(outsider, serial, Seen.of(guess))
   registration = Registration { serial, size: 8, finish: :silver, added_at: Moment.epoch() }
+  _ = outsider.post_call(Server.reports.add(Seen.of(registration), :left_index, :loose))
   _ = outsider.post_call(Server.rings.remove(Seen.of(registration)))
 
+  _ = outsider.send(Server.rings.register("PRYING", 8, :silver))
+  outsider.send(Server.rings.remove(registration_of(outsider, "PRYING")))
   try_ring(outsider, "PRYING", 8, :tight)
   ask_for(outsider, "PRYING", :exchange(11))
   end_request(outsider, "PRYING", request_for(outsider, "PRYING"))
@@ -152,8 +155,8 @@ fn set_up_rings(customer: TestClient, agent: TestClient, prefix: Str) {
   try_ring(customer, "{prefix}1", 8, :tight)
   ask_for(customer, "{prefix}1", :exchange(11))
   agent.send(approving(customer, "{prefix}1", "{prefix}2"))
-  customer.send(Server.reports.add("{prefix}2", :left_index, :loose))
-  customer.send(Server.reports.add("{prefix}2", :right_ring, :good))
+  report_fit(customer, "{prefix}2", :left_index, :loose)
+  report_fit(customer, "{prefix}2", :right_ring, :good)
   customer.send(Server.reports.take_back(3))
   _ = try_kit(customer, [(6, :tight), (7, :tight)])
 

@@ -12,7 +12,7 @@ import ./desk
 import ./kit_results { try_kit }
 import ./main { play }
 import ./people { invited }
-import ./reports { try_ring }
+import ./reports { report_fit, reporting, try_ring }
 import ./requests { ask_for, choices_on, request_for, stage_of }
 
 // Ann has found RING01, of size 8, too tight, and has asked for an 11.
@@ -36,12 +36,12 @@ test "exchanges close in on the size, and end in a refund when none is left" wit
     (ann, agent) = (ann_waiting(), signed_in("admin"))
     agent.send(approving(ann, "RING01", "ring-02"))
     for (serial, size, next) in [("RING02", 10, "RING03"), ("RING03", 9, "RING04")] {
-      ann.send(Server.reports.add(serial, :left_index, :loose))
+      report_fit(ann, serial, :left_index, :loose)
       ask_for(ann, serial, :exchange(size))
       agent.send(approving(ann, serial, next))
     }
 
-    ann.send(Server.reports.add("RING04", :left_index, :loose))
+    report_fit(ann, "RING04", :left_index, :loose)
     ask_for(ann, "RING04", :refund)
     agent.send(approving(ann, "RING04"))
     expect sizes_of(ann) == [8, 9, 10, 11]
@@ -53,7 +53,7 @@ test "a replacement has the old ring's finish" with scenarios {
   play(() => {
     ann = joined("ann")
     _ = ann.send(Server.rings.register("RING01", 8, :copper))
-    ann.send(Server.reports.add("RING01", :left_index, :tight))
+    report_fit(ann, "RING01", :left_index, :tight)
     ask_for(ann, "RING01", :exchange(11))
     signed_in("admin").send(approving(ann, "RING01", "RING02"))
     expect ann.send(Server.rings.one("RING02")).finish is :copper
@@ -87,7 +87,7 @@ test "an approval that races with its customer is either made whole, or refused"
     (ann, agent) = (ann_waiting(), signed_in("admin"))
     rival = each(
       Server.requests.withdraw("RING01", request_for(ann, "RING01")),
-      Server.reports.add("RING01", :left_index, :loose),
+      reporting(ann, "RING01", :left_index, :loose),
       Server.reports.take_back(1),
     )
 
@@ -146,7 +146,7 @@ test "a ring that's been exchanged can't lead to anything more" with scenarios {
       (copy agent, Server.answers.decline("RING01", seen, "No.")),
       (copy ann, Server.requests.withdraw("RING01", seen)),
       (copy ann, Server.requests.ask("RING01", :left_index, :exchange(11), "")),
-      (copy ann, Server.reports.add("RING01", :left_index, :both)),
+      (copy ann, reporting(ann, "RING01", :left_index, :both)),
       (copy ann, Server.reports.take_back(1)),
     ] {
       expect caller.send(call) fails e and e.message == "That ring has already been exchanged."
@@ -213,7 +213,7 @@ test "a request for the neighboring size is outdated while it couldn't be made a
     try_ring(ann, "RING01", 8, :tight)
     ask_for(ann, "RING01", :exchange(9))
     match each("it fits", "the 9 is ruled out", "no size is left") {
-      "it fits" => ann.send(Server.reports.add("RING01", :left_index, :good))
+      "it fits" => report_fit(ann, "RING01", :left_index, :good)
       "the 9 is ruled out" => _ = try_kit(ann, [(9, :tight)])
       else => _ = try_kit(ann, [(9, :loose)])
     }
@@ -321,7 +321,7 @@ test "an exchange for the neighboring size gives that size everywhere, through a
   play(() => {
     (ann, agent) = (joined("ann"), signed_in("admin"))
     _ = ann.send(Server.rings.register("RING01", 8, :copper))
-    ann.send(Server.reports.add("RING01", :left_index, :tight))
+    report_fit(ann, "RING01", :left_index, :tight)
     ask_for(ann, "RING01", :exchange(9))
     kill()
     start([])
@@ -347,7 +347,7 @@ test "an exchange for the neighboring size gives that size everywhere, through a
 
     hers = ann.open_tab("/rings/RING01")
     expect hers.is_visible("Your exchange for size 9 is approved")
-    ann.send(Server.reports.add("RING02", :left_index, :tight))
+    report_fit(ann, "RING02", :left_index, :tight)
     hers.visit("/rings/RING02")
     expect choices_on(hers) == ["Ask for size 12", "Ask for size 10"]
   })
@@ -366,7 +366,7 @@ test "what an agent is told beside a request for the neighboring size follows th
       == ["They asked for size 9, which isn't the suggested size. Size 10 is suggested."]
     expect tab.is_enabled("Approve the exchange")
 
-    ann.send(Server.reports.add("RING01", :left_index, :good))
+    report_fit(ann, "RING01", :left_index, :good)
     tab.reload()
     expect tab.texts(css(".task .alert")) is [only] and only.contains("can't be approved")
     expect tab.texts(css(".task button")) == ["Decline…"]
@@ -452,7 +452,7 @@ test "an agent is warned that an earlier ring hasn't come back" with scenarios, 
   play(() => {
     (ann, agent) = (ann_waiting(), signed_in("admin"))
     agent.send(approving(ann, "RING01", "RING02"))
-    ann.send(Server.reports.add("RING02", :left_index, :tight))
+    report_fit(ann, "RING02", :left_index, :tight)
     ask_for(ann, "RING02", :exchange(13))
     desk = agent.open_tab("/customers/{customer_id("ann")}")
     expect desk.texts(css(".alert")) == ["They haven't sent back RING01 yet."]
@@ -502,8 +502,8 @@ test "an agent is told of each change between a size and a refund, but not of an
     with scenarios, test_tabs {
   play(() => {
     ann = ann_waiting()
-    ann.send(Server.reports.add("RING01", :left_ring, :tight))
-    ann.send(Server.reports.add("RING01", :left_thumb, :both))
+    report_fit(ann, "RING01", :left_ring, :tight)
+    report_fit(ann, "RING01", :left_thumb, :both)
     desk = signed_in("admin").open_tab("/customers/{customer_id("ann")}")
     type_serials(desk, "RING02", "RING02")
     ann.send(Server.requests.ask("RING01", :left_ring, :exchange(11), ""))
@@ -560,8 +560,8 @@ test "a serial number is only shown, and saved, for the size that it was typed f
   set_time_limit(5m)
   play(() => {
     ann = ann_waiting()
-    ann.send(Server.reports.add("RING01", :left_ring, :tight))
-    ann.send(Server.reports.add("RING01", :left_thumb, :both))
+    report_fit(ann, "RING01", :left_ring, :tight)
+    report_fit(ann, "RING01", :left_thumb, :both)
     desk = signed_in("admin").open_tab("/customers/{customer_id("ann")}")
     for Round { skips_packing, wish, catching_up } in rounds {
       if not skips_packing { pack(desk) }

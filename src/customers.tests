@@ -4,7 +4,7 @@ import ./account { joined, signed_in }
 import ./answers { ann_waiting, approving }
 import ./main { play }
 import ./people { id_of, invited }
-import ./reports { try_ring }
+import ./reports { report_fit, try_ring }
 import ./rings { registration_of }
 
 pub fn customer_id(name: Str) -> Text { id_of(signed_in("admin"), name) }
@@ -15,7 +15,7 @@ test "an agent sees a customer's rings and reports, and can cross out any"
     (ann, agent) = (ann_waiting(), signed_in("admin"))
     try_ring(joined("bo"), "RING09", 12, :both)
     agent.send(approving(ann, "RING01", "RING02"))
-    ann.send(Server.reports.add("RING02", :left_index, :loose))
+    report_fit(ann, "RING02", :left_index, :loose)
 
     tab = agent.open_tab("/customers/{customer_id("ann")}")
     expect tab.is_visible("ann@example.com")

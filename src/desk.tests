@@ -8,7 +8,7 @@ import ./kit_answers
 import ./kit_orders { Order, order_kit }
 import ./main { play }
 import ./payments
-import ./reports { try_ring }
+import ./reports { report_fit, try_ring }
 import ./requests { ask_for }
 import ./returns
 
@@ -71,7 +71,7 @@ test "a request is shown as outdated on any page, and a settled one never is" wi
     }
 
     agent.send(approving(ann, "RING02", "RING03"))
-    ann.send(Server.reports.add("RING03", :left_index, :loose))
+    report_fit(ann, "RING03", :left_index, :loose)
     away = agent.send(Server.desk.cases(:to_come_back, Query {}))
     expect away.rows.map(it => it.status) == [:expected]
   })

@@ -7,7 +7,7 @@ import ./answers { ann_waiting, approving }
 import ./customers { customer_id }
 import ./main { play }
 import ./people { invited }
-import ./reports { try_ring }
+import ./reports { report_fit, reporting, try_ring }
 import ./requests { ask_for, request_for }
 import ./returns
 import ./rings { registration_of }
@@ -54,7 +54,7 @@ test "one account can't keep adding to the store, and its agent and others carry
     for i in 3..1_000 { _ = ann.send(Server.rings.register("FLOOD{i}", 8, :silver)) }
     for reply in [
       ann.post_call(Server.rings.register("RING02", 8, :silver)),
-      ann.post_call(Server.reports.add("RING01", :right_ring, :tight)),
+      ann.post_call(reporting(ann, "RING01", :right_ring, :tight)),
     ] {
       expect reply.status() == 400 and reply.contains("Your file is full")
     }
@@ -94,9 +94,9 @@ test "there's room for the longest search on all ten fingers, with slips at each
       _ = ann.send(Server.rings.register("RING{at}0", 6, :silver))
       for step, remedy in search {
         serial = "RING{at}{step}"
-        ann.send(Server.reports.add(serial, finger, :both))
+        report_fit(ann, serial, finger, :both)
         ann.send(Server.reports.take_back(ann.send(Server.reports.mine()).size))
-        ann.send(Server.reports.add(serial, finger, if step == 0 { :tight } else { :loose }))
+        report_fit(ann, serial, finger, if step == 0 { :tight } else { :loose })
 
         asking = Server.requests.ask(serial, finger, remedy, "")
         ann.send(asking)

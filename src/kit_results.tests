@@ -5,7 +5,7 @@ import ./account { joined, signed_in }
 import ./answers { ann_waiting, approving }
 import ./customers { customer_id }
 import ./main { play }
-import ./reports { try_ring }
+import ./reports { report_fit, try_ring }
 import ./requests { ask_for, request_for }
 import ./rings
 
@@ -50,7 +50,7 @@ test "a mark is skipped only if it repeats its size's latest kit report that cou
     expect try_kit(ann, [(8, :good)]) == 1
     expect try_kit(ann, [(8, :tight)]) == 1
 
-    ann.send(Server.reports.add("RING01", :left_index, :good))
+    report_fit(ann, "RING01", :left_index, :good)
     expect try_kit(ann, [(7, :tight), (8, :tight)]) == 1
 
     ann.send(Server.reports.take_back(5))
@@ -110,7 +110,7 @@ test "the kit alone gets no ring exchanged or refunded" with scenarios {
     _ = bo.send(Server.rings.register("RING02", 7, :silver))
     expect ask_for(bo, "RING02", remedy) fails e and e.message.starts_with("First tell us")
 
-    bo.send(Server.reports.add("RING02", :left_index, :tight))
+    report_fit(bo, "RING02", :left_index, :tight)
     ask_for(bo, "RING02", remedy)
   })
 }
@@ -149,7 +149,7 @@ test "a kit report can be taken back until the next approval for its finger" wit
     }
 
     ann.send(Server.reports.take_back(5))
-    ann.send(Server.reports.add("RING02", :left_index, :tight))
+    report_fit(ann, "RING02", :left_index, :tight)
     ask_for(ann, "RING02", :refund)
     if each(true, false) {
       agent.send(Server.customers.cross_out(customer_id("ann"), 3))
@@ -296,7 +296,7 @@ test "only an agent is offered to cross out a kit report that's settled" with sc
       == ["Kit size 12 was loose", "Kit size 7 was tight"]
     tab.click("Cross out: Kit size 12 was loose")
     tab.click("Cross out")
-    ann.send(Server.reports.add("RING02", :left_index, :tight))
+    report_fit(ann, "RING02", :left_index, :tight)
     expect ann.open_tab("/rings/RING02").is_enabled("Ask for a refund")
 
     file = agent.open_tab("/customers/{customer_id("ann")}")

@@ -9,7 +9,7 @@ import ./desk { Status }
 import ./main { play }
 import ./people { invited }
 import ./records { Tray }
-import ./reports { try_ring }
+import ./reports { report_fit, reporting, try_ring }
 import ./requests { ask_for, stage_of }
 import ./returns
 import ./rings
@@ -97,7 +97,7 @@ test "a ring whose refund is paid can't lead to anything more" with scenarios {
       and e.message == "That ring's return has already been recorded."
     for call in [
       Server.requests.ask("RING01", :left_index, :refund, ""),
-      Server.reports.add("RING01", :left_index, :good),
+      reporting(ann, "RING01", :left_index, :good),
       Server.reports.take_back(1),
     ] {
       expect ann.send(call) fails e and e.message == "That ring's refund has already been approved."
@@ -200,7 +200,7 @@ test "an agent is warned of a ring that's still owed, whose exchange needs no pa
     try_ring(bo, "RING01", 12, :tight)
     ask_for(bo, "RING01", :exchange(13))
     agent.send(approving(bo, "RING01", "RING02"))
-    bo.send(Server.reports.add("RING02", :left_index, :tight))
+    report_fit(bo, "RING02", :left_index, :tight)
     ask_for(bo, "RING02", :refund)
     agent.send(approving(bo, "RING02"))
     agent.send(Server.returns.record("RING02"))

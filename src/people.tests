@@ -4,7 +4,7 @@ import ./account { joined, mailed_code, signed_in }
 import ./answers { approving }
 import ./main { play }
 import ./people
-import ./reports { try_ring }
+import ./reports { report_fit, try_ring }
 import ./requests { ask_for }
 import ./reset
 import ./roles { Role }
@@ -89,7 +89,7 @@ test "a serial number is found on the desk and on People, with or without its hy
     (ann, admin) = (joined("Ann"), signed_in("admin"))
     _ = joined("Anna-Liisa")
     serial = ann.send(Server.rings.register("AB12-CD34", 8, :silver))
-    ann.send(Server.reports.add(serial, :left_index, :tight))
+    report_fit(ann, serial, :left_index, :tight)
     ask_for(ann, serial, :exchange(11))
     (desk, everyone) = (admin.open_tab("/desk"), admin.open_tab("/people"))
     for typed in ["AB12-CD34", "ab12cd34", "ab12 cd34", "12-cd", "ann ab-12", "AB12 - CD34"] {

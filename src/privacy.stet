@@ -26,7 +26,7 @@ pub type Call =
   | my_reports
   | register(serial: Text, size: RingSize, finish: Finish)
   | remove(seen: Seen<Registration>)
-  | report(serial: Text, finger: Finger, fit: Fit)
+  | report(seen: Seen<Registration>, finger: Finger, fit: Fit)
   | enter_kit_results(finger: Finger, marks: Marks)
   | take_back(number: Int)
   | ask(serial: Text, finger: Finger, remedy: Remedy, message: Message, may_replace: Bool)
@@ -55,7 +55,7 @@ fn send(user: User, edit db: State, edit tx: Tx, call: Call) -> Reply {
     :register(serial, size, finish) =>
       return :text(rings.register(user, edit db, edit tx, serial, size, finish))
     :remove(seen) => rings.remove(user, edit db, edit tx, seen)
-    :report(serial, finger, fit) => reports.add(user, edit db, edit tx, serial, finger, fit)
+    :report(seen, finger, fit) => reports.add(user, edit db, edit tx, seen, finger, fit)
     :enter_kit_results(finger, marks) =>
       return :count(kit_results.enter(user, edit db, edit tx, finger, marks))
     :take_back(number) => reports.take_back(user, edit db, edit tx, number)

@@ -1,12 +1,12 @@
 // What customers say about how their rings fit.
-import calls
+import calls { Seen }
 import server/backend { Tx, User }
 import ../share/fingers { Finger }
 import ../share/sizing { Fit, Trial }
 import ./access { Customer }
 import ./history
 import ./records { Approval, Report, Stamp }
-import ./rings
+import ./rings { Registration }
 import ./state { State }
 
 pub data ShownReport {
@@ -66,33 +66,33 @@ export query mine(user: User, db: State) -> List<ShownReport> {
   shown_for(db, access.themselves(user))
 }
 
-// The size comes from the saved ring, so nobody can report on one that they haven't had.
+// The size comes from the saved ring, so nobody can report on one that they haven't had. That has
+// to be the ring that they saw, or they were asked about another size.
 export mutation add(
   user: User,
   edit db: State,
   edit tx: Tx,
-  serial: Text,
+  seen: Seen<Registration>,
   finger: Finger,
   fit: Fit,
 ) {
-  spec worn = old db.rings.row(serial)
+  spec shown = seen.value
+  spec said = Trial { finger, size: shown.size, fit }
   spec next = (user.id, old db.reports.count_in(:under(user.id)) + 1)
   spec counted = old db.reports.all().under(user.id).values().filter(it => it.crossed_out is none)
-  spec is_repeat = worn is some(it)
-    and counted.last() is some(last)
-    and last.serial == serial
-    and last.trial == Trial { finger, size: it.size, fit }
+  spec is_repeat =
+    counted.last() is some(last) and last.serial == shown.serial and last.trial == said
   claim succeeds
-    == (worn is some(it)
-      and it.owner_id == user.id
-      and it.approval() is none
+    == (rings.is_registered(old db, user.id, shown)
+      and old db.rings.row(shown.serial)?.approval() is none
       and (is_repeat or history.has_room(old db, old tx, user.id)))
-  claim if succeeds and not is_repeat and worn is some(it) {
-    db.reports.row(next)
-      == Report { serial, trial: Trial { finger, size: it.size, fit }, at: tx.now }
+  claim if succeeds and not is_repeat {
+    db.reports.row(next) == Report { serial: shown.serial, trial: said, at: tx.now }
   }
 
+  serial = seen.value.serial
   ring = access.own_ring(db, user, serial)
+  rings.check_registration(seen, ring, "your report wasn't saved")
   rings.check_unsettled(ring)
   trial = Trial { finger, size: ring.size, fit }
   earlier = db.reports.all().under(user.id).values()

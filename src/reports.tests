@@ -1,3 +1,4 @@
+import calls { ExportCall }
 import test_tabs { BrowserTab, css }
 import server/scenarios { TestClient, kill, start, wait }
 import ../share/catalog { Finish, RingSize }
@@ -8,10 +9,19 @@ import ./kit_results { try_kit }
 import ./main { play }
 import ./rings { registration_of }
 
+// A report on the ring as it's registered now.
+pub fn reporting(owner: TestClient, serial: Str, finger: Finger, fit: Fit) -> ExportCall<()> {
+  Server.reports.add(registration_of(owner, serial), finger, fit)
+}
+
+pub fn report_fit(owner: TestClient, serial: Str, finger: Finger, fit: Fit) {
+  owner.send(reporting(owner, serial, finger, fit))
+}
+
 // Registers a silver ring, and reports how it fits the left index finger.
 pub fn try_ring(customer: TestClient, serial: Str, size: RingSize, fit: Fit) {
   _ = customer.send(Server.rings.register(serial, size, :silver))
-  customer.send(Server.reports.add(serial, :left_index, fit))
+  report_fit(customer, serial, :left_index, fit)
 }
 
 test "every size that's been tried is remembered, through a restart" with scenarios {
@@ -19,7 +29,7 @@ test "every size that's been tried is remembered, through a restart" with scenar
     ann = joined("ann")
     try_ring(ann, "RING01", 8, :tight)
     try_ring(ann, "RING02", 11, :loose)
-    ann.send(Server.reports.add("RING01", :right_ring, :good))
+    report_fit(ann, "RING01", :right_ring, :good)
     kill()
     start([])
     expect ann.send(Server.reports.mine()).map(it => it.trial) == [
@@ -34,11 +44,11 @@ test "a repeat adds nothing, and a report that's taken back stays on record" wit
   play(() => {
     ann = joined("ann")
     try_ring(ann, "RING01", 8, :tight)
-    ann.send(Server.reports.add("RING01", :left_index, :tight))
+    report_fit(ann, "RING01", :left_index, :tight)
     expect ann.send(Server.reports.mine()).size == 1
 
     ann.send(Server.reports.take_back(1))
-    ann.send(Server.reports.add("RING01", :left_index, :tight))
+    report_fit(ann, "RING01", :left_index, :tight)
     expect ann.send(Server.reports.mine()).map(it => it.is_crossed_out) == [true, false]
   })
 }
@@ -47,8 +57,7 @@ test "nobody reports on someone else's ring, or takes back their report" with sc
   play(() => {
     (ann, bo) = (joined("ann"), joined("bo"))
     try_ring(ann, "RING01", 8, :tight)
-    expect bo.send(Server.reports.add("RING01", :left_index, :loose)) fails e
-      and e.kind is :not_found
+    expect bo.send(reporting(ann, "RING01", :left_index, :loose)) fails e and e.kind is :not_found
     expect bo.send(Server.reports.take_back(1)) fails e and e.kind is :not_found
     expect bo.send(Server.reports.mine()).is_empty()
   })
@@ -110,7 +119,7 @@ test "each finger has its own record, in which a mistake can be crossed out"
 
     try_ring(ann, "RING01", 8, :tight)
     try_ring(ann, "RING02", 9, :loose)
-    ann.send(Server.reports.add("RING02", :right_ring, :loose))
+    report_fit(ann, "RING02", :right_ring, :loose)
     tab.reload()
     expect tab.texts(css(".finger-record h2")) == ["Right ring finger", "Left index finger"]
     expect tab.texts(css(".scale figcaption"))
@@ -203,7 +212,7 @@ test "a ring that was both, and then fitted well, isn't called a keeper" with sc
   play(() => {
     ann = joined("ann")
     try_ring(ann, "RING01", 8, :both)
-    ann.send(Server.reports.add("RING01", :left_index, :good))
+    report_fit(ann, "RING01", :left_index, :good)
     tab = ann.open_tab("/rings/RING01")
     expect tab.is_visible("No size is left")
     expect tab.texts(css(".offer h3")) == ["Your reports disagree"]
@@ -230,7 +239,7 @@ test "a report on an exchanged ring can disagree too, and crossing it out takes 
   play(() => {
     (ann, agent) = (ann_waiting(), signed_in("admin"))
     agent.send(approving(ann, "RING01", "RING02"))
-    ann.send(Server.reports.add("RING02", :left_index, :good))
+    report_fit(ann, "RING02", :left_index, :good)
     expect ann.open_tab("/rings/RING02").is_visible("This one's a keeper")
 
     try_ring(ann, "RING03", 7, :good)
@@ -275,7 +284,7 @@ fn report_all(customer: TestClient, wearings: [Wearing]) {
     if is_kit {
       _ = try_kit(customer, [(worn.size, worn.fit)], on: finger)
     } else {
-      customer.send(Server.reports.add(serial, finger, worn.fit))
+      report_fit(customer, serial, finger, worn.fit)
     }
 
     is_saved = customer.send(Server.reports.mine()).size == number

@@ -7,7 +7,7 @@ import ./answers { approving }
 import ./customers { customer_id }
 import ./kit_results { try_kit }
 import ./main { play }
-import ./reports { try_ring }
+import ./reports { report_fit, reporting, try_ring }
 import ./rings { ShownStage, registration_of }
 
 pub fn ask_for(customer: TestClient, serial: Str, remedy: Remedy) {
@@ -56,7 +56,7 @@ test "each finger has its own neighboring size" with scenarios {
   play(() => {
     ann = joined("ann")
     try_ring(ann, "RING01", 10, :tight)
-    ann.send(Server.reports.add("RING01", :left_little, :loose))
+    report_fit(ann, "RING01", :left_little, :loose)
     expect all_that_is_taken(ann, "RING01") == [:exchange(11), :exchange(12)]
     expect all_that_is_taken(ann, "RING01", finger: :left_little) == [:exchange(8), :exchange(9)]
   })
@@ -68,7 +68,7 @@ test "the kit alone doesn't let a customer ask for the neighboring size" with sc
     _ = bo.send(Server.rings.register("RING01", 8, :silver))
     _ = try_kit(bo, [(8, :tight), (10, :good)])
     expect all_that_is_taken(bo, "RING01").is_empty()
-    bo.send(Server.reports.add("RING01", :left_index, :tight))
+    report_fit(bo, "RING01", :left_index, :tight)
     expect choices_on(bo.open_tab("/rings/RING01")) == ["Ask for size 10", "Ask for size 9"]
     expect all_that_is_taken(bo, "RING01") == [:exchange(9), :exchange(10)]
   })
@@ -91,7 +91,7 @@ test "nothing is on offer for a ring that fits, or after its report is taken bac
   play(() => {
     ann = joined("ann")
     try_ring(ann, "RING01", 8, :tight)
-    ann.send(each(Server.reports.take_back(1), Server.reports.add("RING01", :left_index, :good)))
+    ann.send(each(Server.reports.take_back(1), reporting(ann, "RING01", :left_index, :good)))
     expect ask_for(ann, "RING01", :exchange(11)) fails e and e.message.starts_with("First tell us")
   })
 }
@@ -194,7 +194,7 @@ test "a request for another finger leaves both choices open" with scenarios, tes
   play(() => {
     ann = joined("ann")
     try_ring(ann, "RING01", 8, :tight)
-    ann.send(Server.reports.add("RING01", :right_index, :tight))
+    report_fit(ann, "RING01", :right_index, :tight)
     ask_for(ann, "RING01", :exchange(9))
     tab = ann.open_tab("/rings/RING01?finger=right_index")
     expect choices_on(tab) == ["Ask for size 11", "Ask for size 9"]
@@ -265,7 +265,7 @@ test "a size that has stopped being on offer isn't requested from a slow tab"
     tab = ann.open_tab("/rings/RING01")
     tab.set_network(:late_request(2s))
     tab.click("Ask for size 11")
-    ann.send(Server.reports.add("RING01", :left_index, :loose))
+    report_fit(ann, "RING01", :left_index, :loose)
     expect scenarios.becomes_true(10s, () => {
       tab.is_visible("No size is left for that finger, so an exchange can't help.")
     })
@@ -306,7 +306,7 @@ test "a ring needs a report of its own, so that the size is remembered once it's
 
     ann.send(Server.reports.take_back(1))
     ann.send(Server.rings.remove(registration_of(ann, "TYPO01")))
-    ann.send(Server.reports.add("RING02", :left_index, :loose))
+    report_fit(ann, "RING02", :left_index, :loose)
     tab.visit("/rings/RING02")
     expect tab.is_visible("Your next size is 10")
   })
@@ -394,7 +394,7 @@ test "what the page offers, and an agent then approves, is what a plain model gi
         if is_repeat { continue }
       } else {
         _ = ann.send(Server.rings.register("RING0{i}", attempt.size, :silver))
-        ann.send(Server.reports.add("RING0{i}", finger, attempt.fit))
+        report_fit(ann, "RING0{i}", finger, attempt.fit)
       }
 
       if attempt.is_mistake { ann.send(Server.reports.take_back(number)) }
@@ -495,7 +495,7 @@ test "a message shows on another finger, where it can be cleared" with scenarios
   play(() => {
     bo = joined("bo")
     try_ring(bo, "RING01", 10, :tight)
-    bo.send(Server.reports.add("RING01", :left_little, :loose))
+    report_fit(bo, "RING01", :left_little, :loose)
     tab = bo.open_tab("/rings/RING01?finger=left_index")
     tab.type(message_field, "Katu 5")
     tab.click("Ask for size 12")
@@ -520,7 +520,7 @@ table Worn | finger: Finger | first_choice: Remedy | second_choice: Remedy {
 fn ann_with_choices() -> TestClient {
   ann = joined("ann")
   try_ring(ann, "RING01", 10, :tight)
-  ann.send(Server.reports.add("RING01", :left_little, :loose))
+  report_fit(ann, "RING01", :left_little, :loose)
   ann
 }
 

@@ -5,7 +5,7 @@ import ./account { joined, signed_in }
 import ./answers { ann_waiting, approving }
 import ./main { play }
 import ./people { invited }
-import ./reports { try_ring }
+import ./reports { report_fit, try_ring }
 import ./requests { ask_for, stage_of }
 import ./rings
 
@@ -67,7 +67,7 @@ test "a new ring opens on the finger that it was sent for, whatever else the old
     with scenarios, test_tabs {
   play(() => {
     ann = ann_waiting()
-    ann.send(Server.reports.add("RING01", :right_little, :loose))
+    report_fit(ann, "RING01", :right_little, :loose)
     signed_in("admin").send(approving(ann, "RING01", "RING02"))
     expect ann.open_tab("/rings/RING02").texts(css(".finger-panel h2")) == ["Left index finger"]
   })
@@ -81,14 +81,12 @@ test "a ring opens on the finger that it was last tried on, or else the one that
   play(() => {
     (ann, agent) = (joined("ann"), signed_in("admin"))
     _ = ann.send(Server.rings.register("RING01", 8, :silver))
-    for finger in [sent_for, last_on_old_ring] {
-      ann.send(Server.reports.add("RING01", finger, :tight))
-    }
+    for finger in [sent_for, last_on_old_ring] { report_fit(ann, "RING01", finger, :tight) }
 
     ann.send(Server.requests.ask("RING01", sent_for, :exchange(11), ""))
     agent.send(approving(ann, "RING01", "RING02"))
     if is_returned { agent.send(Server.returns.record("RING01")) }
-    if on_new_ring is some(finger) { ann.send(Server.reports.add("RING02", finger, :good)) }
+    if on_new_ring is some(finger) { report_fit(ann, "RING02", finger, :good) }
 
     expected = on_new_ring else sent_for
     expect ann.open_tab("/rings/RING02").texts(css(".finger-panel h2")) == [expected.title()]

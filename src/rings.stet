@@ -116,11 +116,25 @@ export mutation register(
 // someone saw.
 pub data Registration { serial: Text, size: RingSize, finish: Finish, added_at: Moment }
 
+// The customer has this very registration.
+pub spec fn is_registered(db: State, owner_id: Str, seen: Registration) -> Bool {
+  db.rings.row(seen.serial) is some(ring)
+    and ring.owner_id == owner_id
+    and (ring.size, ring.finish, ring.added_at) == (seen.size, seen.finish, seen.added_at)
+}
+
+// `undone` says what hasn't happened if the ring isn't the one that was seen.
+pub fn check_registration(seen: Seen<Registration>, ring: Ring, undone: Str) {
+  Ring { size, finish, added_at, .. } = ring
+  seen.check_unchanged(
+    Registration { serial: seen.value.serial, size, finish, added_at },
+    message: "That ring's registration has changed since you saw it, so {undone}.",
+  )
+}
+
 // This very registration of the customer's has gone, and no other ring has been touched.
 pub spec fn is_removal_of(before: State, after: State, owner_id: Str, seen: Registration) -> Bool {
-  before.rings.row(seen.serial) is some(was)
-    and was.owner_id == owner_id
-    and (was.size, was.finish, was.added_at) == (seen.size, seen.finish, seen.added_at)
+  is_registered(before, owner_id, seen)
     and after.rings.row(seen.serial) is none
     and after.rings.differs_only_at(before.rings, seen.serial)
 }
@@ -134,11 +148,7 @@ export mutation remove(user: User, edit db: State, edit tx: Tx, seen: Seen<Regis
 
 pub fn unregister(edit db: State, tx: Tx, seen: Seen<Registration>, ring: Ring) {
   serial = seen.value.serial
-  seen.check_unchanged(
-    Registration { serial, size: ring.size, finish: ring.finish, added_at: ring.added_at },
-    message: "That ring's registration has changed since you saw it, so it wasn't removed.",
-  )
-
+  check_registration(seen, ring, "it wasn't removed")
   check_unsettled(ring)
   if reason_to_keep(db, serial, ring) is some(reason) { fail calls.invalid(reason) }
   db.rings.remove(serial)

@@ -1,8 +1,11 @@
 // The form in which a customer says how a ring felt on one finger.
+import calls
 import ../../share/fingers { Finger }
 import ../../share/sizing { Fit }
 import ../../src/reports
 import ../../src/rings { ShownRing }
+import ./changes
+import ./findings
 
 table answer(fit: Fit) -> (Str, Str) {
   :tight => ("Too tight", "It pinches, or is hard to get over the knuckle.")
@@ -12,9 +15,21 @@ table answer(fit: Fit) -> (Str, Str) {
 }
 
 pub view FitForm(ring: ShownRing, finger: Finger, on.save) {
+  live registration = findings.registration(ring)
+  live decision = calls.deciding_on(@registration)
+  live earlier = changes.previous(@registration)
+
+  if @earlier.value is not none {
+    <p class="alert warning" role="alert">
+      "This ring's registration has changed, so please answer again. It's now {ring.finish.name}, in size {ring.size}."
+    </p>
+  }
+
+  // An answer is picked for one registration, so the form starts over for another.
   <form
+    key={@registration}
     on.submit={
-      await Server.reports.add(ring.serial, finger, form)
+      await Server.reports.add(@decision.seen, finger, form)
       form.reset()
       on.save()
     }

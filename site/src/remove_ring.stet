@@ -2,14 +2,10 @@
 import calls { Seen }
 import widgets/dialog
 import ../../src/rings { Registration, ShownRing }
+import ./findings
 
 pub view RemoveRingButton(ring: ShownRing, on.remove: Seen<Registration>) {
-  live decision = calls.deciding_on(Registration {
-    serial: ring.serial,
-    size: ring.size,
-    finish: ring.finish,
-    added_at: ring.added_at,
-  })
+  live decision = calls.deciding_on(findings.registration(ring))
 
   <button
     class="ghost small"
