@@ -1,7 +1,7 @@
 # Notes
 
 ## Open questions
-- **Should I be able to ask for a neighboring size that I've already ruled out?** Say that my 8 is tight, and so was a 9, as a ring or in the kit. The ticket's words would let me ask for the 9, but an exchange is approved only for a size that can still fit. That rule is kept, so the 9 isn't shown and is refused, until its report is crossed out.
+None.
 
 ## Rules that always hold
 Sizes
@@ -48,10 +48,11 @@ People
 - The middle of an even number of sizes is the larger of the middle two.
 - A ring can also be reported as fitting well. Of the sizes that remain, the suggestion is the one that last fitted as a real ring, or else the one that last fitted in the kit, or else the middle one. That takes no ring.
 - Customers register their own rings, on trust. Only the agent's check of the order stops a made-up number, and an agent frees one that the wrong person has taken.
+- Reports are on trust too. One ring can be registered again under a look-alike number, and a report on a made-up ring can turn an exchange into a refund. The customer can then cross that out and remove the ring, though the file still shows both.
 - A serial number has 6 to 16 letters and digits, whatever their case, and spaces and hyphens are ignored. Each can be registered once, so anyone can find out that one is taken, and a returned ring isn't sent out again.
 - A search on the desk or People ignores hyphens in a serial number, or in part of one, but not in a name or an email address. A hyphen that stands alone is ignored only beside part of the row's serial number.
 - An exchange or a refund is on offer only if that ring's own latest report on the finger says that it didn't fit, and so does the latest on any ring of that size. Kit reports only change which offer it is.
-- When an exchange is on offer, a customer can ask for the neighboring size instead, if that can still fit. It's one larger if the ring's own latest report on the finger says tight, and one smaller if it says loose. No other size can be asked for.
+- When an exchange is on offer, a customer can ask for the neighboring size instead, if that can still fit. It's one larger if the ring's own latest report on the finger says tight, and one smaller if it says loose. No other size can be asked for. One that a report rules out, on a ring or the kit, isn't shown and is refused, until that report is crossed out.
 - The ring's page shows the neighboring size after the suggested one, or once if they're the same. They share one message field. While a request is waiting for the ring, even an outdated one or one for another finger, the field starts with its message, which can be changed or cleared. Otherwise it starts empty.
 - Enter in that field asks for the first choice if no request is waiting for the ring. If one is, on any finger, and even if the page doesn't show it yet, Enter asks for nothing and keeps the text. The customer is told that a message goes only with a new request.
 - Beside a request that can be approved but isn't for the suggested size, the customer's file says so, and which size is suggested.
@@ -59,12 +60,16 @@ People
 - Reporting the same thing twice in a row is saved once.
 - A customer can cross out a report until its ring is exchanged or refunded, and a kit report until an exchange or a refund is next approved for its finger. After that only another agent can.
 - A waiting request is outdated, and can't be approved, only while its customer couldn't ask for it afresh. A new request for a ring replaces the one that's waiting.
+- A refund goes by its own finger alone. It can still be approved after the ring has fitted another, and the request's card doesn't mention that.
 - A customer's file is full at 1,000 lines of history, for good. They can then read it, and withdraw a waiting request or kit order, but can't change anything else. Agents can still answer, correct, and record returns and payments in it.
 - A decline needs a reason, which the customer reads. They can ask again.
-- One agent's approval is enough, whatever other accounts they have.
+- One agent's approval is enough, whatever other accounts they have. So an agent with a second account can approve its refund, and record the return and the payment.
+- A disabled customer's request looks like any other, on the desk and in their file, and can be approved. Only People shows that they're disabled.
+- Disabling someone doesn't end the invitations that they've sent, and People doesn't show who sent one.
+- Letters can arrive out of order if the relay defers one, so a decline's may come after a later approval's.
 - If the customer still owes another ring, the agent is warned, and can still approve, or record a payment.
 - An agent types the replacement's serial number twice when approving, and nothing is approved unless both read as the same number. It can't be corrected afterward. The replacement has the old ring's finish.
-- When the request on an agent's screen changes to another size or to a refund, both of those fields are emptied, and the agent is told what it was for just before, and what it's for now. A change of finger alone leaves them filled in.
+- When the request on an agent's screen changes to another size or to a refund, both of those fields are emptied, and the agent is told what it was for just before, and what it's for now. A notice quotes what they had typed. A change of finger alone leaves the fields filled in.
 - An old ring is due back 30 days after the approval, by the date in Helsinki. It's overdue from the next day, and is still taken.
 - An agent pays a refund elsewhere, and records that in the customer's file, after confirming. The customer is mailed, and their page shows whether and when it was paid.
 - A payment is dated when it's recorded, even for a refund that was paid before To pay existed.
@@ -80,7 +85,7 @@ People
 The sizing kit
 - An entry of kit results is for one finger, and marks one or more sizes, each once. It needs no ring and no order.
 - From small to large, its marks run tight, then either fitting well or both, then loose, and any of those may be missing. Otherwise it's refused, and two sizes that clash are named. It may disagree with earlier reports.
-- Each mark becomes a report, smallest size first, with a line in the history. One that repeats that size's latest kit report that counts on that finger is skipped. If the file hasn't room for all the rest, none is saved.
+- Each mark becomes a report, smallest size first, with a line in the history. One that repeats that size's latest kit report that counts on that finger is skipped, even if another size has fitted since. So going back to an earlier size that fitted doesn't move the suggestion, unless a report is crossed out. If the file hasn't room for all the rest, none is saved.
 - Wherever a report is shown, it's clear whether it came from the kit. A finger's band is green only for a size that fitted as a real ring.
 - A ring's page recommends the kit when an exchange is on offer, several sizes remain, and none of them has fitted. The exchange can still be asked for.
 - An order has a postal address of up to 300 characters, which isn't blank. It waits in Kits to send, oldest first.

@@ -13,6 +13,8 @@ It's written in Stet, and needs Node 22.15 or later to build its page.
 
 Open http://127.0.0.1:8081. Sign in as that admin to see the desk, and create a second account to be a customer, since nobody can answer their own request. `stet run` prints the mail, which has the code to join. Any 6 to 16 letters and digits will do as a serial number. Admins invite agents on the People screen, and can demote or disable one another.
 
+**When you disable an admin,** check People for other admins and invitations that shouldn't be there. Accounts that they made, and invitations that they sent, go on working, and People doesn't show who sent one.
+
 ## What's proved
 `stet prove --thorough` proves all of this section, within these limits:
 - Each proof is about calls that return, and trusts Stet's sign-in and its store, which makes one change at a time.
@@ -44,12 +46,14 @@ Open http://127.0.0.1:8081. Sign in as that admin to see the desk, and create a 
 - A customer orders only their own kit, and only while no other order of theirs is waiting. An order ends at most once, when they withdraw it or another agent answers it, and its address never changes. No change to an order touches a ring, its request or a report.
 - The history can only be added to, and each change to a ring, a report or a kit order adds to its customer's. Those lines, approvals, returns, payments, answers to orders and crossings out all name whoever made them.
 - A customer can't take their history past 1,000 lines, except by one line for each waiting request or kit order that they withdraw. They can't add to anyone else's.
-- Only an agent writes a note, never about themselves, and only its author changes it. Only an agent or an admin sets someone else's name.
+- Only an agent writes a note, never about themselves, and only its author changes or deletes it. It's written only for a customer who has a file, and no change removes a file that has a note. Only an agent or an admin sets someone else's name.
 
 **That a fair call gets through, and saves what was sent.** These claims are beside each call. Except for Remove's, they don't say that the call leaves every other ring, report and order alone, so only the rules above limit that.
 - Registering, reporting, asking, approving, declining, recording a return or a payment, and ordering a kit or answering its order each succeed exactly when their conditions are met. For a customer, those include room in their file.
 - A waiting request or kit order can always be withdrawn.
 - The ring, report, request or order that's saved is the one that was sent. A report that repeats the customer's latest needn't be saved again.
+- A report names the registration that was seen, and is refused unless that's still the ring's. It's saved in that registration's size.
+- A request that's sent as one that mustn't replace another is refused while any is waiting for that ring. That Enter sends it so is only tested.
 - An answer or a withdrawal names the request or order that was seen, and is refused unless that very one is still waiting.
 - A replacement is recorded in exactly the size that was asked for. When it's approved, that's either the suggested size or one from the old ring's. It has the serial number that the agent typed both times.
 - Asking never changes what's suggested, on any finger.
@@ -68,9 +72,12 @@ Open http://127.0.0.1:8081. Sign in as that admin to see the desk, and create a 
 ## What's only tested
 `stet test --thorough --scripts` runs the real page against the real server, with lost replies, crashes and several people at once. Only the tests show:
 - that registering and approving read a serial number the same in either case, and with spaces or hyphens
-- that a fair crossing out, removal or note gets through, as for a kit report that came after an approval, and that each refusal says why, as by naming two sizes that clash
+- that a search ignores hyphens in a serial number, and not in a name or an address
+- that a serial number which was typed for one size, or an answer which was picked for one, is cleared when the size on screen changes
+- that only a choice's button replaces a waiting request, that the message field starts with that request's message, and that what's in the field is what's sent
+- that a fair crossing out, removal, note or withdrawal of an invitation gets through, as for a kit report that came after an approval, and that each refusal says why, as by naming two sizes that clash
 - that a customer's lists leave nothing out, and that a new report counts as their latest
-- that no count or refusal tells a customer of another's reports, request, refund or kit order, that no other call shows them an address, and that writing a note leaves no trace that its subject can see. Timing isn't compared
+- that no count or refusal tells a customer of another's reports, request, refund or kit order, that no other call shows them an address, and that writing a note leaves no trace that its subject can see, even by trying to withdraw their own invitation. Timing isn't compared
 - that each letter is word for word the same with a note or without
 - that customers can't use the agents' screens, and who may invite, disable or promote whom
 - that a fair customer's file has room to spare
@@ -83,7 +90,7 @@ The races are each tried in only a few orders. `stet test src/answers.tests --fo
 The desk's trays and the People screen read all of their rows for each page that they show. By hand, a page took under 0.1 s with 20,000 people, or with 15,000 cases in a tray. The server reads a full file in 0.02 s. One account can save about 4 MB, but nothing of this app's limits how many accounts one person opens.
 
 ## Finding your way
-- share/ has the sizing rules, which both the server and the page use.
+- share/ has the sizing rules, and whatever else both the server and the page use.
 - src/ is the server. records.stet and state.stet say what's saved, rules.stet how it may change, and access.stet who may see it. Add each new call for customers to privacy.stet, and each one that mails a letter to the claim in main.stet. Each .tests file is beside what it tests.
 - site/ is the page, which starts in site/src/app.stet. It uses Stet's look, data tables, dialogs, menus, tabs, toasts and tooltips. The hands and the row of sizes are drawn by hand. widgets/range_slider was left, since that row is worked out and can't be dragged, and so was extra/panes, since a file's columns scroll together and stack on a phone. The kit's marks are plain radio buttons.
 - proofs/ has the proofs that took a long search, so commit what `stet prove` adds there.
