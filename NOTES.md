@@ -77,7 +77,7 @@ People
 - To pay begins with the earliest return. Closed begins with the latest case to close, which for a refund is when it was paid.
 - A ring that was registered by mistake can be removed if no request is waiting and its reports are crossed out. Neither ring of an exchange can be, and nor can a refunded one.
 - Remove acts only on the registration that was on screen, for an agent or for the ring's owner. If the number has been registered again since, even just as it was, they're told that it has changed.
-- So does a report. If the page learns of a new registration first, it clears the answer that was picked, and says that the ring has changed.
+- A report, too, is only for the registration that was on screen. If the page learns of a new registration first, it clears the answer that was picked, and says that the ring has changed.
 - Up to three other fingers are proposed. Those where the ring's own size may fit come first: any that it has fitted as a real ring, then in the kit, then slimmer ones for a tight ring or thicker ones for a loose ring.
 - Notes are shared among the agents. One that's being typed is kept off the device, so a reload loses it.
 - An invitation can't be withdrawn while its file has any note. The agent is told why, and that the person can be invited again or disabled instead.
