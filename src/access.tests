@@ -1,22 +1,20 @@
-import calls { Seen }
 import server/access_test { Customer }
 import server/scenarios { TestClient, anonymous }
 import server/two_worlds
 import ../share/catalog { Finish }
-import ./account { joined, signed_in }
-import ./answers { approving }
-import ./customers { customer_id }
+import ./answers
+import ./helpers {
+  approving, ask_for, customer_id, invited, joined, order_kit, pry, registration_of, report_fit,
+  reporting, request_for, signed_in, try_kit, try_ring,
+}
 import ./kit_answers
-import ./kit_orders { order_kit }
-import ./kit_results { try_kit }
+import ./kit_orders
+import ./kit_results
 import ./main { play }
-import ./payments
-import ./people { invited }
-import ./records { Request }
-import ./reports { report_fit, reporting, try_ring }
-import ./requests { ask_for, request_for }
-import ./returns
-import ./rings { Registration, registration_of }
+import ./people
+import ./reports
+import ./requests
+import ./rings
 
 // This fails if a user can see or change what's another's, or use what's only for staff. It finds
 // each export by itself. If the app is meant to share
@@ -86,38 +84,6 @@ test "a customer can't tell what another has reported, asked for or been given" 
 
     pry(bo, "RING01")
   })
-}
-
-// Sends the writes that two_worlds can't find arguments for, so that their replies are compared.
-// The outsider first aims them at `serial`, which isn't theirs. Then they take a ring of their own,
-// of the same size and on the same finger, as far as they can.
-pub fn pry(outsider: TestClient, serial: Str) {
-  guess = Request { finger: :left_index, remedy: :exchange(11), message: "", at: Moment.epoch() }
-  _ = outsider.post_call(Server.rings.register(serial, 8, :silver))
-  end_request(outsider, serial, Seen.of(guess))
-  registration = Registration { serial, size: 8, finish: :silver, added_at: Moment.epoch() }
-  _ = outsider.post_call(Server.reports.add(Seen.of(registration), :left_index, :loose))
-  _ = outsider.post_call(Server.rings.remove(Seen.of(registration)))
-
-  _ = outsider.send(Server.rings.register("PRYING", 8, :silver))
-  outsider.send(Server.rings.remove(registration_of(outsider, "PRYING")))
-  try_ring(outsider, "PRYING", 8, :tight)
-  ask_for(outsider, "PRYING", :exchange(11))
-  end_request(outsider, "PRYING", request_for(outsider, "PRYING"))
-  _ = try_kit(outsider, [(12, :loose)])
-  order = order_kit(outsider)
-  _ = outsider.post_call(Server.kit_answers.record_sent("nobody", order))
-  _ = outsider.post_call(Server.kit_answers.decline("nobody", order, "No."))
-  outsider.send(Server.kit_orders.withdraw(order))
-  _ = outsider.post_call(Server.people.withdraw("nobody"))
-}
-
-fn end_request(outsider: TestClient, serial: Str, seen: Seen<Request>) {
-  _ = outsider.post_call(Server.answers.approve(serial, seen, "PRYING2", "PRYING2"))
-  _ = outsider.post_call(Server.answers.decline(serial, seen, "No."))
-  _ = outsider.post_call(Server.requests.withdraw(serial, seen))
-  _ = outsider.post_call(Server.returns.record(serial))
-  _ = outsider.post_call(Server.payments.record(serial))
 }
 
 // List what a lower role may use after `except`, so that a route that's added later is refused too.

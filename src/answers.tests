@@ -1,4 +1,3 @@
-import calls { ExportCall }
 import tasks
 import test_tabs { BrowserTab, css }
 import extra/data_table { Query }
@@ -6,26 +5,12 @@ import server/scenarios { TestClient, becomes_true, checkpoint, kill, start, wai
 import ../share/advice { Remedy }
 import ../share/catalog { RingSize }
 import ../share/fingers { Finger }
-import ./account { joined, signed_in }
-import ./customers { customer_id }
 import ./desk
-import ./kit_results { try_kit }
+import ./helpers {
+  ann_waiting, approving, ask_for, choices_on, customer_id, invited, joined, report_fit, reporting,
+  request_for, signed_in, stage_of, try_kit, try_ring,
+}
 import ./main { play }
-import ./people { invited }
-import ./reports { report_fit, reporting, try_ring }
-import ./requests { ask_for, choices_on, request_for, stage_of }
-
-// Ann has found RING01, of size 8, too tight, and has asked for an 11.
-pub fn ann_waiting() -> TestClient {
-  ann = joined("ann")
-  try_ring(ann, "RING01", 8, :tight)
-  ask_for(ann, "RING01", :exchange(11))
-  ann
-}
-
-pub fn approving(owner: TestClient, serial: Str, new_serial: Text? = none) -> ExportCall<()> {
-  Server.answers.approve(serial, request_for(owner, serial), new_serial, new_serial)
-}
 
 fn sizes_of(customer: TestClient) -> List<Int> {
   customer.send(Server.rings.mine()).map(ring => Int(ring.size)).sorted()

@@ -1,13 +1,10 @@
 import test_tabs { css }
 import server/scenarios
-import ./account { joined, signed_in }
-import ./answers { ann_waiting, approving }
+import ./helpers {
+  ann_waiting, approving, customer_id, invited, joined, registration_of, report_fit, signed_in,
+  try_ring,
+}
 import ./main { play }
-import ./people { id_of, invited }
-import ./reports { report_fit, try_ring }
-import ./rings { registration_of }
-
-pub fn customer_id(name: Str) -> Text { id_of(signed_in("admin"), name) }
 
 test "an agent sees a customer's rings and reports, and can cross out any"
     with scenarios, test_tabs {

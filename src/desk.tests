@@ -1,15 +1,13 @@
 import calls { Seen }
 import test_tabs { BrowserTab, css }
 import server/scenarios { wait }
-import ./account { joined, signed_in }
-import ./answers { ann_waiting, approving }
-import ./customers { customer_id }
+import ./helpers {
+  ann_waiting, approving, ask_for, customer_id, joined, order_kit, report_fit, signed_in, try_ring,
+}
 import ./kit_answers
-import ./kit_orders { Order, order_kit }
+import ./kit_orders { Order }
 import ./main { play }
 import ./payments
-import ./reports { report_fit, try_ring }
-import ./requests { ask_for }
 import ./returns
 
 fn column(tab: BrowserTab, position: Int) -> List<Text> {

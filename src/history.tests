@@ -2,15 +2,17 @@ import test_tabs { css }
 import server/scenarios
 import ../share/advice { Remedy }
 import ../share/fingers { Finger }
-import ./account { joined, signed_in }
-import ./answers { ann_waiting, approving }
-import ./customers { customer_id }
+import ./answers
+import ./customers
+import ./helpers {
+  ann_waiting, approving, ask_for, customer_id, invited, joined, registration_of, report_fit,
+  reporting, request_for, signed_in, try_ring,
+}
 import ./main { play }
-import ./people { invited }
-import ./reports { report_fit, reporting, try_ring }
-import ./requests { ask_for, request_for }
+import ./reports
+import ./requests
 import ./returns
-import ./rings { registration_of }
+import ./rings
 
 test "the history says who did each thing, newest first" with scenarios, test_tabs {
   play(() => {

@@ -1,13 +1,11 @@
 import tasks
 import test_tabs { css }
 import server/scenarios { checkpoint, wait }
-import ./account { joined, signed_in }
-import ./customers { customer_id }
 import ./desk
-import ./kit_orders { order_kit, order_of, standing_of }
-import ./kit_results { lines_in_history }
+import ./helpers {
+  customer_id, invited, joined, lines_in_history, order_kit, order_of, signed_in, standing_of,
+}
 import ./main { play }
-import ./people { invited }
 
 test "an answer is final, and the customer can then order again" with scenarios {
   play(() => {

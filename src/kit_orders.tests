@@ -1,29 +1,14 @@
 import tasks
 import test_tabs { css }
-import server/scenarios { TestClient, kill, start, wait }
-import ./account { joined, signed_in }
-import ./answers { ann_waiting, approving }
-import ./customers { customer_id }
+import server/scenarios { kill, start, wait }
+import ./helpers {
+  ann_waiting, approving, customer_id, joined, lines_in_history, order_kit, request_for, signed_in,
+  standing_of, try_kit,
+}
 import ./kit_answers
-import ./kit_results { lines_in_history, try_kit }
 import ./main { play }
 import ./reports
-import ./requests { request_for }
 import ./rings
-
-fn latest_of(customer: TestClient) -> ShownOrder {
-  customer.send(Server.kit_orders.my_latest()) else panic("they've never ordered")
-}
-
-pub fn standing_of(customer: TestClient) -> Standing { latest_of(customer).standing }
-
-pub fn order_of(customer: TestClient) -> Seen<Order> { Seen.of(latest_of(customer).order) }
-
-// Returns the order, as a screen would show it.
-pub fn order_kit(customer: TestClient, address: Address = "Kirkkokatu 1, Oulu") -> Seen<Order> {
-  customer.send(Server.kit_orders.place(address))
-  order_of(customer)
-}
 
 test "an address has up to 300 characters, and isn't blank" with scenarios {
   play(() => {

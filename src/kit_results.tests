@@ -1,25 +1,17 @@
 import tasks
 import test_tabs { css }
 import server/scenarios { TestClient, kill, start }
-import ./account { joined, signed_in }
-import ./answers { ann_waiting, approving }
-import ./customers { customer_id }
-import ./main { play }
-import ./reports { report_fit, try_ring }
-import ./requests { ask_for, request_for }
-import ./rings
-
-// Returns how many reports that saved.
-pub fn try_kit(customer: TestClient, marks: [(RingSize, Fit)], on: Finger = :left_index) -> Int {
-  customer.send(Server.kit_results.enter(on, Map.of(marks, it => it)))
+import ./customers
+import ./helpers {
+  ann_waiting, approving, ask_for, customer_id, joined, lines_in_history, report_fit, request_for,
+  signed_in, try_kit, try_ring,
 }
+import ./main { play }
+import ./reports
+import ./rings
 
 fn found_by(customer: TestClient) -> List<(RingSize, Fit)> {
   customer.send(Server.reports.mine()).map(it => (it.trial.size, it.trial.fit))
-}
-
-pub fn lines_in_history(name: Str) -> Int {
-  signed_in("admin").send(Server.history.list(customer_id(name))).size
 }
 
 test "each mark is a report from the kit, smallest size first, through a restart" with scenarios {

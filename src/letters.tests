@@ -1,16 +1,14 @@
 import calls { Edit, ExportCall, Seen }
 import server/scenarios { Checkpoint, checkpoint, last_as_reply, wait }
 import ../share/advice { Remedy }
-import ./account { joined, signed_in }
-import ./answers { ann_waiting, approving }
-import ./customers { customer_id }
+import ./answers
+import ./helpers {
+  ann_waiting, approving, ask_for, customer_id, joined, order_kit, request_for, signed_in, try_ring,
+}
 import ./kit_answers
-import ./kit_orders { order_kit }
 import ./main { play }
 import ./notes
 import ./payments
-import ./reports { try_ring }
-import ./requests { ask_for, request_for }
 import ./returns
 
 // The lines of the one mail that Ann has been sent.

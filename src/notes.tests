@@ -2,14 +2,13 @@ import tasks
 import test_tabs { css }
 import server/scenarios { anonymous, checkpoint }
 import server/two_worlds
-import ./access { pry }
-import ./account { mailed_code, signed_in }
-import ./answers { ann_waiting }
-import ./customers { customer_id }
+import ./customers
+import ./helpers {
+  ann_waiting, customer_id, id_of, invited, mailed_code, pry, request_for, signed_in, try_ring,
+}
 import ./main { play }
-import ./people { id_of, invited }
-import ./reports { try_ring }
-import ./requests { request_for }
+import ./people
+import ./requests
 import ./reset
 import ./roles { Role }
 

@@ -2,15 +2,15 @@ import tasks
 import test_tabs { css }
 import extra/data_table { Query }
 import server/scenarios { TestClient, checkpoint, kill, start, wait }
-import ./account { joined, signed_in }
-import ./answers { approving }
-import ./customers { customer_id }
 import ./desk { Status }
+import ./helpers {
+  approving, ask_for, customer_id, invited, joined, report_fit, reporting, signed_in, stage_of,
+  try_ring,
+}
 import ./main { play }
-import ./people { invited }
 import ./records { Tray }
-import ./reports { report_fit, reporting, try_ring }
-import ./requests { ask_for, stage_of }
+import ./reports
+import ./requests
 import ./returns
 import ./rings
 

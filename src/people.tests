@@ -1,27 +1,11 @@
-import test_tabs { BrowserTab, css, open_tab }
-import server/scenarios { TestClient, anonymous, checkpoint }
-import ./account { joined, mailed_code, signed_in }
-import ./answers { approving }
+import test_tabs { BrowserTab, css }
+import server/scenarios { anonymous, checkpoint }
+import ./helpers {
+  approving, ask_for, id_of, invited, joined, mailed_code, report_fit, signed_in, try_ring,
+}
 import ./main { play }
-import ./people
-import ./reports { report_fit, try_ring }
-import ./requests { ask_for }
 import ./reset
-import ./roles { Role }
 import ./rings
-
-// Returns someone whom the admin has invited, and their account's id.
-pub fn invited(name: Str, role: Role = :customer) -> (TestClient, Text) {
-  (admin, since) = (signed_in("admin"), checkpoint())
-  admin.send(Server.people.invite(name, "{name}@example.com", role))
-  anonymous().send(Server.reset.set_password(mailed_code(name, since), "a-password"))
-  (signed_in(name), id_of(admin, name))
-}
-
-pub fn id_of(staff: TestClient, name: Str) -> Text {
-  everyone = staff.send(Server.people.list(Query { search: name })).rows
-  copy (everyone.first_where(it => it.email == "{name}@example.com") else panic("not listed")).id
-}
 
 test "an admin invites someone as staff, demotes them, and disables them"
     with scenarios, test_tabs {

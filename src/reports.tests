@@ -1,28 +1,11 @@
-import calls { ExportCall }
 import test_tabs { BrowserTab, css }
 import server/scenarios { TestClient, kill, start, wait }
 import ../share/catalog { Finish, RingSize }
-import ./account { joined, signed_in }
-import ./answers { ann_waiting, approving }
-import ./customers { customer_id }
-import ./kit_results { try_kit }
+import ./helpers {
+  ann_waiting, approving, customer_id, joined, registration_of, report_fit, reporting, signed_in,
+  try_kit, try_ring,
+}
 import ./main { play }
-import ./rings { registration_of }
-
-// A report on the ring as it's registered now.
-pub fn reporting(owner: TestClient, serial: Str, finger: Finger, fit: Fit) -> ExportCall<()> {
-  Server.reports.add(registration_of(owner, serial), finger, fit)
-}
-
-pub fn report_fit(owner: TestClient, serial: Str, finger: Finger, fit: Fit) {
-  owner.send(reporting(owner, serial, finger, fit))
-}
-
-// Registers a silver ring, and reports how it fits the left index finger.
-pub fn try_ring(customer: TestClient, serial: Str, size: RingSize, fit: Fit) {
-  _ = customer.send(Server.rings.register(serial, size, :silver))
-  report_fit(customer, serial, :left_index, fit)
-}
 
 test "every size that's been tried is remembered, through a restart" with scenarios {
   play(() => {

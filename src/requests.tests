@@ -1,27 +1,12 @@
-import test_tabs { BrowserTab, css }
+import test_tabs { css }
 import server/scenarios { TestClient, wait }
 import ../share/catalog
-import ../share/sizing
-import ./account { joined, signed_in }
-import ./answers { approving }
-import ./customers { customer_id }
-import ./kit_results { try_kit }
+import ./helpers {
+  approving, ask_for, choices_on, customer_id, joined, registration_of, report_fit, reporting,
+  request_for, signed_in, stage_of, try_kit, try_ring,
+}
 import ./main { play }
-import ./reports { report_fit, reporting, try_ring }
-import ./rings { ShownStage, registration_of }
-
-pub fn ask_for(customer: TestClient, serial: Str, remedy: Remedy) {
-  customer.send(Server.requests.ask(serial, :left_index, remedy, ""))
-}
-
-pub fn stage_of(customer: TestClient, serial: Str) -> ShownStage {
-  customer.send(Server.rings.one(serial)).stage
-}
-
-pub fn request_for(customer: TestClient, serial: Str) -> Seen<Request> {
-  :requested(request) = stage_of(customer, serial) else panic("nothing is waiting")
-  Seen.of(request)
-}
+import ./reports
 
 test "a customer can ask only for the suggested size or the neighboring one" with scenarios {
   play(() => {
@@ -145,8 +130,6 @@ test "a customer asks for the suggested size, and withdraws that" with scenarios
     expect stage_of(ann, "RING01") is :in_use and tab.is_enabled("Ask for size 8")
   })
 }
-
-pub fn choices_on(tab: BrowserTab) -> List<Text> { tab.texts(css(".offer form button")) }
 
 test "a customer asks for the neighboring size, changes their mind, and withdraws"
     with scenarios, test_tabs {

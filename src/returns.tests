@@ -1,12 +1,11 @@
 import test_tabs { css }
 import server/scenarios { wait }
 import ../share/fingers { Finger }
-import ./account { joined, signed_in }
-import ./answers { ann_waiting, approving }
+import ./helpers {
+  ann_waiting, approving, ask_for, invited, joined, report_fit, signed_in, stage_of, try_ring,
+}
 import ./main { play }
-import ./people { invited }
-import ./reports { report_fit, try_ring }
-import ./requests { ask_for, stage_of }
+import ./requests
 import ./rings
 
 test "a return is recorded once, and only after an approval" with scenarios {

@@ -1,16 +1,12 @@
 import test_tabs { css }
-import server/scenarios { TestClient, anonymous, kill, start, wait }
-import ./account { joined, signed_in }
-import ./answers { ann_waiting, approving }
-import ./customers { customer_id }
-import ./main { play }
-import ./reports { try_ring }
-import ./requests { request_for }
-
-pub fn registration_of(owner: TestClient, serial: Str) -> Seen<Registration> {
-  ring = owner.send(Server.rings.one(serial))
-  Seen.of(Registration { serial, size: ring.size, finish: ring.finish, added_at: ring.added_at })
+import server/scenarios { anonymous, kill, start, wait }
+import ./answers
+import ./customers
+import ./helpers {
+  ann_waiting, approving, customer_id, joined, registration_of, request_for, signed_in, try_ring,
 }
+import ./main { play }
+import ./reports
 
 test "a customer registers a ring, and is told what's wrong with its serial number"
     with scenarios, test_tabs {

@@ -1,12 +1,10 @@
 import text_search
 import extra/data_table { Query }
 import server/scenarios
-import ./account { joined, signed_in }
 import ./desk
+import ./helpers { ask_for, joined, signed_in, try_ring }
 import ./main { play }
 import ./people
-import ./reports { try_ring }
-import ./requests { ask_for }
 
 type Letter = Int where 0 <= it < 36
 type Gap = Int where 0 <= it < gaps.size
