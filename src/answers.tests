@@ -7,8 +7,8 @@ import ../share/catalog { RingSize }
 import ../share/fingers { Finger }
 import ./desk
 import ./helpers {
-  ann_waiting, approving, ask_for, choices_on, customer_id, invited, joined, report_fit, reporting,
-  request_for, signed_in, stage_of, try_kit, try_ring,
+  ann_waiting, approving, ask_for, choices_on, invited, joined, open_file, report_fit, reporting,
+  request_for, signed_in, stage_of, try_kit, try_ring, type_serials,
 }
 import ./main { play }
 
@@ -277,24 +277,19 @@ test "nobody answers their own request, not even an admin" with scenarios {
 
 // ## Through the page
 
-fn type_serials(desk: BrowserTab, first: Str, second: Str) {
-  desk.type("Serial number of the new size 11", first)
-  desk.type("The same serial number again", second)
-}
-
 test "an agent approves an exchange, and the customer's open page shows it"
     with scenarios, test_tabs {
   play(() => {
     hers = ann_waiting().open_tab("/rings/RING01")
-    desk = signed_in("admin").open_tab("/customers/{customer_id("ann")}")
+    desk = open_file(signed_in("admin"), "ann")
     expect desk.texts(css(".task h2")) == ["Exchange size 8 for 11"]
     expect desk.texts(css(".task .possible b")) == ["9", "10", "11", "12", "13"]
     expect desk.texts(css(".task .suggested b")) == ["11"]
-    type_serials(desk, "RING01", "RING01")
+    type_serials(desk, 11, "RING01")
     desk.click("Approve the exchange")
     expect desk.is_visible("A ring with that serial number is already registered.")
 
-    type_serials(desk, "RING02", "RING02")
+    type_serials(desk, 11, "RING02")
     desk.click("Approve the exchange")
     expect desk.texts(css(".task h2")) == ["Waiting for RING01 to come back"]
     expect becomes_true(15s, () => hers.is_visible("Your exchange for size 11 is approved"))
@@ -319,8 +314,7 @@ test "an exchange for the neighboring size gives that size everywhere, through a
       == ["They asked for size 9, which isn't the suggested size. Size 11 is suggested."]
 
     since = checkpoint()
-    tab.type("Serial number of the new size 9", "RING02")
-    tab.type("The same serial number again", "RING02")
+    type_serials(tab, 9, "RING02")
     tab.click("Approve the exchange")
     expect tab.texts(css(".timeline p"))[..2]
       == ["Admin approved an exchange for size 9", "ann asked for size 9"]
@@ -344,9 +338,8 @@ test "what an agent is told beside a request for the neighboring size follows th
     (ann, agent) = (joined("ann"), signed_in("admin"))
     try_ring(ann, "RING01", 8, :tight)
     ask_for(ann, "RING01", :exchange(9))
-    file = "/customers/{customer_id("ann")}"
     _ = try_kit(ann, [(12, :loose)])
-    tab = agent.open_tab(file)
+    tab = open_file(agent, "ann")
     expect tab.texts(css(".task .alert"))
       == ["They asked for size 9, which isn't the suggested size. Size 10 is suggested."]
     expect tab.is_enabled("Approve the exchange")
@@ -374,7 +367,7 @@ test "an agent is told of no other size beside a request for what's suggested"
     ann = joined("ann")
     try_ring(ann, "RING01", size, :tight)
     ask_for(ann, "RING01", remedy)
-    tab = signed_in("admin").open_tab("/customers/{customer_id("ann")}")
+    tab = open_file(signed_in("admin"), "ann")
     expect tab.count(css(".task")) == 1 and tab.count(css(".task .alert")) == 0
   })
 }
@@ -382,9 +375,9 @@ test "an agent is told of no other size beside a request for what's suggested"
 test "one slip in a replacement's serial number approves nothing" with scenarios, test_tabs {
   play(() => {
     ann = ann_waiting()
-    desk = signed_in("admin").open_tab("/customers/{customer_id("ann")}")
+    desk = open_file(signed_in("admin"), "ann")
     since = checkpoint()
-    type_serials(desk, "RING02", "RING20")
+    type_serials(desk, 11, "RING02", again: "RING20")
     desk.click("Approve the exchange")
     expect desk.is_visible("The two serial numbers don't match. Check both against the ring.")
     wait(20s)
@@ -393,7 +386,7 @@ test "one slip in a replacement's serial number approves nothing" with scenarios
     if each(true, false) {
       for serial in ["RING02", "RING20"] { _ = ann.send(Server.rings.register(serial, 8, :gold)) }
     } else {
-      type_serials(desk, "RING02", "ring-02")
+      type_serials(desk, 11, "RING02", again: "ring-02")
       desk.click("Approve the exchange")
       expect stage_of(ann, "RING01") is :approved(outcome) and outcome.replacement == "RING02"
     }
@@ -406,9 +399,8 @@ test "of two agents with the same request open, the slower is told what happened
     ann = joined("ann")
     try_ring(ann, "RING01", 8, :both)
     ask_for(ann, "RING01", :refund)
-    file = "/customers/{customer_id("ann")}"
-    (mika, aino) =
-      (invited("mika", :agent).0.open_tab(file), invited("aino", :agent).0.open_tab(file))
+    mika = open_file(invited("mika", :agent).0, "ann")
+    aino = open_file(invited("aino", :agent).0, "ann")
     aino.set_network(:late_request(2s))
     aino.click("Approve the refund")
     mika.click("Approve the refund")
@@ -423,7 +415,7 @@ test "an outdated request can only be declined, and the customer reads why"
   play(() => {
     ann = ann_waiting()
     try_ring(ann, "RING02", 11, :loose)
-    desk = signed_in("admin").open_tab("/customers/{customer_id("ann")}")
+    desk = open_file(signed_in("admin"), "ann")
     expect desk.texts(css(".task button")) == ["Decline…"]
     desk.click("Decline…")
     desk.type("Reason", "You've found an 11 loose.")
@@ -439,7 +431,7 @@ test "an agent is warned that an earlier ring hasn't come back" with scenarios, 
     agent.send(approving(ann, "RING01", "RING02"))
     report_fit(ann, "RING02", :left_index, :tight)
     ask_for(ann, "RING02", :exchange(13))
-    desk = agent.open_tab("/customers/{customer_id("ann")}")
+    desk = open_file(agent, "ann")
     expect desk.texts(css(".alert")) == ["They haven't sent back RING01 yet."]
 
     desk.click("Record the return of RING01")
@@ -457,8 +449,8 @@ fn typed_serials(desk: BrowserTab, size: RingSize) -> List<Text> {
 test "a serial number that was typed for an 11 isn't recorded as a 9" with scenarios, test_tabs {
   play(() => {
     ann = ann_waiting()
-    desk = signed_in("admin").open_tab("/customers/{customer_id("ann")}")
-    type_serials(desk, "RING02", "RING02")
+    desk = open_file(signed_in("admin"), "ann")
+    type_serials(desk, 11, "RING02")
     if each(false, true) {
       desk.set_network(:late_request(2s))
       desk.click("Approve the exchange")
@@ -475,8 +467,7 @@ test "a serial number that was typed for an 11 isn't recorded as a 9" with scena
     }
 
     expect stage_of(ann, "RING01") is :requested(_)
-    desk.type("Serial number of the new size 9", "RING03")
-    desk.type("The same serial number again", "RING03")
+    type_serials(desk, 9, "RING03")
     desk.click("Approve the exchange")
     expect ann.send(Server.rings.one("RING03")).size == 9
     _ = ann.send(Server.rings.register("RING02", 11, :silver))
@@ -489,8 +480,8 @@ test "an agent is told of each change between a size and a refund, but not of an
     ann = ann_waiting()
     report_fit(ann, "RING01", :left_ring, :tight)
     report_fit(ann, "RING01", :left_thumb, :both)
-    desk = signed_in("admin").open_tab("/customers/{customer_id("ann")}")
-    type_serials(desk, "RING02", "RING02")
+    desk = open_file(signed_in("admin"), "ann")
+    type_serials(desk, 11, "RING02")
     ann.send(Server.requests.ask("RING01", :left_ring, :exchange(11), ""))
     wait(5s)
     expect typed_serials(desk, 11) == ["RING02", "RING02"] and desk.count(css(".task .alert")) == 0
@@ -531,8 +522,7 @@ fn size_to_pack(desk: BrowserTab) -> RingSize? {
 // The number that's typed says which size was on screen then.
 fn pack(desk: BrowserTab) {
   size = size_to_pack(desk) else return
-  desk.type("Serial number of the new size {size}", "PACKED{size}")
-  desk.type("The same serial number again", "PACKED{size}")
+  type_serials(desk, size, "PACKED{size}")
 }
 
 fn approve_any_exchange(desk: BrowserTab) {
@@ -547,7 +537,7 @@ test "a serial number is only shown, and saved, for the size that it was typed f
     ann = ann_waiting()
     report_fit(ann, "RING01", :left_ring, :tight)
     report_fit(ann, "RING01", :left_thumb, :both)
-    desk = signed_in("admin").open_tab("/customers/{customer_id("ann")}")
+    desk = open_file(signed_in("admin"), "ann")
     for Round { skips_packing, wish, catching_up } in rounds {
       if not skips_packing { pack(desk) }
       if catching_up is :by_going_back { desk.click("People") }

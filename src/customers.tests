@@ -1,8 +1,8 @@
 import test_tabs { css }
 import server/scenarios
 import ./helpers {
-  ann_waiting, approving, customer_id, invited, joined, registration_of, report_fit, signed_in,
-  try_ring,
+  ann_waiting, approving, customer_id, invited, joined, open_file, registration_of, report_fit,
+  signed_in, try_ring,
 }
 import ./main { play }
 
@@ -14,7 +14,7 @@ test "an agent sees a customer's rings and reports, and can cross out any"
     agent.send(approving(ann, "RING01", "RING02"))
     report_fit(ann, "RING02", :left_index, :loose)
 
-    tab = agent.open_tab("/customers/{customer_id("ann")}")
+    tab = open_file(agent, "ann")
     expect tab.is_visible("ann@example.com")
     expect tab.texts(css(".ring-rows small"))
       == ["RING02 · sent for RING01", "RING01 · registered by the customer"]
@@ -44,8 +44,7 @@ test "an agent's Remove doesn't take a ring that was registered after their scre
   play(() => {
     (ann, agent) = (joined("ann"), signed_in("admin"))
     _ = ann.send(Server.rings.register("RING01", 9, :silver))
-    file = "/customers/{customer_id("ann")}"
-    stale = agent.open_tab(file)
+    stale = open_file(agent, "ann")
     stale.click("Remove RING01")
     stale.set_network(:late_request(2s))
     stale.click(css("dialog .danger"))
@@ -55,7 +54,7 @@ test "an agent's Remove doesn't take a ring that was registered after their scre
     expect ann.send(Server.rings.mine()).map(it => it.size) == [8]
     expect stale.screen().contains("That ring's registration has changed since you saw it")
 
-    fresh = agent.open_tab(file)
+    fresh = open_file(agent, "ann")
     fresh.click("Remove RING01")
     fresh.click(css("dialog .danger"))
     expect ann.send(Server.rings.mine()).is_empty()
@@ -66,7 +65,7 @@ test "an agent can read their own file, but can't act on it" with scenarios, tes
   play(() => {
     (mika, id) = invited("mika", :agent)
     try_ring(mika, "RING01", 8, :tight)
-    tab = mika.open_tab("/customers/{id}")
+    tab = open_file(mika, "mika")
     expect tab.is_visible("Size 8 was tight") and tab.count(css("main button")) == 0
     for call in [
       Server.customers.cross_out(id, 1),

@@ -19,7 +19,7 @@ import ./kit_orders { Order, ShownOrder, Standing }
 import ./kit_results
 import ./payments
 import ./people
-import ./records { Address, Request }
+import ./records { Address, Deed, Request }
 import ./reports
 import ./requests
 import ./reset
@@ -144,8 +144,20 @@ pub fn order_kit(customer: TestClient, address: Address = "Kirkkokatu 1, Oulu") 
 
 // ## A customer's file
 
-pub fn lines_in_history(name: Str) -> Int {
-  signed_in("admin").send(Server.history.list(customer_id(name))).size
+pub fn open_file(agent: TestClient, name: Str) -> BrowserTab {
+  agent.open_tab("/customers/{customer_id(name)}")
+}
+
+// Gives the newest first.
+pub fn history_of(name: Str) -> List<Deed> {
+  signed_in("admin").send(Server.history.list(customer_id(name))).map(it => it.deed)
+}
+
+// Takes their history from one number of lines to another, by registering a ring for each.
+pub fn fill_file(customer: TestClient, from: Int, to: Int) {
+  for line in from..to {
+    _ = customer.send(Server.rings.register("FLOOD{line}", 8, :silver))
+  }
 }
 
 // ## On the page
@@ -157,6 +169,12 @@ pub fn sign_in_by_form(tab: BrowserTab, name: Str, password: Str) {
 }
 
 pub fn choices_on(tab: BrowserTab) -> List<Text> { tab.texts(css(".offer form button")) }
+
+// Types the replacement's serial number in both fields of a request's card, unless `again` differs.
+pub fn type_serials(desk: BrowserTab, size: RingSize, serial: Str, again: Str? = none) {
+  desk.type("Serial number of the new size {size}", serial)
+  desk.type("The same serial number again", again else serial)
+}
 
 // ## Privacy
 

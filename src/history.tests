@@ -5,8 +5,8 @@ import ../share/fingers { Finger }
 import ./answers
 import ./customers
 import ./helpers {
-  ann_waiting, approving, ask_for, customer_id, invited, joined, registration_of, report_fit,
-  reporting, request_for, signed_in, try_ring,
+  ann_waiting, approving, ask_for, customer_id, fill_file, history_of, invited, joined, open_file,
+  registration_of, report_fit, reporting, request_for, signed_in, try_ring,
 }
 import ./main { play }
 import ./reports
@@ -28,7 +28,7 @@ test "the history says who did each thing, newest first" with scenarios, test_ta
     _ = ann.send(Server.rings.register("RING03", 6, :gold))
     admin.send(Server.customers.remove_ring(id, registration_of(ann, "RING03")))
 
-    tab = mika.open_tab("/customers/{id}")
+    tab = open_file(mika, "ann")
     expect tab.count(css(".timeline li")) == 8
     tab.click("Show all 12")
     expect tab.texts(css(".timeline p")) == [
@@ -53,7 +53,7 @@ test "one account can't keep adding to the store, and its agent and others carry
   set_time_limit(5m)
   play(() => {
     (ann, agent) = (ann_waiting(), signed_in("admin"))
-    for i in 3..1_000 { _ = ann.send(Server.rings.register("FLOOD{i}", 8, :silver)) }
+    fill_file(ann, from: 3, to: 1_000)
     for reply in [
       ann.post_call(Server.rings.register("RING02", 8, :silver)),
       ann.post_call(reporting(ann, "RING01", :right_ring, :tight)),
@@ -73,16 +73,16 @@ test "a request can be withdrawn from a full file, but can't be made again" with
     (ann, agent) = (joined("ann"), signed_in("admin"))
     try_ring(ann, "RING01", 13, :tight)
     ask_for(ann, "RING01", :refund)
-    for i in 3..1_000 { _ = ann.send(Server.rings.register("FLOOD{i}", 8, :silver)) }
-    (listing, on_screen) = (Server.history.list(customer_id("ann")), approving(ann, "RING01"))
-    expect agent.send(listing).size == 1_000
+    fill_file(ann, from: 3, to: 1_000)
+    on_screen = approving(ann, "RING01")
+    expect history_of("ann").size == 1_000
 
     withdrawing = Server.requests.withdraw("RING01", request_for(ann, "RING01"))
     ann.send(withdrawing)
     expect agent.send(on_screen) fails e and e.message == "That request has been withdrawn."
     expect ann.send(withdrawing) fails e and e.message == "That request has been withdrawn."
     expect ask_for(ann, "RING01", :refund) fails e and e.message.contains("Your file is full")
-    expect agent.send(listing).size == 1_001
+    expect history_of("ann").size == 1_001
   })
 }
 
@@ -109,6 +109,6 @@ test "there's room for the longest search on all ten fingers, with slips at each
       }
     }
 
-    expect agent.send(Server.history.list(customer_id("ann"))).size == 330
+    expect history_of("ann").size == 330
   })
 }

@@ -3,7 +3,7 @@ import test_tabs { css }
 import server/scenarios { checkpoint, wait }
 import ./desk
 import ./helpers {
-  customer_id, invited, joined, lines_in_history, order_kit, order_of, signed_in, standing_of,
+  customer_id, history_of, invited, joined, open_file, order_kit, order_of, signed_in, standing_of,
 }
 import ./main { play }
 
@@ -23,7 +23,7 @@ test "an answer is final, and the customer can then order again" with scenarios 
     expect agent.send(sending) fails e and e.message == refusal
     expect agent.send(declining) fails e and e.message == refusal
     expect ann.send(Server.kit_orders.withdraw(order)) fails e and e.message == refusal
-    expect standing_of(ann) is :waiting and lines_in_history("ann") == 3
+    expect standing_of(ann) is :waiting and history_of("ann").size == 3
   })
 }
 
@@ -57,7 +57,7 @@ test "of two agents who answer together, one succeeds and the other is told why"
 
       expect mika.send(Server.desk.counts()).kits_to_send == 0
       wait(20s)
-      expect lines_in_history("ann") == 4 and since.outgoing_calls("MAIL ann@example.com").size == 1
+      expect history_of("ann").size == 4 and since.outgoing_calls("MAIL ann@example.com").size == 1
     })
   })
 }
@@ -88,7 +88,7 @@ test "an order is answered once, even if the server crashes or its disk fails" w
     same_call = signed_in("admin").with_header("idempotency-key", "kit")
     _ = simulate(() => same_call.post_call(sending))
     same_call.send(sending)
-    expect standing_of(ann) is :sent(_) and lines_in_history("ann") == 2
+    expect standing_of(ann) is :sent(_) and history_of("ann").size == 2
   })
 }
 
@@ -145,7 +145,7 @@ test "an agent's answer doesn't pass to an order that has replaced the one that 
   play(() => {
     (ann, is_confirming) = (joined("ann"), each(false, true))
     first = order_kit(ann)
-    tab = invited("mika", :agent).0.open_tab("/customers/{customer_id("ann")}")
+    tab = open_file(invited("mika", :agent).0, "ann")
     if is_confirming { tab.click("Record the kit as sent") }
     ann.send(Server.kit_orders.withdraw(first))
     wait(each(0s, 20s))  // By then, his page has heard of it.
@@ -168,7 +168,7 @@ test "an agent who is still declining is told that another has sent the kit"
   play(() => {
     (ann, id) = (joined("ann"), customer_id("ann"))
     order = order_kit(ann)
-    tab = invited("aino", :agent).0.open_tab("/customers/{id}")
+    tab = open_file(invited("aino", :agent).0, "ann")
     tab.click("Decline the order…")
     tab.type("Reason", "We've run out.")
     signed_in("admin").send(Server.kit_answers.record_sent(id, order))
@@ -183,7 +183,7 @@ test "an agent can't answer their own order, and another sees when their earlier
   play(() => {
     ((mika, id), (aino, _)) = (invited("mika", :agent), invited("aino", :agent))
     _ = order_kit(mika)
-    own = mika.open_tab("/customers/{id}")
+    own = open_file(mika, "mika")
     expect own.is_visible("Kirkkokatu 1, Oulu") and own.count(css("main button")) == 0
     own.close()
 
@@ -194,7 +194,7 @@ test "an agent can't answer their own order, and another sees when their earlier
       wait(24h)
       aino.send(Server.kit_answers.record_sent(id, order_of(mika)))
       _ = order_kit(mika)
-      tab = aino.open_tab("/customers/{id}")
+      tab = open_file(aino, "mika")
       expect tab.texts(css(".task .alert")) == [told]
       tab.close()
     }

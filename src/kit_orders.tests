@@ -2,13 +2,12 @@ import tasks
 import test_tabs { css }
 import server/scenarios { kill, start, wait }
 import ./helpers {
-  ann_waiting, approving, customer_id, joined, lines_in_history, order_kit, request_for, signed_in,
-  standing_of, try_kit,
+  ann_waiting, approving, customer_id, fill_file, history_of, joined, order_kit, request_for,
+  signed_in, standing_of, try_kit,
 }
 import ./kit_answers
 import ./main { play }
 import ./reports
-import ./rings
 
 test "an address has up to 300 characters, and isn't blank" with scenarios {
   play(() => {
@@ -40,7 +39,7 @@ test "one order waits at a time, until its customer withdraws it" with scenarios
     // The same call, arriving late, doesn't withdraw a newer order to the same address.
     _ = order_kit(ann)
     expect ann.send(withdrawing) fails e and e.message == "That order has been withdrawn."
-    expect standing_of(ann) is :waiting and lines_in_history("ann") == 3
+    expect standing_of(ann) is :waiting and history_of("ann").size == 3
   })
 }
 
@@ -49,7 +48,7 @@ test "of two orders that a customer places together, one is taken" with scenario
     ann = joined("ann")
     simulate(only: [], () => {
       replies = tasks.map_index(2, _ => ann.post_call(Server.kit_orders.place("Torikatu 2, Oulu")))
-      expect replies.map(it => it.status()).sorted() == [200, 400] and lines_in_history("ann") == 1
+      expect replies.map(it => it.status()).sorted() == [200, 400] and history_of("ann").size == 1
     })
   })
 }
@@ -70,17 +69,17 @@ test "a file that's nearly full takes a whole entry or none, and always a withdr
   play(() => {
     ann = joined("ann")
     order = order_kit(ann)
-    for i in 1..998 { _ = ann.send(Server.rings.register("FLOOD{i}", 8, :silver)) }
+    fill_file(ann, from: 1, to: 998)
     expect try_kit(ann, [(8, :tight), (9, :good), (10, :loose)]) fails e
       and e.message.contains("saved none")
-    expect lines_in_history("ann") == 998 and ann.send(Server.reports.mine()).is_empty()
+    expect history_of("ann").size == 998 and ann.send(Server.reports.mine()).is_empty()
 
-    expect try_kit(ann, [(9, :good), (10, :loose)]) == 2 and lines_in_history("ann") == 1_000
+    expect try_kit(ann, [(9, :good), (10, :loose)]) == 2 and history_of("ann").size == 1_000
     ann.send(Server.kit_orders.withdraw(order))
     expect order_kit(ann) fails e and e.message.contains("Your file is full")
 
     // Marks that are skipped need no room.
-    expect try_kit(ann, [(9, :good), (10, :loose)]) == 0 and lines_in_history("ann") == 1_001
+    expect try_kit(ann, [(9, :good), (10, :loose)]) == 0 and history_of("ann").size == 1_001
   })
 }
 
@@ -104,7 +103,7 @@ test "a customer orders a kit, and withdraws the order" with scenarios, test_tab
       and not tab.is_visible("Order a kit")
 
     tab.click("Withdraw the order")
-    expect standing_of(ann) is :withdrawn(_) and lines_in_history("ann") == 2
+    expect standing_of(ann) is :withdrawn(_) and history_of("ann").size == 2
     expect tab.is_enabled("Order a kit")
   })
 }

@@ -3,8 +3,8 @@ import test_tabs { css }
 import server/scenarios { TestClient, kill, start }
 import ./customers
 import ./helpers {
-  ann_waiting, approving, ask_for, customer_id, joined, lines_in_history, report_fit, request_for,
-  signed_in, try_kit, try_ring,
+  ann_waiting, approving, ask_for, customer_id, history_of, joined, open_file, report_fit,
+  request_for, signed_in, try_kit, try_ring,
 }
 import ./main { play }
 import ./reports
@@ -21,7 +21,7 @@ test "each mark is a report from the kit, smallest size first, through a restart
     expect try_kit(ann, [(10, :loose), (9, :good)]) == 2
     kill()
     start([])
-    expect try_kit(ann, [(9, :good), (10, :loose)]) == 0 and lines_in_history("ann") == 4
+    expect try_kit(ann, [(9, :good), (10, :loose)]) == 0 and history_of("ann").size == 4
     expect ann.send(Server.reports.mine()).map(it => (it.serial, it.trial)) == [
       (some("RING01"), Trial { finger: :left_index, size: 8, fit: :tight, source: :ring }),
       (none, Trial { finger: :left_index, size: 9, fit: :good, source: :kit }),
@@ -68,7 +68,7 @@ test "an entry that's empty, out of order, out of range or marks a size twice is
       expect ann.post("/_calls/kit_results/enter", entry.replace("SIZE", size)).status() == 400
     }
 
-    expect found_by(ann) == [] and lines_in_history("ann") == 0
+    expect found_by(ann) == [] and history_of("ann").size == 0
     expect ann.post("/_calls/kit_results/enter", entry.replace("SIZE", "13")).status() == 200
   })
 }
@@ -188,7 +188,7 @@ test "an entry is saved whole and once, even if the server crashes or its disk f
     entry = Server.kit_results.enter(:left_index, Map.of(marks, it => it))
     _ = simulate(() => ann.post_call(entry))
     expect try_kit(ann, marks) is 0 | 4
-    expect found_by(ann) == marks and lines_in_history("ann") == 4
+    expect found_by(ann) == marks and history_of("ann").size == 4
   })
 }
 
@@ -201,7 +201,7 @@ test "a customer and an agent both see which reports are the kit's" with scenari
     _ = try_kit(ann, [(9, :good), (10, :loose)])
     kill()
     start([])
-    file = signed_in("admin").open_tab("/customers/{customer_id("ann")}")
+    file = open_file(signed_in("admin"), "ann")
     fingers = ann.open_tab("/fingers")
     for tab in [copy file, copy fingers] {
       expect tab.texts(css(".finger-record .list span"))
@@ -291,7 +291,7 @@ test "only an agent is offered to cross out a kit report that's settled" with sc
     report_fit(ann, "RING02", :left_index, :tight)
     expect ann.open_tab("/rings/RING02").is_enabled("Ask for a refund")
 
-    file = agent.open_tab("/customers/{customer_id("ann")}")
+    file = open_file(agent, "ann")
     file.click("Cross out: Kit size 10 was loose")
     file.click("Cross out")
     expect file.texts(css(".timeline p"))[0]

@@ -4,7 +4,8 @@ import server/scenarios { anonymous, checkpoint }
 import server/two_worlds
 import ./customers
 import ./helpers {
-  ann_waiting, customer_id, id_of, invited, mailed_code, pry, request_for, signed_in, try_ring,
+  ann_waiting, customer_id, id_of, invited, mailed_code, open_file, pry, request_for, signed_in,
+  try_ring,
 }
 import ./main { play }
 import ./people
@@ -17,7 +18,7 @@ test "agents share their notes, and each can change only their own" with scenari
     (_, (mika, _), (aino, _)) = (ann_waiting(), invited("mika", :agent), invited("aino", :agent))
     id = customer_id("ann")
     aino.send(Server.notes.add(id, "Rang about swelling."))
-    tab = mika.open_tab("/customers/{id}")
+    tab = open_file(mika, "ann")
     tab.type("New note", "Order checked.")
     tab.click("Add the note")
     expect tab.texts(css(".note p")) == ["Order checked.", "Rang about swelling."]
@@ -89,7 +90,7 @@ test "an invitation isn't withdrawn while its file has a note" with scenarios, t
       people = agent.open_tab("/people")
       people.click("Manage eve@example.com")
       people.click("Withdraw the invitation")
-      expect mika.open_tab("/customers/{id}").texts(css(".note p")) == ["Refunded by phone already"]
+      expect open_file(mika, "eve").texts(css(".note p")) == ["Refunded by phone already"]
       expect people.is_visible(has_notes)
     }
 

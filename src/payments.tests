@@ -4,8 +4,8 @@ import extra/data_table { Query }
 import server/scenarios { TestClient, checkpoint, kill, start, wait }
 import ./desk { Status }
 import ./helpers {
-  approving, ask_for, customer_id, invited, joined, report_fit, reporting, signed_in, stage_of,
-  try_ring,
+  approving, ask_for, history_of, invited, joined, open_file, report_fit, reporting, signed_in,
+  stage_of, try_ring,
 }
 import ./main { play }
 import ./records { Tray }
@@ -39,10 +39,6 @@ fn refund_counts() -> (Int, Int) {
   (counts.to_pay, counts.refunded)
 }
 
-fn payments_in_history(name: Str) -> Int {
-  signed_in("admin").send(Server.history.list(customer_id(name))).count(it => it.deed is :paid)
-}
-
 test "a refund waits in To pay from its ring's return, through a restart" with scenarios {
   play(() => {
     (ann, (mika, _), paying) =
@@ -70,7 +66,7 @@ test "of two agents who record a payment together, one succeeds and the other is
       expect replies.map(it => it.status()).sorted() == [200, 400]
       expect replies.count(it => it.contains("payment has already been recorded")) == 1
       expect cases_in(:to_pay) == [] and cases_in(:closed) == [("RING01", :refunded)]
-      expect refund_counts() == (0, 1) and payments_in_history("ann") == 1
+      expect refund_counts() == (0, 1) and history_of("ann").count(it => it is :paid) == 1
 
       wait(20s)
       expect since.outgoing_calls("MAIL ann@example.com").map(it => Text(it.body.lines()[0]))
@@ -85,7 +81,7 @@ test "a payment is recorded once, even if the server crashes or its disk fails" 
     same_call = signed_in("admin").with_header("idempotency-key", "payment")
     _ = simulate(() => same_call.post_call(paying))
     same_call.send(paying)
-    expect refund_counts() == (0, 1) and payments_in_history("ann") == 1
+    expect refund_counts() == (0, 1) and history_of("ann").count(it => it is :paid) == 1
   })
 }
 
@@ -109,10 +105,10 @@ test "a ring whose refund is paid can't lead to anything more" with scenarios {
 
 test "only another agent records a payment" with scenarios, test_tabs {
   play(() => {
-    ((mika, id), (aino, _)) = (invited("mika", :agent), invited("aino", :agent))
+    (mika, aino) = (invited("mika", :agent).0, invited("aino", :agent).0)
     approve_refund(mika)
     aino.send(Server.returns.record("RING01"))
-    expect mika.open_tab("/customers/{id}").count(css("main button")) == 0
+    expect open_file(mika, "mika").count(css("main button")) == 0
 
     paying = Server.payments.record("RING01")
     for caller in [copy mika, joined("ann")] {
@@ -170,7 +166,7 @@ test "an agent goes from To pay to the file, and records the payment after confi
 test "an agent who is still confirming is told that another has recorded the payment"
     with scenarios, test_tabs {
   play(() => {
-    (_, tab) = (ann_owed(), invited("aino", :agent).0.open_tab("/customers/{customer_id("ann")}"))
+    (_, tab) = (ann_owed(), open_file(invited("aino", :agent).0, "ann"))
     tab.click("Record the payment for RING01")
     signed_in("admin").send(Server.payments.record("RING01"))
     wait(each(0s, 20s))  // By then, her page has heard of it.
@@ -184,7 +180,7 @@ test "a refund is in To pay even if the agent never hears that its return was re
     with scenarios, test_tabs {
   play(() => {
     approve_refund(joined("ann"))
-    tab = signed_in("admin").open_tab("/customers/{customer_id("ann")}")
+    tab = open_file(signed_in("admin"), "ann")
     tab.click("Record the return of RING01")
     tab.set_network(:lost_reply(1_000))
     tab.click("It's here")
@@ -205,7 +201,7 @@ test "an agent is warned of a ring that's still owed, whose exchange needs no pa
     agent.send(approving(bo, "RING02"))
     agent.send(Server.returns.record("RING02"))
 
-    tab = agent.open_tab("/customers/{customer_id("bo")}")
+    tab = open_file(agent, "bo")
     expect tab.texts(css(`[aria-label="Refund of RING02"] .alert`))
       == ["They haven't sent back RING01 yet."]
     tab.click("Record the payment for RING02")

@@ -2,8 +2,8 @@ import test_tabs { BrowserTab, css }
 import server/scenarios { TestClient, kill, start, wait }
 import ../share/catalog { Finish, RingSize }
 import ./helpers {
-  ann_waiting, approving, customer_id, joined, registration_of, report_fit, reporting, signed_in,
-  try_kit, try_ring,
+  ann_waiting, approving, history_of, joined, open_file, registration_of, report_fit, reporting,
+  signed_in, try_kit, try_ring,
 }
 import ./main { play }
 
@@ -136,8 +136,7 @@ test "a report on a 9 isn't saved for the 8 that has taken its number" with scen
     wait(3s)
     expect ann.send(Server.reports.mine()).map(it => it.trial) == []
     expect stale.screen().contains("has changed")
-    expect signed_in("admin").send(Server.history.list(customer_id("ann"))).map(it => it.deed)
-      == [:registered(8), :removed, :registered(9)]
+    expect history_of("ann") == [:registered(8), :removed, :registered(9)]
 
     fresh = ann.open_tab("/rings/RING01?finger=left_index")
     fresh.click("Too tight")
@@ -233,7 +232,7 @@ test "a report on an exchanged ring can disagree too, and crossing it out takes 
     expect tab.count(css(".offer button")) == 0
     expect tab.texts(css(".scale small")) == ["Disagree", "Tight", "Fits"]
 
-    file = agent.open_tab("/customers/{customer_id("ann")}")
+    file = open_file(agent, "ann")
     expect file.texts(css(".ring-rows .badge"))[0] == "Reports disagree on the left index finger"
     file.click("Cross out: Size 8 was tight")
     file.click("Cross out")

@@ -2,8 +2,8 @@ import test_tabs { css }
 import server/scenarios { TestClient, wait }
 import ../share/catalog
 import ./helpers {
-  approving, ask_for, choices_on, customer_id, joined, registration_of, report_fit, reporting,
-  request_for, signed_in, stage_of, try_kit, try_ring,
+  approving, ask_for, choices_on, history_of, joined, open_file, registration_of, report_fit,
+  reporting, request_for, signed_in, stage_of, try_kit, try_ring,
 }
 import ./main { play }
 import ./reports
@@ -404,10 +404,6 @@ const message_field = "Anything to add? (optional)"
 const not_sent =
   "That wasn't sent. A message goes only with a new request, and you have one waiting."
 
-fn history_of(name: Str) -> List<records.Deed> {
-  signed_in("admin").send(Server.history.list(customer_id(name))).map(it => it.deed)
-}
-
 test "Enter in the message doesn't change the size that's waiting" with scenarios, test_tabs {
   play(() => {
     ann = joined("ann")
@@ -461,7 +457,7 @@ test "a message stays with a change of size, even of an outdated request"
     tab.type(message_field, address)
     tab.click("Ask for size 11")
     tab.click("Ask for size 9")
-    desk = signed_in("admin").open_tab("/customers/{customer_id("ann")}")
+    desk = open_file(signed_in("admin"), "ann")
     expect desk.texts(css(".task h2, .task blockquote")) == ["Exchange size 8 for 9", address]
 
     _ = try_kit(ann, [(9, :tight)])

@@ -3,7 +3,8 @@ import server/scenarios { anonymous, kill, start, wait }
 import ./answers
 import ./customers
 import ./helpers {
-  ann_waiting, approving, customer_id, joined, registration_of, request_for, signed_in, try_ring,
+  ann_waiting, approving, customer_id, joined, open_file, registration_of, request_for, signed_in,
+  try_ring,
 }
 import ./main { play }
 import ./reports
@@ -83,7 +84,7 @@ test "Remove takes only the registration that was on screen, whoever presses it 
     ann = joined("ann")
     _ = ann.send(Server.rings.register("RING01", 9, :silver))
     tab = if is_agent {
-      signed_in("admin").open_tab("/customers/{customer_id("ann")}")
+      open_file(signed_in("admin"), "ann")
     } else {
       ann.open_tab("/rings/RING01")
     }
