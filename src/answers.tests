@@ -1,4 +1,3 @@
-import tasks
 import test_tabs { BrowserTab, css }
 import extra/data_table { Query }
 import server/scenarios { TestClient, becomes_true, checkpoint, kill, start, wait }
@@ -7,8 +6,8 @@ import ../share/catalog { RingSize }
 import ../share/fingers { Finger }
 import ./desk
 import ./helpers {
-  ann_waiting, approving, ask_for, choices_on, invited, joined, open_file, report_fit, reporting,
-  request_for, signed_in, stage_of, try_kit, try_ring, type_serials,
+  ann_waiting, approving, ask_for, choices_on, invited, joined, open_file, race, report_fit,
+  reporting, request_for, signed_in, stage_of, try_kit, try_ring, type_serials,
 }
 import ./main { play }
 
@@ -50,17 +49,14 @@ test "of four agents who answer together, exactly one gets through" with scenari
     ann = ann_waiting()
     agents = ["mika", "aino", "eero", "sanna"].map(name => invited(name, :agent).0)
     seen = request_for(ann, "RING01")
-    simulate(only: [], () => {
-      replies = tasks.map_index(agents.size, i => {
-        agents[i].post_call(
-          if i == 0 {
-            Server.answers.decline("RING01", seen, "No such order.")
-          } else {
-            Server.answers.approve("RING01", seen, "RING1{i}", "RING1{i}")
-          }
-        )
-      })
+    rivals = [
+      agents[0].new_call(Server.answers.decline("RING01", seen, "No such order.")),
+      agents[1].new_call(Server.answers.approve("RING01", seen, "RING11", "RING11")),
+      agents[2].new_call(Server.answers.approve("RING01", seen, "RING12", "RING12")),
+      agents[3].new_call(Server.answers.approve("RING01", seen, "RING13", "RING13")),
+    ]
 
+    race(rivals, replies => {
       expect replies.count(reply => reply.status() == 200) == 1
       expect sizes_of(ann).size == if replies[0].status() == 200 { 1 } else { 2 }
     })
@@ -77,11 +73,7 @@ test "an approval that races with its customer is either made whole, or refused"
     )
 
     approval = approving(ann, "RING01", "RING02")
-    simulate(only: [], () => {
-      replies = tasks.map_index(2, i => {
-        if i == 0 { agent.post_call(approval) } else { ann.post_call(rival) }
-      })
-
+    race([agent.new_call(approval), ann.new_call(rival)], replies => {
       is_approved = stage_of(ann, "RING01") is :approved(_)
       expect replies.map(it => it.status()) == if is_approved { [200, 400] } else { [400, 200] }
       expect sizes_of(ann) == if is_approved { [8, 11] } else { [8] }
@@ -94,13 +86,13 @@ test "a serial number that three people use together goes to one ring" with scen
     (ann, agent) = (ann_waiting(), signed_in("admin"))
     try_ring(ann, "RING02", 8, :tight)
     ask_for(ann, "RING02", :exchange(11))
-    approvals = [approving(ann, "RING01", "RING03"), approving(ann, "RING02", "ring03")]
-    simulate(only: [], () => {
-      replies = tasks.map_index(3, i => {
-        if i < 2 { return agent.post_call(approvals[i]) }
-        ann.post_call(Server.rings.register("Ring-03", 6, :gold))
-      })
+    rivals = [
+      agent.new_call(approving(ann, "RING01", "RING03")),
+      agent.new_call(approving(ann, "RING02", "ring03")),
+      ann.new_call(Server.rings.register("Ring-03", 6, :gold)),
+    ]
 
+    race(rivals, replies => {
       expect replies.map(it => it.status()).sorted() == [200, 400, 400]
       winner = replies.find_where(it => it.status() == 200) else never
       expect ann.send(Server.rings.one("RING03")).replaces
@@ -218,12 +210,8 @@ test "an approval that races with a change of size sends the size that it was fo
   play(() => {
     (ann, agent) = (ann_waiting(), signed_in("admin"))
     approval = approving(ann, "RING01", "RING02")
-    simulate(only: [], () => {
-      replies = tasks.map_index(2, i => {
-        if i == 0 { return agent.post_call(approval) }
-        ann.post_call(Server.requests.ask("RING01", :left_index, :exchange(9), ""))
-      })
-
+    change = Server.requests.ask("RING01", :left_index, :exchange(9), "")
+    race([agent.new_call(approval), ann.new_call(change)], replies => {
       expect replies.count(reply => reply.status() == 200) == 1
       if replies[0].status() == 200 {
         expect sizes_of(ann) == [8, 11]

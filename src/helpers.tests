@@ -1,10 +1,11 @@
 // Every helper that the tests of several files share, apart from `play` in main.tests. One that
 // only one file needs is private to that file.
 import calls { ExportCall, Seen }
+import tasks
 import test_tabs { BrowserTab, css }
 import extra/data_table { Query }
 import server/scenarios {
-  Checkpoint, Reply, TestClient, anonymous, as_user, becomes_true, checkpoint, last_as_reply,
+  Call, Checkpoint, Reply, TestClient, anonymous, as_user, becomes_true, checkpoint, last_as_reply,
 }
 import ../share/advice { Remedy }
 import ../share/catalog { RingSize }
@@ -158,6 +159,14 @@ pub fn fill_file(customer: TestClient, from: Int, to: Int) {
   for line in from..to {
     _ = customer.send(Server.rings.register("FLOOD{line}", 8, :silver))
   }
+}
+
+// ## Races
+
+// Sends the calls together, in many different orders. `check` gets their replies, as they're
+// listed.
+pub fn race(rivals: [Call], check: fn([Reply])) {
+  simulate(only: [], () => check(tasks.map_index(rivals.size, i => rivals[i].send())))
 }
 
 // ## On the page

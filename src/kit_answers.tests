@@ -1,9 +1,9 @@
-import tasks
 import test_tabs { css }
 import server/scenarios { checkpoint, wait }
 import ./desk
 import ./helpers {
-  customer_id, history_of, invited, joined, open_file, order_kit, order_of, signed_in, standing_of,
+  customer_id, history_of, invited, joined, open_file, order_kit, order_of, race, signed_in,
+  standing_of,
 }
 import ./main { play }
 
@@ -40,15 +40,12 @@ test "of two agents who answer together, one succeeds and the other is told why"
     expect mika.send(Server.desk.counts()).kits_to_send == 1
     wait(20s)
     since = checkpoint()
-    simulate(only: [], () => {
-      replies = tasks.map_index(2, i => {
-        if i == 0 {
-          return mika.post_call(Server.kit_answers.record_sent(id, second))
-        }
+    rivals = [
+      mika.new_call(Server.kit_answers.record_sent(id, second)),
+      aino.new_call(Server.kit_answers.decline(id, second, "We've run out.")),
+    ]
 
-        aino.post_call(Server.kit_answers.decline(id, second, "We've run out."))
-      })
-
+    race(rivals, replies => {
       if standing_of(ann) is :sent(_) {
         expect replies[0].status() == 200 and replies[1].contains("already been recorded as sent")
       } else {
@@ -66,15 +63,12 @@ test "an order is either sent or withdrawn, if both are tried together" with sce
   play(() => {
     (ann, agent, id) = (joined("ann"), signed_in("admin"), customer_id("ann"))
     order = order_kit(ann)
-    simulate(only: [], () => {
-      replies = tasks.map_index(2, i => {
-        if i == 0 {
-          return agent.post_call(Server.kit_answers.record_sent(id, order))
-        }
+    rivals = [
+      agent.new_call(Server.kit_answers.record_sent(id, order)),
+      ann.new_call(Server.kit_orders.withdraw(order)),
+    ]
 
-        ann.post_call(Server.kit_orders.withdraw(order))
-      })
-
+    race(rivals, replies => {
       is_sent = standing_of(ann) is :sent(_)
       expect replies.map(it => it.status()) == if is_sent { [200, 400] } else { [400, 200] }
     })

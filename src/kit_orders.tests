@@ -1,8 +1,7 @@
-import tasks
 import test_tabs { css }
 import server/scenarios { kill, start, wait }
 import ./helpers {
-  ann_waiting, approving, customer_id, fill_file, history_of, joined, order_kit, request_for,
+  ann_waiting, approving, customer_id, fill_file, history_of, joined, order_kit, race, request_for,
   signed_in, standing_of, try_kit,
 }
 import ./kit_answers
@@ -46,8 +45,8 @@ test "one order waits at a time, until its customer withdraws it" with scenarios
 test "of two orders that a customer places together, one is taken" with scenarios {
   play(() => {
     ann = joined("ann")
-    simulate(only: [], () => {
-      replies = tasks.map_index(2, _ => ann.post_call(Server.kit_orders.place("Torikatu 2, Oulu")))
+    ordering = Server.kit_orders.place("Torikatu 2, Oulu")
+    race([ann.new_call(ordering), ann.new_call(ordering)], replies => {
       expect replies.map(it => it.status()).sorted() == [200, 400] and history_of("ann").size == 1
     })
   })

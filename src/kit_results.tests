@@ -1,9 +1,8 @@
-import tasks
 import test_tabs { css }
 import server/scenarios { TestClient, kill, start }
 import ./customers
 import ./helpers {
-  ann_waiting, approving, ask_for, customer_id, history_of, joined, open_file, report_fit,
+  ann_waiting, approving, ask_for, customer_id, history_of, joined, open_file, race, report_fit,
   request_for, signed_in, try_kit, try_ring,
 }
 import ./main { play }
@@ -171,9 +170,8 @@ test "a kit report is either taken back or counted by an approval, and never bot
     try_ring(ann, "RING01", 8, :tight)
     _ = try_kit(ann, [(9, :loose)])
     ask_for(ann, "RING01", :refund)
-    calls = [(agent, approving(ann, "RING01")), (copy ann, Server.reports.take_back(2))]
-    simulate(only: [], () => {
-      replies = tasks.map_index(2, i => calls[i].0.post_call(calls[i].1))
+    (approval, taking_back) = (approving(ann, "RING01"), Server.reports.take_back(2))
+    race([agent.new_call(approval), ann.new_call(taking_back)], replies => {
       is_taken_back = ann.send(Server.reports.mine())[1].is_crossed_out
       expect replies.map(it => it.status()) == if is_taken_back { [400, 200] } else { [200, 400] }
     })

@@ -1,11 +1,10 @@
-import tasks
 import test_tabs { css }
 import server/scenarios { anonymous, checkpoint }
 import server/two_worlds
 import ./customers
 import ./helpers {
-  ann_waiting, customer_id, id_of, invited, mailed_code, open_file, pry, request_for, signed_in,
-  try_ring,
+  ann_waiting, customer_id, id_of, invited, mailed_code, open_file, pry, race, request_for,
+  signed_in, try_ring,
 }
 import ./main { play }
 import ./people
@@ -138,12 +137,8 @@ test "an invitation can be withdrawn once its own notes are deleted" with scenar
 test "of a note and a withdrawal that are sent together, exactly one gets through" with scenarios {
   play(() => {
     (admin, (mika, _), id) = (signed_in("admin"), invited("mika", :agent), invite("dan"))
-    simulate(only: [], () => {
-      replies = tasks.map_index(2, i => {
-        if i == 0 { return admin.post_call(Server.notes.add(id, "Rang twice.")) }
-        mika.post_call(Server.people.withdraw(id))
-      })
-
+    (writing, withdrawing) = (Server.notes.add(id, "Rang twice."), Server.people.withdraw(id))
+    race([admin.new_call(writing), mika.new_call(withdrawing)], replies => {
       has_note = not admin.send(Server.notes.list(id)).is_empty()
       expect replies.map(it => it.status()) == if has_note { [200, 400] } else { [404, 200] }
       expect (admin.post_call(Server.customers.file(id)).status() == 200) == has_note

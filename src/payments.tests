@@ -1,11 +1,10 @@
-import tasks
 import test_tabs { css }
 import extra/data_table { Query }
 import server/scenarios { TestClient, checkpoint, kill, start, wait }
 import ./desk { Status }
 import ./helpers {
-  approving, ask_for, history_of, invited, joined, open_file, report_fit, reporting, signed_in,
-  stage_of, try_ring,
+  approving, ask_for, history_of, invited, joined, open_file, race, report_fit, reporting,
+  signed_in, stage_of, try_ring,
 }
 import ./main { play }
 import ./records { Tray }
@@ -61,8 +60,7 @@ test "of two agents who record a payment together, one succeeds and the other is
     (_, agents) = (ann_owed(), ["mika", "aino"].map(name => invited(name, :agent).0))
     wait(20s)
     since = checkpoint()
-    simulate(only: [], () => {
-      replies = tasks.map_index(2, i => agents[i].post_call(Server.payments.record("RING01")))
+    race(agents.map(agent => agent.new_call(Server.payments.record("RING01"))), replies => {
       expect replies.map(it => it.status()).sorted() == [200, 400]
       expect replies.count(it => it.contains("payment has already been recorded")) == 1
       expect cases_in(:to_pay) == [] and cases_in(:closed) == [("RING01", :refunded)]
