@@ -6,8 +6,8 @@ import ../share/catalog { RingSize }
 import ../share/fingers { Finger }
 import ./desk
 import ./helpers {
-  ann_waiting, approving, ask_for, choices_on, invited, joined, open_file, race, report_fit,
-  reporting, request_for, signed_in, stage_of, try_kit, try_ring, type_serials,
+  ann_waiting, approving, ask_for, choices_on, invited, joined, mail_since, open_file, race,
+  report_fit, reporting, request_for, signed_in, stage_of, try_kit, try_ring, type_serials,
 }
 import ./main { play }
 
@@ -308,9 +308,8 @@ test "an exchange for the neighboring size gives that size everywhere, through a
       == ["Admin approved an exchange for size 9", "ann asked for size 9"]
     sent = ann.send(Server.rings.one("RING02"))
     expect sent.size == 9 and sent.finish is :copper
-    wait(20s)
-    expect since.outgoing_calls("MAIL ann@example.com").map(it => it.header("subject"))
-      == ["Your size 9 is on its way"]
+    expect mail_since(since).map(it => (it.to, it.subject))
+      == [("ann@example.com", "Your size 9 is on its way")]
 
     hers = ann.open_tab("/rings/RING01")
     expect hers.is_visible("Your exchange for size 9 is approved")
@@ -368,8 +367,7 @@ test "one slip in a replacement's serial number approves nothing" with scenarios
     type_serials(desk, 11, "RING02", again: "RING20")
     desk.click("Approve the exchange")
     expect desk.is_visible("The two serial numbers don't match. Check both against the ring.")
-    wait(20s)
-    expect stage_of(ann, "RING01") is :requested(_) and since.outgoing_calls("MAIL").is_empty()
+    expect mail_since(since) == [] and stage_of(ann, "RING01") is :requested(_)
 
     if each(true, false) {
       for serial in ["RING02", "RING20"] { _ = ann.send(Server.rings.register(serial, 8, :gold)) }

@@ -6,6 +6,7 @@ import test_tabs { BrowserTab, css }
 import extra/data_table { Query }
 import server/scenarios {
   Call, Checkpoint, Reply, TestClient, anonymous, as_user, becomes_true, checkpoint, last_as_reply,
+  wait,
 }
 import ../share/advice { Remedy }
 import ../share/catalog { RingSize }
@@ -159,6 +160,20 @@ pub fn fill_file(customer: TestClient, from: Int, to: Int) {
   for line in from..to {
     _ = customer.send(Server.rings.register("FLOOD{line}", 8, :silver))
   }
+}
+
+// ## Mail
+
+pub data Mail { to: Text, subject: Text, text: Text }
+
+// Waits for whatever is still queued, and gives each mail that has been sent to anyone.
+pub fn mail_since(since: Checkpoint) -> List<Mail> {
+  wait(20s)
+  since.outgoing_calls("MAIL").map(sent => {
+    to = sent.header("to")
+    expect sent.text.starts_with("MAIL {to} ")  // The relay is given the same address.
+    Mail { to, subject: sent.header("subject"), text: sent.body }
+  })
 }
 
 // ## Races

@@ -2,8 +2,8 @@ import test_tabs { css }
 import server/scenarios { checkpoint, wait }
 import ./desk
 import ./helpers {
-  customer_id, history_of, invited, joined, open_file, order_kit, order_of, race, signed_in,
-  standing_of,
+  customer_id, history_of, invited, joined, mail_since, open_file, order_kit, order_of, race,
+  signed_in, standing_of,
 }
 import ./main { play }
 
@@ -53,8 +53,8 @@ test "of two agents who answer together, one succeeds and the other is told why"
       }
 
       expect mika.send(Server.desk.counts()).kits_to_send == 0
-      wait(20s)
-      expect history_of("ann").size == 4 and since.outgoing_calls("MAIL ann@example.com").size == 1
+      expect mail_since(since).map(it => it.to) == ["ann@example.com"]
+      expect history_of("ann").size == 4
     })
   })
 }

@@ -1,9 +1,10 @@
 import calls { Edit, ExportCall, Seen }
-import server/scenarios { Checkpoint, checkpoint, last_as_reply, wait }
+import server/scenarios { checkpoint }
 import ../share/advice { Remedy }
 import ./answers
 import ./helpers {
-  ann_waiting, approving, ask_for, customer_id, joined, order_kit, request_for, signed_in, try_ring,
+  Mail, ann_waiting, approving, ask_for, customer_id, joined, mail_since, order_kit, request_for,
+  signed_in, try_ring,
 }
 import ./kit_answers
 import ./main { play }
@@ -11,59 +12,15 @@ import ./notes
 import ./payments
 import ./returns
 
-// The lines of the one mail that Ann has been sent.
-fn letter_since(since: Checkpoint) -> List<Text> {
-  wait(20s)
-  sent = since.outgoing_calls("MAIL ann@example.com")
-  expect sent.size == 1
-  last_as_reply(sent).body.lines().filter(line => not line.is_blank()).map(line => Text(line))
-}
-
-test "a customer is mailed when their request is declined, approved and closed" with scenarios {
-  play(() => {
-    (ann, agent) = (ann_waiting(), signed_in("admin"))
-    var since = checkpoint()
-    agent.send(Server.answers.decline("RING01", request_for(ann, "RING01"), "No such order."))
-    expect letter_since(since)
-      == ["About ring RING01: No such order.", "https://app.example/rings/RING01"]
-
-    since = checkpoint()
-    ask_for(ann, "RING01", :exchange(11))
-    agent.send(approving(ann, "RING01", "RING02"))
-    expect letter_since(since)[0]
-      == "Your exchange is approved. Please send ring RING01 back by 2027-03-31."
-
-    since = checkpoint()
-    agent.send(Server.returns.record("RING01"))
-    expect letter_since(since)[0] == "Ring RING01 has arrived. That completes your exchange."
-  })
-}
-
-test "a refund that two agents approve is announced once" with scenarios {
-  play(() => {
-    (ann, agent) = (joined("ann"), signed_in("admin"))
-    try_ring(ann, "RING01", 13, :tight)
-    ask_for(ann, "RING01", :refund)
-    (since, call) = (checkpoint(), approving(ann, "RING01"))
-    agent.send(call)
-    expect signed_in("admin").send(call) fails _
-    expect letter_since(since)[0]
-      == "Please send ring RING01 back by 2027-03-31. We'll refund you when it arrives."
-  })
-}
-
-// Each mail that has been sent to anyone, as its recipient, its subject and its text.
-fn mail_since(since: Checkpoint) -> List<(Text, Text, Text)> {
-  wait(20s)
-  since.outgoing_calls("MAIL").map(it => (it.header("to"), it.header("subject"), copy it.body))
+fn letter_to_ann(subject: Str, text: Str, page: Str = "rings/RING01") -> Mail {
+  Mail { to: "ann@example.com", subject, text: "{text}\n\nhttps://app.example/{page}\n" }
 }
 
 // Expects the call to send Ann this letter, and nothing else to anyone.
-fn expect_letter(call: ExportCall<()>, subject: Text, text: Str, page: Str = "rings/RING01") {
+fn expect_letter(call: ExportCall<()>, subject: Str, text: Str, page: Str = "rings/RING01") {
   since = checkpoint()
   signed_in("admin").send(call)
-  expect mail_since(since)
-    == [("ann@example.com", subject, "{text}\n\nhttps://app.example/{page}\n")]
+  expect mail_since(since) == [letter_to_ann(subject, text, page: page)]
 }
 
 test "each letter is word for word the same, with a note or without" with scenarios {
@@ -83,7 +40,10 @@ test "each letter is word for word the same, with a note or without" with scenar
       "About ring RING01: No such order.",
     )
 
+    since = checkpoint()
     ask_for(ann, "RING01", remedy)
+    expect mail_since(since) == []
+
     send_back = "Please send ring RING01 back by 2027-03-31."
     (subject, approved, closing): (Text, Text, Text) = if is_refund {
       (
@@ -137,6 +97,19 @@ test "so is each letter about a kit order" with scenarios {
       "We've posted your sizing kit, which is yours to keep. Tell us what you find with it.",
       page: "kit",
     )
+  })
+}
+
+test "a refund that two agents approve is announced once" with scenarios {
+  play(() => {
+    (ann, agent) = (joined("ann"), signed_in("admin"))
+    try_ring(ann, "RING01", 13, :tight)
+    ask_for(ann, "RING01", :refund)
+    (since, call) = (checkpoint(), approving(ann, "RING01"))
+    agent.send(call)
+    expect signed_in("admin").send(call) fails _
+    text = "Please send ring RING01 back by 2027-03-31. We'll refund you when it arrives."
+    expect mail_since(since) == [letter_to_ann("Your refund is approved", text)]
   })
 }
 

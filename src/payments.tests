@@ -3,8 +3,8 @@ import extra/data_table { Query }
 import server/scenarios { TestClient, checkpoint, kill, start, wait }
 import ./desk { Status }
 import ./helpers {
-  approving, ask_for, history_of, invited, joined, open_file, race, report_fit, reporting,
-  signed_in, stage_of, try_ring,
+  approving, ask_for, history_of, invited, joined, mail_since, open_file, race, report_fit,
+  reporting, signed_in, stage_of, try_ring,
 }
 import ./main { play }
 import ./records { Tray }
@@ -65,10 +65,8 @@ test "of two agents who record a payment together, one succeeds and the other is
       expect replies.count(it => it.contains("payment has already been recorded")) == 1
       expect cases_in(:to_pay) == [] and cases_in(:closed) == [("RING01", :refunded)]
       expect refund_counts() == (0, 1) and history_of("ann").count(it => it is :paid) == 1
-
-      wait(20s)
-      expect since.outgoing_calls("MAIL ann@example.com").map(it => Text(it.body.lines()[0]))
-        == ["We've paid your refund for ring RING01."]
+      expect mail_since(since).map(it => (it.to, Text(it.text.lines()[0])))
+        == [("ann@example.com", "We've paid your refund for ring RING01.")]
     })
   })
 }
