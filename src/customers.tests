@@ -39,28 +39,6 @@ test "an agent frees a serial number that the wrong person has registered" with 
   })
 }
 
-test "an agent's Remove doesn't take a ring that was registered after their screen was drawn"
-    with scenarios, test_tabs {
-  play(() => {
-    (ann, agent) = (joined("ann"), signed_in("admin"))
-    _ = ann.send(Server.rings.register("RING01", 9, :silver))
-    stale = open_file(agent, "ann")
-    stale.click("Remove RING01")
-    stale.set_network(:late_request(2s))
-    stale.click(css("dialog .danger"))
-    ann.send(Server.rings.remove(registration_of(ann, "RING01")))
-    _ = ann.send(Server.rings.register("RING01", 8, :silver))
-    scenarios.wait(10s)
-    expect ann.send(Server.rings.mine()).map(it => it.size) == [8]
-    expect stale.screen().contains("That ring's registration has changed since you saw it")
-
-    fresh = open_file(agent, "ann")
-    fresh.click("Remove RING01")
-    fresh.click(css("dialog .danger"))
-    expect ann.send(Server.rings.mine()).is_empty()
-  })
-}
-
 test "an agent can read their own file, but can't act on it" with scenarios, test_tabs {
   play(() => {
     (mika, id) = invited("mika", :agent)

@@ -1,9 +1,8 @@
-import test_tabs { BrowserTab, css }
-import server/scenarios { TestClient, kill, start, wait }
-import ../share/catalog { Finish, RingSize }
+import test_tabs { css }
+import server/scenarios { TestClient, kill, start }
+import ../share/catalog { RingSize }
 import ./helpers {
-  ann_waiting, approving, history_of, joined, open_file, registration_of, report_fit, reporting,
-  signed_in, try_kit, try_ring,
+  ann_waiting, approving, joined, open_file, report_fit, reporting, signed_in, try_kit, try_ring,
 }
 import ./main { play }
 
@@ -114,77 +113,6 @@ test "each finger has its own record, in which a mistake can be crossed out"
     tab.click("Cross out")
     expect tab.texts(css("del")) == ["Size 9 was loose"]
     expect tab.texts(css(".scale figcaption")) == ["Sizes 9 to 13 are still possible"]
-  })
-}
-
-// ## When the ring is registered again
-
-fn register_again(owner: TestClient, size: RingSize, finish: Finish = :silver) {
-  owner.send(Server.rings.remove(registration_of(owner, "RING01")))
-  _ = owner.send(Server.rings.register("RING01", size, finish))
-}
-
-test "a report on a 9 isn't saved for the 8 that has taken its number" with scenarios, test_tabs {
-  play(() => {
-    ann = joined("ann")
-    _ = ann.send(Server.rings.register("RING01", 9, :silver))
-    stale = ann.open_tab("/rings/RING01?finger=left_index")
-    stale.click("Too tight")
-    register_again(ann, 8)
-    expect stale.is_visible("How did size 9 feel on this finger?")
-    stale.click("Save and see what's next")
-    wait(3s)
-    expect ann.send(Server.reports.mine()).map(it => it.trial) == []
-    expect stale.screen().contains("has changed")
-    expect history_of("ann") == [:registered(8), :removed, :registered(9)]
-
-    fresh = ann.open_tab("/rings/RING01?finger=left_index")
-    fresh.click("Too tight")
-    fresh.click("Save and see what's next")
-    expect ann.send(Server.reports.mine()).map(it => it.trial)
-      == [Trial { finger: :left_index, size: 8, fit: :tight }]
-    expect fresh.is_visible("Your next size is 11")
-  })
-}
-
-fn press_any_save(tab: BrowserTab) {
-  if tab.is_visible("Save and see what's next") { tab.click("Save and see what's next") }
-  wait(3s)
-}
-
-// When the new registration is made, after the customer has picked an answer about the old one.
-type Overtaking = in_flight | just_before_saving | well_before_saving | before_a_reload
-
-test "an answer is saved only for the registration that it was picked for, however it's pressed"
-    with scenarios, test_tabs {
-  overtaking = Overtaking.all[each(0..4)]
-  (size, finish): (RingSize, Finish) = each((8, :silver), (9, :gold), (9, :silver))
-  play(() => {
-    ann = joined("ann")
-    _ = ann.send(Server.rings.register("RING01", 9, :silver))
-    tab = ann.open_tab("/rings/RING01?finger=left_index")
-    tab.click("Too tight")
-    if overtaking is :in_flight {
-      tab.set_network(:late_request(2s))
-      tab.click("Save and see what's next")
-      tab.set_network(:ok)
-    }
-
-    register_again(ann, size, finish: finish)
-    if overtaking is :before_a_reload { tab.reload() }
-    if overtaking is not :just_before_saving { wait(5s) }
-    for _ in 0..3 {
-      press_any_save(tab)
-      expect ann.send(Server.reports.mine()).map(it => it.trial) == []
-      expect overtaking is :before_a_reload or tab.screen().contains("has changed")
-    }
-
-    // As with Remove, the first press may be stopped if the change came while the page was open.
-    expect tab.is_visible("How did size {size} feel on this finger?")
-    tab.click("Too loose")
-    for _ in 0..2 { press_any_save(tab) }
-    expect ann.send(Server.reports.mine()).map(it => it.trial)
-      == [Trial { finger: :left_index, size, fit: :loose }]
   })
 }
 

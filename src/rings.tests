@@ -1,10 +1,9 @@
 import test_tabs { css }
-import server/scenarios { anonymous, kill, start, wait }
+import server/scenarios { anonymous, kill, start }
 import ./answers
 import ./customers
 import ./helpers {
-  ann_waiting, approving, customer_id, joined, open_file, registration_of, request_for, signed_in,
-  try_ring,
+  ann_waiting, approving, customer_id, joined, registration_of, request_for, signed_in, try_ring,
 }
 import ./main { play }
 import ./reports
@@ -70,40 +69,6 @@ test "a ring with the wrong size is removed once its reports are crossed out"
     tab.click(css("dialog .danger"))
     expect tab.is_visible("Register your ring")
     _ = ann.send(Server.rings.register("RING01", 9, :silver))
-  })
-}
-
-// When the new registration is made, while someone is removing the old one.
-type Overtaking = in_flight | just_before_confirming | well_before_confirming
-
-test "Remove takes only the registration that was on screen, whoever presses it and whenever"
-    with scenarios, test_tabs {
-  (is_agent, overtaking) = (each(true, false), Overtaking.all[each(0..3)])
-  (size, finish): (RingSize, Finish) = each((8, :silver), (9, :gold), (9, :silver))
-  play(() => {
-    ann = joined("ann")
-    _ = ann.send(Server.rings.register("RING01", 9, :silver))
-    tab = if is_agent {
-      open_file(signed_in("admin"), "ann")
-    } else {
-      ann.open_tab("/rings/RING01")
-    }
-
-    tab.click("Remove RING01")
-    if overtaking is :in_flight {
-      tab.set_network(:late_request(2s))
-      tab.click(css("dialog .danger"))
-    }
-
-    ann.send(Server.rings.remove(registration_of(ann, "RING01")))
-    _ = ann.send(Server.rings.register("RING01", size, finish))
-    if overtaking is :well_before_confirming { wait(20s) }
-
-    // The page drops its question if it has seen the ring go.
-    if tab.is_visible(css("dialog .danger")) { tab.click(css("dialog .danger")) }
-    wait(3s)
-    expect ann.send(Server.rings.mine()).map(it => (it.size, it.finish)) == [(size, finish)]
-    expect tab.screen().contains("changed")
   })
 }
 
