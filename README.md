@@ -85,7 +85,7 @@ Open http://127.0.0.1:8081. Sign in as that admin to see the desk, and create a 
 - that the order which is shown is the latest, and when the earlier kits were sent
 - everything that the page shows, such as which requests are outdated, and what an agent is told beside one that isn't for the suggested size. Its choices, when it recommends the kit, and when it says that a ring fits, are compared with plain models
 
-The races are each tried in only a few orders. `stet test src/answers.tests --for 1m` tries thousands, and so does the same for src/kit_answers.tests.
+The races are each tried in only a few orders. `stet test src/answer_races.tests --for 1m` tries thousands, and so does the same for src/kit_answers.tests.
 
 The desk's trays and the People screen read all of their rows for each page that they show. By hand, a page took under 0.1 s with 20,000 people, or with 15,000 cases in a tray. The server reads a full file in 0.02 s. One account can save about 4 MB, but nothing of this app's limits how many accounts one person opens.
 

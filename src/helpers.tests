@@ -101,6 +101,10 @@ pub fn try_kit(customer: TestClient, marks: [(RingSize, Fit)], on: Finger = :lef
   customer.send(Server.kit_results.enter(on, Map.of(marks, it => it)))
 }
 
+pub fn sizes_of(customer: TestClient) -> List<Int> {
+  customer.send(Server.rings.mine()).map(ring => Int(ring.size)).sorted()
+}
+
 // ## Requests and their answers
 
 pub fn ask_for(customer: TestClient, serial: Str, remedy: Remedy) {
@@ -193,6 +197,13 @@ pub fn sign_in_by_form(tab: BrowserTab, name: Str, password: Str) {
 }
 
 pub fn choices_on(tab: BrowserTab) -> List<Text> { tab.texts(css(".offer form button")) }
+
+pub fn button_for(remedy: Remedy) -> Text {
+  match remedy {
+    :exchange(size) => "Ask for size {size}"
+    :refund => "Ask for a refund"
+  }
+}
 
 // Types the replacement's serial number in both fields of a request's card, unless `again` differs.
 pub fn type_serials(desk: BrowserTab, size: RingSize, serial: Str, again: Str? = none) {
