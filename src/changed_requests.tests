@@ -11,6 +11,8 @@ import ./main { play }
 import ./requests
 import ./rings
 
+// ## While the agent is approving
+
 fn typed_serials(desk: BrowserTab, size: RingSize) -> List<Text> {
   [desk.value("Serial number of the new size {size}"), desk.value("The same serial number again")]
 }
@@ -135,5 +137,59 @@ test "a serial number is only shown, and saved, for the size that it was typed f
       }
       else => expect request_for(ann, "RING01").value.remedy is :refund
     }
+  })
+}
+
+test "the serial fields start empty on the card of a request that follows a withdrawal"
+    with scenarios, test_tabs {
+  play(() => {
+    ann = ann_waiting()
+    desk = open_file(signed_in("admin"), "ann")
+    type_serials(desk, 11, "RING02")
+    ann.send(Server.requests.withdraw("RING01", request_for(ann, "RING01")))
+    wait(5s)
+    expect desk.count(css(".task")) == 0
+
+    ask_for(ann, "RING01", :exchange(9))
+    wait(5s)
+    expect typed_serials(desk, 9) == ["", ""]
+  })
+}
+
+// ## While the agent is declining
+
+fn begin_declining() -> BrowserTab {
+  desk = open_file(signed_in("admin"), "ann")
+  desk.click("Decline…")
+  desk.type("Reason", "No elevens left.")
+  desk
+}
+
+test "a reason that was typed for an 11 stays in its dialog, and a press doesn't decline the 9"
+    with scenarios, test_tabs {
+  play(() => {
+    (ann, desk) = (ann_waiting(), begin_declining())
+    ask_for(ann, "RING01", :exchange(9))
+    wait(5s)
+    expect desk.texts(css(".task > hgroup h2")) == ["Exchange size 8 for 9"]
+
+    desk.click("Decline")
+    expect desk.has_text(css("dialog .form-error"), "has changed")
+    expect desk.value("Reason") == "No elevens left."
+    expect request_for(ann, "RING01").value.remedy == :exchange(9)
+  })
+}
+
+test "the dialog goes with a withdrawn request's card, and doesn't come back with the next"
+    with scenarios, test_tabs {
+  play(() => {
+    (ann, desk) = (ann_waiting(), begin_declining())
+    ann.send(Server.requests.withdraw("RING01", request_for(ann, "RING01")))
+    wait(5s)
+    expect desk.count(css(".task, dialog")) == 0
+
+    ask_for(ann, "RING01", :exchange(each(9, 11)))
+    wait(5s)
+    expect desk.count(css(".task")) == 1 and desk.count(css("dialog")) == 0
   })
 }

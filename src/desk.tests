@@ -2,12 +2,14 @@ import calls { Seen }
 import test_tabs { BrowserTab, css }
 import server/scenarios { wait }
 import ./helpers {
-  ann_waiting, approving, ask_for, customer_id, joined, order_kit, report_fit, signed_in, try_ring,
+  ann_waiting, approving, ask_for, customer_id, history_of, invited, joined, order_kit, report_fit,
+  signed_in, try_kit, try_ring,
 }
 import ./kit_answers
 import ./kit_orders { Order }
 import ./main { play }
 import ./payments
+import ./people
 import ./returns
 
 fn column(tab: BrowserTab, position: Int) -> List<Text> {
@@ -72,6 +74,35 @@ test "a request is shown as outdated on any page, and a settled one never is" wi
     report_fit(ann, "RING03", :left_index, :loose)
     away = agent.send(Server.desk.cases(:to_come_back, Query {}))
     expect away.rows.map(it => it.status) == [:expected]
+  })
+}
+
+test "an outdated request is shown as that on every desk, even its own customer's"
+    with scenarios, test_tabs {
+  play(() => {
+    agents = [invited("mika", :agent).0, signed_in("admin")]
+    mika = agents[0]
+    try_ring(mika, "RING01", 8, :tight)
+    ask_for(mika, "RING01", :exchange(11))
+    expect agents.map(agent => column(agent.open_tab("/desk"), 6)) == [["Your own"], ["Ready"]]
+
+    _ = try_kit(mika, [(11, :loose)])
+    expect agents.map(agent => column(agent.open_tab("/desk"), 6)) == [["Outdated"], ["Outdated"]]
+  })
+}
+
+test "a refund is still ready once the ring has fitted another finger, and its customer is disabled"
+    with scenarios, test_tabs {
+  play(() => {
+    (ann, admin) = (refund_waiting("ann", "RING01"), signed_in("admin"))
+    report_fit(ann, "RING01", :right_index, :good)
+    admin.send(Server.people.set_disabled(customer_id("ann"), true))
+
+    tab = admin.open_tab("/desk")
+    expect column(tab, 6) == ["Ready"]
+    tab.click("ann")
+    tab.click("Approve the refund")
+    expect history_of("ann")[0] == :approved(:refund)
   })
 }
 

@@ -157,6 +157,27 @@ test "an agent's answer doesn't pass to an order that has replaced the one that 
   })
 }
 
+test "the dialog that declines an order keeps to it, even once another has replaced it"
+    with scenarios, test_tabs {
+  play(() => {
+    ann = joined("ann")
+    first = order_kit(ann)
+    tab = open_file(signed_in("admin"), "ann")
+    tab.click("Decline the order…")
+    tab.type("Reason", "We've run out.")
+    ann.send(Server.kit_orders.withdraw(first))
+    _ = order_kit(ann, address: "Torikatu 2, Oulu")
+    wait(20s)
+    expect tab.texts(css(".address")) == ["Torikatu 2, Oulu"]
+    expect tab.texts(css("dialog blockquote")) == ["Kirkkokatu 1, Oulu"]
+
+    for _ in 0..2 {
+      tab.click("Decline")
+      expect tab.is_visible("That order has been withdrawn.") and standing_of(ann) is :waiting
+    }
+  })
+}
+
 test "an agent who is still declining is told that another has sent the kit"
     with scenarios, test_tabs {
   play(() => {

@@ -50,6 +50,22 @@ test "a mark is skipped only if it repeats its size's latest kit report that cou
   })
 }
 
+test "going back to an earlier size that fitted moves the suggestion only once the later is crossed out"
+    with scenarios, test_tabs {
+  play(() => {
+    bo = joined("bo")
+    try_ring(bo, "RING01", 8, :tight)
+    expect [RingSize(10), 11, 10].map(size => try_kit(bo, [(size, :good)])) == [1, 1, 0]
+    expect bo.open_tab("/rings/RING01").is_visible("Your next size is 11")
+    expect ask_for(bo, "RING01", :exchange(10)) fails e and e.message.ends_with("is 11.")
+
+    bo.send(Server.reports.take_back(3))
+    expect bo.open_tab("/rings/RING01").is_visible("Your next size is 10")
+    ask_for(bo, "RING01", :exchange(10))
+    expect ask_for(bo, "RING01", :exchange(11)) fails e and e.message.ends_with("is 10.")
+  })
+}
+
 test "an entry that's empty, out of order, out of range or marks a size twice is refused whole"
     with scenarios {
   play(() => {
@@ -72,7 +88,7 @@ test "an entry that's empty, out of order, out of range or marks a size twice is
   })
 }
 
-// As the ticket words it, by reading along the row of sizes.
+// As NOTES.md words it, by reading along the row of sizes.
 fn plainly_runs_in_order(take fits: List<Fit>) -> Bool {
   while fits.first() == :tight { _ = fits.remove(0) }
   while fits.last() == :loose { _ = fits.pop() }

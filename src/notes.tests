@@ -1,4 +1,5 @@
 import test_tabs { css }
+import extra/data_table { Query }
 import server/scenarios { anonymous, checkpoint }
 import server/two_worlds
 import ./customers
@@ -131,6 +132,24 @@ test "an invitation can be withdrawn once its own notes are deleted" with scenar
 
     mika.send(Server.people.withdraw(dan))
     expect mika.send(Server.customers.file(dan)) fails e and e.kind is :not_found
+  })
+}
+
+test "a disabled agent's note can't be deleted, so its invitee can only be disabled"
+    with scenarios {
+  play(() => {
+    (admin, (mika, mika_id), eve) = (signed_in("admin"), invited("mika", :agent), invite("eve"))
+    mika.send(Server.notes.add(eve, "Rang twice."))
+    admin.send(Server.people.set_disabled(mika_id, true))
+
+    [note] = admin.send(Server.notes.list(eve)) else panic("she has one note")
+    expect note.text == "Rang twice."
+    expect admin.send(Server.notes.delete(eve, Seen.of(note))) fails e and e.kind is :forbidden
+    expect admin.send(Server.people.withdraw(eve)) fails e and e.message == has_notes
+
+    admin.send(Server.people.set_disabled(eve, true))
+    expect admin.send(Server.people.list(Query { search: "eve" })).rows.map(it => it.is_disabled)
+      == [true]
   })
 }
 
