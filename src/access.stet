@@ -11,6 +11,8 @@ pub check Customer { pub readonly id: Text }
 
 pub fn themselves(user: User) -> Customer { Customer { id: user.id } }
 
+pub fn is_caller(customer: Customer, tx: Tx) -> Bool { customer.id == tx.user_id }
+
 // Gives each with its serial number.
 pub fn rings(db: State, customer: Customer) -> List<(Text, Ring)> {
   db.rings.all_with_key(it => it.owner, customer.id).to_list()
@@ -47,9 +49,17 @@ pub fn report(db: State, customer: Customer, number: Int) -> Report {
   db.reports.get((customer.id, number)) else fail calls.not_found("There's no such report.")
 }
 
+// The rings whose approval may settle a report: the one that it's on, or any if it's from the kit.
+pub fn rings_that_may_settle(db: State, customer: Customer, saved: Report) -> List<(Text, Ring)> {
+  serial = saved.serial else return rings(db, customer)
+  [(serial, ring_of(db, customer.id, serial))]
+}
+
+pub fn own_ring(db: State, user: User, serial: Str) -> Ring { ring_of(db, user.id, serial) }
+
 // Someone else's ring gets the same answer as one that doesn't exist.
-pub fn own_ring(db: State, user: User, serial: Str) -> Ring {
-  if db.rings.get(serial) is some(ring) and ring.owner_id == user.id { return ring }
+fn ring_of(db: State, owner_id: Str, serial: Str) -> Ring {
+  if db.rings.get(serial) is some(ring) and ring.owner_id == owner_id { return ring }
   fail calls.not_found("You have no ring with that serial number.")
 }
 

@@ -60,7 +60,7 @@ test "requests are listed with the oldest first, and can be searched and sorted"
   })
 }
 
-test "a request is shown as outdated on any page, and a settled one never is" with scenarios {
+test "a request is shown as outdated on any page, and an approved one never is" with scenarios {
   play(() => {
     (_, ann, agent) = (refund_waiting("zoe", "RING09"), ann_waiting(), signed_in("admin"))
     try_ring(ann, "RING02", 11, :loose)

@@ -5,7 +5,7 @@ import ../share/fingers { Finger }
 import ../share/sizing { Fit, Trial }
 import ./access { Customer }
 import ./history
-import ./records { Approval, Report, Stamp }
+import ./records { Approval, Report, Ring, Stamp }
 import ./rings { Registration }
 import ./state { State }
 
@@ -28,28 +28,32 @@ pub fn last_number(db: State, customer_id: Str) -> Int {
 }
 
 // Gives each with its ring's serial number.
-fn approvals_of(db: State, customer: Customer) -> List<(Text, Approval)> {
-  access.rings(db, customer).filter_map(((serial, ring)) => (serial, try ring.approval()))
+fn approvals_in(owned: [(Text, Ring)]) -> List<(Text, Approval)> {
+  owned.filter_map(((serial, ring)) => (serial, try ring.approval()))
 }
 
-// A ring's reports are settled by its own approval, and the kit's by the next one for their finger.
-fn is_settled(approvals: [(Text, Approval)], number: Int, report: Report) -> Bool {
-  approvals.any(((approved_serial, approval)) => match report.serial {
+// A report is settled once an approval may rest on it, and then only another agent can cross it
+// out. A ring's reports are settled by its own approval, and the kit's by the next for their
+// finger.
+fn settled_by(approvals: [(Text, Approval)], number: Int, report: Report) -> read Approval? {
+  from approvals
+
+  approvals.first_where(((approved_serial, approval)) => match report.serial {
     some(serial) => serial == approved_serial
     none => approval.request.finger == report.trial.finger and number <= approval.last_report
-  })
+  })?.1
 }
 
 // Gives the oldest first.
 pub fn shown_for(db: State, customer: Customer) -> List<ShownReport> {
-  approvals = approvals_of(db, customer)
+  approvals = approvals_in(access.rings(db, customer))
   access.reports(db, customer).map(((number, report)) => ShownReport {
     number,
     serial: report.serial,
     trial: report.trial,
     at: report.at,
     is_crossed_out: report.crossed_out is not none,
-    is_settled: is_settled(approvals, number, report),
+    is_settled: settled_by(approvals, number, report) is not none,
   })
 }
 
@@ -93,7 +97,7 @@ export mutation add(
   serial = seen.value.serial
   ring = access.own_ring(db, user, serial)
   rings.check_registration(seen, ring, "your report wasn't saved")
-  rings.check_unsettled(ring)
+  rings.check_unapproved(ring)
   trial = Trial { finger, size: ring.size, fit }
   earlier = db.reports.all().under(user.id).values()
 
@@ -105,26 +109,25 @@ export mutation add(
   history.record(edit db, tx, user.id, serial, :reported(trial))
 }
 
-// Crosses out one of the customer's own reports, which they made by mistake. Once it's settled,
-// that takes an agent.
+// Crosses out one of the customer's own reports, which they made by mistake.
 export mutation take_back(user: User, edit db: State, edit tx: Tx, number: Int) {
-  customer = access.themselves(user)
-  report = access.report(db, customer, number)
-  if report.crossed_out is not none { return }
-  if report.serial is some(serial) {
-    rings.check_unsettled(access.own_ring(db, user, serial))
-  } else if is_settled(approvals_of(db, customer), number, report) {
-    fail calls.invalid(
-      "An exchange or a refund has been approved for that finger since, so crossing this out takes an agent."
-    )
-  }
-
-  cross_out(edit db, tx, customer, number)
+  cross_out(edit db, tx, access.themselves(user), number)
 }
 
 pub fn cross_out(edit db: State, tx: Tx, customer: Customer, number: Int) {
   report = access.report(db, customer, number)
   if report.crossed_out is not none { return }
+  if access.is_caller(customer, tx) { check_unsettled(db, customer, number, report) }
+
   db.reports.put((customer.id, number), Report { ..report, crossed_out: Stamp(tx) })
   history.record(edit db, tx, customer.id, report.serial, :crossed_out(report.trial))
+}
+
+fn check_unsettled(db: State, customer: Customer, number: Int, report: Report) {
+  approvals = approvals_in(access.rings_that_may_settle(db, customer, report))
+  approval = settled_by(approvals, number, report) else return
+  fail calls.invalid(match report.serial {
+    some(_) => rings.already_approved(approval)
+    none => "An exchange or a refund has been approved for that finger since, so crossing this out takes an agent."
+  })
 }

@@ -43,7 +43,7 @@ export mutation ask(
   }
 
   ring = access.own_ring(db, user, serial)
-  rings.check_unsettled(ring)
+  rings.check_unapproved(ring)
   if ring.stage is :requested(_) and not may_replace { fail calls.invalid(asking.not_sent) }
   check_on_offer(db.choices_for(serial, ring, finger), remedy)
   if ring.stage is :requested(waiting) and waiting.finger == finger and waiting.remedy == remedy {
@@ -87,7 +87,7 @@ export mutation withdraw(
 
 // Returns the request that's waiting for an answer, or else says what has become of it.
 pub fn waiting_request(ring: Ring) -> Request {
-  rings.check_unsettled(ring)
+  rings.check_unapproved(ring)
   match ring.stage {
     :requested(request) => request
     :declined(_, _) => fail calls.invalid("That request has already been declined.")

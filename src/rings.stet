@@ -149,7 +149,7 @@ export mutation remove(user: User, edit db: State, edit tx: Tx, seen: Seen<Regis
 pub fn unregister(edit db: State, tx: Tx, seen: Seen<Registration>, ring: Ring) {
   serial = seen.value.serial
   check_registration(seen, ring, "it wasn't removed")
-  check_unsettled(ring)
+  check_unapproved(ring)
   if reason_to_keep(db, serial, ring) is some(reason) { fail calls.invalid(reason) }
   db.rings.remove(serial)
   history.record(edit db, tx, ring.owner_id, serial, :removed)
@@ -181,10 +181,13 @@ pub fn read_unused_serial(db: State, typed: Str) -> serials.Serial {
 }
 
 // Refuses a ring that has had its one exchange or refund.
-pub fn check_unsettled(ring: Ring) {
-  approval = ring.approval() else return
-  fail calls.invalid(match approval.request.remedy {
+pub fn check_unapproved(ring: Ring) {
+  if ring.approval() is some(approval) { fail calls.invalid(already_approved(approval)) }
+}
+
+pub fn already_approved(approval: Approval) -> Text {
+  match approval.request.remedy {
     :exchange(_) => "That ring has already been exchanged."
     :refund => "That ring's refund has already been approved."
-  })
+  }
 }

@@ -136,8 +136,8 @@ pub fn approvals_can_help(before: State, after: State) -> Bool {
   })
 }
 
-// A customer can't cross out a settled ring's reports. So this keeps them from being offered a size
-// that they've sent back, whatever becomes of their other rings.
+// An approval settles its ring's reports. So this keeps a customer from being offered a size that
+// they've sent back, whatever becomes of their other rings.
 pub fn approvals_rest_on_own_reports(before: State, after: State) -> Bool {
   all_new_approvals(before, after, (serial, ring, approval) => {
     reports = after.reports.all().under(ring.owner_id).values()

@@ -131,7 +131,7 @@ pub State is saved_state.Stored {
     proved require kept_reports
 
     kept_reported_rings = tx.keeps_rule(
-      "a new report is on the kit, or on its customer's own unsettled ring and in its size",
+      "a new report is on the kit, or on its customer's own unapproved ring and in its size",
       rules.reports_are_on_own_rings(before, after),
     )
     proved require kept_reported_rings

@@ -155,8 +155,8 @@ test "a report that's been crossed out stays so" {
   ).contains("only be crossed out")
 }
 
-test "a new report is on its customer's own unsettled ring, and has that ring's size" {
-  (report, rule) = (report_of(8, :loose), "own unsettled ring")
+test "a new report is on its customer's own unapproved ring, and has that ring's size" {
+  (report, rule) = (report_of(8, :loose), "own unapproved ring")
   expect broken_by("bo", db => db.reports.put(("bo", 1), report)).contains(rule)
   expect broken_by("ann", before: exchanged(), db => db.reports.put(("ann", 3), report))
     .contains(rule)
@@ -176,7 +176,7 @@ test "a kit report needs no ring, and can't pass for a ring's" {
   expect broken_by("ann", db => db.reports.put(("ann", 3), mislabeled)).contains("on the kit")
 }
 
-test "crossing out is in the caller's name, and takes another agent once the ring is settled" {
+test "crossing out is in the caller's name, and takes another agent once the ring has an approval" {
   expect broken_by("ann", db => force_cross_out(edit db, "mika")).contains("crossing out")
 
   refund = approval_of(:refund)

@@ -22,11 +22,6 @@ view CustomerScreen(id: Text) at "/customers/{id}" in Shell {
   live file = await Server.customers.file(id)
   live all_notes = await Server.notes.list(id)
   live events = await Server.history.list(id)
-  live correctable: List<Int> = if @file.may_act {
-    @file.reports.map(report => report.number)
-  } else {
-    []
-  }
 
   <title>{@file.name}</title>
   <a class="back" href="/desk"><Icon name={icons.arrow_left}/>"Desk"</a>
@@ -59,7 +54,7 @@ view CustomerScreen(id: Text) at "/customers/{id}" in Shell {
         <FingerRecord
           finger={finger}
           all_reports={@file.reports}
-          correctable={@correctable}
+          correctable={if @file.may_act { :every_report } else { :nothing }}
           on.cross_out={await Server.customers.cross_out(id, value)}
         />
       }

@@ -19,7 +19,7 @@ pub view Disagreement(ring: ShownRing, my_reports: List<ShownReport>, finger: Fi
     for report in @against {
       <ReportRow
         report={report}
-        may_cross_out={not report.is_settled}
+        correctable={:unsettled}
         on.cross_out={await Server.reports.take_back(report.number)}
       />
     }

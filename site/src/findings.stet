@@ -34,11 +34,6 @@ pub fn against(all: [ShownReport], ring: ShownRing, finger: Finger) -> List<Show
   all.filter(it => not it.is_crossed_out and sizing.rules_out(it.trial, finger, ring.size))
 }
 
-// The numbers of the reports that their customer can cross out.
-pub fn unsettled(all: [ShownReport]) -> List<Int> {
-  all.filter(report => not report.is_settled).map(report => report.number)
-}
-
 // The finger that a ring was last reported on.
 pub fn last_finger(all: [ShownReport], serial: Str) -> Finger? {
   all.last_where(report => report.serial == serial and not report.is_crossed_out)?.trial.finger
@@ -66,9 +61,4 @@ pub fn registration(ring: ShownRing) -> Registration {
     finish: ring.finish,
     added_at: ring.added_at,
   }
-}
-
-// Whether a ring has had its exchange or refund.
-pub fn is_settled(ring: ShownRing) -> Bool {
-  ring.stage is :approved(_) | :returned(_, _) | :paid(_, _, _)
 }

@@ -7,11 +7,13 @@ import ./findings
 import ./size_scale { SizeScale }
 import ./words
 
-// The reports whose numbers are in `correctable` can be crossed out.
+// Which reports the person who's looking can cross out.
+pub type Correctable = every_report | unsettled | nothing
+
 pub view FingerRecord(
   finger: Finger,
   all_reports: List<ShownReport>,
-  correctable: List<Int>,
+  correctable: Correctable,
   on.cross_out: Int,
 ) {
   <article class="card stack finger-record" aria-label={finger.title()}>
@@ -21,7 +23,7 @@ pub view FingerRecord(
       for report in all_reports if report.trial.finger == finger {
         <ReportRow
           report={report}
-          may_cross_out={correctable.has(report.number)}
+          correctable={correctable}
           on.cross_out={await on.cross_out(report.number)}
         />
       }
@@ -29,8 +31,10 @@ pub view FingerRecord(
   </article>
 }
 
-pub view ReportRow(report: ShownReport, may_cross_out: Bool, on.cross_out) {
+pub view ReportRow(report: ShownReport, correctable: Correctable, on.cross_out) {
   live finding = words.finding_title(report.trial)
+  live may_cross_out =
+    correctable is :every_report or (correctable is :unsettled and not report.is_settled)
 
   <li tabindex="-1">
     <div>
@@ -40,7 +44,7 @@ pub view ReportRow(report: ShownReport, may_cross_out: Bool, on.cross_out) {
         if report.is_crossed_out { " · crossed out" }
       </small>
     </div>
-    if may_cross_out and not report.is_crossed_out {
+    if @may_cross_out and not report.is_crossed_out {
       <button
         class="ghost small"
         aria-label="Cross out: {@finding}"

@@ -8,7 +8,6 @@ import ./layout { Shell }
 
 view FingersScreen(edit finger: Finger? = none) at "/fingers" in Shell {
   live my_reports = await Server.reports.mine()
-  live unsettled = findings.unsettled(@my_reports)
   live shown_fingers: List<Finger> = if @finger is some(chosen) {
     [chosen]
   } else {
@@ -38,7 +37,7 @@ view FingersScreen(edit finger: Finger? = none) at "/fingers" in Shell {
         <FingerRecord
           finger={shown}
           all_reports={@my_reports}
-          correctable={@unsettled}
+          correctable={:unsettled}
           on.cross_out={await Server.reports.take_back(value)}
         />
       }

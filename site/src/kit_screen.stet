@@ -32,7 +32,7 @@ view KitScreen(edit finger: Finger? = none) at "/kit" in Shell {
         <FingerRecord
           finger={chosen}
           all_reports={@my_reports}
-          correctable={findings.unsettled(@my_reports)}
+          correctable={:unsettled}
           on.cross_out={await Server.reports.take_back(value)}
         />
       </div>

@@ -38,9 +38,13 @@ view RingScreen(serial: Text, edit finger: Finger? = none) at "/rings/{serial}" 
     }
   </header>
   <Progress ring={@ring} my_reports={@my_reports}/>
-  if not findings.is_settled(@ring) {
+  if not is_approved(@ring) {
     <Fitting ring={@ring} my_reports={@my_reports} chosen={@chosen} on.choose={@finger = value}/>
   }
+}
+
+fn is_approved(ring: ShownRing) -> Bool {
+  ring.stage is :approved(_) | :returned(_, _) | :paid(_, _, _)
 }
 
 // The finger to show until the customer chooses one.
