@@ -2,12 +2,13 @@
 import calls { Seen }
 import time
 import server/backend { Now, Staff, Tx }
+import ../share/ring_details { Registration }
 import ./access
 import ./account
 import ./deadlines
 import ./kit_orders { ShownOrder }
 import ./reports { ShownReport }
-import ./rings { Registration, ShownRing }
+import ./rings { ShownRing }
 import ./state { database, State }
 
 // `may_act` is false in an agent's own file.

@@ -12,6 +12,7 @@ import ../share/advice { Remedy }
 import ../share/catalog { RingSize }
 import ../share/fingers { Finger }
 import ../share/joining { anyone_may_join }
+import ../share/ring_details { Registration }
 import ../share/sizing { Fit }
 import ./account
 import ./answers
@@ -26,7 +27,7 @@ import ./reports
 import ./requests
 import ./reset
 import ./returns
-import ./rings { Registration, ShownStage }
+import ./rings { ShownStage }
 import ./roles { Role }
 
 // ## People
@@ -77,8 +78,7 @@ pub fn customer_id(name: Str) -> Text { id_of(signed_in("admin"), name) }
 // ## Rings and reports
 
 pub fn registration_of(owner: TestClient, serial: Str) -> Seen<Registration> {
-  ring = owner.send(Server.rings.one(serial))
-  Seen.of(Registration { serial, size: ring.size, finish: ring.finish, added_at: ring.added_at })
+  Seen.of(owner.send(Server.rings.one(serial)).registration())
 }
 
 // A report on the ring as it's registered now.

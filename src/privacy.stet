@@ -8,6 +8,7 @@ import server/store
 import ../share/advice { Remedy }
 import ../share/catalog { Finish, RingSize }
 import ../share/fingers { Finger }
+import ../share/ring_details { Registration }
 import ../share/sizing { Fit }
 import ./account
 import ./kit_orders { Order, ShownOrder }
@@ -15,7 +16,7 @@ import ./kit_results { Marks }
 import ./records { Address, Message, Note, Request }
 import ./reports { ShownReport }
 import ./requests
-import ./rings { Registration, ShownRing }
+import ./rings { ShownRing }
 import ./state { State }
 
 // Every export that takes a `User` and the store. Add a case for each new one.

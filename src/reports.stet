@@ -2,11 +2,12 @@
 import calls { Seen }
 import server/backend { Tx, User }
 import ../share/fingers { Finger }
+import ../share/ring_details { Registration }
 import ../share/sizing { Fit, Trial }
 import ./access { Customer }
 import ./history
 import ./records { Approval, Report, Ring, Stamp }
-import ./rings { Registration }
+import ./rings
 import ./state { State }
 
 pub data ShownReport {

@@ -4,6 +4,7 @@ import time
 import server/backend { Tx, User }
 import ../share/catalog { Finish, RingSize }
 import ../share/fingers { Finger }
+import ../share/ring_details { Registration, RingDetails }
 import ./access { Customer }
 import ./history
 import ./records { Approval, Request, Ring }
@@ -25,16 +26,7 @@ pub type ShownStage =
   | returned(Outcome, Moment)
   | paid(outcome: Outcome, returned_at: Moment, paid_at: Moment)
 
-pub data ShownRing {
-  key serial: Text,
-  size: RingSize,
-  finish: Finish,
-  added_at: Moment,
-  replaces: Text?,
-  sent_for: Finger?,  // The finger that a replacement's size was chosen for.
-  stage: ShownStage,
-  is_removable: Bool,
-}
+pub type ShownRing = RingDetails<ShownStage>
 
 fn outcome_of(approval: Approval) -> Outcome {
   Approval { request, stamp, return_due, replacement, last_report: _ } = approval
@@ -111,10 +103,6 @@ export mutation register(
   history.record(edit db, tx, user.id, unused, :registered(size))
   unused
 }
-
-// A serial number can be removed and registered again, so it takes all of this to say which ring
-// someone saw.
-pub data Registration { serial: Text, size: RingSize, finish: Finish, added_at: Moment }
 
 // The customer has this very registration.
 pub spec fn is_registered(db: State, owner_id: Str, seen: Registration) -> Bool {

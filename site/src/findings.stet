@@ -4,7 +4,7 @@ import ../../share/fingers { Finger }
 import ../../share/sizing { Trial }
 import ../../src/records { Request }
 import ../../src/reports { ShownReport }
-import ../../src/rings { Registration, ShownRing }
+import ../../src/rings { ShownRing }
 
 pub fn trials(all: [ShownReport]) -> List<Trial> {
   all.filter(report => not report.is_crossed_out).map(report => report.trial)
@@ -52,13 +52,4 @@ pub fn fingers_tried(all: [ShownReport]) -> List<Finger> {
 // Whether the reports have changed so that a waiting request can no longer be approved.
 pub fn is_outdated(request: Request, ring: ShownRing, all: [ShownReport]) -> Bool {
   not choices(all, ring, request.finger).has(request.remedy)
-}
-
-pub fn registration(ring: ShownRing) -> Registration {
-  Registration {
-    serial: ring.serial,
-    size: ring.size,
-    finish: ring.finish,
-    added_at: ring.added_at,
-  }
 }

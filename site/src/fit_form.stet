@@ -5,7 +5,6 @@ import ../../share/sizing { Fit }
 import ../../src/reports
 import ../../src/rings { ShownRing }
 import ./changes
-import ./findings
 
 table answer(fit: Fit) -> (Str, Str) {
   :tight => ("Too tight", "It pinches, or is hard to get over the knuckle.")
@@ -15,7 +14,7 @@ table answer(fit: Fit) -> (Str, Str) {
 }
 
 pub view FitForm(ring: ShownRing, finger: Finger, on.save) {
-  live registration = findings.registration(ring)
+  live registration = ring.registration()
   live decision = calls.deciding_on(@registration)
   live earlier = changes.previous(@registration)
 

@@ -1,11 +1,11 @@
 // The button that removes a ring that was registered by mistake.
 import calls { Seen }
 import widgets/dialog
-import ../../src/rings { Registration, ShownRing }
-import ./findings
+import ../../share/ring_details { Registration }
+import ../../src/rings { ShownRing }
 
 pub view RemoveRingButton(ring: ShownRing, on.remove: Seen<Registration>) {
-  live decision = calls.deciding_on(findings.registration(ring))
+  live decision = calls.deciding_on(ring.registration())
 
   <button
     class="ghost small"
