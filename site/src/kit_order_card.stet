@@ -1,18 +1,19 @@
 // A customer's latest kit order, with what an agent needs in order to answer it.
 import calls { Seen }
 import locale
-import widgets/dialog
 import widgets/toasts
 import ../../src/customers { File }
 import ../../src/kit_answers
 import ../../src/kit_orders { Order, ShownOrder }
+import ./answer_dialogs { DeclineDialog, RecordDialog }
 import ./order_summary { OrderSummary }
 
 pub view KitOrderCard(id: Text, file: File, latest: ShownOrder) {
   live decision = calls.deciding_on(latest.order)
 
-  // A dialog keeps to the order that it was opened for. It stays even if that stops waiting, so
-  // that the agent is told why, since they may have posted the kit.
+  // If the order changes, a dialog keeps to the one that it was opened for, however often it's
+  // pressed. If that stops waiting, the dialog stays, so that the agent is told why, since they may
+  // have posted the kit.
   var sending: Order? = none
   var declining: Order? = none
 
@@ -40,55 +41,32 @@ pub view KitOrderCard(id: Text, file: File, latest: ShownOrder) {
       </div>
     }
     if @sending is some(order) {
-      <SentDialog id={id} seen={seen(order)} on.close={@sending = none}/>
+      <RecordDialog
+        label="Record the kit as sent"
+        question="Have you posted a kit to this address?"
+        consequence="The customer will be told that it's on its way."
+        accept="It's posted"
+        address={order.address}
+        on.record={
+          await Server.kit_answers.record_sent(id, seen(order))
+          toasts.show("Recorded as sent", kind: :success)
+          @sending = none
+        }
+        on.close={@sending = none}
+      />
     }
     if @declining is some(order) {
-      <DeclineDialog id={id} seen={seen(order)} on.close={@declining = none}/>
+      <DeclineDialog
+        title="Decline this order"
+        consequence="The customer will read your reason, and can order again."
+        address={order.address}
+        on.decline={
+          await Server.kit_answers.decline(id, seen(order), value)
+          toasts.show("Declined")
+          @declining = none
+        }
+        on.close={@declining = none}
+      />
     }
   </article>
-}
-
-view SentDialog(id: Text, seen: Seen<Order>, on.close) {
-  <dialog.AlertDialog aria-label="Record the kit as sent" on.close={on.close()}>
-    <form
-      on.submit={
-        await Server.kit_answers.record_sent(id, seen)
-        toasts.show("Recorded as sent", kind: :success)
-        on.close()
-      }
-    >
-      <hgroup>
-        <h2>"Have you posted a kit to this address?"</h2>
-        <p>"The customer will be told that it's on its way. This can't be undone."</p>
-      </hgroup>
-      <blockquote>{seen.value.address}</blockquote>
-      <footer>
-        <button type="button" on.click={on.close()}>"Cancel"</button>
-        <button class="primary">"It's posted"</button>
-      </footer>
-    </form>
-  </dialog.AlertDialog>
-}
-
-view DeclineDialog(id: Text, seen: Seen<Order>, on.close) {
-  <dialog.Dialog aria-label="Decline this order" on.close={on.close()}>
-    <form
-      on.submit={
-        await Server.kit_answers.decline(id, seen, form)
-        toasts.show("Declined")
-        on.close()
-      }
-    >
-      <hgroup>
-        <h2>"Decline this order"</h2>
-        <p>"The customer will read your reason, and can order again."</p>
-      </hgroup>
-      <blockquote>{seen.value.address}</blockquote>
-      <div><label>"Reason" <textarea name="reason" required autofocus></textarea></label></div>
-      <footer>
-        <button type="button" on.click={on.close()}>"Cancel"</button>
-        <button class="danger">"Decline"</button>
-      </footer>
-    </form>
-  </dialog.Dialog>
 }

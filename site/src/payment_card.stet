@@ -1,10 +1,10 @@
 // A refund whose ring is back, with the button that records its payment.
 import locale
-import widgets/dialog
 import widgets/toasts
 import ../../src/customers { File }
 import ../../src/payments
 import ../../src/rings { ShownRing }
+import ./answer_dialogs { RecordDialog }
 import ./unreturned { UnreturnedWarning }
 
 // Draws nothing unless the ring has a refund to pay.
@@ -34,30 +34,21 @@ pub view PaymentCard(file: File, ring: ShownRing) {
     </article>
   }
 
-  // The card goes as soon as another agent records the payment, and would take a `dialog.confirm`
-  // with it. This stays, so that the slower agent is told, since both of them may have paid.
+  // A refund never changes. If another agent records its payment, the card goes, and would take a
+  // `dialog.confirm` with it. This stays, so that the slower agent is told, since both may have
+  // paid.
   if @is_confirming {
-    <PaymentDialog serial={ring.serial} on.close={@is_confirming = false}/>
-  }
-}
-
-view PaymentDialog(serial: Text, on.close) {
-  <dialog.AlertDialog aria-label="Record the payment" on.close={on.close()}>
-    <form
-      on.submit={
-        await Server.payments.record(serial)
+    <RecordDialog
+      label="Record the payment"
+      question="Has the refund for {ring.serial} been paid?"
+      consequence="The customer will be told that it has."
+      accept="It's paid"
+      on.record={
+        await Server.payments.record(ring.serial)
         toasts.show("Payment recorded", kind: :success)
-        on.close()
+        @is_confirming = false
       }
-    >
-      <hgroup>
-        <h2>"Has the refund for {serial} been paid?"</h2>
-        <p>"The customer will be told that it has. This can't be undone."</p>
-      </hgroup>
-      <footer>
-        <button type="button" on.click={on.close()}>"Cancel"</button>
-        <button class="primary">"It's paid"</button>
-      </footer>
-    </form>
-  </dialog.AlertDialog>
+      on.close={@is_confirming = false}
+    />
+  }
 }

@@ -1,6 +1,5 @@
 // A request that's waiting, with what an agent needs in order to answer it.
-import calls { Seen }
-import widgets/dialog
+import calls
 import widgets/relative_time { RelativeTime }
 import widgets/toasts
 import ../../share/sizing
@@ -8,6 +7,7 @@ import ../../src/answers
 import ../../src/customers { File }
 import ../../src/records { Request }
 import ../../src/rings { ShownRing }
+import ./answer_dialogs { DeclineDialog }
 import ./changes
 import ./findings
 import ./layout { Field }
@@ -60,8 +60,19 @@ pub view RequestCard(file: File, ring: ShownRing, request: Request) {
         on.decline={@is_declining = true}
       />
     }
+    // If the request changes, the dialog follows it and keeps its reason, but the next press is
+    // stopped to say so. If it stops waiting, as once it's declined, the dialog goes with this
+    // card.
     if @is_declining {
-      <DeclineDialog serial={ring.serial} seen={@decision.seen} on.close={@is_declining = false}/>
+      <DeclineDialog
+        title="Decline this request"
+        consequence="The customer will read your reason, and can ask again."
+        on.decline={
+          await Server.answers.decline(ring.serial, @decision.seen, value)
+          toasts.show("Declined")
+        }
+        on.close={@is_declining = false}
+      />
     }
   </article>
 }
@@ -95,25 +106,4 @@ view AnswerForm(serial: Text, request: Request, is_outdated: Bool, on.decline) {
       <button type="button" on.click={on.decline()}>"Decline…"</button>
     </div>
   </form>
-}
-
-view DeclineDialog(serial: Text, seen: Seen<Request>, on.close) {
-  <dialog.Dialog aria-label="Decline this request" on.close={on.close()}>
-    <form
-      on.submit={
-        await Server.answers.decline(serial, seen, form)
-        toasts.show("Declined")
-      }
-    >
-      <hgroup>
-        <h2>"Decline this request"</h2>
-        <p>"The customer will read your reason, and can ask again."</p>
-      </hgroup>
-      <div><label>"Reason" <textarea name="reason" required autofocus></textarea></label></div>
-      <footer>
-        <button type="button" on.click={on.close()}>"Cancel"</button>
-        <button class="danger">"Decline"</button>
-      </footer>
-    </form>
-  </dialog.Dialog>
 }
