@@ -42,23 +42,20 @@ export query counts(staff: Staff, db: State, now: Now) -> Counts {
 
 pub type Status = ready | outdated | your_own | expected | overdue | unpaid | exchanged | refunded
 
-// What a case about a ring is for.
-pub data Deal { ring_size: Int, finger: Finger, remedy: Remedy, return_due: time.Date? }
-
-// `since` is when the case came into its tray. A kit order has no serial number and no deal.
-pub data Case {
-  customer_id: Text,
-  customer: Text,
-  serial: Text?,
-  deal: Deal?,
-  since: Moment,
-  status: Status,
+// The ring that a case is about, and what's been asked for in its place.
+pub data Deal {
+  serial: Text,
+  ring_size: Int,
+  finger: Finger,
+  remedy: Remedy,
+  return_due: time.Date?,
 }
+
+// `since` is when the case came into its tray. A kit order has no deal.
+pub data Case { customer_id: Text, customer: Text, deal: Deal?, since: Moment, status: Status }
 
 pub Case is fields.Fields
 
-// Unless the query says otherwise, whoever has waited longest is first, but the closed tray begins
-// with the latest.
 export query cases(
   staff: Staff,
   db: State,
@@ -66,61 +63,75 @@ export query cases(
   tray: Tray,
   query: Query,
 ) -> ServerPage<Case> {
-  (wanted, today) = (Search(query), deadlines.today(now))
-  var found = if tray is :kits_to_send {
-    access.kits_to_send(db, staff).map(((key, order)) => order_case(db, staff, key.0, order))
-  } else {
-    access.rings_in(db, staff, tray)
-      .filter_map(((serial, ring)) => case_of(db, staff, today, serial, ring))
-  }
-
-  found.retain(it => wanted.finds(it.customer, it.serial else ""))
-
-  order = query.order(if tray is :closed { "-since" } else { "since" })
-  found.sort_by(it => it.since)
-  if order.field == "customer" { text_order.sort_by(edit found, it => it.customer) }
-  if order.is_descending { found.reverse() }
+  var page = find_page(cases_in(db, staff, deadlines.today(now), tray), tray, query)
 
   // This reads all of a customer's reports for each request, so it's left until there are few.
-  var page = query.page_of(found)
   for edit row in page.rows {
-    if row.serial is some(serial) and is_outdated(db, serial) { row.status = :outdated }
+    if is_outdated(db, row) { row.status = :outdated }
   }
 
   page
 }
 
-fn is_outdated(db: State, serial: Str) -> Bool {
-  ring = db.rings.get(serial) else panic("a case's ring is saved")
-  ring.stage is :requested(request)
-    and not db.choices_for(serial, ring, request.finger).has(request.remedy)
+// Unless the query says otherwise, whoever has waited longest is first, but the closed tray begins
+// with the latest.
+fn find_page(take found: List<Case>, tray: Tray, query: Query) -> ServerPage<Case> {
+  wanted = Search(query)
+  found.retain(it => wanted.finds(it.customer, it.deal?.serial else ""))
+
+  order = query.order(if tray is :closed { "-since" } else { "since" })
+  found.sort_by(it => it.since)
+  if order.field == "customer" { text_order.sort_by(edit found, it => it.customer) }
+  if order.is_descending { found.reverse() }
+  query.page_of(found)
 }
 
-fn case_of(db: State, staff: Staff, today: time.Date, serial: Str, ring: Ring) -> Case? {
-  (request, since) = match ring.stage {
-    :requested(waiting) => (waiting, waiting.at)
-    :approved(approval) => (approval.request, approval.stamp.at)
-    :returned(approval, stamp) | :paid(approval, _, stamp) => (approval.request, stamp.at)
-    else => return none
+fn is_outdated(db: State, row: Case) -> Bool {
+  deal = row.deal else return false
+  ring = db.rings.get(deal.serial) else panic("a case's ring is saved")
+  ring.stage is :requested(request)
+    and not db.choices_for(deal.serial, ring, request.finger).has(request.remedy)
+}
+
+// None of these is marked as outdated yet.
+fn cases_in(db: State, staff: Staff, today: time.Date, tray: Tray) -> List<Case> {
+  if tray is :kits_to_send {
+    access.kits_to_send(db, staff).map(((key, order)) => order_case(db, staff, key.0, order))
+  } else {
+    access.rings_in(db, staff, tray)
+      .filter_map(((serial, ring)) => ring_case(db, staff, today, serial, ring))
+  }
+}
+
+fn ring_case(db: State, staff: Staff, today: time.Date, serial: Str, ring: Ring) -> Case? {
+  (request, since, status) = match ring.stage {
+    :in_use | :declined(_, _) => return none
+    :requested(waiting) => (waiting, waiting.at, waiting_status(staff, ring.owner_id))
+    :approved(approval) => (
+      approval.request,
+      approval.stamp.at,
+      if approval.is_overdue(today) { Status.overdue } else { :expected },
+    )
+    :returned(approval, arrival) => (
+      approval.request,
+      arrival.at,
+      if approval.request.remedy is :refund { Status.unpaid } else { :exchanged },
+    )
+    :paid(approval, _, payment) => (approval.request, payment.at, Status.refunded)
   }
 
   Case {
-    serial,
     customer_id: ring.owner_id,
     customer: account.name_of(db, ring.owner_id),
     deal: Deal {
+      serial,
       ring_size: ring.size,
       finger: request.finger,
       remedy: request.remedy,
       return_due: ring.approval()?.return_due,
     },
     since,
-    status: match ring.stage {
-      :approved(approval) => if approval.is_overdue(today) { :overdue } else { :expected }
-      :returned(_, _) => if request.remedy is :refund { :unpaid } else { :exchanged }
-      :paid(_, _, _) => :refunded
-      else => if access.may_act_for(staff, ring.owner_id) { :ready } else { :your_own }
-    },
+    status,
   }
 }
 
@@ -128,9 +139,13 @@ fn order_case(db: State, staff: Staff, customer_id: Str, order: KitOrder) -> Cas
   Case {
     customer_id,
     customer: account.name_of(db, customer_id),
-    serial: none,
     deal: none,
     since: order.at,
-    status: if access.may_act_for(staff, customer_id) { :ready } else { :your_own },
+    status: waiting_status(staff, customer_id),
   }
+}
+
+// For a request or a kit order that hasn't been answered.
+fn waiting_status(staff: Staff, customer_id: Str) -> Status {
+  if access.may_act_for(staff, customer_id) { :ready } else { :your_own }
 }

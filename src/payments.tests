@@ -29,7 +29,9 @@ fn ann_owed() -> TestClient {
 }
 
 fn cases_in(tray: Tray) -> List<(Text?, Status)> {
-  signed_in("admin").send(Server.desk.cases(tray, Query {})).rows.map(it => (it.serial, it.status))
+  signed_in("admin")
+    .send(Server.desk.cases(tray, Query {})).rows
+    .map(it => (it.deal?.serial, it.status))
 }
 
 // How many refunds the desk counts as waiting to be paid, and as closed.

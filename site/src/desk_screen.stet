@@ -9,13 +9,36 @@ import ../../src/records { Tray }
 import ./layout { Shell }
 import ./words
 
-// A tray's title, what its date is, and what it says when it's empty.
-table wording(tray: Tray) -> (Str, Str, Str) {
-  :to_answer    => ("To answer", "Asked", "Every request has been answered.")
-  :to_come_back => ("To come back", "Due back", "No rings are on their way back.")
-  :to_pay       => ("To pay", "Returned", "No refunds are waiting to be paid.")
-  :kits_to_send => ("Kits to send", "Ordered", "No kits are waiting to be sent.")
-  :closed       => ("Closed", "Completed", "No case has been closed yet.")
+data TrayWords { title: Str, date_heading: Str, if_empty: Str }
+
+fn words_for(tray: Tray) -> TrayWords {
+  match tray {
+    :to_answer => TrayWords {
+      title: "To answer",
+      date_heading: "Asked",
+      if_empty: "Every request has been answered.",
+    }
+    :to_come_back => TrayWords {
+      title: "To come back",
+      date_heading: "Due back",
+      if_empty: "No rings are on their way back.",
+    }
+    :to_pay => TrayWords {
+      title: "To pay",
+      date_heading: "Returned",
+      if_empty: "No refunds are waiting to be paid.",
+    }
+    :kits_to_send => TrayWords {
+      title: "Kits to send",
+      date_heading: "Ordered",
+      if_empty: "No kits are waiting to be sent.",
+    }
+    :closed => TrayWords {
+      title: "Closed",
+      date_heading: "Completed",
+      if_empty: "No case has been closed yet.",
+    }
+  }
 }
 
 table badge(status: Status) -> (Str, Literal) {
@@ -34,10 +57,10 @@ fn columns_for(tray: Tray) -> List<Column> {
   if tray is not :kits_to_send {
     columns.push(data_table.column("deal", "Request", has_data: false))
     columns.push(data_table.column("finger", "Finger", has_data: false))
-    columns.push(data_table.column("serial", "Ring", sortable: false))
+    columns.push(data_table.column("deal.serial", "Ring", sortable: false))
   }
 
-  columns.push(data_table.column("since", wording(tray).1))
+  columns.push(data_table.column("since", words_for(tray).date_heading))
   columns.push(data_table.column("status", "Status", sortable: false, cell_class: "card-top"))
   columns
 }
@@ -61,7 +84,7 @@ view DeskScreen(
   live columns = columns_for(@tray)
   live table = data_table.table(
     @found.rows,
-    row => row.serial else row.customer_id,  // A customer has one kit order waiting at most.
+    row => row.deal?.serial else row.customer_id,  // A customer has one kit order waiting at most.
     @columns,
     @query,
     default_sort: if @tray is :closed { "-since" } else { "since" },
@@ -81,7 +104,7 @@ view DeskScreen(
       selected={@tray}
       on.select={(@tray, @sort, @page) = (value, "", 1)}
     >
-      view label(item) { {wording(item).0} }
+      view label(item) { {words_for(item).title} }
     </tabs.Tabs>
     <data_table.Search
       table={@table}
@@ -89,7 +112,11 @@ view DeskScreen(
     />
   </div>
   <tabs.Panel id="trays" class="stack">
-    <data_table.Table table={@table} label={wording(@tray).0} empty={wording(@tray).2}>
+    <data_table.Table
+      table={@table}
+      label={words_for(@tray).title}
+      empty={words_for(@tray).if_empty}
+    >
       view cell(row, field) { <CaseCell row={row} field={field}/> }
     </data_table.Table>
     <data_table.Footer table={@table}/>
@@ -116,7 +143,7 @@ view CaseCell(row: Case, field: Text) {
     "customer" => <a class="row-link" href="/customers/{row.customer_id}">{row.customer}</a>
     "deal" => if row.deal is some(deal) { "{words.deal(deal.ring_size, deal.remedy)}" }
     "finger" => if row.deal is some(deal) { "{deal.finger.title()}" }
-    "serial" => if row.serial is some(serial) { <span class="serial">{serial}</span> }
+    "deal.serial" => if row.deal is some(deal) { <span class="serial">{deal.serial}</span> }
     "since" => {
       if row.status is :expected | :overdue and row.deal?.return_due is some(due) {
         {locale.date(due)}
@@ -124,6 +151,9 @@ view CaseCell(row: Case, field: Text) {
         <RelativeTime at={row.since} is_past={true}/>
       }
     }
-    else => <span class="badge {badge(row.status).1}">{badge(row.status).0}</span>
+    else => {
+      (label, color) = badge(row.status)
+      <span class="badge {color}">{label}</span>
+    }
   }
 }
