@@ -50,7 +50,7 @@ pub view KitOrderCard(id: Text, file: File, latest: ShownOrder) {
         on.record={
           await Server.kit_answers.record_sent(id, seen(order))
           toasts.show("Recorded as sent", kind: :success)
-          @sending = none
+          if @sending == order { @sending = none }
         }
         on.close={@sending = none}
       />
@@ -63,7 +63,7 @@ pub view KitOrderCard(id: Text, file: File, latest: ShownOrder) {
         on.decline={
           await Server.kit_answers.decline(id, seen(order), value)
           toasts.show("Declined")
-          @declining = none
+          if @declining == order { @declining = none }
         }
         on.close={@declining = none}
       />
