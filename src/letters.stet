@@ -48,25 +48,41 @@ pub spec fn tells_of_saved_order(db: State, id: Str, number: Int) -> Bool {
 
 // Queues the letter for this news, if it has one.
 pub fn queue(edit tx: Tx, customer_id: Str, news: News) {
-  (serial, worded): (Text?, (Text, Text)?) = match news {
-    :ring(about, stage) => (about, wording(about, stage))
-    :kit_order(stage) => (none, order_wording(stage))
-  }
-
-  (subject, text) = worded else return
-  Letters {}.add(edit tx, customer_id, Letter { customer_id, serial, subject, text })
+  Wording { subject, text } = news.wording() else return
+  Letters {}.add(edit tx, customer_id, Letter { customer_id, serial: news.serial(), subject, text })
 }
 
-fn wording(serial: Str, stage: Stage) -> (Text, Text)? {
+fn News.serial(self) -> Text? {
+  if self is :ring(serial, _) { serial } else { none }
+}
+
+data Wording { subject: Text, text: Text }
+
+fn News.wording(self) -> Wording? {
+  match self {
+    :ring(serial, stage) => ring_wording(serial, stage)
+    :kit_order(stage) => order_wording(stage)
+  }
+}
+
+fn ring_wording(serial: Str, stage: Stage) -> Wording? {
   match stage {
     :in_use | :requested(_) => none
-    :declined(_, reason) => ("We couldn't approve your request", "About ring {serial}: {reason}")
+    :declined(_, reason) => Wording {
+      subject: "We couldn't approve your request",
+      text: "About ring {serial}: {reason}",
+    }
     :approved(approval) => {
       send_back = "Please send ring {serial} back by {approval.return_due}."
       match approval.request.remedy {
-        :exchange(size) =>
-          ("Your size {size} is on its way", "Your exchange is approved. {send_back}")
-        :refund => ("Your refund is approved", "{send_back} We'll refund you when it arrives.")
+        :exchange(size) => Wording {
+          subject: "Your size {size} is on its way",
+          text: "Your exchange is approved. {send_back}",
+        }
+        :refund => Wording {
+          subject: "Your refund is approved",
+          text: "{send_back} We'll refund you when it arrives.",
+        }
       }
     }
     :returned(approval, _) => {
@@ -75,20 +91,26 @@ fn wording(serial: Str, stage: Stage) -> (Text, Text)? {
         :refund => "Your refund goes to the way that you paid."
       }
 
-      ("We have your old ring", "Ring {serial} has arrived. {closing}")
+      Wording { subject: "We have your old ring", text: "Ring {serial} has arrived. {closing}" }
     }
-    :paid(_, _, _) => ("Your refund has been paid", "We've paid your refund for ring {serial}.")
+    :paid(_, _, _) => Wording {
+      subject: "Your refund has been paid",
+      text: "We've paid your refund for ring {serial}.",
+    }
   }
 }
 
-fn order_wording(stage: OrderStage) -> (Text, Text)? {
+fn order_wording(stage: OrderStage) -> Wording? {
   match stage {
     :waiting | :withdrawn(_) => none
-    :sent(_) => (
-      "Your sizing kit is on its way",
-      "We've posted your sizing kit, which is yours to keep. Tell us what you find with it.",
-    )
-    :declined(reason, _) => ("We couldn't send your sizing kit", "About your order: {reason}")
+    :sent(_) => Wording {
+      subject: "Your sizing kit is on its way",
+      text: "We've posted your sizing kit, which is yours to keep. Tell us what you find with it.",
+    }
+    :declined(reason, _) => Wording {
+      subject: "We couldn't send your sizing kit",
+      text: "About your order: {reason}",
+    }
   }
 }
 
