@@ -12,8 +12,7 @@ import ./rings
 import ./state { State }
 
 // `remedy` is one that the customer was shown. This replaces any request that's waiting, since
-// a later report may have changed what's on offer. For Enter in the message field, the page turns
-// `may_replace` off, in case there's a request that it hasn't heard of.
+// a later report may have changed what's on offer. share/asking.stet explains `may_replace`.
 export mutation ask(
   user: User,
   edit db: State,
@@ -44,7 +43,7 @@ export mutation ask(
 
   ring = access.own_ring(db, user, serial)
   rings.check_unapproved(ring)
-  if ring.stage is :requested(_) and not may_replace { fail calls.invalid(asking.not_sent) }
+  asking.check_may_send(ring.stage is :requested(_), may_replace)
   check_on_offer(db.choices_for(serial, ring, finger), remedy)
   if ring.stage is :requested(waiting) and waiting.finger == finger and waiting.remedy == remedy {
     fail calls.invalid("You've already asked for that. An agent will answer soon.")

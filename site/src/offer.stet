@@ -1,17 +1,13 @@
 // What's proposed once a ring has been tried on a finger.
-import calls
-import ../../share/advice { Alternative, Remedy }
-import ../../share/asking
+import ../../share/advice { Alternative }
 import ../../share/catalog { RingSize }
 import ../../share/fingers { Finger }
 import ../../share/sizing { Trial }
-import ../../src/records { Message }
 import ../../src/reports { ShownReport }
-import ../../src/requests
 import ../../src/rings { ShownRing }
 import ./disagreement { Disagreement }
 import ./findings
-import ./words
+import ./request_form { RequestForm }
 
 pub view Offer(ring: ShownRing, my_reports: List<ShownReport>, finger: Finger, on.choose: Finger) {
   live trials = findings.trials(my_reports)
@@ -87,71 +83,4 @@ fn why(trials: [Trial], finger: Finger, size: RingSize) -> Text {
 
 fn prospect(other: Alternative, ring_size: RingSize) -> Text {
   if other.may_suit_ring { "Size {ring_size} may fit there" } else { "It would need another size" }
-}
-
-// The choices share one form, so that a message goes with whichever is pressed. None of them is a
-// submit button, which Enter in the field would press, so `on.submit` hears only that key.
-view RequestForm(ring: ShownRing, finger: Finger, choices: List<Remedy>) {
-  live waiting = if ring.stage is :requested(request) { some(request) } else { none }
-  live asked = if @waiting?.finger == finger { @waiting?.remedy } else { none }
-
-  fn ask_by_button(remedy: Remedy, message: Message) {
-    await Server.requests.ask(ring.serial, finger, remedy, message, may_replace: true)
-  }
-
-  fn ask_on_enter(message: Message) {
-    if @waiting is not none { fail calls.invalid(asking.not_sent) }
-    await Server.requests.ask(ring.serial, finger, choices[0], message, may_replace: false)
-  }
-
-  if choices is [only] and @asked == only {
-    <Asked remedy={only}/>
-  } else {
-    // allow(unchecked-edit): this makes a new request, and the history keeps the old message
-    <form
-      on.submit={
-        await ask_on_enter(form)
-        form.reset()
-      }
-    >
-      <label>
-        "Anything to add? (optional)"
-        <input name="message" value={@waiting?.message else ""} autocomplete="off"/>
-      </label>
-      for i, remedy in choices key remedy {
-        if i > 0 and remedy is :exchange(neighbor) {
-          <p class="second-choice">
-            if neighbor > ring.size {
-              "Only a little tight? You can go just one size up."
-            } else {
-              "Only a little loose? You can go just one size down."
-            }
-          </p>
-        }
-        if @asked == remedy {
-          <Asked remedy={remedy}/>
-        } else {
-          <div class="row">
-            <button
-              type="button"
-              class.primary={i == 0 and remedy is not :refund}
-              on.click={
-                await ask_by_button(remedy, form)
-                form.reset()
-              }
-            >
-              "Ask for {words.remedy(remedy)}"
-            </button>
-            if @waiting is some(request) {
-              <small>"This replaces your request for {words.remedy(request.remedy)}."</small>
-            }
-          </div>
-        }
-      }
-    </form>
-  }
-}
-
-view Asked(remedy: Remedy) {
-  <p class="status success">"You've asked for {words.remedy(remedy)}."</p>
 }
