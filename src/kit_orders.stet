@@ -77,7 +77,7 @@ export mutation withdraw(user: User, edit db: State, edit tx: Tx, seen: Seen<Ord
 
   order = waiting_order(db, access.themselves(user), seen)
   db.kit_orders.put((user.id, seen.value.number), KitOrder { ..order, stage: :withdrawn(tx.now) })
-  history.record(edit db, tx, user.id, none, :withdrew_order)
+  history.record_even_if_full(edit db, tx, user.id, none, :withdrew_order)
 }
 
 // Returns the order that was seen if it's still waiting, or else says what has become of it.

@@ -1,5 +1,5 @@
-// Proves that the agents' notes make no difference to any reply that a customer gets about their
-// rings. Nothing calls this code.
+// Proves that the agents' notes make no difference to the reply that a customer gets to any of the
+// calls below, about their name, rings, reports, requests or kit orders. Nothing calls this code.
 import calls { Seen }
 import error
 import server/backend { Tx, User }

@@ -81,7 +81,7 @@ export mutation withdraw(
   ring = access.own_ring(db, user, serial)
   seen.check_unchanged(waiting_request(ring))
   db.rings.put(serial, Ring { ..ring, stage: :in_use })
-  history.record(edit db, tx, user.id, serial, :withdrew)
+  history.record_even_if_full(edit db, tx, user.id, serial, :withdrew)
 }
 
 // Returns the request that's waiting for an answer, or else says what has become of it.
