@@ -1,5 +1,7 @@
-// What a change to the saved data may do. Each function compares the State before and after one,
-// and `State.rules` runs them all.
+// What a change to the saved data may do. Each rule compares the State before and after one.
+// `State.rules` runs them in this order, under the same headings, apart from the one about serial
+// numbers, which `State.invariants` runs. They repeat the calls' checks on purpose, in order to
+// check them, so don't merge the two.
 import server/backend { Tx }
 import server/private_rows { Private }
 import ../share/catalog { largest_size, smallest_size }
@@ -7,6 +9,53 @@ import ../share/fingers { Finger }
 import ./records { Approval, Event, KitOrder, Note, Report, Ring }
 import ./roles { Role }
 import ./state { State }
+
+// ## What several rules use
+
+// The caller is an agent or an admin, and isn't this customer.
+fn is_agent_for(customer_id: Str, tx: Tx) -> Bool {
+  tx.role >= Role.agent.rank() and tx.user_id != customer_id
+}
+
+// Tests each approval that the change has made, beside its ring as that was before.
+fn all_new_approvals(before: State, after: State, test: fn(Str, Ring, Approval) -> Bool) -> Bool {
+  after.rings.all_changes(before.rings, (serial, old_ring, new_ring) => {
+    approval = new_ring?.approval() else return true
+    was = old_ring else return false
+    was.approval() is not none or test(serial, was, approval)
+  })
+}
+
+// This reads the saved reports itself, and shares no code with share/sizing.stet, which it checks.
+pub fn is_ruled_out(reports: [Report], finger: Finger, size: Int) -> Bool {
+  reports.any(report => {
+    report.crossed_out is none and report.trial.finger == finger and match report.trial.fit {
+      :tight => size <= report.trial.size
+      :loose => size >= report.trial.size
+      :both => true
+      :good => false
+    }
+  })
+}
+
+pub fn is_every_size_ruled_out(reports: [Report], finger: Finger) -> Bool {
+  claim result == every size in smallest_size..=largest_size { is_ruled_out(reports, finger, size) }
+
+  for size in smallest_size..=largest_size {
+    if not is_ruled_out(reports, finger, size) { return false }
+  }
+
+  true
+}
+
+// ## Names
+
+pub fn staff_set_others_names(before: State, after: State, tx: Tx) -> Bool {
+  after.names.all_changes(before.names, (member_id, _, _) => member_id == tx.user_id)
+    or tx.role >= Role.agent.rank()
+}
+
+// ## A ring's details
 
 // A ring that could be saved under two spellings could be exchanged under each. This doesn't use
 // serials.Serial, so that loosening that type doesn't loosen the rule.
@@ -24,13 +73,7 @@ pub fn rings_stay_the_same(before: State, after: State) -> Bool {
   })
 }
 
-// Replacements have rules of their own, below.
-pub fn customers_register_own_rings(before: State, after: State, tx: Tx) -> Bool {
-  after.rings.all_changes(before.rings, (_, old_ring, new_ring) => {
-    (none, some(ring)) = (old_ring, new_ring) else return true
-    ring.replaces is not none or ring.owner_id == tx.user_id
-  })
-}
+// ## Reports
 
 pub fn reports_are_kept(before: State, after: State, tx: Tx) -> Bool {
   after.reports.all_changes(before.reports, (key, old_report, new_report) => {
@@ -72,6 +115,8 @@ pub fn agents_cross_out_settled_reports(before: State, after: State, tx: Tx) -> 
   })
 }
 
+// ## Requests
+
 pub fn owners_make_requests(before: State, after: State, tx: Tx) -> Bool {
   after.rings.all_changes(before.rings, (_, _, new_ring) => {
     ring = new_ring else return true
@@ -95,6 +140,8 @@ pub fn agents_decline_what_was_asked(before: State, after: State, tx: Tx) -> Boo
   })
 }
 
+// ## Approvals
+
 // A ring has room for one approval. So it can lead to a second only if that's changed or cleared,
 // or if the ring is removed and then registered again.
 pub fn approvals_are_final(before: State, after: State) -> Bool {
@@ -104,25 +151,12 @@ pub fn approvals_are_final(before: State, after: State) -> Bool {
   })
 }
 
-// Tests each approval that the change has made, beside its ring as that was before.
-fn all_new_approvals(before: State, after: State, test: fn(Str, Ring, Approval) -> Bool) -> Bool {
-  after.rings.all_changes(before.rings, (serial, old_ring, new_ring) => {
-    approval = new_ring?.approval() else return true
-    was = old_ring else return false
-    was.approval() is not none or test(serial, was, approval)
-  })
-}
-
 pub fn agents_approve_what_was_asked(before: State, after: State, tx: Tx) -> Bool {
   all_new_approvals(before, after, (_, ring, approval) => {
     ring.stage == :requested(approval.request)
       and is_agent_for(ring.owner_id, tx)
       and approval.stamp.user_id == tx.user_id
   })
-}
-
-fn is_agent_for(customer_id: Str, tx: Tx) -> Bool {
-  tx.role >= Role.agent.rank() and tx.user_id != customer_id
 }
 
 pub fn approvals_can_help(before: State, after: State) -> Bool {
@@ -168,27 +202,7 @@ pub fn remedies_are_on_offer(before: State, after: State) -> Bool {
   })
 }
 
-// This reads the saved reports itself, and shares no code with share/sizing.stet, which it checks.
-pub fn is_ruled_out(reports: [Report], finger: Finger, size: Int) -> Bool {
-  reports.any(report => {
-    report.crossed_out is none and report.trial.finger == finger and match report.trial.fit {
-      :tight => size <= report.trial.size
-      :loose => size >= report.trial.size
-      :both => true
-      :good => false
-    }
-  })
-}
-
-pub fn is_every_size_ruled_out(reports: [Report], finger: Finger) -> Bool {
-  claim result == every size in smallest_size..=largest_size { is_ruled_out(reports, finger, size) }
-
-  for size in smallest_size..=largest_size {
-    if not is_ruled_out(reports, finger, size) { return false }
-  }
-
-  true
-}
+// ## Where a ring comes from
 
 // An exchange adds the ring that it names, and a refund names none.
 pub fn exchanges_send_one_ring(before: State, after: State) -> Bool {
@@ -211,6 +225,16 @@ pub fn replacements_are_approved(before: State, after: State) -> Bool {
     after.rings.get(replaced)?.approval()?.replacement == serial
   })
 }
+
+// This leaves replacements to the two rules above.
+pub fn customers_register_own_rings(before: State, after: State, tx: Tx) -> Bool {
+  after.rings.all_changes(before.rings, (_, old_ring, new_ring) => {
+    (none, some(ring)) = (old_ring, new_ring) else return true
+    ring.replaces is not none or ring.owner_id == tx.user_id
+  })
+}
+
+// ## Returns and payments
 
 pub fn agents_record_returns_once(before: State, after: State, tx: Tx) -> Bool {
   after.rings.all_changes(before.rings, (_, old_ring, new_ring) => {
@@ -237,6 +261,8 @@ pub fn agents_record_payments_once(before: State, after: State, tx: Tx) -> Bool 
   })
 }
 
+// ## Removing a ring
+
 pub fn only_mistakes_are_removed(before: State, after: State, tx: Tx) -> Bool {
   after.rings.all_changes(before.rings, (_, old_ring, new_ring) => {
     (some(ring), none) = (old_ring, new_ring) else return true
@@ -253,6 +279,8 @@ pub fn rings_with_open_records_stay(before: State, after: State) -> Bool {
       and reports.all(report => report.serial != serial or report.crossed_out is not none)
   })
 }
+
+// ## Kit orders
 
 pub fn customers_order_one_kit_at_a_time(before: State, after: State, tx: Tx) -> Bool {
   after.kit_orders.all_changes(before.kit_orders, (key, old_order, new_order) => {
@@ -283,10 +311,56 @@ pub fn kit_orders_stand_alone(before: State, after: State) -> Bool {
   })
 }
 
+// ## Notes
+
+pub fn authors_change_notes(before: State, after: State, tx: Tx) -> Bool {
+  after.notes.all_changes(before.notes, (key, old_note, new_note) => {
+    is_agent_for(key.0, tx)
+      and is_callers_note(old_note, key.0, tx)
+      and is_callers_note(new_note, key.0, tx)
+  })
+}
+
+fn is_callers_note(stored: Private<Note>?, customer_id: Str, tx: Tx) -> Bool {
+  note = stored else return true
+  note.read(private_rows.read_as(customer_id))?.stamp.user_id == tx.user_id
+}
+
+// The agents read notes in a customer's file, which opens only while that customer has a name.
+pub fn notes_stay_in_a_file(before: State, after: State) -> Bool {
+  after.notes.all_changes(before.notes, (key, _, note) => note is none or after.names.has(key.0))
+    and after.names.all_changes(before.names, (id, _, name) => {
+      name is not none or after.notes.count_under(id) == 0
+    })
+}
+
+// ## The history
+
 pub fn history_only_grows(before: State, after: State, tx: Tx) -> Bool {
   after.history.all_changes(before.history, (_, old_event, new_event) => {
     old_event is none and new_event?.stamp.user_id == tx.user_id
   })
+}
+
+pub fn deeds_reach_the_history(before: State, after: State) -> Bool {
+  rings_are_recorded = after.rings.all_changes(before.rings, (_, old_ring, new_ring) => {
+    owner_id = new_ring?.owner_id else old_ring?.owner_id else return true
+    has_new_event(before, after, owner_id)
+  })
+
+  rings_are_recorded
+    and after.reports.all_changes(
+      before.reports,
+      (key, _, _) => has_new_event(before, after, key.0),
+    )
+    and after.kit_orders.all_changes(
+      before.kit_orders,
+      (key, _, _) => has_new_event(before, after, key.0),
+    )
+}
+
+fn has_new_event(before: State, after: State, customer_id: Str) -> Bool {
+  after.history.count_under(customer_id) > before.history.count_under(customer_id)
 }
 
 // Anyone can join, and nothing in a file is ever freed. Each change to a ring, a report or a kit
@@ -319,47 +393,5 @@ fn only_withdraws_order(before: State, after: State, customer_id: Str) -> Bool {
     and after.history.count_under(customer_id) == before.history.count_under(customer_id) + 1
     and after.kit_orders.all_changes(before.kit_orders, (_, _, new_order) => {
       new_order?.stage is some(:withdrawn(_))
-    })
-}
-
-pub fn deeds_reach_the_history(before: State, after: State) -> Bool {
-  rings_are_recorded = after.rings.all_changes(before.rings, (_, old_ring, new_ring) => {
-    owner_id = new_ring?.owner_id else old_ring?.owner_id else return true
-    has_new_event(before, after, owner_id)
-  })
-
-  rings_are_recorded
-    and after.reports.all_changes(
-      before.reports,
-      (key, _, _) => has_new_event(before, after, key.0),
-    )
-    and after.kit_orders.all_changes(
-      before.kit_orders,
-      (key, _, _) => has_new_event(before, after, key.0),
-    )
-}
-
-fn has_new_event(before: State, after: State, customer_id: Str) -> Bool {
-  after.history.count_under(customer_id) > before.history.count_under(customer_id)
-}
-
-pub fn authors_change_notes(before: State, after: State, tx: Tx) -> Bool {
-  after.notes.all_changes(before.notes, (key, old_note, new_note) => {
-    is_agent_for(key.0, tx)
-      and is_callers_note(old_note, key.0, tx)
-      and is_callers_note(new_note, key.0, tx)
-  })
-}
-
-fn is_callers_note(stored: Private<Note>?, customer_id: Str, tx: Tx) -> Bool {
-  note = stored else return true
-  note.read(private_rows.read_as(customer_id))?.stamp.user_id == tx.user_id
-}
-
-// The agents read notes in a customer's file, which opens only while that customer has a name.
-pub fn notes_stay_in_a_file(before: State, after: State) -> Bool {
-  after.notes.all_changes(before.notes, (key, _, note) => note is none or after.names.has(key.0))
-    and after.names.all_changes(before.names, (id, _, name) => {
-      name is not none or after.notes.count_under(id) == 0
     })
 }

@@ -109,20 +109,25 @@ pub State is saved_state.Stored {
   // nothing is saved. `stet prove` also shows that no mutation can break one that's `proved`.
   fn rules(before: State, after: State, edit tx: saved_state.Tx) {
     // A new table won't compile until it's listed here, as a reminder to give it rules.
-    State { names, rings: _, reports: _, history: _, kit_orders: _, notes: _ } = after
+    State { names: _, rings: _, reports: _, history: _, kit_orders: _, notes: _ } = after
 
-    only_own_name = names.all_changes(before.names, (member_id, _, _) => member_id == tx.user_id)
+    // ## Names
+
     kept_names = tx.keeps_rule(
       "only staff can set someone else's name",
-      only_own_name or tx.role >= Role.agent.rank(),
+      rules.staff_set_others_names(before, after, tx),
     )
     proved require kept_names
+
+    // ## A ring's details
 
     kept_rings = tx.keeps_rule(
       "a ring's owner, size and finish never change",
       rules.rings_stay_the_same(before, after),
     )
     proved require kept_rings
+
+    // ## Reports
 
     kept_reports = tx.keeps_rule(
       "a report is made by its customer, and can only be crossed out",
@@ -142,6 +147,8 @@ pub State is saved_state.Stored {
     )
     proved require kept_crossings
 
+    // ## Requests
+
     kept_requests = tx.keeps_rule(
       "only a ring's owner can ask for an exchange or a refund",
       rules.owners_make_requests(before, after, tx),
@@ -159,6 +166,8 @@ pub State is saved_state.Stored {
       rules.agents_decline_what_was_asked(before, after, tx),
     )
     proved require kept_declines
+
+    // ## Approvals
 
     kept_once = tx.keeps_rule(
       "each ring leads to only one exchange or refund",
@@ -190,6 +199,14 @@ pub State is saved_state.Stored {
     )
     proved require kept_coverage
 
+    kept_offers = tx.keeps_rule(
+      "only what's on offer is asked for or approved",
+      rules.remedies_are_on_offer(before, after),
+    )
+    proved require kept_offers
+
+    // ## Where a ring comes from
+
     kept_exchanges = tx.keeps_rule(
       "an exchange sends its customer one ring, in the approved size",
       rules.exchanges_send_one_ring(before, after),
@@ -208,11 +225,7 @@ pub State is saved_state.Stored {
     )
     proved require kept_registrations
 
-    kept_offers = tx.keeps_rule(
-      "only what's on offer is asked for or approved",
-      rules.remedies_are_on_offer(before, after),
-    )
-    proved require kept_offers
+    // ## Returns and payments
 
     kept_returns = tx.keeps_rule(
       "another agent records a return, once, after its approval",
@@ -226,6 +239,8 @@ pub State is saved_state.Stored {
     )
     proved require kept_payments
 
+    // ## Removing a ring
+
     kept_removals = tx.keeps_rule(
       "only its owner or an agent removes a ring, and never a replacement",
       rules.only_mistakes_are_removed(before, after, tx),
@@ -237,6 +252,8 @@ pub State is saved_state.Stored {
       rules.rings_with_open_records_stay(before, after),
     )
     proved require kept_open_records
+
+    // ## Kit orders
 
     kept_orders = tx.keeps_rule(
       "a customer orders their own kit, and has one order waiting at a time",
@@ -256,6 +273,8 @@ pub State is saved_state.Stored {
     )
     proved require kept_independence
 
+    // ## Notes
+
     kept_notes = tx.keeps_rule(
       "only another agent writes a note, and only its author changes it",
       rules.authors_change_notes(before, after, tx),
@@ -267,6 +286,8 @@ pub State is saved_state.Stored {
       rules.notes_stay_in_a_file(before, after),
     )
     proved require kept_files
+
+    // ## The history
 
     kept_history = tx.keeps_rule(
       "the history is only added to, in the caller's own name",
