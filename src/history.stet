@@ -9,21 +9,19 @@ import ./state { State }
 // This keeps one account from filling the store or slowing the desk.
 const most_lines = 1_000
 
-// The calls' claims use this to check `has_room_for`, so it has its own 1,000.
+// The calls' claims use this to check `record`, so it has its own 1,000.
 pub spec fn has_room(db: State, tx: Tx, customer_id: Str) -> Bool {
   customer_id != tx.user_id or db.history.count_in(:under(customer_id)) < 1_000
 }
 
-// Agents can add to a full file, so that they can finish what's waiting in it.
-pub fn has_room_for(db: State, tx: Tx, customer_id: Str, lines: Size) -> Bool {
-  customer_id != tx.user_id
-    or lines == 0
-    or db.history.count_under(customer_id) <= most_lines - lines
+pub fn has_room_for(db: State, customer_id: Str, lines: Size) -> Bool {
+  lines == 0 or db.history.count_under(customer_id) <= most_lines - lines
 }
 
-// Call this in the change that does the deed.
+// Call this in the change that does the deed. Agents can add to a full file, so that they can
+// finish what's waiting in it.
 pub fn record(edit db: State, tx: Tx, customer_id: Str, serial: Str?, deed: Deed) {
-  if not has_room_for(db, tx, customer_id, 1) {
+  if customer_id == tx.user_id and not has_room_for(db, customer_id, 1) {
     fail calls.invalid("Your file is full, so we can't save that. Please get in touch with us.")
   }
 

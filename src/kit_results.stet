@@ -120,7 +120,7 @@ export mutation enter(
   }
 
   news = news_in(marks, finger, db.trials(user.id))
-  if not history.has_room_for(db, tx, user.id, news.size) {
+  if not history.has_room_for(db, user.id, news.size) {
     fail calls.invalid(
       "Your file hasn't room for all of that, so we've saved none of it. Please get in touch with us."
     )
