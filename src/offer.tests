@@ -161,7 +161,7 @@ data Attempt { size: RingSize, fit: Fit, is_kit: Bool, is_elsewhere: Bool, is_mi
 
 type Attempts = List<Attempt> where it.size <= 5
 
-// The choices for the last attempt's ring, as SPEC.md and NOTES.md word them, and whether the kit
+// The choices for the last attempt's ring, as SPEC.md and README.md word them, and whether the kit
 // is recommended beside them. This shares no code with share/.
 fn plain_offer(attempts: [Attempt]) -> (List<Remedy>, Bool) {
   var sizes: List<RingSize> = [6, 7, 8, 9, 10, 11, 12, 13]
